@@ -1,0 +1,3 @@
+# sameday
+
+Stages a comic chapter with many storefronts for one release moment.
