@@ -6,6 +6,7 @@ import cli
 import io
 import settings
 import system
+import ./pages
 import ./plan { Plan }
 import ./report
 
@@ -37,12 +38,22 @@ fn load_plan() -> Plan {
   plan
 }
 
+fn show_plan(folder: Path, plan: Plan) -> u8 {
+  Console.print(report.timeline(plan, Clock.now()).trim_end())
+  for edition in plan.editions {
+    _ = pages.page_list(folder, edition) catch e {
+      Log.line("sameday: {edition.language} isn't ready: {system.unquoted_line(e.text())}")
+    }
+  }
+
+  0
+}
+
 fn main() -> u8 {
-  _ = cli.read<Options>("sameday") catch e { return cli.report(e) }
+  options = cli.read<Options>("sameday") catch e { return cli.report(e) }
   plan = load_plan() catch e {
     return io.report(2, "sameday: {system.unquoted_line(e.message)}")
   }
 
-  Console.print(report.timeline(plan, Clock.now()).trim_end())
-  0
+  show_plan(options.command.folder(), plan)
 }

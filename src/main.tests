@@ -1,5 +1,5 @@
 // These tests run the real main on a simulated machine.
-import server/scenarios { CommandResult, run_command, wait }
+import server/scenarios { CommandResult, remove_file, run_command, wait }
 import ./sample { edit_release, write_release }
 
 with scenarios
@@ -30,6 +30,15 @@ test "plan shows each store's lead time and last chance to withdraw" {
 
         """,
     }
+  })
+}
+
+test "plan warns of a page that isn't there yet" {
+  with_release(() => {
+    remove_file("ch/en/2.png")
+    run = run_command("plan ch")
+    expect run.exit_code == 0
+    expect run.stderr == "sameday: en isn't ready: can't read en/2.png: no such file or folder\n"
   })
 }
 

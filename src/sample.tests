@@ -31,6 +31,9 @@ pub fn write_release() {
   var text: Text = release_json
   for name in store_names { text = text.replace("@{name}", peer_address(name)) }
   write_file("ch/release.json", text)
+  for page in ["ja/1", "ja/2", "en/1", "en/2", "fr/1"] {
+    write_file("ch/{page}.png", "page {page}")
+  }
 }
 
 pub fn edit_release(from: Str, to: Str) {
