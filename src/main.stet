@@ -1,26 +1,31 @@
-// sameday plan FOLDER
+// sameday plan|run FOLDER
 //
 // Stages a comic chapter with many storefronts for one release moment. README.md describes the
 // release's folder.
 import cli
+import client
 import io
 import settings
 import system
 import ./pages
 import ./plan { Plan }
 import ./report
+import ./rules
+import ./staging
+import ./storefront
 
 // Releases a chapter in many storefronts at one moment.
 data Options { command: Command }
 
 type Command =
   | plan(folder: cli.File)  // show each store's deadlines
+  | run(folder: cli.File)   // get the chapter reviewed
 
 Options is cli.Cli { command as "COMMAND" }
 
 fn Command.folder(self) -> Path {
   match self {
-    :plan(folder) => folder.path()
+    :plan(folder) | :run(folder) => folder.path()
   }
 }
 
@@ -49,11 +54,30 @@ fn show_plan(folder: Path, plan: Plan) -> u8 {
   0
 }
 
-fn main() -> u8 {
-  options = cli.read<Options>("sameday") catch e { return cli.report(e) }
-  plan = load_plan() catch e {
-    return io.report(2, "sameday: {system.unquoted_line(e.message)}")
+fn run(folder: Path, plan: Plan) -> u8 {
+  stores = storefront.connect(folder, plan) catch e {
+    fail CannotStart { message: "can't call {e.store}: {e.reason}" }
   }
 
-  show_plan(options.command.folder(), plan)
+  staged = staging.stage(folder, plan, stores)
+  for listing in plan.listings() { Console.print("{listing}: {staged.describe(listing)}") }
+  orders = rules.approved_orders(plan, staged.pages, staged.approvals())
+  if rules.missing_languages(plan, orders).is_empty() { 0 } else { 1 }
+}
+
+fn perform(command: Command) -> u8 {
+  plan = load_plan()
+
+  // Failed calls are logged by the listing that made them.
+  with Http = client.new_pool(quiet: true) {
+    match command {
+      :plan(folder) => show_plan(folder.path(), plan)
+      :run(folder) => run(folder.path(), plan)
+    }
+  }
+}
+
+fn main() -> u8 {
+  options = cli.read<Options>("sameday") catch e { return cli.report(e) }
+  perform(options.command) catch e { io.report(2, "sameday: {system.unquoted_line(e.message)}") }
 }

@@ -1,14 +1,27 @@
 // These tests run the real main on a simulated machine.
-import server/scenarios { CommandResult, remove_file, run_command, wait }
+import time
+import server/scenarios {
+  CommandResult, HostProcess, Peers, checkpoint, remove_file, run_command, set_peer, start_command,
+  wait, write_file,
+}
+import ./fake_stores
 import ./sample { edit_release, write_release }
 
-with scenarios
+with scenarios, Peers = fake_stores.new()
 
 fn with_release(story: fn()) {
   scenarios.run(main, autostart: false, () => {
     write_release()
     story()
   })
+}
+
+// The hour and minute in UTC.
+fn time_now() -> Text { time.format(Clock.now())[11..16] }
+
+fn finish(process: HostProcess) -> CommandResult {
+  exit_code = process.wait_for_exit(6h) else panic("the command ends")
+  CommandResult { exit_code, stdout: process.stdout(), stderr: process.stderr() }
 }
 
 // ## The plan
@@ -67,5 +80,85 @@ test "a mistake in the plan is refused with its reason" {
     run = run_command("plan ch")
     expect run.exit_code == 2 and run.stdout == ""
     expect run.stderr.contains(mistake.message)
+  })
+}
+
+// ## Reviews
+
+test "the stores review at the same time, and the run ends with the slowest" {
+  with_release(() => {
+    expect run_command("run ch").exit_code == 0
+    expect time_now() == "09:30"
+  })
+}
+
+test "a corrected page is resubmitted by itself" {
+  with_release(() => {
+    write_file("ch/ja/2.png", "a typo")
+    process = start_command("run ch")
+    wait(1h)
+    expect process.stderr().contains("ja at hondana: rejected: a typo")
+
+    since = checkpoint()
+    write_file("ch/ja/2.png", "corrected")
+    expect finish(process).exit_code == 0
+    expect since.outgoing_calls("PUT /pages").map(call => call.body) == ["corrected"]
+  })
+}
+
+test "a review that fails is resubmitted, and one that's rejected isn't" {
+  with_release(() => {
+    Peers.add_quirk("hondana", :fails_once)
+    Peers.add_quirk("panels", :rejects_all)
+    since = checkpoint()
+    expect run_command("run ch").exit_code == 0
+    submissions = since.outgoing_calls("PUT /submissions")
+    expect submissions.count(call => call.peer == "hondana") == 2
+    expect submissions.count(call => call.peer == "panels") == 1
+    expect time_now() == "11:50"
+  })
+}
+
+test "a page and a store that turn up late still make it" {
+  with_release(() => {
+    remove_file("ch/ja/1.png")
+    set_peer("hondana", :down)
+    process = start_command("run ch")
+    wait(1h)
+    write_file("ch/ja/1.png", "at last")
+    wait(90m)
+    set_peer("hondana", :ok)
+    run = finish(process)
+    expect run.exit_code == 0
+    expect run.stderr.contains("ja at hondana: submitting later than its lead time")
+  })
+}
+
+test "an edit just before the reviews close voids the approval" {
+  with_release(() => {
+    Peers.add_quirk("panels", :rejects_all)
+    process = start_command("run ch")
+    wait(170m - 100ms)
+    write_file("ch/ja/1.png", "redrawn")
+    run = finish(process)
+    expect run.exit_code == 1 and run.stdout.contains("only a different page list is approved")
+  })
+}
+
+test "a store that approves a different page list hasn't approved" {
+  with_release(() => {
+    Peers.add_quirk("hondana", :drops_last_page)
+    run = run_command("run ch")
+    expect run.exit_code == 1 and run.stdout.contains("only a different page list is approved")
+  })
+}
+
+test "nothing is sent if a store's token is missing" {
+  with_release(() => {
+    remove_file("ch/tokens/panels")
+    since = checkpoint()
+    run = run_command("run ch")
+    expect run.exit_code == 2 and run.stderr.contains("can't call panels")
+    expect since.outgoing_calls("").is_empty()
   })
 }

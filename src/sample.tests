@@ -29,7 +29,11 @@ pub const store_names: List<Text> = ["hondana", "inkwell", "panels"]
 // Writes the release into the folder ch.
 pub fn write_release() {
   var text: Text = release_json
-  for name in store_names { text = text.replace("@{name}", peer_address(name)) }
+  for name in store_names {
+    text = text.replace("@{name}", peer_address(name))
+    write_file("ch/tokens/{name}", "token-of-{name}\n")
+  }
+
   write_file("ch/release.json", text)
   for page in ["ja/1", "ja/2", "en/1", "en/2", "fr/1"] {
     write_file("ch/{page}.png", "page {page}")

@@ -1,0 +1,198 @@
+// Gets every listing reviewed. Nothing here can make a store publish.
+import tasks
+import ./pages
+import ./plan { Edition, Listing, Name, Plan, Store }
+import ./rules { Approval, CurrentPages, PageList }
+import ./storefront { Storefronts }
+import ./timing
+
+type Progress =
+  | not_submitted
+  | uploading
+  | in_review
+  | approved(PageList)
+  | rejected(Text)
+  | trouble(Text)
+
+// All that's known of the pages and their reviews.
+pub type Staged {
+  pub readonly pages: CurrentPages = Map(),
+  page_problems: Map<Name, Text> = Map(),
+  progress: Map<Listing, Progress>,
+}
+
+pub fn Staged.approvals(self) -> List<Approval> {
+  @progress.filter_map((listing, progress) => {
+    if progress is :approved(reviewed) { Approval { listing, pages: reviewed } } else { none }
+  })
+}
+
+fn Staged.is_approved(self, listing: Listing) -> Bool {
+  @progress.get(listing) is some(:approved(reviewed))
+    and @pages.get(listing.language) == some(reviewed)
+}
+
+fn Staged.is_complete(self) -> Bool { @progress.all((listing, _) => @is_approved(listing)) }
+
+pub fn Staged.describe(self, listing: Listing) -> Text {
+  if @page_problems.get(listing.language) is some(problem) { return problem }
+
+  match @progress.get(listing) else panic("the listing is in the plan") {
+    :not_submitted => "not submitted"
+    :uploading => "uploading"
+    :in_review => "in review"
+    :approved(_) if @is_approved(listing) => "approved"
+    :approved(_) => "only a different page list is approved"
+    :rejected(reason) => "rejected: {reason}"
+    :trouble(reason) => reason
+  }
+}
+
+// ## What the tasks share
+
+shared port Board = Staged { pages_of, is_approved, is_complete, set_pages, set_progress, snapshot }
+
+const changed = tasks.Notify.new()
+
+fn Staged.pages_of(self, language: Name) -> PageList? { @pages.get(language) }
+
+fn Staged.snapshot(self) -> Staged { self }
+
+type Reading = whole(PageList) | unreadable(Text)
+
+// Returns whether anything changed.
+fn Staged.set_pages(edit self, language: Name, reading: Reading) -> Bool {
+  match reading {
+    :whole(page_list) => {
+      if @pages.get(language) == some(page_list) { return false }
+      @pages[language] = page_list
+      _ = @page_problems.swap_remove(language)
+    }
+    :unreadable(problem) => {
+      if @page_problems.get(language) == some(problem) { return false }
+      @page_problems[language] = problem
+      _ = @pages.swap_remove(language)
+    }
+  }
+
+  changed.wake_all()
+  true
+}
+
+// Returns the listing's new description, if it has changed.
+fn Staged.set_progress(edit self, listing: Listing, progress: Progress) -> Text? {
+  if @progress.get(listing) == some(progress) { return none }
+  @progress[listing] = progress
+  changed.wake_all()
+  @describe(listing)
+}
+
+// ## The tasks
+
+// Works on all the listings at once, until each is approved or the reviews close.
+pub fn stage(folder: Path, plan: Plan, stores: Storefronts) -> Staged {
+  progress = Map.of(plan.listings(), listing => (listing, Progress.not_submitted))
+  with Board = Staged { progress } {
+    is_complete = timing.until(plan, plan.reviews_close(), () => {
+      tasks.cancel_when(() => watch_pages(folder, plan), () => follow_all(folder, plan, stores))
+    })
+
+    // Either way, the pages are read last, so that an edit can't hide behind an older approval.
+    if is_complete != true and not tasks.is_canceled() { read_pages(folder, plan) }
+    Board.snapshot()
+  }
+}
+
+// Returns true once every listing is approved for the pages as they are, or false if canceled.
+fn watch_pages(folder: Path, plan: Plan) -> Bool {
+  while not tasks.is_canceled() {
+    read_pages(folder, plan)
+    if Board.is_complete() { return true }
+    _ = changed.wait_until(timing.pause(plan, plan.reviews_close()), () => Board.is_complete())
+  }
+
+  false
+}
+
+fn read_pages(folder: Path, plan: Plan) {
+  for edition in plan.editions {
+    reading = Reading.whole(pages.page_list(folder, edition)) catch e { :unreadable(e.text()) }
+    if Board.set_pages(edition.language, reading) {
+      timing.log(match reading {
+        :whole(page_list) => "{edition.language}: read {page_list.size.with_noun("page", "pages")}"
+        :unreadable(problem) => "{edition.language}: {problem}"
+      })
+    }
+  }
+}
+
+fn follow_all(folder: Path, plan: Plan, stores: Storefronts) {
+  _ = tasks.map(plan.stores, store => {
+    editions = plan.editions.filter(edition => store.licenses.has(edition.language))
+    _ = tasks.map(editions, edition => follow(folder, plan, stores, store, edition))
+  })
+}
+
+// Keeps one listing's submission in step with its pages, until it's canceled. It goes on after an
+// approval, since the pages may change or the store may take it back.
+fn follow(folder: Path, plan: Plan, stores: Storefronts, store: Store, edition: Edition) {
+  listing = Listing { store: store.name, language: edition.language }
+  while not tasks.is_canceled() {
+    current = Board.pages_of(edition.language)
+    if current is some(page_list) {
+      job = Job { listing, edition, page_list, start_by: plan.latest_start(store) }
+      job.advance(folder, stores) catch e {
+        // A poll that fails doesn't take an approval back.
+        if not tasks.is_canceled() and not Board.is_approved(listing) { job.note(:trouble("{e}")) }
+      }
+    }
+
+    pause = timing.pause(plan, plan.reviews_close())
+    _ = changed.wait_until(pause, () => Board.pages_of(edition.language) != current)
+  }
+}
+
+// One page list on its way to one store.
+data Job { listing: Listing, edition: read Edition, page_list: PageList, start_by: Moment }
+
+fn Job.note(self, progress: Progress) {
+  if Board.set_progress(@listing, progress) is some(words) { timing.log("{@listing}: {words}") }
+}
+
+// Asks the store how far it has got, and does what it's waiting for. So the same steps resume an
+// upload, and resubmit after a failure, a correction or a restart.
+fn Job.advance(self, folder: Path, stores: Storefronts) {
+  var review = stores.review(@listing, @page_list)
+  if review is none | some(:failed(_)) {
+    @note(progress_of(review))
+    if Clock.now() > @start_by {
+      timing.log("{@listing}: submitting later than its lead time")
+    }
+
+    review = stores.submit(@listing, @page_list)
+  }
+
+  if review is some(:needs_pages(needed)) {
+    @note(:uploading)
+    var unsent = Set.of(needed.missing)
+    for index, hash in @page_list {
+      if unsent.swap_remove(hash) {
+        stores.upload(@listing, hash, pages.read_unchanged(folder, @edition.pages[index], hash))
+      }
+    }
+
+    review = stores.review(@listing, @page_list)
+  }
+
+  @note(progress_of(review))
+}
+
+fn progress_of(review: storefront.Review?) -> Progress {
+  match review else return :not_submitted {
+    :needs_pages(_) => :uploading
+    :in_review => :in_review
+    :approved(reviewed) => :approved(reviewed.pages)
+    :rejected(why) => :rejected(why.reason)
+    :failed(why) => :trouble("the review failed: {why.reason}")
+  }
+}

@@ -1,0 +1,25 @@
+// Waits and progress lines that go by the wall clock, as the stores' deadlines do.
+import clock
+import system
+import tasks
+import time
+import ./plan { Plan }
+
+// Runs `work`, and cancels it at the deadline. Returns none if it's too late to start.
+pub fn until<R: Owned>(plan: Plan, deadline: Moment, work: fn() -> R) -> R? {
+  if Clock.now() >= deadline { return none }
+
+  // If the clock is set, or the machine wakes from sleep, that's noticed well within a margin.
+  check_every = max(plan.margin.duration / 10, 1ms)
+  some(tasks.cancel_when(work, () => { _ = clock.sleep_until(deadline, check_every) }))
+}
+
+// How long to wait before asking a store again. It shrinks as the deadline nears, so that an
+// answer that's ready in time is also heard in time.
+pub fn pause(plan: Plan, deadline: Moment) -> Duration {
+  min(plan.poll_every.duration, max((deadline - Clock.now()) / 2, 1s))
+}
+
+pub fn log(message: Str) {
+  Log.line("{system.unquoted_line("{time.Timestamp.of(Clock.now().round_down(1s))} {message}")}")
+}
