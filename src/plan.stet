@@ -62,7 +62,7 @@ pub data Plan {
 pub Plan is Json
 
 // One language at one store. Each is reviewed, scheduled and withdrawn by itself.
-pub data Listing { store: Name, language: Name }
+pub data Listing is Json { store: Name, language: Name }
 
 pub Listing is Shown {
   fn text(self) -> Text { "{@language} at {@store}" }

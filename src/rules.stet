@@ -86,3 +86,17 @@ pub fn missing_languages(plan: Plan, orders: [Order]) -> List<Name> {
 
   missing
 }
+
+// Whether an order that was sent earlier is still one that the plan and the pages call for.
+pub fn still_holds(plan: Plan, current: CurrentPages, order: Order) -> Bool {
+  claim result
+    == (is_agreed(plan, order) and current.get(order.listing.language) == some(order.pages))
+
+  order.publish_at == plan.release_at
+    and current.get(order.listing.language) == some(order.pages)
+    and plan.stores.any(store => {
+      store.name == order.listing.store
+        and store.licenses.get(order.listing.language) is some(licensed)
+        and order.territories.all(territory => licensed.has(territory))
+    })
+}

@@ -1,0 +1,104 @@
+// What the stores have been told in one attempt at a release, and what was decided.
+import json { Json }
+import ./plan { Name, Plan }
+import ./rules { CurrentPages, Order }
+
+// What's known of an order. Unless it's withdrawn, the store may publish.
+pub type Standing =
+  | unconfirmed(Text)  // It holds the reason.
+  | scheduled
+  | withdrawn
+
+// An order that has been sent, or is about to be.
+pub data Booking {
+  id: Text,
+  order: Order,
+  url: Text,  // Only the store at this address can confirm a withdrawal.
+  cutoff: Moment,
+  standing: Standing = :unconfirmed("the store hasn't answered"),
+}
+
+pub type Decision = undecided | go | postpone(Text)
+
+pub data Record { chapter: Name, decision: Decision = :undecided, bookings: List<Booking> = [] }
+
+pub Record is Json { is_saved = true }
+
+// A store takes a withdrawn id as final, so each attempt needs an `attempt_id` of its own.
+pub fn open(plan: Plan, orders: [Order], attempt_id: Str) -> Record {
+  claim result.bookings.size == orders.size
+  claim every index, order in orders { result.bookings[index].order == order }
+
+  Record { chapter: plan.chapter, bookings: orders.map(order => book(plan, order, attempt_id)) }
+}
+
+fn book(plan: Plan, order: Order, attempt_id: Str) -> Booking {
+  store = plan.stores.first_where(store => store.name == order.listing.store)
+    else panic("an order's store is in the plan")
+  id = "{attempt_id}-{store.name}.{order.listing.language}"
+  Booking { id, order, url: "{store.url}", cutoff: plan.cutoff_of(store) }
+}
+
+fn Record.scheduled_orders(self) -> List<Order> {
+  @bookings.filter(booking => booking.standing is :scheduled).map(booking => booking.order)
+}
+
+spec fn has_store_for(bookings: [Booking], language: Name) -> Bool {
+  any booking in bookings {
+    booking.standing is :scheduled and booking.order.listing.language == language
+  }
+}
+
+// Goes ahead with the stores that have confirmed, if they're enough.
+pub fn Record.decide(edit self, plan: Plan, current: CurrentPages) {
+  claim (@decision is :go) == every edition in plan.editions {
+    if edition.required { has_store_for(@bookings, edition.language) }
+  }
+
+  claim @decision is not :undecided
+
+  // A booking counts exactly if its store confirmed it, and it's for the agreed moment, its own
+  // territories and the current pages. None is dropped, or taken to be withdrawn.
+  claim @bookings.size == old @bookings.size
+  claim every index, earlier in old @bookings {
+    @bookings[index].order == earlier.order
+      and (@bookings[index].standing is :withdrawn) == (earlier.standing is :withdrawn)
+      and (@bookings[index].standing is :scheduled)
+        == (earlier.standing is :scheduled and rules.still_holds(plan, current, earlier.order))
+  }
+
+  for edit booking in @bookings {
+    if booking.standing is :scheduled and not rules.still_holds(plan, current, booking.order) {
+      booking.standing = :unconfirmed("the plan or the pages have changed")
+    }
+  }
+
+  missing = rules.missing_languages(plan, @scheduled_orders())
+  @decision = if missing.is_empty() {
+    :go
+  } else {
+    :postpone("no store confirmed the schedule for {missing.join(", ")}")
+  }
+}
+
+// Whether the booking is part of a release that's going ahead.
+pub fn Decision.keeps(self, booking: Booking) -> Bool {
+  self is :go and booking.standing is :scheduled
+}
+
+pub fn Decision.owes_withdrawal(self, booking: Booking) -> Bool {
+  // After a postponement, only a store's confirmation settles a booking.
+  claim if self is not :go { result == (booking.standing is not :withdrawn) }
+
+  not @keeps(booking) and booking.standing is not :withdrawn
+}
+
+pub fn Record.unconfirmed_withdrawals(self) -> List<Booking> {
+  claim every booking in @bookings {
+    booking.standing is :withdrawn
+      or (@decision is :go and booking.standing is :scheduled)
+      or result.has(booking)
+  }
+
+  @bookings.filter(booking => @decision.owes_withdrawal(booking))
+}

@@ -1,0 +1,42 @@
+import ./small_plan { approval, current_pages, moment, two_stores }
+
+// The bookings are for ja at a, en at a, and en at b.
+fn record_with(standings: [Standing]) -> Record {
+  approvals = [
+    approval("a", "ja", ["j"]),
+    approval("a", "en", ["1", "2"]),
+    approval("b", "en", ["1", "2"]),
+  ]
+  orders = rules.approved_orders(two_stores(), current_pages(), approvals)
+  var record = open(two_stores(), orders, "first")
+  for index, standing in standings { record.bookings[index].standing = standing }
+  record
+}
+
+fn Record.owed(self) -> List<Text> { @unconfirmed_withdrawals().map(booking => booking.id) }
+
+test "a release goes ahead without a spare store, whose order has to be withdrawn" {
+  var record = record_with([:scheduled, :unconfirmed("down"), :scheduled])
+  record.decide(two_stores(), current_pages())
+  expect record.decision == :go and record.owed() == ["first-a.en"]
+}
+
+test "without a required language, everything has to be withdrawn" {
+  var record = record_with([:unconfirmed("down"), :scheduled, :withdrawn])
+  record.decide(two_stores(), current_pages())
+  expect record.decision == :postpone("no store confirmed the schedule for ja")
+  expect record.owed() == ["first-a.ja", "first-a.en"]
+}
+
+test "a schedule for another moment, other pages or a lost territory doesn't count" {
+  var plan = two_stores(), current = current_pages()
+  match each(0..3) {
+    0 => plan.release_at = moment + 1s
+    1 => current["ja"] = ["k"]
+    else => plan.stores[0].licenses["ja"] = ["KR"]
+  }
+
+  var record = record_with([:scheduled, :scheduled, :scheduled])
+  record.decide(plan, current)
+  expect record.decision is :postpone(_) and record.owed().size == 3
+}

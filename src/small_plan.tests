@@ -1,0 +1,37 @@
+// A plan for the tests that need no machine.
+import ./plan { Edition, Listing, Name, Plan, Span, Store }
+import ./rules { Approval, CurrentPages, PageList }
+
+pub const moment = Moment.from_seconds(1_800_000_000)
+
+fn store(name: Name, licenses: [(Name, List<Name>)]) -> Store {
+  hour = Span { duration: 1h }
+  Store {
+    name,
+    url: "https://store.example",
+    upload_time: hour,
+    review_delay: hour,
+    cutoff: hour,
+    licenses: Map.of(licenses, ((language, territories)) => (language, territories)),
+  }
+}
+
+pub fn two_stores() -> Plan {
+  Plan {
+    chapter: "tide-42",
+    release_at: moment,
+    territories: Map(),
+    editions: [
+      Edition { language: "ja", required: true, pages: ["ja.png"] },
+      Edition { language: "en", required: true, pages: ["en.png"] },
+      Edition { language: "fr", required: false, pages: ["fr.png"] },
+    ],
+    stores: [store("a", [("ja", ["JP"]), ("en", ["US"])]), store("b", [("en", ["GB", "IE"])])],
+  }
+}
+
+pub fn current_pages() -> CurrentPages { Map.of_pairs([("ja", ["j"]), ("en", ["1", "2"])]) }
+
+pub fn approval(store_name: Name, language: Name, pages: PageList) -> Approval {
+  Approval { listing: Listing { store: store_name, language }, pages }
+}
