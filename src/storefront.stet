@@ -6,11 +6,12 @@ import web
 import client/credential_file
 import ./pages
 import ./plan { Listing, Name, Plan }
-import ./rules { PageList }
+import ./record { Booking, Standing }
+import ./rules { Order, PageList }
 
 const call_timeout = 10s
 
-type Storefront { api: web.Client, upload_time: Duration }
+type Storefront { url: Text, api: web.Client, upload_time: Duration }
 
 pub type Storefronts { chapter: Name, by_name: Map<Name, Storefront> }
 
@@ -26,7 +27,11 @@ pub fn connect(folder: Path, plan: Plan) -> Storefronts {
       fail BadAccess { store: store.name, reason: e.operator_message() }
     }
 
-    by_name[store.name] = Storefront { api, upload_time: store.upload_time.duration }
+    by_name[store.name] = Storefront {
+      url: "{store.url}",
+      api,
+      upload_time: store.upload_time.duration,
+    }
   }
 
   Storefronts { chapter: plan.chapter, by_name }
@@ -91,4 +96,79 @@ pub fn Storefronts.upload(self, listing: Listing, hash: Str, contents: [u8]) {
   }
 
   _ = front.api.request("/pages/{hash}", call)
+}
+
+// ## Schedules
+
+data Terms { submission: Text, pages: PageList, publish_at: Moment, territories: List<Text> }
+
+Terms is Json
+
+fn Storefronts.terms(self, order: Order) -> Terms {
+  claim result.publish_at == order.publish_at
+  claim result.territories == order.territories and result.pages == order.pages
+
+  Terms {
+    submission: @submission(order.listing, order.pages).id(),
+    pages: order.pages,
+    publish_at: order.publish_at,
+    territories: order.territories,
+  }
+}
+
+fn Terms.matches(self, other: Terms) -> Bool {
+  @submission == other.submission
+    and @pages == other.pages
+    and @publish_at == other.publish_at
+    and Set.of(@territories) == Set.of(other.territories)
+}
+
+pub type Answer =
+  | settled(Standing)  // Asking again wouldn't change it.
+  | other_terms        // The store has scheduled something that it wasn't told to.
+  | no_answer(Text)
+
+pub fn Storefronts.schedule(self, booking: Booking) -> Answer {
+  terms = @terms(booking.order)
+  body = json.encode(terms)
+  response = @send(booking, web.Request { method: "PUT", body: :json(body) }) catch e { return e }
+  if response.status == 409 {
+    return :settled(:unconfirmed("the store refused the schedule"))
+  }
+
+  confirmation(terms, response)
+}
+
+fn confirmation(terms: Terms, response: web.Response) -> Answer {
+  if response.status is not 200 | 201 { return unexpected(response) }
+  held = response.parse_json<Terms>() catch e { return :no_answer(e.operator_message()) }
+  if held.matches(terms) { :settled(:scheduled) } else { :other_terms }
+}
+
+// A 404 confirms nothing, since the order may still be on its way to the store. Nor does a 202.
+pub fn Storefronts.withdraw(self, booking: Booking) -> Answer {
+  response = @send(booking, web.Request { method: "DELETE" }) catch e { return e }
+  match response.status {
+    200 | 204 => :settled(:withdrawn)
+    409 => :settled(:unconfirmed("the store says that it's too late"))
+    else => unexpected(response)
+  }
+}
+
+// A booking may be from an earlier run, whose plan had other stores.
+fn Storefronts.send(self, booking: Booking, call: web.Request) -> web.Response fails Answer {
+  front = @by_name.get(booking.order.listing.store)
+    else fail Answer.settled(:unconfirmed("the store is no longer in release.json"))
+  if front.url != booking.url {
+    fail Answer.settled(:unconfirmed("the store's url in release.json has changed"))
+  }
+
+  match take front.api.send("/releases/{booking.id}", call) {
+    :response(response) => response
+    other => fail Answer.no_answer(other.describe())
+  }
+}
+
+fn unexpected(response: web.Response) -> Answer {
+  :no_answer("the store answered with status {response.status}")
 }

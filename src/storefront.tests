@@ -1,5 +1,14 @@
+import time
+
+const url = "https://a.example/v1"
+
 fn one_store() -> Storefronts {
-  front = Storefront { api: web.Client { site: web.site("https://a.example/v1") }, upload_time: 1m }
+  front = Storefront {
+    url,
+    api: web.Client { site: web.site("https://a.example/v1") },
+    upload_time: 1m,
+  }
+
   Storefronts { chapter: "tide-42", by_name: Map.of_pairs([("a", front)]) }
 }
 
@@ -32,4 +41,55 @@ test "a submission's id depends on its language and on the order of its pages" {
   expect first.id() != Submission { ..first, pages: ["2", "1"] }.id()
   expect first.id() != Submission { ..first, language: "fr" }.id()
   expect first.id() != Submission { ..first, chapter: "tide-43" }.id()
+}
+
+fn booking() -> Booking {
+  publish_at = time.parse("2027-03-01T14:00:00Z") else panic("it's a time")
+  order = Order { listing: english(), pages: ["1"], publish_at, territories: ["US", "GB"] }
+  Booking { id: "first-a.en", order, url, cutoff: publish_at }
+}
+
+fn schedule_given(status: u16, body: Str) -> Answer {
+  var http = web.FakeHttp { replies: [web.reply(status, body)] }
+  with Http = edit http { one_store().schedule(booking()) }
+}
+
+fn withdrawal_given(status: u16) -> Answer {
+  var http = web.FakeHttp { replies: [web.reply(status)] }
+  with Http = edit http { one_store().withdraw(booking()) }
+}
+
+test "a schedule is confirmed only by a reply with the same terms" {
+  terms = json.encode(one_store().terms(booking().order))
+  expect schedule_given(200, terms) == :settled(:scheduled)
+  expect schedule_given(201, terms.replace(`"US","GB"`, `"GB","US"`)) == :settled(:scheduled)
+  expect schedule_given(200, terms.replace("14:00:00.000Z", "23:00:00+09:00"))
+    == :settled(:scheduled)
+
+  expect schedule_given(200, terms.replace("14:00:00", "13:59:59")) == :other_terms
+  expect schedule_given(200, terms.replace(`"GB"`, `"GB","IE"`)) == :other_terms
+  expect schedule_given(200, terms.replace(`["1"]`, `["2"]`)) == :other_terms
+  expect schedule_given(200, "<html>") is :no_answer(_)
+  expect schedule_given(500, terms) is :no_answer(_)
+  expect schedule_given(409, terms) is :settled(:unconfirmed(_))
+}
+
+test "a withdrawal is confirmed only by a 200 or a 204" {
+  expect withdrawal_given(each(200, 204)) == :settled(:withdrawn)
+  expect withdrawal_given(409) is :settled(:unconfirmed(_))
+  for status in [202, 302, 401, 404, 500] { expect withdrawal_given(u16(status)) is :no_answer(_) }
+}
+
+test "a withdrawal isn't sent to a store that never had the order" {
+  var moved = booking(), gone = booking()
+  moved.url = "https://b.example"
+  gone.order.listing.store = "b"
+
+  var http = web.FakeHttp { replies: [] }
+  with Http = edit http {
+    expect one_store().withdraw(moved) is :settled(:unconfirmed(_))
+    expect one_store().withdraw(gone) is :settled(:unconfirmed(_))
+  }
+
+  expect http.sent.is_empty()
 }
