@@ -16,6 +16,7 @@ pub data Booking {
   url: Text,  // Only the store at this address can confirm a withdrawal.
   cutoff: Moment,
   standing: Standing = :unconfirmed("the store hasn't answered"),
+  has_other_terms: Bool = false,  // The store said that it scheduled something else.
 }
 
 pub type Decision = undecided | go | postpone(Text)

@@ -1,17 +1,4 @@
-import ./small_plan { approval, current_pages, moment, two_stores }
-
-// The bookings are for ja at a, en at a, and en at b.
-fn record_with(standings: [Standing]) -> Record {
-  approvals = [
-    approval("a", "ja", ["j"]),
-    approval("a", "en", ["1", "2"]),
-    approval("b", "en", ["1", "2"]),
-  ]
-  orders = rules.approved_orders(two_stores(), current_pages(), approvals)
-  var record = open(two_stores(), orders, "first")
-  for index, standing in standings { record.bookings[index].standing = standing }
-  record
-}
+import ./small_plan { current_pages, moment, record_with, two_stores }
 
 fn Record.owed(self) -> List<Text> { @unconfirmed_withdrawals().map(booking => booking.id) }
 

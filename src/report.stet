@@ -1,7 +1,9 @@
 // Words what the commands print.
 import time
+import tzdata
 import unicode
-import ./plan { Plan }
+import ./plan { Listing, Plan }
+import ./record { Booking, Record }
 
 pub fn utc(moment: Moment) -> Text { "{time.Timestamp.of(moment)}" }
 
@@ -26,4 +28,87 @@ pub fn timeline(plan: Plan, now: Moment) -> Text {
     ["Release", utc(plan.release_at)],
   ]
   "{unicode.format_table(rows, [])}\n{unicode.format_table(deadlines, [])}"
+}
+
+// `reviews` says how far each listing's review got, if this run asked.
+pub fn outcome(plan: Plan, record: Record, reviews: Map<Listing, Text>) -> Text {
+  sections: List<Text> = [
+    headline(plan, record),
+    territory_table(plan, record),
+    listing_table(plan, record, reviews),
+    withdrawal_table(record),
+  ]
+  sections.join("\n")
+}
+
+fn headline(plan: Plan, record: Record) -> Text {
+  match record.decision {
+    :go => "{record.chapter} goes ahead at {utc(plan.release_at)}.\n"
+    :postpone(reason) => "{record.chapter} is postponed: {reason}.\n"
+    :undecided => panic("a run decides before it reports")
+  }
+}
+
+fn territory_table(plan: Plan, record: Record) -> Text {
+  kept = record.bookings.filter(booking => record.decision.keeps(booking))
+  doubtful = record.unconfirmed_withdrawals()
+
+  var rows: List<List<Text>> = [["TERRITORY", "RELEASE TIME", "WHERE"]]
+  for territory, zone_name in plan.territories {
+    zone = tzdata.load(zone_name) else panic("a ZoneName names a zone")
+    sure = listings_in(territory, kept)
+    when: Text = if sure.is_empty() { "none" } else { zone.format("%F %T %Z", plan.release_at) }
+    places = sure + listings_in(territory, doubtful).map(listing => "perhaps {listing}")
+    rows.push(
+      if places.is_empty() { [territory, when] } else { [territory, when, places.join(", ")] }
+    )
+  }
+
+  unicode.format_table(rows, [])
+}
+
+fn listings_in(territory: Text, bookings: [Booking]) -> List<Text> {
+  bookings
+    .filter(booking => booking.order.territories.has(territory))
+    .map(booking => booking.order.listing.text())
+}
+
+fn listing_table(plan: Plan, record: Record, reviews: Map<Listing, Text>) -> Text {
+  var states = Map<Listing, Text>()
+  for listing in plan.listings() { states[listing] = reviews.get(listing) else "not scheduled" }
+  for booking in record.bookings {
+    states[booking.order.listing] = if record.decision.keeps(booking) {
+      "scheduled"
+    } else if booking.standing is :withdrawn {
+      "withdrawn"
+    } else {
+      "withdrawal unconfirmed"
+    }
+  }
+
+  var rows: List<List<Text>> = [["STORE", "LANGUAGE", "STATE"]]
+  for listing, state in states { rows.push([listing.store, listing.language, state]) }
+  unicode.format_table(rows, [])
+}
+
+// This has what a person needs in order to take it up with the store.
+fn withdrawal_table(record: Record) -> Text {
+  bookings = record.unconfirmed_withdrawals()
+  if bookings.is_empty() { return "No unconfirmed withdrawals.\n" }
+
+  var text = "UNCONFIRMED WITHDRAWALS\n"
+  for booking in bookings {
+    order = booking.order
+    risk = if booking.has_other_terms {
+      "may publish on terms that it wasn't given"
+    } else {
+      "may publish in {order.territories.join(" ")} at {utc(order.publish_at)}"
+    }
+
+    var rows: List<List<Text>> = [["  id", booking.id], ["  cutoff", utc(booking.cutoff)]]
+    if booking.standing is :unconfirmed(reason) { rows.push(["  reason", reason]) }
+    text.add("{order.listing} {risk}\n{unicode.format_table(rows, [])}")
+  }
+
+  text
 }

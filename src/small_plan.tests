@@ -1,5 +1,6 @@
 // A plan for the tests that need no machine.
 import ./plan { Edition, Listing, Name, Plan, Span, Store }
+import ./record { Record, Standing }
 import ./rules { Approval, CurrentPages, PageList }
 
 pub const moment = Moment.from_seconds(1_800_000_000)
@@ -20,7 +21,12 @@ pub fn two_stores() -> Plan {
   Plan {
     chapter: "tide-42",
     release_at: moment,
-    territories: Map(),
+    territories: Map.of_pairs([
+      ("JP", "Asia/Tokyo"),
+      ("US", "America/Los_Angeles"),
+      ("GB", "Europe/London"),
+      ("IE", "Europe/Dublin"),
+    ]),
     editions: [
       Edition { language: "ja", required: true, pages: ["ja.png"] },
       Edition { language: "en", required: true, pages: ["en.png"] },
@@ -34,4 +40,17 @@ pub fn current_pages() -> CurrentPages { Map.of_pairs([("ja", ["j"]), ("en", ["1
 
 pub fn approval(store_name: Name, language: Name, pages: PageList) -> Approval {
   Approval { listing: Listing { store: store_name, language }, pages }
+}
+
+// The bookings are for ja at a, en at a, and en at b.
+pub fn record_with(standings: [Standing]) -> Record {
+  approvals = [
+    approval("a", "ja", ["j"]),
+    approval("a", "en", ["1", "2"]),
+    approval("b", "en", ["1", "2"]),
+  ]
+  orders = rules.approved_orders(two_stores(), current_pages(), approvals)
+  var opened = record.open(two_stores(), orders, "first")
+  for index, standing in standings { opened.bookings[index].standing = standing }
+  opened
 }
