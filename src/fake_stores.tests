@@ -2,12 +2,17 @@
 import codec
 import json { Json }
 import sha256
+import time
 import server/scenarios { FakeResponse, PeerRequest, Peers }
 
-table Shop | review_delay: Duration {
-  hondana  | 15m
-  inkwell  | 25m
-  panels   | 5m
+table Shop | review_delay: Duration | notice: Duration | licenses: Str {
+  hondana  | 15m                    | 2h               | "ja-JP"
+  inkwell  | 25m                    | 1h               | "en-US en-FR fr-FR"
+  panels   | 5m                     | 30m              | "en-US"
+}
+
+fn shop(name: Str) -> Shop {
+  Shop.from_name(name) else panic("the store is one of the sample's")
 }
 
 // What a test can make a store do.
@@ -15,10 +20,15 @@ pub type Quirk =
   | fails_once       // Its next review fails.
   | drops_last_page  // It approves the list without its last page.
   | rejects_all
+  | refuses_schedules
+  | schedules_early  // It takes the moment to be an hour earlier, and says so.
 
 data Sent { chapter: Text, language: Text, pages: List<Text> }
 
+data Terms { submission: Text, pages: List<Text>, publish_at: Moment, territories: List<Text> }
+
 Sent is Json
+Terms is Json
 
 data Submission { sent: Sent, submitted_at: Moment, is_failed: Bool }
 
@@ -26,11 +36,23 @@ pub shared type FakeStores {
   quirks: Set<(Text, Quirk)> = Set(),
   pages: Map<(Text, Text), (Text, Moment)> = Map(),  // A page's text, and when it came.
   submissions: Map<(Text, Text), Submission> = Map(),
+  schedules: Map<(Text, Text), Terms> = Map(),
+  withdrawn: Set<(Text, Text)> = Set(),
+  agreed_moment: Text = "2027-03-01T14:00:00Z",
 }
 
 pub fn new() -> FakeStores { FakeStores {} }
 
 pub fn FakeStores.add_quirk(edit self, store: Str, quirk: Quirk) { @quirks.add((store, quirk)) }
+
+// What will be published if nothing more is done, as in "en at panels".
+pub fn FakeStores.will_publish(self) -> List<Text> {
+  @schedules.map(((store, _), terms) => "{@sent(store, terms).language} at {store}").sorted()
+}
+
+fn FakeStores.sent(self, store: Text, terms: Terms) -> Sent {
+  (@submissions.get((store, terms.submission)) else panic("it was submitted")).sent
+}
 
 pub FakeStores is Peers {
   fn respond(edit self, request: PeerRequest) -> FakeResponse {
@@ -57,9 +79,47 @@ pub FakeStores is Peers {
           body: @review(store, id, request.at) else return FakeResponse { status: 404 },
         }
       }
+      ["PUT", "releases", id] => @schedule(store, id, request)
+      ["DELETE", "releases", id] => {
+        if @schedules.get((store, id)) is some(terms)
+            and request.at > terms.publish_at - shop(store).notice {
+          return FakeResponse { status: 409 }
+        }
+
+        _ = @schedules.swap_remove((store, id))
+        @withdrawn.add((store, id))
+        FakeResponse { status: 204 }
+      }
       else => panic("the API has no such call")
     }
   }
+}
+
+// The rules of NOTES.md are checked here, on every order that reaches a store.
+fn FakeStores.schedule(edit self, store: Text, id: Text, request: PeerRequest) -> FakeResponse {
+  var terms = json.try_decode<Terms>(request.body) else panic("an order is well formed")
+  language = @sent(store, terms).language
+  expect terms.publish_at == time.parse(@agreed_moment)
+  expect terms.territories.all(place => shop(store).licenses.words().has("{language}-{place}"))
+  expect @has_approval("ja", request.at) and @has_approval("en", request.at)
+  expect @review(store, terms.submission, request.at)
+    == state("approved", "pages", json.encode(terms.pages))
+
+  if @withdrawn.has((store, id)) or @quirks.has((store, :refuses_schedules)) {
+    return FakeResponse { status: 409 }
+  }
+
+  if @quirks.has((store, :schedules_early)) { terms.publish_at -= 1h }
+  @schedules[(store, id)] = terms
+  FakeResponse { body: json.encode(terms) }
+}
+
+fn FakeStores.has_approval(self, language: Str, now: Moment) -> Bool {
+  @submissions.any(((store, id), submission) => {
+    submission.sent.language == language
+      and @review(store, id, now) is some(review)
+      and review.contains("approved")
+  })
 }
 
 // A review starts when the last page arrives. It rejects any page that has the word "typo".
@@ -73,8 +133,7 @@ fn FakeStores.review(self, store: Text, id: Text, now: Moment) -> Text? {
   var started_at = submission.submitted_at
   for (_, arrived_at) in uploads { started_at = max(started_at, arrived_at) }
 
-  shop = Shop.from_name(store) else panic("the store is one of the sample's")
-  if now < started_at + shop.review_delay { return `{"state":"in_review"}` }
+  if now < started_at + shop(store).review_delay { return `{"state":"in_review"}` }
   if submission.is_failed { return state("failed", "reason", `"out of ink"`) }
   if @quirks.has((store, :rejects_all)) or uploads.any(((text, _)) => text.contains("typo")) {
     return state("rejected", "reason", `"a typo"`)

@@ -7,11 +7,11 @@ import client
 import io
 import settings
 import system
+import ./journal
 import ./pages
 import ./plan { Plan }
+import ./release { Outcome, Refused, Release }
 import ./report
-import ./rules
-import ./staging
 import ./storefront
 
 // Releases a chapter in many storefronts at one moment.
@@ -19,7 +19,7 @@ data Options { command: Command }
 
 type Command =
   | plan(folder: cli.File)  // show each store's deadlines
-  | run(folder: cli.File)   // get the chapter reviewed
+  | run(folder: cli.File)   // get the chapter reviewed, and then schedule or postpone it
 
 Options is cli.Cli { command as "COMMAND" }
 
@@ -29,17 +29,15 @@ fn Command.folder(self) -> Path {
   }
 }
 
-data CannotStart { message: Text }
-
 fn load_plan() -> Plan {
   plan = settings.load(() => {
     folder = cli.given<Options>().command.folder()
     settings.read_json<Plan>("{folder}/release.json")
   }) catch e {
-    fail CannotStart { message: "{e}" }
+    fail Refused { message: "{e}" }
   }
 
-  if plan.problem() is some(problem) { fail CannotStart { message: "release.json: {problem}" } }
+  if plan.problem() is some(problem) { fail Refused { message: "release.json: {problem}" } }
   plan
 }
 
@@ -56,13 +54,25 @@ fn show_plan(folder: Path, plan: Plan) -> u8 {
 
 fn run(folder: Path, plan: Plan) -> u8 {
   stores = storefront.connect(folder, plan) catch e {
-    fail CannotStart { message: "can't call {e.store}: {e.reason}" }
+    fail Refused { message: "can't call {e.store}: {e.reason}" }
   }
 
-  staged = staging.stage(folder, plan, stores)
-  for listing in plan.listings() { Console.print("{listing}: {staged.describe(listing)}") }
-  orders = rules.approved_orders(plan, staged.pages, staged.approvals())
-  if rules.missing_languages(plan, orders).is_empty() { 0 } else { 1 }
+  state: Path = "{folder}/state"
+  _lock = journal.lock(state) catch e {
+    fail Refused {
+      message: if e.reason is :busy { "another run is working on this release" } else { "{e}" },
+    }
+  }
+
+  outcome = Release { folder, state, plan, stores }.run()
+  Console.print(report.outcome(plan, outcome.record, outcome.reviews).trim_end())
+  exit_code(outcome)
+}
+
+fn exit_code(outcome: Outcome) -> u8 {
+  if not outcome.record.unconfirmed_withdrawals().is_empty() { return 3 }
+  if not outcome.is_saved { return 4 }
+  if outcome.record.decision is :go { 0 } else { 1 }
 }
 
 fn perform(command: Command) -> u8 {

@@ -1,8 +1,9 @@
 // These tests run the real main on a simulated machine.
+import tasks
 import time
 import server/scenarios {
-  CommandResult, HostProcess, Peers, checkpoint, remove_file, run_command, set_peer, start_command,
-  wait, write_file,
+  Behavior, CommandResult, HostProcess, Peers, checkpoint, remove_file, run_command, set_peer,
+  set_peer_behavior, set_disk_fault, start_command, wait, write_file,
 }
 import ./fake_stores
 import ./sample { edit_release, write_release }
@@ -160,5 +161,128 @@ test "nothing is sent if a store's token is missing" {
     run = run_command("run ch")
     expect run.exit_code == 2 and run.stderr.contains("can't call panels")
     expect since.outgoing_calls("").is_empty()
+  })
+}
+
+// ## The decision
+
+const everything: List<Text> = ["en at inkwell", "en at panels", "fr at inkwell", "ja at hondana"]
+
+fn break_schedules(store: Str, response: scenarios.PeerResponse) {
+  set_peer_behavior(store, Behavior { path: "/releases", response })
+}
+
+test "when every store approves, each is scheduled for its own territories" {
+  with_release(() => {
+    run = run_command("run ch")
+    expect run.exit_code == 0 and Peers.will_publish() == everything
+    expect run.stdout == """
+      tide-42 goes ahead at 2027-03-01T14:00:00Z.
+
+      TERRITORY  RELEASE TIME             WHERE
+      US         2027-03-01 09:00:00 EST  en at inkwell, en at panels
+      FR         2027-03-01 15:00:00 CET  en at inkwell, fr at inkwell
+      JP         2027-03-01 23:00:00 JST  ja at hondana
+
+      STORE    LANGUAGE  STATE
+      hondana  ja        scheduled
+      inkwell  en        scheduled
+      inkwell  fr        scheduled
+      panels   en        scheduled
+
+      No unconfirmed withdrawals.
+
+      """
+  })
+}
+
+test "a store that hangs doesn't hold up a release that can do without it" {
+  with_release(() => {
+    set_peer("inkwell", :stall)
+    run = run_command("run ch")
+    expect run.exit_code == 0 and Peers.will_publish() == ["en at panels", "ja at hondana"]
+    expect run.stdout.contains("FR         none\n") and time_now() == "11:50"
+  })
+}
+
+test "without an approval for a required language, no store is told to publish" {
+  with_release(() => {
+    Peers.add_quirk("hondana", :rejects_all)
+    since = checkpoint()
+    run = run_command("run ch")
+    expect run.exit_code == 1 and since.outgoing_calls("PUT /releases").is_empty()
+    expect run.stdout.starts_with("tide-42 is postponed: no store approved ja in time.")
+  })
+}
+
+test "a run that starts after the reviews close calls nobody" {
+  with_release(() => {
+    wait(170m)
+    since = checkpoint()
+    expect run_command("run ch").exit_code == 1 and since.outgoing_calls("").is_empty()
+  })
+}
+
+test "if a required store refuses or garbles its schedule, all of them are withdrawn" {
+  quirk: fake_stores.Quirk = each(:refuses_schedules, :schedules_early)
+  with_release(() => {
+    Peers.add_quirk("hondana", quirk)
+    run = run_command("run ch")
+    expect run.exit_code == 1 and Peers.will_publish().is_empty()
+    expect run.stdout.count("withdrawn") == 4
+  })
+}
+
+test "a spare store that schedules an earlier moment is withdrawn without waiting for the others" {
+  with_release(() => {
+    Peers.add_quirk("panels", :schedules_early)
+    break_schedules("hondana", :status(500))
+    process = start_command("run ch")
+    wait(31m)
+    expect Peers.will_publish() == ["en at inkwell", "fr at inkwell"]
+
+    set_peer("hondana", :ok)
+    expect finish(process).exit_code == 0
+  })
+}
+
+test "a required store that goes silent postpones the release before the earliest cutoff" {
+  with_release(() => {
+    break_schedules("hondana", :stall)
+    process = start_command("run ch")
+    wait(175m + 1s)
+    expect Peers.will_publish().is_empty() and process.stderr().contains("is postponed")
+
+    run = finish(process)
+    expect run.exit_code == 3 and time_now() == "12:00"
+    expect run.stdout.contains("ja at hondana may publish in JP at 2027-03-01T14:00:00Z")
+  })
+}
+
+test "a withdrawal is tried again until the store's own cutoff" {
+  with_release(() => {
+    break_schedules("inkwell", :late(1s))
+    process = start_command("run ch")
+    wait(235m)
+    set_peer("inkwell", :ok)
+    expect finish(process).exit_code == 0
+    expect Peers.will_publish() == ["en at panels", "ja at hondana"]
+  })
+}
+
+test "nothing is scheduled unless the record can be saved" {
+  with_release(() => {
+    process = start_command("run ch")
+    wait(1m)
+    set_disk_fault(:full)
+    expect finish(process).exit_code == 2 and Peers.will_publish().is_empty()
+  })
+}
+
+test "of two runs at once, one does the work" {
+  with_release(() => {
+    runs = tasks.map_index(2, _ => run_command("run ch"))
+    expect runs.map(run => run.exit_code).sorted() == [0, 2] and Peers.will_publish() == everything
+    expect runs.any(run => run.stderr.contains("another run is working on this release"))
   })
 }

@@ -9,6 +9,12 @@ pub type Standing =
   | scheduled
   | withdrawn
 
+pub table Standing.describe(self) -> Text {
+  :unconfirmed(reason) => "unconfirmed: {reason}"
+  :scheduled           => "scheduled"
+  :withdrawn           => "withdrawn"
+}
+
 // An order that has been sent, or is about to be.
 pub data Booking {
   id: Text,

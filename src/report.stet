@@ -41,7 +41,7 @@ pub fn outcome(plan: Plan, record: Record, reviews: Map<Listing, Text>) -> Text 
   sections.join("\n")
 }
 
-fn headline(plan: Plan, record: Record) -> Text {
+pub fn headline(plan: Plan, record: Record) -> Text {
   match record.decision {
     :go => "{record.chapter} goes ahead at {utc(plan.release_at)}.\n"
     :postpone(reason) => "{record.chapter} is postponed: {reason}.\n"

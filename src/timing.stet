@@ -20,6 +20,11 @@ pub fn pause(plan: Plan, deadline: Moment) -> Duration {
   min(plan.poll_every.duration, max((deadline - Clock.now()) / 2, 1s))
 }
 
+// Pauses, and returns whether there's still time for another try.
+pub fn wait_to_retry(plan: Plan, deadline: Moment) -> Bool {
+  Clock.now() < deadline and tasks.sleep(pause(plan, deadline)) is :woke and Clock.now() < deadline
+}
+
 pub fn log(message: Str) {
   Log.line("{system.unquoted_line("{time.Timestamp.of(Clock.now().round_down(1s))} {message}")}")
 }

@@ -1,0 +1,19 @@
+// Keeps the record in the release's folder, so that it outlasts a crash.
+import io
+import json
+import ./record { Record }
+
+// Keeps other runs out of this release until the result is dropped.
+pub fn lock(state: Path) -> io.Lock {
+  io.make_folders(state)
+  io.lock("{state}/", 0s)
+}
+
+pub fn load(state: Path) -> Record? {
+  saved = io.read("{state}/record.json") catch io.Error { reason: :missing, .. } { return none }
+  json.decode_saved<Record>(saved)
+}
+
+pub fn save(state: Path, record: Record) {
+  io.save("{state}/record.json", json.pretty(json.encode(record)))
+}

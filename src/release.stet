@@ -1,0 +1,137 @@
+// Takes a release from its reviews to a decision, and sees that decision through.
+import tasks
+import uuid
+import ./journal
+import ./plan { Listing, Plan }
+import ./record { Booking, Record }
+import ./report { utc }
+import ./rules { CurrentPages, Order }
+import ./staging
+import ./storefront { Answer, Storefronts }
+import ./timing
+
+// One release's surroundings. `state` is the folder that has its record.
+pub data Release { folder: Path, state: Path, plan: Plan, stores: Storefronts }
+
+pub data Outcome {
+  record: Record,
+  reviews: Map<Listing, Text> = Map(),
+  is_saved: Bool = true,  // If not, the next run has to work the outcome out again.
+}
+
+// The command stopped before it told any store to publish or to withdraw.
+pub data Refused { message: Text }
+
+pub fn Release.run(self) -> Outcome {
+  if @load() is not none {
+    fail Refused { message: "this release has been run already" }
+  }
+
+  @attempt()
+}
+
+// No store is told to publish until the approvals are enough. So most postponements have nothing to
+// withdraw, and a crash during the long wait for reviews leaves nothing scheduled.
+fn Release.attempt(self) -> Outcome {
+  if Clock.now() >= @plan.reviews_close() {
+    return @unscheduled("the reviews closed at {utc(@plan.reviews_close())}")
+  }
+
+  staged = staging.stage(@folder, @plan, @stores)
+  orders = rules.approved_orders(@plan, staged.pages, staged.approvals())
+  missing = rules.missing_languages(@plan, orders)
+  outcome = if missing.is_empty() {
+    @schedule(orders, staged.pages)
+  } else {
+    @unscheduled("no store approved {missing.join(", ")} in time")
+  }
+
+  reviews = Map.of(@plan.listings(), listing => (listing, staged.describe(listing)))
+  Outcome { ..outcome, reviews }
+}
+
+fn Release.unscheduled(self, reason: Text) -> Outcome {
+  Outcome { record: Record { chapter: @plan.chapter, decision: :postpone(reason) } }
+}
+
+fn Release.schedule(self, orders: [Order], current: CurrentPages) -> Outcome {
+  // The record comes first, so that a crash can't leave a schedule that nobody knows of.
+  opened = record.open(@plan, orders, "{uuid.v4(Random.bytes(16))}")
+  journal.save(@state, opened) catch e { fail Refused { message: "nothing was scheduled: {e}" } }
+
+  decide_by = @plan.decide_by()
+  bookings = timing.until(@plan, decide_by, () => {
+    tasks.map(opened.bookings, booking => {
+      @insist(booking, "schedule", decide_by, () => @stores.schedule(booking))
+    })
+  })
+
+  var answered = Record { ..opened, bookings: bookings else opened.bookings }
+  answered.decide(@plan, current)
+  @carry_out(answered)
+}
+
+// Saves the decision, and withdraws each booking that isn't part of it. A disk that fails doesn't
+// hold up the withdrawals.
+fn Release.carry_out(self, decided: Record) -> Outcome {
+  timing.log(report.headline(@plan, decided).trim_end())
+  is_saved = @try_to_save(decided)
+  if decided.unconfirmed_withdrawals().is_empty() { return Outcome { record: decided, is_saved } }
+
+  bookings = tasks.map(decided.bookings, booking => {
+    if not decided.decision.owes_withdrawal(booking) { return booking }
+    @insist(booking, "withdrawal", booking.cutoff, () => @stores.withdraw(booking))
+  })
+
+  finished = Record { ..decided, bookings }
+  Outcome { record: finished, is_saved: @try_to_save(finished) }
+}
+
+// Asks at least once, and then again until the store answers or the deadline passes. Returns the
+// booking with its new standing.
+fn Release.insist(
+  self,
+  booking: Booking,
+  subject: Str,
+  deadline: Moment,
+  ask: fn() -> Answer,
+) -> Booking {
+  listing = booking.order.listing
+  loop {
+    match ask() {
+      :settled(standing) => {
+        timing.log("{listing}: {standing.describe()}")
+        return Booking { ..booking, standing }
+      }
+      :other_terms => return @disown(booking)
+      :no_answer(reason) => {
+        // This is logged at once, since by the final report it may be too late to call the store.
+        timing.log("{listing}: the {subject} isn't confirmed: {reason}")
+        if not timing.wait_to_retry(@plan, deadline) {
+          return Booking { ..booking, standing: :unconfirmed(reason) }
+        }
+      }
+    }
+  }
+}
+
+// The store may have an earlier moment, so this withdrawal doesn't wait for the decision.
+fn Release.disown(self, booking: Booking) -> Booking {
+  timing.log("{booking.order.listing}: the store scheduled other terms than it was given")
+  is_withdrawn = @stores.withdraw(booking) is :settled(:withdrawn)
+  standing: record.Standing = if is_withdrawn { :withdrawn } else { :unconfirmed("other terms") }
+  Booking { ..booking, standing, has_other_terms: true }
+}
+
+fn Release.load(self) -> Record? {
+  journal.load(@state) catch e { fail Refused { message: "can't read the record: {e}" } }
+}
+
+fn Release.try_to_save(self, latest: Record) -> Bool {
+  journal.save(@state, latest) catch e {
+    timing.log("can't save the record: {e}")
+    return false
+  }
+
+  true
+}
