@@ -45,6 +45,8 @@ pub fn new() -> FakeStores { FakeStores {} }
 
 pub fn FakeStores.add_quirk(edit self, store: Str, quirk: Quirk) { @quirks.add((store, quirk)) }
 
+pub fn FakeStores.agree_on(edit self, moment: Str) { @agreed_moment = moment }
+
 // What will be published if nothing more is done, as in "en at panels".
 pub fn FakeStores.will_publish(self) -> List<Text> {
   @schedules.map(((store, _), terms) => "{@sent(store, terms).language} at {store}").sorted()
@@ -80,6 +82,10 @@ pub FakeStores is Peers {
         }
       }
       ["PUT", "releases", id] => @schedule(store, id, request)
+      ["GET", "releases", id] => {
+        terms = @schedules.get((store, id)) else return FakeResponse { status: 404 }
+        FakeResponse { body: json.encode(terms) }
+      }
       ["DELETE", "releases", id] => {
         if @schedules.get((store, id)) is some(terms)
             and request.at > terms.publish_at - shop(store).notice {

@@ -286,3 +286,89 @@ test "of two runs at once, one does the work" {
     expect runs.any(run => run.stderr.contains("another run is working on this release"))
   })
 }
+
+// ## Running again
+
+// Kills a run while it's scheduling. Every order arrives, apart from those to `store`.
+fn crash_while_waiting_for(store: Str) {
+  break_schedules(store, :status(500))
+  process = start_command("run ch")
+  wait(31m)
+  process.signal(:kill)
+  set_peer(store, :ok)
+}
+
+test "a second run reports the release again, and calls nobody" {
+  with_release(() => {
+    first = run_command("run ch")
+    since = checkpoint()
+    second = run_command("run ch")
+    expect second.exit_code == 0 and second.stdout == first.stdout
+    expect since.outgoing_calls("").is_empty()
+  })
+}
+
+test "a second run won't pass off what's scheduled as a plan that has changed" {
+  change = each(0..4)
+  with_release(() => {
+    expect run_command("run ch").exit_code == 0
+    match change {
+      0 => edit_release("T23:00", "T23:30")
+      1 => edit_release(`["US", "FR"]`, `["US"]`)
+      2 => edit_release("tide-42", "tide-43")
+      else => write_file("ch/en/1.png", "redrawn")
+    }
+
+    since = checkpoint()
+    expect run_command("run ch").exit_code == 2 and since.outgoing_calls("").is_empty()
+  })
+}
+
+test "after a crash, the release goes ahead if enough orders arrived, even past the cutoff" {
+  delay = each(0s, 147m, 3h)
+  with_release(() => {
+    crash_while_waiting_for("panels")
+    wait(delay)
+    expect run_command("run ch").exit_code == 0
+    expect Peers.will_publish() == ["en at inkwell", "fr at inkwell", "ja at hondana"]
+  })
+}
+
+test "after a crash with too few orders, it withdraws them and starts again" {
+  with_release(() => {
+    crash_while_waiting_for("hondana")
+    since = checkpoint()
+    expect run_command("run ch").exit_code == 0 and Peers.will_publish() == everything
+    expect since.outgoing_calls("DELETE").size == 4
+      and since.outgoing_calls("PUT /pages").is_empty()
+  })
+}
+
+test "after a crash and a move to a later moment, nothing stays scheduled for the old one" {
+  with_release(() => {
+    crash_while_waiting_for("panels")
+    edit_release("T23:00", "T23:30")
+    Peers.agree_on("2027-03-01T14:30:00Z")
+    expect run_command("run ch").exit_code == 0 and Peers.will_publish() == everything
+  })
+}
+
+test "a withdrawal that comes too late is reported, and blocks a new attempt" {
+  with_release(() => {
+    crash_while_waiting_for("hondana")
+    wait(4h)
+    edit_release("03-01T23", "03-08T23")
+    for _ in 0..2 {
+      run = run_command("run ch")
+      expect run.exit_code == 3 and run.stdout.count("the store says that it's too late") == 3
+    }
+  })
+}
+
+test "a damaged record isn't taken for an empty one" {
+  with_release(() => {
+    write_file("ch/state/record.json", `{"chapter":`)
+    run = run_command("run ch")
+    expect run.exit_code == 2 and run.stderr.contains("can't read the record")
+  })
+}

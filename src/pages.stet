@@ -3,8 +3,8 @@ import codec
 import io
 import sha256
 import tasks
-import ./plan { Edition }
-import ./rules { PageList }
+import ./plan { Edition, Plan }
+import ./rules { CurrentPages, PageList }
 
 pub data Unreadable { file: Text, reason: Text }
 
@@ -24,6 +24,15 @@ pub fn page_list(folder: Path, edition: Edition) -> PageList {
     _ = tasks.yield_now()  // Reading and hashing hold up the other tasks.
     hash(read(folder, file))
   })
+}
+
+pub fn readable(folder: Path, plan: Plan) -> CurrentPages {
+  var current: CurrentPages = Map()
+  for edition in plan.editions {
+    current[edition.language] = page_list(folder, edition) catch Unreadable(_) { continue }
+  }
+
+  current
 }
 
 // Returns the file's contents only if they still have this hash, so that a page that's edited

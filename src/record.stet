@@ -88,6 +88,13 @@ pub fn Record.decide(edit self, plan: Plan, current: CurrentPages) {
   }
 }
 
+// Whether what's scheduled is still a release that the plan and the pages call for.
+pub fn Record.fits(self, plan: Plan, current: CurrentPages) -> Bool {
+  orders = @scheduled_orders()
+  orders.all(order => rules.still_holds(plan, current, order))
+    and rules.missing_languages(plan, orders).is_empty()
+}
+
 // Whether the booking is part of a release that's going ahead.
 pub fn Decision.keeps(self, booking: Booking) -> Bool {
   self is :go and booking.standing is :scheduled

@@ -2,6 +2,7 @@
 import tasks
 import uuid
 import ./journal
+import ./pages
 import ./plan { Listing, Plan }
 import ./record { Booking, Record }
 import ./report { utc }
@@ -22,9 +23,12 @@ pub data Outcome {
 // The command stopped before it told any store to publish or to withdraw.
 pub data Refused { message: Text }
 
+// Finishes any earlier attempt first. A new one starts only once that's wholly withdrawn.
 pub fn Release.run(self) -> Outcome {
-  if @load() is not none {
-    fail Refused { message: "this release has been run already" }
+  if @load() is some(earlier) {
+    outcome = @resume(earlier)
+    is_clear = outcome.record.bookings.all(booking => booking.standing is :withdrawn)
+    if not is_clear or Clock.now() >= @plan.reviews_close() { return outcome }
   }
 
   @attempt()
@@ -66,7 +70,42 @@ fn Release.schedule(self, orders: [Order], current: CurrentPages) -> Outcome {
     })
   })
 
-  var answered = Record { ..opened, bookings: bookings else opened.bookings }
+  @decide(Record { ..opened, bookings: bookings else opened.bookings }, current)
+}
+
+fn Release.resume(self, earlier: Record) -> Outcome {
+  match earlier.decision {
+    :undecided => @recover(earlier)
+    :postpone(_) => @carry_out(earlier)
+    :go => {
+      if not earlier.fits(@plan, pages.readable(@folder, @plan)) {
+        fail Refused {
+          message: "release.json or the pages have changed, and the stores will still publish what "
+            + "was scheduled. Withdraw that first",
+        }
+      }
+
+      @carry_out(earlier)
+    }
+  }
+}
+
+// The last run died while it was scheduling, so this asks the stores which orders reached them.
+// Withdrawing them all without asking could split a release that's whole and past a cutoff.
+fn Release.recover(self, earlier: Record) -> Outcome {
+  current = pages.readable(@folder, @plan)
+  deadline = @plan.recover_by(Clock.now())
+  bookings = timing.until(@plan, deadline, () => {
+    tasks.map(earlier.bookings, booking => {
+      if not rules.still_holds(@plan, current, booking.order) { return booking }
+      @insist(booking, "schedule", deadline, () => @stores.look_up(booking))
+    })
+  })
+
+  @decide(Record { ..earlier, bookings: bookings else earlier.bookings }, current)
+}
+
+fn Release.decide(self, take answered: Record, current: CurrentPages) -> Outcome {
   answered.decide(@plan, current)
   @carry_out(answered)
 }
@@ -124,7 +163,12 @@ fn Release.disown(self, booking: Booking) -> Booking {
 }
 
 fn Release.load(self) -> Record? {
-  journal.load(@state) catch e { fail Refused { message: "can't read the record: {e}" } }
+  saved = journal.load(@state) catch e { fail Refused { message: "can't read the record: {e}" } }
+  if saved is some(earlier) and earlier.chapter != @plan.chapter {
+    fail Refused { message: "this folder is for {earlier.chapter}. Each chapter needs its own" }
+  }
+
+  saved
 }
 
 fn Release.try_to_save(self, latest: Record) -> Bool {

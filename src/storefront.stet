@@ -139,6 +139,16 @@ pub fn Storefronts.schedule(self, booking: Booking) -> Answer {
   confirmation(terms, response)
 }
 
+// Asks whether the booking is scheduled, and changes nothing.
+pub fn Storefronts.look_up(self, booking: Booking) -> Answer {
+  response = @send(booking, web.Request {}) catch e { return e }
+  if response.status == 404 {
+    return :settled(:unconfirmed("the store has no such schedule"))
+  }
+
+  confirmation(@terms(booking.order), response)
+}
+
 fn confirmation(terms: Terms, response: web.Response) -> Answer {
   if response.status is not 200 | 201 { return unexpected(response) }
   held = response.parse_json<Terms>() catch e { return :no_answer(e.operator_message()) }
