@@ -1,4 +1,4 @@
-// sameday plan|run FOLDER
+// sameday plan|run|withdraw FOLDER
 //
 // Stages a comic chapter with many storefronts for one release moment. README.md describes the
 // release's folder.
@@ -19,13 +19,18 @@ data Options { command: Command }
 
 type Command =
   | plan(folder: cli.File)  // show each store's deadlines
-  | run(folder: cli.File)   // get the chapter reviewed, and then schedule or postpone it
+  | run(folder: cli.File)  // get the chapter reviewed, and then schedule or postpone it
+  | withdraw(folder: cli.File, Withdraw)  // postpone a release that was scheduled
+
+data Withdraw is cli.Cli {
+  force: Bool,  // even if some stores are past their cutoff
+}
 
 Options is cli.Cli { command as "COMMAND" }
 
 fn Command.folder(self) -> Path {
   match self {
-    :plan(folder) | :run(folder) => folder.path()
+    :plan(folder) | :run(folder) | :withdraw(folder, _) => folder.path()
   }
 }
 
@@ -52,7 +57,8 @@ fn show_plan(folder: Path, plan: Plan) -> u8 {
   0
 }
 
-fn run(folder: Path, plan: Plan) -> u8 {
+// Does the work while no other run can, and prints its report.
+fn work_on(folder: Path, plan: Plan, work: fn(Release) -> Outcome fails Refused) -> Outcome {
   stores = storefront.connect(folder, plan) catch e {
     fail Refused { message: "can't call {e.store}: {e.reason}" }
   }
@@ -64,15 +70,15 @@ fn run(folder: Path, plan: Plan) -> u8 {
     }
   }
 
-  outcome = Release { folder, state, plan, stores }.run()
+  outcome = work(Release { folder, state, plan, stores })
   Console.print(report.outcome(plan, outcome.record, outcome.reviews).trim_end())
-  exit_code(outcome)
+  outcome
 }
 
-fn exit_code(outcome: Outcome) -> u8 {
+fn exit_code(outcome: Outcome, if_postponed: u8) -> u8 {
   if not outcome.record.unconfirmed_withdrawals().is_empty() { return 3 }
   if not outcome.is_saved { return 4 }
-  if outcome.record.decision is :go { 0 } else { 1 }
+  if outcome.record.decision is :go { 0 } else { if_postponed }
 }
 
 fn perform(command: Command) -> u8 {
@@ -82,7 +88,13 @@ fn perform(command: Command) -> u8 {
   with Http = client.new_pool(quiet: true) {
     match command {
       :plan(folder) => show_plan(folder.path(), plan)
-      :run(folder) => run(folder.path(), plan)
+      :run(folder) => {
+        exit_code(work_on(folder.path(), plan, release => release.run()), if_postponed: 1)
+      }
+      :withdraw(folder, options) => {
+        outcome = work_on(folder.path(), plan, release => release.withdraw(options.force))
+        exit_code(outcome, if_postponed: 0)
+      }
     }
   }
 }

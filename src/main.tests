@@ -372,3 +372,43 @@ test "a damaged record isn't taken for an empty one" {
     expect run.exit_code == 2 and run.stderr.contains("can't read the record")
   })
 }
+
+// ## Withdrawing by hand
+
+test "a release can be withdrawn, and scheduled again for the same moment" {
+  with_release(() => {
+    expect run_command("withdraw ch").exit_code == 0
+    expect run_command("run ch").exit_code == 0
+
+    withdrawal = run_command("withdraw ch")
+    expect withdrawal.exit_code == 0 and Peers.will_publish().is_empty()
+    expect withdrawal.stdout.starts_with("tide-42 is postponed: it was withdrawn by hand.")
+    expect run_command("run ch").exit_code == 0 and Peers.will_publish() == everything
+  })
+}
+
+test "past the earliest cutoff, it takes --force to split a release" {
+  with_release(() => {
+    expect run_command("run ch").exit_code == 0
+    wait(151m)
+    expect run_command("withdraw ch").exit_code == 2 and Peers.will_publish() == everything
+
+    forced = run_command("withdraw ch --force")
+    expect forced.exit_code == 3 and Peers.will_publish() == ["ja at hondana"]
+    expect forced.stdout.contains("ja at hondana may publish in JP")
+  })
+}
+
+test "a store that's taken out of the plan is still owed its withdrawal" {
+  with_release(() => {
+    expect run_command("run ch").exit_code == 0
+    edit_release(`"name": "panels"`, `"name": "other"`)
+    write_file("ch/tokens/other", "token")
+    withdrawal = run_command("withdraw ch")
+    expect withdrawal.exit_code == 3
+      and withdrawal.stdout.contains("en at panels may publish in US")
+
+    edit_release(`"name": "other"`, `"name": "panels"`)
+    expect run_command("withdraw ch").exit_code == 0 and Peers.will_publish().is_empty()
+  })
+}

@@ -116,3 +116,10 @@ pub fn Record.unconfirmed_withdrawals(self) -> List<Booking> {
 
   @bookings.filter(booking => @decision.owes_withdrawal(booking))
 }
+
+// Returns a booking that's meant to publish and can no longer be withdrawn.
+pub fn Record.first_missed_cutoff(self, now: Moment) -> read Booking? {
+  @bookings.first_where(booking => {
+    now > booking.cutoff and (@decision is :undecided or @decision.keeps(booking))
+  })
+}

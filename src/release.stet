@@ -34,6 +34,24 @@ pub fn Release.run(self) -> Outcome {
   @attempt()
 }
 
+// Postpones a release by hand, or tries its unconfirmed withdrawals again.
+pub fn Release.withdraw(self, is_forced: Bool) -> Outcome {
+  earlier = @load() else return @unscheduled("nothing was ever scheduled")
+  if earlier.decision is :postpone(_) { return @carry_out(earlier) }
+
+  if earlier.first_missed_cutoff(Clock.now()) is some(booking) and not is_forced {
+    fail Refused {
+      message: "the cutoff for {booking.order.listing} was {utc(booking.cutoff)}, so the others "
+        + "would be withdrawn without it. To do that anyway, add --force",
+    }
+  }
+
+  // Unless this is saved, the next run would report a release that's no longer there.
+  postponed = Record { ..earlier, decision: :postpone("it was withdrawn by hand") }
+  journal.save(@state, postponed) catch e { fail Refused { message: "nothing was withdrawn: {e}" } }
+  @carry_out(postponed)
+}
+
 // No store is told to publish until the approvals are enough. So most postponements have nothing to
 // withdraw, and a crash during the long wait for reviews leaves nothing scheduled.
 fn Release.attempt(self) -> Outcome {
