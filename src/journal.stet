@@ -1,6 +1,7 @@
 // Keeps the record in the release's folder, so that it outlasts a crash.
 import io
 import json
+import tasks
 import ./record { Record }
 
 // Keeps other runs out of this release until the result is dropped.
@@ -14,6 +15,7 @@ pub fn load(state: Path) -> Record? {
   json.decode_saved<Record>(saved)
 }
 
+// This works after a signal too.
 pub fn save(state: Path, record: Record) {
-  io.save("{state}/record.json", json.pretty(json.encode(record)))
+  tasks.uncanceled(30s, () => io.save("{state}/record.json", json.pretty(json.encode(record))))
 }

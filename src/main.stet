@@ -6,6 +6,7 @@ import cli
 import client
 import io
 import settings
+import sockets
 import system
 import ./journal
 import ./pages
@@ -13,6 +14,9 @@ import ./plan { Plan }
 import ./release { Outcome, Refused, Release }
 import ./report
 import ./storefront
+
+// This is long enough for a last try at each withdrawal, and for the saves around it.
+const grace_period = 3m
 
 // Releases a chapter in many storefronts at one moment.
 data Options { command: Command }
@@ -70,7 +74,12 @@ fn work_on(folder: Path, plan: Plan, work: fn(Release) -> Outcome fails Refused)
     }
   }
 
-  outcome = work(Release { folder, state, plan, stores })
+  // A signal cancels the work, which then withdraws what it has to. The exit code still gives the
+  // outcome, since whoever stopped the run needs to know whether a store may publish.
+  (outcome, _) = sockets.until_signal([:int, :term, :hup], grace_period, () => {
+    work(Release { folder, state, plan, stores })
+  })
+
   Console.print(report.outcome(plan, outcome.record, outcome.reviews).trim_end())
   outcome
 }

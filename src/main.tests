@@ -412,3 +412,50 @@ test "a store that's taken out of the plan is still owed its withdrawal" {
     expect run_command("withdraw ch").exit_code == 0 and Peers.will_publish().is_empty()
   })
 }
+
+// ## Signals
+
+test "Ctrl-C during the reviews schedules nothing, and the next run carries on" {
+  with_release(() => {
+    process = start_command("run ch")
+    wait(21m)  // Both required languages are approved by now.
+    process.signal(:int)
+    run = finish(process)
+    expect run.exit_code == 1 and run.stdout.contains("the run was interrupted")
+    expect Peers.will_publish().is_empty()
+
+    since = checkpoint()
+    expect run_command("run ch").exit_code == 0
+    expect since.outgoing_calls("PUT").size == since.outgoing_calls("PUT /releases").size
+  })
+}
+
+test "a signal during the scheduling withdraws everything, and reports what it couldn't" {
+  with_release(() => {
+    break_schedules("panels", :stall)
+    process = start_command("run ch")
+    wait(31m)
+    process.signal(:term)
+    run = finish(process)
+    expect run.exit_code == 3 and run.stdout.contains("en at panels may publish in US")
+    expect Peers.will_publish().is_empty() and time_now() < "09:33"
+
+    set_peer("panels", :ok)
+    expect run_command("withdraw ch").exit_code == 0
+  })
+}
+
+test "a signal while it's asking what a crash left doesn't split the release" {
+  with_release(() => {
+    crash_while_waiting_for("panels")
+    wait(3h)
+    break_schedules("hondana", :stall)
+    process = start_command("run ch")
+    wait(5s)
+    process.signal(:int)
+    expect finish(process).stderr.contains("stores may still publish")
+
+    set_peer("hondana", :ok)
+    expect run_command("run ch").exit_code == 0 and Peers.will_publish().size == 3
+  })
+}

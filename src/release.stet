@@ -11,6 +11,8 @@ import ./staging
 import ./storefront { Answer, Storefronts }
 import ./timing
 
+const interrupted = "the run was interrupted"
+
 // One release's surroundings. `state` is the folder that has its record.
 pub data Release { folder: Path, state: Path, plan: Plan, stores: Storefronts }
 
@@ -28,7 +30,9 @@ pub fn Release.run(self) -> Outcome {
   if @load() is some(earlier) {
     outcome = @resume(earlier)
     is_clear = outcome.record.bookings.all(booking => booking.standing is :withdrawn)
-    if not is_clear or Clock.now() >= @plan.reviews_close() { return outcome }
+    if not is_clear or tasks.is_canceled() or Clock.now() >= @plan.reviews_close() {
+      return outcome
+    }
   }
 
   @attempt()
@@ -62,7 +66,9 @@ fn Release.attempt(self) -> Outcome {
   staged = staging.stage(@folder, @plan, @stores)
   orders = rules.approved_orders(@plan, staged.pages, staged.approvals())
   missing = rules.missing_languages(@plan, orders)
-  outcome = if missing.is_empty() {
+  outcome = if tasks.is_canceled() {
+    @unscheduled(interrupted)
+  } else if missing.is_empty() {
     @schedule(orders, staged.pages)
   } else {
     @unscheduled("no store approved {missing.join(", ")} in time")
@@ -88,7 +94,10 @@ fn Release.schedule(self, orders: [Order], current: CurrentPages) -> Outcome {
     })
   })
 
-  @decide(Record { ..opened, bookings: bookings else opened.bookings }, current)
+  var answered = Record { ..opened, bookings: bookings else opened.bookings }
+  answered.decide(@plan, current)
+  if tasks.is_canceled() { answered.decision = :postpone(interrupted) }
+  @carry_out(answered)
 }
 
 fn Release.resume(self, earlier: Record) -> Outcome {
@@ -120,10 +129,11 @@ fn Release.recover(self, earlier: Record) -> Outcome {
     })
   })
 
-  @decide(Record { ..earlier, bookings: bookings else earlier.bookings }, current)
-}
+  if tasks.is_canceled() {
+    fail Refused { message: "{interrupted}, and stores may still publish. Run it again" }
+  }
 
-fn Release.decide(self, take answered: Record, current: CurrentPages) -> Outcome {
+  var answered = Record { ..earlier, bookings: bookings else earlier.bookings }
   answered.decide(@plan, current)
   @carry_out(answered)
 }
@@ -137,7 +147,11 @@ fn Release.carry_out(self, decided: Record) -> Outcome {
 
   bookings = tasks.map(decided.bookings, booking => {
     if not decided.decision.owes_withdrawal(booking) { return booking }
-    @insist(booking, "withdrawal", booking.cutoff, () => @stores.withdraw(booking))
+
+    // A signal ends the retries, but every store is still asked once.
+    @insist(booking, "withdrawal", booking.cutoff, () => {
+      tasks.uncanceled(1m, () => @stores.withdraw(booking))
+    })
   })
 
   finished = Record { ..decided, bookings }
