@@ -459,3 +459,86 @@ test "a signal while it's asking what a crash left doesn't split the release" {
     expect run_command("run ch").exit_code == 0 and Peers.will_publish().size == 3
   })
 }
+
+// ## Failures at any point
+
+// Compares what a command reported with what the stores will really do.
+fn expect_truthful(run: CommandResult) {
+  actual = Peers.will_publish()
+  rows = run.stdout.lines().map(line => line.words().list())
+  reported = rows.filter_map(row => {
+    if row is [store, language, "scheduled"] { "{language} at {store}" } else { none }
+  })
+
+  expect reported.all(listing => actual.has(listing))
+  if run.stdout.contains("goes ahead") {
+    expect actual.has("ja at hondana") and actual.any(listing => listing.starts_with("en"))
+  }
+
+  // A command that was killed, or that couldn't start, prints no report.
+  if run.stdout != "" {
+    expect actual.all(
+      listing => reported.has(listing) or run.stdout.contains("{listing} may publish")
+    )
+    expect (run.exit_code == 3) == run.stdout.contains("may publish")
+  }
+}
+
+// Leaves every listing approved, so that a simulation spends its faults on what follows.
+fn finish_reviews() {
+  process = start_command("run ch")
+  wait(1m)
+  process.signal(:kill)
+  wait(30m)
+}
+
+test "whatever fails in a whole run, its report is true" {
+  set_time_limit(120s)
+  with_release(() => { expect_truthful(simulate(() => run_command("run ch"))) })
+}
+
+test "whatever fails while it schedules, the next run leaves a whole release or none" {
+  set_time_limit(120s)
+  with_release(() => {
+    finish_reviews()
+    expect_truthful(simulate(() => run_command("run ch")))
+
+    had_time = time.format(Clock.now()) < "2027-03-01T11:45"
+    run = run_command("run ch")
+    expect_truthful(run)
+    expect run.stdout != ""
+    if had_time { expect run.exit_code == 0 }
+  })
+}
+
+test "whatever fails in a postponement, no store is forgotten" {
+  set_time_limit(120s)
+  with_release(() => {
+    finish_reviews()
+    Peers.add_quirk("hondana", :refuses_schedules)
+    expect_truthful(simulate(() => run_command("run ch")))
+
+    withdrawal = run_command("withdraw ch --force")
+    expect_truthful(withdrawal)
+    expect withdrawal.stdout.contains("is postponed")
+  })
+}
+
+test "whatever fails in a withdrawal by hand, a second one finishes it" {
+  set_time_limit(120s)
+  with_release(() => {
+    expect run_command("run ch").exit_code == 0
+    expect_truthful(simulate(() => run_command("withdraw ch")))
+    expect run_command("withdraw ch").exit_code == 0 and Peers.will_publish().is_empty()
+  })
+}
+
+test "flaky stores don't stop a release that has hours to spare" {
+  set_time_limit(120s)
+  with_release(() => {
+    for name in sample.store_names { set_peer(name, :flaky(30)) }
+    run = simulate(only: [], () => run_command("run ch"))
+    expect_truthful(run)
+    expect run.exit_code == 0
+  })
+}
