@@ -5,3 +5,4 @@ limits src/main.stet
   may read $1
   may edit $1/state
   may connect to config
+  only src/main, src/storefront may use network

@@ -15,6 +15,9 @@ import ./release { Outcome, Refused, Release }
 import ./report
 import ./storefront
 
+// Only an attempt tells a store to publish, so its claims cover every order.
+claim never uses storefront.Storefronts.schedule except [release.Release.attempt]
+
 // This is long enough for a last try at each withdrawal, and for the saves around it.
 const grace_period = 3m
 

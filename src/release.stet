@@ -59,6 +59,31 @@ pub fn Release.withdraw(self, is_forced: Bool) -> Outcome {
 // No store is told to publish until the approvals are enough. So most postponements have nothing to
 // withdraw, and a crash during the long wait for reviews leaves nothing scheduled.
 fn Release.attempt(self) -> Outcome {
+  // An order is for the agreed moment, and for its store's own territories.
+  claim before Storefronts.schedule(_, booking) { rules.is_agreed(@plan, booking.order) }
+
+  // It's for the pages as they were last read, and its own store approved exactly those.
+  claim before Storefronts.schedule(_, booking) {
+    any staging.stage(_, _, _) returned staged {
+      rules.is_approved(staged.pages, staged.approvals(), booking.order)
+    }
+  }
+
+  // None is sent unless every required language has such an approval.
+  claim before Storefronts.schedule(_, _) {
+    any staging.stage(_, _, _) returned staged {
+      rules.has_every_required_language(
+        @plan,
+        rules.approved_orders(@plan, staged.pages, staged.approvals()),
+      )
+    }
+  }
+
+  // It's on disk before it's sent.
+  claim before Storefronts.schedule(_, booking) {
+    any journal.save(_, saved) returned _ { saved.bookings.has(booking) }
+  }
+
   if Clock.now() >= @plan.reviews_close() {
     return @unscheduled("the reviews closed at {utc(@plan.reviews_close())}")
   }

@@ -2,7 +2,7 @@
 import time
 import tzdata
 import unicode
-import ./plan { Listing, Plan }
+import ./plan { Listing, Name, Plan }
 import ./record { Booking, Record }
 
 pub fn utc(moment: Moment) -> Text { "{time.Timestamp.of(moment)}" }
@@ -67,7 +67,7 @@ fn territory_table(plan: Plan, record: Record) -> Text {
   unicode.format_table(rows, [])
 }
 
-fn listings_in(territory: Text, bookings: [Booking]) -> List<Text> {
+fn listings_in(territory: Name, bookings: [Booking]) -> List<Text> {
   bookings
     .filter(booking => booking.order.territories.has(territory))
     .map(booking => booking.order.listing.text())
