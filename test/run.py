@@ -1,0 +1,99 @@
+#!/usr/bin/env python3
+# Runs the built program, $PROGRAM, against stand-in stores on $PORT, with real sockets and signals.
+import datetime
+import json
+import os
+import pathlib
+import signal
+import subprocess
+import time
+
+from stand_in import Stores
+
+PROGRAM = os.environ["PROGRAM"]
+stores = Stores(int(os.environ["PORT"]))
+release_at = datetime.datetime.now(datetime.timezone.utc) + datetime.timedelta(days=1)
+
+
+def write_release(name, store_count, language_count, page_count, page_size):
+    folder = pathlib.Path(name)
+    (folder / "tokens").mkdir(parents=True)
+    plan = {
+        "chapter": name,
+        "release_at": release_at.isoformat(),
+        "poll_every": "500ms",
+        "territories": {"JP": "Asia/Tokyo", "BR": "America/Sao_Paulo"},
+        "editions": [],
+        "stores": [],
+    }
+    for language in range(language_count):
+        pages = [f"l{language}-{page}.png" for page in range(page_count)]
+        for page in pages:
+            (folder / page).write_bytes(os.urandom(page_size))
+        plan["editions"].append({"language": f"l{language}", "required": True, "pages": pages})
+
+    for number in range(store_count):
+        store = f"s{number}"
+        (folder / "tokens" / store).write_text(f"token-of-{store}\n")
+        plan["stores"].append({
+            "name": store,
+            "url": f"http://127.0.0.1:{stores.server_port}/{store}",
+            "upload_time": "1m",
+            "review_delay": "1m",
+            "cutoff": f"{number + 1}m",
+            "licenses": {
+                f"l{number % language_count}": ["JP"],
+                f"l{(number + 1) % language_count}": ["BR"],
+            },
+        })
+
+    (folder / "release.json").write_text(json.dumps(plan))
+    return plan
+
+
+def expect_exit(code, *arguments):
+    run = subprocess.run([PROGRAM, *arguments], capture_output=True, text=True, timeout=300)
+    assert run.returncode == code, run
+    return run.stdout
+
+
+def a_large_release_goes_ahead_and_is_withdrawn():
+    plan = write_release("large", store_count=40, language_count=12, page_count=30, page_size=200_000)
+    assert expect_exit(0, "run", "large").startswith("large goes ahead")
+
+    licenses = {store["name"]: store["licenses"] for store in plan["stores"]}
+    assert len(stores.schedules) == 80
+    for (store, _), terms in stores.schedules.items():
+        submission = stores.submissions[store, terms["submission"]]
+        assert datetime.datetime.fromisoformat(terms["publish_at"].replace("Z", "+00:00")) == release_at
+        assert terms["territories"] == licenses[store][submission["language"]]
+        assert terms["pages"] == submission["pages"]
+
+    assert "No unconfirmed withdrawals" in expect_exit(0, "withdraw", "large")
+    assert not stores.schedules
+
+
+def a_signal_withdraws_what_it_can():
+    write_release("small", store_count=2, language_count=2, page_count=2, page_size=100)
+    stores.broken.add("s1")
+    process = subprocess.Popen([PROGRAM, "run", "small"], stdout=subprocess.PIPE, text=True)
+    try:
+        give_up_at = time.time() + 60
+        while len(stores.schedules) < 4:
+            assert time.time() < give_up_at
+            time.sleep(0.05)
+        process.send_signal(signal.SIGTERM)
+        report, _ = process.communicate(timeout=60)
+    finally:
+        process.kill()
+
+    assert process.returncode == 3 and report.count("at s1 may publish") == 2, report
+    assert {store for store, _ in stores.schedules} == {"s1"}
+
+    stores.broken.clear()
+    expect_exit(0, "withdraw", "small")
+    assert not stores.schedules
+
+
+a_large_release_goes_ahead_and_is_withdrawn()
+a_signal_withdraws_what_it_can()
