@@ -154,6 +154,26 @@ test "a store that approves a different page list hasn't approved" {
   })
 }
 
+test "an approval that's taken back no longer counts, but one outlasts an outage" {
+  with_release(() => {
+    process = start_command("run ch")
+    wait(21m)
+    Peers.add_quirk("hondana", :rejects_all)
+    set_peer("panels", :down)
+    run = finish(process)
+    expect run.exit_code == 1 and run.stdout.contains("hondana  ja        rejected: a typo")
+    expect run.stdout.contains("panels   en        approved")
+  })
+}
+
+test "an approval in the last seconds is heard, however seldom it polls" {
+  with_release(() => {
+    wait(155m - 5s)
+    expect run_command("run ch").exit_code == 0
+    expect Peers.will_publish() == ["en at panels", "ja at hondana"]
+  })
+}
+
 test "nothing is sent if a store's token is missing" {
   with_release(() => {
     remove_file("ch/tokens/panels")
