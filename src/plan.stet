@@ -121,6 +121,7 @@ pub fn Plan.cutoff_of(self, store: Store) -> Moment { @release_at - store.cutoff
 pub fn Plan.earliest_cutoff(self) -> Moment {
   claim every store in @stores { result <= @cutoff_of(store) }
   claim result <= @release_at
+  claim result == @release_at or any store in @stores { result == @cutoff_of(store) }
 
   var earliest = @release_at
   for store in @stores { earliest = min(earliest, @cutoff_of(store)) }
@@ -133,6 +134,8 @@ pub fn Plan.decide_by(self) -> Moment {
     result <= @release_at - store.cutoff.duration - @margin.duration
   }
 
+  claim result == @earliest_cutoff() - @margin.duration
+
   @earliest_cutoff() - @margin.duration
 }
 
@@ -143,6 +146,7 @@ pub fn Plan.reviews_close(self) -> Moment { @decide_by() - @margin.duration }
 // is, the stores get some time to say what they have.
 pub fn Plan.recover_by(self, now: Moment) -> Moment {
   claim if now <= @earliest_cutoff() { result <= @earliest_cutoff() }
+  claim result >= @decide_by()
 
   time_left = @earliest_cutoff() - now
   if time_left < 0s { now + 30s } else { max(@decide_by(), now + time_left / 2) }
