@@ -14,3 +14,29 @@
 5. The decision comes before the earliest cutoff, while every store can still withdraw.
 6. A store that may have been told to publish is never forgotten. After a postponement it has either
    confirmed the withdrawal, or is reported as unconfirmed.
+
+## Other rules
+- A run decides as soon as every store has approved and confirmed. Until then, even a store that
+  isn't needed gets all the time there is.
+- Lead times are estimates. A store that's past its "start by" is still tried, with a warning. One
+  page's upload is given the store's whole `upload_time` and 10 seconds more, and is then retried.
+- A `failed` review is resubmitted as it is. A `rejected` one waits for its pages to change.
+- A store can take an approval back, but an approval outlasts an outage.
+- A language with a page that can't be read has no approval.
+- release.json and the tokens are read once, at the start. The pages are read at every poll, until
+  scheduling begins. An edit after that isn't published.
+- A store that says it scheduled another moment, other territories or other pages is withdrawn at
+  once, and doesn't count.
+- A withdrawal is retried until that store's own cutoff, so a run may outlast its decision by hours.
+  Each failure is logged as it happens. A signal ends the retries after one try at each store.
+- After a release has gone ahead, `run` reports it again from the record. If the plan or the pages no
+  longer fit it, `run` refuses, and the stores keep what they have until `withdraw`.
+- After a postponement, `run` starts a new attempt if the reviews are still open, but only once
+  every earlier order is confirmed as withdrawn. If a store never will confirm, settle it with that
+  store, and then delete `state/`.
+- After a crash during scheduling, `run` asks the stores what they have, and goes ahead with just
+  those if they're enough. If not, it postpones.
+- `withdraw` refuses without `--force` once a scheduled store is past its cutoff. It also refuses if
+  it can't save that it has postponed a release.
+- An order can only be withdrawn while its store has the same name and url in release.json.
+- One run works on a folder at a time. Two copies of a folder know nothing of each other.

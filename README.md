@@ -1,3 +1,101 @@
 # sameday
 
-Stages a comic chapter with many storefronts for one release moment.
+Stages a comic chapter with many storefronts for one release moment. It uploads, polls and resubmits
+at all the stores at once. Before the earliest cutoff it either goes ahead or postpones everything,
+and then reports each territory's release time and any withdrawal that a store hasn't confirmed.
+
+Build it with `stet release -o out/sameday`, and keep the files in out/ together.
+
+    sameday plan FOLDER                 # show each store's lead time and deadlines
+    sameday run FOLDER                  # get the chapter reviewed, then schedule or postpone it
+    sameday withdraw FOLDER [--force]   # postpone by hand, or retry unconfirmed withdrawals
+
+## A release's folder
+Each chapter has a folder with its pages, a file `tokens/NAME` with each store's bearer token, and
+this `release.json`. The program keeps its record in `state/`.
+
+```json
+{
+  "chapter": "tide-42",
+  "release_at": "2030-03-01T23:00:00+09:00",
+  "territories": {"JP": "Asia/Tokyo", "US": "America/New_York", "FR": "Europe/Paris"},
+  "editions": [
+    {"language": "ja", "required": true, "pages": ["ja/1.png", "ja/2.png"]},
+    {"language": "en", "required": true, "pages": ["en/1.png", "en/2.png"]},
+    {"language": "fr", "required": false, "pages": ["fr/1.png", "fr/2.png"]}
+  ],
+  "stores": [
+    {"name": "hondana", "url": "https://hondana.example/v1", "licenses": {"ja": ["JP"]},
+     "upload_time": "10m", "review_delay": "1d", "cutoff": "2h"},
+    {"name": "inkwell", "url": "https://inkwell.example/v1",
+     "licenses": {"en": ["US", "FR"], "fr": ["FR"]},
+     "upload_time": "5m", "review_delay": "6h", "cutoff": "30m"}
+  ]
+}
+```
+
+A store's `cutoff` is how long before the release it stops taking withdrawals, and its lead time is
+`upload_time` plus `review_delay`. You can also set `poll_every` (30s by default) and `margin` (5m).
+For that file, `sameday plan` prints this, and warns of any language whose pages aren't there yet:
+
+    STORE    LANGUAGES  LEAD TIME  START BY              WITHDRAW BY
+    hondana  ja         24h10m0s   2030-02-28T11:40:00Z  2030-03-01T12:00:00Z
+    inkwell  en fr      6h5m0s     2030-03-01T05:45:00Z  2030-03-01T13:30:00Z
+
+    Reviews close    2030-03-01T11:50:00Z
+    Decision due     2030-03-01T11:55:00Z
+    Earliest cutoff  2030-03-01T12:00:00Z
+    Release          2030-03-01T14:00:00Z
+
+## What a run does
+1. **Reviews,** until every store has approved or it's two margins before the earliest cutoff. To
+   correct a page, or supply a late one, just save the file. That language is submitted again.
+2. **Scheduling,** only if every required language has an approving store, and until one margin
+   before the earliest cutoff at the latest.
+3. **The decision.** It goes ahead if every required language has a store that confirmed its
+   schedule, and withdraws the orders that weren't confirmed. Otherwise it withdraws them all.
+
+Progress goes to standard error, and the report to standard output. Ctrl-C before the decision
+postpones. **If a run is killed or the machine stops, run it again before the earliest cutoff,** as
+some stores may have been scheduled and others not.
+
+| Exit code | Meaning |
+|-|-|
+| 0 | The release goes ahead. For `withdraw`, nothing is left scheduled |
+| 1 | It's postponed, and nothing is left scheduled |
+| 2 | The command stopped without telling any store to publish or withdraw, and says why |
+| 3 | A withdrawal is unconfirmed, so that store may publish. The report says what was decided |
+| 4 | The report is true, but couldn't be saved. Mend the disk, and run `run` again after a release or `withdraw` after a postponement |
+
+## What a store has to provide
+Every call is safe to repeat. test/stand_in.py is a small store that does this.
+
+| Call | What it does |
+|-|-|
+| `PUT /submissions/ID` | Takes `{chapter, language, pages}`, where each page is a SHA-256 hash in hex. It restarts a review that failed, and answers as `GET` does |
+| `GET /submissions/ID` | Answers 404, or with a `state`: `needs_pages` with `missing`, `in_review`, `approved` with the `pages` that were reviewed, or `rejected` or `failed` with a `reason` |
+| `PUT /pages/HASH` | Takes a page's bytes. A review starts when no page is missing |
+| `PUT /releases/ID` | Schedules `{submission, pages, publish_at, territories}`, and answers 200 or 201 with what it scheduled, or 409 to refuse |
+| `GET /releases/ID` | Answers with what's scheduled, or 404 |
+| `DELETE /releases/ID` | Answers 200 or 204 once it's withdrawn, or 409 if it's too late. **The store has to refuse that ID from then on, even if it hadn't seen it,** since an order may arrive late |
+
+## What's proved, and what's tested
+It's proved that whenever an order to publish is sent:
+- It's for the moment in release.json, and only for territories in that store's license.
+- Its page list is the one that was last read, and is the one in that store's approval.
+- Every required language has such an approval.
+- It has been saved in the record first.
+
+It's also proved that:
+- Every licensed store with an approval of the current pages is in the list of orders.
+- The rule that decides says to go ahead exactly when every required language has a confirmed
+  schedule that still fits the plan and the pages.
+- The decision's deadline is one margin before the earliest cutoff.
+- The list of unconfirmed withdrawals has every order in the record that's neither withdrawn nor
+  part of a release that's going ahead.
+
+The rest is only tested: reading and hashing pages, keeping track of approvals, turning an order
+into a call to the right store, reading the replies, meeting the deadlines, withdrawing, recovering
+from a crash, and the report's words. The tests run the whole program against fake stores, with lost
+and late calls, kills, power cuts and a failing disk, and compare its report with what the stores
+would publish. It hasn't been tried with a real storefront, and it relies on the machine's clock.
