@@ -63,7 +63,7 @@ some stores may have been scheduled and others not.
 |-|-|
 | 0 | The release goes ahead. For `withdraw`, nothing is left scheduled |
 | 1 | It's postponed, and nothing is left scheduled |
-| 2 | The command stopped without telling any store to publish or withdraw, and says why |
+| 2 | The command scheduled nothing, and says why it stopped. What an earlier run scheduled may still stand |
 | 3 | A withdrawal is unconfirmed, so that store may publish. The report says what was decided |
 | 4 | The report is true, but couldn't be saved. Mend the disk, and run `run` again after a release or `withdraw` after a postponement |
 

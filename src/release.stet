@@ -22,7 +22,7 @@ pub data Outcome {
   is_saved: Bool = true,  // If not, the next run has to work the outcome out again.
 }
 
-// The command stopped before it told any store to publish or to withdraw.
+// The command stopped without scheduling anything. What an earlier run scheduled may still stand.
 pub data Refused { message: Text }
 
 // Finishes any earlier attempt first. A new one starts only once that's wholly withdrawn.
