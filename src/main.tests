@@ -480,6 +480,44 @@ test "a signal while it's asking what a crash left doesn't split the release" {
   })
 }
 
+// ## Editing release.json during a run
+
+fn expect_postponed_by_edit(run: CommandResult) {
+  expect run.stdout.starts_with("tide-42 is postponed: release.json has changed.\n")
+  expect run.exit_code == 1 and Peers.will_publish().is_empty()
+}
+
+test "a new date, a lost territory or another page during the reviews schedules nothing" {
+  change = each(0..3)
+  with_release(() => {
+    write_file("ch/ja/3.png", "page ja/3")
+    process = start_command("run ch")
+    wait(11m)
+    match change {
+      0 => edit_release("03-01T23", "03-02T23")
+      1 => edit_release(`["US", "FR"]`, `["US"]`)
+      else => edit_release(`"ja/2.png"`, `"ja/2.png", "ja/3.png"`)
+    }
+
+    since = checkpoint()
+    expect_postponed_by_edit(finish(process))
+    expect since.outgoing_calls("PUT /releases").is_empty() and time_now() == "09:20"
+  })
+}
+
+test "a new date while an order is being retried withdraws them all" {
+  with_release(() => {
+    break_schedules("panels", :status(500))
+    process = start_command("run ch")
+    wait(31m)
+    edit_release("03-01T23", "03-02T23")
+    set_peer("panels", :ok)
+    since = checkpoint()
+    expect_postponed_by_edit(finish(process))
+    expect since.outgoing_calls("PUT /releases").is_empty()
+  })
+}
+
 // ## Failures at any point
 
 // Compares what a command reported with what the stores will really do.
