@@ -5,12 +5,13 @@
 import cli
 import client
 import io
-import settings
 import sockets
 import system
+import ./command_line { Command, Options }
 import ./journal
 import ./pages
 import ./plan { Plan }
+import ./plan_file
 import ./release { Outcome, Refused, Release }
 import ./report
 import ./storefront
@@ -20,38 +21,6 @@ claim never uses storefront.Storefronts.schedule except [release.Release.attempt
 
 // This is long enough for a last try at each withdrawal, and for the saves around it.
 const grace_period = 3m
-
-// Releases a chapter in many storefronts at one moment.
-data Options { command: Command }
-
-type Command =
-  | plan(folder: cli.File)  // show each store's deadlines
-  | run(folder: cli.File)  // get the chapter reviewed, and then schedule or postpone it
-  | withdraw(folder: cli.File, Withdraw)  // postpone a release that was scheduled
-
-data Withdraw is cli.Cli {
-  force: Bool,  // even if some stores are past their cutoff
-}
-
-Options is cli.Cli { command as "COMMAND" }
-
-fn Command.folder(self) -> Path {
-  match self {
-    :plan(folder) | :run(folder) | :withdraw(folder, _) => folder.path()
-  }
-}
-
-fn load_plan() -> Plan {
-  plan = settings.load(() => {
-    folder = cli.given<Options>().command.folder()
-    settings.read_json<Plan>("{folder}/release.json")
-  }) catch e {
-    fail Refused { message: "{e}" }
-  }
-
-  if plan.problem() is some(problem) { fail Refused { message: "release.json: {problem}" } }
-  plan
-}
 
 fn show_plan(folder: Path, plan: Plan) -> u8 {
   Console.print(report.timeline(plan, Clock.now()).trim_end())
@@ -94,7 +63,7 @@ fn exit_code(outcome: Outcome, if_postponed: u8) -> u8 {
 }
 
 fn perform(command: Command) -> u8 {
-  plan = load_plan()
+  plan = plan_file.load() catch e { fail Refused { message: e.message } }
 
   // Failed calls are logged by the listing that made them.
   with Http = client.new_pool(quiet: true) {
