@@ -518,6 +518,89 @@ test "a new date while an order is being retried withdraws them all" {
   })
 }
 
+table Edit        | from: Str                | to: Str {
+  later_date      | "03-01T23"               | "03-02T23"
+  earlier_date    | "T23:00"                 | "T22:59"
+  chapter         | "tide-42"                | "tide-43"
+  lost_territory  | `["US", "FR"]`           | `["US"]`
+  added_territory | `["JP"]`                 | `["JP", "US"]`
+  territory_order | `["US", "FR"]`           | `["FR", "US"]`
+  lost_license    | `, "fr": ["FR"]`         | ""
+  zone            | "Europe/Paris"           | "Europe/Berlin"
+  added_page      | `"ja/2.png"`             | `"ja/2.png", "ja/1.png"`
+  lost_page       | `, "en/2.png"`           | ""
+  page_order      | `"en/1.png", "en/2.png"` | `"en/2.png", "en/1.png"`
+  required        | "false"                  | "true"
+  dropped_store   | `"name": "panels"`       | `"name": "other"`
+  url             | `", "upload_time": "2m"` | `/v2", "upload_time": "2m"`
+  upload_time     | `"upload_time": "2m"`    | `"upload_time": "3m"`
+  review_delay    | `"25m"`                  | `"26m"`
+  cutoff          | `"30m"`                  | `"31m"`
+  poll_every      | `"10m"`                  | `"11m"`
+  margin          | `"poll_every"`           | `"margin": "6m", "poll_every"`
+}
+
+type Change = edited(Edit) | broken(Mistake) | cut_short | removed
+
+fn Change.make(self) {
+  match self {
+    :edited(change) => edit_release(change.from, change.to)
+    :broken(mistake) => edit_release(mistake.from, mistake.to)
+    :cut_short => write_file("ch/release.json", `{"chapter":`)
+    :removed => remove_file("ch/release.json")
+  }
+}
+
+// The ways in which a store can keep a run from deciding. They differ in how soon it's asked again.
+type Holdup = error | overloaded | rate_limited | hangs_up | silent | acts_late
+
+fn Holdup.start(self, store: Str) {
+  match self {
+    :error => break_schedules(store, :status(500))
+    :overloaded => break_schedules(store, :status(503))
+    :rate_limited => set_peer_behavior(store, Behavior {
+      path: "/releases",
+      response: :status(429),
+      headers: [("retry-after", "5")],
+    })
+    :hangs_up => break_schedules(store, :drop)
+    :silent => break_schedules(store, :stall)
+    :acts_late => break_schedules(store, :late(1s))
+  }
+}
+
+type Minutes = Int where 0 <= it < 30  // The reviews take half an hour.
+type Tenths = Int where 0 <= it <= 600
+type StoreIndex = Int where 0 <= it < 3
+type Phase = reviewing(Minutes) | scheduling(StoreIndex, Holdup, Tenths)
+
+test "after any change before the decision, no order goes out and none is left" (
+  change: Change,
+  phase: Phase,
+) {
+  set_time_limit(120s)
+  with_release(() => {
+    if phase is :scheduling(index, holdup, _) {
+      finish_reviews()
+      holdup.start(sample.store_names[index])
+    }
+
+    process = start_command("run ch")
+    wait(
+      50ms + match phase {
+        :reviewing(minutes) => 1m * minutes
+        :scheduling(_, _, tenths) => 100ms * tenths
+      }
+    )
+
+    change.make()
+    since = checkpoint()
+    for name in sample.store_names { set_peer(name, :ok) }
+    expect_postponed_by_edit(finish(process))
+    expect since.outgoing_calls("PUT /releases").is_empty()
+  })
+}
+
 // ## Failures at any point
 
 // Compares what a command reported with what the stores will really do.

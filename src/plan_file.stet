@@ -17,3 +17,8 @@ pub fn load() -> Plan {
   if plan.problem() is some(problem) { fail Unusable { message: "release.json: {problem}" } }
   plan
 }
+
+// A reading of the file has given exactly this plan.
+pub spec fn was_found(plan: Plan) -> Bool {
+  any load() returned latest { latest == plan }
+}

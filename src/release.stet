@@ -4,6 +4,7 @@ import uuid
 import ./journal
 import ./pages
 import ./plan { Listing, Plan }
+import ./plan_file
 import ./record { Booking, Record }
 import ./report { utc }
 import ./rules { CurrentPages, Order }
@@ -62,6 +63,11 @@ fn Release.attempt(self) -> Outcome {
   // An order is for the agreed moment, and for its store's own territories.
   claim before Storefronts.schedule(_, booking) { rules.is_agreed(@plan, booking.order) }
 
+  // release.json still gave that plan once the reviews were over.
+  claim before Storefronts.schedule(_, _) {
+    after staging.stage(_, _, _) returned _ { plan_file.was_found(@plan) }
+  }
+
   // It's for the pages as they were last read, and its own store approved exactly those.
   claim before Storefronts.schedule(_, booking) {
     any staging.stage(_, _, _) returned staged {
@@ -108,6 +114,14 @@ fn Release.unscheduled(self, reason: Text) -> Outcome {
 }
 
 fn Release.schedule(self, orders: [Order], current: CurrentPages) -> Outcome {
+  // It goes ahead only if release.json still gave the plan after the stores' last answer.
+  claim before Release.carry_out(_, decided) {
+    if decided.decision is :go {
+      plan_file.was_found(@plan)
+        and after Storefronts.schedule(_, _) returned _ { plan_file.was_found(@plan) }
+    }
+  }
+
   // The record comes first, so that a crash can't leave a schedule that nobody knows of.
   opened = record.open(@plan, orders, "{uuid.v4(Random.bytes(16))}")
   journal.save(@state, opened) catch e { fail Refused { message: "nothing was scheduled: {e}" } }
@@ -145,6 +159,12 @@ fn Release.resume(self, earlier: Record) -> Outcome {
 // The last run died while it was scheduling, so this asks the stores which orders reached them.
 // Withdrawing them all without asking could split a release that's whole and past a cutoff.
 fn Release.recover(self, earlier: Record) -> Outcome {
+  // It decides only if release.json still gave the plan after the stores' last answer.
+  claim before Release.carry_out(_, _) {
+    plan_file.was_found(@plan)
+      and after Storefronts.look_up(_, _) returned _ { plan_file.was_found(@plan) }
+  }
+
   current = pages.readable(@folder, @plan)
   deadline = @plan.recover_by(Clock.now())
   bookings = timing.until(@plan, deadline, () => {
