@@ -1,6 +1,7 @@
-// Reads release.json from the folder that the command line names.
+// Reads release.json from the folder that the command line names, and notices when it changes.
 import cli
 import settings
+import tasks
 import ./command_line { Options }
 import ./plan { Plan }
 
@@ -21,4 +22,39 @@ pub fn load() -> Plan {
 // A reading of the file has given exactly this plan.
 pub spec fn was_found(plan: Plan) -> Bool {
   any load() returned latest { latest == plan }
+}
+
+// ## Changes during a run
+
+// A change is final once any task has seen it, even if the file is then put back.
+type Sighting { is_changed: Bool = false }
+
+shared port Watch = Sighting { note_change, has_seen_change }
+
+default Watch = Sighting {}
+
+const changed = tasks.Notify.new()
+
+fn Sighting.note_change(edit self) {
+  @is_changed = true
+  changed.wake_all()
+}
+
+fn Sighting.has_seen_change(self) -> Bool { @is_changed }
+
+// Reads the file again. One that can't be read, or isn't a valid plan, has changed too.
+pub fn is_unchanged(plan: Plan) -> Bool {
+  claim if result { was_found(plan) }
+
+  // A deadline or a signal that cut the reading short would pass for a change.
+  is_same = tasks.uncanceled(30s, () => load() == plan) catch Unusable(_) { false }
+  if not is_same { Watch.note_change() }
+  is_same and not Watch.has_seen_change()
+}
+
+// Runs `work`, and cancels it as soon as one of its tasks finds a change.
+pub fn until_changed<R: Owned>(work: fn() -> R) -> R {
+  tasks.cancel_when(work, () => {
+    _ = changed.wait_until(forever, () => Watch.has_seen_change())
+  })
 }

@@ -12,8 +12,6 @@ import ./staging
 import ./storefront { Answer, Storefronts }
 import ./timing
 
-const interrupted = "the run was interrupted"
-
 // One release's surroundings. `state` is the folder that has its record.
 pub data Release { folder: Path, state: Path, plan: Plan, stores: Storefronts }
 
@@ -63,10 +61,8 @@ fn Release.attempt(self) -> Outcome {
   // An order is for the agreed moment, and for its store's own territories.
   claim before Storefronts.schedule(_, booking) { rules.is_agreed(@plan, booking.order) }
 
-  // release.json still gave that plan once the reviews were over.
-  claim before Storefronts.schedule(_, _) {
-    after staging.stage(_, _, _) returned _ { plan_file.was_found(@plan) }
-  }
+  // That's the plan that release.json has to give before each try at sending it.
+  claim before Storefronts.schedule(_, _, plan) { plan == @plan }
 
   // It's for the pages as they were last read, and its own store approved exactly those.
   claim before Storefronts.schedule(_, booking) {
@@ -97,8 +93,8 @@ fn Release.attempt(self) -> Outcome {
   staged = staging.stage(@folder, @plan, @stores)
   orders = rules.approved_orders(@plan, staged.pages, staged.approvals())
   missing = rules.missing_languages(@plan, orders)
-  outcome = if tasks.is_canceled() {
-    @unscheduled(interrupted)
+  outcome = if @reason_to_stop() is some(reason) {
+    @unscheduled(reason)
   } else if missing.is_empty() {
     @schedule(orders, staged.pages)
   } else {
@@ -107,6 +103,14 @@ fn Release.attempt(self) -> Outcome {
 
   reviews = Map.of(@plan.listings(), listing => (listing, staged.describe(listing)))
   Outcome { ..outcome, reviews }
+}
+
+// Until the decision, a change to release.json stops a run just as a signal does.
+fn Release.reason_to_stop(self) -> Text? {
+  claim if result is none { plan_file.was_found(@plan) }
+
+  if not plan_file.is_unchanged(@plan) { return "release.json has changed" }
+  if tasks.is_canceled() { "the run was interrupted" } else { none }
 }
 
 fn Release.unscheduled(self, reason: Text) -> Outcome {
@@ -118,7 +122,9 @@ fn Release.schedule(self, orders: [Order], current: CurrentPages) -> Outcome {
   claim before Release.carry_out(_, decided) {
     if decided.decision is :go {
       plan_file.was_found(@plan)
-        and after Storefronts.schedule(_, _) returned _ { plan_file.was_found(@plan) }
+        and after Storefronts.schedule(_, _) returned _ {
+          Release.reason_to_stop(self) returned none
+        }
     }
   }
 
@@ -128,14 +134,16 @@ fn Release.schedule(self, orders: [Order], current: CurrentPages) -> Outcome {
 
   decide_by = @plan.decide_by()
   bookings = timing.until(@plan, decide_by, () => {
-    tasks.map(opened.bookings, booking => {
-      @insist(booking, "schedule", decide_by, () => @stores.schedule(booking))
+    plan_file.until_changed(() => {
+      tasks.map(opened.bookings, booking => {
+        @insist(booking, "schedule", decide_by, () => @stores.schedule(booking, @plan))
+      })
     })
   })
 
   var answered = Record { ..opened, bookings: bookings else opened.bookings }
   answered.decide(@plan, current)
-  if tasks.is_canceled() { answered.decision = :postpone(interrupted) }
+  if @reason_to_stop() is some(reason) { answered.decision = :postpone(reason) }
   @carry_out(answered)
 }
 
@@ -162,20 +170,22 @@ fn Release.recover(self, earlier: Record) -> Outcome {
   // It decides only if release.json still gave the plan after the stores' last answer.
   claim before Release.carry_out(_, _) {
     plan_file.was_found(@plan)
-      and after Storefronts.look_up(_, _) returned _ { plan_file.was_found(@plan) }
+      and after Storefronts.look_up(_, _) returned _ { Release.reason_to_stop(self) returned none }
   }
 
   current = pages.readable(@folder, @plan)
   deadline = @plan.recover_by(Clock.now())
   bookings = timing.until(@plan, deadline, () => {
-    tasks.map(earlier.bookings, booking => {
-      if not rules.still_holds(@plan, current, booking.order) { return booking }
-      @insist(booking, "schedule", deadline, () => @stores.look_up(booking))
+    plan_file.until_changed(() => {
+      tasks.map(earlier.bookings, booking => {
+        if not rules.still_holds(@plan, current, booking.order) { return booking }
+        @insist(booking, "schedule", deadline, () => @stores.look_up(booking, @plan))
+      })
     })
   })
 
-  if tasks.is_canceled() {
-    fail Refused { message: "{interrupted}, and stores may still publish. Run it again" }
+  if @reason_to_stop() is some(reason) {
+    fail Refused { message: "{reason}, and stores may still publish. Run it again" }
   }
 
   var answered = Record { ..earlier, bookings: bookings else earlier.bookings }

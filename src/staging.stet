@@ -2,6 +2,7 @@
 import tasks
 import ./pages
 import ./plan { Edition, Listing, Name, Plan, Store }
+import ./plan_file
 import ./rules { Approval, CurrentPages, PageList }
 import ./storefront { Storefronts }
 import ./timing
@@ -89,7 +90,8 @@ fn Staged.set_progress(edit self, listing: Listing, progress: Progress) -> Text?
 
 // ## The tasks
 
-// Works on all the listings at once, until each is approved or the reviews close.
+// Works on all the listings at once, until each is approved, the reviews close or release.json
+// changes.
 pub fn stage(folder: Path, plan: Plan, stores: Storefronts) -> Staged {
   progress = Map.of(plan.listings(), listing => (listing, Progress.not_submitted))
   with Board = Staged { progress } {
@@ -103,9 +105,10 @@ pub fn stage(folder: Path, plan: Plan, stores: Storefronts) -> Staged {
   }
 }
 
-// Returns true once every listing is approved for the pages as they are, or false if canceled.
+// Returns true once every listing is approved for the pages as they are, or false if it's canceled
+// or release.json has changed.
 fn watch_pages(folder: Path, plan: Plan) -> Bool {
-  while not tasks.is_canceled() {
+  while not tasks.is_canceled() and plan_file.is_unchanged(plan) {
     read_pages(folder, plan)
     if Board.is_complete() { return true }
     _ = changed.wait_until(timing.pause(plan, plan.reviews_close()), () => Board.is_complete())

@@ -6,10 +6,12 @@ import web
 import client/credential_file
 import ./pages
 import ./plan { Listing, Name, Plan }
+import ./plan_file
 import ./record { Booking, Standing }
 import ./rules { Order, PageList }
 
 const call_timeout = 10s
+const retry = web.Retry {}
 
 type Storefront { url: Text, api: web.Client, upload_time: Duration }
 
@@ -39,7 +41,7 @@ pub fn connect(folder: Path, plan: Plan) -> Storefronts {
 
 fn client_for(url: Url, token_file: Path) -> web.Client {
   auth = credential_file.read(token_file, url, :bearer)
-  web.Client { site: web.site(url), auth, timeout: call_timeout, retry: web.Retry {} }
+  web.Client { site: web.site(url), auth, timeout: call_timeout, retry }
 }
 
 fn Storefronts.of(self, listing: Listing) -> read Storefront {
@@ -128,10 +130,15 @@ pub type Answer =
   | other_terms        // The store has scheduled something that it wasn't told to.
   | no_answer(Text)
 
-pub fn Storefronts.schedule(self, booking: Booking) -> Answer {
+// Sends the order, for as long as release.json gives `plan`.
+pub fn Storefronts.schedule(self, booking: Booking, plan: Plan) -> Answer {
+  claim never uses network except [send_if_unchanged]
+  claim before send_if_unchanged(_, _, _, checked) { checked == plan }
+
   terms = @terms(booking.order)
   body = json.encode(terms)
-  response = @send(booking, web.Request { method: "PUT", body: :json(body) }) catch e { return e }
+  call = web.Request { method: "PUT", body: :json(body) }
+  response = @send_under(plan, booking, call) catch e { return e }
   if response.status == 409 {
     return :settled(:unconfirmed("the store refused the schedule"))
   }
@@ -140,8 +147,8 @@ pub fn Storefronts.schedule(self, booking: Booking) -> Answer {
 }
 
 // Asks whether the booking is scheduled, and changes nothing.
-pub fn Storefronts.look_up(self, booking: Booking) -> Answer {
-  response = @send(booking, web.Request {}) catch e { return e }
+pub fn Storefronts.look_up(self, booking: Booking, plan: Plan) -> Answer {
+  response = @send_under(plan, booking, web.Request {}) catch e { return e }
   if response.status == 404 {
     return :settled(:unconfirmed("the store has no such schedule"))
   }
@@ -157,7 +164,8 @@ fn confirmation(terms: Terms, response: web.Response) -> Answer {
 
 // A 404 confirms nothing, since the order may still be on its way to the store. Nor does a 202.
 pub fn Storefronts.withdraw(self, booking: Booking) -> Answer {
-  response = @send(booking, web.Request { method: "DELETE" }) catch e { return e }
+  call = web.Request { method: "DELETE" }
+  response = response_in(@api_for(booking).send(path_of(booking), call)) catch e { return e }
   match response.status {
     200 | 204 => :settled(:withdrawn)
     409 => :settled(:unconfirmed("the store says that it's too late"))
@@ -165,15 +173,43 @@ pub fn Storefronts.withdraw(self, booking: Booking) -> Answer {
   }
 }
 
+// Retries as the client would by itself, but checks release.json before each try.
+fn Storefronts.send_under(self, plan: Plan, booking: Booking, call: web.Request) -> web.Response
+    fails Answer {
+  api = @api_for(booking)
+  response_in(web.with_retries(call, retry, () => send_if_unchanged(api, booking, call, plan)))
+}
+
+fn send_if_unchanged(
+  api: web.Client,
+  booking: Booking,
+  call: web.Request,
+  plan: Plan,
+) -> web.SendResult {
+  // One check allows one try.
+  claim before web.Client.send(client, _, _) { plan_file.was_found(plan) and client.retry is none }
+  claim web.Client.send.calls.size <= 1
+  claim never uses network except [web.Client.send]
+
+  if not plan_file.is_unchanged(plan) { return :canceled(none) }
+  web.Client { ..api, retry: none }.send(path_of(booking), call)
+}
+
 // A booking may be from an earlier run, whose plan had other stores.
-fn Storefronts.send(self, booking: Booking, call: web.Request) -> web.Response fails Answer {
+fn Storefronts.api_for(self, booking: Booking) -> read web.Client fails Answer {
   front = @by_name.get(booking.order.listing.store)
     else fail Answer.settled(:unconfirmed("the store is no longer in release.json"))
   if front.url != booking.url {
     fail Answer.settled(:unconfirmed("the store's url in release.json has changed"))
   }
 
-  match take front.api.send("/releases/{booking.id}", call) {
+  front.api
+}
+
+fn path_of(booking: Booking) -> Url { "/releases/{booking.id}" }
+
+fn response_in(take sent: web.SendResult) -> web.Response fails Answer {
+  match take sent {
     :response(response) => response
     other => fail Answer.no_answer(other.describe())
   }

@@ -1,3 +1,4 @@
+import system { FakeDisk, FakeEnv }
 import time
 
 const url = "https://a.example/v1"
@@ -49,9 +50,27 @@ fn booking() -> Booking {
   Booking { id: "first-a.en", order, url, cutoff: publish_at }
 }
 
+fn disk_with_plan() -> FakeDisk {
+  var disk = FakeDisk.new()
+  disk.write_file(
+    "ch/release.json",
+    `
+      {"chapter": "tide-42", "release_at": "2027-03-01T14:00:00Z",
+       "territories": {"US": "America/New_York", "GB": "Europe/London"},
+       "editions": [{"language": "en", "required": true, "pages": ["1.png"]}],
+       "stores": [{"name": "a", "url": "https://a.example/v1", "licenses": {"en": ["US", "GB"]},
+                   "upload_time": "1m", "review_delay": "1m", "cutoff": "0s"}]}
+      `,
+  )
+  disk
+}
+
+with Fs, Disk, FileInfo, FileControl = disk_with_plan(),
+  Env = FakeEnv { arguments: ["run", "ch"], trusts_arguments: true }
+
 fn schedule_given(status: u16, body: Str) -> Answer {
   var http = web.FakeHttp { replies: [web.reply(status, body)] }
-  with Http = edit http { one_store().schedule(booking()) }
+  with Http = edit http { one_store().schedule(booking(), plan_file.load()) }
 }
 
 fn withdrawal_given(status: u16) -> Answer {
