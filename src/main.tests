@@ -393,6 +393,92 @@ test "a damaged record isn't taken for an empty one" {
   })
 }
 
+// A release that went ahead on an earlier day, with the record that it left.
+fn with_scheduled_release(story: fn()) {
+  scenarios.run(main, autostart: false, () => {
+    write_file("ch/1.png", "one")
+    write_file("ch/2.png", "two")
+    write_file("ch/tokens/inkwell", "t\n")
+    write_file(
+      "ch/release.json",
+      `
+        {"stores": [{"name": "inkwell", "url": "https://inkwell.example/v1",
+                     "licenses": {"en": ["US", "FR"]},
+                     "upload_time": "5m", "review_delay": "6h", "cutoff": "30m"}],
+         "editions": [{"language": "en", "required": true, "pages": ["1.png"]}],
+         "territories": {"US": "America/New_York", "FR": "Europe/Paris"},
+         "release_at": "2099-03-01T23:00:00+09:00", "chapter": "tide-42"}
+        `,
+    )
+    write_file(
+      "ch/state/record.json",
+      `
+        {"chapter": "tide-42", "decision": "go", "bookings": [{
+          "id": "a-inkwell.en",
+          "order": {
+            "listing": {"store": "inkwell", "language": "en"},
+            "pages": ["7692c3ad3540bb803c020b3aee66cd8887123234ea0c6e7143c0add73ff431ed"],
+            "publish_at": "2099-03-01T14:00:00.000Z", "territories": ["US", "FR"]},
+          "url": "https://inkwell.example/v1", "cutoff": "2099-03-01T13:30:00.000Z",
+          "standing": "scheduled", "has_other_terms": false}]}
+        `,
+    )
+    story()
+  })
+}
+
+test "a saved release is reported again, however release.json is laid out" {
+  with_scheduled_release(() => {
+    run = run_command("run ch")
+    expect run.exit_code == 0
+    expect run.stdout == """
+      tide-42 goes ahead at 2099-03-01T14:00:00Z.
+
+      TERRITORY  RELEASE TIME             WHERE
+      US         2099-03-01 09:00:00 EST  en at inkwell
+      FR         2099-03-01 15:00:00 CET  en at inkwell
+
+      STORE    LANGUAGE  STATE
+      inkwell  en        scheduled
+
+      No unconfirmed withdrawals.
+
+      """
+  })
+}
+
+test "a saved release is refused after a new date, a lost territory or another page" {
+  change = each(0..3)
+  with_scheduled_release(() => {
+    match change {
+      0 => edit_release("03-01T23", "03-02T23")
+      1 => edit_release(`["US", "FR"]`, `["US"]`)
+      else => edit_release(`"1.png"`, `"1.png", "2.png"`)
+    }
+
+    run = run_command("run ch")
+    expect run.exit_code == 2 and run.stdout == "" and run.stderr.contains("changed")
+  })
+}
+
+test "plan shows the new date, whatever was scheduled" {
+  with_scheduled_release(() => {
+    edit_release("03-01T23", "03-02T23")
+    expect run_command("plan ch") == CommandResult {
+      stdout: """
+        STORE    LANGUAGES  LEAD TIME  START BY              WITHDRAW BY
+        inkwell  en         6h5m0s     2099-03-02T07:15:00Z  2099-03-02T13:30:00Z
+
+        Reviews close    2099-03-02T13:20:00Z
+        Decision due     2099-03-02T13:25:00Z
+        Earliest cutoff  2099-03-02T13:30:00Z
+        Release          2099-03-02T14:00:00Z
+
+        """,
+    }
+  })
+}
+
 // ## Withdrawing by hand
 
 test "a release can be withdrawn, and scheduled again for the same moment" {
