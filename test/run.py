@@ -57,6 +57,13 @@ def expect_exit(code, *arguments):
     return run.stdout
 
 
+def wait_until(is_done):
+    give_up_at = time.time() + 60
+    while not is_done():
+        assert time.time() < give_up_at
+        time.sleep(0.05)
+
+
 def a_large_release_goes_ahead_and_is_withdrawn():
     plan = write_release("large", store_count=40, language_count=12, page_count=30, page_size=200_000)
     assert expect_exit(0, "run", "large").startswith("large goes ahead")
@@ -78,10 +85,7 @@ def a_signal_withdraws_what_it_can():
     stores.broken.add("s1")
     process = subprocess.Popen([PROGRAM, "run", "small"], stdout=subprocess.PIPE, text=True)
     try:
-        give_up_at = time.time() + 60
-        while len(stores.schedules) < 4:
-            assert time.time() < give_up_at
-            time.sleep(0.05)
+        wait_until(lambda: len(stores.schedules) >= 4)
         process.send_signal(signal.SIGTERM)
         report, _ = process.communicate(timeout=60)
     finally:
@@ -95,5 +99,28 @@ def a_signal_withdraws_what_it_can():
     assert not stores.schedules
 
 
+def a_new_date_withdraws_a_large_release():
+    plan = write_release("moved", store_count=40, language_count=12, page_count=2, page_size=100)
+    stores.broken.add("s1")
+    process = subprocess.Popen([PROGRAM, "run", "moved"], stdout=subprocess.PIPE, text=True)
+    try:
+        wait_until(lambda: len(stores.schedules) == 80)
+        plan["release_at"] = (release_at + datetime.timedelta(days=1)).isoformat()
+        pathlib.Path("moved/release.json").write_text(json.dumps(plan))
+        stores.broken.clear()
+        report, _ = process.communicate(timeout=60)
+    finally:
+        process.kill()
+
+    assert report.startswith("moved is postponed: release.json has changed.\n"), report
+    assert process.returncode == 1 and not stores.schedules
+
+    assert expect_exit(0, "run", "moved").startswith("moved goes ahead")
+    moments = {terms["publish_at"].replace("Z", "+00:00") for terms in stores.schedules.values()}
+    assert [datetime.datetime.fromisoformat(moment).isoformat() for moment in moments] == [plan["release_at"]]
+    expect_exit(0, "withdraw", "moved")
+
+
 a_large_release_goes_ahead_and_is_withdrawn()
+a_new_date_withdraws_a_large_release()
 a_signal_withdraws_what_it_can()
