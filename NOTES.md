@@ -5,6 +5,11 @@
   real store needs an adapter in front of it.
 - **How many stores are "enough"?** Taken as one for each required language, anywhere in the world.
   A territory may go without a language if its own store isn't ready.
+- **Should a change to release.json postpone a run that's recovering from a crash?** Taken as no. It
+  does what Ctrl-C does there, which is to exit with 2 and leave the decision to the next run, since
+  withdrawing could split a release that's past a cutoff.
+- **Is the same value in other words a change?** Taken as no, so `"2h"` may become `"120m"`, a moment
+  may take another offset, and a default may be written out. The order of a list does count.
 
 ## Rules that must always hold
 1. No store is ever told to publish before the agreed moment.
@@ -14,6 +19,9 @@
 5. The decision comes before the earliest cutoff, while every store can still withdraw.
 6. A store that may have been told to publish is never forgotten. After a postponement it has either
    confirmed the withdrawal, or is reported as unconfirmed.
+7. No store is told a moment, a territory or a list of page files that release.json had stopped
+   giving when it was checked for that order.
+8. A release never goes ahead on a plan that was changed before the last check.
 
 ## Other rules
 - A run decides as soon as every store has approved and confirmed. Until then, even a store that
@@ -23,12 +31,15 @@
 - A `failed` review is resubmitted as it is. A `rejected` one waits for its pages to change.
 - A store can take an approval back, but an approval outlasts an outage.
 - A language with a page that can't be read has no approval.
-- release.json and the tokens are read once, at the start. The pages are read at every poll, until
-  scheduling begins. An edit after that isn't published.
+- The tokens are read once, at the start. The pages are read at every poll, until scheduling begins.
+  An edit to a page after that isn't published.
+- A change to release.json is final once a run has seen it, even if it's then undone. A check that
+  can't read the file, or finds it half saved, counts as a change.
 - A store that says it scheduled another moment, other territories or other pages is withdrawn at
   once, and doesn't count.
 - A withdrawal is retried until that store's own cutoff, so a run may outlast its decision by hours.
-  Each failure is logged as it happens. A signal ends the retries after one try at each store.
+  Each failure is logged as it happens. A signal ends the retries after one try at each store, but a
+  change to release.json doesn't.
 - After a release has gone ahead, `run` reports it again from the record. If the plan or the pages no
   longer fit it, `run` refuses, and the stores keep what they have until `withdraw`.
 - After a postponement, `run` starts a new attempt if the reviews are still open, but only once
@@ -38,5 +49,7 @@
   those if they're enough. If not, it postpones.
 - `withdraw` refuses without `--force` once a scheduled store is past its cutoff. It also refuses if
   it can't save that it has postponed a release.
-- An order can only be withdrawn while its store has the same name and url in release.json.
+- The run that sent an order withdraws it at the address it went to, whatever release.json says by
+  then. A later command can only do so while that store has the same name and url in release.json.
+- Once a folder has a record of orders, even withdrawn ones, it's refused for any other `chapter`.
 - One run works on a folder at a time. Two copies of a folder know nothing of each other.

@@ -67,6 +67,28 @@ some stores may have been scheduled and others not.
 | 3 | A withdrawal is unconfirmed, so that store may publish. The report says what was decided |
 | 4 | The report is true, but couldn't be saved. Mend the disk, and run `run` again after a release or `withdraw` after a postponement |
 
+## When the plan changes
+Until it has decided, `run` reads release.json again at every poll, before each try at an order, and
+just before the decision. Any changed value counts, and so does a file that's missing or isn't a
+valid plan. Spacing and the order of an object's keys don't. On a change, it sends no more orders,
+withdraws those it has sent, and reports `CHAPTER is postponed: release.json has changed.` with exit
+code 1, or 3 if a withdrawal is unconfirmed. If it was still asking the stores what a killed run had
+left, it stops with exit code 2 instead, as it does for Ctrl-C, and **that schedule stands until you
+run it again.**
+
+**An edit can land just after the last check.** An order may then go out on the old terms, and is
+withdrawn at the next check. But after the check that comes just before the decision there are no
+more, and the release goes ahead on the old plan. So after any edit, see how the run ended:
+
+- **If it postponed,** start `run` again. It uses the new file, and uploads only the pages that a
+  store lacks. It doesn't restart by itself.
+- **If it went ahead,** the stores have the old plan. Run `withdraw` before the old plan's earliest
+  cutoff, and then `run`. If the first run is still retrying a withdrawal, stop it with Ctrl-C first.
+- **If a withdrawal is still owed to a store that you've removed, renamed or given a new url,** put
+  its old entry and token back until `withdraw` exits with 0.
+
+To be sure, stop the run with Ctrl-C and read its report before you edit.
+
 ## What a store has to provide
 Every call is safe to repeat. test/stand_in.py is a small store that does this.
 
@@ -81,7 +103,8 @@ Every call is safe to repeat. test/stand_in.py is a small store that does this.
 
 ## What's proved, and what's tested
 It's proved that whenever an order to publish is sent:
-- It's for the moment in release.json, and only for territories in that store's license.
+- release.json has been read again for that very try, and gave the plan that the run started with.
+- It's for the moment in that plan, and only for territories in that store's license.
 - Its page list is the one that was last read, and is the one in that store's approval.
 - Every required language has such an approval.
 - It has been saved in the record first.
@@ -90,12 +113,15 @@ It's also proved that:
 - Every licensed store with an approval of the current pages is in the list of orders.
 - The rule that decides says to go ahead exactly when every required language has a confirmed
   schedule that still fits the plan and the pages.
+- A run decides to go ahead only if release.json, read again after the stores' last answer, still
+  gave its plan.
 - The decision's deadline is one margin before the earliest cutoff.
 - The list of unconfirmed withdrawals has every order in the record that's neither withdrawn nor
   part of a release that's going ahead.
 
-The rest is only tested: reading and hashing pages, keeping track of approvals, turning an order
-into a call to the right store, reading the replies, meeting the deadlines, withdrawing, recovering
-from a crash, and the report's words. The tests run the whole program against fake stores, with lost
-and late calls, kills, power cuts and a failing disk, and compare its report with what the stores
-would publish. It hasn't been tried with a real storefront, and it relies on the machine's clock.
+The rest is only tested: reading release.json, checking it at each poll, stopping when it has changed
+and only then, reading and hashing pages, keeping track of approvals, turning an order into a call
+to the right store, reading the replies, meeting the deadlines, withdrawing, recovering from a crash,
+and the report's words. The tests run the whole program against fake stores, with lost and late
+calls, kills, power cuts and a failing disk, and compare its report with what the stores would
+publish. It hasn't been tried with a real storefront, and it relies on the machine's clock.
