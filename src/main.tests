@@ -778,19 +778,19 @@ fn Change.make(self) {
 // The ways in which a store can keep a run from deciding. They differ in how soon it's asked again.
 type Holdup = error | overloaded | rate_limited | hangs_up | silent | acts_late
 
+// It's optional, since a change may stop the run before the store is asked.
 fn Holdup.start(self, store: Str) {
-  match self {
-    :error => break_schedules(store, :status(500))
-    :overloaded => break_schedules(store, :status(503))
-    :rate_limited => set_peer_behavior(store, Behavior {
-      path: "/releases",
-      response: :status(429),
-      headers: [("retry-after", "5")],
-    })
-    :hangs_up => break_schedules(store, :drop)
-    :silent => break_schedules(store, :stall)
-    :acts_late => break_schedules(store, :late(1s))
+  response: scenarios.PeerResponse = match self {
+    :error => :status(500)
+    :overloaded => :status(503)
+    :rate_limited => :status(429)
+    :hangs_up => :drop
+    :silent => :stall
+    :acts_late => :late(1s)
   }
+
+  headers: List<(Text, Text)> = if self is :rate_limited { [("retry-after", "5")] } else { [] }
+  set_peer_behavior(store, Behavior { path: "/releases", response, headers }, optional: true)
 }
 
 type Minutes = Int where 0 <= it < 30  // The reviews take half an hour.
