@@ -146,6 +146,36 @@ test "an edit just before the reviews close voids the approval" {
   })
 }
 
+test "a language loses its approval when one of its pages can no longer be read" {
+  delay = each(21m, 170m - 100ms)
+  with_release(() => {
+    Peers.add_quirk("panels", :rejects_all)
+    process = start_command("run ch")
+    wait(delay)
+    expect process.stderr().contains("ja at hondana: approved")
+
+    since = checkpoint()
+    remove_file("ch/ja/2.png")
+    run = finish(process)
+    expect run.exit_code == 1 and since.outgoing_calls("PUT /releases").is_empty()
+    expect run.stdout.starts_with("tide-42 is postponed: no store approved ja in time.")
+    expect run.stdout.contains("hondana  ja        can't read ja/2.png: no such file or folder\n")
+  })
+}
+
+test "an optional language whose page can no longer be read is left out" {
+  with_release(() => {
+    Peers.add_quirk("panels", :rejects_all)
+    process = start_command("run ch")
+    wait(31m)
+    expect process.stderr().contains("fr at inkwell: approved")
+
+    remove_file("ch/fr/1.png")
+    expect finish(process).exit_code == 0
+    expect Peers.will_publish() == ["en at inkwell", "ja at hondana"]
+  })
+}
+
 test "a store that approves a different page list hasn't approved" {
   with_release(() => {
     Peers.add_quirk("hondana", :drops_last_page)

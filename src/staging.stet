@@ -21,8 +21,18 @@ pub type Staged {
   page_problems: Map<Name, Text> = Map(),
   progress: Map<Listing, Progress>,
 }
+  claim every language, _ in @page_problems { not @pages.has(language) }
 
 pub fn Staged.approvals(self) -> List<Approval> {
+  // These are exactly the listings whose latest news is an approval, each with the pages it named.
+  claim every approval in result {
+    @progress.get(approval.listing) == some(:approved(approval.pages))
+  }
+
+  claim every listing, progress in @progress {
+    if progress is :approved(reviewed) { result.has(Approval { listing, pages: reviewed }) }
+  }
+
   @progress.filter_map((listing, progress) => {
     if progress is :approved(reviewed) { Approval { listing, pages: reviewed } } else { none }
   })
@@ -63,6 +73,16 @@ type Reading = whole(PageList) | unreadable(Text)
 
 // Returns whether anything changed.
 fn Staged.set_pages(edit self, language: Name, reading: Reading) -> Bool {
+  // A language has just the pages of its latest reading, so one that can't be read has none.
+  claim match reading {
+    :whole(page_list) => @pages.get(language) == some(page_list)
+    :unreadable(_) => not @pages.has(language)
+  }
+
+  claim every other: Name {
+    other == language or @pages.get(other) == (old @pages).get(other)
+  }
+
   match reading {
     :whole(page_list) => {
       if @pages.get(language) == some(page_list) { return false }
@@ -82,6 +102,12 @@ fn Staged.set_pages(edit self, language: Name, reading: Reading) -> Bool {
 
 // Returns the listing's new description, if it has changed.
 fn Staged.set_progress(edit self, listing: Listing, progress: Progress) -> Text? {
+  // The latest news replaces an approval, and says nothing of any other listing.
+  claim @progress.get(listing) == some(progress)
+  claim every other: Listing {
+    other == listing or @progress.get(other) == (old @progress).get(other)
+  }
+
   if @progress.get(listing) == some(progress) { return none }
   @progress[listing] = progress
   changed.wake_all()
@@ -191,6 +217,12 @@ fn Job.advance(self, folder: Path, stores: Storefronts) {
 }
 
 fn progress_of(review: storefront.Review?) -> Progress {
+  // Only a store's approval counts as one, and it's for the pages that the store named.
+  claim match review {
+    some(:approved(reviewed)) => result == :approved(reviewed.pages)
+    else => result is not :approved(_)
+  }
+
   match review else return :not_submitted {
     :needs_pages(_) => :uploading
     :in_review => :in_review
