@@ -30,7 +30,8 @@
   page's upload is given the store's whole `upload_time` and 10 seconds more, and is then retried.
 - A `failed` review is resubmitted as it is. A `rejected` one waits for its pages to change.
 - A store can take an approval back, but an approval outlasts an outage.
-- A language with a page that can't be read has no approval.
+- A language with a page that can't be read has no approval. If the same page comes back, so does
+  the approval, unless the store has taken it back meanwhile.
 - The tokens are read once, at the start. The pages are read at every poll, until scheduling begins.
   An edit to a page after that isn't published.
 - A change to release.json is final once a run has seen it, even if it's then undone. A check that

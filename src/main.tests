@@ -196,6 +196,40 @@ test "an approval that's taken back no longer counts, but one outlasts an outage
   })
 }
 
+test "a page that comes back doesn't revive an approval that was taken back meanwhile" {
+  with_release(() => {
+    process = start_command("run ch")
+    wait(21m)
+    remove_file("ch/ja/2.png")
+    wait(20m)
+    Peers.add_quirk("hondana", :rejects_all)
+    wait(1h)
+
+    since = checkpoint()
+    set_peer("hondana", :slow(1s))  // Reading the pages is quicker than asking the store again.
+    write_file("ch/ja/2.png", "page ja/2")
+    run = finish(process)
+    expect run.exit_code == 1 and since.outgoing_calls("PUT /releases").is_empty()
+    expect run.stdout.contains("hondana  ja        rejected: a typo")
+  })
+}
+
+test "an approval counts again once its page is back, even if the store is down by then" {
+  with_release(() => {
+    process = start_command("run ch")
+    wait(21m)
+    remove_file("ch/ja/2.png")
+    set_peer("hondana", :down)
+    wait(1h)
+    write_file("ch/ja/2.png", "page ja/2")
+    wait(15m)
+    expect Peers.will_publish() == ["en at inkwell", "en at panels", "fr at inkwell"]
+
+    set_peer("hondana", :ok)
+    expect finish(process).exit_code == 0 and Peers.will_publish() == everything
+  })
+}
+
 test "an approval in the last seconds is heard, however seldom it polls" {
   with_release(() => {
     wait(155m - 5s)

@@ -61,11 +61,22 @@ pub fn Staged.describe(self, listing: Listing) -> Text {
 
 // ## What the tasks share
 
-shared port Board = Staged { pages_of, is_approved, is_complete, set_pages, set_progress, snapshot }
+shared port Board = Staged {
+  pages_of,
+  has_approved,
+  is_complete,
+  set_pages,
+  set_progress,
+  snapshot,
+}
 
 const changed = tasks.Notify.new()
 
 fn Staged.pages_of(self, language: Name) -> PageList? { @pages.get(language) }
+
+fn Staged.has_approved(self, listing: Listing, page_list: PageList) -> Bool {
+  @progress.get(listing) == some(:approved(page_list))
+}
 
 fn Staged.snapshot(self) -> Staged { self }
 
@@ -166,13 +177,19 @@ fn follow_all(folder: Path, plan: Plan, stores: Storefronts) {
 // approval, since the pages may change or the store may take it back.
 fn follow(folder: Path, plan: Plan, stores: Storefronts, store: Store, edition: Edition) {
   listing = Listing { store: store.name, language: edition.language }
+  var last_whole: PageList? = none
   while not tasks.is_canceled() {
+    // It keeps asking while a page can't be read. Otherwise an approval that the store took back
+    // meanwhile would count again when the page returned.
     current = Board.pages_of(edition.language)
-    if current is some(page_list) {
+    last_whole = current else last_whole
+    if last_whole is some(page_list) {
       job = Job { listing, edition, page_list, start_by: plan.latest_start(store) }
       job.advance(folder, stores) catch e {
         // A poll that fails doesn't take an approval back.
-        if not tasks.is_canceled() and not Board.is_approved(listing) { job.note(:trouble("{e}")) }
+        if not tasks.is_canceled() and not Board.has_approved(listing, page_list) {
+          job.note(:trouble("{e}"))
+        }
       }
     }
 
@@ -182,7 +199,7 @@ fn follow(folder: Path, plan: Plan, stores: Storefronts, store: Store, edition: 
 }
 
 // One page list on its way to one store.
-data Job { listing: Listing, edition: read Edition, page_list: PageList, start_by: Moment }
+data Job { listing: Listing, edition: read Edition, page_list: read PageList, start_by: Moment }
 
 fn Job.note(self, progress: Progress) {
   if Board.set_progress(@listing, progress) is some(words) { timing.log("{@listing}: {words}") }
