@@ -21,6 +21,7 @@ pub type Quirk =
   | drops_last_page  // It approves the list without its last page.
   | rejects_all
   | refuses_schedules
+  | fails_withdrawals
   | schedules_early  // It takes the moment to be an hour earlier, and says so.
 
 data Sent { chapter: Text, language: Text, pages: List<Text> }
@@ -44,6 +45,10 @@ pub shared type FakeStores {
 pub fn new() -> FakeStores { FakeStores {} }
 
 pub fn FakeStores.add_quirk(edit self, store: Str, quirk: Quirk) { @quirks.add((store, quirk)) }
+
+pub fn FakeStores.drop_quirk(edit self, store: Str, quirk: Quirk) {
+  _ = @quirks.swap_remove((store, quirk))
+}
 
 pub fn FakeStores.agree_on(edit self, moment: Str) { @agreed_moment = moment }
 
@@ -87,6 +92,7 @@ pub FakeStores is Peers {
         FakeResponse { body: json.encode(terms) }
       }
       ["DELETE", "releases", id] => {
+        if @quirks.has((store, :fails_withdrawals)) { return FakeResponse { status: 500 } }
         if @schedules.get((store, id)) is some(terms)
             and request.at > terms.publish_at - shop(store).notice {
           return FakeResponse { status: 409 }

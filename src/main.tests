@@ -330,6 +330,34 @@ test "a spare store that schedules an earlier moment is withdrawn without waitin
   })
 }
 
+test "a store that scheduled other terms and won't withdraw them is reported" {
+  (store, listing) = each(("panels", "en at panels"), ("hondana", "ja at hondana"))
+  with_release(() => {
+    Peers.add_quirk(store, :schedules_early)
+    Peers.add_quirk(store, :fails_withdrawals)
+    run = run_command("run ch")
+    expect run.exit_code == 3 and Peers.will_publish().has(listing)
+    expect run.stdout.contains("{listing} may publish on terms that it wasn't given")
+    expect run.stdout.contains("goes ahead") == (store == "panels")
+    expect_truthful(run)
+
+    // The record remembers it too.
+    expect run_command("withdraw ch --force").stdout.contains("{listing} may publish on terms")
+  })
+}
+
+test "a store that scheduled other terms is asked again until it withdraws them" {
+  with_release(() => {
+    Peers.add_quirk("panels", :schedules_early)
+    Peers.add_quirk("panels", :fails_withdrawals)
+    process = start_command("run ch")
+    wait(1h)
+    Peers.drop_quirk("panels", :fails_withdrawals)
+    expect finish(process).exit_code == 0
+    expect Peers.will_publish() == ["en at inkwell", "fr at inkwell", "ja at hondana"]
+  })
+}
+
 test "a required store that goes silent postpones the release before the earliest cutoff" {
   with_release(() => {
     break_schedules("hondana", :stall)
@@ -446,6 +474,20 @@ test "a withdrawal that comes too late is reported, and blocks a new attempt" {
       run = run_command("run ch")
       expect run.exit_code == 3 and run.stdout.count("the store says that it's too late") == 3
     }
+  })
+}
+
+test "an order that may still stand blocks a new attempt, even with hours to spare" {
+  with_release(() => {
+    expect run_command("run ch").exit_code == 0
+    edit_release(`"name": "panels"`, `"name": "other"`)
+    write_file("ch/tokens/other", "token")
+    expect run_command("withdraw ch").exit_code == 3
+
+    since = checkpoint()
+    run = run_command("run ch")
+    expect run.exit_code == 3 and run.stdout.contains("en at panels may publish in US")
+    expect since.outgoing_calls("").is_empty()
   })
 }
 

@@ -35,6 +35,7 @@ pub Record is Json { is_saved = true }
 pub fn open(plan: Plan, orders: [Order], attempt_id: Str) -> Record {
   claim result.bookings.size == orders.size
   claim every index, order in orders { result.bookings[index].order == order }
+  claim every booking in result.bookings { booking.standing is :unconfirmed(_) }
 
   Record { chapter: plan.chapter, bookings: orders.map(order => book(plan, order, attempt_id)) }
 }
@@ -68,7 +69,8 @@ pub fn Record.decide(edit self, plan: Plan, current: CurrentPages) {
   // territories and the current pages. None is dropped, or taken to be withdrawn.
   claim @bookings.size == old @bookings.size
   claim every index, earlier in old @bookings {
-    @bookings[index].order == earlier.order
+    @bookings[index].id == earlier.id
+      and @bookings[index].order == earlier.order
       and (@bookings[index].standing is :withdrawn) == (earlier.standing is :withdrawn)
       and (@bookings[index].standing is :scheduled)
         == (earlier.standing is :scheduled and rules.still_holds(plan, current, earlier.order))

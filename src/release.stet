@@ -24,8 +24,50 @@ pub data Outcome {
 // The command stopped without scheduling anything. What an earlier run scheduled may still stand.
 pub data Refused { message: Text }
 
+// During this call, the store confirmed that it has withdrawn the order with this id.
+spec fn store_withdrew(id: Text) -> Bool {
+  any Storefronts.withdraw(_, asked) returned :settled(:withdrawn) { asked.id == id }
+}
+
+// `later` has the same orders, and takes none as newly withdrawn without the store's word.
+spec fn forgets_nothing(earlier: [Booking], later: [Booking]) -> Bool {
+  later.size == earlier.size and every index, booking in earlier {
+    later[index].id == booking.id
+      and later[index].order == booking.order
+      and if later[index].standing is :withdrawn {
+        booking.standing is :withdrawn or store_withdrew(booking.id)
+      }
+  }
+}
+
 // Finishes any earlier attempt first. A new one starts only once that's wholly withdrawn.
 pub fn Release.run(self) -> Outcome {
+  // A new attempt overwrites the record, so every order in that has to be withdrawn first.
+  claim before Release.attempt(_) {
+    journal.load returned _ and after journal.load(_) returned some(earlier) {
+      every booking in earlier.bookings {
+        booking.standing is :withdrawn or store_withdrew(booking.id)
+      }
+    }
+  }
+
+  // The report is of the new attempt's orders, or if there was none, of those in the record.
+  claim before Storefronts.schedule(_, sent) {
+    any record.open(_, _, _) returned opened { opened.bookings.has(sent) }
+  }
+
+  claim if succeeds {
+    after record.open(_, _, _) returned opened {
+      forgets_nothing(opened.bookings, result.record.bookings)
+    }
+  }
+
+  claim if succeeds {
+    Release.attempt called or after journal.load(_) returned some(earlier) {
+      forgets_nothing(earlier.bookings, result.record.bookings)
+    }
+  }
+
   if @load() is some(earlier) {
     outcome = @resume(earlier)
     is_clear = outcome.record.bookings.all(booking => booking.standing is :withdrawn)
@@ -39,6 +81,16 @@ pub fn Release.run(self) -> Outcome {
 
 // Postpones a release by hand, or tries its unconfirmed withdrawals again.
 pub fn Release.withdraw(self, is_forced: Bool) -> Outcome {
+  claim before journal.save(_, saved) {
+    any journal.load(_) returned some(earlier) { forgets_nothing(earlier.bookings, saved.bookings) }
+  }
+
+  claim if succeeds {
+    after journal.load(_) returned some(earlier) {
+      forgets_nothing(earlier.bookings, result.record.bookings)
+    }
+  }
+
   earlier = @load() else return @unscheduled("nothing was ever scheduled")
   if earlier.decision is :postpone(_) { return @carry_out(earlier) }
 
@@ -118,6 +170,16 @@ fn Release.unscheduled(self, reason: Text) -> Outcome {
 }
 
 fn Release.schedule(self, orders: [Order], current: CurrentPages) -> Outcome {
+  claim before journal.save(_, saved) {
+    any record.open(_, _, _) returned opened { forgets_nothing(opened.bookings, saved.bookings) }
+  }
+
+  claim if succeeds {
+    after record.open(_, _, _) returned opened {
+      forgets_nothing(opened.bookings, result.record.bookings)
+    }
+  }
+
   // It goes ahead only if release.json still gave the plan after the stores' last answer.
   claim before Release.carry_out(_, decided) {
     if decided.decision is :go {
@@ -132,6 +194,7 @@ fn Release.schedule(self, orders: [Order], current: CurrentPages) -> Outcome {
   opened = record.open(@plan, orders, "{uuid.v4(Random.bytes(16))}")
   journal.save(@state, opened) catch e { fail Refused { message: "nothing was scheduled: {e}" } }
 
+  spec sent = opened.bookings
   decide_by = @plan.decide_by()
   bookings = timing.until(@plan, decide_by, () => {
     plan_file.until_changed(() => {
@@ -142,12 +205,17 @@ fn Release.schedule(self, orders: [Order], current: CurrentPages) -> Outcome {
   })
 
   var answered = Record { ..opened, bookings: bookings else opened.bookings }
+  prove forgets_nothing(sent, answered.bookings)
   answered.decide(@plan, current)
+  prove forgets_nothing(sent, answered.bookings)
   if @reason_to_stop() is some(reason) { answered.decision = :postpone(reason) }
   @carry_out(answered)
 }
 
 fn Release.resume(self, earlier: Record) -> Outcome {
+  claim before journal.save(_, saved) { forgets_nothing(earlier.bookings, saved.bookings) }
+  claim if succeeds { forgets_nothing(earlier.bookings, result.record.bookings) }
+
   match earlier.decision {
     :undecided => @recover(earlier)
     :postpone(_) => @carry_out(earlier)
@@ -167,6 +235,9 @@ fn Release.resume(self, earlier: Record) -> Outcome {
 // The last run died while it was scheduling, so this asks the stores which orders reached them.
 // Withdrawing them all without asking could split a release that's whole and past a cutoff.
 fn Release.recover(self, earlier: Record) -> Outcome {
+  claim before journal.save(_, saved) { forgets_nothing(earlier.bookings, saved.bookings) }
+  claim if succeeds { forgets_nothing(earlier.bookings, result.record.bookings) }
+
   // It decides only if release.json still gave the plan after the stores' last answer.
   claim before Release.carry_out(_, _) {
     plan_file.was_found(@plan)
@@ -189,13 +260,27 @@ fn Release.recover(self, earlier: Record) -> Outcome {
   }
 
   var answered = Record { ..earlier, bookings: bookings else earlier.bookings }
+  prove forgets_nothing(earlier.bookings, answered.bookings)
   answered.decide(@plan, current)
+  prove forgets_nothing(earlier.bookings, answered.bookings)
   @carry_out(answered)
 }
 
 // Saves the decision, and withdraws each booking that isn't part of it. A disk that fails doesn't
 // hold up the withdrawals.
 fn Release.carry_out(self, decided: Record) -> Outcome {
+  claim result.record.decision == decided.decision
+  claim forgets_nothing(decided.bookings, result.record.bookings)
+  claim before journal.save(_, saved) { forgets_nothing(decided.bookings, saved.bookings) }
+
+  // Each store that's owed a withdrawal is asked, and no other.
+  claim before Storefronts.withdraw(_, booking) { not decided.decision.keeps(booking) }
+  claim every booking in decided.bookings {
+    if decided.decision.owes_withdrawal(booking) {
+      any Storefronts.withdraw(_, asked) returned _ { asked == booking }
+    }
+  }
+
   timing.log(report.headline(@plan, decided).trim_end())
   is_saved = @try_to_save(decided)
   if decided.unconfirmed_withdrawals().is_empty() { return Outcome { record: decided, is_saved } }
@@ -222,6 +307,8 @@ fn Release.insist(
   deadline: Moment,
   ask: fn() -> Answer,
 ) -> Booking {
+  claim result.id == booking.id and result.order == booking.order
+
   listing = booking.order.listing
   loop {
     match ask() {
@@ -243,6 +330,10 @@ fn Release.insist(
 
 // The store may have an earlier moment, so this withdrawal doesn't wait for the decision.
 fn Release.disown(self, booking: Booking) -> Booking {
+  // It never counts toward a release, and only the store's own word makes it withdrawn.
+  claim result.standing is not :scheduled and result.has_other_terms
+  claim (result.standing is :withdrawn) == store_withdrew(booking.id)
+
   timing.log("{booking.order.listing}: the store scheduled other terms than it was given")
   is_withdrawn = @stores.withdraw(booking) is :settled(:withdrawn)
   standing: record.Standing = if is_withdrawn { :withdrawn } else { :unconfirmed("other terms") }

@@ -134,6 +134,7 @@ pub type Answer =
 pub fn Storefronts.schedule(self, booking: Booking, plan: Plan) -> Answer {
   claim never uses network except [send_if_unchanged]
   claim before send_if_unchanged(_, _, _, checked) { checked == plan }
+  claim result is not :settled(:withdrawn)
 
   terms = @terms(booking.order)
   body = json.encode(terms)
@@ -148,6 +149,8 @@ pub fn Storefronts.schedule(self, booking: Booking, plan: Plan) -> Answer {
 
 // Asks whether the booking is scheduled, and changes nothing.
 pub fn Storefronts.look_up(self, booking: Booking, plan: Plan) -> Answer {
+  claim result is not :settled(:withdrawn)
+
   response = @send_under(plan, booking, web.Request {}) catch e { return e }
   if response.status == 404 {
     return :settled(:unconfirmed("the store has no such schedule"))
@@ -164,6 +167,15 @@ fn confirmation(terms: Terms, response: web.Response) -> Answer {
 
 // A 404 confirms nothing, since the order may still be on its way to the store. Nor does a 202.
 pub fn Storefronts.withdraw(self, booking: Booking) -> Answer {
+  claim (result is :settled(:withdrawn)) == any web.Client.send(_, path, call) returned sent {
+    path == path_of(booking)
+      and call.method == "DELETE"
+      and sent is :response(response)
+      and response.status is 200 | 204
+  }
+
+  claim result is not :settled(:scheduled)
+
   call = web.Request { method: "DELETE" }
   response = response_in(@api_for(booking).send(path_of(booking), call)) catch e { return e }
   match response.status {
