@@ -106,6 +106,26 @@ data Terms { submission: Text, pages: PageList, publish_at: Moment, territories:
 
 Terms is Json
 
+// The terms have the order's submission, pages and moment, and its territories in any order.
+spec fn Storefronts.says_same(self, terms: Terms, order: Order) -> Bool {
+  terms.submission == @submission(order.listing, order.pages).id()
+    and terms.pages == order.pages
+    and terms.publish_at == order.publish_at
+    and covers(terms.territories, order.territories)
+    and covers(order.territories, terms.territories)
+}
+
+spec fn covers(all: [Text], part: [Text]) -> Bool {
+  every name in part { all.has(name) }
+}
+
+// A reply has repeated the order.
+spec fn Storefronts.was_confirmed(self, order: Order) -> Bool {
+  any web.Response.parse_json<Terms>(response) returned held {
+    response.status is 200 | 201 and @says_same(held, order)
+  }
+}
+
 fn Storefronts.terms(self, order: Order) -> Terms {
   claim result.publish_at == order.publish_at
   claim result.territories == order.territories and result.pages == order.pages
@@ -135,6 +155,19 @@ pub fn Storefronts.schedule(self, booking: Booking, plan: Plan) -> Answer {
   claim never uses network except [send_if_unchanged]
   claim before send_if_unchanged(_, _, _, checked) { checked == plan }
   claim result is not :settled(:withdrawn)
+  claim (result is :settled(:scheduled)) == @was_confirmed(booking.order)
+
+  // What's sent is this very order, under its own id and with its own store's client.
+  claim before web.Client.send(client, path, sent) {
+    path == path_of(booking)
+      and @by_name.get(booking.order.listing.store) is some(front)
+      and identical(client.site, front.api.site)
+      and sent.method == "PUT"
+      and sent.body is :json(body)
+      and any json.encode<Terms>(terms) returned text {
+        text == body and @says_same(terms, booking.order)
+      }
+  }
 
   terms = @terms(booking.order)
   body = json.encode(terms)
@@ -149,7 +182,9 @@ pub fn Storefronts.schedule(self, booking: Booking, plan: Plan) -> Answer {
 
 // Asks whether the booking is scheduled, and changes nothing.
 pub fn Storefronts.look_up(self, booking: Booking, plan: Plan) -> Answer {
+  claim before web.Client.send(_, path, sent) { path == path_of(booking) and sent.method == "GET" }
   claim result is not :settled(:withdrawn)
+  claim (result is :settled(:scheduled)) == @was_confirmed(booking.order)
 
   response = @send_under(plan, booking, web.Request {}) catch e { return e }
   if response.status == 404 {

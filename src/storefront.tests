@@ -73,6 +73,11 @@ fn schedule_given(status: u16, body: Str) -> Answer {
   with Http = edit http { one_store().schedule(booking(), plan_file.load()) }
 }
 
+fn look_up_given(status: u16, body: Str) -> Answer {
+  var http = web.FakeHttp { replies: [web.reply(status, body)] }
+  with Http = edit http { one_store().look_up(booking(), plan_file.load()) }
+}
+
 fn withdrawal_given(status: u16) -> Answer {
   var http = web.FakeHttp { replies: [web.reply(status)] }
   with Http = edit http { one_store().withdraw(booking()) }
@@ -91,6 +96,31 @@ test "a schedule is confirmed only by a reply with the same terms" {
   expect schedule_given(200, "<html>") is :no_answer(_)
   expect schedule_given(500, terms) is :no_answer(_)
   expect schedule_given(409, terms) is :settled(:unconfirmed(_))
+}
+
+test "a reply that differs from the order in any one term confirms nothing" {
+  var held = one_store().terms(booking().order)
+  expect look_up_given(200, json.encode(held)) == :settled(:scheduled)
+
+  match each(0..7) {
+    0 => held.submission = Submission { chapter: "tide-42", language: "fr", pages: ["1"] }.id()
+    1 => held.pages = ["1", "1"]
+    2 => held.pages = []
+    3 => held.publish_at += 1ms
+    4 => held.publish_at -= 1ms
+    5 => held.territories = ["US"]
+    else => held.territories = ["US", "IE"]
+  }
+
+  expect schedule_given(200, json.encode(held)) == :other_terms
+  expect look_up_given(200, json.encode(held)) == :other_terms
+}
+
+test "a schedule that's only accepted, or isn't there, isn't confirmed" {
+  terms = json.encode(one_store().terms(booking().order))
+  expect schedule_given(202, terms) is :no_answer(_)
+  expect look_up_given(202, terms) is :no_answer(_)
+  expect look_up_given(404, terms) is :settled(:unconfirmed(_))
 }
 
 test "a withdrawal is confirmed only by a 200 or a 204" {
