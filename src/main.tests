@@ -436,6 +436,43 @@ test "a second run won't pass off what's scheduled as a plan that has changed" {
   })
 }
 
+test "a second run won't go ahead without a language that has become required" {
+  was_killed = each(false, true)
+  with_release(() => {
+    if was_killed {
+      crash_while_waiting_for("inkwell")
+      wait(140m)  // The reviews have closed, so there's no new attempt.
+    } else {
+      Peers.add_quirk("inkwell", :rejects_all)
+      expect run_command("run ch").exit_code == 0
+    }
+
+    expect Peers.will_publish() == ["en at panels", "ja at hondana"]
+    edit_release(`"required": false`, `"required": true`)
+    run = run_command("run ch")
+    if was_killed {
+      expect run.stdout.starts_with("tide-42 is postponed: no store confirmed the schedule for fr.")
+      expect run.exit_code == 1 and Peers.will_publish().is_empty()
+    } else {
+      expect run.exit_code == 2 and run.stdout == "" and run.stderr.contains("Withdraw that first")
+      expect Peers.will_publish() == ["en at panels", "ja at hondana"]
+    }
+  })
+}
+
+test "a page that's edited or lost between runs doesn't go ahead on its old approval" {
+  was_killed = each(false, true)
+  is_lost = each(false, true)
+  with_release(() => {
+    if was_killed { crash_while_waiting_for("panels") } else { _ = run_command("run ch") }
+    wait(140m)
+    if is_lost { remove_file("ch/ja/1.png") } else { write_file("ch/ja/1.png", "redrawn") }
+
+    expect run_command("run ch").exit_code == if was_killed { 1 } else { 2 }
+    expect Peers.will_publish() == if was_killed { [] } else { everything }
+  })
+}
+
 test "after a crash, the release goes ahead if enough orders arrived, even past the cutoff" {
   delay = each(0s, 147m, 3h)
   with_release(() => {

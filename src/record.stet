@@ -57,6 +57,24 @@ spec fn has_store_for(bookings: [Booking], language: Name) -> Bool {
   }
 }
 
+// Every required language is scheduled, and all that's scheduled is on the plan's terms.
+pub spec fn is_whole(plan: Plan, bookings: [Booking]) -> Bool {
+  (every edition in plan.editions {
+    if edition.required { has_store_for(bookings, edition.language) }
+  })
+    and every booking in bookings {
+      if booking.standing is :scheduled { rules.is_agreed(plan, booking.order) }
+    }
+}
+
+pub spec fn has_pages(current: CurrentPages, bookings: [Booking]) -> Bool {
+  every booking in bookings {
+    if booking.standing is :scheduled {
+      current.get(booking.order.listing.language) == some(booking.order.pages)
+    }
+  }
+}
+
 // Goes ahead with the stores that have confirmed, if they're enough.
 pub fn Record.decide(edit self, plan: Plan, current: CurrentPages) {
   claim (@decision is :go) == every edition in plan.editions {
@@ -64,6 +82,7 @@ pub fn Record.decide(edit self, plan: Plan, current: CurrentPages) {
   }
 
   claim @decision is not :undecided
+  claim if @decision is :go { is_whole(plan, @bookings) and has_pages(current, @bookings) }
 
   // A booking counts exactly if its store confirmed it, and it's for the agreed moment, its own
   // territories and the current pages. None is dropped, or taken to be withdrawn.
@@ -92,6 +111,8 @@ pub fn Record.decide(edit self, plan: Plan, current: CurrentPages) {
 
 // Whether what's scheduled is still a release that the plan and the pages call for.
 pub fn Record.fits(self, plan: Plan, current: CurrentPages) -> Bool {
+  claim result == (is_whole(plan, @bookings) and has_pages(current, @bookings))
+
   orders = @scheduled_orders()
   orders.all(order => rules.still_holds(plan, current, order))
     and rules.missing_languages(plan, orders).is_empty()

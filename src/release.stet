@@ -40,8 +40,20 @@ spec fn forgets_nothing(earlier: [Booking], later: [Booking]) -> Bool {
   }
 }
 
+spec fn same_schedule(earlier: [Booking], later: [Booking]) -> Bool {
+  later.size == earlier.size and every index, booking in earlier {
+    later[index].order == booking.order
+      and (later[index].standing is :scheduled) == (booking.standing is :scheduled)
+  }
+}
+
 // Finishes any earlier attempt first. A new one starts only once that's wholly withdrawn.
 pub fn Release.run(self) -> Outcome {
+  // However it got there, it says "goes ahead" only of a whole release.
+  claim if succeeds and result.record.decision is :go {
+    record.is_whole(@plan, result.record.bookings)
+  }
+
   // A new attempt overwrites the record, so every order in that has to be withdrawn first.
   claim before Release.attempt(_) {
     journal.load returned _ and after journal.load(_) returned some(earlier) {
@@ -170,6 +182,19 @@ fn Release.unscheduled(self, reason: Text) -> Outcome {
 }
 
 fn Release.schedule(self, orders: [Order], current: CurrentPages) -> Outcome {
+  // It goes ahead only as a whole, and counts only the orders that a store has confirmed.
+  claim if succeeds and result.record.decision is :go {
+    record.is_whole(@plan, result.record.bookings)
+  }
+
+  claim before Release.carry_out(_, decided) {
+    every booking in decided.bookings {
+      if booking.standing is :scheduled {
+        any Storefronts.schedule(_, sent) returned :settled(:scheduled) { sent.id == booking.id }
+      }
+    }
+  }
+
   claim before journal.save(_, saved) {
     any record.open(_, _, _) returned opened { forgets_nothing(opened.bookings, saved.bookings) }
   }
@@ -213,6 +238,14 @@ fn Release.schedule(self, orders: [Order], current: CurrentPages) -> Outcome {
 }
 
 fn Release.resume(self, earlier: Record) -> Outcome {
+  // What an earlier run scheduled goes ahead only if it fits the plan and the pages as they are
+  // now.
+  claim if succeeds and result.record.decision is :go {
+    record.is_whole(@plan, result.record.bookings) and any pages.readable(_, _) returned current {
+      record.has_pages(current, result.record.bookings)
+    }
+  }
+
   claim before journal.save(_, saved) { forgets_nothing(earlier.bookings, saved.bookings) }
   claim if succeeds { forgets_nothing(earlier.bookings, result.record.bookings) }
 
@@ -235,6 +268,18 @@ fn Release.resume(self, earlier: Record) -> Outcome {
 // The last run died while it was scheduling, so this asks the stores which orders reached them.
 // Withdrawing them all without asking could split a release that's whole and past a cutoff.
 fn Release.recover(self, earlier: Record) -> Outcome {
+  // An order counts as scheduled only if a store has said that it is.
+  claim before Release.carry_out(_, decided) {
+    every index, booking in decided.bookings {
+      if booking.standing is :scheduled {
+        earlier.bookings[index].standing is :scheduled
+          or any Storefronts.look_up(_, asked) returned :settled(:scheduled) {
+            asked.id == booking.id
+          }
+      }
+    }
+  }
+
   claim before journal.save(_, saved) { forgets_nothing(earlier.bookings, saved.bookings) }
   claim if succeeds { forgets_nothing(earlier.bookings, result.record.bookings) }
 
@@ -260,6 +305,15 @@ fn Release.recover(self, earlier: Record) -> Outcome {
   }
 
   var answered = Record { ..earlier, bookings: bookings else earlier.bookings }
+  prove every index, booking in answered.bookings {
+    if booking.standing is :scheduled {
+      earlier.bookings[index].standing is :scheduled
+        or any Storefronts.look_up(_, asked) returned :settled(:scheduled) {
+          asked.id == booking.id
+        }
+    }
+  }
+
   prove forgets_nothing(earlier.bookings, answered.bookings)
   answered.decide(@plan, current)
   prove forgets_nothing(earlier.bookings, answered.bookings)
@@ -272,6 +326,9 @@ fn Release.carry_out(self, decided: Record) -> Outcome {
   claim result.record.decision == decided.decision
   claim forgets_nothing(decided.bookings, result.record.bookings)
   claim before journal.save(_, saved) { forgets_nothing(decided.bookings, saved.bookings) }
+
+  // A release that goes ahead has just the stores that it was decided with.
+  claim if decided.decision is :go { same_schedule(decided.bookings, result.record.bookings) }
 
   // Each store that's owed a withdrawal is asked, and no other.
   claim before Storefronts.withdraw(_, booking) { not decided.decision.keeps(booking) }
@@ -286,16 +343,23 @@ fn Release.carry_out(self, decided: Record) -> Outcome {
   if decided.unconfirmed_withdrawals().is_empty() { return Outcome { record: decided, is_saved } }
 
   bookings = tasks.map(decided.bookings, booking => {
-    if not decided.decision.owes_withdrawal(booking) { return booking }
-
-    // A signal ends the retries, but every store is still asked once.
-    @insist(booking, "withdrawal", booking.cutoff, () => {
-      tasks.uncanceled(1m, () => @stores.withdraw(booking))
-    })
+    if decided.decision.owes_withdrawal(booking) { @take_back(booking) } else { booking }
   })
 
   finished = Record { ..decided, bookings }
   Outcome { record: finished, is_saved: @try_to_save(finished) }
+}
+
+fn Release.take_back(self, booking: Booking) -> Booking {
+  claim result.id == booking.id and result.order == booking.order
+  claim result.standing is not :scheduled
+  claim if result.standing is :withdrawn { store_withdrew(booking.id) }
+  claim any Storefronts.withdraw(_, asked) returned _ { asked == booking }
+
+  // A signal ends the retries, but the store is still asked once.
+  @insist(booking, "withdrawal", booking.cutoff, () => {
+    tasks.uncanceled(1m, () => @stores.withdraw(booking))
+  })
 }
 
 // Asks at least once, and then again until the store answers or the deadline passes. Returns the
