@@ -2,8 +2,8 @@
 import tasks
 import time
 import server/scenarios {
-  Behavior, CommandResult, HostProcess, Peers, checkpoint, remove_file, run_command, set_peer,
-  set_peer_behavior, set_disk_fault, start_command, wait, write_file,
+  Behavior, CommandResult, HostProcess, Peers, checkpoint, move_clock, remove_file, run_command,
+  set_peer, set_peer_behavior, set_disk_fault, start_command, wait, write_file,
 }
 import ./fake_stores
 import ./sample { edit_release, write_release }
@@ -619,6 +619,82 @@ test "plan shows the new date, whatever was scheduled" {
 
         """,
     }
+  })
+}
+
+// ## Deadlines
+
+fn wait_until(time_of_day: Str) {
+  moment = time.parse("2027-03-01T{time_of_day}Z") else panic("it's a time of day")
+  wait(moment - Clock.now())
+}
+
+// Expects the run to decide within a second of this time, and to act on it at once.
+fn expect_decision_at(process: HostProcess, time_of_day: Str, published: [Text]) {
+  wait_until(time_of_day)
+  wait(1s)
+  expect process.stderr().contains("T{time_of_day}Z tide-42 ")
+  expect Peers.will_publish() == published
+}
+
+test "after a crash, a store that won't answer doesn't delay the decision" {
+  (start, due) = each(("09:40:00", "11:55:00"), ("11:50:00", "11:55:00"), ("11:58:00", "11:59:00"))
+  holdup: Holdup = each(:error, :rate_limited, :silent)
+  with_release(() => {
+    crash_while_waiting_for("hondana")
+    holdup.start("hondana")
+    wait_until(start)
+    process = start_command("run ch")
+    expect_decision_at(process, due, published: [])
+
+    run = finish(process)
+    expect run.exit_code == 3 and run.stdout.contains("no store confirmed the schedule for ja")
+  })
+}
+
+test "after a crash and the earliest cutoff, a store gets 30 seconds to answer" {
+  with_release(() => {
+    crash_while_waiting_for("panels")
+    break_schedules("panels", :stall)
+    wait_until("12:30:00")
+    process = start_command("run ch")
+    expect_decision_at(process, "12:30:30", ["en at inkwell", "fr at inkwell", "ja at hondana"])
+    expect finish(process).stdout.starts_with("tide-42 goes ahead")
+  })
+}
+
+test "the decision goes by the earliest cutoff and the margin, whichever store is silent" {
+  holdup: Holdup = each(:error, :rate_limited, :silent)
+  with_release(() => {
+    edit_release(`"cutoff": "30m"`, `"cutoff": "3h"`)
+    edit_release(`"poll_every": "10m"`, `"poll_every": "1h", "margin": "7m"`)
+    holdup.start("hondana")
+    process = start_command("run ch")
+    expect_decision_at(process, "10:53:00", published: [])
+    expect finish(process).exit_code == 3
+  })
+}
+
+test "a clock that jumps past the deadline brings the decision within the margin" {
+  with_release(() => {
+    break_schedules("hondana", :status(500))
+    process = start_command("run ch")
+    wait(31m)
+    move_clock(145m)  // It's now 11:56.
+    wait(1m)
+    expect Peers.will_publish().is_empty() and process.stderr().contains("is postponed")
+    expect finish(process).exit_code == 3
+  })
+}
+
+test "a machine that sleeps from the reviews until after the deadline sends no order" {
+  with_release(() => {
+    process = start_command("run ch")
+    wait(21m)  // Both required languages are approved by now.
+    since = checkpoint()
+    move_clock(155m)
+    run = finish(process)
+    expect run.exit_code == 1 and since.outgoing_calls("PUT /releases").is_empty()
   })
 }
 

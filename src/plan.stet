@@ -140,13 +140,21 @@ pub fn Plan.decide_by(self) -> Moment {
 }
 
 // When the worker stops waiting for approvals. It leaves a margin for scheduling.
-pub fn Plan.reviews_close(self) -> Moment { @decide_by() - @margin.duration }
+pub fn Plan.reviews_close(self) -> Moment {
+  claim every store in @stores {
+    result <= @release_at - store.cutoff.duration - @margin.duration * 2
+  }
+
+  @decide_by() - @margin.duration
+}
 
 // When the decision is due for a run that takes over at `now` from one that died. However late it
 // is, the stores get some time to say what they have.
 pub fn Plan.recover_by(self, now: Moment) -> Moment {
   claim if now <= @earliest_cutoff() { result <= @earliest_cutoff() }
   claim result >= @decide_by()
+  claim if Moment.epoch() <= now <= @reviews_close() { result == @decide_by() }
+  claim if now > @earliest_cutoff() { result == now + 30s }
 
   time_left = @earliest_cutoff() - now
   if time_left < 0s { now + 30s } else { max(@decide_by(), now + time_left / 2) }

@@ -205,6 +205,9 @@ fn Release.schedule(self, orders: [Order], current: CurrentPages) -> Outcome {
     }
   }
 
+  // The stores have until the decision is due, and no longer.
+  claim before timing.until(_, deadline, _) { deadline == @plan.decide_by() }
+
   // It goes ahead only if release.json still gave the plan after the stores' last answer.
   claim before Release.carry_out(_, decided) {
     if decided.decision is :go {
@@ -283,6 +286,11 @@ fn Release.recover(self, earlier: Record) -> Outcome {
   claim before journal.save(_, saved) { forgets_nothing(earlier.bookings, saved.bookings) }
   claim if succeeds { forgets_nothing(earlier.bookings, result.record.bookings) }
 
+  // The stores have only as long as the plan allows a run that takes over now.
+  claim before timing.until(_, deadline, _) {
+    any timing.recovery_deadline(plan) returned due { plan == @plan and deadline == due }
+  }
+
   // It decides only if release.json still gave the plan after the stores' last answer.
   claim before Release.carry_out(_, _) {
     plan_file.was_found(@plan)
@@ -290,7 +298,7 @@ fn Release.recover(self, earlier: Record) -> Outcome {
   }
 
   current = pages.readable(@folder, @plan)
-  deadline = @plan.recover_by(Clock.now())
+  deadline = timing.recovery_deadline(@plan)
   bookings = timing.until(@plan, deadline, () => {
     plan_file.until_changed(() => {
       tasks.map(earlier.bookings, booking => {
@@ -355,6 +363,7 @@ fn Release.take_back(self, booking: Booking) -> Booking {
   claim result.standing is not :scheduled
   claim if result.standing is :withdrawn { store_withdrew(booking.id) }
   claim any Storefronts.withdraw(_, asked) returned _ { asked == booking }
+  claim before Release.insist(_, _, _, deadline, _) { deadline == booking.cutoff }
 
   // A signal ends the retries, but the store is still asked once.
   @insist(booking, "withdrawal", booking.cutoff, () => {

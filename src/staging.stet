@@ -130,6 +130,8 @@ fn Staged.set_progress(edit self, listing: Listing, progress: Progress) -> Text?
 // Works on all the listings at once, until each is approved, the reviews close or release.json
 // changes.
 pub fn stage(folder: Path, plan: Plan, stores: Storefronts) -> Staged {
+  claim before timing.until(_, deadline, _) { deadline == plan.reviews_close() }
+
   progress = Map.of(plan.listings(), listing => (listing, Progress.not_submitted))
   with Board = Staged { progress } {
     is_complete = timing.until(plan, plan.reviews_close(), () => {

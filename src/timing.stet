@@ -14,6 +14,13 @@ pub fn until<R: Owned>(plan: Plan, deadline: Moment, work: fn() -> R) -> R? {
   some(tasks.cancel_when(work, () => { _ = clock.sleep_until(deadline, check_every) }))
 }
 
+// When the decision is due for a run that takes over now from one that died.
+pub fn recovery_deadline(plan: Plan) -> Moment {
+  claim last Clock.now returned now and result == plan.recover_by(now)
+
+  plan.recover_by(Clock.now())
+}
+
 // How long to wait before asking a store again. It shrinks as the deadline nears, so that an
 // answer that's ready in time is also heard in time.
 pub fn pause(plan: Plan, deadline: Moment) -> Duration {
