@@ -724,6 +724,63 @@ test "past the earliest cutoff, it takes --force to split a release" {
   })
 }
 
+test "after a crash too, it takes --force once a store is past its cutoff" {
+  with_release(() => {
+    crash_while_waiting_for("panels")
+    wait_until("12:00:01")
+    since = checkpoint()
+    refused = run_command("withdraw ch")
+    expect refused.exit_code == 2 and since.outgoing_calls("").is_empty()
+    expect refused.stderr.contains("the cutoff for ja at hondana was 2027-03-01T12:00:00Z")
+
+    forced = run_command("withdraw ch --force")
+    expect forced.exit_code == 3 and Peers.will_publish() == ["ja at hondana"]
+    expect_truthful(forced)
+  })
+}
+
+test "up to the earliest cutoff, a withdrawal needs no --force" {
+  was_killed = each(false, true)
+  with_release(() => {
+    if was_killed { crash_while_waiting_for("panels") } else { _ = run_command("run ch") }
+    wait_until("11:59:59")
+    expect run_command("withdraw ch").exit_code == 0 and Peers.will_publish().is_empty()
+  })
+}
+
+test "the cutoff of a store that was left out doesn't call for --force" {
+  with_release(() => {
+    edit_release(`"cutoff": "30m"`, `"cutoff": "3h"`)
+    Peers.add_quirk("panels", :refuses_schedules)
+    expect run_command("run ch").exit_code == 0
+    wait_until("11:30:00")
+    expect run_command("withdraw ch").exit_code == 0 and Peers.will_publish().is_empty()
+  })
+}
+
+test "a postponement's withdrawals are retried past a cutoff without --force" {
+  with_release(() => {
+    expect run_command("run ch").exit_code == 0
+    Peers.add_quirk("hondana", :fails_withdrawals)
+    expect run_command("withdraw ch").exit_code == 3 and time_now() == "12:00"
+
+    wait(1m)
+    since = checkpoint()
+    expect run_command("withdraw ch").exit_code == 3
+    expect since.outgoing_calls("DELETE").map(call => call.peer) == ["hondana"]
+  })
+}
+
+test "nothing is withdrawn by hand unless the postponement can be saved" {
+  with_release(() => {
+    expect run_command("run ch").exit_code == 0
+    set_disk_fault(:full)
+    withdrawal = run_command("withdraw ch")
+    expect withdrawal.exit_code == 2 and withdrawal.stderr.contains("nothing was withdrawn")
+    expect Peers.will_publish() == everything
+  })
+}
+
 test "a store that's taken out of the plan is still owed its withdrawal" {
   with_release(() => {
     expect run_command("run ch").exit_code == 0

@@ -36,6 +36,12 @@ pub fn open(plan: Plan, orders: [Order], attempt_id: Str) -> Record {
   claim result.bookings.size == orders.size
   claim every index, order in orders { result.bookings[index].order == order }
   claim every booking in result.bookings { booking.standing is :unconfirmed(_) }
+  claim every booking in result.bookings {
+    any store in plan.stores {
+      store.name == booking.order.listing.store
+        and booking.cutoff == plan.release_at - store.cutoff.duration
+    }
+  }
 
   Record { chapter: plan.chapter, bookings: orders.map(order => book(plan, order, attempt_id)) }
 }
@@ -142,6 +148,17 @@ pub fn Record.unconfirmed_withdrawals(self) -> List<Booking> {
 
 // Returns a booking that's meant to publish and can no longer be withdrawn.
 pub fn Record.first_missed_cutoff(self, now: Moment) -> read Booking? {
+  // After a crash, any order may have arrived, whatever the record says of it.
+  claim if @decision is :undecided {
+    (result is none) == every booking in @bookings { now <= booking.cutoff }
+  }
+
+  claim if @decision is :go {
+    (result is none) == every booking in @bookings {
+      if booking.standing is :scheduled { now <= booking.cutoff }
+    }
+  }
+
   @bookings.first_where(booking => {
     now > booking.cutoff and (@decision is :undecided or @decision.keeps(booking))
   })

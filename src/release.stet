@@ -93,6 +93,21 @@ pub fn Release.run(self) -> Outcome {
 
 // Postpones a release by hand, or tries its unconfirmed withdrawals again.
 pub fn Release.withdraw(self, is_forced: Bool) -> Outcome {
+  // It takes --force to start on a release that can no longer be withdrawn whole.
+  claim before Release.carry_out(_, _) {
+    is_forced or any journal.load(_) returned some(earlier) {
+      earlier.decision is :postpone(_) or Record.first_missed_cutoff(earlier, _) returned none
+    }
+  }
+
+  // No store is asked until the record says that the release is postponed.
+  claim before Release.carry_out(_, _) {
+    (any journal.load(_) returned some(earlier) { earlier.decision is :postpone(_) })
+      or any journal.save(_, saved) returned _ { saved.decision is :postpone(_) }
+  }
+
+  claim if succeeds { result.record.decision is :postpone(_) }
+
   claim before journal.save(_, saved) {
     any journal.load(_) returned some(earlier) { forgets_nothing(earlier.bookings, saved.bookings) }
   }
