@@ -918,6 +918,26 @@ test "a change that one order has seen stops the others at once, even if it's un
   })
 }
 
+test "a change that a poll has seen postpones the release, even if it's undone" {
+  with_release(() => {
+    process = start_command("run ch")
+    wait(21m)  // Both required languages are approved by now.
+    edit_release("03-01T23", "03-02T23")
+    since = checkpoint()
+    wait_until("09:29:59")
+
+    // This holds the run between that poll and its next check.
+    set_disk_fault(:stalled("ch/ja/1.png"))
+    wait(1m)
+    expect process.exit_code() is none
+
+    edit_release("03-02T23", "03-01T23")
+    set_disk_fault(:ok)
+    expect_postponed_by_edit(finish(process))
+    expect since.outgoing_calls("PUT /releases").is_empty()
+  })
+}
+
 test "an order that meets a brief outage doesn't wait for the next poll" {
   holdup: Holdup = each(:overloaded, :rate_limited, :hangs_up, :silent)
   with_release(() => {

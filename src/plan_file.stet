@@ -28,6 +28,9 @@ pub spec fn was_found(plan: Plan) -> Bool {
 
 // A change is final once any task has seen it, even if the file is then put back.
 type Sighting { is_changed: Bool = false }
+  claim every method {
+    if old @is_changed { @is_changed }
+  }
 
 shared port Watch = Sighting { note_change, has_seen_change }
 
@@ -36,6 +39,8 @@ default Watch = Sighting {}
 const changed = tasks.Notify.new()
 
 fn Sighting.note_change(edit self) {
+  claim @is_changed
+
   @is_changed = true
   changed.wake_all()
 }
@@ -45,6 +50,10 @@ fn Sighting.has_seen_change(self) -> Bool { @is_changed }
 // Reads the file again. One that can't be read, or isn't a valid plan, has changed too.
 pub fn is_unchanged(plan: Plan) -> Bool {
   claim if result { was_found(plan) }
+
+  // It passes only if no task has seen a change, and one that it sees is noted for the others.
+  claim if result { last Watch.has_seen_change returned false }
+  claim result or Watch.note_change called or Watch.has_seen_change returned true
 
   // A deadline or a signal that cut the reading short would pass for a change.
   is_same = tasks.uncanceled(30s, () => load() == plan) catch Unusable(_) { false }
