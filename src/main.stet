@@ -57,6 +57,19 @@ fn work_on(folder: Path, plan: Plan, work: fn(Release) -> Outcome fails Refused)
 }
 
 fn exit_code(outcome: Outcome, if_postponed: u8) -> u8 {
+  proved require if_postponed <= 1
+
+  // It's 3 exactly if a store may publish what it shouldn't, whatever else went wrong.
+  claim (result == 3) == any booking in outcome.record.bookings {
+    booking.standing is not :withdrawn
+      and not (outcome.record.decision is :go and booking.standing is :scheduled)
+  }
+
+  claim if result != 3 { (result == 4) == not outcome.is_saved }
+  claim if result is not 3 | 4 {
+    result == if outcome.record.decision is :go { 0 } else { if_postponed }
+  }
+
   if not outcome.record.unconfirmed_withdrawals().is_empty() { return 3 }
   if not outcome.is_saved { return 4 }
   if outcome.record.decision is :go { 0 } else { if_postponed }

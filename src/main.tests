@@ -698,6 +698,72 @@ test "a machine that sleeps from the reviews until after the deadline sends no o
   })
 }
 
+// ## A disk that fails
+
+// Runs until the orders are out and `store` is holding up the decision, and then fills the disk.
+fn fill_disk_while_waiting_for(store: Str) -> HostProcess {
+  break_schedules(store, :status(500))
+  process = start_command("run ch")
+  wait(31m)
+  set_disk_fault(:full)
+  set_peer(store, :ok)
+  process
+}
+
+test "a release that can't be saved exits with 4, and the next run finds it whole" {
+  with_release(() => {
+    first = finish(fill_disk_while_waiting_for("panels"))
+    expect first.exit_code == 4 and first.stderr.contains("can't save the record")
+    expect first.stdout.starts_with("tide-42 goes ahead") and Peers.will_publish() == everything
+
+    set_disk_fault(:ok)
+    since = checkpoint()
+    second = run_command("run ch")
+    expect second.exit_code == 0 and second.stdout == first.stdout
+    expect since.outgoing_calls("").size == since.outgoing_calls("GET /releases").size
+  })
+}
+
+test "a postponement that can't be saved is still withdrawn, and exits with 4" {
+  with_release(() => {
+    Peers.add_quirk("hondana", :refuses_schedules)
+    run = finish(fill_disk_while_waiting_for("panels"))
+    expect run.exit_code == 4 and run.stdout.starts_with("tide-42 is postponed")
+    expect Peers.will_publish().is_empty()
+
+    set_disk_fault(:ok)
+    expect run_command("withdraw ch").exit_code == 0
+  })
+}
+
+test "the last save is the one that counts for the exit code" {
+  is_full_at_end = each(true, false)
+  with_release(() => {
+    Peers.add_quirk("hondana", :refuses_schedules)
+    Peers.add_quirk("inkwell", :fails_withdrawals)
+    process = if is_full_at_end {
+      start_command("run ch")
+    } else {
+      fill_disk_while_waiting_for("panels")
+    }
+
+    wait_until("10:00:00")
+    set_disk_fault(if is_full_at_end { :full } else { :ok })
+    Peers.drop_quirk("inkwell", :fails_withdrawals)
+    expect finish(process).exit_code == if is_full_at_end { 4 } else { 1 }
+  })
+}
+
+test "an unconfirmed withdrawal exits with 3 even if the record can't be saved" {
+  with_release(() => {
+    Peers.add_quirk("hondana", :refuses_schedules)
+    Peers.add_quirk("inkwell", :fails_withdrawals)
+    run = finish(fill_disk_while_waiting_for("panels"))
+    expect run.exit_code == 3 and run.stderr.contains("can't save the record")
+    expect_truthful(run)
+  })
+}
+
 // ## Withdrawing by hand
 
 test "a release can be withdrawn, and scheduled again for the same moment" {
@@ -1142,6 +1208,7 @@ fn expect_truthful(run: CommandResult) {
       listing => reported.has(listing) or run.stdout.contains("{listing} may publish")
     )
     expect (run.exit_code == 3) == run.stdout.contains("may publish")
+    expect run.exit_code != 4 or run.stderr.contains("can't save the record")
   }
 }
 

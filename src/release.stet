@@ -350,6 +350,8 @@ fn Release.carry_out(self, decided: Record) -> Outcome {
   claim forgets_nothing(decided.bookings, result.record.bookings)
   claim before journal.save(_, saved) { forgets_nothing(decided.bookings, saved.bookings) }
 
+  claim result.is_saved == last Release.try_to_save(_, result.record) returned true
+
   // A release that goes ahead has just the stores that it was decided with.
   claim if decided.decision is :go { same_schedule(decided.bookings, result.record.bookings) }
 
@@ -438,6 +440,8 @@ fn Release.load(self) -> Record? {
 }
 
 fn Release.try_to_save(self, latest: Record) -> Bool {
+  claim result == journal.save(@state, latest) returned _
+
   journal.save(@state, latest) catch e {
     timing.log("can't save the record: {e}")
     return false
