@@ -1,6 +1,7 @@
 // These tests run the real main on a simulated machine.
 import tasks
 import time
+import unix
 import server/scenarios {
   Behavior, CommandResult, HostProcess, Peers, checkpoint, move_clock, remove_file, run_command,
   set_peer, set_peer_behavior, set_disk_fault, start_command, wait, write_file,
@@ -238,6 +239,24 @@ test "an approval in the last seconds is heard, however seldom it polls" {
   })
 }
 
+test "an upload may take the store's whole upload time" {
+  with_release(() => {
+    set_peer_behavior("hondana", Behavior { path: "/pages", response: :slow(5m) })
+    since = checkpoint()
+    run = run_command("run ch")
+    expect run.exit_code == 0 and not run.stderr.contains("later than its lead time")
+    expect since.outgoing_calls("PUT /pages").count(call => call.peer == "hondana") == 2
+  })
+}
+
+test "the report says why a store couldn't be reached" {
+  with_release(() => {
+    set_peer("hondana", :down)
+    run = run_command("run ch")
+    expect run.exit_code == 1 and run.stdout.contains("connection refused")
+  })
+}
+
 test "nothing is sent if a store's token is missing" {
   with_release(() => {
     remove_file("ch/tokens/panels")
@@ -371,6 +390,17 @@ test "a required store that goes silent postpones the release before the earlies
   })
 }
 
+test "an order is tried again for as long as a store is only in trouble" {
+  holdup: Holdup = each(:error, :overloaded, :rate_limited, :hangs_up, :silent, :acts_late)
+  with_release(() => {
+    holdup.start("hondana")
+    process = start_command("run ch")
+    wait_until("11:54:00")
+    set_peer("hondana", :ok)
+    expect finish(process).exit_code == 0 and Peers.will_publish() == everything
+  })
+}
+
 test "a withdrawal is tried again until the store's own cutoff" {
   with_release(() => {
     break_schedules("inkwell", :late(1s))
@@ -396,6 +426,18 @@ test "of two runs at once, one does the work" {
     runs = tasks.map_index(2, _ => run_command("run ch"))
     expect runs.map(run => run.exit_code).sorted() == [0, 2] and Peers.will_publish() == everything
     expect runs.any(run => run.stderr.contains("another run is working on this release"))
+  })
+}
+
+test "a withdrawal can't overlap a run that's still deciding" {
+  with_release(() => {
+    break_schedules("panels", :status(500))
+    process = start_command("run ch")
+    wait(31m)
+    set_peer("panels", :ok)
+    refused = run_command("withdraw ch --force")
+    expect refused.exit_code == 2 and refused.stderr.contains("another run is working")
+    expect finish(process).exit_code == 0 and Peers.will_publish() == everything
   })
 }
 
@@ -525,6 +567,57 @@ test "an order that may still stand blocks a new attempt, even with hours to spa
     run = run_command("run ch")
     expect run.exit_code == 3 and run.stdout.contains("en at panels may publish in US")
     expect since.outgoing_calls("").is_empty()
+  })
+}
+
+test "a second run retries an unconfirmed withdrawal, whichever way the first decided" {
+  went_ahead = each(true, false)
+  with_release(() => {
+    Peers.add_quirk(if went_ahead { "panels" } else { "hondana" }, :refuses_schedules)
+    Peers.add_quirk("panels", :fails_withdrawals)
+    process = start_command("run ch")
+    wait_until("12:00:00")  // It's too late for a new attempt, but not for a withdrawal at panels.
+    process.signal(:int)
+    expect finish(process).exit_code == 3
+
+    Peers.drop_quirk("panels", :fails_withdrawals)
+    since = checkpoint()
+    run = run_command("run ch")
+    expect run.exit_code == if went_ahead { 0 } else { 1 }
+    expect since.outgoing_calls("DELETE").map(call => call.peer) == ["panels"]
+    expect_truthful(run)
+  })
+}
+
+test "after a crash, a spare store that's silent doesn't keep the others from being asked" {
+  with_release(() => {
+    crash_while_waiting_for("inkwell")
+    break_schedules("inkwell", :stall)
+    run = run_command("run ch")
+    expect run.exit_code == 3 and run.stdout.starts_with("tide-42 goes ahead")
+    expect Peers.will_publish() == ["en at panels", "ja at hondana"]
+  })
+}
+
+test "after a crash and a move to another day, a silent store doesn't delay the withdrawals" {
+  with_release(() => {
+    crash_while_waiting_for("panels")
+    edit_release("03-01T23", "03-02T23")
+    break_schedules("panels", :stall)
+    process = start_command("run ch")
+    wait(1s)
+    expect Peers.will_publish().is_empty()
+    expect finish(process).exit_code == 3
+  })
+}
+
+test "a folder whose orders were all withdrawn is still refused for another chapter" {
+  command = each("run ch", "withdraw ch")
+  with_release(() => {
+    expect run_command("run ch").exit_code == 0 and run_command("withdraw ch").exit_code == 0
+    edit_release("tide-42", "tide-43")
+    refused = run_command(command)
+    expect refused.exit_code == 2 and refused.stderr.contains("this folder is for tide-42")
   })
 }
 
@@ -890,6 +983,22 @@ test "a signal during the scheduling withdraws everything, and reports what it c
 
     set_peer("panels", :ok)
     expect run_command("withdraw ch").exit_code == 0
+  })
+}
+
+test "each signal postpones, and the record is saved all the same" {
+  signal: unix.SignalKind = each(:int, :term, :hup)
+  with_release(() => {
+    break_schedules("panels", :status(500))
+    process = start_command("run ch")
+    wait(31m)
+    set_peer("panels", :ok)
+    process.signal(signal)
+    expect finish(process).exit_code == 1 and Peers.will_publish().is_empty()
+
+    since = checkpoint()
+    expect run_command("withdraw ch").stdout.contains("the run was interrupted")
+    expect since.outgoing_calls("").is_empty()
   })
 }
 
