@@ -1379,3 +1379,74 @@ test "flaky stores don't stop a release that has hours to spare" {
     expect run.exit_code == 0
   })
 }
+
+// ## Any sequence of commands
+
+type Stop = kill | interrupt
+type Patience = Int where 0 <= it <= 70  // In minutes.
+
+type Step =
+  | run(Patience, Stop)
+  | withdraw(is_forced: Bool, Patience, Stop)
+  | hold_up(StoreIndex, Holdup)
+  | garble(StoreIndex)
+  | mend(StoreIndex)
+  | redraw_page
+  | pause(Patience)
+
+type Steps = List<Step> where it.size <= 6
+
+// Stops the command if it takes too long, and checks what its exit code promises.
+fn check_command(command: Str, patience: Patience, stop: Stop) {
+  process = start_command(command)
+  if process.wait_for_exit(1s + 1m * patience) is none {
+    process.signal(if stop is :kill { :kill } else { :int })
+  }
+
+  run = finish(process)
+  wait(2s)  // A store may act on a call after it has answered.
+  expect_truthful(run)
+  goes_ahead = run.stdout.starts_with("tide-42 goes ahead")
+  if run.exit_code == 0 { expect goes_ahead == (command == "run ch") }
+  if run.exit_code is 0 | 1 and not goes_ahead { expect Peers.will_publish().is_empty() }
+}
+
+fn mend(store: Str) {
+  set_peer(store, :ok)
+  Peers.drop_quirk(store, :schedules_early)
+}
+
+test "after any commands, kills and outages, each report is true" (steps: Steps) {
+  set_time_limit(120s)
+  with_release(() => {
+    finish_reviews()
+    for number, step in steps {
+      match step {
+        :run(patience, stop) => check_command("run ch", patience, stop)
+        :withdraw(is_forced, patience, stop) => {
+          check_command(
+            if is_forced { "withdraw ch --force" } else { "withdraw ch" },
+            patience,
+            stop,
+          )
+        }
+        :hold_up(index, holdup) => holdup.start(sample.store_names[index])
+        :garble(index) => Peers.add_quirk(sample.store_names[index], :schedules_early)
+        :mend(index) => mend(sample.store_names[index])
+        :redraw_page => write_file("ch/en/1.png", "draft {number}")
+        :pause(patience) => wait(1m * patience)
+      }
+    }
+
+    // No order has been forgotten, so while there's time they can all still be withdrawn.
+    for name in sample.store_names { mend(name) }
+    has_time = time.format(Clock.now()) < "2027-03-01T10:55"
+    withdrawal = run_command("withdraw ch --force")
+    expect withdrawal.stdout.contains("is postponed")
+    expect_truthful(withdrawal)
+    if has_time {
+      expect withdrawal.exit_code == 0
+      expect run_command("run ch").exit_code == 0 and Peers.will_publish() == everything
+    }
+  })
+}
