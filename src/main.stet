@@ -19,6 +19,15 @@ import ./storefront
 // Only an attempt tells a store to publish, so its claims cover every order.
 claim never uses storefront.Storefronts.schedule except [release.Release.attempt]
 
+// Only these write the record, so their claims cover every save.
+claim never uses files except [files.read, journal.lock, journal.save]
+
+claim never uses journal.save except [
+  release.Release.schedule,
+  release.Release.resume,
+  release.Release.withdraw,
+]
+
 // This is long enough for a last try at each withdrawal, and for the saves around it.
 const grace_period = 3m
 
