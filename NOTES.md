@@ -8,6 +8,9 @@
 - **Should a change to release.json postpone a run that's recovering from a crash?** Taken as no. It
   does what Ctrl-C does there, which is to exit with 2 and leave the decision to the next run, since
   withdrawing could split a release that's past a cutoff.
+- **What should a run do if it takes over from a crash seconds before the earliest cutoff?** Taken as
+  keeping rule 5, so a store that doesn't answer in half the time left doesn't count. That can
+  postpone a release that was whole, with little time to withdraw it.
 - **Is the same value in other words a change?** Taken as no, so `"2h"` may become `"120m"`, a moment
   may take another offset, and a default may be written out. The order of a list does count.
 
@@ -47,7 +50,8 @@
   every earlier order is confirmed as withdrawn. If a store never will confirm, settle it with that
   store, and then delete `state/`.
 - After a crash during scheduling, `run` asks the stores what they have, and goes ahead with just
-  those if they're enough. If not, it postpones.
+  those if they're enough. If not, it postpones. They have until the decision is due, or half the
+  time that's left to the earliest cutoff if that's longer, or 30 seconds once it has passed.
 - `withdraw` refuses without `--force` once a scheduled store is past its cutoff. It also refuses if
   it can't save that it has postponed a release.
 - The run that sent an order withdraws it at the address it went to, whatever release.json says by

@@ -102,26 +102,63 @@ Every call is safe to repeat. test/stand_in.py is a small store that does this.
 | `DELETE /releases/ID` | Answers 200 or 204 once it's withdrawn, or 409 if it's too late. **The store has to refuse that ID from then on, even if it hadn't seen it,** since an order may arrive late |
 
 ## What's proved, and what's tested
-It's proved that whenever an order to publish is sent:
+**Orders.** It's proved that whenever an order to publish is sent:
 - release.json has been read again for that very try, and gave the plan that the run started with.
 - It's for the moment in that plan, and only for territories in that store's license.
-- Its page list is the one that was last read, and is the one in that store's approval.
+- Its page list is the one that the reviews ended with, and is the one in that store's approval.
 - Every required language has such an approval.
 - It has been saved in the record first.
+- The call has that order's moment, territories and pages, and goes to the address that's held for
+  that store.
 
-It's also proved that:
+Parsing release.json, setting up each store's address and token, and working out the ids of
+submissions are only tested.
+
+**Approvals.** It's proved that:
+- Once a language is noted as unreadable, it has no page list for an approval to match.
+- Only a review whose state is `approved` becomes an approval, and only of the pages that it names.
 - Every licensed store with an approval of the current pages is in the list of orders.
+
+Reading and hashing the pages, polling, and noting what each poll finds are only tested.
+
+**Going ahead.** It's proved that:
+- An order counts as scheduled only after a reply that repeats its submission, pages, moment and
+  territories, or if the record already had it as scheduled.
 - The rule that decides says to go ahead exactly when every required language has a confirmed
   schedule that still fits the plan and the pages.
+- `run` ends with a release going ahead only if every required language is scheduled, and all that's
+  scheduled is for the plan's moment and licensed territories. That includes a second run and one
+  after a crash, where it also has to match the pages as they're read again.
 - A run decides to go ahead only if release.json, read again after the stores' last answer, still
-  gave its plan.
-- The decision's deadline is one margin before the earliest cutoff.
+  gave its plan. No check of the file passes after one has found a change.
+
+Checking the file at each poll, and stopping when it has changed and only then, are only tested.
+
+**Withdrawals.** It's proved that:
+- An order becomes withdrawn only after a 200 or a 204 to a `DELETE` of its id.
+- No order is dropped from the record, or from the outcome that's reported. A new attempt replaces
+  them only once they're all withdrawn.
+- After a decision, each order that's owed a withdrawal is tried at least once, and none that's part
+  of the release is.
 - The list of unconfirmed withdrawals has every order in the record that's neither withdrawn nor
   part of a release that's going ahead.
+- `withdraw` saves the postponement before it asks a store. Unless it's forced or only retrying, it
+  first finds that no store that's meant to publish is past its cutoff. After a crash, that's every
+  store with an order.
 
-The rest is only tested: reading release.json, checking it at each poll, stopping when it has changed
-and only then, reading and hashing pages, keeping track of approvals, turning an order into a call
-to the right store, reading the replies, meeting the deadlines, withdrawing, recovering from a crash,
-and the report's words. The tests run the whole program against fake stores, with lost and late
-calls, kills, power cuts and a failing disk, and compare its report with what the stores would
-publish. It hasn't been tried with a real storefront, and it relies on the machine's clock.
+Which address a `DELETE` goes to, the retries, the time that `withdraw` compares the cutoffs with,
+and that a saved record outlasts a power cut are only tested.
+
+**Deadlines.** It's proved that scheduling is given a time limit of one margin before the earliest
+cutoff, and the reviews a limit at least a margin before that. After a crash, the limit is no later
+than the earliest cutoff, unless that has passed. That the calls then stop at the limit, and that the
+decision follows at once, are only tested.
+
+**Exit codes.** It's proved that the rule that picks the code gives 3 exactly when a withdrawal is
+unconfirmed, and otherwise 4 exactly when the outcome is marked as unsaved, as it is if a decision's
+last save fails. That the program exits with that code, and the report's words, are only tested.
+
+The tests run the whole program against fake stores, with lost and late calls, kills, power cuts, a
+failing disk, a clock that jumps and generated sequences of commands, and compare its report with
+what the stores would publish. It hasn't been tried with a real storefront, and it relies on the
+machine's clock.
