@@ -1385,11 +1385,13 @@ test "flaky stores don't stop a release that has hours to spare" {
 type Stop = kill | interrupt
 type Patience = Int where 0 <= it <= 70  // In minutes.
 
+// How a store behaves until it's mended.
+data Habits { refuses: Bool, garbles: Bool, fails_withdrawals: Bool }
+
 type Step =
   | run(Patience, Stop)
   | withdraw(is_forced: Bool, Patience, Stop)
   | hold_up(StoreIndex, Holdup)
-  | garble(StoreIndex)
   | mend(StoreIndex)
   | redraw_page
   | pause(Patience)
@@ -1411,15 +1413,25 @@ fn check_command(command: Str, patience: Patience, stop: Stop) {
   if run.exit_code is 0 | 1 and not goes_ahead { expect Peers.will_publish().is_empty() }
 }
 
-fn mend(store: Str) {
-  set_peer(store, :ok)
-  Peers.drop_quirk(store, :schedules_early)
+fn Habits.start(self, store: Str) {
+  if @refuses { Peers.add_quirk(store, :refuses_schedules) }
+  if @garbles { Peers.add_quirk(store, :schedules_early) }
+  if @fails_withdrawals { Peers.add_quirk(store, :fails_withdrawals) }
 }
 
-test "after any commands, kills and outages, each report is true" (steps: Steps) {
+fn mend(store: Str) {
+  set_peer(store, :ok)
+  for quirk in fake_stores.Quirk.all { Peers.drop_quirk(store, quirk) }
+}
+
+test "after any commands, kills and outages, each report is true" (
+  habits: [Habits; 3],
+  steps: Steps,
+) {
   set_time_limit(120s)
   with_release(() => {
     finish_reviews()
+    for index, name in sample.store_names { habits[index].start(name) }
     for number, step in steps {
       match step {
         :run(patience, stop) => check_command("run ch", patience, stop)
@@ -1431,7 +1443,6 @@ test "after any commands, kills and outages, each report is true" (steps: Steps)
           )
         }
         :hold_up(index, holdup) => holdup.start(sample.store_names[index])
-        :garble(index) => Peers.add_quirk(sample.store_names[index], :schedules_early)
         :mend(index) => mend(sample.store_names[index])
         :redraw_page => write_file("ch/en/1.png", "draft {number}")
         :pause(patience) => wait(1m * patience)
