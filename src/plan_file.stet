@@ -45,7 +45,11 @@ fn Sighting.note_change(edit self) {
   changed.wake_all()
 }
 
-fn Sighting.has_seen_change(self) -> Bool { @is_changed }
+fn Sighting.has_seen_change(self) -> Bool {
+  claim result == @is_changed
+
+  @is_changed
+}
 
 // Reads the file again. One that can't be read, or isn't a valid plan, has changed too.
 pub fn is_unchanged(plan: Plan) -> Bool {
