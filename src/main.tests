@@ -377,6 +377,20 @@ test "a store that scheduled other terms is asked again until it withdraws them"
   })
 }
 
+test "a store that scheduled an earlier moment is asked again while the decision waits" {
+  with_release(() => {
+    Peers.add_quirk("hondana", :schedules_early)  // So it takes a withdrawal only until 11:00.
+    Peers.add_quirk("hondana", :fails_withdrawals)
+    break_schedules("panels", :status(500))
+    process = start_command("run ch")
+    wait(35m)
+    Peers.drop_quirk("hondana", :fails_withdrawals)
+    wait_until("11:30:00")
+    set_peer("panels", :ok)
+    expect finish(process).exit_code == 1 and Peers.will_publish().is_empty()
+  })
+}
+
 test "a required store that goes silent postpones the release before the earliest cutoff" {
   with_release(() => {
     break_schedules("hondana", :stall)
