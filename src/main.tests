@@ -1310,6 +1310,41 @@ test "after any change before the decision, no order goes out and none is left" 
   })
 }
 
+// ## Orders on other terms
+
+test "a store keeps other terms for at most a poll once it can withdraw them" (
+  index: StoreIndex,
+  outage: Minutes,
+  holdup: Holdup?,
+  was_killed: Bool,
+) {
+  set_time_limit(120s)
+  store = sample.store_names[index]
+  with_release(() => {
+    finish_reviews()
+    Peers.add_quirk(store, :schedules_early)
+    Peers.add_quirk(store, :fails_withdrawals)
+    if holdup is some(kind) { kind.start(sample.store_names[(index + 1) % 3]) }
+    if was_killed {
+      killed = start_command("run ch")
+      wait(1m)
+      killed.signal(:kill)
+    }
+
+    process = start_command("run ch")
+    wait(1s + 1m * outage)
+    expect Peers.will_publish().any(listing => listing.ends_with(store))
+
+    // A store that has answered doesn't hold up the decision.
+    if holdup is none { expect process.stderr().contains("Z tide-42 ") }
+
+    Peers.drop_quirk(store, :fails_withdrawals)
+    wait(10m + 1s)
+    expect not Peers.will_publish().any(listing => listing.ends_with(store))
+    process.signal(:kill)
+  })
+}
+
 // ## Failures at any point
 
 // Compares what a command reported with what the stores will really do.
