@@ -40,7 +40,7 @@
 - A change to release.json is final once a run has seen it, even if it's then undone. A check that
   can't read the file, or finds it half saved, counts as a change.
 - A store that says it scheduled another moment, other territories or other pages is withdrawn at
-  once, and doesn't count.
+  once, and doesn't count. If that fails, it's tried again at each poll, even before the decision.
 - A withdrawal is retried until that store's own cutoff, so a run may outlast its decision by hours.
   Each failure is logged as it happens. A signal ends the retries after one try at each store, but a
   change to release.json doesn't.

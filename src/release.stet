@@ -239,20 +239,20 @@ fn Release.schedule(self, orders: [Order], current: CurrentPages) -> Outcome {
 
   spec sent = opened.bookings
   decide_by = @plan.decide_by()
-  bookings = timing.until(@plan, decide_by, () => {
-    plan_file.until_changed(() => {
-      tasks.map(opened.bookings, booking => {
-        @insist(booking, "schedule", decide_by, () => @stores.schedule(booking, @plan))
-      })
-    })
-  })
-
-  var answered = Record { ..opened, bookings: bookings else opened.bookings }
+  bookings = @gather(opened.bookings, decide_by, booking => @place(booking, decide_by))
+  var answered = Record { ..opened, bookings }
   prove forgets_nothing(sent, answered.bookings)
   answered.decide(@plan, current)
   prove forgets_nothing(sent, answered.bookings)
   if @reason_to_stop() is some(reason) { answered.decision = :postpone(reason) }
   @carry_out(answered)
+}
+
+fn Release.place(self, booking: Booking, deadline: Moment) -> Booking {
+  claim result.id == booking.id and result.order == booking.order
+  claim if result.standing is :withdrawn { store_withdrew(booking.id) }
+
+  @insist(booking, "schedule", deadline, () => @stores.schedule(booking, @plan))
 }
 
 fn Release.resume(self, earlier: Record) -> Outcome {
@@ -314,20 +314,16 @@ fn Release.recover(self, earlier: Record) -> Outcome {
 
   current = pages.readable(@folder, @plan)
   deadline = timing.recovery_deadline(@plan)
-  bookings = timing.until(@plan, deadline, () => {
-    plan_file.until_changed(() => {
-      tasks.map(earlier.bookings, booking => {
-        if not rules.still_holds(@plan, current, booking.order) { return booking }
-        @insist(booking, "schedule", deadline, () => @stores.look_up(booking, @plan))
-      })
-    })
+  bookings = @gather(earlier.bookings, deadline, booking => {
+    if not rules.still_holds(@plan, current, booking.order) { return booking }
+    @insist(booking, "schedule", deadline, () => @stores.look_up(booking, @plan))
   })
 
   if @reason_to_stop() is some(reason) {
     fail Refused { message: "{reason}, and stores may still publish. Run it again" }
   }
 
-  var answered = Record { ..earlier, bookings: bookings else earlier.bookings }
+  var answered = Record { ..earlier, bookings }
   prove every index, booking in answered.bookings {
     if booking.standing is :scheduled {
       earlier.bookings[index].standing is :scheduled
@@ -342,6 +338,40 @@ fn Release.recover(self, earlier: Record) -> Outcome {
   prove forgets_nothing(earlier.bookings, answered.bookings)
   @carry_out(answered)
 }
+
+// Finds each booking's standing, all at once, until the deadline or a change to release.json.
+fn Release.gather(
+  self,
+  bookings: [Booking],
+  deadline: Moment,
+  find_standing: concurrent fn(Booking) -> Booking,
+) -> List<Booking> {
+  with Answers = Awaited { count: bookings.size } {
+    timing.until(@plan, deadline, () => {
+      plan_file.until_changed(() => {
+        tasks.map(bookings, booking => {
+          answered = find_standing(booking)
+          Answers.note_one()
+          if answered.has_other_terms { @keep_disowning(answered, deadline) } else { answered }
+        })
+      })
+    }) else copy bookings
+  }
+}
+
+// The bookings that the decision is still waiting for.
+type Awaited { count: Int }
+
+shared port Answers = Awaited { note_one, are_all_in }
+
+const answer_came = tasks.Notify.new()
+
+fn Awaited.note_one(edit self) {
+  @count -= 1
+  answer_came.wake_all()
+}
+
+fn Awaited.are_all_in(self) -> Bool { @count == 0 }
 
 // Saves the decision, and withdraws each booking that isn't part of it. A disk that fails doesn't
 // hold up the withdrawals.
@@ -428,6 +458,24 @@ fn Release.disown(self, booking: Booking) -> Booking {
   is_withdrawn = @stores.withdraw(booking) is :settled(:withdrawn)
   standing: record.Standing = if is_withdrawn { :withdrawn } else { :unconfirmed("other terms") }
   Booking { ..booking, standing, has_other_terms: true }
+}
+
+// Tries that withdrawal again at each poll, for as long as other stores hold up the decision.
+fn Release.keep_disowning(self, booking: Booking, deadline: Moment) -> Booking {
+  claim result.id == booking.id and result.order == booking.order
+  claim if result.standing is :scheduled { booking.standing is :scheduled }
+  claim if result.standing is :withdrawn {
+    booking.standing is :withdrawn or store_withdrew(booking.id)
+  }
+
+  var latest = booking
+  while latest.standing is not :withdrawn {
+    _ = answer_came.wait_until(timing.pause(@plan, deadline), () => Answers.are_all_in())
+    if Answers.are_all_in() or tasks.is_canceled() { break }
+    latest = @disown(booking)
+  }
+
+  latest
 }
 
 fn Release.load(self) -> Record? {
