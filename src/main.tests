@@ -770,6 +770,22 @@ test "after a crash and the earliest cutoff, a store gets 30 seconds to answer" 
   })
 }
 
+test "after a crash and its cutoff, a store's brief outage doesn't split a whole release" {
+  with_release(() => {
+    crash_while_waiting_for("panels")
+    wait_until("12:30:00")
+    break_schedules("hondana", :status(500))
+    since = checkpoint()
+    run = run_command("run ch")
+    expect since.outgoing_calls("DELETE").is_empty()
+    expect run.exit_code == 2 and run.stdout == "" and run.stderr.contains("withdraw --force")
+
+    set_peer("hondana", :ok)
+    expect run_command("run ch").exit_code == 0
+    expect Peers.will_publish() == ["en at inkwell", "fr at inkwell", "ja at hondana"]
+  })
+}
+
 test "the decision goes by the earliest cutoff and the margin, whichever store is silent" {
   holdup: Holdup = each(:error, :rate_limited, :silent)
   with_release(() => {
