@@ -1361,6 +1361,71 @@ test "a store keeps other terms for at most a poll once it can withdraw them" (
   })
 }
 
+// ## Taking over too late to withdraw
+
+// What can keep a run from seeing that a release is whole.
+type Doubt = held_up(StoreIndex, Holdup) | moved(StoreIndex) | lost_page | redrawn_page
+
+type Doubts = List<Doubt> where it.size <= 3
+type Lateness = Int where 0 <= it <= 150  // In minutes, from the earliest cutoff.
+
+fn Doubt.start(self) {
+  match self {
+    :held_up(index, holdup) => holdup.start(sample.store_names[index])
+    :moved(index) => {
+      edit_release(scenarios.peer_address(sample.store_names[index]), "https://moved.example")
+    }
+    :lost_page => remove_file("ch/en/2.png")
+    :redrawn_page => write_file("ch/ja/1.png", "redrawn")
+  }
+}
+
+test "past a cutoff, no doubt makes a run break up a release that was whole" (
+  doubts: Doubts,
+  lateness: Lateness,
+) {
+  set_time_limit(120s)
+  with_release(() => {
+    crash_while_waiting_for("panels")
+    wait_until("12:00:01")
+    wait(1m * lateness)
+    for doubt in Set.of(doubts) { doubt.start() }
+
+    expect_truthful(run_command("run ch"))
+    expect Peers.will_publish().has("ja at hondana") and Peers.will_publish().has("en at inkwell")
+  })
+}
+
+test "past a cutoff, a run still postpones if the release can't be whole" (
+  holdup: Holdup?,
+  lateness: Minutes,
+) {
+  with_release(() => {
+    crash_while_waiting_for("hondana")
+    wait_until("12:00:01")
+    wait(1m * lateness)
+    if holdup is some(kind) { kind.start("panels") }
+
+    run = run_command("run ch")
+    expect_truthful(run)
+    expect run.stdout.starts_with("tide-42 is postponed: no store confirmed the schedule for ja.")
+    expect Peers.will_publish().all(listing => holdup is not none and listing == "en at panels")
+  })
+}
+
+test "past the cutoff of a store that has no order, a run still postpones when in doubt" {
+  with_release(() => {
+    edit_release(`"cutoff": "30m"`, `"cutoff": "3h"`)
+    crash_while_waiting_for("panels")
+    wait_until("11:30:00")
+    break_schedules("hondana", :status(500))
+    process = start_command("run ch")
+    wait(1m)
+    set_peer("hondana", :ok)
+    expect finish(process).exit_code == 1 and Peers.will_publish().is_empty()
+  })
+}
+
 // ## Failures at any point
 
 // Compares what a command reported with what the stores will really do.
