@@ -52,6 +52,9 @@
 - After a crash during scheduling, `run` asks the stores what they have, and goes ahead with just
   those if they're enough. If not, it postpones. They have until the decision is due, or half the
   time that's left to the earliest cutoff if that's longer, or 30 seconds once it has passed.
+- After a crash, `run` doesn't postpone if the stores may have a whole release on the plan's terms,
+  and one of them is past its cutoff. It exits with 2, and postponing takes `withdraw --force`. A
+  store may have its order unless it has said otherwise, even if the pages have since changed.
 - `withdraw` refuses without `--force` once a scheduled store is past its cutoff. It also refuses if
   it can't save that it has postponed a release.
 - The run that sent an order withdraws it at the address it went to, whatever release.json says by

@@ -57,7 +57,9 @@ For that file, `sameday plan` prints this, and warns of any language whose pages
 
 Progress goes to standard error, and the report to standard output. Ctrl-C before the decision
 postpones. **If a run is killed or the machine stops, run it again before the earliest cutoff,** as
-some stores may have been scheduled and others not.
+some stores may have been scheduled and others not. Past a cutoff, if it can't tell whether the
+release is whole, it exits with 2 and leaves the stores as they are. Then run it again, or use
+`withdraw --force`.
 
 | Exit code | Meaning |
 |-|-|

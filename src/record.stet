@@ -9,6 +9,10 @@ pub type Standing =
   | scheduled
   | withdrawn
 
+// The store was asked, and doesn't have the order. It's still owed a withdrawal, since the order
+// may be on its way.
+pub const absent = Standing.unconfirmed("the store has no such schedule")
+
 pub table Standing.describe(self) -> Text {
   :unconfirmed(reason) => "unconfirmed: {reason}"
   :scheduled           => "scheduled"
@@ -162,4 +166,39 @@ pub fn Record.first_missed_cutoff(self, now: Moment) -> read Booking? {
   @bookings.first_where(booking => {
     now > booking.cutoff and (@decision is :undecided or @decision.keeps(booking))
   })
+}
+
+// For all that's known, the store has this order, and it's on the plan's terms.
+spec fn may_count(plan: Plan, booking: Booking) -> Bool {
+  booking.standing != absent
+    and booking.standing is not :withdrawn
+    and not booking.has_other_terms
+    and rules.is_agreed(plan, booking.order)
+}
+
+// The stores may have a whole release, and it's too late to withdraw a part of it.
+pub spec fn is_too_late_to_postpone(plan: Plan, bookings: [Booking], now: Moment) -> Bool {
+  (any booking in bookings { may_count(plan, booking) and now > booking.cutoff })
+    and every edition in plan.editions {
+      if edition.required {
+        any booking in bookings {
+          may_count(plan, booking) and booking.order.listing.language == edition.language
+        }
+      }
+    }
+}
+
+// Whether a postponement could break up a release that would otherwise come out whole.
+pub fn Record.could_split(self, plan: Plan, now: Moment) -> Bool {
+  claim result == is_too_late_to_postpone(plan, @bookings, now)
+
+  possible = @bookings.filter(booking => {
+    booking.standing != absent
+      and booking.standing is not :withdrawn
+      and not booking.has_other_terms
+      and rules.has_agreed_terms(plan, booking.order)
+  })
+
+  possible.any(booking => now > booking.cutoff)
+    and rules.missing_languages(plan, possible.map(booking => booking.order)).is_empty()
 }

@@ -312,6 +312,11 @@ fn Release.recover(self, earlier: Record) -> Outcome {
       and after Storefronts.look_up(_, _) returned _ { Release.reason_to_stop(self) returned none }
   }
 
+  // Like `withdraw` without --force, it never breaks up what may be a whole release.
+  claim before Release.carry_out(_, decided) {
+    if decided.decision is :postpone(_) { Release.could_split_now(self, decided) returned false }
+  }
+
   current = pages.readable(@folder, @plan)
   deadline = timing.recovery_deadline(@plan)
   bookings = @gather(earlier.bookings, deadline, booking => {
@@ -336,7 +341,21 @@ fn Release.recover(self, earlier: Record) -> Outcome {
   prove forgets_nothing(earlier.bookings, answered.bookings)
   answered.decide(@plan, current)
   prove forgets_nothing(earlier.bookings, answered.bookings)
+  if answered.decision is :postpone(reason) and @could_split_now(answered) {
+    fail Refused {
+      message: "{reason}, but the stores may have a whole release, and a cutoff has passed. Check "
+        + "the stores and the pages and run it again, or postpone with withdraw --force",
+    }
+  }
+
   @carry_out(answered)
+}
+
+fn Release.could_split_now(self, latest: Record) -> Bool {
+  claim last Clock.now returned now
+    and result == record.is_too_late_to_postpone(@plan, latest.bookings, now)
+
+  latest.could_split(@plan, Clock.now())
 }
 
 // Finds each booking's standing, all at once, until the deadline or a change to release.json.

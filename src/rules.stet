@@ -92,11 +92,15 @@ pub fn still_holds(plan: Plan, current: CurrentPages, order: Order) -> Bool {
   claim result
     == (is_agreed(plan, order) and current.get(order.listing.language) == some(order.pages))
 
-  order.publish_at == plan.release_at
-    and current.get(order.listing.language) == some(order.pages)
-    and plan.stores.any(store => {
-      store.name == order.listing.store
-        and store.licenses.get(order.listing.language) is some(licensed)
-        and order.territories.all(territory => licensed.has(territory))
-    })
+  has_agreed_terms(plan, order) and current.get(order.listing.language) == some(order.pages)
+}
+
+pub fn has_agreed_terms(plan: Plan, order: Order) -> Bool {
+  claim result == is_agreed(plan, order)
+
+  order.publish_at == plan.release_at and plan.stores.any(store => {
+    store.name == order.listing.store
+      and store.licenses.get(order.listing.language) is some(licensed)
+      and order.territories.all(territory => licensed.has(territory))
+  })
 }

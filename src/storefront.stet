@@ -187,10 +187,7 @@ pub fn Storefronts.look_up(self, booking: Booking, plan: Plan) -> Answer {
   claim (result is :settled(:scheduled)) == @was_confirmed(booking.order)
 
   response = @send_under(plan, booking, web.Request {}) catch e { return e }
-  if response.status == 404 {
-    return :settled(:unconfirmed("the store has no such schedule"))
-  }
-
+  if response.status == 404 { return :settled(record.absent) }
   confirmation(@terms(booking.order), response)
 }
 
