@@ -197,6 +197,23 @@ test "an approval that's taken back no longer counts, but one outlasts an outage
   })
 }
 
+// Has the only store for ja approve it, and then answer each poll with this.
+fn expect_approval_lost_to(body: Text) {
+  with_release(() => {
+    process = start_command("run ch")
+    wait(21m)
+    expect process.stderr().contains("ja at hondana: approved")
+
+    since = checkpoint()
+    set_peer_behavior("hondana", Behavior { path: "/submissions", response: :status(200), body })
+    expect finish(process).exit_code == 1 and since.outgoing_calls("PUT /releases").is_empty()
+  })
+}
+
+test "a rejection whose reason is null takes an approval back" {
+  expect_approval_lost_to(`{"state":"rejected","reason":null}`)
+}
+
 test "a page that comes back doesn't revive an approval that was taken back meanwhile" {
   with_release(() => {
     process = start_command("run ch")
