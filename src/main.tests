@@ -214,6 +214,12 @@ test "a rejection whose reason is null takes an approval back" {
   expect_approval_lost_to(`{"state":"rejected","reason":null}`)
 }
 
+test "any state but approved takes an approval back, whatever else the reply has" {
+  state = each("rejected", "failed", "in_review", "needs_pages", "revoked")
+  rest = each("", `,"reason":null`, `,"reason":{"code":7}`, `,"reason":"x","missing":3`)
+  expect_approval_lost_to("\{\"state\":\"{state}\"{rest}\}")
+}
+
 test "a page that comes back doesn't revive an approval that was taken back meanwhile" {
   with_release(() => {
     process = start_command("run ch")

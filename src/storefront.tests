@@ -32,6 +32,12 @@ test "each state of a review is read" {
   expect review_given(200, `{"state":"failed"}`) == :failed(Reason {})
 }
 
+test "a review that failed or was rejected is read as that, whatever its reason is" {
+  reason = each("null", "7", `["a typo"]`, `{"code":7}`)
+  expect review_given(200, "\{\"state\":\"failed\",\"reason\":{reason}\}") is some(:failed(_))
+  expect review_given(200, "\{\"state\":\"rejected\",\"reason\":{reason}\}") is some(:rejected(_))
+}
+
 test "an approval that doesn't say which pages it's for isn't one" {
   expect review_given(200, `{"state":"approved"}`) fails error.Error { .. }
   expect review_given(500, `{"state":"approved","pages":["1"]}`) fails error.Error { .. }
