@@ -32,7 +32,8 @@
 - Lead times are estimates. A store that's past its "start by" is still tried, with a warning. One
   page's upload is given the store's whole `upload_time` and 10 seconds more, and is then retried.
 - A `failed` review is resubmitted as it is. A `rejected` one waits for its pages to change.
-- A store can take an approval back, but an approval outlasts an outage.
+- A store can take an approval back, by naming any other state, even one that README.md doesn't
+  list. But an approval outlasts an outage, or a reply that names no state.
 - A language with a page that can't be read has no approval. If the same page comes back, so does
   the approval, unless the store has taken it back meanwhile.
 - The tokens are read once, at the start. The pages are read at every poll, until scheduling begins.

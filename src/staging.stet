@@ -248,5 +248,6 @@ fn progress_of(review: storefront.Review?) -> Progress {
     :approved(reviewed) => :approved(reviewed.pages)
     :rejected(why) => :rejected(why.reason)
     :failed(why) => :trouble("the review failed: {why.reason}")
+    :unclear(why) => :trouble(why.reason)
   }
 }

@@ -67,6 +67,7 @@ pub type Review =
   | approved(Reviewed)
   | rejected(Reason)  // The pages have to change.
   | failed(Reason)    // The store had a problem of its own, and the same pages can be sent again.
+  | unclear(Reason)   // The store named a state other than approved, and the rest is unreadable.
 
 pub data Missing { missing: List<Text> }
 pub data Reviewed { pages: PageList }
@@ -74,19 +75,38 @@ pub data Reason { reason: Text = "no reason was given" }
 
 pub Review is Json { tag = :member("state") }
 
+data State is Json { state: Text }
+
+// A failure passes for an outage, which an approval outlasts. So a reply that names any other state
+// is a review, whatever the rest of it is.
+fn review_in(reply: json.RawJson) -> Review {
+  reply.decode<Review>() catch e {
+    match json.try_decode<State>(reply.text())?.state {
+      none | some("approved") => fail error.other("the store's answer isn't a review: {e}")
+      some("rejected") => :rejected(Reason {})
+      some("failed") => :failed(Reason {})
+      some(state) => :unclear(Reason { reason: "can't read a review whose state is {state}" })
+    }
+  }
+}
+
 // Returns none if the store hasn't heard of these pages.
 pub fn Storefronts.review(self, listing: Listing, page_list: PageList) -> Review? {
   id = @submission(listing, page_list).id()
-  @of(listing).api.get_json<Review>("/submissions/{id}") catch error.Error { cause: :missing, .. } {
-    none
+  path: Url = "/submissions/{id}"
+  reply = @of(listing).api.get_json<json.RawJson>(path) catch error.Error { cause: :missing, .. } {
+    return none
   }
+
+  review_in(reply)
 }
 
 pub fn Storefronts.submit(self, listing: Listing, page_list: PageList) -> Review {
   submission = @submission(listing, page_list)
   body = json.encode(submission)
   call = web.Request { method: "PUT", body: :json(body) }
-  @of(listing).api.request("/submissions/{submission.id()}", call).parse_json<Review>()
+  response = @of(listing).api.request("/submissions/{submission.id()}", call)
+  review_in(response.parse_json<json.RawJson>())
 }
 
 pub fn Storefronts.upload(self, listing: Listing, hash: Str, contents: [u8]) {
