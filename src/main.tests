@@ -1055,6 +1055,17 @@ test "each signal postpones, and the record is saved all the same" {
   })
 }
 
+test "Ctrl-C that also ends the report's reader still exits with 3 if a store may publish" {
+  with_release(() => {
+    break_schedules("panels", :stall)
+    process = start_command("run ch")
+    wait(31m)
+    process.close_output()
+    process.signal(:int)
+    expect finish(process).exit_code == 3
+  })
+}
+
 test "a signal while it's asking what a crash left doesn't split the release" {
   with_release(() => {
     crash_while_waiting_for("panels")

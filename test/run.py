@@ -121,6 +121,17 @@ def a_new_date_withdraws_a_large_release():
     expect_exit(0, "withdraw", "moved")
 
 
+def the_exit_code_outlasts_a_lost_report():
+    write_release("unread", store_count=2, language_count=2, page_count=2, page_size=100)
+    reader, closed_pipe = os.pipe()
+    os.close(reader)
+    for command, count in [("run", 4), ("withdraw", 0)]:
+        run = subprocess.run([PROGRAM, command, "unread"], stdout=closed_pipe, stderr=closed_pipe, timeout=60)
+        assert run.returncode == 0 and len(stores.schedules) == count, run
+    os.close(closed_pipe)
+
+
+the_exit_code_outlasts_a_lost_report()
 a_large_release_goes_ahead_and_is_withdrawn()
 a_new_date_withdraws_a_large_release()
 a_signal_withdraws_what_it_can()
