@@ -60,5 +60,6 @@
   it can't save that it has postponed a release.
 - The run that sent an order withdraws it at the address it went to, whatever release.json says by
   then. A later command can only do so while that store has the same name and url in release.json.
+- The exit code gives the outcome even if the report can't be printed.
 - Once a folder has a record of orders, even withdrawn ones, it's refused for any other `chapter`.
 - One run works on a folder at a time. Two copies of a folder know nothing of each other.

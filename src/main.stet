@@ -61,7 +61,11 @@ fn work_on(folder: Path, plan: Plan, work: fn(Release) -> Outcome fails Refused)
     work(Release { folder, state, plan, stores })
   })
 
-  Console.print(report.outcome(plan, outcome.record, outcome.reviews).trim_end())
+  // So a report that nobody can read mustn't end the program.
+  _ = io.write_stdout(report.outcome(plan, outcome.record, outcome.reviews)) catch e {
+    Log.line("sameday: can't print the report: {e}")
+  }
+
   outcome
 }
 
