@@ -910,6 +910,21 @@ test "an unconfirmed withdrawal exits with 3 even if the record can't be saved" 
   })
 }
 
+test "a disk that hangs doesn't hold a postponement past the cutoff" {
+  with_release(() => {
+    break_schedules("inkwell", :status(500))
+    break_schedules("panels", :status(500))
+    process = start_command("run ch")
+    wait(31m)
+    set_disk_fault(:stalled("ch"))
+    wait_until("11:59:00")
+    expect Peers.will_publish().is_empty()
+
+    set_disk_fault(:ok)
+    expect_truthful(finish(process))
+  })
+}
+
 // ## Withdrawing by hand
 
 test "a release can be withdrawn, and scheduled again for the same moment" {
