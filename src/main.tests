@@ -925,6 +925,55 @@ test "a disk that hangs doesn't hold a postponement past the cutoff" {
   })
 }
 
+type Mount = folder | plan | record | required_page | optional_page
+
+table Mount.path(self) -> Text {
+  :folder        => "ch"
+  :plan          => "ch/release.json"
+  :record        => "ch/state"
+  :required_page => "ch/ja/1.png"
+  :optional_page => "ch/fr/1.png"
+}
+
+test "whichever file hangs while orders are out, the run acts before the earliest cutoff" {
+  mount = each(Mount.all)
+  was_killed = each(false, true)
+  with_release(() => {
+    if was_killed { crash_while_waiting_for("hondana") }
+
+    // A run reads its plan and its record before it starts, and its pages before it asks a store.
+    is_page = mount is :required_page | :optional_page
+    if was_killed and is_page { set_disk_fault(:stalled(mount.path())) }
+
+    break_schedules("hondana", :status(500))
+    process = start_command("run ch")
+    wait(31m)
+    set_disk_fault(:stalled(mount.path()), optional: is_page)
+    wait_until("11:59:00")
+    is_undecided = was_killed and mount is :folder | :plan
+    if is_undecided {
+      // As for any change after a crash, it stops and says that the stores may still publish.
+      expect process.stderr().contains("stores may still publish")
+    } else {
+      expect Peers.will_publish().is_empty()
+    }
+
+    set_disk_fault(:ok)
+    expect_truthful(finish(process))
+  })
+}
+
+test "after a crash, a page that hangs doesn't delay the decision past the earliest cutoff" {
+  with_release(() => {
+    crash_while_waiting_for("hondana")
+    wait_until("11:59:40")
+    set_disk_fault(:stalled("ch/fr/1.png"))
+    process = start_command("run ch")
+    expect_decision_at(process, "11:59:50", published: [])
+    expect finish(process).exit_code == 1
+  })
+}
+
 // ## Withdrawing by hand
 
 test "a release can be withdrawn, and scheduled again for the same moment" {
