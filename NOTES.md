@@ -60,6 +60,8 @@
   it can't save that it has postponed a release.
 - The run that sent an order withdraws it at the address it went to, whatever release.json says by
   then. A later command can only do so while that store has the same name and url in release.json.
+- A disk that hangs gets 30 seconds for each page, check or save, which then counts as failed. That
+  can put the withdrawals 90 seconds behind the decision's deadline, so `margin` should be longer.
 - The exit code gives the outcome even if the report can't be printed.
 - Once a folder has a record of orders, even withdrawn ones, it's refused for any other `chapter`.
 - One run works on a folder at a time. Two copies of a folder know nothing of each other.

@@ -1,4 +1,5 @@
 // Keeps the record in the release's folder, so that it outlasts a crash.
+import cores
 import io
 import json
 import tasks
@@ -15,7 +16,13 @@ pub fn load(state: Path) -> Record? {
   json.decode_saved<Record>(saved)
 }
 
-// This works after a signal too.
+// This works after a signal too, and gives up on a disk that hangs.
 pub fn save(state: Path, record: Record) {
-  tasks.uncanceled(30s, () => io.save("{state}/record.json", json.pretty(json.encode(record))))
+  file: Path = "{state}/record.json"
+  text = json.pretty(json.encode(record))
+  tasks.uncanceled(30s, () => {
+    cores.without_blocking(() => io.save(file, text)) catch cores.Interrupted(_) {
+      fail io.error(file, :busy)
+    }
+  })
 }

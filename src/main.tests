@@ -1231,7 +1231,7 @@ test "a change that a poll has seen postpones the release, even if it's undone" 
 
     // This holds the run between that poll and its next check.
     set_disk_fault(:stalled("ch/ja/1.png"))
-    wait(1m)
+    wait(20s)
     expect process.exit_code() is none
 
     edit_release("03-02T23", "03-01T23")

@@ -1,5 +1,6 @@
 // Reads the pages from the release's folder. A page is known to the stores only by its hash.
 import codec
+import cores
 import io
 import sha256
 import tasks
@@ -16,7 +17,15 @@ pub fn hash(contents: [u8]) -> Text { codec.hex(sha256.sha256(contents)) }
 
 fn read(folder: Path, file: Str) -> List<u8> {
   path = folder.inside(file) else fail Unreadable { file, reason: "it's not inside the folder" }
-  io.read(path) catch e { fail Unreadable { file, reason: "{e.reason}" } }
+  cores.without_blocking(() => io.read(path)) catch e {
+    fail Unreadable {
+      file,
+      reason: match e {
+        io.Error(problem) => "{problem.reason}"
+        cores.Interrupted(_) => "the reading was cut short"
+      },
+    }
+  }
 }
 
 pub fn page_list(folder: Path, edition: Edition) -> PageList {

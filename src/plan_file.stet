@@ -1,5 +1,6 @@
 // Reads release.json from the folder that the command line names, and notices when it changes.
 import cli
+import cores
 import settings
 import tasks
 import ./command_line { Options }
@@ -60,7 +61,10 @@ pub fn is_unchanged(plan: Plan) -> Bool {
   claim result or Watch.note_change called or Watch.has_seen_change returned true
 
   // A deadline or a signal that cut the reading short would pass for a change.
-  is_same = tasks.uncanceled(30s, () => load() == plan) catch Unusable(_) { false }
+  is_same = tasks.uncanceled(30s, () => {
+    (cores.without_blocking(() => load()) == plan) catch _ { false }
+  })
+
   if not is_same { Watch.note_change() }
   is_same and not Watch.has_seen_change()
 }

@@ -317,7 +317,10 @@ fn Release.recover(self, earlier: Record) -> Outcome {
     if decided.decision is :postpone(_) { Release.could_split_now(self, decided) returned false }
   }
 
-  current = pages.readable(@folder, @plan)
+  // A page that can't be read in time counts as unreadable.
+  time_left = timing.recovery_deadline(@plan) - Clock.now()
+  current = tasks.limit_waits(time_left, () => pages.readable(@folder, @plan))
+
   deadline = timing.recovery_deadline(@plan)
   bookings = @gather(earlier.bookings, deadline, booking => {
     if not rules.still_holds(@plan, current, booking.order) { return booking }
