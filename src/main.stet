@@ -5,6 +5,7 @@
 import cli
 import client
 import io
+import semaphore
 import sockets
 import system
 import ./command_line { Command, Options }
@@ -92,7 +93,7 @@ fn perform(command: Command) -> u8 {
   plan = plan_file.load() catch e { fail Refused { message: e.message } }
 
   // Failed calls are logged by the listing that made them.
-  with Http = client.new_pool(quiet: true) {
+  with Http = client.new_pool(quiet: true), storefront.CheckTurns = semaphore.Semaphore.new(1) {
     match command {
       :plan(folder) => show_plan(folder.path(), plan)
       :run(folder) => {

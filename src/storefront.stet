@@ -1,6 +1,7 @@
 // The calls to the storefronts, which README.md describes. Each of them is safe to repeat.
 import error
 import json { Json }
+import semaphore
 import settings
 import web
 import client/credential_file
@@ -244,6 +245,10 @@ fn Storefronts.send_under(self, plan: Plan, booking: Booking, call: web.Request)
   response_in(web.with_retries(call, retry, () => send_if_unchanged(api, booking, call, plan)))
 }
 
+// The checks take turns. If a large plan's all began at once, they'd time out waiting for the
+// processor, and that would pass for a change.
+pub shared port CheckTurns = semaphore.Semaphore
+
 fn send_if_unchanged(
   api: web.Client,
   booking: Booking,
@@ -255,7 +260,8 @@ fn send_if_unchanged(
   claim web.Client.send.calls.size <= 1
   claim never uses network except [web.Client.send]
 
-  if not plan_file.is_unchanged(plan) { return :canceled(none) }
+  is_same = semaphore.with_permit(CheckTurns, () => plan_file.is_unchanged(plan)) catch _ { false }
+  if not is_same { return :canceled(none) }
   web.Client { ..api, retry: none }.send(path_of(booking), call)
 }
 

@@ -72,7 +72,8 @@ fn disk_with_plan() -> FakeDisk {
 }
 
 with Fs, Disk, FileInfo, FileControl = disk_with_plan(),
-  Env = FakeEnv { arguments: ["run", "ch"], trusts_arguments: true }
+  Env = FakeEnv { arguments: ["run", "ch"], trusts_arguments: true },
+  CheckTurns = semaphore.Semaphore.new(1)
 
 fn schedule_given(status: u16, body: Str) -> Answer {
   var http = web.FakeHttp { replies: [web.reply(status, body)] }
