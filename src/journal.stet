@@ -12,12 +12,19 @@ pub fn lock(state: Path) -> io.Lock {
 }
 
 pub fn load(state: Path) -> Record? {
+  // Only a missing file passes for a folder with no orders.
+  claim if succeeds and result is none {
+    any io.read(_, _) failed e { e.reason is :missing }
+  }
+
   saved = io.read("{state}/record.json") catch io.Error { reason: :missing, .. } { return none }
   json.decode_saved<Record>(saved)
 }
 
 // This works after a signal too, and gives up on a disk that hangs.
 pub fn save(state: Path, record: Record) {
+  claim if succeeds { io.save returned _ }
+
   file: Path = "{state}/record.json"
   text = json.pretty(json.encode(record))
   tasks.uncanceled(30s, () => {

@@ -16,9 +16,15 @@ import ./plan_file
 import ./release { Outcome, Refused, Release }
 import ./report
 import ./storefront
+import ./timing
 
 // Only an attempt tells a store to publish, so its claims cover every order.
 claim never uses storefront.Storefronts.schedule except [release.Release.attempt]
+
+// No call that a decision waits for is made without a deadline.
+claim before storefront.Storefronts.schedule(_, _, _) inside timing.until { true }
+claim before storefront.Storefronts.look_up(_, _, _) inside timing.until { true }
+claim before storefront.Storefronts.review(_, _, _) inside timing.until { true }
 
 // Only these write the record, so their claims cover every save.
 claim never uses files except [files.read, journal.lock, journal.save]

@@ -47,6 +47,12 @@ spec fn same_schedule(earlier: [Booking], later: [Booking]) -> Bool {
   }
 }
 
+spec fn was_carried_out(outcome: Outcome) -> Bool {
+  any Release.carry_out(_, _) returned done {
+    done.record == outcome.record and done.is_saved == outcome.is_saved
+  }
+}
+
 // Finishes any earlier attempt first. A new one starts only once that's wholly withdrawn.
 pub fn Release.run(self) -> Outcome {
   // However it got there, it says "goes ahead" only of a whole release.
@@ -107,6 +113,7 @@ pub fn Release.withdraw(self, is_forced: Bool) -> Outcome {
   }
 
   claim if succeeds { result.record.decision is :postpone(_) }
+  claim if succeeds { result.record.bookings.is_empty() or was_carried_out(result) }
 
   claim before journal.save(_, saved) {
     any journal.load(_) returned some(earlier) { forgets_nothing(earlier.bookings, saved.bookings) }
@@ -220,6 +227,9 @@ fn Release.schedule(self, orders: [Order], current: CurrentPages) -> Outcome {
     }
   }
 
+  // Every decision is carried out, so what's claimed of that holds for the outcome.
+  claim if succeeds { was_carried_out(result) }
+
   // The stores have until the decision is due, and no longer.
   claim before timing.until(_, deadline, _) { deadline == @plan.decide_by() }
 
@@ -266,6 +276,7 @@ fn Release.resume(self, earlier: Record) -> Outcome {
 
   claim before journal.save(_, saved) { forgets_nothing(earlier.bookings, saved.bookings) }
   claim if succeeds { forgets_nothing(earlier.bookings, result.record.bookings) }
+  claim if succeeds { was_carried_out(result) }
 
   match earlier.decision {
     :undecided => @recover(earlier)
@@ -300,6 +311,8 @@ fn Release.recover(self, earlier: Record) -> Outcome {
 
   claim before journal.save(_, saved) { forgets_nothing(earlier.bookings, saved.bookings) }
   claim if succeeds { forgets_nothing(earlier.bookings, result.record.bookings) }
+
+  claim if succeeds { was_carried_out(result) }
 
   // The stores have only as long as the plan allows a run that takes over now.
   claim before timing.until(_, deadline, _) {

@@ -61,6 +61,14 @@ pub fn approved_orders(plan: Plan, current: CurrentPages, approvals: [Approval])
   claim every order in result { is_agreed(plan, order) }
   claim every order in result { is_approved(current, approvals, order) }
 
+  // An order has its store's whole license, so no territory is left out.
+  claim every order in result {
+    any store in plan.stores {
+      store.name == order.listing.store
+        and store.licenses.get(order.listing.language) == some(order.territories)
+    }
+  }
+
   // No store that's ready is left out.
   claim every store in plan.stores {
     every approval in approvals {
