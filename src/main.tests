@@ -794,10 +794,11 @@ test "after a crash and the earliest cutoff, a store gets 30 seconds to answer" 
 }
 
 test "after a crash and its cutoff, a store's brief outage doesn't split a whole release" {
+  holdup = each(Holdup.all)
   with_release(() => {
     crash_while_waiting_for("panels")
     wait_until("12:30:00")
-    break_schedules("hondana", :status(500))
+    holdup.start("hondana")
     since = checkpoint()
     run = run_command("run ch")
     expect since.outgoing_calls("DELETE").is_empty()
