@@ -10,7 +10,19 @@
   withdrawing could split a release that's past a cutoff.
 - **What should a run do if it takes over from a crash seconds before the earliest cutoff?** Taken as
   keeping rule 5, so a store that doesn't answer in half the time left doesn't count. That can
-  postpone a release that was whole, with little time to withdraw it.
+  split a release that was whole: with 3 seconds left and a store that takes 2 to answer, its
+  language comes out alone. So can a run that wakes from sleep past a cutoff, with a required order
+  unconfirmed. Either could stop and leave it to a person, as a run that starts past a cutoff does,
+  but if that store lacks its order, the others would then publish unless someone acted.
+- **Can a store take its approval back after it has confirmed a schedule?** Taken as no, so reviews
+  aren't polled once scheduling begins. If one does, the run still says "goes ahead", even if it's
+  the only store for a required language. The alternative is to poll until the decision, or to put
+  the decision off until it's due.
+- **Should a run drop or hold its progress lines when nobody reads them?** Taken as no, so a blocked
+  standard error stops the run, even with orders out.
+- **Does a corrected `cutoff` apply to orders that were already sent?** Taken as no. If it's made
+  longer after a release has gone ahead, `plan` shows the new time, but `withdraw` asks for `--force`
+  only from the old one.
 - **Is the same value in other words a change?** Taken as no, so `"2h"` may become `"120m"`, a moment
   may take another offset, and a default may be written out. The order of a list does count.
 
@@ -19,7 +31,8 @@
 2. No store is ever told to publish outside the territories that it's licensed for.
 3. The release goes ahead only when every required language has an approving store.
 4. An approval counts only for the exact page list that the store reviewed.
-5. The decision comes before the earliest cutoff, while every store can still withdraw.
+5. The decision comes before the earliest cutoff, while every store can still withdraw. If a crash
+   prevents that, the next run doesn't split what may be a whole release.
 6. A store that may have been told to publish is never forgotten. After a postponement it has either
    confirmed the withdrawal, or is reported as unconfirmed.
 7. No store is told a moment, a territory or a list of page files that release.json had stopped
@@ -62,6 +75,8 @@
   then. A later command can only do so while that store has the same name and url in release.json.
 - A disk that hangs gets 30 seconds for each page, check or save, which then counts as failed. That
   can put the withdrawals 90 seconds behind the decision's deadline, so `margin` should be longer.
+- A run needs a file descriptor for each language at each store. If the hard limit is lower, a check
+  of release.json can fail, which counts as a change.
 - The exit code gives the outcome even if the report can't be printed.
 - Once a folder has a record of orders, even withdrawn ones, it's refused for any other `chapter`.
 - One run works on a folder at a time. Two copies of a folder know nothing of each other.

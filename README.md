@@ -8,7 +8,7 @@ Build it with `stet release -o out/sameday`, and keep the files in out/ together
 
     sameday plan FOLDER                 # show each store's lead time and deadlines
     sameday run FOLDER                  # get the chapter reviewed, then schedule or postpone it
-    sameday withdraw FOLDER [--force]   # postpone by hand, or retry unconfirmed withdrawals
+    sameday withdraw FOLDER [--force]   # postpone by hand, or retry a postponement's withdrawals
 
 ## A release's folder
 Each chapter has a folder with its pages, a file `tokens/NAME` with each store's bearer token, and
@@ -61,12 +61,15 @@ some stores may have been scheduled and others not. Past a cutoff, if it can't t
 release is whole, it exits with 2 and leaves the stores as they are. Then run it again, or use
 `withdraw --force`.
 
+Send standard error to a file, or to something that keeps reading it. If it's blocked, as by a pager
+or Ctrl-S, the run stops with it and can miss the cutoff.
+
 | Exit code | Meaning |
 |-|-|
 | 0 | The release goes ahead. For `withdraw`, nothing is left scheduled |
 | 1 | It's postponed, and nothing is left scheduled |
 | 2 | The command scheduled nothing, and says why it stopped. What an earlier run scheduled may still stand |
-| 3 | A withdrawal is unconfirmed, so that store may publish. The report says what was decided |
+| 3 | A withdrawal is unconfirmed, so that store may publish. The report says what was decided. To try again, run `run` after a release or `withdraw` after a postponement |
 | 4 | The report is true, but couldn't be saved. Mend the disk, and run `run` again after a release or `withdraw` after a postponement |
 
 ## When the plan changes
@@ -87,7 +90,8 @@ more, and the release goes ahead on the old plan. So after any edit, see how the
 - **If it went ahead,** the stores have the old plan. Run `withdraw` before the old plan's earliest
   cutoff, and then `run`. If the first run is still retrying a withdrawal, stop it with Ctrl-C first.
 - **If a withdrawal is still owed to a store that you've removed, renamed or given a new url,** put
-  its old entry and token back until `withdraw` exits with 0.
+  its old entry and token back until `withdraw` exits with 0. That postpones the release, so to keep
+  one that went ahead, use `run` instead.
 
 To be sure, stop the run with Ctrl-C and read its report before you edit.
 
@@ -119,9 +123,11 @@ submissions are only tested.
 **Approvals.** It's proved that:
 - Once a language is noted as unreadable, it has no page list for an approval to match.
 - Only a review whose state is `approved` becomes an approval, and only of the pages that it names.
-- Every licensed store with an approval of the current pages is in the list of orders.
+- Every licensed store with an approval of the current pages is in the list of orders, with all the
+  territories in its license.
 
-Reading and hashing the pages, polling, and noting what each poll finds are only tested.
+Reading and hashing the pages, polling, reading a store's reply, and noting what each poll finds are
+only tested.
 
 **Going ahead.** It's proved that:
 - An order counts as scheduled only after a reply that repeats its submission, pages, moment and
@@ -147,9 +153,12 @@ Checking the file at each poll, and stopping when it has changed and only then, 
 - `withdraw` saves the postponement before it asks a store. Unless it's forced or only retrying, it
   first finds that no store that's meant to publish is past its cutoff. After a crash, that's every
   store with an order.
+- After a crash, `run` doesn't decide to postpone if the stores may have a whole release on the
+  plan's terms and one of them is past its cutoff.
 
-Which address a `DELETE` goes to, the retries, the time that `withdraw` compares the cutoffs with,
-and that a saved record outlasts a power cut are only tested.
+Which address a `DELETE` goes to, which replies say that a store lacks an order, the retries, the
+time that `withdraw` compares the cutoffs with, what's written to the record's file, and that it
+outlasts a power cut are only tested.
 
 **Deadlines.** It's proved that scheduling is given a time limit of one margin before the earliest
 cutoff, and the reviews a limit at least a margin before that. After a crash, the limit is no later
@@ -161,6 +170,7 @@ unconfirmed, and otherwise 4 exactly when the outcome is marked as unsaved, as i
 last save fails. That the program exits with that code, and the report's words, are only tested.
 
 The tests run the whole program against fake stores, with lost and late calls, kills, power cuts, a
-failing disk, a clock that jumps and generated sequences of commands, and compare its report with
-what the stores would publish. It hasn't been tried with a real storefront, and it relies on the
+disk that fails or hangs, a clock that jumps and generated sequences of commands, and compare its
+report with what the stores would publish. slow/large_plan.py releases 12 languages in 200
+territories at each of 120 stores. It hasn't been tried with a real storefront, and it relies on the
 machine's clock.
