@@ -2,6 +2,7 @@
 import hashlib
 import http.server
 import json
+import sys
 import threading
 import time
 
@@ -19,6 +20,11 @@ class Stores(http.server.ThreadingHTTPServer):
         self.broken = set()  # These stores schedule an order, but answer 500 and withdraw nothing.
         self.lock = threading.Lock()
         threading.Thread(target=self.serve_forever, daemon=True).start()
+
+    # A run hangs up on the polls that are under way when its reviews end.
+    def handle_error(self, *call):
+        if not isinstance(sys.exc_info()[1], ConnectionError):
+            super().handle_error(*call)
 
     def review(self, store, pages):
         missing = [page for page in pages if (store, page) not in self.pages]
