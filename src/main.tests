@@ -3,8 +3,8 @@ import tasks
 import time
 import unix
 import server/scenarios {
-  Behavior, CommandResult, HostProcess, Peers, checkpoint, move_clock, remove_file, run_command,
-  set_peer, set_peer_behavior, set_disk_fault, start_command, wait, write_file,
+  Behavior, CommandResult, HostProcess, Peers, checkpoint, move_clock, read_file, remove_file,
+  run_command, set_peer, set_peer_behavior, set_disk_fault, start_command, wait, write_file,
 }
 import ./fake_stores
 import ./sample { edit_release, write_release }
@@ -1069,6 +1069,142 @@ test "a store that's taken out of the plan is still owed its withdrawal" {
 
     edit_release(`"name": "other"`, `"name": "panels"`)
     expect run_command("withdraw ch").exit_code == 0 and Peers.will_publish().is_empty()
+  })
+}
+
+// ## Correcting a cutoff
+
+test "a cutoff that's corrected to one that has passed calls for --force" {
+  with_release(() => {
+    edit_release(`"cutoff": "2h"`, `"cutoff": "20m"`)
+    expect run_command("run ch").exit_code == 0
+    wait_until("12:30:00")
+    edit_release(`"cutoff": "20m"`, `"cutoff": "2h"`)
+
+    saved = read_file("ch/state/record.json")
+    refused = run_command("withdraw ch")
+    expect Peers.will_publish() == everything and read_file("ch/state/record.json") == saved
+    expect refused.exit_code == 2 and refused.stdout == "" and refused.stderr.contains("--force")
+    expect refused.stderr.contains("the cutoff for ja at hondana was 2027-03-01T12:00:00Z")
+  })
+}
+
+// Two stores with a language each, and the record that a run left on an earlier day.
+fn with_two_orders(story: fn()) {
+  scenarios.run(main, autostart: false, () => {
+    for language in ["ja", "en"] { write_file("ch/{language}.png", language) }
+    for store in ["hondana", "inkwell"] { write_file("ch/tokens/{store}", "t\n") }
+    write_file(
+      "ch/release.json",
+      `
+        {"chapter": "tide-42", "release_at": "2099-03-01T23:00:00+09:00",
+         "territories": {"JP": "Asia/Tokyo", "US": "America/New_York"},
+         "editions": [{"language": "ja", "required": true, "pages": ["ja.png"]},
+                      {"language": "en", "required": true, "pages": ["en.png"]}],
+         "stores": [
+           {"name": "hondana", "url": "https://hondana.example/v1", "licenses": {"ja": ["JP"]},
+            "upload_time": "10m", "review_delay": "1d", "cutoff": "2h"},
+           {"name": "inkwell", "url": "https://inkwell.example/v1", "licenses": {"en": ["US"]},
+            "upload_time": "5m", "review_delay": "6h", "cutoff": "30m"}]}
+        `,
+    )
+    write_file(
+      "ch/state/record.json",
+      `
+        {"chapter": "tide-42", "decision": "go", "bookings": [
+          {"id": "a-hondana.ja",
+           "order": {
+             "listing": {"store": "hondana", "language": "ja"},
+             "pages": ["3702fc1866630796050c50e9c829bd32fde7cc4c883f28e3e4ca430307c485b0"],
+             "publish_at": "2099-03-01T14:00:00.000Z", "territories": ["JP"]},
+           "url": "https://hondana.example/v1", "cutoff": "2099-03-01T12:00:00.000Z",
+           "standing": "scheduled", "has_other_terms": false},
+          {"id": "a-inkwell.en",
+           "order": {
+             "listing": {"store": "inkwell", "language": "en"},
+             "pages": ["dbd3a49d0d906b4ed9216b73330d2fb080ef2f758c12f3885068222e5e17151c"],
+             "publish_at": "2099-03-01T14:00:00.000Z", "territories": ["US"]},
+           "url": "https://inkwell.example/v1", "cutoff": "2099-03-01T13:30:00.000Z",
+           "standing": "scheduled", "has_other_terms": false}]}
+        `,
+    )
+    story()
+  })
+}
+
+fn edit_record(from: Str, to: Str) { sample.edit_file("ch/state/record.json", from, to) }
+
+test "withdraw goes by the earlier of the recorded cutoff and the corrected one" {
+  case = each(0..4)
+  with_two_orders(() => {
+    if case == 0 {
+      edit_record("2099-03-01T12:00", "2017-01-10T14:00")
+    } else {
+      edit_release(`"2h"`, `"30000d"`)
+    }
+
+    if case == 2 { edit_release("2099", "2199") }
+    if case == 3 {
+      edit_record(`"go"`, `"undecided"`)
+      edit_record(`"scheduled"`, `{"unconfirmed": "the store hasn't answered"}`)
+    }
+
+    refused = run_command("withdraw ch")
+    expect refused.exit_code == 2 and refused.stdout == ""
+    expect refused.stderr.contains("2017-01-10T14:00:00Z") and refused.stderr.contains("--force")
+  })
+}
+
+test "a corrected cutoff doesn't keep a saved release from being reported again" {
+  with_two_orders(() => {
+    edit_release(`"2h"`, `"30000d"`)
+    run = run_command("run ch")
+    expect run.exit_code == 0
+    expect run.stdout == """
+      tide-42 goes ahead at 2099-03-01T14:00:00Z.
+
+      TERRITORY  RELEASE TIME             WHERE
+      JP         2099-03-01 23:00:00 JST  ja at hondana
+      US         2099-03-01 09:00:00 EST  en at inkwell
+
+      STORE    LANGUAGE  STATE
+      hondana  ja        scheduled
+      inkwell  en        scheduled
+
+      No unconfirmed withdrawals.
+
+      """
+  })
+}
+
+test "the cutoff of a store with a new url isn't that of its old orders" {
+  with_two_orders(() => {
+    edit_release(`"2h"`, `"30000d"`)
+    edit_release("/v1", "/v2")
+    withdrawal = run_command("withdraw ch")
+    expect withdrawal.exit_code == 3
+    expect withdrawal.stdout == """
+      tide-42 is postponed: it was withdrawn by hand.
+
+      TERRITORY  RELEASE TIME  WHERE
+      JP         none          perhaps ja at hondana
+      US         none          perhaps en at inkwell
+
+      STORE    LANGUAGE  STATE
+      hondana  ja        withdrawal unconfirmed
+      inkwell  en        withdrawal unconfirmed
+
+      UNCONFIRMED WITHDRAWALS
+      ja at hondana may publish in JP at 2099-03-01T14:00:00Z
+        id      a-hondana.ja
+        cutoff  2099-03-01T12:00:00Z
+        reason  the store's url in release.json has changed
+      en at inkwell may publish in US at 2099-03-01T14:00:00Z
+        id      a-inkwell.en
+        cutoff  2099-03-01T13:30:00Z
+        reason  the store's url in release.json has changed
+
+      """
   })
 }
 
