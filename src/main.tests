@@ -754,10 +754,11 @@ test "plan shows the new date, whatever was scheduled" {
 
 // ## Deadlines
 
-fn wait_until(time_of_day: Str) {
-  moment = time.parse("2027-03-01T{time_of_day}Z") else panic("it's a time of day")
-  wait(moment - Clock.now())
+fn moment_of(time_of_day: Str) -> Moment {
+  time.parse("2027-03-01T{time_of_day}Z") else panic("it's a time of day")
 }
+
+fn wait_until(time_of_day: Str) { wait(moment_of(time_of_day) - Clock.now()) }
 
 // Expects the run to decide within a second of this time, and to act on it at once.
 fn expect_decision_at(process: HostProcess, time_of_day: Str, published: [Text]) {
@@ -1086,6 +1087,78 @@ test "a cutoff that's corrected to one that has passed calls for --force" {
     expect Peers.will_publish() == everything and read_file("ch/state/record.json") == saved
     expect refused.exit_code == 2 and refused.stdout == "" and refused.stderr.contains("--force")
     expect refused.stderr.contains("the cutoff for ja at hondana was 2027-03-01T12:00:00Z")
+  })
+}
+
+// hondana's real cutoff is at 12:00. release.json has that either before or after its correction.
+type Correction = lengthened | shortened
+
+type AroundNoon = Int where -30 <= it < 30  // In minutes.
+
+fn Correction.make_after(self, send_orders: fn()) {
+  (right, wrong) = (`"cutoff": "2h"`, `"cutoff": "20m"`)
+  if self is :lengthened { edit_release(right, wrong) }
+  send_orders()
+  if self is :lengthened { edit_release(wrong, right) } else { edit_release(right, wrong) }
+}
+
+test "however a cutoff is corrected, withdraw takes down all of a release or none" (
+  correction: Correction,
+  minutes: AroundNoon,
+  was_killed: Bool,
+  new_date: Bool?,  // Whether it's a later one.
+) {
+  set_time_limit(120s)
+  with_release(() => {
+    correction.make_after(() => {
+      if was_killed { crash_while_waiting_for("panels") } else { _ = run_command("run ch") }
+    })
+
+    if new_date is some(is_later) {
+      edit_release("T23:00", if is_later { "T23:59" } else { "T20:00" })
+    }
+
+    wait(moment_of("12:00:30") + 1m * minutes - Clock.now())
+    scheduled = Peers.will_publish()
+    withdrawal = run_command("withdraw ch")
+    if minutes < 0 {
+      expect withdrawal.exit_code == 0 and Peers.will_publish().is_empty()
+    } else {
+      expect withdrawal.exit_code == 2 and Peers.will_publish() == scheduled
+      expect withdrawal.stderr.contains("the cutoff for ja at hondana was 2027-03-01T12:00:00Z")
+      expect run_command("withdraw ch --force").stdout.contains("cutoff  2027-03-01T12:00:00Z")
+    }
+  })
+}
+
+test "however a cutoff is corrected, a run in doubt postpones before it and never after" (
+  correction: Correction,
+  minutes: AroundNoon,
+  holdup: Holdup,
+) {
+  set_time_limit(120s)
+  with_release(() => {
+    correction.make_after(() => crash_while_waiting_for("panels"))
+    wait(moment_of("12:00:30") + 1m * minutes - Clock.now())
+    holdup.start("hondana")
+    process = start_command("run ch")
+    if minutes < 0 {
+      wait_until("11:59:59")
+      expect Peers.will_publish() == ["ja at hondana"] and process.stderr().contains("is postponed")
+    } else {
+      expect process.wait_for_exit(31s) == 2 and Peers.will_publish().size == 3
+    }
+
+    process.signal(:kill)
+  })
+}
+
+test "a withdrawal is retried until the recorded cutoff, however that's corrected" {
+  (correction, end) = each((Correction.lengthened, "13:40"), (Correction.shortened, "12:00"))
+  with_release(() => {
+    correction.make_after(() => { _ = run_command("run ch") })
+    Peers.add_quirk("hondana", :fails_withdrawals)
+    expect run_command("withdraw ch").exit_code == 3 and time_now() == end
   })
 }
 
