@@ -20,9 +20,6 @@
   the decision off until it's due.
 - **Should a run drop or hold its progress lines when nobody reads them?** Taken as no, so a blocked
   standard error stops the run, even with orders out.
-- **Does a corrected `cutoff` apply to orders that were already sent?** Taken as no. If it's made
-  longer after a release has gone ahead, `plan` shows the new time, but `withdraw` asks for `--force`
-  only from the old one.
 - **Is the same value in other words a change?** Taken as no, so `"2h"` may become `"120m"`, a moment
   may take another offset, and a default may be written out. The order of a list does count.
 
@@ -55,9 +52,9 @@
   can't read the file, or finds it half saved, counts as a change.
 - A store that says it scheduled another moment, other territories or other pages is withdrawn at
   once, and doesn't count. If that fails, it's tried again at each poll, even before the decision.
-- A withdrawal is retried until that store's own cutoff, so a run may outlast its decision by hours.
-  Each failure is logged as it happens. A signal ends the retries after one try at each store, but a
-  change to release.json doesn't.
+- A withdrawal is retried until the order's recorded cutoff, even if that has been corrected, so a
+  run may outlast its decision by hours. Each failure is logged as it happens. A signal ends the
+  retries after one try at each store, but a change to release.json doesn't.
 - After a release has gone ahead, `run` reports it again from the record. If the plan or the pages no
   longer fit it, `run` refuses, and the stores keep what they have until `withdraw`.
 - After a postponement, `run` starts a new attempt if the reviews are still open, but only once
@@ -71,6 +68,9 @@
   store may have its order unless it has said otherwise, even if the pages have since changed.
 - `withdraw` refuses without `--force` once a scheduled store is past its cutoff. It also refuses if
   it can't save that it has postponed a release.
+- An order's cutoff is the earlier of the recorded one and the order's own moment less the `cutoff`
+  that release.json now gives for a store with the same name and url. A new `release_at` moves
+  neither. It's what a command checks and prints, and a run after a crash takes its deadline from it.
 - The run that sent an order withdraws it at the address it went to, whatever release.json says by
   then. A later command can only do so while that store has the same name and url in release.json.
 - A disk that hangs gets 30 seconds for each page, check or save, which then counts as failed. That

@@ -89,6 +89,8 @@ more, and the release goes ahead on the old plan. So after any edit, see how the
   store lacks. It doesn't restart by itself.
 - **If it went ahead,** the stores have the old plan. Run `withdraw` before the old plan's earliest
   cutoff, and then `run`. If the first run is still retrying a withdrawal, stop it with Ctrl-C first.
+- **If you've corrected a `cutoff`,** the orders that are out go by the earlier of the old one and
+  the new one. Once that has passed, `withdraw` needs `--force`.
 - **If a withdrawal is still owed to a store that you've removed, renamed or given a new url,** put
   its old entry and token back until `withdraw` exits with 0. That postpones the release, so to keep
   one that went ahead, use `run` instead.

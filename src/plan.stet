@@ -148,16 +148,19 @@ pub fn Plan.reviews_close(self) -> Moment {
   @decide_by() - @margin.duration
 }
 
-// When the decision is due for a run that takes over at `now` from one that died. However late it
-// is, the stores get some time to say what they have.
-pub fn Plan.recover_by(self, now: Moment) -> Moment {
-  claim if now <= @earliest_cutoff() { result <= @earliest_cutoff() }
-  claim result >= @decide_by()
-  claim if Moment.epoch() <= now <= @reviews_close() { result == @decide_by() }
-  claim if now > @earliest_cutoff() { result == now + 30s }
+// When the decision is due for a run that takes over at `now` from one that died, if the earliest
+// cutoff is `cutoff`. However late it is, the stores get some time to say what they have.
+pub fn Plan.recover_by(self, cutoff: Moment, now: Moment) -> Moment {
+  claim if now <= cutoff { result <= cutoff }
+  claim result >= cutoff - @margin.duration
+  claim if Moment.epoch() <= now <= cutoff - @margin.duration - @margin.duration {
+    result == cutoff - @margin.duration
+  }
 
-  time_left = @earliest_cutoff() - now
-  if time_left < 0s { now + 30s } else { max(@decide_by(), now + time_left / 2) }
+  claim if now > cutoff { result == now + 30s }
+
+  time_left = cutoff - now
+  if time_left < 0s { now + 30s } else { max(cutoff - @margin.duration, now + time_left / 2) }
 }
 
 pub fn Store.lead_time(self) -> Duration { @upload_time.duration + @review_delay.duration }

@@ -1,6 +1,6 @@
 // What the stores have been told in one attempt at a release, and what was decided.
 import json { Json }
-import ./plan { Name, Plan }
+import ./plan { Name, Plan, Store }
 import ./rules { CurrentPages, Order }
 
 // What's known of an order. Unless it's withdrawn, the store may publish.
@@ -23,10 +23,35 @@ pub table Standing.describe(self) -> Text {
 pub data Booking {
   id: Text,
   order: Order,
-  url: Text,  // Only the store at this address can confirm a withdrawal.
-  cutoff: Moment,
+  url: Text,       // Only the store at this address can confirm a withdrawal.
+  cutoff: Moment,  // As it was when the order was sent. It may since have been corrected.
   standing: Standing = :unconfirmed("the store hasn't answered"),
   has_other_terms: Bool = false,  // The store said that it scheduled something else.
+}
+
+fn Booking.is_at(self, store: Store) -> Bool {
+  store.name == @order.listing.store and store.url.text() == @url
+}
+
+// It's too late by the record, or by the notice that the order's store now asks for.
+pub spec fn is_past_cutoff(plan: Plan, booking: Booking, now: Moment) -> Bool {
+  now > booking.cutoff or any store in plan.stores {
+    booking.is_at(store) and now > booking.order.publish_at - store.cutoff.duration
+  }
+}
+
+// The last moment at which a withdrawal is sure to be taken.
+pub fn Booking.cutoff_in(self, plan: Plan) -> Moment {
+  claim every now: Moment { (now > result) == is_past_cutoff(plan, self, now) }
+
+  var earliest = @cutoff
+  for store in plan.stores {
+    if @is_at(store) {
+      earliest = min(earliest, @order.publish_at - store.cutoff.duration)
+    }
+  }
+
+  earliest
 }
 
 pub type Decision = undecided | go | postpone(Text)
@@ -150,21 +175,33 @@ pub fn Record.unconfirmed_withdrawals(self) -> List<Booking> {
   @bookings.filter(booking => @decision.owes_withdrawal(booking))
 }
 
+// The earliest cutoff of all, whether it's a store's in the plan or an order's.
+pub fn Record.earliest_cutoff(self, plan: Plan) -> Moment {
+  claim result <= plan.earliest_cutoff()
+  claim every booking in @bookings { result <= booking.cutoff_in(plan) }
+  claim result == plan.earliest_cutoff()
+    or any booking in @bookings { result == booking.cutoff_in(plan) }
+
+  var earliest = plan.earliest_cutoff()
+  for booking in @bookings { earliest = min(earliest, booking.cutoff_in(plan)) }
+  earliest
+}
+
 // Returns a booking that's meant to publish and can no longer be withdrawn.
-pub fn Record.first_missed_cutoff(self, now: Moment) -> read Booking? {
+pub fn Record.first_missed_cutoff(self, plan: Plan, now: Moment) -> read Booking? {
   // After a crash, any order may have arrived, whatever the record says of it.
   claim if @decision is :undecided {
-    (result is none) == every booking in @bookings { now <= booking.cutoff }
+    (result is none) == every booking in @bookings { not is_past_cutoff(plan, booking, now) }
   }
 
   claim if @decision is :go {
     (result is none) == every booking in @bookings {
-      if booking.standing is :scheduled { now <= booking.cutoff }
+      if booking.standing is :scheduled { not is_past_cutoff(plan, booking, now) }
     }
   }
 
   @bookings.first_where(booking => {
-    now > booking.cutoff and (@decision is :undecided or @decision.keeps(booking))
+    now > booking.cutoff_in(plan) and (@decision is :undecided or @decision.keeps(booking))
   })
 }
 
@@ -178,7 +215,9 @@ spec fn may_count(plan: Plan, booking: Booking) -> Bool {
 
 // The stores may have a whole release, and it's too late to withdraw a part of it.
 pub spec fn is_too_late_to_postpone(plan: Plan, bookings: [Booking], now: Moment) -> Bool {
-  (any booking in bookings { may_count(plan, booking) and now > booking.cutoff })
+  (any booking in bookings {
+    may_count(plan, booking) and is_past_cutoff(plan, booking, now)
+  })
     and every edition in plan.editions {
       if edition.required {
         any booking in bookings {
@@ -199,6 +238,6 @@ pub fn Record.could_split(self, plan: Plan, now: Moment) -> Bool {
       and rules.has_agreed_terms(plan, booking.order)
   })
 
-  possible.any(booking => now > booking.cutoff)
+  possible.any(booking => now > booking.cutoff_in(plan))
     and rules.missing_languages(plan, possible.map(booking => booking.order)).is_empty()
 }

@@ -102,7 +102,8 @@ pub fn Release.withdraw(self, is_forced: Bool) -> Outcome {
   // It takes --force to start on a release that can no longer be withdrawn whole.
   claim before Release.carry_out(_, _) {
     is_forced or any journal.load(_) returned some(earlier) {
-      earlier.decision is :postpone(_) or Record.first_missed_cutoff(earlier, _) returned none
+      earlier.decision is :postpone(_)
+        or Record.first_missed_cutoff(earlier, @plan, _) returned none
     }
   }
 
@@ -128,9 +129,10 @@ pub fn Release.withdraw(self, is_forced: Bool) -> Outcome {
   earlier = @load() else return @unscheduled("nothing was ever scheduled")
   if earlier.decision is :postpone(_) { return @carry_out(earlier) }
 
-  if earlier.first_missed_cutoff(Clock.now()) is some(booking) and not is_forced {
+  if earlier.first_missed_cutoff(@plan, Clock.now()) is some(booking) and not is_forced {
+    cutoff = booking.cutoff_in(@plan)
     fail Refused {
-      message: "the cutoff for {booking.order.listing} was {utc(booking.cutoff)}, so the others "
+      message: "the cutoff for {booking.order.listing} was {utc(cutoff)}, so the others "
         + "would be withdrawn without it. To do that anyway, add --force",
     }
   }
@@ -316,7 +318,9 @@ fn Release.recover(self, earlier: Record) -> Outcome {
 
   // The stores have only as long as the plan allows a run that takes over now.
   claim before timing.until(_, deadline, _) {
-    any timing.recovery_deadline(plan) returned due { plan == @plan and deadline == due }
+    any timing.recovery_deadline(plan, left) returned due {
+      plan == @plan and left == earlier and deadline == due
+    }
   }
 
   // It decides only if release.json still gave the plan after the stores' last answer.
@@ -331,10 +335,10 @@ fn Release.recover(self, earlier: Record) -> Outcome {
   }
 
   // A page that can't be read in time counts as unreadable.
-  time_left = timing.recovery_deadline(@plan) - Clock.now()
+  time_left = timing.recovery_deadline(@plan, earlier) - Clock.now()
   current = tasks.limit_waits(time_left, () => pages.readable(@folder, @plan))
 
-  deadline = timing.recovery_deadline(@plan)
+  deadline = timing.recovery_deadline(@plan, earlier)
   bookings = @gather(earlier.bookings, deadline, booking => {
     if not rules.still_holds(@plan, current, booking.order) { return booking }
     @insist(booking, "schedule", deadline, () => @stores.look_up(booking, @plan))

@@ -36,7 +36,7 @@ pub fn outcome(plan: Plan, record: Record, reviews: Map<Listing, Text>) -> Text 
     headline(plan, record),
     territory_table(plan, record),
     listing_table(plan, record, reviews),
-    withdrawal_table(record),
+    withdrawal_table(plan, record),
   ]
   sections.join("\n")
 }
@@ -92,7 +92,7 @@ fn listing_table(plan: Plan, record: Record, reviews: Map<Listing, Text>) -> Tex
 }
 
 // This has what a person needs in order to take it up with the store.
-fn withdrawal_table(record: Record) -> Text {
+fn withdrawal_table(plan: Plan, record: Record) -> Text {
   bookings = record.unconfirmed_withdrawals()
   if bookings.is_empty() { return "No unconfirmed withdrawals.\n" }
 
@@ -105,7 +105,8 @@ fn withdrawal_table(record: Record) -> Text {
       "may publish in {order.territories.join(" ")} at {utc(order.publish_at)}"
     }
 
-    var rows: List<List<Text>> = [["  id", booking.id], ["  cutoff", utc(booking.cutoff)]]
+    cutoff = booking.cutoff_in(plan)
+    var rows: List<List<Text>> = [["  id", booking.id], ["  cutoff", utc(cutoff)]]
     if booking.standing is :unconfirmed(reason) { rows.push(["  reason", reason]) }
     text.add("{order.listing} {risk}\n{unicode.format_table(rows, [])}")
   }

@@ -4,6 +4,7 @@ import system
 import tasks
 import time
 import ./plan { Plan }
+import ./record { Record }
 
 // Runs `work`, and cancels it at the deadline. Returns none if it's too late to start.
 pub fn until<R: Owned>(plan: Plan, deadline: Moment, work: fn() -> R) -> R? {
@@ -15,10 +16,11 @@ pub fn until<R: Owned>(plan: Plan, deadline: Moment, work: fn() -> R) -> R? {
 }
 
 // When the decision is due for a run that takes over now from one that died.
-pub fn recovery_deadline(plan: Plan) -> Moment {
-  claim last Clock.now returned now and result == plan.recover_by(now)
+pub fn recovery_deadline(plan: Plan, earlier: Record) -> Moment {
+  claim last Clock.now returned now
+    and result == plan.recover_by(earlier.earliest_cutoff(plan), now)
 
-  plan.recover_by(Clock.now())
+  plan.recover_by(earlier.earliest_cutoff(plan), Clock.now())
 }
 
 // How long to wait before asking a store again. It shrinks as the deadline nears, so that an
