@@ -1734,6 +1734,21 @@ test "past the cutoff of a store that has no order, a run still postpones when i
   })
 }
 
+// ## Sleeping past a cutoff
+
+test "a run that wakes just past a cutoff goes ahead if every store has its order" {
+  with_release(() => {
+    Holdup.acts_late.start("hondana")
+    process = start_command("run ch")
+    wait(31m)
+    expect Peers.will_publish() == everything
+
+    set_peer("hondana", :ok)
+    move_clock(moment_of("12:00:01") - Clock.now())
+    expect finish(process).exit_code == 0 and Peers.will_publish() == everything
+  })
+}
+
 // ## Failures at any point
 
 // Compares what a command reported with what the stores will really do.
