@@ -1749,6 +1749,108 @@ test "a run that wakes just past a cutoff goes ahead if every store has its orde
   })
 }
 
+// A sleep either stops the machine's timers, so that only its clock jumps, or lets them run out.
+type Sleep = clock_jumps | frozen
+
+fn Sleep.last_until(self, moment: Moment) {
+  length = moment - Clock.now()
+  if self is :clock_jumps { return move_clock(length) }
+  scenarios.main_host().pause(length)
+  wait(length)
+}
+
+// What a run can wake up to.
+type Waking = all_well | doubt(Doubt) | interrupted | edited(Edit)
+
+test "whenever a run sleeps past a cutoff, it leaves a whole release whole" (
+  index: StoreIndex,
+  was_killed: Bool,
+  sleep: Sleep,
+  lateness: Lateness,
+  waking: Waking,
+) {
+  set_time_limit(120s)
+  store = sample.store_names[index]
+  with_release(() => {
+    finish_reviews()
+    Holdup.acts_late.start(store)
+    var process = start_command("run ch")
+    wait(1m)
+    if was_killed {
+      process.signal(:kill)
+      process = start_command("run ch")
+      wait(1m)
+    }
+
+    expect Peers.will_publish() == everything
+    set_peer(store, :ok)
+    match waking {
+      :doubt(doubt) => doubt.start()
+      :edited(change) => edit_release(change.from, change.to)
+      :all_well | :interrupted => {}
+    }
+
+    since = checkpoint()
+    sleep.last_until(moment_of("12:00:01") + 1m * lateness)
+    if waking is :interrupted { process.signal(:int) }
+    run = finish(process)
+    expect_truthful(run)
+    expect Peers.will_publish().has("ja at hondana")
+      and Peers.will_publish().any(listing => listing.starts_with("en"))
+
+    if waking is :all_well {
+      expect run.exit_code == 0 and Peers.will_publish() == everything
+    }
+
+    if waking is :edited(_) { expect run.exit_code == 2 }
+    if not run.stdout.starts_with("tide-42 goes ahead") {
+      expect run.exit_code == 2 and since.outgoing_calls("DELETE").is_empty()
+    }
+  })
+}
+
+test "a run that wakes past a cutoff postpones if the release can't be whole" {
+  sleep = each(Sleep.all)
+  with_release(() => {
+    break_schedules("hondana", :status(500))
+    process = start_command("run ch")
+    wait(31m)
+    set_peer("hondana", :ok)
+    sleep.last_until(moment_of("12:00:01"))
+    run = finish(process)
+    expect run.stdout.starts_with("tide-42 is postponed: no store confirmed the schedule for ja.")
+    expect run.exit_code == 1 and Peers.will_publish().is_empty()
+  })
+}
+
+test "a run that wakes past a cutoff remembers a store that scheduled other terms" {
+  with_release(() => {
+    Peers.add_quirk("hondana", :schedules_early)
+    Peers.add_quirk("hondana", :fails_withdrawals)
+    break_schedules("panels", :status(500))
+    process = start_command("run ch")
+    wait(31m)
+    set_peer("panels", :ok)
+    set_peer("hondana", :down)
+    move_clock(moment_of("12:00:01") - Clock.now())
+    run = finish(process)
+    expect run.exit_code == 3 and Peers.will_publish() == ["ja at hondana"]
+    expect run.stdout.contains("ja at hondana may publish on terms that it wasn't given")
+  })
+}
+
+test "a run that sleeps past a cutoff before any order is out postpones, even in an outage" {
+  with_release(() => {
+    process = start_command("run ch")
+    wait(21m)  // Both required languages are approved by now.
+    break_schedules("hondana", :status(500))
+    since = checkpoint()
+    move_clock(moment_of("12:00:01") - Clock.now())
+    expect finish(process).stdout.starts_with("tide-42 is postponed")
+    expect since.outgoing_calls("PUT /releases").is_empty()
+  })
+}
+
 // ## Failures at any point
 
 // Compares what a command reported with what the stores will really do.
