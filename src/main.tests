@@ -1341,14 +1341,16 @@ test "Ctrl-C that also ends the report's reader still exits with 3 if a store ma
 }
 
 test "a signal while it's asking what a crash left doesn't split the release" {
+  signal: unix.SignalKind = each(:int, :term, :hup)
   with_release(() => {
     crash_while_waiting_for("panels")
     wait(3h)
     break_schedules("hondana", :stall)
     process = start_command("run ch")
     wait(5s)
-    process.signal(:int)
-    expect finish(process).stderr.contains("stores may still publish")
+    process.signal(signal)
+    run = finish(process)
+    expect run.exit_code == 2 and run.stderr.contains("stores may still publish")
 
     set_peer("hondana", :ok)
     expect run_command("run ch").exit_code == 0 and Peers.will_publish().size == 3
