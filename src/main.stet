@@ -49,6 +49,8 @@ fn show_plan(folder: Path, plan: Plan) -> u8 {
   0
 }
 
+type Ending = finished(Outcome) | refused(Refused)
+
 // Does the work while no other run can, and prints its report.
 fn work_on(folder: Path, plan: Plan, work: fn(Release) -> Outcome fails Refused) -> Outcome {
   stores = storefront.connect(folder, plan) catch e {
@@ -64,9 +66,15 @@ fn work_on(folder: Path, plan: Plan, work: fn(Release) -> Outcome fails Refused)
 
   // A signal cancels the work, which then withdraws what it has to. The exit code still gives the
   // outcome, since whoever stopped the run needs to know whether a store may publish.
-  (outcome, _) = sockets.until_signal([:int, :term, :hup], grace_period, () => {
-    work(Release { folder, state, plan, stores })
+  // A failure is passed out as a value, or the signal would take the place of its exit code.
+  (ending, _) = sockets.until_signal([:int, :term, :hup], grace_period, () => {
+    Ending.finished(work(Release { folder, state, plan, stores })) catch e { :refused(e) }
   })
+
+  outcome = match ending {
+    :finished(outcome) => outcome
+    :refused(refusal) => fail refusal
+  }
 
   // So a report that nobody can read mustn't end the program.
   _ = io.write_stdout(report.outcome(plan, outcome.record, outcome.reviews)) catch e {
