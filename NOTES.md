@@ -1,35 +1,20 @@
 # Notes
 
 ## Open questions
-- **Which API do the storefronts speak?** SPEC.md names none, so README.md defines a small one. A
-  real store needs an adapter in front of it.
-- **How many stores are "enough"?** Taken as one for each required language, anywhere in the world.
-  A territory may go without a language if its own store isn't ready.
-- **Should a change to release.json postpone a run that's recovering from a crash?** Taken as no. It
-  does what Ctrl-C does there, which is to exit with 2 and leave the decision to the next run, since
-  withdrawing could split a release that's past a cutoff.
-- **What should a run do if it takes over from a crash seconds before the earliest cutoff?** Taken as
-  keeping rule 5, so a store that doesn't answer in half the time left doesn't count. That can
-  split a release that was whole: with 3 seconds left and a store that takes 2 to answer, its
-  language comes out alone. So can a run that wakes from sleep past a cutoff, with a required order
-  unconfirmed. Either could stop and leave it to a person, as a run that starts past a cutoff does,
-  but if that store lacks its order, the others would then publish unless someone acted.
 - **Can a store take its approval back after it has confirmed a schedule?** Taken as no, so reviews
   aren't polled once scheduling begins. If one does, the run still says "goes ahead", even if it's
   the only store for a required language. The alternative is to poll until the decision, or to put
   the decision off until it's due.
 - **Should a run drop or hold its progress lines when nobody reads them?** Taken as no, so a blocked
   standard error stops the run, even with orders out.
-- **Is the same value in other words a change?** Taken as no, so `"2h"` may become `"120m"`, a moment
-  may take another offset, and a default may be written out. The order of a list does count.
 
 ## Rules that must always hold
 1. No store is ever told to publish before the agreed moment.
 2. No store is ever told to publish outside the territories that it's licensed for.
 3. The release goes ahead only when every required language has an approving store.
 4. An approval counts only for the exact page list that the store reviewed.
-5. The decision comes before the earliest cutoff, while every store can still withdraw. If a crash
-   prevents that, the next run doesn't split what may be a whole release.
+5. The decision comes before the earliest cutoff, while every store can still withdraw. Once a cutoff
+   has passed, only `withdraw --force` postpones a release that may be whole on the plan's terms.
 6. A store that may have been told to publish is never forgotten. After a postponement it has either
    confirmed the withdrawal, or is reported as unconfirmed.
 7. No store is told a moment, a territory or a list of page files that release.json had stopped
@@ -37,6 +22,9 @@
 8. A release never goes ahead on a plan that was changed before the last check.
 
 ## Other rules
+- The stores' API is the one in README.md. A real store needs an adapter in front of it.
+- One store for each required language is enough, anywhere in the world. A territory may go without
+  a language if its own store isn't ready.
 - A run decides as soon as every store has approved and confirmed. Until then, even a store that
   isn't needed gets all the time there is.
 - Lead times are estimates. A store that's past its "start by" is still tried, with a warning. One
@@ -48,6 +36,8 @@
   the approval, unless the store has taken it back meanwhile.
 - The tokens are read once, at the start. The pages are read at every poll, until scheduling begins.
   An edit to a page after that isn't published.
+- The same value in other words is no change, so `"2h"` may become `"120m"`, a moment may take
+  another offset, and a default may be written out. The order of a list does count.
 - A change to release.json is final once a run has seen it, even if it's then undone. A check that
   can't read the file, or finds it half saved, counts as a change.
 - A store that says it scheduled another moment, other territories or other pages is withdrawn at
@@ -63,7 +53,14 @@
 - After a crash during scheduling, `run` asks the stores what they have, and goes ahead with just
   those if they're enough. If not, it postpones. They have until the decision is due, or half the
   time that's left to the earliest cutoff if that's longer, or 30 seconds once it has passed.
-- After a crash, `run` doesn't postpone if the stores may have a whole release on the plan's terms,
+- A run that takes over seconds before the earliest cutoff still decides before it, since either
+  guess can be wrong. A store that doesn't answer in half the time left doesn't count.
+- A run that finds a cutoff has passed, with orders out and nothing decided, recovers as a run after
+  a crash does. It reads the pages again, and asks even the stores that had confirmed, but not one
+  that scheduled other terms. A recovery that began before a cutoff and ends after it asks again.
+- A change to release.json or a signal during a recovery exits with 2, and leaves the decision to
+  the next run. That includes one that a run wakes up to past a cutoff.
+- In a recovery, `run` doesn't postpone if the stores may have a whole release on the plan's terms,
   and one of them is past its cutoff. It exits with 2, and postponing takes `withdraw --force`. A
   store may have its order unless it has said otherwise, even if the pages have since changed.
 - `withdraw` refuses without `--force` once a scheduled store is past its cutoff. It also refuses if

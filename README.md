@@ -59,7 +59,12 @@ Progress goes to standard error, and the report to standard output. Ctrl-C befor
 postpones. **If a run is killed or the machine stops, run it again before the earliest cutoff,** as
 some stores may have been scheduled and others not. Past a cutoff, if it can't tell whether the
 release is whole, it exits with 2 and leaves the stores as they are. Then run it again, or use
-`withdraw --force`.
+`withdraw --force`. A run that wakes from sleep past a cutoff asks the stores and decides in the
+same way.
+
+**Starting it again only seconds before the earliest cutoff can split a release.** It still decides
+before the cutoff, so a store that's slow to answer doesn't count, and may be too late to withdraw
+once the others have been.
 
 Send standard error to a file, or to something that keeps reading it. If it's blocked, as by a pager
 or Ctrl-S, the run stops with it and can miss the cutoff.
@@ -68,7 +73,7 @@ or Ctrl-S, the run stops with it and can miss the cutoff.
 |-|-|
 | 0 | The release goes ahead. For `withdraw`, nothing is left scheduled |
 | 1 | It's postponed, and nothing is left scheduled |
-| 2 | The command scheduled nothing, and says why it stopped. What an earlier run scheduled may still stand |
+| 2 | The command decided nothing, and says why it stopped. Orders that this run or an earlier one sent may still stand |
 | 3 | A withdrawal is unconfirmed, so that store may publish. The report says what was decided. To try again, run `run` after a release or `withdraw` after a postponement |
 | 4 | The report is true, but couldn't be saved. Mend the disk, and run `run` again after a release or `withdraw` after a postponement |
 
@@ -78,8 +83,8 @@ just before the decision. Any changed value counts, and so does a file that's mi
 valid plan. Spacing and the order of an object's keys don't. On a change, it sends no more orders,
 withdraws those it has sent, and reports `CHAPTER is postponed: release.json has changed.` with exit
 code 1, or 3 if a withdrawal is unconfirmed. If it was still asking the stores what a killed run had
-left, it stops with exit code 2 instead, as it does for Ctrl-C, and **that schedule stands until you
-run it again.**
+left, or a cutoff has passed with orders out, it stops with exit code 2 instead, as it does for
+Ctrl-C, and **that schedule stands until you run it again.**
 
 **An edit can land just after the last check.** An order may then go out on the old terms, and is
 withdrawn at the next check. But after the check that comes just before the decision there are no

@@ -21,12 +21,18 @@ pub data Outcome {
   is_saved: Bool = true,  // If not, the next run has to work the outcome out again.
 }
 
-// The command stopped without scheduling anything. What an earlier run scheduled may still stand.
+// The command stopped without deciding anything. Any orders that are out may still stand.
 pub data Refused { message: Text }
 
 // During this call, the store confirmed that it has withdrawn the order with this id.
 spec fn store_withdrew(id: Text) -> Bool {
   any Storefronts.withdraw(_, asked) returned :settled(:withdrawn) { asked.id == id }
+}
+
+// During this call, the store confirmed that it has scheduled the order with this id.
+spec fn store_confirmed(id: Text) -> Bool {
+  (any Storefronts.schedule(_, sent) returned :settled(:scheduled) { sent.id == id })
+    or any Storefronts.look_up(_, asked) returned :settled(:scheduled) { asked.id == id }
 }
 
 // `later` has the same orders, and takes none as newly withdrawn without the store's word.
@@ -213,9 +219,7 @@ fn Release.schedule(self, orders: [Order], current: CurrentPages) -> Outcome {
 
   claim before Release.carry_out(_, decided) {
     every booking in decided.bookings {
-      if booking.standing is :scheduled {
-        any Storefronts.schedule(_, sent) returned :settled(:scheduled) { sent.id == booking.id }
-      }
+      if booking.standing is :scheduled { store_confirmed(booking.id) }
     }
   }
 
@@ -232,8 +236,19 @@ fn Release.schedule(self, orders: [Order], current: CurrentPages) -> Outcome {
   // Every decision is carried out, so what's claimed of that holds for the outcome.
   claim if succeeds { was_carried_out(result) }
 
-  // The stores have until the decision is due, and no longer.
-  claim before timing.until(_, deadline, _) { deadline == @plan.decide_by() }
+  // The stores have until the decision is due, and no longer, unless a cutoff is found to have
+  // passed.
+  claim before timing.until(_, deadline, _) {
+    deadline == @plan.decide_by() or Release.is_past_a_cutoff(self, _) returned true
+  }
+
+  // Once an order is out, it never breaks up what may be a whole release.
+  claim before Release.carry_out(_, decided) {
+    if decided.decision is :postpone(_) and Storefronts.schedule called {
+      Release.could_split_now(self, decided) returned false
+        or last Release.is_past_a_cutoff(self, decided) returned false
+    }
+  }
 
   // It goes ahead only if release.json still gave the plan after the stores' last answer.
   claim before Release.carry_out(_, decided) {
@@ -251,13 +266,18 @@ fn Release.schedule(self, orders: [Order], current: CurrentPages) -> Outcome {
 
   spec sent = opened.bookings
   decide_by = @plan.decide_by()
-  bookings = @gather(opened.bookings, decide_by, booking => @place(booking, decide_by))
-  var answered = Record { ..opened, bookings }
+  placed = @gather(opened.bookings, decide_by, booking => @place(booking, decide_by))
+  answered = Record { ..opened, bookings: placed else opened.bookings }
   prove forgets_nothing(sent, answered.bookings)
-  answered.decide(@plan, current)
-  prove forgets_nothing(sent, answered.bookings)
-  if @reason_to_stop() is some(reason) { answered.decision = :postpone(reason) }
-  @carry_out(answered)
+
+  var decided = copy answered
+  decided.decide(@plan, current)
+  prove forgets_nothing(sent, decided.bookings)
+  if @reason_to_stop() is some(reason) { decided.decision = :postpone(reason) }
+
+  // The machine may have slept, with orders out.
+  if placed is not none and @is_past_a_cutoff(decided) { return @recover(answered) }
+  @carry_out(decided)
 }
 
 fn Release.place(self, booking: Booking, deadline: Moment) -> Booking {
@@ -296,17 +316,14 @@ fn Release.resume(self, earlier: Record) -> Outcome {
   }
 }
 
-// The last run died while it was scheduling, so this asks the stores which orders reached them.
-// Withdrawing them all without asking could split a release that's whole and past a cutoff.
+// The last run died while it was scheduling, or this one slept past a cutoff. So this decides by
+// what the stores have. Withdrawing it all without asking could split a release that's whole.
 fn Release.recover(self, earlier: Record) -> Outcome {
   // An order counts as scheduled only if a store has said that it is.
   claim before Release.carry_out(_, decided) {
     every index, booking in decided.bookings {
       if booking.standing is :scheduled {
-        earlier.bookings[index].standing is :scheduled
-          or any Storefronts.look_up(_, asked) returned :settled(:scheduled) {
-            asked.id == booking.id
-          }
+        earlier.bookings[index].standing is :scheduled or store_confirmed(booking.id)
       }
     }
   }
@@ -315,13 +332,6 @@ fn Release.recover(self, earlier: Record) -> Outcome {
   claim if succeeds { forgets_nothing(earlier.bookings, result.record.bookings) }
 
   claim if succeeds { was_carried_out(result) }
-
-  // The stores have only as long as the plan allows a run that takes over now.
-  claim before timing.until(_, deadline, _) {
-    any timing.recovery_deadline(plan, left) returned due {
-      plan == @plan and left == earlier and deadline == due
-    }
-  }
 
   // It decides only if release.json still gave the plan after the stores' last answer.
   claim before Release.carry_out(_, _) {
@@ -334,41 +344,73 @@ fn Release.recover(self, earlier: Record) -> Outcome {
     if decided.decision is :postpone(_) { Release.could_split_now(self, decided) returned false }
   }
 
-  // A page that can't be read in time counts as unreadable.
-  time_left = timing.recovery_deadline(@plan, earlier) - Clock.now()
-  current = tasks.limit_waits(time_left, () => pages.readable(@folder, @plan))
+  was_in_time = not @is_past_a_cutoff(earlier)
+  var found = @survey(earlier)
 
-  deadline = timing.recovery_deadline(@plan, earlier)
-  bookings = @gather(earlier.bookings, deadline, booking => {
-    if not rules.still_holds(@plan, current, booking.order) { return booking }
-    @insist(booking, "schedule", deadline, () => @stores.look_up(booking, @plan))
-  })
+  // The machine may have slept during that too.
+  if was_in_time and @is_past_a_cutoff(earlier) { found = @survey(found.record) }
 
-  if @reason_to_stop() is some(reason) {
-    fail Refused { message: "{reason}, and stores may still publish. Run it again" }
-  }
-
-  var answered = Record { ..earlier, bookings }
-  prove every index, booking in answered.bookings {
-    if booking.standing is :scheduled {
-      earlier.bookings[index].standing is :scheduled
-        or any Storefronts.look_up(_, asked) returned :settled(:scheduled) {
-          asked.id == booking.id
-        }
-    }
-  }
-
-  prove forgets_nothing(earlier.bookings, answered.bookings)
-  answered.decide(@plan, current)
-  prove forgets_nothing(earlier.bookings, answered.bookings)
-  if answered.decision is :postpone(reason) and @could_split_now(answered) {
+  var decided = found.record
+  prove forgets_nothing(earlier.bookings, decided.bookings)
+  decided.decide(@plan, found.current)
+  prove forgets_nothing(earlier.bookings, decided.bookings)
+  if decided.decision is :postpone(reason) and @could_split_now(decided) {
     fail Refused {
       message: "{reason}, but the stores may have a whole release, and a cutoff has passed. Check "
         + "the stores and the pages and run it again, or postpone with withdraw --force",
     }
   }
 
-  @carry_out(answered)
+  @carry_out(decided)
+}
+
+data Survey { record: Record, current: CurrentPages }
+
+// Reads the pages again, and asks the stores which orders reached them.
+fn Release.survey(self, earlier: Record) -> Survey {
+  claim if succeeds { forgets_nothing(earlier.bookings, result.record.bookings) }
+  claim if succeeds {
+    every index, booking in result.record.bookings {
+      if booking.standing is :scheduled {
+        earlier.bookings[index].standing is :scheduled or store_confirmed(booking.id)
+      }
+    }
+  }
+
+  // The stores have only as long as the plan allows a run that takes over now.
+  claim before timing.until(_, deadline, _) {
+    any timing.recovery_deadline(plan, left) returned due {
+      plan == @plan and left == earlier and deadline == due
+    }
+  }
+
+  // A page that can't be read in time counts as unreadable.
+  time_left = timing.recovery_deadline(@plan, earlier) - Clock.now()
+  current = tasks.limit_waits(time_left, () => pages.readable(@folder, @plan))
+
+  deadline = timing.recovery_deadline(@plan, earlier)
+  bookings = @gather(earlier.bookings, deadline, booking => {
+    if booking.has_other_terms or not rules.still_holds(@plan, current, booking.order) {
+      return booking
+    }
+
+    @insist(booking, "schedule", deadline, () => @stores.look_up(booking, @plan))
+  }) else copy earlier.bookings
+
+  if @reason_to_stop() is some(reason) {
+    fail Refused { message: "{reason}, and stores may still publish. Run it again" }
+  }
+
+  Survey { record: Record { ..earlier, bookings }, current }
+}
+
+fn Release.is_past_a_cutoff(self, latest: Record) -> Bool {
+  claim last Clock.now returned now
+    and if not result {
+      every booking in latest.bookings { not record.is_past_cutoff(@plan, booking, now) }
+    }
+
+  Clock.now() > latest.earliest_cutoff(@plan)
 }
 
 fn Release.could_split_now(self, latest: Record) -> Bool {
@@ -379,12 +421,13 @@ fn Release.could_split_now(self, latest: Record) -> Bool {
 }
 
 // Finds each booking's standing, all at once, until the deadline or a change to release.json.
+// Returns none if it's too late to ask any store.
 fn Release.gather(
   self,
   bookings: [Booking],
   deadline: Moment,
   find_standing: concurrent fn(Booking) -> Booking,
-) -> List<Booking> {
+) -> List<Booking>? {
   with Answers = Awaited { count: bookings.size } {
     timing.until(@plan, deadline, () => {
       plan_file.until_changed(() => {
@@ -394,7 +437,7 @@ fn Release.gather(
           if answered.has_other_terms { @keep_disowning(answered, deadline) } else { answered }
         })
       })
-    }) else copy bookings
+    })
   }
 }
 
