@@ -1153,6 +1153,45 @@ test "however a cutoff is corrected, a run in doubt postpones before it and neve
   })
 }
 
+test "a cutoff that's corrected while orders are out postpones before it and never after" (
+  minutes: AroundNoon,
+) {
+  set_time_limit(120s)
+  with_release(() => {
+    finish_reviews()
+    edit_release(`"cutoff": "2h"`, `"cutoff": "20m"`)
+    break_schedules("panels", :status(500))
+    wait(moment_of("11:50:30") + 1m * minutes - Clock.now())
+    process = start_command("run ch")
+    wait(1m)
+    edit_release(`"cutoff": "20m"`, `"cutoff": "2h"`)
+    set_peer("panels", :ok)
+
+    // It sees the change at its next poll, which is 30 seconds after noon if `minutes` is 0.
+    run = finish(process)
+    if minutes < 0 { return expect_postponed_by_edit(run) }
+    expect run.exit_code == 2 and Peers.will_publish().size == 3
+    expect run_command("run ch").exit_code == 0 and Peers.will_publish().size == 3
+  })
+}
+
+test "the report gives a cutoff that was corrected during the run" {
+  was_decided = each(false, true)
+  with_release(() => {
+    Peers.add_quirk("panels", :fails_withdrawals)
+    if was_decided {
+      Peers.add_quirk("panels", :refuses_schedules)
+    } else {
+      break_schedules("panels", :status(500))
+    }
+
+    process = start_command("run ch")
+    wait(31m)
+    edit_release(`"cutoff": "30m"`, `"cutoff": "45m"`)
+    expect finish(process).stdout.contains("cutoff  2027-03-01T13:15:00Z")
+  })
+}
+
 test "a withdrawal is retried until the recorded cutoff, however that's corrected" {
   (correction, end) = each((Correction.lengthened, "13:40"), (Correction.shortened, "12:00"))
   with_release(() => {
