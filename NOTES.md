@@ -59,7 +59,8 @@
   a crash does. It reads the pages again, and asks even the stores that had confirmed, but not one
   that scheduled other terms. A recovery that began before a cutoff and ends after it asks again.
 - A change to release.json or a signal during a recovery exits with 2, and leaves the decision to
-  the next run. That includes one that a run wakes up to past a cutoff.
+  the next run. That includes one that a run wakes up to past a cutoff, and an edit that moves an
+  order's cutoff into the past.
 - In a recovery, `run` doesn't postpone if the stores may have a whole release on the plan's terms,
   and one of them is past its cutoff. It exits with 2, and postponing takes `withdraw --force`. A
   store may have its order unless it has said otherwise, even if the pages have since changed.

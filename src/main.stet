@@ -76,8 +76,11 @@ fn work_on(folder: Path, plan: Plan, work: fn(Release) -> Outcome fails Refused)
     :refused(refusal) => fail refusal
   }
 
-  // So a report that nobody can read mustn't end the program.
-  _ = io.write_stdout(report.outcome(plan, outcome.record, outcome.reviews)) catch e {
+  has_cutoffs = not outcome.record.unconfirmed_withdrawals().is_empty()
+  edited = if has_cutoffs { plan_file.read_again() } else { none }
+
+  // A report that nobody can read mustn't take the exit code's place either.
+  _ = io.write_stdout(report.outcome(plan, outcome.record, outcome.reviews, edited)) catch e {
     Log.line("sameday: can't print the report: {e}")
   }
 

@@ -28,12 +28,12 @@ pub spec fn was_found(plan: Plan) -> Bool {
 // ## Changes during a run
 
 // A change is final once any task has seen it, even if the file is then put back.
-type Sighting { is_changed: Bool = false }
+type Sighting { is_changed: Bool = false, latest: Plan? = none }
   claim every method {
     if old @is_changed { @is_changed }
   }
 
-shared port Watch = Sighting { note_change, has_seen_change }
+shared port Watch = Sighting { note_change, has_seen_change, note_reading, last_reading }
 
 default Watch = Sighting {}
 
@@ -52,6 +52,26 @@ fn Sighting.has_seen_change(self) -> Bool {
   @is_changed
 }
 
+fn Sighting.note_reading(edit self, take plan: Plan) { @latest = plan }
+
+fn Sighting.last_reading(self) -> Plan? { @latest }
+
+// The plan that the file last gave, if it has been read again since the command started.
+pub fn latest() -> Plan? { Watch.last_reading() }
+
+// Returns none if the file can't be read, or isn't a valid plan.
+pub fn read_again() -> Plan? {
+  claim if result is some(plan) { was_found(plan) }
+
+  // A deadline or a signal that cut the reading short would pass for a change.
+  plan = try tasks.uncanceled(30s, () => {
+    some(cores.without_blocking(() => load())) catch _ { none }
+  })
+
+  Watch.note_reading(plan)
+  plan
+}
+
 // Reads the file again. One that can't be read, or isn't a valid plan, has changed too.
 pub fn is_unchanged(plan: Plan) -> Bool {
   claim if result { was_found(plan) }
@@ -60,11 +80,7 @@ pub fn is_unchanged(plan: Plan) -> Bool {
   claim if result { last Watch.has_seen_change returned false }
   claim result or Watch.note_change called or Watch.has_seen_change returned true
 
-  // A deadline or a signal that cut the reading short would pass for a change.
-  is_same = tasks.uncanceled(30s, () => {
-    (cores.without_blocking(() => load()) == plan) catch _ { false }
-  })
-
+  is_same = read_again() is some(found) and found == plan
   if not is_same { Watch.note_change() }
   is_same and not Watch.has_seen_change()
 }

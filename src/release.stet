@@ -275,7 +275,7 @@ fn Release.schedule(self, orders: [Order], current: CurrentPages) -> Outcome {
   prove forgets_nothing(sent, decided.bookings)
   if @reason_to_stop() is some(reason) { decided.decision = :postpone(reason) }
 
-  // The machine may have slept, with orders out.
+  // With orders out, the machine may have slept, or a cutoff may have been corrected.
   if placed is not none and @is_past_a_cutoff(decided) { return @recover(answered) }
   @carry_out(decided)
 }
@@ -404,13 +404,22 @@ fn Release.survey(self, earlier: Record) -> Survey {
   Survey { record: Record { ..earlier, bookings }, current }
 }
 
+// An edit to release.json that this run has seen may have corrected an order's cutoff.
 fn Release.is_past_a_cutoff(self, latest: Record) -> Bool {
   claim last Clock.now returned now
     and if not result {
-      every booking in latest.bookings { not record.is_past_cutoff(@plan, booking, now) }
+      every booking in latest.bookings {
+        not record.is_past_cutoff(@plan, booking, now)
+          and after plan_file.latest() returned some(edited) {
+            not record.is_past_cutoff(edited, booking, now)
+          }
+      }
     }
 
-  Clock.now() > latest.earliest_cutoff(@plan)
+  edited = plan_file.latest() else @plan
+  now = Clock.now()
+  now > latest.earliest_cutoff(@plan)
+    or latest.bookings.any(booking => now > booking.cutoff_in(edited))
 }
 
 fn Release.could_split_now(self, latest: Record) -> Bool {

@@ -30,13 +30,19 @@ pub fn timeline(plan: Plan, now: Moment) -> Text {
   "{unicode.format_table(rows, [])}\n{unicode.format_table(deadlines, [])}"
 }
 
-// `reviews` says how far each listing's review got, if this run asked.
-pub fn outcome(plan: Plan, record: Record, reviews: Map<Listing, Text>) -> Text {
+// `reviews` says how far each listing's review got, if this run asked. `edited` is the plan that
+// release.json gives by now, which may have corrected a cutoff.
+pub fn outcome(
+  plan: Plan,
+  record: Record,
+  reviews: Map<Listing, Text>,
+  edited: Plan? = none,
+) -> Text {
   sections: List<Text> = [
     headline(plan, record),
     territory_table(plan, record),
     listing_table(plan, record, reviews),
-    withdrawal_table(plan, record),
+    withdrawal_table(edited else plan, record),
   ]
   sections.join("\n")
 }
