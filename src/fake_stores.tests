@@ -39,6 +39,7 @@ pub shared type FakeStores {
   submissions: Map<(Text, Text), Submission> = Map(),
   schedules: Map<(Text, Text), Terms> = Map(),
   withdrawn: Set<(Text, Text)> = Set(),
+  poll_answers: Map<Text, (Int, Text)> = Map(),  // A status and a body, in place of a store's own.
   agreed_moment: Text = "2027-03-01T14:00:00Z",
 }
 
@@ -49,6 +50,12 @@ pub fn FakeStores.add_quirk(edit self, store: Str, quirk: Quirk) { @quirks.add((
 pub fn FakeStores.drop_quirk(edit self, store: Str, quirk: Quirk) {
   _ = @quirks.swap_remove((store, quirk))
 }
+
+pub fn FakeStores.answer_polls(edit self, store: Str, status: Int, body: Str) {
+  @poll_answers[store] = (status, body)
+}
+
+pub fn FakeStores.approve_again(edit self, store: Str) { _ = @poll_answers.swap_remove(store) }
 
 pub fn FakeStores.agree_on(edit self, moment: Str) { @agreed_moment = moment }
 
@@ -82,6 +89,7 @@ pub FakeStores is Peers {
         FakeResponse { body: @review(store, id, request.at) else panic("it was just submitted") }
       }
       ["GET", "submissions", id] => {
+        if @poll_answers.get(store) is some((status, body)) { return FakeResponse { status, body } }
         FakeResponse {
           body: @review(store, id, request.at) else return FakeResponse { status: 404 },
         }

@@ -1710,6 +1710,45 @@ test "a store keeps other terms for at most a poll once it can withdraw them" (
   })
 }
 
+// ## Approvals that are taken back
+
+fn reject_at(store: Str) {
+  Peers.answer_polls(store, 200, `{"state":"rejected","reason":"a second look"}`)
+}
+
+test "an approval that's taken back while another order is retried postpones the release" {
+  with_release(() => {
+    break_schedules("panels", :status(500))
+    process = start_command("run ch")
+    wait(31m)
+    reject_at("hondana")
+    wait(11m)
+    set_peer("panels", :ok)
+    run = finish(process)
+    expect run.exit_code == 1 and Peers.will_publish().is_empty()
+    expect run.stdout == """
+      tide-42 is postponed: the approval of ja at hondana was taken back.
+
+      TERRITORY  RELEASE TIME  WHERE
+      US         none
+      FR         none
+      JP         none
+
+      STORE    LANGUAGE  STATE
+      hondana  ja        withdrawn
+      inkwell  en        withdrawn
+      inkwell  fr        withdrawn
+      panels   en        withdrawn
+
+      APPROVALS TAKEN BACK
+      ja at hondana  rejected: a second look
+
+      No unconfirmed withdrawals.
+
+      """
+  })
+}
+
 // ## Taking over too late to withdraw
 
 // What can keep a run from seeing that a release is whole.
