@@ -1,10 +1,10 @@
 # Notes
 
 ## Open questions
-- **Can a store take its approval back after it has confirmed a schedule?** Taken as no, so reviews
-  aren't polled once scheduling begins. If one does, the run still says "goes ahead", even if it's
-  the only store for a required language. The alternative is to poll until the decision, or to put
-  the decision off until it's due.
+- **Past a cutoff, is a release still "whole" if a required language has lost its approval?** Taken
+  as no, on the view that a store doesn't publish what it no longer approves. So a recovery postpones
+  it without `--force`. If that store refuses the withdrawal and publishes after all, its language
+  comes out alone. The report warns of that, with exit code 3.
 - **Should a run drop or hold its progress lines when nobody reads them?** Taken as no, so a blocked
   standard error stops the run, even with orders out.
 
@@ -20,6 +20,7 @@
 7. No store is told a moment, a territory or a list of page files that release.json had stopped
    giving when it was checked for that order.
 8. A release never goes ahead on a plan that was changed before the last check.
+9. A release never goes ahead on an approval that its store was seen to take back.
 
 ## Other rules
 - The stores' API is the one in README.md. A real store needs an adapter in front of it.
@@ -30,8 +31,15 @@
 - Lead times are estimates. A store that's past its "start by" is still tried, with a warning. One
   page's upload is given the store's whole `upload_time` and 10 seconds more, and is then retried.
 - A `failed` review is resubmitted as it is. A `rejected` one waits for its pages to change.
-- A store can take an approval back, by naming any other state, even one that README.md doesn't
-  list. But an approval outlasts an outage, or a reply that names no state.
+- A store can take an approval back at any time, by naming other pages or any other state, even one
+  that README.md doesn't list, or by answering 404. But an approval outlasts an outage, or a reply
+  that names no state.
+- Once orders are out, an approval that's taken back is gone for that attempt, even if it's given
+  again. The run saves that at once, and withdraws the order at the decision, which still waits for
+  the other orders. A new attempt can use a new approval.
+- No decision waits for a poll of a review, except that a recovery gives the first poll of each
+  order 10 seconds after the store has confirmed it, within its deadline. A review is only polled at
+  the address that its order went to.
 - A language with a page that can't be read has no approval. If the same page comes back, so does
   the approval, unless the store has taken it back meanwhile.
 - The tokens are read once, at the start. The pages are read at every poll, until scheduling begins.
@@ -72,9 +80,10 @@
 - The run that sent an order withdraws it at the address it went to, whatever release.json says by
   then. A later command can only do so while that store has the same name and url in release.json.
 - A disk that hangs gets 30 seconds for each page, check or save, which then counts as failed. That
-  can put the withdrawals 90 seconds behind the decision's deadline, so `margin` should be longer.
-- A run needs a file descriptor for each language at each store. If the hard limit is lower, a check
-  of release.json can fail, which counts as a change.
+  can put the withdrawals 90 seconds behind the decision's deadline, or two minutes if approvals are
+  being taken back, so `margin` should be longer.
+- A run needs two file descriptors for each language at each store. If the hard limit is lower, a
+  check of release.json can fail, which counts as a change.
 - The exit code gives the outcome even if the report can't be printed.
 - Once a folder has a record of orders, even withdrawn ones, it's refused for any other `chapter`.
 - One run works on a folder at a time. Two copies of a folder know nothing of each other.

@@ -51,9 +51,13 @@ For that file, `sameday plan` prints this, and warns of any language whose pages
 1. **Reviews,** until every store has approved or it's two margins before the earliest cutoff. To
    correct a page, or supply a late one, just save the file. That language is submitted again.
 2. **Scheduling,** only if every required language has an approving store, and until one margin
-   before the earliest cutoff at the latest.
+   before the earliest cutoff at the latest. The reviews are still polled. If a store takes its
+   approval back, that order isn't sent again and no longer counts, and the report says so.
 3. **The decision.** It goes ahead if every required language has a store that confirmed its
-   schedule, and withdraws the orders that weren't confirmed. Otherwise it withdraws them all.
+   schedule and kept its approval, and withdraws the other orders. Otherwise it withdraws them all.
+
+**A change to a review after the last poll isn't seen.** The decision doesn't wait for another poll,
+and there are none after it, even though the release may be days away.
 
 Progress goes to standard error, and the report to standard output. Ctrl-C before the decision
 postpones. **If a run is killed or the machine stops, run it again before the earliest cutoff,** as

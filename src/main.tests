@@ -868,7 +868,8 @@ test "a release that can't be saved exits with 4, and the next run finds it whol
     since = checkpoint()
     second = run_command("run ch")
     expect second.exit_code == 0 and second.stdout == first.stdout
-    expect since.outgoing_calls("").size == since.outgoing_calls("GET /releases").size
+    expect since.outgoing_calls("").size
+      == since.outgoing_calls("GET /releases").size + since.outgoing_calls("GET /submissions").size
   })
 }
 
@@ -1892,6 +1893,23 @@ test "an outage of the reviews neither ends an approval nor holds up the decisio
     // A first run's next try at the order is ten minutes after its first.
     expect process.wait_for_exit(if was_killed { 11s } else { 9m + 5s }) == 0
     expect Peers.will_publish() == everything
+  })
+}
+
+test "a lost approval that can't be saved still postpones the release on time" {
+  fault: scenarios.DiskFault = each(:full, :stalled("ch/state"))
+  with_release(() => {
+    break_schedules("panels", :status(500))
+    process = start_command("run ch")
+    wait_until("11:54:50")
+    set_disk_fault(fault)
+    reject_at("hondana")
+    wait_until("11:56:01")
+    expect Peers.will_publish().is_empty()
+      and process.stderr().contains("is postponed: the approval of ja at hondana was taken back")
+
+    set_disk_fault(:ok)
+    expect_truthful(finish(process))
   })
 }
 

@@ -27,7 +27,11 @@ pub data Booking {
   cutoff: Moment,  // As it was when the order was sent. It may since have been corrected.
   standing: Standing = :unconfirmed("the store hasn't answered"),
   has_other_terms: Bool = false,  // The store said that it scheduled something else.
+  retraction: Text? = none,  // What the store said of its review, if it took its approval back.
 }
+
+// Whatever the store says from now on, this order doesn't count toward a release.
+pub fn Booking.is_ruled_out(self) -> Bool { @has_other_terms or @retraction is not none }
 
 fn Booking.is_at(self, store: Store) -> Bool {
   store.name == @order.listing.store and store.url.text() == @url
@@ -92,13 +96,16 @@ spec fn has_store_for(bookings: [Booking], language: Name) -> Bool {
   }
 }
 
-// Every required language is scheduled, and all that's scheduled is on the plan's terms.
+// Every required language is scheduled, and all that's scheduled is on the plan's terms, with an
+// approval that hasn't been seen to be taken back.
 pub spec fn is_whole(plan: Plan, bookings: [Booking]) -> Bool {
   (every edition in plan.editions {
     if edition.required { has_store_for(bookings, edition.language) }
   })
     and every booking in bookings {
-      if booking.standing is :scheduled { rules.is_agreed(plan, booking.order) }
+      if booking.standing is :scheduled {
+        rules.is_agreed(plan, booking.order) and booking.retraction is none
+      }
     }
 }
 
@@ -119,29 +126,45 @@ pub fn Record.decide(edit self, plan: Plan, current: CurrentPages) {
   claim @decision is not :undecided
   claim if @decision is :go { is_whole(plan, @bookings) and has_pages(current, @bookings) }
 
-  // A booking counts exactly if its store confirmed it, and it's for the agreed moment, its own
-  // territories and the current pages. None is dropped, or taken to be withdrawn.
+  // A booking counts exactly if its store confirmed it and kept its approval, and it's for the
+  // agreed moment, its own territories and the current pages. None is dropped, or taken to be
+  // withdrawn.
   claim @bookings.size == old @bookings.size
   claim every index, earlier in old @bookings {
     @bookings[index].id == earlier.id
       and @bookings[index].order == earlier.order
+      and @bookings[index].retraction == earlier.retraction
       and (@bookings[index].standing is :withdrawn) == (earlier.standing is :withdrawn)
       and (@bookings[index].standing is :scheduled)
-        == (earlier.standing is :scheduled and rules.still_holds(plan, current, earlier.order))
+        == (earlier.standing is :scheduled
+          and earlier.retraction is none
+          and rules.still_holds(plan, current, earlier.order))
   }
 
   for edit booking in @bookings {
-    if booking.standing is :scheduled and not rules.still_holds(plan, current, booking.order) {
+    if booking.standing is not :scheduled { continue }
+    if booking.retraction is not none {
+      booking.standing = :unconfirmed("the approval was taken back")
+    } else if not rules.still_holds(plan, current, booking.order) {
       booking.standing = :unconfirmed("the plan or the pages have changed")
     }
   }
 
   missing = rules.missing_languages(plan, @scheduled_orders())
-  @decision = if missing.is_empty() {
-    :go
-  } else {
-    :postpone("no store confirmed the schedule for {missing.join(", ")}")
+  @decision = if missing.is_empty() { :go } else { :postpone(@why_missing(missing)) }
+}
+
+fn Record.why_missing(self, languages: [Name]) -> Text {
+  lost = @bookings
+    .filter(
+      booking => booking.retraction is not none and languages.has(booking.order.listing.language)
+    )
+    .map(booking => booking.order.listing.text())
+  if lost.is_empty() {
+    return "no store confirmed the schedule for {languages.join(", ")}"
   }
+
+  "the approval of {lost.join(" and ")} was taken back"
 }
 
 // Whether what's scheduled is still a release that the plan and the pages call for.
@@ -150,6 +173,7 @@ pub fn Record.fits(self, plan: Plan, current: CurrentPages) -> Bool {
 
   orders = @scheduled_orders()
   orders.all(order => rules.still_holds(plan, current, order))
+    and @bookings.all(booking => booking.standing is not :scheduled or booking.retraction is none)
     and rules.missing_languages(plan, orders).is_empty()
 }
 
@@ -205,11 +229,13 @@ pub fn Record.first_missed_cutoff(self, plan: Plan, now: Moment) -> read Booking
   })
 }
 
-// For all that's known, the store has this order, and it's on the plan's terms.
+// For all that's known, the store has this order and still approves it, and it's on the plan's
+// terms.
 spec fn may_count(plan: Plan, booking: Booking) -> Bool {
   booking.standing != absent
     and booking.standing is not :withdrawn
     and not booking.has_other_terms
+    and booking.retraction is none
     and rules.is_agreed(plan, booking.order)
 }
 
@@ -234,7 +260,7 @@ pub fn Record.could_split(self, plan: Plan, now: Moment) -> Bool {
   possible = @bookings.filter(booking => {
     booking.standing != absent
       and booking.standing is not :withdrawn
-      and not booking.has_other_terms
+      and not booking.is_ruled_out()
       and rules.has_agreed_terms(plan, booking.order)
   })
 

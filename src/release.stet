@@ -266,7 +266,7 @@ fn Release.schedule(self, orders: [Order], current: CurrentPages) -> Outcome {
 
   spec sent = opened.bookings
   decide_by = @plan.decide_by()
-  placed = @gather(opened.bookings, decide_by, booking => @place(booking, decide_by))
+  placed = @gather(opened, decide_by, 0s, booking => @place(booking, decide_by))
   answered = Record { ..opened, bookings: placed else opened.bookings }
   prove forgets_nothing(sent, answered.bookings)
 
@@ -366,7 +366,8 @@ fn Release.recover(self, earlier: Record) -> Outcome {
 
 data Survey { record: Record, current: CurrentPages }
 
-// Reads the pages again, and asks the stores which orders reached them.
+// Reads the pages again, and asks the stores which orders reached them and which they still
+// approve.
 fn Release.survey(self, earlier: Record) -> Survey {
   claim if succeeds { forgets_nothing(earlier.bookings, result.record.bookings) }
   claim if succeeds {
@@ -389,8 +390,8 @@ fn Release.survey(self, earlier: Record) -> Survey {
   current = tasks.limit_waits(time_left, () => pages.readable(@folder, @plan))
 
   deadline = timing.recovery_deadline(@plan, earlier)
-  bookings = @gather(earlier.bookings, deadline, booking => {
-    if booking.has_other_terms or not rules.still_holds(@plan, current, booking.order) {
+  bookings = @gather(earlier, deadline, storefront.call_timeout, booking => {
+    if booking.is_ruled_out() or not rules.still_holds(@plan, current, booking.order) {
       return booking
     }
 
@@ -430,39 +431,111 @@ fn Release.could_split_now(self, latest: Record) -> Bool {
 }
 
 // Finds each booking's standing, all at once, until the deadline or a change to release.json.
-// Returns none if it's too late to ask any store.
+// Meanwhile it polls their reviews. A scheduled order waits for its first poll for at most
+// `first_poll_time`, and nothing waits for the others. Returns none if it's too late to start.
 fn Release.gather(
   self,
-  bookings: [Booking],
+  undecided: Record,
   deadline: Moment,
+  first_poll_time: Duration,
   find_standing: concurrent fn(Booking) -> Booking,
 ) -> List<Booking>? {
-  with Answers = Awaited { count: bookings.size } {
-    timing.until(@plan, deadline, () => {
-      plan_file.until_changed(() => {
-        tasks.map(bookings, booking => {
-          answered = find_standing(booking)
-          Answers.note_one()
-          if answered.has_other_terms { @keep_disowning(answered, deadline) } else { answered }
+  with Answers = Awaited { count: undecided.bookings.size } {
+    tasks.cancel_when(
+      () => timing.until(@plan, deadline, () => {
+        plan_file.until_changed(() => {
+          tasks.map(undecided.bookings, booking => {
+            (found, retraction) = tasks.race(
+              () => await_decision(find_standing(booking), first_poll_time),
+              () => @watch_approval(booking, deadline),
+            )
+
+            answered = Booking { ..found, retraction }
+            if answered.has_other_terms { @keep_disowning(answered, deadline) } else { answered }
+          })
         })
-      })
-    })
+      }),
+      () => @save_retractions(undecided),
+    )
   }
 }
 
-// The bookings that the decision is still waiting for.
-type Awaited { count: Int }
+// Counts the answer, and keeps its review polled until the others are in.
+fn await_decision(take found: Booking, first_poll_time: Duration) -> Booking {
+  if found.standing is :scheduled {
+    _ = poll_ended.wait_until(first_poll_time, () => Answers.was_polled(found.id))
+  }
 
-shared port Answers = Awaited { note_one, are_all_in }
+  Answers.note_one()
+  if not found.has_other_terms { _ = all_came.wait_until(forever, () => Answers.are_all_in()) }
+  found
+}
 
-const answer_came = tasks.Notify.new()
+// Polls until it's canceled, or the store takes its approval back. That ends the tries at the
+// order.
+fn Release.watch_approval(self, booking: Booking, deadline: Moment) -> Text? {
+  claim if result is none {
+    booking.retraction is none and every staging.retraction_of(_, _) returned said { said is none }
+  }
+
+  if booking.retraction is not none { return booking.retraction }
+  loop {
+    retraction = staging.retraction_of(@stores, booking)
+    Answers.note_poll(booking.id, retraction)
+    if retraction is some(why) {
+      timing.log("{booking.order.listing}: the approval was taken back: {why}")
+      return why
+    }
+
+    if tasks.sleep(timing.pause(@plan, deadline)) is not :woke { return none }
+  }
+}
+
+// Saves them as they come, so that a run that takes over doesn't count those orders either.
+fn Release.save_retractions(self, undecided: Record) {
+  claim before journal.save(_, saved) { forgets_nothing(undecided.bookings, saved.bookings) }
+
+  var known = Map<Text, Text>()
+  loop {
+    _ = retraction_came.wait_until(forever, () => Answers.retractions() != known)
+    if Answers.retractions() == known { return }  // It was canceled, and has nothing left to save.
+
+    known = Answers.retractions()
+    bookings = undecided.bookings.map(booking => {
+      Booking { ..booking, retraction: known.get(booking.id) else booking.retraction }
+    })
+
+    _ = @try_to_save(Record { ..undecided, bookings })
+  }
+}
+
+// How many answers the decision is still waiting for, and what the polls have found, by order id.
+type Awaited { count: Int, polled: Set<Text> = Set(), taken_back: Map<Text, Text> = Map() }
+
+shared port Answers = Awaited { note_one, are_all_in, note_poll, was_polled, retractions }
+
+const all_came = tasks.Notify.new()
+const poll_ended = tasks.Notify.new()
+const retraction_came = tasks.Notify.new()
 
 fn Awaited.note_one(edit self) {
   @count -= 1
-  answer_came.wake_all()
+  if @are_all_in() { all_came.wake_all() }
 }
 
 fn Awaited.are_all_in(self) -> Bool { @count == 0 }
+
+fn Awaited.note_poll(edit self, id: Text, retraction: Text?) {
+  if @polled.add(id) { poll_ended.wake_all() }
+  if retraction is some(why) {
+    @taken_back[id] = why
+    retraction_came.wake_all()
+  }
+}
+
+fn Awaited.was_polled(self, id: Text) -> Bool { @polled.has(id) }
+
+fn Awaited.retractions(self) -> Map<Text, Text> { @taken_back }
 
 // Saves the decision, and withdraws each booking that isn't part of it. A disk that fails doesn't
 // hold up the withdrawals.
@@ -561,7 +634,7 @@ fn Release.keep_disowning(self, booking: Booking, deadline: Moment) -> Booking {
 
   var latest = booking
   while latest.standing is not :withdrawn {
-    _ = answer_came.wait_until(timing.pause(@plan, deadline), () => Answers.are_all_in())
+    _ = all_came.wait_until(timing.pause(@plan, deadline), () => Answers.are_all_in())
     if Answers.are_all_in() or tasks.is_canceled() { break }
     latest = @disown(booking)
   }

@@ -42,9 +42,10 @@ pub fn outcome(
     headline(plan, record),
     territory_table(plan, record),
     listing_table(plan, record, reviews),
+    retraction_table(record),
     withdrawal_table(edited else plan, record),
   ]
-  sections.join("\n")
+  sections.filter(section => not section.is_empty()).join("\n")
 }
 
 pub fn headline(plan: Plan, record: Record) -> Text {
@@ -95,6 +96,15 @@ fn listing_table(plan: Plan, record: Record, reviews: Map<Listing, Text>) -> Tex
   var rows: List<List<Text>> = [["STORE", "LANGUAGE", "STATE"]]
   for listing, state in states { rows.push([listing.store, listing.language, state]) }
   unicode.format_table(rows, [])
+}
+
+fn retraction_table(record: Record) -> Text {
+  var rows = List<List<Text>>()
+  for booking in record.bookings {
+    if booking.retraction is some(why) { rows.push([booking.order.listing.text(), why]) }
+  }
+
+  if rows.is_empty() { "" } else { "APPROVALS TAKEN BACK\n{unicode.format_table(rows, [])}" }
 }
 
 // This has what a person needs in order to take it up with the store.

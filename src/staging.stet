@@ -3,6 +3,7 @@ import tasks
 import ./pages
 import ./plan { Edition, Listing, Name, Plan, Store }
 import ./plan_file
+import ./record { Booking }
 import ./rules { Approval, CurrentPages, PageList }
 import ./storefront { Storefronts }
 import ./timing
@@ -48,15 +49,17 @@ fn Staged.is_complete(self) -> Bool { @progress.all((listing, _) => @is_approved
 pub fn Staged.describe(self, listing: Listing) -> Text {
   if @page_problems.get(listing.language) is some(problem) { return problem }
 
-  match @progress.get(listing) else panic("the listing is in the plan") {
-    :not_submitted => "not submitted"
-    :uploading => "uploading"
-    :in_review => "in review"
-    :approved(_) if @is_approved(listing) => "approved"
-    :approved(_) => "only a different page list is approved"
-    :rejected(reason) => "rejected: {reason}"
-    :trouble(reason) => reason
-  }
+  if @is_approved(listing) { return "approved" }
+  (@progress.get(listing) else panic("the listing is in the plan")).why_unapproved()
+}
+
+table Progress.why_unapproved(self) -> Text {
+  :not_submitted    => "not submitted"
+  :uploading        => "uploading"
+  :in_review        => "in review"
+  :approved(_)      => "only a different page list is approved"
+  :rejected(reason) => "rejected: {reason}"
+  :trouble(reason)  => reason
 }
 
 // ## What the tasks share
@@ -250,4 +253,24 @@ fn progress_of(review: storefront.Review?) -> Progress {
     :failed(why) => :trouble("the review failed: {why.reason}")
     :unclear(why) => :trouble(why.reason)
   }
+}
+
+// ## After the reviews
+
+// Polls the review that an order rests on. Returns what the store said, if it no longer approves.
+pub fn retraction_of(stores: Storefronts, booking: Booking) -> Text? {
+  claim before Storefronts.review(_, listing, page_list) {
+    listing == booking.order.listing and page_list == booking.order.pages
+  }
+
+  // Any review but an approval of just these pages takes it back. A poll that fails doesn't.
+  claim (result is none)
+    == every Storefronts.review(_, _, _) returned review {
+      review is some(:approved(reviewed)) and reviewed.pages == booking.order.pages
+    }
+
+  if not stores.can_call(booking) { return none }
+  review = stores.review(booking.order.listing, booking.order.pages) catch _ { return none }
+  progress = progress_of(review)
+  if progress == :approved(booking.order.pages) { none } else { progress.why_unapproved() }
 }

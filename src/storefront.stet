@@ -11,7 +11,7 @@ import ./plan_file
 import ./record { Booking, Standing }
 import ./rules { Order, PageList }
 
-const call_timeout = 10s
+pub const call_timeout = 10s
 const retry = web.Retry {}
 
 type Storefront { url: Text, api: web.Client, upload_time: Duration }
@@ -274,6 +274,12 @@ fn Storefronts.api_for(self, booking: Booking) -> read web.Client fails Answer {
   }
 
   front.api
+}
+
+// Whether the plan still has the store that this order went to.
+pub fn Storefronts.can_call(self, booking: Booking) -> Bool {
+  _ = @api_for(booking) catch _ { return false }
+  true
 }
 
 fn path_of(booking: Booking) -> Url { "/releases/{booking.id}" }
