@@ -1,4 +1,4 @@
-# Stand-in storefronts for test/run.py. One server plays them all, each under a path of its own.
+# Stand-in storefronts for the scripts. One server plays them all, each under a path of its own.
 import hashlib
 import http.server
 import json
@@ -18,6 +18,7 @@ class Stores(http.server.ThreadingHTTPServer):
         self.schedules = {}
         self.withdrawn = set()
         self.broken = set()  # These stores schedule an order, but answer 500 and withdraw nothing.
+        self.failing = set()  # These answer 500 to an order, and don't schedule it.
         self.lock = threading.Lock()
         threading.Thread(target=self.serve_forever, daemon=True).start()
 
@@ -47,6 +48,8 @@ class Stores(http.server.ThreadingHTTPServer):
             return 200, self.review(store, self.submissions[key]["pages"])
 
         if method == "PUT":
+            if store in self.failing:
+                return 500, {}
             if key in self.withdrawn:
                 return 409, {}
             self.schedules[key] = json.loads(body)
