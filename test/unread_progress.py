@@ -1,10 +1,15 @@
 #!/usr/bin/env python3
 # Runs the built program, $PROGRAM, while nobody reads its standard error.
+import concurrent.futures
 import datetime
+import itertools
 import json
 import os
 import pathlib
+import signal
+import socket
 import subprocess
+import termios
 import threading
 import time
 
@@ -47,9 +52,9 @@ class Release:
             "licenses": {language: ["JP"]},
         })
 
-    def start(self, stderr):
+    def start(self, stderr, stdout=subprocess.PIPE):
         pathlib.Path(self.name, "release.json").write_text(json.dumps(self.plan))
-        return subprocess.Popen([PROGRAM, "run", self.name], stdout=subprocess.PIPE, stderr=stderr, text=True)
+        return subprocess.Popen([PROGRAM, "run", self.name], stdout=stdout, stderr=stderr, text=True)
 
     def scheduled(self):
         with stores.lock:
@@ -69,37 +74,95 @@ class Release:
 
 
 class Stream:
-    def __init__(self):
-        self.reader, self.writer = os.pipe()
+    def __init__(self, kind):
+        self.kind = kind
+        self.reader, self.writer = {
+            "pipe": os.pipe,
+            "socket": lambda: [end.detach() for end in socket.socketpair()],
+            "terminal": os.openpty,
+        }[kind]()
         self.received = b""
 
-    # This writes more than the stream holds, so it stays full until it's read.
+    # A terminal stops as it does for Ctrl-S. The others are given more than they hold.
     def block(self):
+        if self.kind == "terminal":
+            return termios.tcflow(self.writer, termios.TCOOFF)
         threading.Thread(target=os.write, args=(self.writer, b"\n" * 2_000_000), daemon=True).start()
-        time.sleep(0.2)
+        time.sleep(0.5)
 
     def read_again(self):
         def read():
             while True:
                 self.received += os.read(self.reader, 1 << 20).replace(b"\n", b"")
 
+        if self.kind == "terminal":
+            termios.tcflow(self.writer, termios.TCOON)
         threading.Thread(target=read, daemon=True).start()
 
 
-def a_full_pipe_does_not_hold_up_a_postponement():
-    release, stream = Release("full"), Stream()
-    stores.failing.add("full-ja")
+def a_run_acts_on_time(kind, blocked_from, ending):
+    name = f"{kind}-{blocked_from}-{ending}"
+    release, stream = Release(name), Stream(kind)
+    stores.failing.add(f"{name}-ja")
+    if ending == "tls":
+        release.add_store(f"{name}-xx", "en", "https")  # The runtime itself warns of this store.
+    if blocked_from == "start":
+        stream.block()
+
     process = release.start(stream.writer)
     try:
         release.expect_before_cutoff(lambda: release.scheduled() == ["en"])
-        stream.block()
+        if blocked_from == "orders":
+            stream.block()
+
+        if ending == "mended":
+            stores.failing.remove(f"{name}-ja")
+            release.expect_before_cutoff(lambda: release.record()["decision"] == "go")
+            assert release.scheduled() == ["en", "ja"], name
+
+            # A run that's only waiting for its reader doesn't keep `withdraw` out.
+            withdraw = [PROGRAM, "withdraw", name]
+            release.expect_before_cutoff(lambda: subprocess.run(withdraw, capture_output=True).returncode == 0)
+        if ending == "signal":
+            process.send_signal(signal.SIGINT)
+        if ending == "edit":
+            pathlib.Path(name, "release.json").write_text("{")
+
         release.expect_before_cutoff(lambda: not release.scheduled() and release.is_saved_as_withdrawn())
         stream.read_again()
         report, _ = process.communicate(timeout=60)
     finally:
         process.kill()
 
-    assert process.returncode == 1 and report.startswith("full is postponed"), report
+    code, verdict = (0, "goes ahead") if ending == "mended" else (1, "is postponed")
+    assert process.returncode == code and report.startswith(f"{name} {verdict}"), (process.returncode, report)
+
+    # The lines come late, but they come.
+    give_up_at = time.time() + 10
+    while f"{name} {verdict}".encode() not in stream.received:
+        assert time.time() < give_up_at, stream.received
+        time.sleep(0.05)
 
 
-a_full_pipe_does_not_hold_up_a_postponement()
+def a_file_gets_each_line_and_then_the_report():
+    release = Release("file")
+    with open("both.txt", "w") as file:
+        file.write("earlier\n")
+        file.flush()
+        assert release.start(stderr=file, stdout=file).wait(timeout=60) == 0
+
+    lines = pathlib.Path("both.txt").read_text().splitlines()
+    headline = next(index for index, line in enumerate(lines) if line.startswith("file goes ahead"))
+    assert lines[0] == "earlier" and lines[1].endswith("Z ja: read 1 page"), lines
+    assert "Z file goes ahead" in lines[headline - 1] and lines[-1] == "No unconfirmed withdrawals.", lines
+
+
+endings = ["deadline", "signal", "edit", "mended"]
+cases = list(itertools.product(["pipe", "socket", "terminal"], ["start", "orders"], endings))
+cases.append(("pipe", "start", "tls"))
+with concurrent.futures.ThreadPoolExecutor(len(cases)) as pool:
+    results = [pool.submit(a_run_acts_on_time, *case) for case in cases]
+
+failures = [repr(result.exception()) for result in results if result.exception()]
+assert not failures, "\n".join(failures)
+a_file_gets_each_line_and_then_the_report()
