@@ -5,8 +5,6 @@
   as no, on the view that a store doesn't publish what it no longer approves. So a recovery postpones
   it without `--force`. If that store refuses the withdrawal and publishes after all, its language
   comes out alone. The report warns of that, with exit code 3.
-- **Should a run drop or hold its progress lines when nobody reads them?** Taken as no, so a blocked
-  standard error stops the run, even with orders out.
 
 ## Rules that must always hold
 1. No store is ever told to publish before the agreed moment.
@@ -21,6 +19,7 @@
    giving when it was checked for that order.
 8. A release never goes ahead on a plan that was changed before the last check.
 9. A release never goes ahead on an approval that its store was seen to take back.
+10. A run decides and withdraws on time, whether or not anyone reads its progress.
 
 ## Other rules
 - The stores' API is the one in README.md. A real store needs an adapter in front of it.
@@ -84,6 +83,9 @@
   being taken back, so `margin` should be longer.
 - A run needs two file descriptors for each language at each store. If the hard limit is lower, a
   check of release.json can fail, which counts as a change.
+- While standard error isn't read, the latest 100,000 progress lines are kept for it. The report and
+  the exit wait until they're read, but another command can use the folder meanwhile. A kill loses
+  them. If the system won't give the run a second descriptor for that stream, a line can block it.
 - The exit code gives the outcome even if the report can't be printed.
 - Once a folder has a record of orders, even withdrawn ones, it's refused for any other `chapter`.
 - One run works on a folder at a time. Two copies of a folder know nothing of each other.

@@ -70,8 +70,8 @@ same way.
 before the cutoff, so a store that's slow to answer doesn't count, and may be too late to withdraw
 once the others have been.
 
-Send standard error to a file, or to something that keeps reading it. If it's blocked, as by a pager
-or Ctrl-S, the run stops with it and can miss the cutoff.
+If standard error is blocked, as by a pager or Ctrl-S, the run still decides and withdraws on time.
+Its progress lines, its report and its exit wait for the reader.
 
 | Exit code | Meaning |
 |-|-|

@@ -13,6 +13,7 @@ import ./journal
 import ./pages
 import ./plan { Plan }
 import ./plan_file
+import ./progress
 import ./release { Outcome, Refused, Release }
 import ./report
 import ./storefront
@@ -49,26 +50,47 @@ fn show_plan(folder: Path, plan: Plan) -> u8 {
   0
 }
 
+type Work = run | withdraw(is_forced: Bool)
 type Ending = finished(Outcome) | refused(Refused)
 
-// Does the work while no other run can, and prints its report.
-fn work_on(folder: Path, plan: Plan, work: fn(Release) -> Outcome fails Refused) -> Outcome {
+// Does the work while no other run can.
+fn work_alone(folder: Path, plan: Plan, work: Work) -> Ending {
   stores = storefront.connect(folder, plan) catch e {
-    fail Refused { message: "can't call {e.store}: {e.reason}" }
+    return :refused(Refused { message: "can't call {e.store}: {e.reason}" })
   }
 
   state: Path = "{folder}/state"
   _lock = journal.lock(state) catch e {
-    fail Refused {
-      message: if e.reason is :busy { "another run is working on this release" } else { "{e}" },
-    }
+    message = if e.reason is :busy { "another run is working on this release" } else { "{e}" }
+    return :refused(Refused { message })
   }
 
   // A signal cancels the work, which then withdraws what it has to. The exit code still gives the
-  // outcome, since whoever stopped the run needs to know whether a store may publish.
-  // A failure is passed out as a value, or the signal would take the place of its exit code.
+  // outcome, since whoever stopped the run needs to know whether a store may publish. So a failure
+  // is passed out as a value, or the signal would take the place of its exit code.
   (ending, _) = sockets.until_signal([:int, :term, :hup], grace_period, () => {
-    Ending.finished(work(Release { folder, state, plan, stores })) catch e { :refused(e) }
+    release = Release { folder, state, plan, stores }
+    Ending.finished(match work {
+      :run => release.run()
+      :withdraw(is_forced) => release.withdraw(is_forced)
+    }) catch e {
+      :refused(e)
+    }
+  })
+
+  ending
+}
+
+// Does the work, and prints its progress and its report. The lock is free by the time that it
+// waits for a reader.
+fn work_on(folder: Path, plan: Plan, work: Work) -> Outcome {
+  ending = progress.print_during(() => {
+    with Log = progress.QueuedLog {} {
+      // Failed calls are logged by the listing that made them.
+      with Http = client.new_pool(quiet: true), storefront.CheckTurns = semaphore.Semaphore.new(1) {
+        work_alone(folder, plan, work)
+      }
+    }
   })
 
   outcome = match ending {
@@ -79,7 +101,7 @@ fn work_on(folder: Path, plan: Plan, work: fn(Release) -> Outcome fails Refused)
   has_cutoffs = not outcome.record.unconfirmed_withdrawals().is_empty()
   edited = if has_cutoffs { plan_file.read_again() } else { none }
 
-  // A report that nobody can read mustn't take the exit code's place either.
+  // A report that nobody can read mustn't end the program, whose exit code gives the outcome.
   _ = io.write_stdout(report.outcome(plan, outcome.record, outcome.reviews, edited)) catch e {
     Log.line("sameday: can't print the report: {e}")
   }
@@ -109,17 +131,11 @@ fn exit_code(outcome: Outcome, if_postponed: u8) -> u8 {
 fn perform(command: Command) -> u8 {
   plan = plan_file.load() catch e { fail Refused { message: e.message } }
 
-  // Failed calls are logged by the listing that made them.
-  with Http = client.new_pool(quiet: true), storefront.CheckTurns = semaphore.Semaphore.new(1) {
-    match command {
-      :plan(folder) => show_plan(folder.path(), plan)
-      :run(folder) => {
-        exit_code(work_on(folder.path(), plan, release => release.run()), if_postponed: 1)
-      }
-      :withdraw(folder, options) => {
-        outcome = work_on(folder.path(), plan, release => release.withdraw(options.force))
-        exit_code(outcome, if_postponed: 0)
-      }
+  match command {
+    :plan(folder) => show_plan(folder.path(), plan)
+    :run(folder) => exit_code(work_on(folder.path(), plan, :run), if_postponed: 1)
+    :withdraw(folder, options) => {
+      exit_code(work_on(folder.path(), plan, :withdraw(options.force)), if_postponed: 0)
     }
   }
 }
