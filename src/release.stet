@@ -24,31 +24,66 @@ pub data Outcome {
 // The command stopped without deciding anything. Any orders that are out may still stand.
 pub data Refused { message: Text }
 
+// A cutoff passed with orders out and nothing decided, as it can while the machine sleeps.
+data Overtaken { record: Record }
+
 // During this call, the store confirmed that it has withdrawn the order with this id.
 spec fn store_withdrew(id: Text) -> Bool {
   any Storefronts.withdraw(_, asked) returned :settled(:withdrawn) { asked.id == id }
 }
 
-// During this call, the store confirmed that it has scheduled the order with this id.
-spec fn store_confirmed(id: Text) -> Bool {
-  (any Storefronts.schedule(_, sent) returned :settled(:scheduled) { sent.id == id })
-    or any Storefronts.look_up(_, asked) returned :settled(:scheduled) { asked.id == id }
+// Asked during this call, the store said that it has the order with this id.
+spec fn store_has(id: Text) -> Bool {
+  any Storefronts.look_up(_, asked) returned :settled(:scheduled) { asked.id == id }
 }
 
-// `later` has the same orders, and takes none as newly withdrawn without the store's word.
+spec fn counts_only_confirmed(bookings: [Booking]) -> Bool {
+  every booking in bookings {
+    if booking.standing is :scheduled {
+      any Storefronts.schedule(_, sent) returned :settled(:scheduled) { sent.id == booking.id }
+    }
+  }
+}
+
+spec fn is_same_order(earlier: Booking, later: Booking) -> Bool {
+  later.id == earlier.id and later.order == earlier.order and later.retraction == earlier.retraction
+}
+
+// `later` has the same orders, revives no approval, and takes no order as newly withdrawn without
+// the store's word.
 spec fn forgets_nothing(earlier: [Booking], later: [Booking]) -> Bool {
   later.size == earlier.size and every index, booking in earlier {
-    later[index].id == booking.id
-      and later[index].order == booking.order
-      and if later[index].standing is :withdrawn {
+    later.get(index) is some(kept)
+      and kept.id == booking.id
+      and kept.order == booking.order
+      and (booking.retraction is none or kept.retraction is not none)
+      and if kept.standing is :withdrawn {
         booking.standing is :withdrawn or store_withdrew(booking.id)
       }
+  }
+}
+
+// An order counts as scheduled only if a store has said that it is.
+spec fn invents_no_schedule(earlier: [Booking], later: [Booking]) -> Bool {
+  later.size == earlier.size and every index, booking in later {
+    if booking.standing is :scheduled {
+      earlier[index].standing is :scheduled or store_has(booking.id)
+    }
+  }
+}
+
+// Each order whose approval a poll found to be taken back during this call is marked as that.
+spec fn heeds_polls(bookings: [Booking]) -> Bool {
+  every staging.retraction_of(_, asked) returned said {
+    said is none
+      or any booking in bookings { booking.id == asked.id and booking.retraction is not none }
   }
 }
 
 spec fn same_schedule(earlier: [Booking], later: [Booking]) -> Bool {
   later.size == earlier.size and every index, booking in earlier {
     later[index].order == booking.order
+      and later[index].retraction == booking.retraction
       and (later[index].standing is :scheduled) == (booking.standing is :scheduled)
   }
 }
@@ -212,15 +247,9 @@ fn Release.unscheduled(self, reason: Text) -> Outcome {
 }
 
 fn Release.schedule(self, orders: [Order], current: CurrentPages) -> Outcome {
-  // It goes ahead only as a whole, and counts only the orders that a store has confirmed.
+  // It goes ahead only as a whole.
   claim if succeeds and result.record.decision is :go {
     record.is_whole(@plan, result.record.bookings)
-  }
-
-  claim before Release.carry_out(_, decided) {
-    every booking in decided.bookings {
-      if booking.standing is :scheduled { store_confirmed(booking.id) }
-    }
   }
 
   claim before journal.save(_, saved) {
@@ -233,22 +262,35 @@ fn Release.schedule(self, orders: [Order], current: CurrentPages) -> Outcome {
     }
   }
 
+  claim if succeeds { heeds_polls(result.record.bookings) }
+
   // Every decision is carried out, so what's claimed of that holds for the outcome.
   claim if succeeds { was_carried_out(result) }
 
-  // The stores have until the decision is due, and no longer, unless a cutoff is found to have
-  // passed.
-  claim before timing.until(_, deadline, _) {
-    deadline == @plan.decide_by() or Release.is_past_a_cutoff(self, _) returned true
+  // The record comes first, so that a crash can't leave a schedule that nobody knows of.
+  opened = record.open(@plan, orders, "{uuid.v4(Random.bytes(16))}")
+  journal.save(@state, opened) catch e { fail Refused { message: "nothing was scheduled: {e}" } }
+
+  @send_and_decide(opened, current) catch Overtaken(late) { @recover(late.record) }
+}
+
+fn Release.send_and_decide(self, opened: Record, current: CurrentPages) -> Outcome {
+  proved require every booking in opened.bookings { booking.standing is :unconfirmed(_) }
+
+  // It counts only the orders that a store has confirmed.
+  claim before Release.carry_out(_, decided) { counts_only_confirmed(decided.bookings) }
+  claim before journal.save(_, saved) { forgets_nothing(opened.bookings, saved.bookings) }
+  claim if succeeds { forgets_nothing(opened.bookings, result.record.bookings) }
+  claim if succeeds {
+    heeds_polls(result.record.bookings) and was_carried_out(result)
   }
 
-  // Once an order is out, it never breaks up what may be a whole release.
-  claim before Release.carry_out(_, decided) {
-    if decided.decision is :postpone(_) and Storefronts.schedule called {
-      Release.could_split_now(self, decided) returned false
-        or last Release.is_past_a_cutoff(self, decided) returned false
-    }
+  claim if succeeds and result.record.decision is :go {
+    record.is_whole(@plan, result.record.bookings)
   }
+
+  // The stores have until the decision is due, and no longer.
+  claim before timing.until(_, deadline, _) { deadline == @plan.decide_by() }
 
   // It goes ahead only if release.json still gave the plan after the stores' last answer.
   claim before Release.carry_out(_, decided) {
@@ -260,28 +302,31 @@ fn Release.schedule(self, orders: [Order], current: CurrentPages) -> Outcome {
     }
   }
 
-  // The record comes first, so that a crash can't leave a schedule that nobody knows of.
-  opened = record.open(@plan, orders, "{uuid.v4(Random.bytes(16))}")
-  journal.save(@state, opened) catch e { fail Refused { message: "nothing was scheduled: {e}" } }
+  // Once an order is out, it decides only before every cutoff. Otherwise it hands over all it
+  // knows.
+  claim before Release.carry_out(_, decided) {
+    if Storefronts.schedule called { last Release.is_past_a_cutoff(self, decided) returned false }
+  }
 
-  spec sent = opened.bookings
+  claim if fails Overtaken(late) {
+    counts_only_confirmed(late.record.bookings)
+      and forgets_nothing(opened.bookings, late.record.bookings)
+      and heeds_polls(late.record.bookings)
+  }
+
   decide_by = @plan.decide_by()
   placed = @gather(opened, decide_by, 0s, booking => @place(booking, decide_by))
   answered = Record { ..opened, bookings: placed else opened.bookings }
-  prove forgets_nothing(sent, answered.bookings)
 
   var decided = copy answered
   decided.decide(@plan, current)
-  prove forgets_nothing(sent, decided.bookings)
   if @reason_to_stop() is some(reason) { decided.decision = :postpone(reason) }
-
-  // With orders out, the machine may have slept, or a cutoff may have been corrected.
-  if placed is not none and @is_past_a_cutoff(decided) { return @recover(answered) }
+  if placed is not none and @is_past_a_cutoff(decided) { fail Overtaken { record: answered } }
   @carry_out(decided)
 }
 
 fn Release.place(self, booking: Booking, deadline: Moment) -> Booking {
-  claim result.id == booking.id and result.order == booking.order
+  claim is_same_order(booking, result)
   claim if result.standing is :withdrawn { store_withdrew(booking.id) }
 
   @insist(booking, "schedule", deadline, () => @stores.schedule(booking, @plan))
@@ -319,18 +364,19 @@ fn Release.resume(self, earlier: Record) -> Outcome {
 // The last run died while it was scheduling, or this one slept past a cutoff. So this decides by
 // what the stores have. Withdrawing it all without asking could split a release that's whole.
 fn Release.recover(self, earlier: Record) -> Outcome {
-  // An order counts as scheduled only if a store has said that it is.
-  claim before Release.carry_out(_, decided) {
-    every index, booking in decided.bookings {
-      if booking.standing is :scheduled {
-        earlier.bookings[index].standing is :scheduled or store_confirmed(booking.id)
-      }
+  claim if succeeds and result.record.decision is :go {
+    record.is_whole(@plan, result.record.bookings) and any pages.readable(_, _) returned current {
+      record.has_pages(current, result.record.bookings)
     }
+  }
+
+  claim before Release.carry_out(_, decided) {
+    invents_no_schedule(earlier.bookings, decided.bookings)
   }
 
   claim before journal.save(_, saved) { forgets_nothing(earlier.bookings, saved.bookings) }
   claim if succeeds { forgets_nothing(earlier.bookings, result.record.bookings) }
-
+  claim if succeeds { heeds_polls(result.record.bookings) }
   claim if succeeds { was_carried_out(result) }
 
   // It decides only if release.json still gave the plan after the stores' last answer.
@@ -370,12 +416,15 @@ data Survey { record: Record, current: CurrentPages }
 // approve.
 fn Release.survey(self, earlier: Record) -> Survey {
   claim if succeeds { forgets_nothing(earlier.bookings, result.record.bookings) }
+  claim before journal.save(_, saved) { forgets_nothing(earlier.bookings, saved.bookings) }
   claim if succeeds {
-    every index, booking in result.record.bookings {
-      if booking.standing is :scheduled {
-        earlier.bookings[index].standing is :scheduled or store_confirmed(booking.id)
-      }
-    }
+    invents_no_schedule(earlier.bookings, result.record.bookings)
+  }
+
+  claim if succeeds { heeds_polls(result.record.bookings) }
+
+  claim if succeeds {
+    any pages.readable(_, _) returned current { identical(current, result.current) }
   }
 
   // The stores have only as long as the plan allows a run that takes over now.
@@ -395,7 +444,7 @@ fn Release.survey(self, earlier: Record) -> Survey {
       return booking
     }
 
-    @insist(booking, "schedule", deadline, () => @stores.look_up(booking, @plan))
+    @look_up(booking, deadline)
   }) else copy earlier.bookings
 
   if @reason_to_stop() is some(reason) {
@@ -403,6 +452,14 @@ fn Release.survey(self, earlier: Record) -> Survey {
   }
 
   Survey { record: Record { ..earlier, bookings }, current }
+}
+
+fn Release.look_up(self, booking: Booking, deadline: Moment) -> Booking {
+  claim is_same_order(booking, result)
+  claim if result.standing is :withdrawn { store_withdrew(booking.id) }
+  claim if result.standing is :scheduled { store_has(booking.id) }
+
+  @insist(booking, "schedule", deadline, () => @stores.look_up(booking, @plan))
 }
 
 // An edit to release.json that this run has seen may have corrected an order's cutoff.
@@ -446,7 +503,11 @@ fn Release.gather(
         plan_file.until_changed(() => {
           tasks.map(undecided.bookings, booking => {
             (found, retraction) = tasks.race(
-              () => await_decision(find_standing(booking), first_poll_time),
+              () => {
+                found = find_standing(booking)
+                await_decision(found, first_poll_time)
+                found
+              },
               () => @watch_approval(booking, deadline),
             )
 
@@ -461,21 +522,21 @@ fn Release.gather(
 }
 
 // Counts the answer, and keeps its review polled until the others are in.
-fn await_decision(take found: Booking, first_poll_time: Duration) -> Booking {
+fn await_decision(found: Booking, first_poll_time: Duration) {
   if found.standing is :scheduled {
     _ = poll_ended.wait_until(first_poll_time, () => Answers.was_polled(found.id))
   }
 
   Answers.note_one()
   if not found.has_other_terms { _ = all_came.wait_until(forever, () => Answers.are_all_in()) }
-  found
 }
 
 // Polls until it's canceled, or the store takes its approval back. That ends the tries at the
 // order.
 fn Release.watch_approval(self, booking: Booking, deadline: Moment) -> Text? {
-  claim if result is none {
-    booking.retraction is none and every staging.retraction_of(_, _) returned said { said is none }
+  claim if result is none { booking.retraction is none }
+  claim every staging.retraction_of(_, asked) returned said {
+    asked == booking and (said is none or result is not none)
   }
 
   if booking.retraction is not none { return booking.retraction }
@@ -570,7 +631,7 @@ fn Release.carry_out(self, decided: Record) -> Outcome {
 }
 
 fn Release.take_back(self, booking: Booking) -> Booking {
-  claim result.id == booking.id and result.order == booking.order
+  claim is_same_order(booking, result)
   claim result.standing is not :scheduled
   claim if result.standing is :withdrawn { store_withdrew(booking.id) }
   claim any Storefronts.withdraw(_, asked) returned _ { asked == booking }
@@ -591,7 +652,7 @@ fn Release.insist(
   deadline: Moment,
   ask: fn() -> Answer,
 ) -> Booking {
-  claim result.id == booking.id and result.order == booking.order
+  claim is_same_order(booking, result)
 
   listing = booking.order.listing
   loop {
@@ -626,7 +687,7 @@ fn Release.disown(self, booking: Booking) -> Booking {
 
 // Tries that withdrawal again at each poll, for as long as other stores hold up the decision.
 fn Release.keep_disowning(self, booking: Booking, deadline: Moment) -> Booking {
-  claim result.id == booking.id and result.order == booking.order
+  claim is_same_order(booking, result)
   claim if result.standing is :scheduled { booking.standing is :scheduled }
   claim if result.standing is :withdrawn {
     booking.standing is :withdrawn or store_withdrew(booking.id)
