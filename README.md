@@ -123,7 +123,7 @@ Every call is safe to repeat. test/stand_in.py is a small store that does this.
 - release.json has been read again for that very try, and gave the plan that the run started with.
 - It's for the moment in that plan, and only for territories in that store's license.
 - Its page list is the one that the reviews ended with, and is the one in that store's approval.
-- Every required language has such an approval.
+- Every required language had such an approval when the reviews ended.
 - It has been saved in the record first.
 - The call has that order's moment, territories and pages, and goes to the address that's held for
   that store.
@@ -136,15 +136,20 @@ submissions are only tested.
 - Only a review whose state is `approved` becomes an approval, and only of the pages that it names.
 - Every licensed store with an approval of the current pages is in the list of orders, with all the
   territories in its license.
+- Once orders are out, any review that a poll reads, other than an approval of exactly that order's
+  pages, marks the order as having lost its approval. A poll that fails doesn't.
+- A release never goes ahead with a marked order in it, and a later command keeps the marks that it
+  finds in the record until a new attempt begins.
 
-Reading and hashing the pages, polling, reading a store's reply, and noting what each poll finds are
-only tested.
+Reading and hashing the pages, polling, reading a store's reply, and noting what each poll finds
+during the reviews are only tested. So is that a mark is saved at once, and that its order isn't sent
+again. If a mark can't be saved, the next run only knows what the store says by then.
 
 **Going ahead.** It's proved that:
 - An order counts as scheduled only after a reply that repeats its submission, pages, moment and
   territories, or if the record already had it as scheduled.
 - The rule that decides says to go ahead exactly when every required language has a confirmed
-  schedule that still fits the plan and the pages.
+  schedule that still fits the plan and the pages, and hasn't lost its approval.
 - `run` ends with a release going ahead only if every required language is scheduled, and all that's
   scheduled is for the plan's moment and licensed territories. That includes a second run and one
   after a crash, where it also has to match the pages as they're read again.
@@ -164,24 +169,28 @@ Checking the file at each poll, and stopping when it has changed and only then, 
 - `withdraw` saves the postponement before it asks a store. Unless it's forced or only retrying, it
   first finds that no store that's meant to publish is past its cutoff. After a crash, that's every
   store with an order.
-- After a crash, `run` doesn't decide to postpone if the stores may have a whole release on the
-  plan's terms and one of them is past its cutoff.
+- A run that has sent orders doesn't decide on their answers if it finds that one is past its cutoff.
+- In the recovery that follows that or a crash, `run` doesn't decide to postpone if the stores may
+  have a whole release on the plan's terms and one of them is past its cutoff. An order that has lost
+  its approval is no part of such a release.
+- In those three rules, an order is past its cutoff if it is by the record or by release.json.
 
 Which address a `DELETE` goes to, which replies say that a store lacks an order, the retries, the
-time that `withdraw` compares the cutoffs with, what's written to the record's file, and that it
-outlasts a power cut are only tested.
+time that `withdraw` compares the cutoffs with, matching an order to its store by name and url,
+what's written to the record's file, and that it outlasts a power cut are only tested.
 
 **Deadlines.** It's proved that scheduling is given a time limit of one margin before the earliest
 cutoff, and the reviews a limit at least a margin before that. After a crash, the limit is no later
-than the earliest cutoff, unless that has passed. That the calls then stop at the limit, and that the
-decision follows at once, are only tested.
+than the earliest cutoff, in the plan or of an order, unless that has passed. That the calls then stop
+at the limit, that the decision follows at once, and that neither a poll nor a blocked standard error
+holds it up are only tested.
 
 **Exit codes.** It's proved that the rule that picks the code gives 3 exactly when a withdrawal is
 unconfirmed, and otherwise 4 exactly when the outcome is marked as unsaved, as it is if a decision's
 last save fails. That the program exits with that code, and the report's words, are only tested.
 
 The tests run the whole program against fake stores, with lost and late calls, kills, power cuts, a
-disk that fails or hangs, a clock that jumps and generated sequences of commands, and compare its
-report with what the stores would publish. slow/large_plan.py releases 12 languages in 200
-territories at each of 120 stores. It hasn't been tried with a real storefront, and it relies on the
-machine's clock.
+disk that fails or hangs, a machine that sleeps and generated sequences of commands, and compare its
+report with what the stores would publish. test/unread_progress.py blocks a real pipe, socket and
+terminal. slow/large_plan.py releases 12 languages in 200 territories at each of 120 stores. It
+hasn't been tried with a real storefront, and it relies on the machine's clock.
