@@ -56,7 +56,7 @@ fn Sighting.note_reading(edit self, take plan: Plan) { @latest = plan }
 
 fn Sighting.last_reading(self) -> Plan? { @latest }
 
-// The plan that the file last gave, if it has been read again since the command started.
+// The plan that the file gave at the last check that could read it.
 pub fn latest() -> Plan? { Watch.last_reading() }
 
 // Returns none if the file can't be read, or isn't a valid plan.
@@ -64,12 +64,7 @@ pub fn read_again() -> Plan? {
   claim if result is some(plan) { was_found(plan) }
 
   // A deadline or a signal that cut the reading short would pass for a change.
-  plan = try tasks.uncanceled(30s, () => {
-    some(cores.without_blocking(() => load())) catch _ { none }
-  })
-
-  Watch.note_reading(plan)
-  plan
+  tasks.uncanceled(30s, () => some(cores.without_blocking(() => load())) catch _ { none })
 }
 
 // Reads the file again. One that can't be read, or isn't a valid plan, has changed too.
@@ -80,7 +75,9 @@ pub fn is_unchanged(plan: Plan) -> Bool {
   claim if result { last Watch.has_seen_change returned false }
   claim result or Watch.note_change called or Watch.has_seen_change returned true
 
-  is_same = read_again() is some(found) and found == plan
+  reading = read_again()
+  is_same = reading is some(found) and found == plan
+  if take reading is some(found) { Watch.note_reading(found) }
   if not is_same { Watch.note_change() }
   is_same and not Watch.has_seen_change()
 }
