@@ -1145,7 +1145,10 @@ test "however a cutoff is corrected, a run in doubt postpones before it and neve
     process = start_command("run ch")
     if minutes < 0 {
       wait_until("11:59:59")
-      expect Peers.will_publish() == ["ja at hondana"] and process.stderr().contains("is postponed")
+      expect process.stderr().contains("is postponed")
+
+      // A store that acts late does so on its withdrawal too.
+      expect Peers.will_publish() == if holdup is :acts_late { [] } else { ["ja at hondana"] }
     } else {
       expect process.wait_for_exit(31s) == 2 and Peers.will_publish().size == 3
     }
