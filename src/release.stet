@@ -24,7 +24,8 @@ pub data Outcome {
 // The command stopped without deciding anything. Any orders that are out may still stand.
 pub data Refused { message: Text }
 
-// A cutoff passed with orders out and nothing decided, as it can while the machine sleeps.
+// A cutoff has passed, with orders out and nothing decided. The machine may have slept, or an edit
+// may have corrected that cutoff.
 data Overtaken { record: Record }
 
 // During this call, the store confirmed that it has withdrawn the order with this id.
@@ -361,7 +362,7 @@ fn Release.resume(self, earlier: Record) -> Outcome {
   }
 }
 
-// The last run died while it was scheduling, or this one slept past a cutoff. So this decides by
+// The last run died while it was scheduling, or a cutoff has overtaken this one. So this decides by
 // what the stores have. Withdrawing it all without asking could split a release that's whole.
 fn Release.recover(self, earlier: Record) -> Outcome {
   claim if succeeds and result.record.decision is :go {

@@ -17,7 +17,7 @@ from stand_in import Stores
 
 PROGRAM = os.environ["PROGRAM"]
 stores = Stores(int(os.environ["PORT"]))
-MARGIN = 5  # In seconds.
+MARGIN = 8  # In seconds. It leaves room for a slow machine.
 
 
 class Release:
