@@ -1,10 +1,13 @@
 # Notes
 
 ## Open questions
-- **Past a cutoff, is a release still "whole" if a required language has lost its approval?** Taken
-  as no, on the view that a store doesn't publish what it no longer approves. So a recovery postpones
-  it without `--force`. If that store refuses the withdrawal and publishes after all, its language
-  comes out alone. The report warns of that, with exit code 3.
+- **Should `amend` postpone if a required language loses its last store during the update?** A new
+  order for a wider license rests on the same review as the old one. If the store takes that approval
+  back, the old order can't stay, by rule 9, so it's lost too. Taken as no: only the check postpones,
+  and this is reported as incomplete. The next `amend` postpones it, if it still can.
+- **Should an old order be withdrawn if its replacement's confirmation can't be saved?** Taken as no,
+  since the next command could then withdraw the new one too. So with a failed disk a store may keep
+  both, and `amend` exits with 3.
 
 ## Rules that must always hold
 1. No store is ever told to publish before the agreed moment.
@@ -20,6 +23,9 @@
 8. A release never goes ahead on a plan that was changed before the last check.
 9. A release never goes ahead on an approval that its store was seen to take back.
 10. A run decides and withdraws on time, whether or not anyone reads its progress.
+11. Unless it postpones, `amend` never withdraws an order that counts before its store has confirmed
+    the replacement.
+12. `amend` sends no order later than one margin before that listing's cutoff.
 
 ## Other rules
 - The stores' API is the one in README.md. A real store needs an adapter in front of it.
@@ -37,8 +43,8 @@
   again. The run saves that at once, and withdraws the order at the decision, which still waits for
   the other orders. A new attempt can use a new approval.
 - No decision waits for a poll of a review, except that a recovery gives the first poll of each
-  order 10 seconds after the store has confirmed it, within its deadline. A review is only polled at
-  the address that its order went to.
+  order 10 seconds after the store has confirmed it, within its deadline. `amend` likewise polls once
+  more before a confirmed order counts. A review is only polled at the address that its order went to.
 - A language with a page that can't be read has no approval. If the same page comes back, so does
   the approval, unless the store has taken it back meanwhile.
 - The tokens are read once, at the start. The pages are read at every poll, until scheduling begins.
@@ -53,7 +59,7 @@
   run may outlast its decision by hours. Each failure is logged as it happens. A signal ends the
   retries after one try at each store, but a change to release.json doesn't.
 - After a release has gone ahead, `run` reports it again from the record. If the plan or the pages no
-  longer fit it, `run` refuses, and the stores keep what they have until `withdraw`.
+  longer fit it, `run` refuses, and the stores keep what they have until `amend` or `withdraw`.
 - After a postponement, `run` starts a new attempt if the reviews are still open, but only once
   every earlier order is confirmed as withdrawn. If a store never will confirm, settle it with that
   store, and then delete `state/`.
@@ -71,8 +77,10 @@
 - In a recovery, `run` doesn't postpone if the stores may have a whole release on the plan's terms,
   and one of them is past its cutoff. It exits with 2, and postponing takes `withdraw --force`. A
   store may have its order unless it has said otherwise, even if the pages have since changed.
-- `withdraw` refuses without `--force` once a scheduled store is past its cutoff. It also refuses if
-  it can't save that it has postponed a release.
+- A release isn't whole once a required language has lost its approval, so a recovery postpones it
+  without `--force`. If that store publishes after all, the report has warned of it, with exit code 3.
+- `withdraw` refuses without `--force` once a scheduled store is past its cutoff, or one that a killed
+  `amend` was sending an order to. It also refuses if it can't save that it has postponed a release.
 - An order's cutoff is the earlier of the recorded one and the order's own moment less the `cutoff`
   that release.json now gives for a store with the same name and url. A new `release_at` moves
   neither. It's what a command checks and prints, and a run after a crash takes its deadline from it.
@@ -89,3 +97,26 @@
 - The exit code gives the outcome even if the report can't be printed.
 - Once a folder has a record of orders, even withdrawn ones, it's refused for any other `chapter`.
 - One run works on a folder at a time. Two copies of a folder know nothing of each other.
+
+## Other rules for `amend`
+- The check makes one call about each order and one about its review, with no retries. It has as long
+  as a recovery would, by the next cutoff that's still to come.
+- The check postpones for any required language that has no store, even if it had none before, as
+  when a language whose order was refused has since become required. Only the cutoffs of orders that
+  count, or that a killed `amend` left unanswered, can keep it from that.
+- Ctrl-C or a change to release.json during the check doesn't postpone either. What was found to be
+  lost is withdrawn, and the report goes by the plan that `amend` started with.
+- A listing's cutoff is the earliest of its store's in release.json and of every order that it has had
+  at that address. Its new order is recorded with that cutoff.
+- A language with a page that can't be read has `old pages`, and is waited for as in a run.
+- A listing's pages are read again just before its order. If they're back to what the old order has,
+  no new one is sent. An edit after that waits for the next `amend`.
+- A new order is only sent once it's saved. If it can't be, the listing keeps what it has.
+- After a kill, a new order counts if its store says that it has it, however late that is, unless it
+  has lost its approval or its license, or the old order is up to date again. Otherwise it's
+  withdrawn, and the listing is updated afresh. Until then `run` refuses, and suggests `amend`.
+- Once an order has stopped counting it never counts again, even if its store still has it.
+- A postponement's report has every listing under NOT UP TO DATE, as `not scheduled`.
+- A listing with no order that counts is `withdrawal unconfirmed` if any of its orders is. An approval
+  that was taken back stays in the report, even once the listing has a new order.
+- `run` reports an incomplete release as going ahead once the missing languages are no longer required.
