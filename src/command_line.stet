@@ -7,6 +7,7 @@ pub data Options { command: Command }
 pub type Command =
   | plan(folder: cli.File)  // show each store's deadlines
   | run(folder: cli.File)  // get the chapter reviewed, and then schedule or postpone it
+  | amend(folder: cli.File)  // bring a release that's going ahead up to date
   | withdraw(folder: cli.File, Withdraw)  // postpone a release that was scheduled
 
 pub data Withdraw is cli.Cli {
@@ -17,6 +18,6 @@ pub Options is cli.Cli { command as "COMMAND" }
 
 pub fn Command.folder(self) -> Path {
   match self {
-    :plan(folder) | :run(folder) | :withdraw(folder, _) => folder.path()
+    :plan(folder) | :run(folder) | :amend(folder) | :withdraw(folder, _) => folder.path()
   }
 }

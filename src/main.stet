@@ -1,4 +1,4 @@
-// sameday plan|run|withdraw FOLDER
+// sameday plan|run|amend|withdraw FOLDER
 //
 // Stages a comic chapter with many storefronts for one release moment. README.md describes the
 // release's folder.
@@ -8,6 +8,7 @@ import io
 import semaphore
 import sockets
 import system
+import ./amendment
 import ./command_line { Command, Options }
 import ./journal
 import ./pages
@@ -34,6 +35,7 @@ claim never uses journal.save except [
   release.Release.schedule,
   release.Release.resume,
   release.Release.withdraw,
+  amendment.amend,
 ]
 
 // This is long enough for a last try at each withdrawal, and for the saves around it.
@@ -50,7 +52,7 @@ fn show_plan(folder: Path, plan: Plan) -> u8 {
   0
 }
 
-type Work = run | withdraw(is_forced: Bool)
+type Work = run | amend | withdraw(is_forced: Bool)
 type Ending = finished(Outcome) | refused(Refused)
 
 // Does the work while no other run can.
@@ -72,6 +74,7 @@ fn work_alone(folder: Path, plan: Plan, work: Work) -> Ending {
     release = Release { folder, state, plan, stores }
     Ending.finished(match work {
       :run => release.run()
+      :amend => amendment.amend(release)
       :withdraw(is_forced) => release.withdraw(is_forced)
     }) catch e {
       :refused(e)
@@ -102,9 +105,8 @@ fn work_on(folder: Path, plan: Plan, work: Work) -> Outcome {
   edited = if has_cutoffs { plan_file.read_again() } else { none }
 
   // A report that nobody can read mustn't end the program, whose exit code gives the outcome.
-  _ = io.write_stdout(report.outcome(plan, outcome.record, outcome.reviews, edited)) catch e {
-    Log.line("sameday: can't print the report: {e}")
-  }
+  text = report.outcome(plan, outcome.record, outcome.reviews, edited, outcome.shortfalls)
+  _ = io.write_stdout(text) catch e { Log.line("sameday: can't print the report: {e}") }
 
   outcome
 }
@@ -120,12 +122,20 @@ fn exit_code(outcome: Outcome, if_postponed: u8) -> u8 {
 
   claim if result != 3 { (result == 4) == not outcome.is_saved }
   claim if result is not 3 | 4 {
-    result == if outcome.record.decision is :go { 0 } else { if_postponed }
+    result
+      == if outcome.record.decision is not :go {
+        if_postponed
+      } else if outcome.shortfalls.is_empty() {
+        0
+      } else {
+        5
+      }
   }
 
   if not outcome.record.unconfirmed_withdrawals().is_empty() { return 3 }
   if not outcome.is_saved { return 4 }
-  if outcome.record.decision is :go { 0 } else { if_postponed }
+  if outcome.record.decision is not :go { return if_postponed }
+  if outcome.shortfalls.is_empty() { 0 } else { 5 }
 }
 
 fn perform(command: Command) -> u8 {
@@ -134,6 +144,7 @@ fn perform(command: Command) -> u8 {
   match command {
     :plan(folder) => show_plan(folder.path(), plan)
     :run(folder) => exit_code(work_on(folder.path(), plan, :run), if_postponed: 1)
+    :amend(folder) => exit_code(work_on(folder.path(), plan, :amend), if_postponed: 1)
     :withdraw(folder, options) => {
       exit_code(work_on(folder.path(), plan, :withdraw(options.force)), if_postponed: 0)
     }

@@ -2274,3 +2274,140 @@ test "after any commands, kills and outages, each report is true" (
     }
   })
 }
+
+// ## Amending: refusals and the report
+
+// The release of `with_two_orders`, at addresses where nothing answers.
+fn with_unreachable_stores(story: fn()) {
+  with_two_orders(() => {
+    for store in ["hondana", "inkwell"] {
+      edit_release("https://{store}.example/v1", "http://127.0.0.1:1/{store}")
+      edit_record("https://{store}.example/v1", "http://127.0.0.1:1/{store}")
+    }
+
+    edit_release(`"America/New_York"`, `"America/New_York", "FR": "Europe/Paris"`)
+    story()
+  })
+}
+
+fn expect_amend_refused(advice: Str) {
+  saved = read_file("ch/state/record.json")
+  since = checkpoint()
+  refused = run_command("amend ch")
+  expect refused.exit_code == 2 and refused.stdout == "" and refused.stderr.contains(advice)
+  expect since.outgoing_calls("").is_empty() and read_file("ch/state/record.json") == saved
+}
+
+test "amend refuses a release that hasn't gone ahead" {
+  case = each(0..3)
+  with_unreachable_stores(() => {
+    if case == 0 {
+      remove_file("ch/state/record.json")
+    } else {
+      edit_record(`"go"`, if case == 1 { `"undecided"` } else { `{"postpone": "it was late"}` })
+      edit_record(`"scheduled"`, `{"unconfirmed": "the store hasn't answered"}`)
+    }
+
+    expect_amend_refused("Use run")
+  })
+}
+
+test "amend refuses a change that only a withdrawal can follow" {
+  change = each(0..6)
+  with_unreachable_stores(() => {
+    match change {
+      0 => edit_release("03-01T23", "03-02T23")
+      1 => edit_record(`["US"]`, `["US", "FR"]`)
+      2 => edit_release("1/inkwell", "1/elsewhere")
+      3 => {
+        edit_release(`"name": "inkwell"`, `"name": "other"`)
+        write_file("ch/tokens/other", "t\n")
+      }
+      4 => {
+        edit_release(`{"en": ["US"]}`, `{"ja": ["US"]}`)
+        edit_release(`{"ja": ["JP"]}`, `{"ja": ["JP"], "en": ["US"]}`)
+      }
+      else => {
+        edit_release(
+          `["en.png"]}`,
+          `["en.png"]}, {"language": "fr", "required": true, "pages": ["fr.png"]}`,
+        )
+        edit_release(`{"en": ["US"]}`, `{"en": ["US"], "fr": ["FR"]}`)
+        write_file("ch/fr.png", "fr")
+      }
+    }
+
+    expect_amend_refused("Use withdraw")
+  })
+}
+
+const two_orders_report = """
+  tide-42 goes ahead at 2099-03-01T14:00:00Z.
+
+  TERRITORY  RELEASE TIME             WHERE
+  JP         2099-03-01 23:00:00 JST  ja at hondana
+  US         2099-03-01 09:00:00 EST  en at inkwell
+  FR         none
+
+  STORE    LANGUAGE  STATE
+  hondana  ja        scheduled
+  inkwell  en        scheduled
+
+  """
+
+test "orders that get no answer are kept, and reported as not checked" {
+  with_unreachable_stores(() => {
+    amended = run_command("amend ch")
+    expect amended.exit_code == 5
+    expect amended.stdout == two_orders_report + """
+
+      NOT UP TO DATE
+      ja at hondana  not checked
+      en at inkwell  not checked
+
+      No unconfirmed withdrawals.
+
+      """
+  })
+}
+
+test "listings whose reviews have closed are reported with the first reason that applies" {
+  with_unreachable_stores(() => {
+    write_file("ch/ja.png", "ja, corrected")
+    edit_record("2099-03-01T12:00", "2017-01-10T14:00")
+    edit_release(`["JP"]`, `["JP", "US"]`)
+    edit_release(`["US"]`, `["US", "FR"]`)
+    write_file("ch/tokens/banca", "t\n")
+    edit_release(
+      `"30m"}`,
+      `
+        "30000d"},
+        {"name": "banca", "url": "http://127.0.0.1:1/banca", "licenses": {"en": ["FR"]},
+         "upload_time": "5m", "review_delay": "6h", "cutoff": "30000d"}
+        `,
+    )
+
+    amended = run_command("amend ch")
+    expect amended.exit_code == 5
+    expect amended.stdout == two_orders_report + """
+      banca    en        not scheduled
+
+      NOT UP TO DATE
+      ja at hondana  old pages
+      en at inkwell  fewer territories
+      en at banca    not scheduled
+
+      No unconfirmed withdrawals.
+
+      """
+
+    refused = run_command("run ch")
+    expect refused.exit_code == 2 and refused.stderr.contains("amend")
+
+    write_file("ch/ja.png", "ja")
+    run = run_command("run ch")
+    expect run.exit_code == 0
+    expect run.stdout
+      == two_orders_report + "banca    en        not scheduled\n\nNo unconfirmed withdrawals.\n"
+  })
+}

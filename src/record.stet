@@ -1,6 +1,6 @@
 // What the stores have been told in one attempt at a release, and what was decided.
 import json { Json }
-import ./plan { Name, Plan, Store }
+import ./plan { Listing, Name, Plan, Store }
 import ./rules { CurrentPages, Order }
 
 // What's known of an order. Unless it's withdrawn, the store may publish.
@@ -266,4 +266,60 @@ pub fn Record.could_split(self, plan: Plan, now: Moment) -> Bool {
 
   possible.any(booking => now > booking.cutoff_in(plan))
     and rules.missing_languages(plan, possible.map(booking => booking.order)).is_empty()
+}
+
+// ## Amending
+
+// Returns the change to the plan that only a withdrawal and a new run can follow, if there is one.
+pub fn Record.obstacle_to_amending(self, plan: Plan) -> Text? {
+  for booking in @bookings {
+    order = booking.order
+    if order.publish_at != plan.release_at { return "release_at has changed" }
+    if booking.standing is not :scheduled { continue }
+    if not plan.stores.any(store => booking.is_at(store)) {
+      return "{order.listing} is scheduled, and that store is gone or has another url"
+    }
+
+    if not rules.has_agreed_terms(plan, order) {
+      return "{order.listing} is scheduled outside its license"
+    }
+  }
+
+  unordered = rules.missing_languages(plan, @bookings.map(booking => booking.order))
+  if unordered.is_empty() { return none }
+  "no store ever had an order for {unordered.join(", ")}"
+}
+
+// Why a listing isn't up to date.
+pub table Shortfall | words: Str {
+  not_scheduled     | "not scheduled"
+  old_pages         | "old pages"
+  fewer_territories | "fewer territories"
+  not_checked       | "not checked"
+}
+
+// Each listing that isn't up to date, in the plan's order, with the first reason that applies.
+pub fn Record.shortfalls(
+  self,
+  plan: Plan,
+  current: CurrentPages,
+  unchecked_ids: Set<Text>,
+) -> List<(Listing, Shortfall)> {
+  plan.listings().filter_map(listing => {
+    (listing, try @shortfall_of(listing, plan, current, unchecked_ids))
+  })
+}
+
+fn Record.shortfall_of(
+  self,
+  listing: Listing,
+  plan: Plan,
+  current: CurrentPages,
+  unchecked_ids: Set<Text>,
+) -> Shortfall? {
+  booking = @bookings.first_where(held => @decision.keeps(held) and held.order.listing == listing)
+    else return :not_scheduled
+  if current.get(listing.language) != some(booking.order.pages) { return :old_pages }
+  if not rules.has_whole_license(plan, booking.order) { return :fewer_territories }
+  if unchecked_ids.has(booking.id) { :not_checked } else { none }
 }

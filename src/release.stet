@@ -5,7 +5,7 @@ import ./journal
 import ./pages
 import ./plan { Listing, Plan }
 import ./plan_file
-import ./record { Booking, Record }
+import ./record { Booking, Record, Shortfall }
 import ./report { utc }
 import ./rules { CurrentPages, Order }
 import ./staging
@@ -18,6 +18,7 @@ pub data Release { folder: Path, state: Path, plan: Plan, stores: Storefronts }
 pub data Outcome {
   record: Record,
   reviews: Map<Listing, Text> = Map(),
+  shortfalls: List<(Listing, Shortfall)> = [],  // What `amend` has left out of date.
   is_saved: Bool = true,  // If not, the next run has to work the outcome out again.
 }
 
@@ -353,7 +354,7 @@ fn Release.resume(self, earlier: Record) -> Outcome {
       if not earlier.fits(@plan, pages.readable(@folder, @plan)) {
         fail Refused {
           message: "release.json or the pages have changed, and the stores will still publish what "
-            + "was scheduled. Withdraw that first",
+            + "was scheduled. Withdraw that first, or bring it up to date with amend",
         }
       }
 
@@ -704,7 +705,7 @@ fn Release.keep_disowning(self, booking: Booking, deadline: Moment) -> Booking {
   latest
 }
 
-fn Release.load(self) -> Record? {
+pub fn Release.load(self) -> Record? {
   saved = journal.load(@state) catch e { fail Refused { message: "can't read the record: {e}" } }
   if saved is some(earlier) and earlier.chapter != @plan.chapter {
     fail Refused { message: "this folder is for {earlier.chapter}. Each chapter needs its own" }

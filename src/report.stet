@@ -3,7 +3,7 @@ import time
 import tzdata
 import unicode
 import ./plan { Listing, Name, Plan }
-import ./record { Booking, Record }
+import ./record { Booking, Record, Shortfall }
 
 pub fn utc(moment: Moment) -> Text { "{time.Timestamp.of(moment)}" }
 
@@ -37,12 +37,14 @@ pub fn outcome(
   record: Record,
   reviews: Map<Listing, Text>,
   edited: Plan? = none,
+  shortfalls: [(Listing, Shortfall)] = [],
 ) -> Text {
   sections: List<Text> = [
     headline(plan, record),
     territory_table(plan, record),
     listing_table(plan, record, reviews),
     retraction_table(record),
+    shortfall_table(shortfalls),
     withdrawal_table(edited else plan, record),
   ]
   sections.filter(section => not section.is_empty()).join("\n")
@@ -105,6 +107,12 @@ fn retraction_table(record: Record) -> Text {
   }
 
   if rows.is_empty() { "" } else { "APPROVALS TAKEN BACK\n{unicode.format_table(rows, [])}" }
+}
+
+fn shortfall_table(shortfalls: [(Listing, Shortfall)]) -> Text {
+  var rows = List<List<Text>>()
+  for (listing, shortfall) in shortfalls { rows.push([listing.text(), shortfall.words]) }
+  if rows.is_empty() { "" } else { "NOT UP TO DATE\n{unicode.format_table(rows, [])}" }
 }
 
 // This has what a person needs in order to take it up with the store.

@@ -112,3 +112,12 @@ pub fn has_agreed_terms(plan: Plan, order: Order) -> Bool {
       and order.territories.all(territory => licensed.has(territory))
   })
 }
+
+// Whether the order names every territory in its store's license.
+pub fn has_whole_license(plan: Plan, order: Order) -> Bool {
+  plan.stores.any(store => {
+    store.name == order.listing.store
+      and store.licenses.get(order.listing.language) is some(licensed)
+      and licensed.all(territory => order.territories.has(territory))
+  })
+}
