@@ -57,6 +57,17 @@ pub fn FakeStores.answer_polls(edit self, store: Str, status: Int, body: Str) {
 
 pub fn FakeStores.approve_again(edit self, store: Str) { _ = @poll_answers.swap_remove(store) }
 
+// The store loses its schedules, as if they had never arrived.
+pub fn FakeStores.drop_schedules(edit self, store: Str) {
+  @schedules.retain(((holder, _), _) => holder != store)
+}
+
+pub fn FakeStores.delay_schedules(edit self, store: Str) {
+  for (holder, _), edit terms in @schedules {
+    if holder == store { terms.publish_at += 1m }
+  }
+}
+
 pub fn FakeStores.agree_on(edit self, moment: Str) { @agreed_moment = moment }
 
 // What will be published if nothing more is done, as in "en at panels".

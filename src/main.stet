@@ -117,25 +117,22 @@ fn exit_code(outcome: Outcome, if_postponed: u8) -> u8 {
   // It's 3 exactly if a store may publish what it shouldn't, whatever else went wrong.
   claim (result == 3) == any booking in outcome.record.bookings {
     booking.standing is not :withdrawn
-      and not (outcome.record.decision is :go and booking.standing is :scheduled)
+      and not (outcome.record.decision is :go | :incomplete(_) and booking.standing is :scheduled)
   }
 
   claim if result != 3 { (result == 4) == not outcome.is_saved }
   claim if result is not 3 | 4 {
-    result
-      == if outcome.record.decision is not :go {
-        if_postponed
-      } else if outcome.shortfalls.is_empty() {
-        0
-      } else {
-        5
-      }
+    result == match outcome.record.decision {
+      :go => if outcome.shortfalls.is_empty() { 0 } else { 5 }
+      :incomplete(_) => 5
+      :undecided | :postpone(_) => if_postponed
+    }
   }
 
   if not outcome.record.unconfirmed_withdrawals().is_empty() { return 3 }
   if not outcome.is_saved { return 4 }
-  if outcome.record.decision is not :go { return if_postponed }
-  if outcome.shortfalls.is_empty() { 0 } else { 5 }
+  if not outcome.record.decision.is_going_on() { return if_postponed }
+  if outcome.record.decision is :go and outcome.shortfalls.is_empty() { 0 } else { 5 }
 }
 
 fn perform(command: Command) -> u8 {

@@ -2411,3 +2411,127 @@ test "listings whose reviews have closed are reported with the first reason that
       == two_orders_report + "banca    en        not scheduled\n\nNo unconfirmed withdrawals.\n"
   })
 }
+
+// ## Amending: the check
+
+// The sample release, which has gone ahead at 09:30 with every store.
+fn with_release_out(story: fn()) {
+  with_release(() => {
+    expect run_command("run ch").exit_code == 0
+    story()
+  })
+}
+
+// The rows under NOT UP TO DATE, with single spaces.
+fn shortfalls(run: CommandResult) -> List<Text> {
+  section = run.stdout.cut_text("NOT UP TO DATE\n").1 else return []
+  section.cut_text("\n\n").0.lines().map(line => line.words().list().join(" "))
+}
+
+type Loss = dropped | other_terms | approval(Retraction)
+
+fn Loss.happen_at(self, store: Str) {
+  match self {
+    :dropped => Peers.drop_schedules(store)
+    :other_terms => Peers.delay_schedules(store)
+    :approval(retraction) => Peers.answer_polls(store, retraction.status, retraction.body)
+  }
+}
+
+fn each_loss() -> Loss {
+  match each(0..3) {
+    0 => :dropped
+    1 => :other_terms
+    else => :approval(each(Retraction.all))
+  }
+}
+
+test "with nothing to amend, it asks once about each order and review, and reports as run did" {
+  with_release_out(() => {
+    since = checkpoint()
+    amended = run_command("amend ch")
+    expect amended.exit_code == 0 and amended.stdout == run_command("run ch").stdout
+    expect since.outgoing_calls("GET /releases").size == 4
+    expect since.outgoing_calls("GET /submissions").size == 4 and since.outgoing_calls("").size == 8
+  })
+}
+
+test "an order or a review that gets no answer is asked about once, and the order is kept" {
+  path = each("/releases", "/submissions")
+  response: scenarios.PeerResponse = each(:status(500), :status(503), :stall, :drop)
+  with_release_out(() => {
+    set_peer_behavior("hondana", Behavior { path, response })
+    since = checkpoint()
+    amended = run_command("amend ch")
+    expect amended.exit_code == 5 and shortfalls(amended) == ["ja at hondana not checked"]
+    expect since.outgoing_calls("").size == 8 and Peers.will_publish() == everything
+    expect time_now() == "09:30"
+  })
+}
+
+test "a lost order stops counting and is withdrawn" {
+  loss = each_loss()
+  with_release_out(() => {
+    wait_until("13:25:00")  // It's too late for a new order at panels.
+    loss.happen_at("panels")
+    since = checkpoint()
+    amended = run_command("amend ch")
+    expect amended.exit_code == 5 and amended.stdout.starts_with("tide-42 goes ahead")
+    expect shortfalls(amended) == ["en at panels not scheduled"]
+    expect amended.stdout.contains("panels   en        withdrawn\n")
+    expect amended.stdout.contains("APPROVALS TAKEN BACK") == (loss is :approval(_))
+    expect since.outgoing_calls("DELETE").map(call => call.peer) == ["panels"]
+    expect_truthful(amended)
+    expect run_command("run ch").exit_code == 0
+  })
+}
+
+test "a lost order that isn't withdrawn exits with 3, and never counts again" {
+  with_release_out(() => {
+    wait_until("13:25:00")
+    reject_at("panels")
+    Peers.add_quirk("panels", :fails_withdrawals)
+    process = start_command("amend ch")
+    wait(1s)
+    process.signal(each(:kill, :int))
+    expect_truthful(finish(process))
+
+    Peers.approve_again("panels")
+    amended = run_command("amend ch")
+    expect amended.exit_code == 3 and amended.stdout.contains("en at panels may publish in US")
+    expect time_now() == "13:30" and shortfalls(amended) == ["en at panels not scheduled"]
+  })
+}
+
+test "past a cutoff, a release that loses a required language is incomplete" {
+  with_release_out(() => {
+    wait_until("13:25:00")
+    Peers.drop_schedules("hondana")
+    amended = run_command("amend ch")
+    expect amended.exit_code == 5
+    expect amended.stdout.starts_with("tide-42 is incomplete: no store has ja.\n")
+    expect Peers.will_publish() == ["en at inkwell", "en at panels", "fr at inkwell"]
+
+    run = run_command("run ch")
+    expect run.exit_code == 5
+    expect run.stdout
+      == amended.stdout.replace("NOT UP TO DATE\nja at hondana  not scheduled\n\n", "")
+    expect run_command("amend ch").stdout == amended.stdout
+    expect run_command("withdraw ch").stderr.contains("--force")
+
+    edit_release(`"ja", "required": true`, `"ja", "required": false`)
+    expect run_command("run ch").exit_code == 0
+  })
+}
+
+test "an incomplete release names each missing language, and run still refuses what doesn't fit" {
+  with_release_out(() => {
+    wait_until("13:25:00")
+    edit_release(`"required": false`, `"required": true`)
+    for store in ["inkwell", "panels"] { Peers.drop_schedules(store) }
+    expect run_command("amend ch").stdout.starts_with("tide-42 is incomplete: no store has en, fr.")
+
+    write_file("ch/ja/1.png", "redrawn")
+    expect run_command("run ch").exit_code == 2
+  })
+}

@@ -58,7 +58,14 @@ pub fn Booking.cutoff_in(self, plan: Plan) -> Moment {
   earliest
 }
 
-pub type Decision = undecided | go | postpone(Text)
+pub type Decision =
+  | undecided
+  | go
+  | incomplete(List<Name>)  // It went ahead, and these required languages now have no store.
+  | postpone(Text)
+
+// Whether what's scheduled is meant to be published.
+pub fn Decision.is_going_on(self) -> Bool { self is :go | :incomplete(_) }
 
 pub data Record { chapter: Name, decision: Decision = :undecided, bookings: List<Booking> = [] }
 
@@ -167,24 +174,36 @@ fn Record.why_missing(self, languages: [Name]) -> Text {
   "the approval of {lost.join(" and ")} was taken back"
 }
 
-// Whether what's scheduled is still a release that the plan and the pages call for.
+// Whether what's scheduled is still a release that the plan and the pages call for, apart from the
+// languages that it's already known to lack.
 pub fn Record.fits(self, plan: Plan, current: CurrentPages) -> Bool {
-  claim result == (is_whole(plan, @bookings) and has_pages(current, @bookings))
+  claim if @decision is not :incomplete(_) {
+    result == (is_whole(plan, @bookings) and has_pages(current, @bookings))
+  }
 
   orders = @scheduled_orders()
   orders.all(order => rules.still_holds(plan, current, order))
     and @bookings.all(booking => booking.standing is not :scheduled or booking.retraction is none)
-    and rules.missing_languages(plan, orders).is_empty()
+    and rules.missing_languages(plan, orders)
+      .all(language => @decision is :incomplete(lacking) and lacking.has(language))
+}
+
+// The record of a release that goes on with these bookings, whether or not they make it whole.
+pub fn going_on(plan: Plan, take bookings: List<Booking>) -> Record {
+  var latest = Record { chapter: plan.chapter, bookings }
+  missing = rules.missing_languages(plan, latest.scheduled_orders())
+  latest.decision = if missing.is_empty() { :go } else { :incomplete(missing) }
+  latest
 }
 
 // Whether the booking is part of a release that's going ahead.
 pub fn Decision.keeps(self, booking: Booking) -> Bool {
-  self is :go and booking.standing is :scheduled
+  @is_going_on() and booking.standing is :scheduled
 }
 
 pub fn Decision.owes_withdrawal(self, booking: Booking) -> Bool {
   // After a postponement, only a store's confirmation settles a booking.
-  claim if self is not :go { result == (booking.standing is not :withdrawn) }
+  claim if self is :undecided | :postpone(_) { result == (booking.standing is not :withdrawn) }
 
   not @keeps(booking) and booking.standing is not :withdrawn
 }
@@ -192,7 +211,7 @@ pub fn Decision.owes_withdrawal(self, booking: Booking) -> Bool {
 pub fn Record.unconfirmed_withdrawals(self) -> List<Booking> {
   claim every booking in @bookings {
     booking.standing is :withdrawn
-      or (@decision is :go and booking.standing is :scheduled)
+      or (@decision is :go | :incomplete(_) and booking.standing is :scheduled)
       or result.has(booking)
   }
 
@@ -218,7 +237,7 @@ pub fn Record.first_missed_cutoff(self, plan: Plan, now: Moment) -> read Booking
     (result is none) == every booking in @bookings { not is_past_cutoff(plan, booking, now) }
   }
 
-  claim if @decision is :go {
+  claim if @decision is :go | :incomplete(_) {
     (result is none) == every booking in @bookings {
       if booking.standing is :scheduled { not is_past_cutoff(plan, booking, now) }
     }
@@ -322,4 +341,16 @@ fn Record.shortfall_of(
   if current.get(listing.language) != some(booking.order.pages) { return :old_pages }
   if not rules.has_whole_license(plan, booking.order) { return :fewer_territories }
   if unchecked_ids.has(booking.id) { :not_checked } else { none }
+}
+
+// When the check of these orders is due, if it starts at `now`. That's in time to postpone before
+// the next of their cutoffs.
+pub fn check_by(plan: Plan, bookings: [Booking], now: Moment) -> Moment {
+  var next = plan.release_at
+  for booking in bookings {
+    cutoff = booking.cutoff_in(plan)
+    if now <= cutoff { next = min(next, cutoff) }
+  }
+
+  plan.recover_by(next, now)
 }

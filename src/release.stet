@@ -131,7 +131,8 @@ pub fn Release.run(self) -> Outcome {
 
   if @load() is some(earlier) {
     outcome = @resume(earlier)
-    is_clear = outcome.record.bookings.all(booking => booking.standing is :withdrawn)
+    is_clear = not outcome.record.decision.is_going_on()
+      and outcome.record.bookings.all(booking => booking.standing is :withdrawn)
     if not is_clear or tasks.is_canceled() or Clock.now() >= @plan.reviews_close() {
       return outcome
     }
@@ -350,7 +351,7 @@ fn Release.resume(self, earlier: Record) -> Outcome {
   match earlier.decision {
     :undecided => @recover(earlier)
     :postpone(_) => @carry_out(earlier)
-    :go => {
+    :go | :incomplete(_) => {
       if not earlier.fits(@plan, pages.readable(@folder, @plan)) {
         fail Refused {
           message: "release.json or the pages have changed, and the stores will still publish what "
@@ -358,7 +359,7 @@ fn Release.resume(self, earlier: Record) -> Outcome {
         }
       }
 
-      @carry_out(earlier)
+      @carry_out(record.going_on(@plan, earlier.bookings))
     }
   }
 }
@@ -453,7 +454,7 @@ fn Release.survey(self, earlier: Record) -> Survey {
     fail Refused { message: "{reason}, and stores may still publish. Run it again" }
   }
 
-  Survey { record: Record { ..earlier, bookings }, current }
+  Survey { record: Record { ..copy earlier, bookings }, current }
 }
 
 fn Release.look_up(self, booking: Booking, deadline: Moment) -> Booking {
@@ -610,7 +611,9 @@ fn Release.carry_out(self, decided: Record) -> Outcome {
   claim result.is_saved == last Release.try_to_save(_, result.record) returned true
 
   // A release that goes ahead has just the stores that it was decided with.
-  claim if decided.decision is :go { same_schedule(decided.bookings, result.record.bookings) }
+  claim if decided.decision.is_going_on() {
+    same_schedule(decided.bookings, result.record.bookings)
+  }
 
   // Each store that's owed a withdrawal is asked, and no other.
   claim before Storefronts.withdraw(_, booking) { not decided.decision.keeps(booking) }
@@ -632,7 +635,7 @@ fn Release.carry_out(self, decided: Record) -> Outcome {
   Outcome { record: finished, is_saved: @try_to_save(finished) }
 }
 
-fn Release.take_back(self, booking: Booking) -> Booking {
+pub fn Release.take_back(self, booking: Booking) -> Booking {
   claim is_same_order(booking, result)
   claim result.standing is not :scheduled
   claim if result.standing is :withdrawn { store_withdrew(booking.id) }
@@ -714,7 +717,7 @@ pub fn Release.load(self) -> Record? {
   saved
 }
 
-fn Release.try_to_save(self, latest: Record) -> Bool {
+pub fn Release.try_to_save(self, latest: Record) -> Bool {
   claim result == journal.save(@state, latest) returned _
 
   journal.save(@state, latest) catch e {

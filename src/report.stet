@@ -53,6 +53,7 @@ pub fn outcome(
 pub fn headline(plan: Plan, record: Record) -> Text {
   match record.decision {
     :go => "{record.chapter} goes ahead at {utc(plan.release_at)}.\n"
+    :incomplete(missing) => "{record.chapter} is incomplete: no store has {missing.join(", ")}.\n"
     :postpone(reason) => "{record.chapter} is postponed: {reason}.\n"
     :undecided => panic("a run decides before it reports")
   }

@@ -269,8 +269,15 @@ pub fn retraction_of(stores: Storefronts, booking: Booking) -> Text? {
       review is some(:approved(reviewed)) and reviewed.pages == booking.order.pages
     }
 
-  if not stores.can_call(booking) { return none }
-  review = stores.review(booking.order.listing, booking.order.pages) catch _ { return none }
+  if verdict_on(stores, booking) is :taken_back(why) { why } else { none }
+}
+
+pub type Verdict = still_approved | taken_back(Text) | no_answer
+
+pub fn verdict_on(stores: Storefronts, booking: Booking) -> Verdict {
+  if not stores.can_call(booking) { return :no_answer }
+  review = stores.review(booking.order.listing, booking.order.pages) catch _ { return :no_answer }
   progress = progress_of(review)
-  if progress == :approved(booking.order.pages) { none } else { progress.why_unapproved() }
+  if progress == :approved(booking.order.pages) { return :still_approved }
+  :taken_back(progress.why_unapproved())
 }

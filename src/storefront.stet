@@ -13,6 +13,7 @@ import ./rules { Order, PageList }
 
 pub const call_timeout = 10s
 const retry = web.Retry {}
+const one_try = web.Retry { max_attempts: 1 }
 
 type Storefront { url: Text, api: web.Client, upload_time: Duration }
 
@@ -43,6 +44,13 @@ pub fn connect(folder: Path, plan: Plan) -> Storefronts {
 fn client_for(url: Url, token_file: Path) -> web.Client {
   auth = credential_file.read(token_file, url, :bearer)
   web.Client { site: web.site(url), auth, timeout: call_timeout, retry }
+}
+
+// The same stores, for calls that are only tried once.
+pub fn Storefronts.without_retries(self) -> Storefronts {
+  var stores = copy self
+  for _, edit front in stores.by_name { front.api.retry = one_try }
+  stores
 }
 
 fn Storefronts.of(self, listing: Listing) -> read Storefront {
@@ -242,7 +250,8 @@ pub fn Storefronts.withdraw(self, booking: Booking) -> Answer {
 fn Storefronts.send_under(self, plan: Plan, booking: Booking, call: web.Request) -> web.Response
     fails Answer {
   api = @api_for(booking)
-  response_in(web.with_retries(call, retry, () => send_if_unchanged(api, booking, call, plan)))
+  tries = api.retry else one_try
+  response_in(web.with_retries(call, tries, () => send_if_unchanged(api, booking, call, plan)))
 }
 
 // The checks take turns. If a large plan's all began at once, they'd time out waiting for the
