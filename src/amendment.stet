@@ -19,6 +19,13 @@ pub fn amend(release: Release) -> Outcome {
     (unchecked_ids, _) = tasks.all(
       () => {
         unchecked_ids = check(release, earlier)
+        if release.reason_to_stop() is some(reason) {
+          timing.log("nothing is updated: {reason}")
+        } else if reason_to_postpone(release) is some(reason) {
+          timing.log("postponing: {reason}")
+          Orders.postpone(reason)
+        }
+
         Orders.close()
         unchecked_ids
       },
@@ -105,6 +112,14 @@ fn check_review(stores: Storefronts, booking: Booking) -> Bool {
 fn retract(booking: Booking, why: Text) {
   timing.log("{booking.order.listing}: the approval was taken back: {why}")
   Orders.retract(booking.id, why)
+}
+
+// A release that lacks a required language is postponed, unless that would split it.
+fn reason_to_postpone(release: Release) -> Text? {
+  checked = Orders.to_record(release.plan)
+  :incomplete(missing) = checked.decision else return none
+  if checked.first_missed_cutoff(release.plan, Clock.now()) is not none { return none }
+  "no store has {missing.join(", ")}"
 }
 
 // ## Withdrawals

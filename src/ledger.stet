@@ -5,12 +5,14 @@ import ./record { Booking, Record, Standing }
 
 pub type Ledger {
   bookings: Map<Text, Booking>,  // By id.
+  postponement: Text? = none,    // It holds the reason.
   is_closed: Bool = false,       // No more withdrawals will become owed.
 }
 
 pub shared port Orders = Ledger {
   lose,
   retract,
+  postpone,
   close,
   has_closed,
   owed,
@@ -44,6 +46,11 @@ pub fn Ledger.retract(edit self, id: Text, why: Text) {
   changed.wake_all()
 }
 
+pub fn Ledger.postpone(edit self, reason: Text) {
+  @postponement = reason
+  changed.wake_all()
+}
+
 pub fn Ledger.close(edit self) {
   @is_closed = true
   changed.wake_all()
@@ -54,7 +61,8 @@ pub fn Ledger.has_closed(self) -> Bool { @is_closed }
 // Returns the order with this id, if it's to be withdrawn now.
 pub fn Ledger.owed(self, id: Text) -> Booking? {
   booking = try @bookings.get(id)
-  if booking.standing is :unconfirmed(_) { booking } else { none }
+  if booking.standing is :withdrawn { return none }
+  if booking.standing is :unconfirmed(_) or @postponement is not none { booking } else { none }
 }
 
 pub fn Ledger.note_withdrawal(edit self, id: Text, standing: Standing) {
@@ -62,4 +70,8 @@ pub fn Ledger.note_withdrawal(edit self, id: Text, standing: Standing) {
   booking.standing = standing
 }
 
-pub fn Ledger.to_record(self, plan: Plan) -> Record { record.going_on(plan, @bookings.values()) }
+pub fn Ledger.to_record(self, plan: Plan) -> Record {
+  var latest = record.going_on(plan, @bookings.values())
+  if @postponement is some(reason) { latest.decision = :postpone(reason) }
+  latest
+}

@@ -2535,3 +2535,76 @@ test "an incomplete release names each missing language, and run still refuses w
     expect run_command("run ch").exit_code == 2
   })
 }
+
+test "if a required language has lost its only order, the release is postponed" {
+  loss = each_loss()
+  with_release_out(() => {
+    loss.happen_at("hondana")
+    since = checkpoint()
+    amended = run_command("amend ch")
+    expect amended.exit_code == 1 and since.outgoing_calls("PUT").is_empty()
+    expect amended.stdout.starts_with("tide-42 is postponed: no store has ja.\n")
+    expect Peers.will_publish().is_empty()
+
+    Peers.approve_again("hondana")
+    expect_amend_refused("Use run")
+    expect run_command("run ch").exit_code == 0 and Peers.will_publish() == everything
+  })
+}
+
+test "it postpones only while every remaining order can be withdrawn, by the earlier cutoff" {
+  (start, cutoff, is_postponed) = each(
+    ("12:59:50", "1h", true),  // The cutoff of the lost order has passed.
+    ("13:00:01", "1h", false),
+    ("12:30:00", "100m", false),
+    ("13:00:01", "10m", false),
+  )
+
+  with_release_out(() => {
+    edit_release(`"1h"`, "\"{cutoff}\"")
+    Peers.drop_schedules("hondana")
+    wait_until(start)
+    amended = run_command("amend ch")
+    expect amended.exit_code == if is_postponed { 1 } else { 5 }
+    expect Peers.will_publish() == if is_postponed { [] } else { everything[..3] }
+  })
+}
+
+test "a store that's silent in the check doesn't hold a postponement past a cutoff" {
+  with_release_out(() => {
+    Peers.drop_schedules("hondana")
+    set_peer_behavior("panels", Behavior { path: "/submissions", response: :stall })
+    wait_until("12:59:52")
+    amended = run_command("amend ch")
+    expect amended.exit_code == 1 and Peers.will_publish().is_empty()
+  })
+}
+
+test "Ctrl-C or a change to release.json during the check doesn't postpone" {
+  is_signal = each(true, false)
+  with_release_out(() => {
+    Peers.drop_schedules("hondana")
+    set_peer_behavior("panels", Behavior { path: "/submissions", response: :stall })
+    process = start_command("amend ch")
+    wait(5s)
+    if is_signal { process.signal(:int) } else { edit_release(`"10m"`, `"11m"`) }
+    amended = finish(process)
+    expect amended.exit_code == 5 and amended.stdout.starts_with("tide-42 is incomplete")
+    expect shortfalls(amended) == ["ja at hondana not scheduled", "en at panels not checked"]
+    expect Peers.will_publish() == everything[..3]
+    expect run_command("amend ch").exit_code == 1 and Peers.will_publish().is_empty()
+  })
+}
+
+test "a postponement by amend goes ahead on a full disk, and 3 and 4 outrank its exit code" {
+  is_withdrawn = each(true, false)
+  with_release_out(() => {
+    Peers.drop_schedules("hondana")
+    if not is_withdrawn { Peers.add_quirk("panels", :fails_withdrawals) }
+    set_disk_fault(:full)
+    amended = run_command("amend ch")
+    expect amended.exit_code == if is_withdrawn { 4 } else { 3 }
+    expect Peers.will_publish() == if is_withdrawn { [] } else { ["en at panels"] }
+    expect_truthful(amended)
+  })
+}

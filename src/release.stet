@@ -238,7 +238,7 @@ fn Release.attempt(self) -> Outcome {
 }
 
 // Until the decision, a change to release.json stops a run just as a signal does.
-fn Release.reason_to_stop(self) -> Text? {
+pub fn Release.reason_to_stop(self) -> Text? {
   claim if result is none { plan_file.was_found(@plan) }
 
   if not plan_file.is_unchanged(@plan) { return "release.json has changed" }
