@@ -1,46 +1,71 @@
 // Brings a release that's going ahead up to date with the pages and release.json.
 import semaphore
 import tasks
+import uuid
 import ./ledger { Orders }
 import ./pages
+import ./plan { Edition, Listing, Plan, Store }
 import ./plan_file
 import ./record { Booking, Record }
 import ./release { Outcome, Refused, Release }
 import ./report
-import ./staging
+import ./rules { Approval, Order }
+import ./staging { Board, Job }
 import ./storefront { Storefronts }
 import ./timing
 
 pub fn amend(release: Release) -> Outcome {
+  plan = release.plan
   earlier = load_amendable(release)
+  attempt_id = "{uuid.v4(Random.bytes(16))}"
   ids = earlier.bookings.map(booking => booking.id)
-  with Orders = ledger.open(earlier), Saves = Tally {}, SaveTurns = semaphore.Semaphore.new(1) {
-    // Each order has a task of its own for its withdrawal, so that retries hold nothing else up.
-    (unchecked_ids, _) = tasks.all(
-      () => {
-        unchecked_ids = check(release, earlier)
-        if release.reason_to_stop() is some(reason) {
-          timing.log("nothing is updated: {reason}")
-        } else if reason_to_postpone(release) is some(reason) {
-          timing.log("postponing: {reason}")
-          Orders.postpone(reason)
-        }
+    + plan.listings().map(listing => record.id_for(listing, attempt_id))
 
-        Orders.close()
-        unchecked_ids
-      },
-      () => tasks.map(ids, id => withdraw_when_owed(release, id)),
-    )
+  with Orders = ledger.open(earlier), Board = staging.begin(plan) {
+    with Saves = Tally {}, SaveTurns = semaphore.Semaphore.new(1) {
+      // Each order has a task of its own for its withdrawal, so that retries hold nothing else up.
+      ((unchecked_ids, submitted), _) = tasks.all(
+        () => {
+          unchecked_ids = check(release, earlier)
+          submitted = postpone_or_update(release, earlier, attempt_id)
+          Orders.close()
+          (unchecked_ids, submitted)
+        },
+        () => tasks.map(ids, id => withdraw_when_owed(release, id)),
+      )
 
-    is_saved = save(release)
-    latest = Orders.to_record(release.plan)
-    timing.log(report.headline(release.plan, latest).trim_end())
-
-    // A reading that a signal cut short would pass for old pages.
-    current = tasks.uncanceled(forever, () => pages.readable(release.folder, release.plan))
-    shortfalls = latest.shortfalls(release.plan, current, unchecked_ids)
-    Outcome { record: latest, shortfalls, is_saved }
+      conclude(release, unchecked_ids, submitted)
+    }
   }
+}
+
+// Returns the listings that it set out to update.
+fn postpone_or_update(release: Release, earlier: Record, attempt_id: Str) -> List<Listing> {
+  if release.reason_to_stop() is some(reason) {
+    timing.log("nothing is updated: {reason}")
+    return []
+  }
+
+  if reason_to_postpone(release) is some(reason) {
+    timing.log("postponing: {reason}")
+    Orders.postpone(reason)
+    return []
+  }
+
+  update_all(release, earlier, attempt_id)
+}
+
+fn conclude(release: Release, unchecked_ids: Set<Text>, submitted: [Listing]) -> Outcome {
+  is_saved = save(release)
+  latest = Orders.to_record(release.plan)
+  timing.log(report.headline(release.plan, latest).trim_end())
+
+  // A reading that a signal cut short would pass for old pages.
+  tasks.uncanceled(forever, () => staging.read_pages(release.folder, release.plan))
+  staged = Board.snapshot()
+  reviews = Map.of(submitted, listing => (listing, staged.describe(listing)))
+  shortfalls = latest.shortfalls(release.plan, staged.pages, unchecked_ids)
+  Outcome { record: latest, reviews, shortfalls, is_saved }
 }
 
 fn load_amendable(release: Release) -> Record {
@@ -71,6 +96,10 @@ fn check(release: Release, earlier: Record) -> Set<Text> {
       })
     })
   })
+
+  for booking in earlier.bookings {
+    if booking.standing is :pending { Orders.give_up(booking) }
+  }
 
   var unchecked_ids = Set<Text>()
   for index, booking in asked {
@@ -120,6 +149,156 @@ fn reason_to_postpone(release: Release) -> Text? {
   :incomplete(missing) = checked.decision else return none
   if checked.first_missed_cutoff(release.plan, Clock.now()) is not none { return none }
   "no store has {missing.join(", ")}"
+}
+
+// ## The update
+
+// A listing that needs a new order. It goes by its own cutoff alone.
+data Update { store: Store, edition: Edition, cutoff: Moment, order_id: Text }
+
+fn Update.listing(self) -> Listing { Listing { store: @store.name, language: @edition.language } }
+
+fn Update.confirm_by(self, plan: Plan) -> Moment { @cutoff - plan.margin.duration }
+
+fn Update.review_closes(self, plan: Plan) -> Moment { @confirm_by(plan) - plan.margin.duration }
+
+// Works on all the listings at once, until each is done, a signal comes or release.json changes.
+// Returns those that it set out to update.
+fn update_all(release: Release, earlier: Record, attempt_id: Str) -> List<Listing> {
+  plan = release.plan
+  staging.read_pages(release.folder, plan)
+  updates = updates_due(plan, earlier, attempt_id)
+  plan_file.until_changed(() => {
+    tasks.cancel_when(
+      () => { _ = tasks.map(updates, update => update.perform(release)) },
+      () => watch_folder(release, updates),
+    )
+  })
+
+  updates.map(update => update.listing())
+}
+
+fn updates_due(plan: Plan, earlier: Record, attempt_id: Str) -> List<Update> {
+  var updates = List<Update>()
+  for store in plan.stores {
+    for edition in plan.editions {
+      listing = Listing { store: store.name, language: edition.language }
+      if not store.licenses.has(edition.language) or Orders.counting(listing) is not none {
+        continue
+      }
+
+      cutoff = earlier.cutoff_for(plan, store, edition.language)
+      update = Update { store, edition, cutoff, order_id: record.id_for(listing, attempt_id) }
+      if Clock.now() < update.review_closes(plan) {
+        updates.push(update)
+      } else {
+        timing.log("{listing}: its review closed at {report.utc(update.review_closes(plan))}")
+      }
+    }
+  }
+
+  updates
+}
+
+// Reads release.json and the pages at each poll, until it's canceled or the plan has changed.
+fn watch_folder(release: Release, updates: [Update]) {
+  plan = release.plan
+  closings = updates.map(update => update.review_closes(plan))
+  loop {
+    now = Clock.now()
+    next_closing = closings.filter(closing => closing > now).min() else plan.release_at
+    if tasks.sleep(timing.pause(plan, next_closing)) is not :woke { return }
+    if not plan_file.is_unchanged(plan) { return }
+    staging.read_pages(release.folder, plan)
+  }
+}
+
+fn Update.perform(self, release: Release) {
+  plan = release.plan
+  some(some(approval)) =
+    timing.until(plan, @review_closes(plan), () => @await_approval(release)) else return
+  if tasks.is_canceled() { return }
+
+  current = Map.of_pairs([(@edition.language, approval.pages)])
+  [order] = rules.approved_orders(plan, current, [approval]) else panic("the store is licensed")
+  booking = Booking {
+    id: @order_id,
+    order,
+    url: "{@store.url}",
+    cutoff: @cutoff,
+    standing: :pending,
+  }
+
+  place(release, booking, @confirm_by(plan))
+}
+
+// Keeps the submission in step with the pages, until the store approves them as they are now.
+fn Update.await_approval(self, release: Release) -> Approval? {
+  listing = @listing()
+  closes = @review_closes(release.plan)
+  while not tasks.is_canceled() {
+    current = Board.pages_of(@edition.language)
+    if current is some(page_list) {
+      job = Job { listing, edition: @edition, page_list, start_by: closes - @store.lead_time() }
+
+      // The pages are read last, so that an edit can't hide behind an older approval.
+      if job.poll(release.folder, release.stores)
+          and pages.are_still(release.folder, @edition, page_list) {
+        return Approval { listing, pages: page_list }
+      }
+    }
+
+    staging.wait_for_poll(release.plan, closes, @edition.language, current)
+  }
+
+  none
+}
+
+// Sends a new order, and then either counts it or gives it up.
+fn place(release: Release, booking: Booking, deadline: Moment) {
+  // The record comes first, so that a crash can't leave a schedule that nobody knows of.
+  Orders.add(booking)
+  if not save(release) {
+    return Orders.give_up(Booking { ..booking, standing: :unconfirmed("it couldn't be saved") })
+  }
+
+  found = timing.until(release.plan, deadline, () => send(release, booking, deadline)) else booking
+  if found.retraction is some(why) { retract(booking, why) }
+  if found.standing is :scheduled { Orders.confirm(booking.id) } else { Orders.give_up(found) }
+  _ = save(release)
+}
+
+// Tries the order until its store answers or takes the approval back. Returns it as scheduled only
+// if it was confirmed by the deadline.
+fn send(release: Release, booking: Booking, deadline: Moment) -> Booking {
+  (found, retraction) = tasks.race(
+    () => release.insist(booking, "schedule", deadline, () => {
+      release.stores.schedule(booking, release.plan, deadline)
+    }),
+    () => await_retraction(release, booking, deadline),
+  )
+
+  if found.standing is not :scheduled or retraction is not none {
+    return Booking { ..found, retraction }
+  }
+
+  if Clock.now() > deadline { return booking }  // The machine has slept.
+
+  // What comes next can't be undone, and the last poll may have been a while ago.
+  last_word = tasks.limit_waits(storefront.call_timeout, () => {
+    staging.retraction_of(release.stores, booking)
+  })
+
+  Booking { ..found, retraction: last_word }
+}
+
+// Polls the review until it's canceled, or the store takes its approval back.
+fn await_retraction(release: Release, booking: Booking, deadline: Moment) -> Text? {
+  while tasks.sleep(timing.pause(release.plan, deadline)) is :woke {
+    if staging.retraction_of(release.stores, booking) is some(why) { return why }
+  }
+
+  none
 }
 
 // ## Withdrawals

@@ -1,6 +1,6 @@
 // The orders of a release that's being amended, as all of the amendment's tasks see them.
 import tasks
-import ./plan { Plan }
+import ./plan { Listing, Plan }
 import ./record { Booking, Record, Standing }
 
 pub type Ledger {
@@ -10,6 +10,10 @@ pub type Ledger {
 }
 
 pub shared port Orders = Ledger {
+  add,
+  confirm,
+  give_up,
+  counting,
   lose,
   retract,
   postpone,
@@ -27,6 +31,40 @@ pub fn open(earlier: Record) -> Ledger {
   Ledger { bookings: Map.of(earlier.bookings, booking => (booking.id, booking)) }
 }
 
+// Enters a new order, which doesn't count until it's confirmed.
+pub fn Ledger.add(edit self, booking: Booking) {
+  if @bookings.has(booking.id) { panic("a listing gets one new order") }
+  @bookings[booking.id] = Booking { ..booking, standing: :pending }
+}
+
+// The store has confirmed this new order, so it counts, unless it has already been given up.
+pub fn Ledger.confirm(edit self, id: Text) {
+  edit booking = @bookings.get(id) else panic("the order is in the ledger")
+  if booking.standing is :pending { booking.standing = :scheduled }
+}
+
+// This new order will never count. `found` has the last that was heard of it.
+pub fn Ledger.give_up(edit self, found: Booking) {
+  edit booking = @bookings.get(found.id) else panic("the order is in the ledger")
+  if booking.standing is not :pending { return }
+  booking.has_other_terms = found.has_other_terms
+  booking.standing = match found.standing {
+    :pending | :scheduled => :unconfirmed("it wasn't confirmed in time")
+    :unconfirmed(_) | :withdrawn => found.standing
+  }
+
+  changed.wake_all()
+}
+
+// Returns the order that counts for this listing.
+pub fn Ledger.counting(self, listing: Listing) -> Booking? {
+  for _, booking in @bookings {
+    if booking.standing is :scheduled and booking.order.listing == listing { return booking }
+  }
+
+  none
+}
+
 // The store doesn't hold this order as it was given, so it stops counting.
 pub fn Ledger.lose(edit self, id: Text, has_other_terms: Bool) {
   edit booking = @bookings.get(id) else panic("the order is in the ledger")
@@ -39,7 +77,7 @@ pub fn Ledger.lose(edit self, id: Text, has_other_terms: Bool) {
 pub fn Ledger.retract(edit self, id: Text, why: Text) {
   edit booking = @bookings.get(id) else panic("the order is in the ledger")
   booking.retraction = why
-  if booking.standing is :scheduled {
+  if booking.standing is :pending | :scheduled {
     booking.standing = :unconfirmed("the approval was taken back")
   }
 
@@ -71,7 +109,13 @@ pub fn Ledger.note_withdrawal(edit self, id: Text, standing: Standing) {
 }
 
 pub fn Ledger.to_record(self, plan: Plan) -> Record {
-  var latest = record.going_on(plan, @bookings.values())
+  // New orders come in no particular order, and the report follows the record.
+  var places = Map<Listing, Int>()
+  for place, listing in plan.listings() { places[listing] = place }
+  bookings =
+    @bookings.values().sorted_by(booking => places.get(booking.order.listing) else places.size)
+
+  var latest = record.going_on(plan, bookings)
   if @postponement is some(reason) { latest.decision = :postpone(reason) }
   latest
 }

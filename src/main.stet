@@ -20,8 +20,8 @@ import ./report
 import ./storefront
 import ./timing
 
-// Only an attempt tells a store to publish, so its claims cover every order.
-claim never uses storefront.Storefronts.schedule except [release.Release.attempt]
+// Only these tell a store to publish, so their claims cover every order.
+claim never uses storefront.Storefronts.schedule except [release.Release.attempt, amendment.amend]
 
 // No call that a decision waits for is made without a deadline.
 claim before storefront.Storefronts.schedule(_, _, _) inside timing.until { true }

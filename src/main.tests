@@ -2608,3 +2608,111 @@ test "a postponement by amend goes ahead on a full disk, and 3 and 4 outrank its
     expect_truthful(amended)
   })
 }
+
+// ## Amending: a listing with no order
+
+// The release has gone ahead at 11:50 without panels, whose review closes at 13:20.
+fn with_panels_left_out(story: fn()) {
+  with_release(() => {
+    set_peer("panels", :down)
+    expect run_command("run ch").exit_code == 0
+    set_peer("panels", :ok)
+    story()
+  })
+}
+
+const all_but_panels: List<Text> = ["en at inkwell", "fr at inkwell", "ja at hondana"]
+
+test "a late store joins by its own cutoff, and the others are left alone" {
+  with_panels_left_out(() => {
+    wait_until("13:14:50")
+    since = checkpoint()
+    amended = run_command("amend ch")
+    expect amended.exit_code == 0 and Peers.will_publish() == everything
+    expect since.outgoing_calls("PUT").all(call => call.peer == "panels")
+    expect since.outgoing_calls("PUT /releases").size == 1
+    expect since.outgoing_calls("DELETE").is_empty()
+
+    run = run_command("run ch")
+    expect run.exit_code == 0 and run.stdout == amended.stdout
+  })
+}
+
+test "a review closes two margins before its listing's cutoff, and isn't begun after that" {
+  is_closed = each(false, true)
+  with_panels_left_out(() => {
+    wait_until(if is_closed { "13:20:00" } else { "13:15:01" })
+    since = checkpoint()
+    amended = run_command("amend ch")
+    expect amended.exit_code == 5 and time_now() == "13:20"
+    expect shortfalls(amended) == ["en at panels not scheduled"]
+    expect since.outgoing_calls("PUT /releases").is_empty()
+    expect since.outgoing_calls("").any(call => call.peer == "panels") == not is_closed
+
+    state = if is_closed { "not scheduled" } else { "in review" }
+    expect amended.stdout.contains("panels   en        {state}\n")
+  })
+}
+
+test "a new order is tried until one margin before its cutoff, and is then withdrawn" {
+  is_in_time = each(true, false)
+  with_panels_left_out(() => {
+    break_schedules("panels", :status(500))
+    process = start_command("amend ch")
+    wait_until(if is_in_time { "13:24:50" } else { "13:25:00" })
+    set_peer("panels", :ok)
+    amended = finish(process)
+    expect amended.exit_code == if is_in_time { 0 } else { 5 }
+    expect Peers.will_publish() == if is_in_time { everything } else { all_but_panels }
+  })
+}
+
+test "a machine that wakes past a listing's deadline sends no order" (seconds: Tenths) {
+  with_panels_left_out(() => {
+    edit_release(`"10m"`, `"7s"`)
+    wait_until("13:10:00")
+    Holdup.overloaded.start("panels")
+    process = start_command("amend ch")
+    wait(6m + 100ms * seconds)
+    since = checkpoint()
+    move_clock(10m)
+    set_peer("panels", :ok)
+    expect finish(process).exit_code == 5 and since.outgoing_calls("PUT /releases").is_empty()
+  })
+}
+
+test "a lost order that isn't the last of its language gets a new one, in the plan's order" {
+  is_dropped = each(true, false)
+  with_release_out(() => {
+    first = run_command("run ch")
+    if is_dropped { Peers.drop_schedules("inkwell") } else { Peers.delay_schedules("inkwell") }
+    amended = run_command("amend ch")
+    expect amended.exit_code == 0 and amended.stdout == first.stdout
+    expect Peers.will_publish() == everything
+  })
+}
+
+test "amend can make an incomplete release whole again" {
+  with_release_out(() => {
+    wait_until("13:10:00")
+    for store in ["inkwell", "panels"] { Peers.drop_schedules(store) }
+    Peers.add_quirk("panels", :refuses_schedules)
+    expect run_command("amend ch").stdout.starts_with("tide-42 is incomplete: no store has en.")
+
+    Peers.drop_quirk("panels", :refuses_schedules)
+    amended = run_command("amend ch")
+    expect amended.exit_code == 5 and amended.stdout.starts_with("tide-42 goes ahead")
+    expect Peers.will_publish() == ["en at panels", "ja at hondana"]
+    expect run_command("run ch").exit_code == 0
+  })
+}
+
+test "a new order that can't be saved isn't sent" {
+  with_panels_left_out(() => {
+    set_disk_fault(:full)
+    since = checkpoint()
+    amended = run_command("amend ch")
+    expect amended.exit_code == 4 and since.outgoing_calls("PUT /releases").is_empty()
+    expect shortfalls(amended) == ["en at panels not scheduled"]
+  })
+}

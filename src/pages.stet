@@ -35,6 +35,10 @@ pub fn page_list(folder: Path, edition: Edition) -> PageList {
   })
 }
 
+pub fn are_still(folder: Path, edition: Edition, expected: PageList) -> Bool {
+  (page_list(folder, edition) catch Unreadable(_) { return false }) == expected
+}
+
 pub fn readable(folder: Path, plan: Plan) -> CurrentPages {
   var current: CurrentPages = Map()
   for edition in plan.editions {

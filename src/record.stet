@@ -6,6 +6,7 @@ import ./rules { CurrentPages, Order }
 // What's known of an order. Unless it's withdrawn, the store may publish.
 pub type Standing =
   | unconfirmed(Text)  // It holds the reason.
+  | pending            // `amend` is sending it, and has neither counted it nor given it up.
   | scheduled
   | withdrawn
 
@@ -15,6 +16,7 @@ pub const absent = Standing.unconfirmed("the store has no such schedule")
 
 pub table Standing.describe(self) -> Text {
   :unconfirmed(reason) => "unconfirmed: {reason}"
+  :pending             => "pending"
   :scheduled           => "scheduled"
   :withdrawn           => "withdrawn"
 }
@@ -89,8 +91,12 @@ pub fn open(plan: Plan, orders: [Order], attempt_id: Str) -> Record {
 fn book(plan: Plan, order: Order, attempt_id: Str) -> Booking {
   store = plan.stores.first_where(store => store.name == order.listing.store)
     else panic("an order's store is in the plan")
-  id = "{attempt_id}-{store.name}.{order.listing.language}"
+  id = id_for(order.listing, attempt_id)
   Booking { id, order, url: "{store.url}", cutoff: plan.cutoff_of(store) }
+}
+
+pub fn id_for(listing: Listing, attempt_id: Str) -> Text {
+  "{attempt_id}-{listing.store}.{listing.language}"
 }
 
 fn Record.scheduled_orders(self) -> List<Order> {
@@ -307,6 +313,18 @@ pub fn Record.obstacle_to_amending(self, plan: Plan) -> Text? {
   unordered = rules.missing_languages(plan, @bookings.map(booking => booking.order))
   if unordered.is_empty() { return none }
   "no store ever had an order for {unordered.join(", ")}"
+}
+
+// The cutoff that a new order for this language goes by. A correction only brings it forward.
+pub fn Record.cutoff_for(self, plan: Plan, store: Store, language: Name) -> Moment {
+  var earliest = plan.cutoff_of(store)
+  for booking in @bookings {
+    if booking.order.listing.language == language and booking.is_at(store) {
+      earliest = min(earliest, booking.cutoff)
+    }
+  }
+
+  earliest
 }
 
 // Why a listing isn't up to date.

@@ -650,7 +650,7 @@ pub fn Release.take_back(self, booking: Booking) -> Booking {
 
 // Asks at least once, and then again until the store answers or the deadline passes. Returns the
 // booking with its new standing.
-fn Release.insist(
+pub fn Release.insist(
   self,
   booking: Booking,
   subject: Str,

@@ -86,10 +86,10 @@ fn listings_in(territory: Name, bookings: [Booking]) -> List<Text> {
 fn listing_table(plan: Plan, record: Record, reviews: Map<Listing, Text>) -> Text {
   var states = Map<Listing, Text>()
   for listing in plan.listings() { states[listing] = reviews.get(listing) else "not scheduled" }
-  for booking in record.bookings {
-    states[booking.order.listing] = if record.decision.keeps(booking) {
+  for listing, bookings in record.bookings.group_by(booking => booking.order.listing) {
+    states[listing] = if bookings.any(booking => record.decision.keeps(booking)) {
       "scheduled"
-    } else if booking.standing is :withdrawn {
+    } else if bookings.all(booking => booking.standing is :withdrawn) {
       "withdrawn"
     } else {
       "withdrawal unconfirmed"

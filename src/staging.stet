@@ -64,7 +64,7 @@ table Progress.why_unapproved(self) -> Text {
 
 // ## What the tasks share
 
-shared port Board = Staged {
+pub shared port Board = Staged {
   pages_of,
   has_approved,
   is_complete,
@@ -74,6 +74,11 @@ shared port Board = Staged {
 }
 
 const changed = tasks.Notify.new()
+
+// What's known before any store has been asked.
+pub fn begin(plan: Plan) -> Staged {
+  Staged { progress: Map.of(plan.listings(), listing => (listing, Progress.not_submitted)) }
+}
 
 fn Staged.pages_of(self, language: Name) -> PageList? { @pages.get(language) }
 
@@ -135,8 +140,7 @@ fn Staged.set_progress(edit self, listing: Listing, progress: Progress) -> Text?
 pub fn stage(folder: Path, plan: Plan, stores: Storefronts) -> Staged {
   claim before timing.until(_, deadline, _) { deadline == plan.reviews_close() }
 
-  progress = Map.of(plan.listings(), listing => (listing, Progress.not_submitted))
-  with Board = Staged { progress } {
+  with Board = begin(plan) {
     is_complete = timing.until(plan, plan.reviews_close(), () => {
       tasks.cancel_when(() => watch_pages(folder, plan), () => follow_all(folder, plan, stores))
     })
@@ -159,7 +163,7 @@ fn watch_pages(folder: Path, plan: Plan) -> Bool {
   false
 }
 
-fn read_pages(folder: Path, plan: Plan) {
+pub fn read_pages(folder: Path, plan: Plan) {
   for edition in plan.editions {
     reading = Reading.whole(pages.page_list(folder, edition)) catch e { :unreadable(e.text()) }
     if Board.set_pages(edition.language, reading) {
@@ -190,21 +194,35 @@ fn follow(folder: Path, plan: Plan, stores: Storefronts, store: Store, edition: 
     last_whole = current else last_whole
     if last_whole is some(page_list) {
       job = Job { listing, edition, page_list, start_by: plan.latest_start(store) }
-      job.advance(folder, stores) catch e {
-        // A poll that fails doesn't take an approval back.
-        if not tasks.is_canceled() and not Board.has_approved(listing, page_list) {
-          job.note(:trouble("{e}"))
-        }
-      }
+      _ = job.poll(folder, stores)
     }
 
-    pause = timing.pause(plan, plan.reviews_close())
-    _ = changed.wait_until(pause, () => Board.pages_of(edition.language) != current)
+    wait_for_poll(plan, plan.reviews_close(), edition.language, current)
   }
 }
 
+// Waits until the next poll is due, or the language's pages are no longer `current`.
+pub fn wait_for_poll(plan: Plan, deadline: Moment, language: Name, current: PageList?) {
+  _ = changed.wait_until(timing.pause(plan, deadline), () => Board.pages_of(language) != current)
+}
+
 // One page list on its way to one store.
-data Job { listing: Listing, edition: read Edition, page_list: read PageList, start_by: Moment }
+pub data Job { listing: Listing, edition: read Edition, page_list: read PageList, start_by: Moment }
+
+// Advances the job, and returns whether the store has just said that it approves these pages.
+pub fn Job.poll(self, folder: Path, stores: Storefronts) -> Bool {
+  progress = @advance(folder, stores) catch e {
+    // A poll that fails doesn't take an approval back.
+    if not tasks.is_canceled() and not Board.has_approved(@listing, @page_list) {
+      @note(:trouble("{e}"))
+    }
+
+    return false
+  }
+
+  @note(progress)
+  progress == :approved(@page_list)
+}
 
 fn Job.note(self, progress: Progress) {
   if Board.set_progress(@listing, progress) is some(words) { timing.log("{@listing}: {words}") }
@@ -212,7 +230,7 @@ fn Job.note(self, progress: Progress) {
 
 // Asks the store how far it has got, and does what it's waiting for. So the same steps resume an
 // upload, and resubmit after a failure, a correction or a restart.
-fn Job.advance(self, folder: Path, stores: Storefronts) {
+fn Job.advance(self, folder: Path, stores: Storefronts) -> Progress {
   var review = stores.review(@listing, @page_list)
   if review is none | some(:failed(_)) {
     @note(progress_of(review))
@@ -235,7 +253,7 @@ fn Job.advance(self, folder: Path, stores: Storefronts) {
     review = stores.review(@listing, @page_list)
   }
 
-  @note(progress_of(review))
+  progress_of(review)
 }
 
 fn progress_of(review: storefront.Review?) -> Progress {

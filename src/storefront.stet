@@ -179,8 +179,8 @@ pub type Answer =
   | other_terms        // The store has scheduled something that it wasn't told to.
   | no_answer(Text)
 
-// Sends the order, for as long as release.json gives `plan`.
-pub fn Storefronts.schedule(self, booking: Booking, plan: Plan) -> Answer {
+// Sends the order, for as long as release.json gives `plan` and the clock is before any `send_by`.
+pub fn Storefronts.schedule(self, booking: Booking, plan: Plan, send_by: Moment? = none) -> Answer {
   claim never uses network except [send_if_unchanged]
   claim before send_if_unchanged(_, _, _, checked) { checked == plan }
   claim result is not :settled(:withdrawn)
@@ -201,7 +201,7 @@ pub fn Storefronts.schedule(self, booking: Booking, plan: Plan) -> Answer {
   terms = @terms(booking.order)
   body = json.encode(terms)
   call = web.Request { method: "PUT", body: :json(body) }
-  response = @send_under(plan, booking, call) catch e { return e }
+  response = @send_under(plan, booking, call, send_by) catch e { return e }
   if response.status == 409 {
     return :settled(:unconfirmed("the store refused the schedule"))
   }
@@ -215,7 +215,7 @@ pub fn Storefronts.look_up(self, booking: Booking, plan: Plan) -> Answer {
   claim result is not :settled(:withdrawn)
   claim (result is :settled(:scheduled)) == @was_confirmed(booking.order)
 
-  response = @send_under(plan, booking, web.Request {}) catch e { return e }
+  response = @send_under(plan, booking, web.Request {}, none) catch e { return e }
   if response.status == 404 { return :settled(record.absent) }
   confirmation(@terms(booking.order), response)
 }
@@ -247,11 +247,18 @@ pub fn Storefronts.withdraw(self, booking: Booking) -> Answer {
 }
 
 // Retries as the client would by itself, but checks release.json before each try.
-fn Storefronts.send_under(self, plan: Plan, booking: Booking, call: web.Request) -> web.Response
-    fails Answer {
+fn Storefronts.send_under(
+  self,
+  plan: Plan,
+  booking: Booking,
+  call: web.Request,
+  send_by: Moment?,
+) -> web.Response fails Answer {
   api = @api_for(booking)
   tries = api.retry else one_try
-  response_in(web.with_retries(call, tries, () => send_if_unchanged(api, booking, call, plan)))
+  response_in(
+    web.with_retries(call, tries, () => send_if_unchanged(api, booking, call, plan, send_by))
+  )
 }
 
 // The checks take turns. If a large plan's all began at once, they'd time out waiting for the
@@ -263,6 +270,7 @@ fn send_if_unchanged(
   booking: Booking,
   call: web.Request,
   plan: Plan,
+  send_by: Moment?,
 ) -> web.SendResult {
   // One check allows one try.
   claim before web.Client.send(client, _, _) { plan_file.was_found(plan) and client.retry is none }
@@ -271,6 +279,9 @@ fn send_if_unchanged(
 
   is_same = semaphore.with_permit(CheckTurns, () => plan_file.is_unchanged(plan)) catch _ { false }
   if not is_same { return :canceled(none) }
+
+  // A machine that has just woken may get here before the deadline has canceled this task.
+  if send_by is some(deadline) and Clock.now() >= deadline { return :canceled(none) }
   web.Client { ..api, retry: none }.send(path_of(booking), call)
 }
 
