@@ -9,7 +9,7 @@ import ./plan_file
 import ./record { Booking, Record }
 import ./release { Outcome, Refused, Release }
 import ./report
-import ./rules { Approval, Order }
+import ./rules { Approval, PageList }
 import ./staging { Board, Job }
 import ./storefront { Storefronts }
 import ./timing
@@ -28,6 +28,7 @@ pub fn amend(release: Release) -> Outcome {
         () => {
           unchecked_ids = check(release, earlier)
           submitted = postpone_or_update(release, earlier, attempt_id)
+          if not Saves.went_well() { _ = save(release) }
           Orders.close()
           (unchecked_ids, submitted)
         },
@@ -140,7 +141,7 @@ fn check_review(stores: Storefronts, booking: Booking) -> Bool {
 
 fn retract(booking: Booking, why: Text) {
   timing.log("{booking.order.listing}: the approval was taken back: {why}")
-  Orders.retract(booking.id, why)
+  Orders.retract(booking, why)
 }
 
 // A release that lacks a required language is postponed, unless that would split it.
@@ -183,9 +184,7 @@ fn updates_due(plan: Plan, earlier: Record, attempt_id: Str) -> List<Update> {
   for store in plan.stores {
     for edition in plan.editions {
       listing = Listing { store: store.name, language: edition.language }
-      if not store.licenses.has(edition.language) or Orders.counting(listing) is not none {
-        continue
-      }
+      if not store.licenses.has(edition.language) or is_up_to_date(plan, listing) { continue }
 
       cutoff = earlier.cutoff_for(plan, store, edition.language)
       update = Update { store, edition, cutoff, order_id: record.id_for(listing, attempt_id) }
@@ -200,6 +199,11 @@ fn updates_due(plan: Plan, earlier: Record, attempt_id: Str) -> List<Update> {
   updates
 }
 
+fn is_up_to_date(plan: Plan, listing: Listing) -> Bool {
+  Orders.counting(listing) is some(held)
+    and held.shortfall(plan, Board.pages_of(listing.language)) is none
+}
+
 // Reads release.json and the pages at each poll, until it's canceled or the plan has changed.
 fn watch_folder(release: Release, updates: [Update]) {
   plan = release.plan
@@ -210,6 +214,9 @@ fn watch_folder(release: Release, updates: [Update]) {
     if tasks.sleep(timing.pause(plan, next_closing)) is not :woke { return }
     if not plan_file.is_unchanged(plan) { return }
     staging.read_pages(release.folder, plan)
+
+    // An old order's withdrawal may be waiting for a save that failed.
+    if not Saves.went_well() { _ = save(release) }
   }
 }
 
@@ -233,25 +240,36 @@ fn Update.perform(self, release: Release) {
 }
 
 // Keeps the submission in step with the pages, until the store approves them as they are now.
+// Returns none if it's canceled, or the pages have gone back to those of an order that will do.
 fn Update.await_approval(self, release: Release) -> Approval? {
-  listing = @listing()
-  closes = @review_closes(release.plan)
-  while not tasks.is_canceled() {
+  while not tasks.is_canceled() and not is_up_to_date(release.plan, @listing()) {
     current = Board.pages_of(@edition.language)
-    if current is some(page_list) {
-      job = Job { listing, edition: @edition, page_list, start_by: closes - @store.lead_time() }
 
-      // The pages are read last, so that an edit can't hide behind an older approval.
-      if job.poll(release.folder, release.stores)
-          and pages.are_still(release.folder, @edition, page_list) {
-        return Approval { listing, pages: page_list }
-      }
+    // The pages are read last, so that an edit can't hide behind an older approval.
+    if current is some(page_list)
+        and @is_approved(release, page_list)
+        and pages.are_still(release.folder, @edition, page_list) {
+      return Approval { listing: @listing(), pages: page_list }
     }
 
-    staging.wait_for_poll(release.plan, closes, @edition.language, current)
+    staging.wait_for_poll(release.plan, @review_closes(release.plan), @edition.language, current)
   }
 
   none
+}
+
+// Polls the review of these pages, and does what the store is waiting for.
+fn Update.is_approved(self, release: Release, page_list: PageList) -> Bool {
+  // If only the license has grown, the old order stands or falls with this same review.
+  if Orders.counting(@listing()) is some(held) and held.order.pages == page_list {
+    verdict = staging.verdict_on(release.stores, held)
+    :taken_back(why) = verdict else return verdict is :still_approved
+    retract(held, why)
+  }
+
+  start_by = @review_closes(release.plan) - @store.lead_time()
+  job = Job { listing: @listing(), edition: @edition, page_list, start_by }
+  job.poll(release.folder, release.stores)
 }
 
 // Sends a new order, and then either counts it or gives it up.
@@ -310,6 +328,7 @@ fn withdraw_when_owed(release: Release, id: Text) {
   })
 
   booking = Orders.owed(id) else return
+  timing.log("{booking.order.listing}: withdrawing {id}")
 
   // This comes first, so that a kill can't leave the order counting once it's gone. But a disk that
   // fails doesn't hold up the withdrawal.
@@ -321,7 +340,7 @@ fn withdraw_when_owed(release: Release, id: Text) {
 // ## Saving
 
 // How many saves have been asked for, how many of those the last one covered, and how it went.
-type Tally { asked: Int = 0, covered: Int = 0, is_saved: Bool = false }
+type Tally { asked: Int = 0, covered: Int = 0, is_saved: Bool = true }
 
 shared port Saves = Tally { ask, start_unless_covered, finish, went_well }
 shared port SaveTurns = semaphore.Semaphore
@@ -348,7 +367,10 @@ fn save(release: Release) -> Bool {
   tasks.uncanceled(forever, () => {
     semaphore.with_permit(SaveTurns, () => {
       if Saves.start_unless_covered(ticket) {
-        Saves.finish(release.try_to_save(Orders.to_record(release.plan)))
+        latest = Orders.to_record(release.plan)
+        is_saved = release.try_to_save(latest)
+        if is_saved { Orders.note_saved(latest) }
+        Saves.finish(is_saved)
       }
 
       Saves.went_well()

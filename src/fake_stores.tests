@@ -21,6 +21,7 @@ pub type Quirk =
   | drops_last_page  // It approves the list without its last page.
   | rejects_all
   | refuses_schedules
+  | fails_schedules  // It answers an order with 500, and everything else as usual.
   | fails_withdrawals
   | schedules_early  // It takes the moment to be an hour earlier, and says so.
 
@@ -39,6 +40,8 @@ pub shared type FakeStores {
   submissions: Map<(Text, Text), Submission> = Map(),
   schedules: Map<(Text, Text), Terms> = Map(),
   withdrawn: Set<(Text, Text)> = Set(),
+  retracted: Set<(Text, Text)> = Set(),  // A poll rejects any submission with this page.
+  gaps: List<Text> = [],  // Each listing that a withdrawal has left with no schedule.
   poll_answers: Map<Text, (Int, Text)> = Map(),  // A status and a body, in place of a store's own.
   agreed_moment: Text = "2027-03-01T14:00:00Z",
 }
@@ -53,6 +56,10 @@ pub fn FakeStores.drop_quirk(edit self, store: Str, quirk: Quirk) {
 
 pub fn FakeStores.answer_polls(edit self, store: Str, status: Int, body: Str) {
   @poll_answers[store] = (status, body)
+}
+
+pub fn FakeStores.retract_page(edit self, store: Str, text: Str) {
+  @retracted.add((store, codec.hex(sha256.sha256(text))))
 }
 
 pub fn FakeStores.approve_again(edit self, store: Str) { _ = @poll_answers.swap_remove(store) }
@@ -74,6 +81,19 @@ pub fn FakeStores.agree_on(edit self, moment: Str) { @agreed_moment = moment }
 pub fn FakeStores.will_publish(self) -> List<Text> {
   @schedules.map(((store, _), terms) => "{@sent(store, terms).language} at {store}").sorted()
 }
+
+// The first page and the territories of each schedule that a store has for this language.
+pub fn FakeStores.holds(self, store: Str, language: Str) -> List<Text> {
+  @schedules
+    .filter_map(((holder, _), terms) => {
+      if holder != store or @sent(holder, terms).language != language { return none }
+      (text, _) = @pages.get((holder, terms.pages[0])) else panic("it was uploaded")
+      "{text} in {terms.territories.join(" ")}"
+    })
+    .sorted()
+}
+
+pub fn FakeStores.listings_emptied(self) -> List<Text> { @gaps }
 
 fn FakeStores.sent(self, store: Text, terms: Terms) -> Sent {
   (@submissions.get((store, terms.submission)) else panic("it was submitted")).sent
@@ -101,6 +121,11 @@ pub FakeStores is Peers {
       }
       ["GET", "submissions", id] => {
         if @poll_answers.get(store) is some((status, body)) { return FakeResponse { status, body } }
+        if @submissions.get((store, id)) is some(submission)
+            and submission.sent.pages.any(hash => @retracted.has((store, hash))) {
+          return FakeResponse { body: state("rejected", "reason", `"a second look"`) }
+        }
+
         FakeResponse {
           body: @review(store, id, request.at) else return FakeResponse { status: 404 },
         }
@@ -117,7 +142,11 @@ pub FakeStores is Peers {
           return FakeResponse { status: 409 }
         }
 
-        _ = @schedules.swap_remove((store, id))
+        if @schedules.swap_remove((store, id)) is some(terms) {
+          language = copy @sent(store, terms).language
+          if @holds(store, language).is_empty() { @gaps.push("{language} at {store}") }
+        }
+
         @withdrawn.add((store, id))
         FakeResponse { status: 204 }
       }
@@ -136,6 +165,7 @@ fn FakeStores.schedule(edit self, store: Text, id: Text, request: PeerRequest) -
   expect @review(store, terms.submission, request.at)
     == state("approved", "pages", json.encode(terms.pages))
 
+  if @quirks.has((store, :fails_schedules)) { return FakeResponse { status: 500 } }
   if @withdrawn.has((store, id)) or @quirks.has((store, :refuses_schedules)) {
     return FakeResponse { status: 409 }
   }

@@ -5,6 +5,7 @@ import ./record { Booking, Record, Standing }
 
 pub type Ledger {
   bookings: Map<Text, Booking>,  // By id.
+  held_back: Set<Text> = Set(),  // The old orders whose replacement isn't saved yet.
   postponement: Text? = none,    // It holds the reason.
   is_closed: Bool = false,       // No more withdrawals will become owed.
 }
@@ -20,6 +21,7 @@ pub shared port Orders = Ledger {
   close,
   has_closed,
   owed,
+  note_saved,
   note_withdrawal,
   to_record,
 }
@@ -37,10 +39,20 @@ pub fn Ledger.add(edit self, booking: Booking) {
   @bookings[booking.id] = Booking { ..booking, standing: :pending }
 }
 
-// The store has confirmed this new order, so it counts, unless it has already been given up.
+// The store has confirmed this new order, so it takes the old one's place, unless it has already
+// been given up.
 pub fn Ledger.confirm(edit self, id: Text) {
-  edit booking = @bookings.get(id) else panic("the order is in the ledger")
-  if booking.standing is :pending { booking.standing = :scheduled }
+  confirmed = copy @bookings.get(id) else panic("the order is in the ledger")
+  if confirmed.standing is not :pending { return }
+
+  for other_id, edit booking in @bookings {
+    if other_id == id {
+      booking.standing = :scheduled
+    } else if booking.standing is :scheduled and booking.order.listing == confirmed.order.listing {
+      booking.standing = :unconfirmed("it was replaced, and the store hasn't been asked")
+      @held_back.add(other_id)
+    }
+  }
 }
 
 // This new order will never count. `found` has the last that was heard of it.
@@ -73,12 +85,19 @@ pub fn Ledger.lose(edit self, id: Text, has_other_terms: Bool) {
   changed.wake_all()
 }
 
-// The store has taken back the approval that this order rests on, so it stops counting.
-pub fn Ledger.retract(edit self, id: Text, why: Text) {
-  edit booking = @bookings.get(id) else panic("the order is in the ledger")
-  booking.retraction = why
-  if booking.standing is :pending | :scheduled {
-    booking.standing = :unconfirmed("the approval was taken back")
+// The store has taken back the approval that this order rests on. So it stops counting, and so does
+// any other order for the same pages at that store.
+pub fn Ledger.retract(edit self, retracted: Booking, why: Text) {
+  for id, edit booking in @bookings {
+    is_live = booking.standing is :pending | :scheduled
+    has_same_review = booking.order.listing == retracted.order.listing
+      and booking.order.pages == retracted.order.pages
+    if id == retracted.id or (is_live and has_same_review) {
+      booking.retraction = why
+      if is_live {
+        booking.standing = :unconfirmed("the approval was taken back")
+      }
+    }
   }
 
   changed.wake_all()
@@ -100,7 +119,18 @@ pub fn Ledger.has_closed(self) -> Bool { @is_closed }
 pub fn Ledger.owed(self, id: Text) -> Booking? {
   booking = try @bookings.get(id)
   if booking.standing is :withdrawn { return none }
-  if booking.standing is :unconfirmed(_) or @postponement is not none { booking } else { none }
+  if @postponement is not none { return booking }
+  if booking.standing is :unconfirmed(_) and not @held_back.has(id) { booking } else { none }
+}
+
+// An old order is only withdrawn once the record has stopped counting it. Otherwise the next
+// command could take it to be there still, and give up the new one.
+pub fn Ledger.note_saved(edit self, saved: Record) {
+  for booking in saved.bookings {
+    if booking.standing is not :scheduled { _ = @held_back.swap_remove(booking.id) }
+  }
+
+  changed.wake_all()
 }
 
 pub fn Ledger.note_withdrawal(edit self, id: Text, standing: Standing) {

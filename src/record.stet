@@ -1,7 +1,7 @@
 // What the stores have been told in one attempt at a release, and what was decided.
 import json { Json }
 import ./plan { Listing, Name, Plan, Store }
-import ./rules { CurrentPages, Order }
+import ./rules { CurrentPages, Order, PageList }
 
 // What's known of an order. Unless it's withdrawn, the store may publish.
 pub type Standing =
@@ -356,9 +356,14 @@ fn Record.shortfall_of(
 ) -> Shortfall? {
   booking = @bookings.first_where(held => @decision.keeps(held) and held.order.listing == listing)
     else return :not_scheduled
-  if current.get(listing.language) != some(booking.order.pages) { return :old_pages }
-  if not rules.has_whole_license(plan, booking.order) { return :fewer_territories }
+  if booking.shortfall(plan, current.get(listing.language)) is some(shortfall) { return shortfall }
   if unchecked_ids.has(booking.id) { :not_checked } else { none }
+}
+
+// Returns none if the order has its language's current pages and its store's whole license.
+pub fn Booking.shortfall(self, plan: Plan, current: PageList?) -> Shortfall? {
+  if current != some(@order.pages) { return :old_pages }
+  if rules.has_whole_license(plan, @order) { none } else { :fewer_territories }
 }
 
 // When the check of these orders is due, if it starts at `now`. That's in time to postpone before
