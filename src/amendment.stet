@@ -28,7 +28,7 @@ pub fn amend(release: Release) -> Outcome {
         () => {
           unchecked_ids = check(release, earlier)
           submitted = postpone_or_update(release, earlier, attempt_id)
-          if not Saves.went_well() { _ = save(release) }
+          save_replacements(release)
           Orders.close()
           (unchecked_ids, submitted)
         },
@@ -42,18 +42,22 @@ pub fn amend(release: Release) -> Outcome {
 
 // Returns the listings that it set out to update.
 fn postpone_or_update(release: Release, earlier: Record, attempt_id: Str) -> List<Listing> {
-  if release.reason_to_stop() is some(reason) {
-    timing.log("nothing is updated: {reason}")
-    return []
-  }
-
-  if reason_to_postpone(release) is some(reason) {
+  stop = release.reason_to_stop()
+  if stop is none and reason_to_postpone(release) is some(reason) {
     timing.log("postponing: {reason}")
     Orders.postpone(reason)
     return []
   }
 
-  update_all(release, earlier, attempt_id)
+  // Until now, an order that a killed amend left unanswered could keep it from postponing.
+  for booking in earlier.bookings {
+    if booking.standing is :pending { Orders.give_up(booking) }
+  }
+
+  save_replacements(release)
+  reason = stop else return update_all(release, earlier, attempt_id)
+  timing.log("nothing is updated: {reason}")
+  []
 }
 
 fn conclude(release: Release, unchecked_ids: Set<Text>, submitted: [Listing]) -> Outcome {
@@ -84,12 +88,12 @@ fn load_amendable(release: Release) -> Record {
 
 // ## The check
 
-// Asks once about each scheduled order and its review. Returns the ids of those that got no answer
-// to one or the other.
+// Asks once about each order that's scheduled or pending, and its review. Returns the ids of those
+// that got no answer to one or the other.
 fn check(release: Release, earlier: Record) -> Set<Text> {
   plan = release.plan
   stores = release.stores.without_retries()
-  asked = earlier.bookings.filter(booking => booking.standing is :scheduled)
+  asked = earlier.bookings.filter(booking => booking.standing is :pending | :scheduled)
   answers = timing.until(plan, record.check_by(plan, asked, Clock.now()), () => {
     plan_file.until_changed(() => {
       tasks.map(asked, booking => {
@@ -98,23 +102,35 @@ fn check(release: Release, earlier: Record) -> Set<Text> {
     })
   })
 
-  for booking in earlier.bookings {
-    if booking.standing is :pending { Orders.give_up(booking) }
+  var unchecked_ids = Set<Text>(), leftovers = List<Booking>()
+  for index, booking in asked {
+    (is_held, is_review_checked) = answers?.get(index) else (false, false)
+    if not is_held or not is_review_checked { unchecked_ids.add(booking.id) }
+    if is_held and booking.standing is :pending { leftovers.push(booking) }
   }
 
-  var unchecked_ids = Set<Text>()
-  for index, booking in asked {
-    if answers?.get(index) != some((true, true)) { unchecked_ids.add(booking.id) }
+  if not leftovers.is_empty() {
+    time_left = record.check_by(plan, asked, Clock.now()) - Clock.now()
+    tasks.uncanceled(time_left, () => staging.read_pages(release.folder, plan))
+    for booking in leftovers { adopt(plan, booking) }
   }
 
   unchecked_ids
 }
 
-// Returns whether the store answered.
+// A killed amend was sending this order, and its store has it. So it counts, if it's still wanted.
+fn adopt(plan: Plan, booking: Booking) {
+  if rules.has_agreed_terms(plan, booking.order)
+      and not is_up_to_date(plan, booking.order.listing) {
+    Orders.confirm(booking.id)
+  }
+}
+
+// Returns whether the store said that it has the order.
 fn check_order(release: Release, stores: Storefronts, booking: Booking) -> Bool {
   listing = booking.order.listing
   match stores.look_up(booking, release.plan) {
-    :settled(:scheduled) => {}
+    :settled(:scheduled) => return true
     :settled(standing) => {
       timing.log("{listing}: {standing.describe()}")
       Orders.lose(booking.id, has_other_terms: false)
@@ -123,13 +139,10 @@ fn check_order(release: Release, stores: Storefronts, booking: Booking) -> Bool 
       timing.log("{listing}: the store holds other terms than it was given")
       Orders.lose(booking.id, has_other_terms: true)
     }
-    :no_answer(reason) => {
-      timing.log("{listing}: the schedule couldn't be checked: {reason}")
-      return false
-    }
+    :no_answer(reason) => timing.log("{listing}: the schedule couldn't be checked: {reason}")
   }
 
-  true
+  false
 }
 
 // Returns whether the store answered.
@@ -214,9 +227,7 @@ fn watch_folder(release: Release, updates: [Update]) {
     if tasks.sleep(timing.pause(plan, next_closing)) is not :woke { return }
     if not plan_file.is_unchanged(plan) { return }
     staging.read_pages(release.folder, plan)
-
-    // An old order's withdrawal may be waiting for a save that failed.
-    if not Saves.went_well() { _ = save(release) }
+    save_replacements(release)
   }
 }
 
@@ -340,7 +351,7 @@ fn withdraw_when_owed(release: Release, id: Text) {
 // ## Saving
 
 // How many saves have been asked for, how many of those the last one covered, and how it went.
-type Tally { asked: Int = 0, covered: Int = 0, is_saved: Bool = true }
+type Tally { asked: Int = 0, covered: Int = 0, is_saved: Bool = false }
 
 shared port Saves = Tally { ask, start_unless_covered, finish, went_well }
 shared port SaveTurns = semaphore.Semaphore
@@ -378,4 +389,9 @@ fn save(release: Release) -> Bool {
       false
     }
   })
+}
+
+// Saves the record if an old order's withdrawal is waiting for that, as after a save that failed.
+fn save_replacements(release: Release) {
+  if Orders.is_holding_back() { _ = save(release) }
 }

@@ -21,6 +21,7 @@ pub shared port Orders = Ledger {
   close,
   has_closed,
   owed,
+  is_holding_back,
   note_saved,
   note_withdrawal,
   to_record,
@@ -81,7 +82,7 @@ pub fn Ledger.counting(self, listing: Listing) -> Booking? {
 pub fn Ledger.lose(edit self, id: Text, has_other_terms: Bool) {
   edit booking = @bookings.get(id) else panic("the order is in the ledger")
   if has_other_terms { booking.has_other_terms = true }
-  if booking.standing is :scheduled { booking.standing = record.absent }
+  if booking.standing is :pending | :scheduled { booking.standing = record.absent }
   changed.wake_all()
 }
 
@@ -122,6 +123,8 @@ pub fn Ledger.owed(self, id: Text) -> Booking? {
   if @postponement is not none { return booking }
   if booking.standing is :unconfirmed(_) and not @held_back.has(id) { booking } else { none }
 }
+
+pub fn Ledger.is_holding_back(self) -> Bool { not @held_back.is_empty() }
 
 // An old order is only withdrawn once the record has stopped counting it. Otherwise the next
 // command could take it to be there still, and give up the new one.

@@ -2931,3 +2931,117 @@ test "no other command can overlap an amend" {
     expect Peers.holds("hondana", "ja") == new_ja
   })
 }
+
+// ## Amending: after a kill
+
+// Kills an amend that has sent its new order for ja, and hasn't heard back.
+fn kill_amend_with_order_out(has_arrived: Bool) {
+  process = start_held_up_amend()
+  if has_arrived {
+    Peers.drop_quirk("hondana", :fails_schedules)
+    Holdup.acts_late.start("hondana")
+    wait(10m)
+  }
+
+  process.signal(:kill)
+  mend("hondana")
+  expect Peers.holds("hondana", "ja") == if has_arrived { new_ja + old_ja } else { old_ja }
+}
+
+test "after a kill, run refuses, and the next amend finishes the job" {
+  has_arrived = each(true, false)
+  with_corrected_page(() => {
+    kill_amend_with_order_out(has_arrived)
+    since = checkpoint()
+    refused = run_command("run ch")
+    expect refused.exit_code == 2 and refused.stderr.contains("Finish it with amend")
+    expect since.outgoing_calls("").is_empty()
+
+    expect run_command("amend ch").exit_code == 0 and Peers.holds("hondana", "ja") == new_ja
+    expect since.outgoing_calls("PUT").size == if has_arrived { 0 } else { 1 }
+    expect Peers.listings_emptied().is_empty() and run_command("run ch").exit_code == 0
+  })
+}
+
+test "after a kill, withdraw takes down old and new orders alike" {
+  with_corrected_page(() => {
+    kill_amend_with_order_out(has_arrived: true)
+    expect run_command("withdraw ch").exit_code == 0 and Peers.will_publish().is_empty()
+  })
+}
+
+test "an order that arrived before the kill counts, even once its review has closed" {
+  is_past_cutoff = each(false, true)
+  with_corrected_page(() => {
+    kill_amend_with_order_out(has_arrived: true)
+    wait_until(if is_past_cutoff { "12:01:00" } else { "11:58:00" })
+    amended = run_command("amend ch")
+    expect shortfalls(amended) == [] and amended.exit_code == if is_past_cutoff { 3 } else { 0 }
+    expect Peers.holds("hondana", "ja") == if is_past_cutoff { new_ja + old_ja } else { new_ja }
+  })
+}
+
+test "an order that a kill left is withdrawn if it's no longer approved or wanted" {
+  is_put_back = each(true, false)
+  with_corrected_page(() => {
+    kill_amend_with_order_out(has_arrived: true)
+    if is_put_back {
+      write_file("ch/ja/1.png", "page ja/1")
+    } else {
+      Peers.retract_page("hondana", "corrected")
+    }
+
+    since = checkpoint()
+    expect run_command("amend ch").exit_code == if is_put_back { 0 } else { 5 }
+    expect Peers.holds("hondana", "ja") == old_ja and since.outgoing_calls("PUT").is_empty()
+  })
+}
+
+test "an order that a kill left is replaced if its store doesn't answer the check" {
+  with_corrected_page(() => {
+    kill_amend_with_order_out(has_arrived: true)
+    set_peer("hondana", :down)
+    process = start_command("amend ch")
+    wait(1m)
+    set_peer("hondana", :ok)
+    expect finish(process).exit_code == 0 and Peers.holds("hondana", "ja") == new_ja
+    expect Peers.listings_emptied().is_empty()
+  })
+}
+
+// Kills an amend whose order has reached panels, unknown to the record.
+fn kill_amend_as_panels_joins() {
+  Holdup.acts_late.start("panels")
+  process = start_command("amend ch")
+  wait(11m)
+  process.signal(:kill)
+  set_peer("panels", :ok)
+  expect Peers.will_publish() == everything
+}
+
+test "an order that a kill left outside the license is withdrawn" {
+  with_panels_left_out(() => {
+    kill_amend_as_panels_joins()
+    edit_release(`{"en": ["US"]}`, `{"en": ["FR"]}`)
+    wait_until("13:25:00")
+    expect run_command("amend ch").exit_code == 5 and Peers.will_publish() == all_but_panels
+  })
+}
+
+test "past the cutoff of an order that a kill left, neither withdraw nor amend postpones" {
+  with_panels_left_out(() => {
+    kill_amend_as_panels_joins()
+    Peers.drop_schedules("inkwell")
+    edit_release(`"30m"`, `"3h"`)
+    edit_release(`"2h"`, `"1h"`)
+    edit_record("12:00:00", "13:00:00")  // So only the cutoff at panels has passed.
+    refused = run_command("withdraw ch")
+    expect refused.exit_code == 2 and refused.stderr.contains("en at panels was")
+
+    Holdup.error.start("panels")
+    Peers.add_quirk("inkwell", :refuses_schedules)
+    amended = run_command("amend ch")
+    expect amended.exit_code == 3 and amended.stdout.starts_with("tide-42 is incomplete")
+    expect Peers.will_publish() == ["en at panels", "ja at hondana"]
+  })
+}

@@ -245,12 +245,14 @@ pub fn Record.first_missed_cutoff(self, plan: Plan, now: Moment) -> read Booking
 
   claim if @decision is :go | :incomplete(_) {
     (result is none) == every booking in @bookings {
-      if booking.standing is :scheduled { not is_past_cutoff(plan, booking, now) }
+      if booking.standing is :pending | :scheduled { not is_past_cutoff(plan, booking, now) }
     }
   }
 
   @bookings.first_where(booking => {
-    now > booking.cutoff_in(plan) and (@decision is :undecided or @decision.keeps(booking))
+    is_meant = @decision is :undecided
+      or (@decision.is_going_on() and booking.standing is :pending | :scheduled)
+    is_meant and now > booking.cutoff_in(plan)
   })
 }
 

@@ -352,6 +352,13 @@ fn Release.resume(self, earlier: Record) -> Outcome {
     :undecided => @recover(earlier)
     :postpone(_) => @carry_out(earlier)
     :go | :incomplete(_) => {
+      if earlier.bookings.any(booking => booking.standing is :pending) {
+        fail Refused {
+          message: "an amend was cut short, and stores may have new orders as well as old ones. "
+            + "Finish it with amend, or withdraw",
+        }
+      }
+
       if not earlier.fits(@plan, pages.readable(@folder, @plan)) {
         fail Refused {
           message: "release.json or the pages have changed, and the stores will still publish what "
