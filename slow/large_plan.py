@@ -1,5 +1,6 @@
 #!/usr/bin/env python3
-# Releases 12 languages in 200 territories at each of 120 stores, which takes over a minute.
+# Releases 12 languages in 200 territories at each of 120 stores, and then amends every order.
+# That takes a few minutes.
 #
 #     stet build && python3 slow/large_plan.py tmp/main
 import datetime
@@ -49,6 +50,13 @@ with tempfile.TemporaryDirectory() as path:
         (folder / f"{language}.png").write_text(language)
 
     run = subprocess.run([sys.argv[1], "run", path], capture_output=True, text=True, timeout=500)
+    assert run.stdout.startswith("worldwide goes ahead"), run.stdout[:100]
+    assert run.returncode == 0 and len(stores.schedules) == len(names) * len(languages)
 
-assert run.stdout.startswith("worldwide goes ahead"), run.stdout[:100]
-assert run.returncode == 0 and len(stores.schedules) == len(names) * len(languages)
+    old_orders = set(stores.schedules)
+    for language in languages:
+        (folder / f"{language}.png").write_text(f"{language}, corrected")
+
+    run = subprocess.run([sys.argv[1], "amend", path], capture_output=True, text=True, timeout=500)
+    assert run.returncode == 0 and "couldn't be checked" not in run.stderr, run.stdout[-500:]
+    assert len(stores.schedules) == len(old_orders) and old_orders.isdisjoint(stores.schedules)

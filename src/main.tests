@@ -3045,3 +3045,153 @@ test "past the cutoff of an order that a kill left, neither withdraw nor amend p
     expect Peers.will_publish() == ["en at panels", "ja at hondana"]
   })
 }
+
+// ## Amending: failures at any point
+
+// Each listing of the sample release, with its territories.
+const licenses: List<(Text, Text, Text)> = [
+  ("hondana", "ja", "JP"),
+  ("inkwell", "en", "US FR"),
+  ("inkwell", "fr", "FR"),
+  ("panels", "en", "US"),
+]
+
+// Compares what an amend reported with the very orders that the stores hold.
+fn expect_amend_truthful(amended: CommandResult) {
+  if amended.stdout == "" { return }
+  expect (amended.exit_code == 3) == amended.stdout.contains("may publish")
+  expect amended.exit_code != 0 or shortfalls(amended) == []
+  for (store, language, territories) in licenses {
+    listing = "{language} at {store}"
+    held = Peers.holds(store, language)
+    page = read_file("ch/{language}/1.png") else panic("it was written")
+    if not shortfalls(amended).any(row => row.starts_with(listing)) {
+      expect held.has("{page} in {territories}")
+    }
+
+    if not amended.stdout.contains("{listing} may publish") {
+      expect held.size <= if shortfalls(amended).has("{listing} not scheduled") { 0 } else { 1 }
+    }
+  }
+}
+
+// Leaves a correction of en approved, so that a simulation spends its faults on what follows.
+fn with_correction_approved(story: fn()) {
+  with_release_out(() => {
+    write_file("ch/en/1.png", "corrected")
+    process = start_command("amend ch")
+    wait(1m)
+    process.signal(:kill)
+    wait(30m)
+    story()
+  })
+}
+
+test "whatever fails in an amend, no listing loses its order, and the next one finishes the job" {
+  set_time_limit(120s)
+  with_correction_approved(() => {
+    expect_amend_truthful(simulate(() => run_command("amend ch")))
+    expect Peers.listings_emptied().is_empty()
+
+    had_time = time_now() < "12:45"
+    amended = run_command("amend ch")
+    expect_amend_truthful(amended)
+    expect amended.stdout.starts_with("tide-42 goes ahead") and Peers.listings_emptied().is_empty()
+    if had_time { expect amended.exit_code == 0 }
+  })
+}
+
+test "whatever fails in an amend, withdraw then finds every order" {
+  set_time_limit(120s)
+  with_correction_approved(() => {
+    _ = simulate(() => run_command("amend ch"))
+    had_time = time_now() < "11:55"
+    withdrawal = run_command("withdraw ch --force")
+    expect_truthful(withdrawal)
+    if had_time {
+      expect withdrawal.exit_code == 0 and Peers.will_publish().is_empty()
+    }
+  })
+}
+
+test "whatever fails as amend postpones, no store is forgotten" {
+  set_time_limit(120s)
+  with_release_out(() => {
+    Peers.drop_schedules("hondana")
+    expect_amend_truthful(simulate(() => run_command("amend ch")))
+    withdrawal = run_command("withdraw ch --force")
+    expect withdrawal.stdout.contains("is postponed")
+    expect_truthful(withdrawal)
+  })
+}
+
+type Language = ja | en | fr
+
+type AmendStep =
+  | amend(Patience, Stop)
+  | run(Stop)
+  | hold_up(StoreIndex, Holdup)
+  | misbehave(StoreIndex, Habits)
+  | mend(StoreIndex)
+  | redraw(Language, is_put_back: Bool)
+  | drop_orders(StoreIndex)
+  | pause(Patience)
+
+type AmendSteps = List<AmendStep> where it.size <= 7
+
+fn run_for(command: Str, patience: Duration, stop: Stop) -> CommandResult {
+  process = start_command(command)
+  if process.wait_for_exit(patience) is none {
+    process.signal(if stop is :kill { :kill } else { :int })
+  }
+
+  run = finish(process)
+  wait(2s)  // A store may act on a call after it has answered.
+  run
+}
+
+test "after any amends, kills and outages, each report is true and no listing has been emptied" (
+  steps: AmendSteps,
+) {
+  set_time_limit(120s)
+  with_correction_approved(() => {
+    var droppers = Set<Text>()
+    for number, step in steps {
+      match step {
+        :amend(patience, stop) => {
+          expect_amend_truthful(run_for("amend ch", 1s + 1m * patience, stop))
+        }
+        :run(stop) => { _ = run_for("run ch", 1s, stop) }
+        :hold_up(index, holdup) => holdup.start(sample.store_names[index])
+        :misbehave(index, habits) => habits.start(sample.store_names[index])
+        :mend(index) => mend(sample.store_names[index])
+        :redraw(language, is_put_back) => {
+          page = "{language.name}/1"
+          write_file("ch/{page}.png", if is_put_back { "page {page}" } else { "draft {number}" })
+        }
+        :drop_orders(index) => {
+          Peers.drop_schedules(sample.store_names[index])
+          droppers.add(sample.store_names[index])
+        }
+        :pause(patience) => wait(1m * patience)
+      }
+
+      // Only the loss of a required language can postpone it.
+      if read_file("ch/state/record.json")?.contains("postpone") == true {
+        expect droppers.has("hondana") or (droppers.has("inkwell") and droppers.has("panels"))
+        return
+      }
+
+      expect Peers.listings_emptied().all(listing => droppers.any(name => listing.ends_with(name)))
+    }
+
+    // No order has been forgotten, so while there's time they can all be put right.
+    for name in sample.store_names { mend(name) }
+    has_time = time_now() < "10:55"
+    amended = run_command("amend ch")
+    expect_amend_truthful(amended)
+    if has_time {
+      expect amended.exit_code == 0 or (amended.exit_code == 1 and droppers.size > 0)
+    }
+  })
+}

@@ -1,6 +1,7 @@
 #!/usr/bin/env python3
 # Runs the built program, $PROGRAM, against stand-in stores on $PORT, with real sockets and signals.
 import datetime
+import hashlib
 import json
 import os
 import pathlib
@@ -121,6 +122,32 @@ def a_new_date_withdraws_a_large_release():
     expect_exit(0, "withdraw", "moved")
 
 
+def a_large_release_is_amended_after_a_kill():
+    write_release("amended", store_count=40, language_count=12, page_count=30, page_size=20_000)
+    expect_exit(0, "run", "amended")
+    old_orders = set(stores.schedules)
+    for language in range(12):
+        pathlib.Path(f"amended/l{language}-0.png").write_text("corrected")
+
+    stores.broken.add("s1")
+    process = subprocess.Popen([PROGRAM, "amend", "amended"])
+    try:
+        wait_until(lambda: len(set(stores.schedules.copy()) - old_orders) == 80)
+    finally:
+        process.kill()
+        process.wait()
+
+    stores.broken.clear()
+    report = expect_exit(0, "amend", "amended")
+    assert len(stores.schedules) == 80 and old_orders.isdisjoint(stores.schedules)
+    corrected = hashlib.sha256(b"corrected").hexdigest()
+    assert all(terms["pages"][0] == corrected for terms in stores.schedules.values())
+    assert expect_exit(0, "run", "amended") == report
+
+    expect_exit(0, "withdraw", "amended")
+    assert not stores.schedules
+
+
 def the_exit_code_outlasts_a_lost_report():
     write_release("unread", store_count=2, language_count=2, page_count=2, page_size=100)
     reader, closed_pipe = os.pipe()
@@ -134,4 +161,5 @@ def the_exit_code_outlasts_a_lost_report():
 the_exit_code_outlasts_a_lost_report()
 a_large_release_goes_ahead_and_is_withdrawn()
 a_new_date_withdraws_a_large_release()
+a_large_release_is_amended_after_a_kill()
 a_signal_withdraws_what_it_can()
