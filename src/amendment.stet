@@ -2,6 +2,7 @@
 import semaphore
 import tasks
 import uuid
+import ./journal
 import ./ledger { Orders }
 import ./pages
 import ./plan { Edition, Listing, Plan, Store }
@@ -14,30 +15,82 @@ import ./staging { Board, Job }
 import ./storefront { Storefronts }
 import ./timing
 
+// During this call, the store said that it has the order with this id, on that order's terms.
+spec fn store_confirmed(id: Text) -> Bool {
+  (any Storefronts.schedule(_, sent) returned :settled(:scheduled) { sent.id == id })
+    or any Storefronts.look_up(_, asked) returned :settled(:scheduled) { asked.id == id }
+}
+
 pub fn amend(release: Release) -> Outcome {
-  plan = release.plan
+  // A refusal has changed nothing.
+  claim if fails {
+    journal.save never called
+      and Storefronts.schedule never called
+      and Storefronts.withdraw never called
+  }
+
+  // What's claimed of `see_through` covers every call to a store. It starts from the saved record.
+  claim never uses network except [see_through]
+  claim before see_through(given, earlier) {
+    given.plan == release.plan and journal.load(_) returned some(earlier)
+  }
+
   earlier = load_amendable(release)
-  attempt_id = "{uuid.v4(Random.bytes(16))}"
-  ids = earlier.bookings.map(booking => booking.id)
-    + plan.listings().map(listing => record.id_for(listing, attempt_id))
+  with Orders = ledger.open(earlier), Board = staging.begin(release.plan) {
+    with Saves = Tally {}, SaveTurns = semaphore.Semaphore.new(1) { see_through(release, earlier) }
+  }
+}
 
-  with Orders = ledger.open(earlier), Board = staging.begin(plan) {
-    with Saves = Tally {}, SaveTurns = semaphore.Semaphore.new(1) {
-      // Each order has a task of its own for its withdrawal, so that retries hold nothing else up.
-      ((unchecked_ids, submitted), _) = tasks.all(
-        () => {
-          unchecked_ids = check(release, earlier)
-          submitted = postpone_or_update(release, earlier, attempt_id)
-          save_replacements(release)
-          Orders.close()
-          (unchecked_ids, submitted)
-        },
-        () => tasks.map(ids, id => withdraw_when_owed(release, id)),
-      )
+fn see_through(release: Release, earlier: Record) -> Outcome {
+  // An order only counts, and so only replaces another, on its store's word.
+  claim before Orders.confirm(id) { store_confirmed(id) }
 
-      conclude(release, unchecked_ids, submitted)
+  // It withdraws only what the ledger says is owed, or a new order that's held on other terms.
+  claim before Storefronts.withdraw(_, booking) {
+    booking.standing is :pending or any Orders.owed(_) returned some(owed) { owed == booking }
+  }
+
+  // An order is only lost on its store's word.
+  claim before Orders.lose(id, _) {
+    any Storefronts.look_up(_, asked) returned answer {
+      asked.id == id and answer is :other_terms | :settled(:unconfirmed(_))
     }
   }
+
+  claim before Orders.retract(booking, _) {
+    any staging.verdict_on(_, asked) returned :taken_back(_) { asked.id == booking.id }
+  }
+
+  // It postpones only for want of a required language, and if it found no cutoff missed.
+  claim before Orders.postpone(_) {
+    any Record.first_missed_cutoff(checked, plan, _) returned none {
+      checked.decision is :incomplete(_) and plan == release.plan
+    }
+  }
+
+  // Every order is sent by an update, which goes by its own listing's cutoff.
+  claim never uses Storefronts.schedule except [Update.perform]
+  claim before Update.perform(update, given) {
+    given.plan == release.plan and update.has_own_cutoff(release.plan, earlier)
+  }
+
+  attempt_id = "{uuid.v4(Random.bytes(16))}"
+  ids = earlier.bookings.map(booking => booking.id)
+    + release.plan.listings().map(listing => record.id_for(listing, attempt_id))
+
+  // Each order has a task of its own for its withdrawal, so that retries hold nothing else up.
+  ((unchecked_ids, submitted), _) = tasks.all(
+    () => {
+      unchecked_ids = check(release, earlier)
+      submitted = postpone_or_update(release, earlier, attempt_id)
+      save_replacements(release)
+      Orders.close()
+      (unchecked_ids, submitted)
+    },
+    () => tasks.map(ids, id => withdraw_when_owed(release, id)),
+  )
+
+  conclude(release, unchecked_ids, submitted)
 }
 
 // Returns the listings that it set out to update.
@@ -89,33 +142,42 @@ fn load_amendable(release: Release) -> Record {
 // ## The check
 
 // Asks once about each order that's scheduled or pending, and its review. Returns the ids of those
-// that got no answer to one or the other.
+// that the store didn't vouch for, which are either lost by then or not checked.
 fn check(release: Release, earlier: Record) -> Set<Text> {
+  claim before Orders.confirm(id) { store_confirmed(id) }
+
   plan = release.plan
   stores = release.stores.without_retries()
   asked = earlier.bookings.filter(booking => booking.standing is :pending | :scheduled)
-  answers = timing.until(plan, record.check_by(plan, asked, Clock.now()), () => {
-    plan_file.until_changed(() => {
-      tasks.map(asked, booking => {
-        tasks.all(() => check_order(release, stores, booking), () => check_review(stores, booking))
-      })
-    })
-  })
+  findings = timing.until(plan, record.check_by(plan, asked, Clock.now()), () => {
+    plan_file.until_changed(() => tasks.map(asked, booking => ask_about(release, stores, booking)))
+  }) else []
 
-  var unchecked_ids = Set<Text>(), leftovers = List<Booking>()
-  for index, booking in asked {
-    (is_held, is_review_checked) = answers?.get(index) else (false, false)
-    if not is_held or not is_review_checked { unchecked_ids.add(booking.id) }
-    if is_held and booking.standing is :pending { leftovers.push(booking) }
-  }
-
-  if not leftovers.is_empty() {
+  if findings.any(finding => finding.is_leftover()) {
     time_left = record.check_by(plan, asked, Clock.now()) - Clock.now()
     tasks.uncanceled(time_left, () => staging.read_pages(release.folder, plan))
-    for booking in leftovers { adopt(plan, booking) }
+  }
+
+  var unchecked_ids = Set.of(asked.map(booking => booking.id))
+  for finding in findings {
+    if finding.is_leftover() { adopt(plan, finding.booking) }
+    if finding.is_held and finding.is_approved { _ = unchecked_ids.swap_remove(finding.booking.id) }
   }
 
   unchecked_ids
+}
+
+// What a store has vouched for. Neither is true of a call that got no answer.
+data Finding { booking: Booking, is_held: Bool, is_approved: Bool }
+
+fn Finding.is_leftover(self) -> Bool { @is_held and @booking.standing is :pending }
+
+fn ask_about(release: Release, stores: Storefronts, booking: Booking) -> Finding {
+  claim if result.is_held { store_confirmed(result.booking.id) }
+
+  (is_held, is_approved) =
+    tasks.all(() => check_order(release, stores, booking), () => check_review(stores, booking))
+  Finding { booking, is_held, is_approved }
 }
 
 // A killed amend was sending this order, and its store has it. So it counts, if it's still wanted.
@@ -128,6 +190,8 @@ fn adopt(plan: Plan, booking: Booking) {
 
 // Returns whether the store said that it has the order.
 fn check_order(release: Release, stores: Storefronts, booking: Booking) -> Bool {
+  claim if result { store_confirmed(booking.id) }
+
   listing = booking.order.listing
   match stores.look_up(booking, release.plan) {
     :settled(:scheduled) => return true
@@ -145,11 +209,11 @@ fn check_order(release: Release, stores: Storefronts, booking: Booking) -> Bool 
   false
 }
 
-// Returns whether the store answered.
+// Returns whether the store said that it still approves the order's pages.
 fn check_review(stores: Storefronts, booking: Booking) -> Bool {
   verdict = staging.verdict_on(stores, booking)
   if verdict is :taken_back(why) { retract(booking, why) }
-  verdict is not :no_answer
+  verdict is :still_approved
 }
 
 fn retract(booking: Booking, why: Text) {
@@ -172,6 +236,17 @@ data Update { store: Store, edition: Edition, cutoff: Moment, order_id: Text }
 
 fn Update.listing(self) -> Listing { Listing { store: @store.name, language: @edition.language } }
 
+// Its cutoff is no later than its store's in the plan, or than that of any order it had there.
+spec fn Update.has_own_cutoff(self, plan: Plan, earlier: Record) -> Bool {
+  plan.stores.has(@store)
+    and @cutoff <= plan.release_at - @store.cutoff.duration
+    and every booking in earlier.bookings {
+      if booking.order.listing.language == @edition.language and booking.is_at(@store) {
+        @cutoff <= booking.cutoff
+      }
+    }
+}
+
 fn Update.confirm_by(self, plan: Plan) -> Moment { @cutoff - plan.margin.duration }
 
 fn Update.review_closes(self, plan: Plan) -> Moment { @confirm_by(plan) - plan.margin.duration }
@@ -193,6 +268,8 @@ fn update_all(release: Release, earlier: Record, attempt_id: Str) -> List<Listin
 }
 
 fn updates_due(plan: Plan, earlier: Record, attempt_id: Str) -> List<Update> {
+  claim every update in result { update.has_own_cutoff(plan, earlier) }
+
   var updates = List<Update>()
   for store in plan.stores {
     for edition in plan.editions {
@@ -232,6 +309,28 @@ fn watch_folder(release: Release, updates: [Update]) {
 }
 
 fn Update.perform(self, release: Release) {
+  // An order is for the agreed moment and its store's own territories, in the plan that
+  // release.json has to give before each try. No try is later than a margin before the cutoff.
+  claim before Storefronts.schedule(_, booking, checked, send_by) {
+    rules.is_agreed(release.plan, booking.order)
+      and checked == release.plan
+      and send_by == some(@cutoff - release.plan.margin.duration)
+  }
+
+  // Its own store approved exactly its pages, and then the files were found to be those pages.
+  claim before Storefronts.schedule(_, booking) {
+    booking.order.listing == @listing()
+      and Update.is_approved(self, _, booking.order.pages) returned true
+      and pages.are_still(_, @edition, booking.order.pages) returned true
+  }
+
+  // It's in the ledger, and that has since been saved.
+  claim before Storefronts.schedule(_, booking) {
+    Orders.add(booking) called and after Orders.add(_) returned _ { save(_) returned true }
+  }
+
+  claim Orders.add.calls.size <= 1
+
   plan = release.plan
   some(some(approval)) =
     timing.until(plan, @review_closes(plan), () => @await_approval(release)) else return
@@ -271,8 +370,10 @@ fn Update.await_approval(self, release: Release) -> Approval? {
 
 // Polls the review of these pages, and does what the store is waiting for.
 fn Update.is_approved(self, release: Release, page_list: PageList) -> Bool {
+  claim if result { staging.said_approved(@listing(), page_list) }
+
   // If only the license has grown, the old order stands or falls with this same review.
-  if Orders.counting(@listing()) is some(held) and held.order.pages == page_list {
+  if Orders.counting(@listing()) is some(held) and held.rests_on(@listing(), page_list) {
     verdict = staging.verdict_on(release.stores, held)
     :taken_back(why) = verdict else return verdict is :still_approved
     retract(held, why)

@@ -9,6 +9,33 @@ pub type Ledger {
   postponement: Text? = none,    // It holds the reason.
   is_closed: Bool = false,       // No more withdrawals will become owed.
 }
+  // No order is dropped or altered, and none counts again once it has been given up or lost.
+  claim every method {
+    every id, earlier in old @bookings {
+      @bookings.get(id) is some(later)
+        and later.id == earlier.id
+        and later.order == earlier.order
+        and if later.standing is :pending | :scheduled { earlier.standing is :pending | :scheduled }
+    }
+  }
+
+  // Short of a postponement, an order that isn't lost only stops counting in favor of another.
+  claim every method except [lose, retract] {
+    @postponement is not none or every _, earlier in old @bookings {
+      if earlier.standing is :scheduled {
+        any _, later in @bookings {
+          later.standing is :scheduled and later.order.listing == earlier.order.listing
+        }
+      }
+    }
+  }
+
+  // Only `confirm` makes an order count.
+  claim every method except [confirm] {
+    every id, later in @bookings {
+      if later.standing is :scheduled { (old @bookings).get(id)?.standing == some(:scheduled) }
+    }
+  }
 
 pub shared port Orders = Ledger {
   add,
@@ -71,6 +98,10 @@ pub fn Ledger.give_up(edit self, found: Booking) {
 
 // Returns the order that counts for this listing.
 pub fn Ledger.counting(self, listing: Listing) -> Booking? {
+  claim if result is some(held) {
+    held.standing is :scheduled and held.order.listing == listing
+  }
+
   for _, booking in @bookings {
     if booking.standing is :scheduled and booking.order.listing == listing { return booking }
   }
@@ -91,8 +122,7 @@ pub fn Ledger.lose(edit self, id: Text, has_other_terms: Bool) {
 pub fn Ledger.retract(edit self, retracted: Booking, why: Text) {
   for id, edit booking in @bookings {
     is_live = booking.standing is :pending | :scheduled
-    has_same_review = booking.order.listing == retracted.order.listing
-      and booking.order.pages == retracted.order.pages
+    has_same_review = booking.rests_on(retracted.order.listing, retracted.order.pages)
     if id == retracted.id or (is_live and has_same_review) {
       booking.retraction = why
       if is_live {
@@ -118,6 +148,12 @@ pub fn Ledger.has_closed(self) -> Bool { @is_closed }
 
 // Returns the order with this id, if it's to be withdrawn now.
 pub fn Ledger.owed(self, id: Text) -> Booking? {
+  // Short of a postponement, that's never one that counts.
+  claim if result is some(booking) {
+    @bookings.get(id) == some(booking)
+      and (@postponement is not none or booking.standing is :unconfirmed(_))
+  }
+
   booking = try @bookings.get(id)
   if booking.standing is :withdrawn { return none }
   if @postponement is not none { return booking }
@@ -138,10 +174,17 @@ pub fn Ledger.note_saved(edit self, saved: Record) {
 
 pub fn Ledger.note_withdrawal(edit self, id: Text, standing: Standing) {
   edit booking = @bookings.get(id) else panic("the order is in the ledger")
+  if standing is :pending | :scheduled
+      or (booking.standing is :scheduled and @postponement is none) {
+    panic("only an order that was owed a withdrawal has been asked for one")
+  }
+
   booking.standing = standing
 }
 
 pub fn Ledger.to_record(self, plan: Plan) -> Record {
+  claim every _, booking in @bookings { result.bookings.has(booking) }
+
   // New orders come in no particular order, and the report follows the record.
   var places = Map<Listing, Int>()
   for place, listing in plan.listings() { places[listing] = place }

@@ -35,7 +35,12 @@ pub data Booking {
 // Whatever the store says from now on, this order doesn't count toward a release.
 pub fn Booking.is_ruled_out(self) -> Bool { @has_other_terms or @retraction is not none }
 
-fn Booking.is_at(self, store: Store) -> Bool {
+// Whether the review of these pages for this listing is the one that the order relies on.
+pub fn Booking.rests_on(self, listing: Listing, pages: PageList) -> Bool {
+  @order.listing == listing and @order.pages == pages
+}
+
+pub fn Booking.is_at(self, store: Store) -> Bool {
   store.name == @order.listing.store and store.url.text() == @url
 }
 
@@ -187,6 +192,14 @@ pub fn Record.fits(self, plan: Plan, current: CurrentPages) -> Bool {
     result == (is_whole(plan, @bookings) and has_pages(current, @bookings))
   }
 
+  claim if result {
+    has_pages(current, @bookings) and every booking in @bookings {
+      if booking.standing is :scheduled {
+        rules.is_agreed(plan, booking.order) and booking.retraction is none
+      }
+    }
+  }
+
   orders = @scheduled_orders()
   orders.all(order => rules.still_holds(plan, current, order))
     and @bookings.all(booking => booking.standing is not :scheduled or booking.retraction is none)
@@ -196,6 +209,11 @@ pub fn Record.fits(self, plan: Plan, current: CurrentPages) -> Bool {
 
 // The record of a release that goes on with these bookings, whether or not they make it whole.
 pub fn going_on(plan: Plan, take bookings: List<Booking>) -> Record {
+  claim result.bookings == old bookings and result.decision is :go | :incomplete(_)
+  claim (result.decision is :go) == every edition in plan.editions {
+    if edition.required { has_store_for(result.bookings, edition.language) }
+  }
+
   var latest = Record { chapter: plan.chapter, bookings }
   missing = rules.missing_languages(plan, latest.scheduled_orders())
   latest.decision = if missing.is_empty() { :go } else { :incomplete(missing) }
@@ -299,6 +317,19 @@ pub fn Record.could_split(self, plan: Plan, now: Moment) -> Bool {
 
 // Returns the change to the plan that only a withdrawal and a new run can follow, if there is one.
 pub fn Record.obstacle_to_amending(self, plan: Plan) -> Text? {
+  claim (result is none)
+    == ((every booking in @bookings {
+      booking.order.publish_at == plan.release_at
+        and if booking.standing is :scheduled {
+          rules.is_agreed(plan, booking.order) and any store in plan.stores { booking.is_at(store) }
+        }
+    })
+      and every edition in plan.editions {
+        if edition.required {
+          any booking in @bookings { booking.order.listing.language == edition.language }
+        }
+      })
+
   for booking in @bookings {
     order = booking.order
     if order.publish_at != plan.release_at { return "release_at has changed" }
@@ -319,6 +350,13 @@ pub fn Record.obstacle_to_amending(self, plan: Plan) -> Text? {
 
 // The cutoff that a new order for this language goes by. A correction only brings it forward.
 pub fn Record.cutoff_for(self, plan: Plan, store: Store, language: Name) -> Moment {
+  claim result <= plan.release_at - store.cutoff.duration
+  claim every booking in @bookings {
+    if booking.order.listing.language == language and booking.is_at(store) {
+      result <= booking.cutoff
+    }
+  }
+
   var earliest = plan.cutoff_of(store)
   for booking in @bookings {
     if booking.order.listing.language == language and booking.is_at(store) {
@@ -344,6 +382,19 @@ pub fn Record.shortfalls(
   current: CurrentPages,
   unchecked_ids: Set<Text>,
 ) -> List<(Listing, Shortfall)> {
+  // Nothing is listed only if every listing has a checked order that's all that it should be.
+  claim if result.is_empty() {
+    every listing in plan.listings() {
+      any booking in @bookings {
+        booking.order.listing == listing
+          and booking.standing is :scheduled
+          and current.get(listing.language) == some(booking.order.pages)
+          and rules.names_whole_license(plan, booking.order)
+          and not unchecked_ids.has(booking.id)
+      }
+    }
+  }
+
   plan.listings().filter_map(listing => {
     (listing, try @shortfall_of(listing, plan, current, unchecked_ids))
   })

@@ -113,8 +113,18 @@ pub fn has_agreed_terms(plan: Plan, order: Order) -> Bool {
   })
 }
 
-// Whether the order names every territory in its store's license.
+// The order names every territory in its store's license.
+pub spec fn names_whole_license(plan: Plan, order: Order) -> Bool {
+  any store in plan.stores {
+    store.name == order.listing.store
+      and store.licenses.get(order.listing.language) is some(licensed)
+      and every territory in licensed { order.territories.has(territory) }
+  }
+}
+
 pub fn has_whole_license(plan: Plan, order: Order) -> Bool {
+  claim result == names_whole_license(plan, order)
+
   plan.stores.any(store => {
     store.name == order.listing.store
       and store.licenses.get(order.listing.language) is some(licensed)

@@ -209,8 +209,20 @@ pub fn wait_for_poll(plan: Plan, deadline: Moment, language: Name, current: Page
 // One page list on its way to one store.
 pub data Job { listing: Listing, edition: read Edition, page_list: read PageList, start_by: Moment }
 
+// During this call, the store said that it has reviewed exactly these pages, and approves them.
+pub spec fn said_approved(listing: Listing, page_list: PageList) -> Bool {
+  (any Storefronts.review(_, asked, _) returned some(:approved(reviewed)) {
+    asked == listing and reviewed.pages == page_list
+  })
+    or any Storefronts.submit(_, asked, _) returned :approved(reviewed) {
+      asked == listing and reviewed.pages == page_list
+    }
+}
+
 // Advances the job, and returns whether the store has just said that it approves these pages.
 pub fn Job.poll(self, folder: Path, stores: Storefronts) -> Bool {
+  claim if result { said_approved(@listing, @page_list) }
+
   progress = @advance(folder, stores) catch e {
     // A poll that fails doesn't take an approval back.
     if not tasks.is_canceled() and not Board.has_approved(@listing, @page_list) {
@@ -293,6 +305,14 @@ pub fn retraction_of(stores: Storefronts, booking: Booking) -> Text? {
 pub type Verdict = still_approved | taken_back(Text) | no_answer
 
 pub fn verdict_on(stores: Storefronts, booking: Booking) -> Verdict {
+  claim if result is :still_approved { said_approved(booking.order.listing, booking.order.pages) }
+
+  // Any other review takes it back. A poll that fails doesn't.
+  claim (result is not :taken_back(_))
+    == every Storefronts.review(_, _, _) returned review {
+      review is some(:approved(reviewed)) and reviewed.pages == booking.order.pages
+    }
+
   if not stores.can_call(booking) { return :no_answer }
   review = stores.review(booking.order.listing, booking.order.pages) catch _ { return :no_answer }
   progress = progress_of(review)

@@ -182,7 +182,10 @@ pub type Answer =
 // Sends the order, for as long as release.json gives `plan` and the clock is before any `send_by`.
 pub fn Storefronts.schedule(self, booking: Booking, plan: Plan, send_by: Moment? = none) -> Answer {
   claim never uses network except [send_if_unchanged]
-  claim before send_if_unchanged(_, _, _, checked) { checked == plan }
+  claim before send_if_unchanged(_, _, _, checked, deadline) {
+    checked == plan and deadline == send_by
+  }
+
   claim result is not :settled(:withdrawn)
   claim (result is :settled(:scheduled)) == @was_confirmed(booking.order)
 
@@ -275,14 +278,24 @@ fn send_if_unchanged(
   // One check allows one try.
   claim before web.Client.send(client, _, _) { plan_file.was_found(plan) and client.retry is none }
   claim web.Client.send.calls.size <= 1
+  claim before web.Client.send(_, _, _) {
+    if send_by is some(deadline) { last is_before(deadline) returned true }
+  }
+
   claim never uses network except [web.Client.send]
 
   is_same = semaphore.with_permit(CheckTurns, () => plan_file.is_unchanged(plan)) catch _ { false }
   if not is_same { return :canceled(none) }
 
   // A machine that has just woken may get here before the deadline has canceled this task.
-  if send_by is some(deadline) and Clock.now() >= deadline { return :canceled(none) }
+  if send_by is some(deadline) and not is_before(deadline) { return :canceled(none) }
   web.Client { ..api, retry: none }.send(path_of(booking), call)
+}
+
+fn is_before(deadline: Moment) -> Bool {
+  claim last Clock.now returned now and result == (now < deadline)
+
+  Clock.now() < deadline
 }
 
 // A booking may be from an earlier run, whose plan had other stores.
