@@ -48,7 +48,7 @@
 - A language with a page that can't be read has no approval. If the same page comes back, so does
   the approval, unless the store has taken it back meanwhile.
 - The tokens are read once, at the start. The pages are read at every poll, until scheduling begins.
-  An edit to a page after that isn't published.
+  An edit to a page after that isn't published without `amend`.
 - The same value in other words is no change, so `"2h"` may become `"120m"`, a moment may take
   another offset, and a default may be written out. The order of a list does count.
 - A change to release.json is final once a run has seen it, even if it's then undone. A check that
@@ -115,7 +115,8 @@
 - After a kill, a new order counts if its store says that it has it, however late that is, unless it
   has lost its approval or its license, or the old order is up to date again. Otherwise it's
   withdrawn, and the listing is updated afresh. Until then `run` refuses, and suggests `amend`.
-- Once an order has stopped counting it never counts again, even if its store still has it.
+- Once an order is lost, replaced or given up, it never counts again, even if its store still has it.
+  But if that can't be saved, the next `amend` only knows what the store says by then.
 - A postponement's report has every listing under NOT UP TO DATE, as `not scheduled`.
 - A listing with no order that counts is `withdrawal unconfirmed` if any of its orders is. An approval
   that was taken back stays in the report, even once the listing has a new order.

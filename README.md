@@ -8,6 +8,7 @@ Build it with `stet release -o out/sameday`, and keep the files in out/ together
 
     sameday plan FOLDER                 # show each store's lead time and deadlines
     sameday run FOLDER                  # get the chapter reviewed, then schedule or postpone it
+    sameday amend FOLDER                # bring a release that's going ahead up to date
     sameday withdraw FOLDER [--force]   # postpone by hand, or retry a postponement's withdrawals
 
 ## A release's folder
@@ -57,7 +58,7 @@ For that file, `sameday plan` prints this, and warns of any language whose pages
    schedule and kept its approval, and withdraws the other orders. Otherwise it withdraws them all.
 
 **A change to a review after the last poll isn't seen.** The decision doesn't wait for another poll,
-and there are none after it, even though the release may be days away.
+and there are none after it, even though the release may be days away. `amend` asks again.
 
 Progress goes to standard error, and the report to standard output. Ctrl-C before the decision
 postpones. **If a run is killed or the machine stops, run it again before the earliest cutoff,** as
@@ -75,11 +76,48 @@ Its progress lines, its report and its exit wait for the reader.
 
 | Exit code | Meaning |
 |-|-|
-| 0 | The release goes ahead. For `withdraw`, nothing is left scheduled |
+| 0 | The release goes ahead. For `amend`, it's all up to date too. For `withdraw`, nothing is left scheduled |
 | 1 | It's postponed, and nothing is left scheduled |
 | 2 | The command decided nothing, and says why it stopped. Orders that this run or an earlier one sent may still stand |
-| 3 | A withdrawal is unconfirmed, so that store may publish. The report says what was decided. To try again, run `run` after a release or `withdraw` after a postponement |
-| 4 | The report is true, but couldn't be saved. Mend the disk, and run `run` again after a release or `withdraw` after a postponement |
+| 3 | A withdrawal is unconfirmed, so that store may publish. The report says what was decided. To try again, run `run` after a release, `amend` after an amendment or `withdraw` after a postponement |
+| 4 | The report is true, but couldn't be saved. Mend the disk, and run `run` again after a release, `amend` after an amendment or `withdraw` after a postponement |
+| 5 | `amend` has left something out of date, or the release is incomplete. `amend` can try again |
+
+## Amending a release
+Once a release has gone ahead, `amend` publishes a corrected page, lets a late store join, widens a
+license and notices a dropped schedule. It refuses, with exit code 2, if `release_at` has changed, a
+scheduled order is outside its store's license, that store is gone or has another url, or a required
+language never had an order. Those take `withdraw` and a new `run`.
+
+1. **The check** asks once about each scheduled order and its review. An order is lost if the store
+   lacks it, holds other terms or has taken its approval back. It's withdrawn, and no longer counts.
+   One that gets no answer is kept. **If that leaves a required language with no store, `amend`
+   postpones the release,** so long as every remaining order can still be withdrawn.
+2. **The update** submits each listing that has no order, old pages or less than its whole license,
+   and sends it one new order as soon as its store approves the current pages. Each listing goes by
+   its own cutoff. Its review closes two margins before that, and its order has to be confirmed one
+   margin before.
+
+**A store briefly holds both orders,** since the old one is only withdrawn once the store has
+confirmed the new one and that's saved. If that withdrawal isn't confirmed, the store may publish
+both, and the exit code is 3. If the new order is refused, loses its approval or isn't confirmed in
+time, it's withdrawn and the old one stays, unless the lost approval was the old one's too.
+
+Ctrl-C or a change to release.json ends the update without postponing. New orders that aren't
+confirmed are withdrawn, and the others stay. The report goes by the release.json that `amend` began
+with, so run it again after an edit. **If it's killed, run it again before the cutoffs,** or stores
+may keep both orders. `withdraw` takes down old and new alike.
+
+The report lists what's left to do, with the first reason that applies: `not scheduled`, `old pages`,
+`fewer territories`, or `not checked` if the check got no answer about the order or its review.
+
+    NOT UP TO DATE
+    ja at hondana  old pages
+    en at banca    not scheduled
+
+If a required language has no store and the release wasn't postponed, the report begins
+`CHAPTER is incomplete: no store has ja.` The other languages will still come out, and a later `run`
+reports the same.
 
 ## When the plan changes
 Until it has decided, `run` reads release.json again at every poll, before each try at an order, and
@@ -96,8 +134,9 @@ more, and the release goes ahead on the old plan. So after any edit, see how the
 
 - **If it postponed,** start `run` again. It uses the new file, and uploads only the pages that a
   store lacks. It doesn't restart by itself.
-- **If it went ahead,** the stores have the old plan. Run `withdraw` before the old plan's earliest
-  cutoff, and then `run`. If the first run is still retrying a withdrawal, stop it with Ctrl-C first.
+- **If it went ahead,** the stores have the old plan. Run `amend`, or if that refuses, `withdraw`
+  before the old plan's earliest cutoff and then `run`. If the first run is still retrying a
+  withdrawal, stop it with Ctrl-C first.
 - **If you've corrected a `cutoff`,** the orders that are out go by the earlier of the old one and
   the new one. Once that has passed, `withdraw` needs `--force`.
 - **If a withdrawal is still owed to a store that you've removed, renamed or given a new url,** put
@@ -119,7 +158,9 @@ Every call is safe to repeat. test/stand_in.py is a small store that does this.
 | `DELETE /releases/ID` | Answers 200 or 204 once it's withdrawn, or 409 if it's too late. **The store has to refuse that ID from then on, even if it hadn't seen it,** since an order may arrive late |
 
 ## What's proved, and what's tested
-**Orders.** It's proved that whenever an order to publish is sent:
+The first five parts are about `run` and `withdraw`, and `amend` has its own below them.
+
+**Orders.** It's proved that whenever a run sends an order to publish:
 - release.json has been read again for that very try, and gave the plan that the run started with.
 - It's for the moment in that plan, and only for territories in that store's license.
 - Its page list is the one that the reviews ended with, and is the one in that store's approval.
@@ -185,12 +226,39 @@ than the earliest cutoff, in the plan or of an order, unless that has passed. Th
 at the limit, that the decision follows at once, and that neither a poll nor a blocked standard error
 holds it up are only tested.
 
+**Amending.** It's proved that:
+- The rule that refuses a changed plan does so in exactly the cases above, and a refusal has saved,
+  ordered and withdrawn nothing.
+- A new order is for the plan's moment and its store's own territories, and for pages that the store
+  said it approves and that the files were then found to have. release.json is read again for each
+  try, and the call has that order's terms.
+- Just before each try, the clock was more than a margin short of the listing's cutoff, both by
+  release.json and by each order that it has had at that store.
+- A new order only comes to count once its store has repeated its terms.
+- In the ledger that `amend`'s tasks share, no order is dropped, and none counts again once it has
+  stopped. Short of a postponement, one that counts is never given out for withdrawal, and only
+  stops counting if it's lost or another order for its listing counts. That noting a withdrawal
+  keeps to this is checked on every call.
+- An order is only taken as lost after an answer about it or its review, or if its store is gone.
+- It postpones only if a required language has no store, and no order that counts was past its cutoff
+  when it looked at the clock.
+- The decision is "goes ahead" only if every required language has an order that counts. The list of
+  what's out of date is empty only if every listing has such an order, with the current pages and the
+  whole license, that isn't marked as unchecked.
+
+Filling the ledger from the record, that a save holds a new order before it's sent and its
+confirmation before the old one is withdrawn, that each withdrawal that's owed is tried, which orders
+are marked as unchecked, the reviews' deadlines, noticing a lost approval, stopping at a signal or a
+change, and finishing after a kill are only tested.
+
 **Exit codes.** It's proved that the rule that picks the code gives 3 exactly when a withdrawal is
-unconfirmed, and otherwise 4 exactly when the outcome is marked as unsaved, as it is if a decision's
-last save fails. That the program exits with that code, and the report's words, are only tested.
+unconfirmed, and otherwise 4 exactly when the outcome is marked as unsaved, as it is if a run's
+last save fails. Failing those, it gives 5 exactly when the release is incomplete, or goes ahead with
+something listed as out of date. That the program exits with that code, and the report's words, are
+only tested.
 
 The tests run the whole program against fake stores, with lost and late calls, kills, power cuts, a
 disk that fails or hangs, a machine that sleeps and generated sequences of commands, and compare its
 report with what the stores would publish. test/unread_progress.py blocks a real pipe, socket and
-terminal. slow/large_plan.py releases 12 languages in 200 territories at each of 120 stores. It
-hasn't been tried with a real storefront, and it relies on the machine's clock.
+terminal. slow/large_plan.py releases 12 languages in 200 territories at each of 120 stores, and
+amends them all. It hasn't been tried with a real storefront, and it relies on the machine's clock.
