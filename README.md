@@ -240,16 +240,16 @@ holds it up are only tested.
   stops counting if it's lost or another order for its listing counts. That noting a withdrawal
   keeps to this is checked on every call.
 - An order is only taken as lost after an answer about it or its review, or if its store is gone.
-- It postpones only if a required language has no store, and no order that counts was past its cutoff
-  when it looked at the clock.
+- It postpones only if a required language has no store, and no order that counts is past its cutoff.
 - The decision is "goes ahead" only if every required language has an order that counts. The list of
   what's out of date is empty only if every listing has such an order, with the current pages and the
   whole license, that isn't marked as unchecked.
 
 Filling the ledger from the record, that a save holds a new order before it's sent and its
 confirmation before the old one is withdrawn, that each withdrawal that's owed is tried, which orders
-are marked as unchecked, the reviews' deadlines, noticing a lost approval, stopping at a signal or a
-change, and finishing after a kill are only tested.
+are marked as unchecked, the time that a postponement compares the cutoffs with, the reviews'
+deadlines, noticing a lost approval, stopping at a signal or a change, and finishing after a kill are
+only tested.
 
 **Exit codes.** It's proved that the rule that picks the code gives 3 exactly when a withdrawal is
 unconfirmed, and otherwise 4 exactly when the outcome is marked as unsaved, as it is if a run's

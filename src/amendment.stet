@@ -64,7 +64,9 @@ fn see_through(release: Release, earlier: Record) -> Outcome {
   // It postpones only for want of a required language, and if it found no cutoff missed.
   claim before Orders.postpone(_) {
     any Record.first_missed_cutoff(checked, plan, _) returned none {
-      checked.decision is :incomplete(_) and plan == release.plan
+      checked.decision is :incomplete(_)
+        and plan == release.plan
+        and Orders.to_record(plan) returned checked
     }
   }
 

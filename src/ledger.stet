@@ -70,6 +70,10 @@ pub fn Ledger.add(edit self, booking: Booking) {
 // The store has confirmed this new order, so it takes the old one's place, unless it has already
 // been given up.
 pub fn Ledger.confirm(edit self, id: Text) {
+  claim every other, later in @bookings {
+    if other != id and later.standing is :scheduled { (old @bookings).get(other) == some(later) }
+  }
+
   confirmed = copy @bookings.get(id) else panic("the order is in the ledger")
   if confirmed.standing is not :pending { return }
 
@@ -111,6 +115,10 @@ pub fn Ledger.counting(self, listing: Listing) -> Booking? {
 
 // The store doesn't hold this order as it was given, so it stops counting.
 pub fn Ledger.lose(edit self, id: Text, has_other_terms: Bool) {
+  claim every other: Text {
+    other == id or @bookings.get(other) == (old @bookings).get(other)
+  }
+
   edit booking = @bookings.get(id) else panic("the order is in the ledger")
   if has_other_terms { booking.has_other_terms = true }
   if booking.standing is :pending | :scheduled { booking.standing = record.absent }
@@ -120,6 +128,13 @@ pub fn Ledger.lose(edit self, id: Text, has_other_terms: Bool) {
 // The store has taken back the approval that this order rests on. So it stops counting, and so does
 // any other order for the same pages at that store.
 pub fn Ledger.retract(edit self, retracted: Booking, why: Text) {
+  claim every id, earlier in old @bookings {
+    @bookings.get(id) == some(earlier)
+      or id == retracted.id
+      or (earlier.order.listing == retracted.order.listing
+        and earlier.order.pages == retracted.order.pages)
+  }
+
   for id, edit booking in @bookings {
     is_live = booking.standing is :pending | :scheduled
     has_same_review = booking.rests_on(retracted.order.listing, retracted.order.pages)
@@ -184,6 +199,16 @@ pub fn Ledger.note_withdrawal(edit self, id: Text, standing: Standing) {
 
 pub fn Ledger.to_record(self, plan: Plan) -> Record {
   claim every _, booking in @bookings { result.bookings.has(booking) }
+  claim if @postponement is none {
+    result.decision is :go | :incomplete(_)
+      and (result.decision is :go) == every edition in plan.editions {
+        if edition.required {
+          any _, booking in @bookings {
+            booking.standing is :scheduled and booking.order.listing.language == edition.language
+          }
+        }
+      }
+  }
 
   // New orders come in no particular order, and the report follows the record.
   var places = Map<Listing, Int>()
