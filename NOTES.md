@@ -1,13 +1,10 @@
 # Notes
 
 ## Open questions
-- **Should `amend` postpone if a required language loses its last store during the update?** A new
-  order for a wider license rests on the same review as the old one. If the store takes that approval
-  back, the old order can't stay, by rule 9, so it's lost too. Taken as no: only the check postpones,
-  and this is reported as incomplete. The next `amend` postpones it, if it still can.
-- **Should an old order be withdrawn if its replacement's confirmation can't be saved?** Taken as no,
-  since the next command could then withdraw the new one too. So with a failed disk a store may keep
-  both, and `amend` exits with 3.
+- **May a store publish early, if its nearest slot is before `release_at`?** The ticket on slots asks
+  for the nearest, which for a release at 13:10 and a slot of `1h` is 13:00. That breaks rule 1 and
+  SPEC.md, so it's taken as no: that store gets the next slot, 14:00. Wherever the nearest slot isn't
+  early, it's the one that's used.
 
 ## Rules that must always hold
 1. No store is ever told to publish before the agreed moment.
@@ -26,6 +23,8 @@
 11. Unless it postpones, `amend` never withdraws an order that counts before its store has confirmed
     the replacement.
 12. `amend` sends no order later than one margin before that listing's cutoff.
+13. A store with a slot is only ever sent a time that's one of its slots.
+14. A plan with no `slot` gets the same answers as it did before there were slots.
 
 ## Other rules
 - The stores' API is the one in README.md. A real store needs an adapter in front of it.
@@ -33,6 +32,11 @@
   a language if its own store isn't ready.
 - A run decides as soon as every store has approved and confirmed. Until then, even a store that
   isn't needed gets all the time there is.
+- A store's time is its first slot at or after `release_at`, or with no `slot`, `release_at` itself.
+  Its orders are for that time, and its `cutoff` counts back from it. The earliest cutoff is never
+  later than `release_at`.
+- An order fits the plan for as long as it's for its store's time. So a new `slot` or `release_at`
+  that moves no scheduled order's time needs no withdrawal.
 - Lead times are estimates. A store that's past its "start by" is still tried, with a warning. One
   page's upload is given the store's whole `upload_time` and 10 seconds more, and is then retried.
 - A `failed` review is resubmitted as it is. A `rejected` one waits for its pages to change.
@@ -82,8 +86,9 @@
 - `withdraw` refuses without `--force` once a scheduled store is past its cutoff, or one that a killed
   `amend` was sending an order to. It also refuses if it can't save that it has postponed a release.
 - An order's cutoff is the earlier of the recorded one and the order's own moment less the `cutoff`
-  that release.json now gives for a store with the same name and url. A new `release_at` moves
-  neither. It's what a command checks and prints, and a run after a crash takes its deadline from it.
+  that release.json now gives for a store with the same name and url. A new `release_at` or
+  `slot` moves neither. It's what a command checks and prints, and a run after a crash takes its
+  deadline from it.
 - The run that sent an order withdraws it at the address it went to, whatever release.json says by
   then. A later command can only do so while that store has the same name and url in release.json.
 - A disk that hangs gets 30 seconds for each page, check or save, which then counts as failed. That
@@ -99,22 +104,32 @@
 - One run works on a folder at a time. Two copies of a folder know nothing of each other.
 
 ## Other rules for `amend`
+- An order that isn't scheduled may be for another time than its store's, so a store that has no
+  scheduled order can gain, change or lose a `slot`. The record doesn't hold `release_at`, which is
+  taken to have changed if no order is for its store's time, and one is at a store with no slot.
 - The check makes one call about each order and one about its review, with no retries. It has as long
   as a recovery would, by the next cutoff that's still to come.
 - The check postpones for any required language that has no store, even if it had none before, as
   when a language whose order was refused has since become required. Only the cutoffs of orders that
   count, or that a killed `amend` left unanswered, can keep it from that.
+- Only the check postpones. If a required language loses its last store during the update, as when a
+  store takes back the approval that both its orders rest on, the release is reported as incomplete.
+  The next `amend` postpones it, if it still can.
 - Ctrl-C or a change to release.json during the check doesn't postpone either. What was found to be
   lost is withdrawn, and the report goes by the plan that `amend` started with.
 - A listing's cutoff is the earliest of its store's in release.json and of every order that it has had
-  at that address. Its new order is recorded with that cutoff.
+  at that address. An order for another time gives the same notice, counted back from the store's
+  time. Its new order is recorded with that cutoff.
 - A language with a page that can't be read has `old pages`, and is waited for as in a run.
 - A listing's pages are read again just before its order. If they're back to what the old order has,
   no new one is sent. An edit after that waits for the next `amend`.
 - A new order is only sent once it's saved. If it can't be, the listing keeps what it has.
+- An old order isn't withdrawn until its replacement's confirmation is saved. So with a failed disk a
+  store may keep both, and `amend` exits with 3.
 - After a kill, a new order counts if its store says that it has it, however late that is, unless it
-  has lost its approval or its license, or the old order is up to date again. Otherwise it's
-  withdrawn, and the listing is updated afresh. Until then `run` refuses, and suggests `amend`.
+  has lost its approval or its license, isn't for its store's time, or the old order is up to date
+  again. Otherwise it's withdrawn, and the listing is updated afresh. Until then `run` refuses, and
+  suggests `amend`.
 - Once an order is lost, replaced or given up, it never counts again, even if its store still has it.
   But if that can't be saved, the next `amend` only knows what the store says by then.
 - A postponement's report has every listing under NOT UP TO DATE, as `not scheduled`.
