@@ -43,6 +43,7 @@ pub shared type FakeStores {
   retracted: Set<(Text, Text)> = Set(),  // A poll rejects any submission with this page.
   gaps: List<Text> = [],  // Each listing that a withdrawal has left with no schedule.
   poll_answers: Map<Text, (Int, Text)> = Map(),  // A status and a body, in place of a store's own.
+  slots: Map<Text, Duration> = Map(),  // These stores refuse any time that's between two slots.
   agreed_moment: Text = "2027-03-01T14:00:00Z",
 }
 
@@ -76,6 +77,15 @@ pub fn FakeStores.delay_schedules(edit self, store: Str) {
 }
 
 pub fn FakeStores.agree_on(edit self, moment: Str) { @agreed_moment = moment }
+
+pub fn FakeStores.publish_every(edit self, store: Str, slot: Duration) { @slots[store] = slot }
+
+// The hour and minute in UTC of each schedule that a store has.
+pub fn FakeStores.times_at(self, store: Str) -> List<Text> {
+  @schedules.filter_map(((holder, _), terms) => {
+    if holder == store { copy time.format(terms.publish_at)[11..16] } else { none }
+  })
+}
 
 // What will be published if nothing more is done, as in "en at panels".
 pub fn FakeStores.will_publish(self) -> List<Text> {
@@ -159,7 +169,10 @@ pub FakeStores is Peers {
 fn FakeStores.schedule(edit self, store: Text, id: Text, request: PeerRequest) -> FakeResponse {
   var terms = json.try_decode<Terms>(request.body) else panic("an order is well formed")
   language = @sent(store, terms).language
-  expect terms.publish_at == time.parse(@agreed_moment)
+  agreed = time.parse(@agreed_moment) else panic("it's a time")
+  slot = copy @slots.get(store)
+  expect terms.publish_at == agreed
+    or (slot is some(length) and agreed < terms.publish_at < agreed + length)
   expect terms.territories.all(place => shop(store).licenses.words().has("{language}-{place}"))
   expect @has_approval("ja", request.at) and @has_approval("en", request.at)
   expect @review(store, terms.submission, request.at)
@@ -167,6 +180,10 @@ fn FakeStores.schedule(edit self, store: Text, id: Text, request: PeerRequest) -
 
   if @quirks.has((store, :fails_schedules)) { return FakeResponse { status: 500 } }
   if @withdrawn.has((store, id)) or @quirks.has((store, :refuses_schedules)) {
+    return FakeResponse { status: 409 }
+  }
+
+  if slot is some(length) and terms.publish_at.micros() % length.micros() != 0 {
     return FakeResponse { status: 409 }
   }
 

@@ -1614,6 +1614,7 @@ table Edit        | from: Str                | to: Str {
   upload_time     | `"upload_time": "2m"`    | `"upload_time": "3m"`
   review_delay    | `"25m"`                  | `"26m"`
   cutoff          | `"30m"`                  | `"31m"`
+  slot            | `"cutoff": "1h"`         | `"cutoff": "1h", "slot": "1h"`
   poll_every      | `"10m"`                  | `"11m"`
   margin          | `"poll_every"`           | `"margin": "6m", "poll_every"`
 }
@@ -3193,5 +3194,184 @@ test "after any amends, kills and outages, each report is true and no listing ha
     if has_time {
       expect amended.exit_code == 0 or (amended.exit_code == 1 and droppers.size > 0)
     }
+  })
+}
+
+// ## Slots
+
+// A release at 13:40 UTC, at addresses where nothing answers. Only hondana has no slot.
+fn with_slotted_plan(story: fn()) {
+  scenarios.run(main, autostart: false, () => {
+    for language in ["ja", "en"] { write_file("ch/{language}.png", language) }
+    for store in ["hondana", "inkwell", "banca"] { write_file("ch/tokens/{store}", "t\n") }
+    write_file(
+      "ch/release.json",
+      `
+        {"chapter": "tide-42", "release_at": "2099-03-01T22:40:00+09:00",
+         "territories": {"JP": "Asia/Tokyo", "US": "America/New_York", "FR": "Europe/Paris"},
+         "editions": [{"language": "ja", "required": true, "pages": ["ja.png"]},
+                      {"language": "en", "required": true, "pages": ["en.png"]}],
+         "stores": [
+           {"name": "hondana", "url": "http://127.0.0.1:1/hondana", "licenses": {"ja": ["JP"]},
+            "upload_time": "10m", "review_delay": "1d", "cutoff": "2h"},
+           {"name": "inkwell", "url": "http://127.0.0.1:1/inkwell",
+            "licenses": {"en": ["JP", "US", "FR"]},
+            "upload_time": "5m", "review_delay": "6h", "cutoff": "30m", "slot": "1h"},
+           {"name": "banca", "url": "http://127.0.0.1:1/banca", "licenses": {"en": ["FR"]},
+            "upload_time": "5m", "review_delay": "1h", "cutoff": "3h", "slot": "15m"}]}
+        `,
+    )
+    story()
+  })
+}
+
+fn remove_banca() {
+  text = read_file("ch/release.json") else panic("it was written")
+  (others, _) = text.cut_text(`{"name": "banca"`)
+  write_file("ch/release.json", others.trim_end().trim_suffix(",") + "]}")
+}
+
+test "plan shows each store's own time, and counts its cutoff back from that" {
+  with_slotted_plan(() => {
+    expect run_command("plan ch") == CommandResult {
+      stdout: """
+        STORE    LANGUAGES  LEAD TIME  START BY              WITHDRAW BY
+        hondana  ja         24h10m0s   2099-02-28T10:25:00Z  2099-03-01T11:40:00Z
+        inkwell  en         6h5m0s     2099-03-01T04:30:00Z  2099-03-01T13:30:00Z
+        banca    en         1h5m0s     2099-03-01T09:30:00Z  2099-03-01T10:45:00Z
+
+        Reviews close       2099-03-01T10:35:00Z
+        Decision due        2099-03-01T10:40:00Z
+        Earliest cutoff     2099-03-01T10:45:00Z
+        Release             2099-03-01T13:40:00Z
+        Release at inkwell  2099-03-01T14:00:00Z
+        Release at banca    2099-03-01T13:45:00Z
+
+        """,
+    }
+  })
+}
+
+test "slots count from midnight UTC, and a store that has one at release_at gets no row" {
+  with_slotted_plan(() => {
+    remove_banca()
+    edit_release("22:40:00+09:00", "18:30:00+05:30")
+    edit_release(`"slot": "1h"`, `"slot": "90m"`)
+    edit_release(`"cutoff": "2h"`, `"cutoff": "2h", "slot": "1h"`)
+    expect run_command("plan ch") == CommandResult {
+      stdout: """
+        STORE    LANGUAGES  LEAD TIME  START BY              WITHDRAW BY
+        hondana  ja         24h10m0s   2099-02-28T10:40:00Z  2099-03-01T11:00:00Z
+        inkwell  en         6h5m0s     2099-03-01T04:45:00Z  2099-03-01T13:00:00Z
+
+        Reviews close       2099-03-01T10:50:00Z
+        Decision due        2099-03-01T10:55:00Z
+        Earliest cutoff     2099-03-01T11:00:00Z
+        Release             2099-03-01T13:00:00Z
+        Release at inkwell  2099-03-01T13:30:00Z
+
+        """,
+    }
+  })
+}
+
+test "a tie goes to the later slot, and the earliest cutoff is never later than release_at" {
+  with_slotted_plan(() => {
+    remove_banca()
+    edit_release("22:40:00+09:00", "23:30:00Z")
+    edit_release(`"30m", "slot": "1h"`, `"20m", "slot": "1d"`)
+    edit_release(`"cutoff": "2h"`, `"cutoff": "10m", "slot": "1h"`)
+    expect run_command("plan ch") == CommandResult {
+      stdout: """
+        STORE    LANGUAGES  LEAD TIME  START BY              WITHDRAW BY
+        hondana  ja         24h10m0s   2099-02-28T23:10:00Z  2099-03-01T23:50:00Z
+        inkwell  en         6h5m0s     2099-03-01T17:15:00Z  2099-03-01T23:40:00Z
+
+        Reviews close       2099-03-01T23:20:00Z
+        Decision due        2099-03-01T23:25:00Z
+        Earliest cutoff     2099-03-01T23:30:00Z
+        Release             2099-03-01T23:30:00Z
+        Release at hondana  2099-03-02T00:00:00Z
+        Release at inkwell  2099-03-02T00:00:00Z
+
+        """,
+    }
+  })
+}
+
+test "a slot that isn't a whole number of minutes that divides a day is refused" {
+  slot = each(`"7m"`, `"90s"`, `"30s"`, `"0m"`, `"-30m"`, `"2d"`, `"hourly"`, "30")
+  with_slotted_plan(() => {
+    edit_release(`"15m"`, slot)
+    refused = run_command("plan ch")
+    expect refused.exit_code == 2 and refused.stdout == "" and refused.stderr.contains("slot")
+  })
+}
+
+// Moves the sample release to this hour and minute in UTC. inkwell only publishes on the hour, and
+// panels on the half hour, though release.json doesn't say so yet.
+fn with_release_at(time_of_day: Str, story: fn()) {
+  with_release(() => {
+    edit_release("23:00:00+09:00", "{time_of_day}:00Z")
+    Peers.agree_on("2027-03-01T{time_of_day}:00Z")
+    Peers.publish_every("inkwell", 1h)
+    Peers.publish_every("panels", 30m)
+    story()
+  })
+}
+
+fn give_slot(store: Str, slot: Str) {
+  edit_release("\"name\": \"{store}\"", "\"slot\": \"{slot}\", \"name\": \"{store}\"")
+}
+
+// The same, with both slots in release.json.
+fn with_slots_at(time_of_day: Str, story: fn()) {
+  with_release_at(time_of_day, () => {
+    give_slot("inkwell", "1h")
+    give_slot("panels", "30m")
+    story()
+  })
+}
+
+test "each store is scheduled for its next slot, even if an earlier one is nearer" {
+  (release_at, at_inkwell, at_panels) = each(
+    ("13:00", "13:00", "13:00"),
+    ("13:01", "14:00", "13:30"),
+    ("13:30", "14:00", "13:30"),
+    ("13:40", "14:00", "14:00"),
+  )
+
+  with_slots_at(release_at, () => {
+    expect run_command("run ch").exit_code == 0 and Peers.will_publish() == everything
+    expect Peers.times_at("hondana") == [release_at]
+    expect Peers.times_at("inkwell") == [at_inkwell, at_inkwell]
+    expect Peers.times_at("panels") == [at_panels]
+  })
+}
+
+test "withdraw goes by the cutoff before a store's slot, even once that slot is edited" {
+  is_in_time = each(true, false)
+  with_slots_at("13:10", () => {
+    Peers.publish_every("hondana", 1h)
+    give_slot("hondana", "60m")
+    expect run_command("run ch").exit_code == 0
+    edit_release(`"60m"`, each(`"60m"`, `"10m"`, `"1d"`))
+    wait_until(if is_in_time { "11:59:00" } else { "12:00:01" })
+    expect run_command("withdraw ch").exit_code == if is_in_time { 0 } else { 2 }
+    expect Peers.will_publish() == if is_in_time { [] } else { everything }
+  })
+}
+
+test "after a crash, an order only counts if it's still for its store's time" {
+  is_moved = each(false, true)
+  with_slots_at("13:40", () => {
+    crash_while_waiting_for("inkwell")
+    slot = if is_moved { 15m } else { 1h }
+    edit_release(`"slot": "30m"`, "\"slot\": \"{slot}\"")
+    Peers.publish_every("panels", slot)
+    since = checkpoint()
+    expect run_command("run ch").exit_code == 0
+    expect since.outgoing_calls("PUT /releases").size == if is_moved { 4 } else { 0 }
+    expect Peers.times_at("panels") == [if is_moved { "13:45" } else { "14:00" }]
   })
 }

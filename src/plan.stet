@@ -31,6 +31,14 @@ pub Span is FromText {
 
 pub type PositiveSpan = Span where it.duration > 0s, "can't be zero"
 
+// How far apart the times are at which a store can publish, starting from midnight UTC.
+pub type Slot = Span
+  where is_slot_length(it.duration), "must be a whole number of minutes that divides 24 hours"
+
+fn is_slot_length(length: Duration) -> Bool {
+  length > 0s and length.round_down(1m) == length and 24h.round_down(length) == 24h
+}
+
 // The chapter in one language.
 pub data Edition {
   language: Name,
@@ -45,8 +53,9 @@ pub data Store {
   url: Setting,
   upload_time: Span,
   review_delay: Span,
-  cutoff: Span,                      // How long before the release it stops taking withdrawals.
+  cutoff: Span,                      // How long before its time it stops taking withdrawals.
   licenses: Map<Name, Territories>,  // Where it may publish each language.
+  slot: Slot? = none,
 }
 
 pub data Plan {
@@ -115,8 +124,13 @@ fn Plan.store_problem(self, store: Store) -> Text? {
   none
 }
 
+// When this store publishes. An earlier slot may be nearer, but it's before the agreed moment.
+pub fn Plan.time_of(self, store: Store) -> Moment {
+  if store.slot is some(slot) { @release_at.round_up(slot.duration) } else { @release_at }
+}
+
 // The last moment at which this store takes a withdrawal.
-pub fn Plan.cutoff_of(self, store: Store) -> Moment { @release_at - store.cutoff.duration }
+pub fn Plan.cutoff_of(self, store: Store) -> Moment { @time_of(store) - store.cutoff.duration }
 
 pub fn Plan.earliest_cutoff(self) -> Moment {
   claim every store in @stores { result <= @cutoff_of(store) }
@@ -131,7 +145,7 @@ pub fn Plan.earliest_cutoff(self) -> Moment {
 // When scheduling ends and the decision is due. It leaves every store a margin for a withdrawal.
 pub fn Plan.decide_by(self) -> Moment {
   claim every store in @stores {
-    result <= @release_at - store.cutoff.duration - @margin.duration
+    result <= @time_of(store) - store.cutoff.duration - @margin.duration
   }
 
   claim result == @earliest_cutoff() - @margin.duration
@@ -142,7 +156,7 @@ pub fn Plan.decide_by(self) -> Moment {
 // When the worker stops waiting for approvals. It leaves a margin for scheduling.
 pub fn Plan.reviews_close(self) -> Moment {
   claim every store in @stores {
-    result <= @release_at - store.cutoff.duration - @margin.duration * 2
+    result <= @time_of(store) - store.cutoff.duration - @margin.duration * 2
   }
 
   @decide_by() - @margin.duration

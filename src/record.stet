@@ -86,7 +86,7 @@ pub fn open(plan: Plan, orders: [Order], attempt_id: Str) -> Record {
   claim every booking in result.bookings {
     any store in plan.stores {
       store.name == booking.order.listing.store
-        and booking.cutoff == plan.release_at - store.cutoff.duration
+        and booking.cutoff == plan.time_of(store) - store.cutoff.duration
     }
   }
 
@@ -144,8 +144,8 @@ pub fn Record.decide(edit self, plan: Plan, current: CurrentPages) {
   claim @decision is not :undecided
   claim if @decision is :go { is_whole(plan, @bookings) and has_pages(current, @bookings) }
 
-  // A booking counts exactly if its store confirmed it and kept its approval, and it's for the
-  // agreed moment, its own territories and the current pages. None is dropped, or taken to be
+  // A booking counts exactly if its store confirmed it and kept its approval, and it's for its
+  // store's time, its own territories and the current pages. None is dropped, or taken to be
   // withdrawn.
   claim @bookings.size == old @bookings.size
   claim every index, earlier in old @bookings {

@@ -190,7 +190,7 @@ pub fn Release.withdraw(self, is_forced: Bool) -> Outcome {
 // No store is told to publish until the approvals are enough. So most postponements have nothing to
 // withdraw, and a crash during the long wait for reviews leaves nothing scheduled.
 fn Release.attempt(self) -> Outcome {
-  // An order is for the agreed moment, and for its store's own territories.
+  // An order is for its store's own time and territories.
   claim before Storefronts.schedule(_, booking) { rules.is_agreed(@plan, booking.order) }
 
   // That's the plan that release.json has to give before each try at sending it.

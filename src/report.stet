@@ -21,12 +21,18 @@ pub fn timeline(plan: Plan, now: Moment) -> Text {
     rows.push(row)
   }
 
-  deadlines: List<List<Text>> = [
+  var deadlines: List<List<Text>> = [
     ["Reviews close", utc(plan.reviews_close())],
     ["Decision due", utc(plan.decide_by())],
     ["Earliest cutoff", utc(plan.earliest_cutoff())],
     ["Release", utc(plan.release_at)],
   ]
+  for store in plan.stores {
+    if plan.time_of(store) != plan.release_at {
+      deadlines.push(["Release at {store.name}", utc(plan.time_of(store))])
+    }
+  }
+
   "{unicode.format_table(rows, [])}\n{unicode.format_table(deadlines, [])}"
 }
 

@@ -13,10 +13,11 @@ pub data Approval { listing: Listing, pages: PageList }
 // An instruction to a store to publish.
 pub data Order { listing: Listing, pages: PageList, publish_at: Moment, territories: List<Name> }
 
-// The order is for the agreed moment, and names only territories in its own store's license.
+// The order is for its own store's time, and names only territories in that store's license.
 pub spec fn is_agreed(plan: Plan, order: Order) -> Bool {
-  order.publish_at == plan.release_at and any store in plan.stores {
+  any store in plan.stores {
     store.name == order.listing.store
+      and order.publish_at == plan.time_of(store)
       and store.licenses.get(order.listing.language) is some(licensed)
       and every territory in order.territories { licensed.has(territory) }
   }
@@ -53,7 +54,7 @@ fn order_for(plan: Plan, current: CurrentPages, approval: Approval) -> Order? {
   })
 
   territories = try store.licenses.get(listing.language)
-  Order { listing, pages: approval.pages, publish_at: plan.release_at, territories }
+  Order { listing, pages: approval.pages, publish_at: plan.time_of(store), territories }
 }
 
 // Returns an order for each listing whose store has approved the current pages.
@@ -106,8 +107,9 @@ pub fn still_holds(plan: Plan, current: CurrentPages, order: Order) -> Bool {
 pub fn has_agreed_terms(plan: Plan, order: Order) -> Bool {
   claim result == is_agreed(plan, order)
 
-  order.publish_at == plan.release_at and plan.stores.any(store => {
+  plan.stores.any(store => {
     store.name == order.listing.store
+      and order.publish_at == plan.time_of(store)
       and store.licenses.get(order.listing.language) is some(licensed)
       and order.territories.all(territory => licensed.has(territory))
   })

@@ -1,0 +1,36 @@
+import ./small_plan { moment, two_stores }
+
+const minutes_in_a_day = 1440
+
+test "just the 36 whole numbers of minutes that divide a day can be a slot" {
+  for seconds in 0..=2 * 60 * minutes_in_a_day by 10 {
+    minutes = seconds / 60
+    is_valid = seconds % 60 == 0 and minutes > 0 and minutes_in_a_day % minutes == 0
+    expect (Slot.of(Span { duration: 1s * seconds }) is not none) == is_valid
+  }
+}
+
+// The ticket's rule, by going through the day's slots. On a tie it's the later one.
+fn nearest_slot(slots: [Moment], release_at: Moment) -> Moment {
+  slots.reversed().min_by(slot => (slot - release_at).abs()) else panic("there's a slot")
+}
+
+test "a store's time is the nearest slot, unless that's early, and then it's the next one" {
+  midnight = each(moment - 8h, Moment.epoch() - 24h)
+  var plan = two_stores()
+  for minutes in 1..=minutes_in_a_day {
+    if minutes_in_a_day % minutes != 0 { continue }
+    length = 1m * minutes
+    plan.stores[0].slot = Span { duration: length }
+    slots = List.filled_by(minutes_in_a_day / minutes + 1, index => midnight + length * index)
+    for start in [midnight, midnight + 24h - length] {
+      for offset in [0s, 1us, length / 2 - 1us, length / 2, length / 2 + 1us, length - 1us] {
+        plan.release_at = start + offset
+        nearest = nearest_slot(slots, plan.release_at)
+        expected = if nearest < plan.release_at { nearest + length } else { nearest }
+        expect plan.time_of(plan.stores[0]) == expected
+        expect plan.time_of(plan.stores[1]) == plan.release_at
+      }
+    }
+  }
+}
