@@ -3375,3 +3375,70 @@ test "after a crash, an order only counts if it's still for its store's time" {
     expect Peers.times_at("panels") == [if is_moved { "13:45" } else { "14:00" }]
   })
 }
+
+// The plan of `with_slotted_plan`, and the record of a run that scheduled every store.
+fn with_slotted_orders(story: fn()) {
+  with_slotted_plan(() => {
+    write_file(
+      "ch/state/record.json",
+      `
+        {"chapter": "tide-42", "decision": "go", "bookings": [
+          {"id": "a-hondana.ja",
+           "order": {
+             "listing": {"store": "hondana", "language": "ja"},
+             "pages": ["3702fc1866630796050c50e9c829bd32fde7cc4c883f28e3e4ca430307c485b0"],
+             "publish_at": "2099-03-01T13:40:00.000Z", "territories": ["JP"]},
+           "url": "http://127.0.0.1:1/hondana", "cutoff": "2099-03-01T11:40:00.000Z",
+           "standing": "scheduled", "has_other_terms": false},
+          {"id": "a-inkwell.en",
+           "order": {
+             "listing": {"store": "inkwell", "language": "en"},
+             "pages": ["dbd3a49d0d906b4ed9216b73330d2fb080ef2f758c12f3885068222e5e17151c"],
+             "publish_at": "2099-03-01T14:00:00.000Z", "territories": ["JP", "US", "FR"]},
+           "url": "http://127.0.0.1:1/inkwell", "cutoff": "2099-03-01T13:30:00.000Z",
+           "standing": "scheduled", "has_other_terms": false},
+          {"id": "a-banca.en",
+           "order": {
+             "listing": {"store": "banca", "language": "en"},
+             "pages": ["dbd3a49d0d906b4ed9216b73330d2fb080ef2f758c12f3885068222e5e17151c"],
+             "publish_at": "2099-03-01T13:45:00.000Z", "territories": ["FR"]},
+           "url": "http://127.0.0.1:1/banca",
+           "cutoff": "2099-03-01T10:45:00.000Z", "standing": "scheduled", "has_other_terms": false}]}
+        `,
+    )
+    story()
+  })
+}
+
+test "a territory's time is its earliest order's, and a later listing says by how much" {
+  with_slotted_orders(() => {
+    run = run_command("run ch")
+    expect run.exit_code == 0
+    expect run.stdout == """
+      tide-42 goes ahead at 2099-03-01T13:40:00Z.
+
+      TERRITORY  RELEASE TIME             WHERE
+      JP         2099-03-01 22:40:00 JST  ja at hondana, en at inkwell (+20m0s)
+      US         2099-03-01 09:00:00 EST  en at inkwell
+      FR         2099-03-01 14:45:00 CET  en at inkwell (+15m0s), en at banca
+
+      STORE    LANGUAGE  STATE
+      hondana  ja        scheduled
+      inkwell  en        scheduled
+      banca    en        scheduled
+
+      No unconfirmed withdrawals.
+
+      """
+  })
+}
+
+test "run refuses a saved release only if a new slot moves a scheduled order's time" {
+  (slot, is_moved) = each((`"15m"`, true), ("null", true), (`"1d"`, true), (`"30m"`, false))
+  with_slotted_orders(() => {
+    edit_release(`"slot": "1h"`, "\"slot\": {slot}")
+    run = run_command("run ch")
+    expect run.exit_code == if is_moved { 2 } else { 0 }
+    expect run.stderr.contains("release.json or the pages have changed") == is_moved
+  })
+}

@@ -72,9 +72,14 @@ fn territory_table(plan: Plan, record: Record) -> Text {
   var rows: List<List<Text>> = [["TERRITORY", "RELEASE TIME", "WHERE"]]
   for territory, zone_name in plan.territories {
     zone = tzdata.load(zone_name) else panic("a ZoneName names a zone")
-    sure = listings_in(territory, kept)
-    when: Text = if sure.is_empty() { "none" } else { zone.format("%F %T %Z", plan.release_at) }
-    places = sure + listings_in(territory, doubtful).map(listing => "perhaps {listing}")
+    var when: Text = "none", places = List<Text>()
+    sure = releases_in(territory, kept)
+    if sure.map(((_, moment)) => moment).min() is some(earliest) {
+      when = zone.format("%F %T %Z", earliest)
+      places = sure.map(((listing, moment)) => with_delay(listing, moment - earliest))
+    }
+
+    places += releases_in(territory, doubtful).map(((listing, _)) => "perhaps {listing}")
     rows.push(
       if places.is_empty() { [territory, when] } else { [territory, when, places.join(", ")] }
     )
@@ -83,10 +88,14 @@ fn territory_table(plan: Plan, record: Record) -> Text {
   unicode.format_table(rows, [])
 }
 
-fn listings_in(territory: Name, bookings: [Booking]) -> List<Text> {
+fn releases_in(territory: Name, bookings: [Booking]) -> List<(Listing, Moment)> {
   bookings
     .filter(booking => booking.order.territories.has(territory))
-    .map(booking => booking.order.listing.text())
+    .map(booking => (booking.order.listing, booking.order.publish_at))
+}
+
+fn with_delay(listing: Listing, delay: Duration) -> Text {
+  if delay == 0s { listing.text() } else { "{listing} (+{time.format_duration(delay)})" }
 }
 
 fn listing_table(plan: Plan, record: Record, reviews: Map<Listing, Text>) -> Text {
