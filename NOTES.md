@@ -106,7 +106,7 @@
 ## Other rules for `amend`
 - An order that isn't scheduled may be for another time than its store's, so a store that has no
   scheduled order can gain, change or lose a `slot`. The record doesn't hold `release_at`, which is
-  taken to have changed if no order is for its store's time, and one is at a store with no slot.
+  taken to have changed if no order is for it or for its store's time, and one's store has no slot.
 - The check makes one call about each order and one about its review, with no retries. It has as long
   as a recovery would, by the next cutoff that's still to come.
 - The check postpones for any required language that has no store, even if it had none before, as

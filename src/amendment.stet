@@ -311,8 +311,8 @@ fn watch_folder(release: Release, updates: [Update]) {
 }
 
 fn Update.perform(self, release: Release) {
-  // An order is for the agreed moment and its store's own territories, in the plan that
-  // release.json has to give before each try. No try is later than a margin before the cutoff.
+  // An order is for its store's own time and territories, in the plan that release.json has to
+  // give before each try. No try is later than a margin before the cutoff.
   claim before Storefronts.schedule(_, booking, checked, send_by) {
     rules.is_agreed(release.plan, booking.order)
       and checked == release.plan

@@ -3442,3 +3442,115 @@ test "run refuses a saved release only if a new slot moves a scheduled order's t
     expect run.stderr.contains("release.json or the pages have changed") == is_moved
   })
 }
+
+// ## Slots: amending
+
+test "amend refuses a scheduled order that's no longer for its store's time" {
+  (from, to) = each(
+    (`"slot": "1h"`, `"slot": "15m"`),
+    (`, "slot": "1h"`, ""),
+    (`"cutoff": "2h"`, `"cutoff": "2h", "slot": "1h"`),
+    ("22:40", "22:41"),
+  )
+
+  with_slotted_orders(() => {
+    edit_release(from, to)
+    expect_amend_refused("no longer that store's time, which can't be amended. Use withdraw")
+  })
+}
+
+test "with no slots, amend refuses a new release_at even if nothing is scheduled" {
+  standing = each(`"scheduled"`, `"pending"`, `"withdrawn"`)
+  with_unreachable_stores(() => {
+    edit_record(`"scheduled"`, standing)
+    edit_release("T23:00", each("T22:40", "T23:20"))
+    expect_amend_refused("release_at has changed")
+  })
+}
+
+test "a withdrawn order for another time doesn't stand in amend's way" {
+  with_slotted_orders(() => {
+    edit_release(`"3h"`, `"30000d"`)
+    edit_record("13:45", "13:40")
+    edit_record(
+      `10:45:00.000Z", "standing": "scheduled"`,
+      `10:40:00.000Z", "standing": "withdrawn"`,
+    )
+    amended = run_command("amend ch")
+    expect amended.exit_code == 5
+    expect amended.stdout == """
+      tide-42 goes ahead at 2099-03-01T13:40:00Z.
+
+      TERRITORY  RELEASE TIME             WHERE
+      JP         2099-03-01 22:40:00 JST  ja at hondana, en at inkwell (+20m0s)
+      US         2099-03-01 09:00:00 EST  en at inkwell
+      FR         2099-03-01 15:00:00 CET  en at inkwell
+
+      STORE    LANGUAGE  STATE
+      hondana  ja        scheduled
+      inkwell  en        scheduled
+      banca    en        withdrawn
+
+      NOT UP TO DATE
+      ja at hondana  not checked
+      en at inkwell  not checked
+      en at banca    not scheduled
+
+      No unconfirmed withdrawals.
+
+      """
+  })
+}
+
+// The release has gone ahead for 13:10 without inkwell, which refused that time.
+fn with_time_refused(story: fn()) {
+  with_release_at("13:10", () => {
+    Peers.publish_every("panels", 1m)
+    expect run_command("run ch").exit_code == 0
+    expect Peers.will_publish() == ["en at panels", "ja at hondana"]
+    story()
+  })
+}
+
+test "a store that refused its order can be given a slot and join" {
+  with_time_refused(() => {
+    give_slot("inkwell", "1h")
+    amended = run_command("amend ch")
+    expect amended.exit_code == 0 and Peers.times_at("inkwell") == ["14:00", "14:00"]
+    expect amended.stdout.contains("08:10:00 EST  en at inkwell (+50m0s), en at panels\n")
+    expect run_command("run ch").stdout == amended.stdout
+  })
+}
+
+test "a store that refused its slot too can lose it, or be given another" {
+  is_mended = each(true, false)
+  with_time_refused(() => {
+    give_slot("inkwell", "30m")
+    expect run_command("amend ch").exit_code == 5
+
+    edit_release(`"slot": "30m", `, if is_mended { `"slot": "1h", ` } else { "" })
+    write_file("ch/ja/1.png", "corrected")
+    expect run_command("amend ch").exit_code == if is_mended { 0 } else { 5 }
+    expect Peers.holds("hondana", "ja") == new_ja
+    expect Peers.times_at("inkwell") == if is_mended { ["14:00", "14:00"] } else { [] }
+  })
+}
+
+test "a corrected page's new order is for its store's time too" {
+  with_slots_at("13:10", () => {
+    expect run_command("run ch").exit_code == 0
+    write_file("ch/en/1.png", "corrected")
+    expect run_command("amend ch").exit_code == 0
+    expect Peers.holds("panels", "en") == ["corrected in US"]
+    expect Peers.times_at("panels") == ["13:30"] and Peers.times_at("inkwell") == ["14:00", "14:00"]
+  })
+}
+
+test "an order that a kill left is replaced if its store has since been given a slot" {
+  with_panels_left_out(() => {
+    kill_amend_as_panels_joins()
+    give_slot("panels", "45m")
+    Peers.publish_every("panels", 45m)
+    expect run_command("amend ch").exit_code == 0 and Peers.times_at("panels") == ["14:15"]
+  })
+}

@@ -318,24 +318,29 @@ pub fn Record.could_split(self, plan: Plan, now: Moment) -> Bool {
 // Returns the change to the plan that only a withdrawal and a new run can follow, if there is one.
 pub fn Record.obstacle_to_amending(self, plan: Plan) -> Text? {
   claim (result is none)
-    == ((every booking in @bookings {
-      booking.order.publish_at == plan.release_at
-        and if booking.standing is :scheduled {
+    == (not @is_for_another_moment(plan)
+      and (every booking in @bookings {
+        if booking.standing is :scheduled {
           rules.is_agreed(plan, booking.order) and any store in plan.stores { booking.is_at(store) }
         }
-    })
+      })
       and every edition in plan.editions {
         if edition.required {
           any booking in @bookings { booking.order.listing.language == edition.language }
         }
       })
 
+  if @is_for_another_moment(plan) { return "release_at has changed" }
+
   for booking in @bookings {
     order = booking.order
-    if order.publish_at != plan.release_at { return "release_at has changed" }
     if booking.standing is not :scheduled { continue }
     if not plan.stores.any(store => booking.is_at(store)) {
       return "{order.listing} is scheduled, and that store is gone or has another url"
+    }
+
+    if not rules.is_for_stores_time(plan, order) {
+      return "{order.listing} is scheduled for what's no longer that store's time"
     }
 
     if not rules.has_agreed_terms(plan, order) {
@@ -346,6 +351,17 @@ pub fn Record.obstacle_to_amending(self, plan: Plan) -> Text? {
   unordered = rules.missing_languages(plan, @bookings.map(booking => booking.order))
   if unordered.is_empty() { return none }
   "no store ever had an order for {unordered.join(", ")}"
+}
+
+// Whether the orders show that release_at has changed. It takes all of them, since any one may be
+// from before its store gained or lost a slot.
+fn Record.is_for_another_moment(self, plan: Plan) -> Bool {
+  orders = @bookings.map(booking => booking.order)
+  slotted = plan.stores.filter(store => store.slot is not none)
+  orders.any(order => slotted.all(store => store.name != order.listing.store))
+    and orders.all(order => {
+      order.publish_at != plan.release_at and not rules.is_for_stores_time(plan, order)
+    })
 }
 
 // The cutoff that a new order for this language goes by. A correction only brings it forward.

@@ -115,6 +115,12 @@ pub fn has_agreed_terms(plan: Plan, order: Order) -> Bool {
   })
 }
 
+pub fn is_for_stores_time(plan: Plan, order: Order) -> Bool {
+  plan.stores.any(store => {
+    store.name == order.listing.store and order.publish_at == plan.time_of(store)
+  })
+}
+
 // The order names every territory in its store's license.
 pub spec fn names_whole_license(plan: Plan, order: Order) -> Bool {
   any store in plan.stores {
