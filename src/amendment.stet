@@ -239,12 +239,14 @@ data Update { store: Store, edition: Edition, cutoff: Moment, order_id: Text }
 fn Update.listing(self) -> Listing { Listing { store: @store.name, language: @edition.language } }
 
 // Its cutoff is no later than its store's in the plan, or than that of any order it had there.
+// An order for another time calls for the same notice.
 spec fn Update.has_own_cutoff(self, plan: Plan, earlier: Record) -> Bool {
   plan.stores.has(@store)
-    and @cutoff <= plan.release_at - @store.cutoff.duration
+    and @cutoff <= plan.time_of(@store) - @store.cutoff.duration
     and every booking in earlier.bookings {
       if booking.order.listing.language == @edition.language and booking.is_at(@store) {
-        @cutoff <= booking.cutoff
+        @cutoff <= plan.time_of(@store) - booking.notice()
+          and if booking.order.publish_at == plan.time_of(@store) { @cutoff <= booking.cutoff }
       }
     }
 }

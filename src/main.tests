@@ -3554,3 +3554,38 @@ test "an order that a kill left is replaced if its store has since been given a 
     expect run_command("amend ch").exit_code == 0 and Peers.times_at("panels") == ["14:15"]
   })
 }
+
+test "a store that's given a slot joins by the cutoff before it, with the longest notice it has had" {
+  (cutoff, start, is_in_time) = each(
+    ("1h", "12:49:50", true),  // The refused order's cutoff was at 12:10.
+    ("1h", "12:50:00", false),
+    ("10m", "12:49:50", true),
+    ("10m", "12:50:00", false),
+    ("61m", "12:49:50", false),
+  )
+
+  with_time_refused(() => {
+    edit_release(`"1h"`, "\"{cutoff}\"")
+    give_slot("inkwell", "1h")
+    wait_until(start)
+    expect run_command("amend ch").exit_code == if is_in_time { 0 } else { 5 }
+    expect Peers.times_at("inkwell") == if is_in_time { ["14:00", "14:00"] } else { [] }
+    expect read_file("ch/state/record.json")?.contains("T13:00:00") == is_in_time
+  })
+}
+
+test "past release_at, a silent store still doesn't hold a postponement past a cutoff" {
+  with_release(() => {
+    for store in sample.store_names {
+      give_slot(store, "1d")
+      Peers.publish_every(store, 24h)
+    }
+
+    expect run_command("run ch").exit_code == 0
+    Peers.drop_schedules("hondana")
+    set_peer_behavior("panels", Behavior { path: "/submissions", response: :stall })
+    wait_until("22:59:52")
+    amended = run_command("amend ch")
+    expect amended.exit_code == 1 and Peers.will_publish().is_empty()
+  })
+}

@@ -65,6 +65,9 @@ pub fn Booking.cutoff_in(self, plan: Plan) -> Moment {
   earliest
 }
 
+// How long before its own time the order had to be withdrawn, when it was sent.
+pub fn Booking.notice(self) -> Duration { @order.publish_at - @cutoff }
+
 pub type Decision =
   | undecided
   | go
@@ -364,19 +367,21 @@ fn Record.is_for_another_moment(self, plan: Plan) -> Bool {
     })
 }
 
-// The cutoff that a new order for this language goes by. A correction only brings it forward.
+// The cutoff that a new order for this language goes by. A correction only brings it forward, but
+// it moves with the store's time.
 pub fn Record.cutoff_for(self, plan: Plan, store: Store, language: Name) -> Moment {
-  claim result <= plan.release_at - store.cutoff.duration
+  claim result <= plan.time_of(store) - store.cutoff.duration
   claim every booking in @bookings {
     if booking.order.listing.language == language and booking.is_at(store) {
-      result <= booking.cutoff
+      result <= plan.time_of(store) - booking.notice()
+        and if booking.order.publish_at == plan.time_of(store) { result <= booking.cutoff }
     }
   }
 
   var earliest = plan.cutoff_of(store)
   for booking in @bookings {
     if booking.order.listing.language == language and booking.is_at(store) {
-      earliest = min(earliest, booking.cutoff)
+      earliest = min(earliest, plan.time_of(store) - booking.notice())
     }
   }
 
@@ -438,11 +443,11 @@ pub fn Booking.shortfall(self, plan: Plan, current: PageList?) -> Shortfall? {
 // When the check of these orders is due, if it starts at `now`. That's in time to postpone before
 // the next of their cutoffs.
 pub fn check_by(plan: Plan, bookings: [Booking], now: Moment) -> Moment {
-  var next = plan.release_at
-  for booking in bookings {
-    cutoff = booking.cutoff_in(plan)
-    if now <= cutoff { next = min(next, cutoff) }
+  claim every booking in bookings {
+    if now <= booking.cutoff_in(plan) { result <= booking.cutoff_in(plan) }
   }
 
+  cutoffs = bookings.map(booking => booking.cutoff_in(plan))
+  next = cutoffs.filter(cutoff => now <= cutoff).min() else plan.release_at
   plan.recover_by(next, now)
 }
