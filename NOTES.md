@@ -34,7 +34,7 @@
   isn't needed gets all the time there is.
 - A store's time is its first slot at or after `release_at`, or with no `slot`, `release_at` itself.
   Its orders are for that time, and its `cutoff` counts back from it. The earliest cutoff is never
-  later than `release_at`.
+  later than `release_at`. A plan with a slot is invalid on the clock's last day, in the year 20237.
 - An order fits the plan for as long as it's for its store's time. So a new `slot` or `release_at`
   that moves no scheduled order's time needs no withdrawal.
 - Lead times are estimates. A store that's past its "start by" is still tried, with a warning. One

@@ -317,6 +317,7 @@ fn Update.perform(self, release: Release) {
   // give before each try. No try is later than a margin before the cutoff.
   claim before Storefronts.schedule(_, booking, checked, send_by) {
     rules.is_agreed(release.plan, booking.order)
+      and rules.is_safely_timed(release.plan, booking.order)
       and checked == release.plan
       and send_by == some(@cutoff - release.plan.margin.duration)
   }

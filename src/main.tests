@@ -3308,6 +3308,14 @@ test "a slot that isn't a whole number of minutes that divides a day is refused"
   })
 }
 
+test "a release_at so late that no slot follows it is refused" {
+  with_slotted_plan(() => {
+    edit_release("2099-03-01T22:40:00+09:00", "+020237-04-25T10:45:00.000001Z")
+    refused = run_command("plan ch")
+    expect refused.exit_code == 2 and refused.stderr.contains("inkwell has a slot")
+  })
+}
+
 // Moves the sample release to this hour and minute in UTC. inkwell only publishes on the hour, and
 // panels on the half hour, though release.json doesn't say so yet.
 fn with_release_at(time_of_day: Str, story: fn()) {

@@ -85,6 +85,10 @@ pub fn Plan.listings(self) -> List<Listing> { @stores.flat_map(store => store.li
 
 // Returns what's wrong with the plan as a whole, if anything. Its types check each value.
 pub fn Plan.problem(self) -> Text? {
+  claim if result is none {
+    @has_days_to_spare() or every store in @stores { store.slot is none }
+  }
+
   if not @editions.any(edition => edition.required) { return "no language is required" }
 
   for edition in @editions {
@@ -108,6 +112,9 @@ pub fn Plan.problem(self) -> Text? {
 fn Plan.store_problem(self, store: Store) -> Text? {
   if @stores.count(other => other.name == store.name) > 1 { return "is listed twice" }
   if store.licenses.is_empty() { return "has no license" }
+  if store.slot is not none and not @has_days_to_spare() {
+    return "has a slot, and release_at is too late for one"
+  }
 
   for language, territories in store.licenses {
     if not @editions.any(edition => edition.language == language) {
@@ -124,9 +131,37 @@ fn Plan.store_problem(self, store: Store) -> Text? {
   none
 }
 
+// The moment is midnight UTC, or a multiple of the slot's length after it.
+pub spec fn is_on_slot(moment: Moment, slot: Slot) -> Bool {
+  moment.micros().floor_mod(24h.micros()) % slot.duration.micros() == 0
+}
+
+// Moments end in the year 20237, and on their last day there may be no next slot.
+pub fn Plan.has_days_to_spare(self) -> Bool { @release_at + 24h - @release_at == 24h }
+
 // When this store publishes. An earlier slot may be nearer, but it's before the agreed moment.
 pub fn Plan.time_of(self, store: Store) -> Moment {
-  if store.slot is some(slot) { @release_at.round_up(slot.duration) } else { @release_at }
+  claim result >= @release_at
+  claim match store.slot {
+    none => result == @release_at
+    some(slot) => result - @release_at < slot.duration
+      and if @has_days_to_spare() { is_on_slot(result, slot) }
+  }
+
+  slot = store.slot else return @release_at
+  next = @release_at.round_up(slot.duration)
+  proof days_keep_slots(next.micros(), slot.duration.micros())
+  next
+}
+
+// A slot divides a day, so counting slots from 1970 is the same as counting them from midnight.
+proof fn days_keep_slots(micros: Int, length: Int) {
+  require length > 0
+
+  spec day = 24h.micros()
+  claim if day % length == 0 and micros.floor_mod(length) == 0 {
+    micros.floor_mod(day) % length == 0
+  }
 }
 
 // The last moment at which this store takes a withdrawal.

@@ -333,6 +333,11 @@ pub fn Record.obstacle_to_amending(self, plan: Plan) -> Text? {
         }
       })
 
+  // With no slots, it only lets a release through if it has an order for release_at.
+  claim if result is none and every store in plan.stores { store.slot is none } {
+    @bookings.is_empty() or any booking in @bookings { booking.order.publish_at == plan.release_at }
+  }
+
   if @is_for_another_moment(plan) { return "release_at has changed" }
 
   for booking in @bookings {
@@ -359,6 +364,11 @@ pub fn Record.obstacle_to_amending(self, plan: Plan) -> Text? {
 // Whether the orders show that release_at has changed. It takes all of them, since any one may be
 // from before its store gained or lost a slot.
 fn Record.is_for_another_moment(self, plan: Plan) -> Bool {
+  // It's never said of a release with an order that still fits.
+  claim every booking in @bookings {
+    if rules.is_agreed(plan, booking.order) { not result }
+  }
+
   orders = @bookings.map(booking => booking.order)
   slotted = plan.stores.filter(store => store.slot is not none)
   orders.any(order => slotted.all(store => store.name != order.listing.store))

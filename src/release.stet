@@ -192,6 +192,7 @@ pub fn Release.withdraw(self, is_forced: Bool) -> Outcome {
 fn Release.attempt(self) -> Outcome {
   // An order is for its store's own time and territories.
   claim before Storefronts.schedule(_, booking) { rules.is_agreed(@plan, booking.order) }
+  claim before Storefronts.schedule(_, booking) { rules.is_safely_timed(@plan, booking.order) }
 
   // That's the plan that release.json has to give before each try at sending it.
   claim before Storefronts.schedule(_, _, plan) { plan == @plan }

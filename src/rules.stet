@@ -1,5 +1,5 @@
 // Decides what the stores may be told. Nothing here reads a file, a clock or the network.
-import ./plan { Listing, Name, Plan, Store }
+import ./plan { Listing, Name, Plan, Store, is_on_slot }
 
 // The SHA-256 hash of each page in hex, in reading order.
 pub type PageList = List<Text>
@@ -20,6 +20,16 @@ pub spec fn is_agreed(plan: Plan, order: Order) -> Bool {
       and order.publish_at == plan.time_of(store)
       and store.licenses.get(order.listing.language) is some(licensed)
       and every territory in order.territories { licensed.has(territory) }
+  }
+}
+
+// However its time was worked out, the order isn't early, and is on any slot that its store has.
+pub spec fn is_safely_timed(plan: Plan, order: Order) -> Bool {
+  order.publish_at >= plan.release_at and any store in plan.stores {
+    store.name == order.listing.store and match store.slot {
+      none => order.publish_at == plan.release_at
+      some(slot) => if plan.has_days_to_spare() { is_on_slot(order.publish_at, slot) }
+    }
   }
 }
 
@@ -60,6 +70,7 @@ fn order_for(plan: Plan, current: CurrentPages, approval: Approval) -> Order? {
 // Returns an order for each listing whose store has approved the current pages.
 pub fn approved_orders(plan: Plan, current: CurrentPages, approvals: [Approval]) -> List<Order> {
   claim every order in result { is_agreed(plan, order) }
+  claim every order in result { is_safely_timed(plan, order) }
   claim every order in result { is_approved(current, approvals, order) }
 
   // An order has its store's whole license, so no territory is left out.
