@@ -1,6 +1,6 @@
 #!/usr/bin/env python3
 # Releases 12 languages in 200 territories at each of 120 stores, and then amends every order.
-# That takes a few minutes.
+# Half of the stores have a slot. That takes a few minutes.
 #
 #     stet build && python3 slow/large_plan.py tmp/main
 import datetime
@@ -39,6 +39,8 @@ plan = {
         for name in names
     ],
 }
+for store in plan["stores"][::2]:
+    store["slot"] = "30m"
 
 with tempfile.TemporaryDirectory() as path:
     folder = pathlib.Path(path)

@@ -3597,3 +3597,18 @@ test "past release_at, a silent store still doesn't hold a postponement past a c
     expect amended.exit_code == 1 and Peers.will_publish().is_empty()
   })
 }
+
+test "whatever fails as a store joins on its slot, the next amend leaves it just that time" {
+  set_time_limit(120s)
+  with_time_refused(() => {
+    give_slot("inkwell", "1h")
+    expect_amend_truthful(simulate(() => run_command("amend ch")))
+
+    had_time = time_now() < "12:45"
+    amended = run_command("amend ch")
+    expect_amend_truthful(amended)
+    if had_time {
+      expect amended.exit_code == 0 and Peers.times_at("inkwell") == ["14:00", "14:00"]
+    }
+  })
+}

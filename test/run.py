@@ -148,6 +148,30 @@ def a_large_release_is_amended_after_a_kill():
     assert not stores.schedules
 
 
+def every_length_of_slot_is_released_and_amended():
+    lengths = [minutes for minutes in range(1, 1441) if 1440 % minutes == 0]
+    plan = write_release("slots", store_count=len(lengths), language_count=12, page_count=2, page_size=100)
+    midnight = release_at.replace(hour=0, minute=0, second=0, microsecond=0)
+    times = {}
+    for store, minutes in zip(plan["stores"], lengths):
+        store["slot"] = f"{minutes}m"
+        slots = [midnight + datetime.timedelta(minutes=offset) for offset in range(0, 1441, minutes)]
+        times[store["name"]] = min(slot for slot in slots if slot >= release_at)
+    pathlib.Path("slots/release.json").write_text(json.dumps(plan))
+
+    for command in ["run", "amend"]:
+        for language in range(12):
+            pathlib.Path(f"slots/l{language}-0.png").write_text(command)
+        expect_exit(0, command, "slots")
+        assert len(stores.schedules) == 2 * len(lengths)
+        for (store, _), terms in stores.schedules.items():
+            assert datetime.datetime.fromisoformat(terms["publish_at"].replace("Z", "+00:00")) == times[store]
+            assert terms["pages"][0] == hashlib.sha256(command.encode()).hexdigest()
+
+    expect_exit(0, "withdraw", "slots")
+    assert not stores.schedules
+
+
 def the_exit_code_outlasts_a_lost_report():
     write_release("unread", store_count=2, language_count=2, page_count=2, page_size=100)
     reader, closed_pipe = os.pipe()
@@ -162,4 +186,5 @@ the_exit_code_outlasts_a_lost_report()
 a_large_release_goes_ahead_and_is_withdrawn()
 a_new_date_withdraws_a_large_release()
 a_large_release_is_amended_after_a_kill()
+every_length_of_slot_is_released_and_amended()
 a_signal_withdraws_what_it_can()
