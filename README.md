@@ -48,6 +48,22 @@ For that file, `sameday plan` prints this, and warns of any language whose pages
     Earliest cutoff  2030-03-01T12:00:00Z
     Release          2030-03-01T14:00:00Z
 
+### Stores that only publish on a slot
+A store with `"slot": "30m"` publishes at midnight UTC and every 30 minutes after it. The length has
+to be a whole number of minutes that divides 24 hours. **A store's time is its first slot at or after
+`release_at`, even if an earlier slot is nearer,** since no store may publish early. With no `slot`,
+it's `release_at`. Its orders are for that time, and its `cutoff` counts back from it, though the
+earliest cutoff is never later than `release_at`. `plan` shows each time that differs:
+
+    Release             2099-03-01T13:40:00Z
+    Release at inkwell  2099-03-01T14:00:00Z
+
+In the report, a territory's RELEASE TIME is the earliest among the orders that count there, and one
+that's later says by how much, as in `en at inkwell (+20m0s)`.
+
+A store that has no scheduled order, as when it refused the time, can be given a slot and join by
+`amend`. A slot that moves a scheduled order's time takes `withdraw` and a new `run`.
+
 ## What a run does
 1. **Reviews,** until every store has approved or it's two margins before the earliest cutoff. To
    correct a page, or supply a late one, just save the file. That language is submitted again.
@@ -85,9 +101,10 @@ Its progress lines, its report and its exit wait for the reader.
 
 ## Amending a release
 Once a release has gone ahead, `amend` publishes a corrected page, lets a late store join, widens a
-license and notices a dropped schedule. It refuses, with exit code 2, if `release_at` has changed, a
-scheduled order is outside its store's license, that store is gone or has another url, or a required
-language never had an order. Those take `withdraw` and a new `run`.
+license and notices a dropped schedule. It refuses, with exit code 2, if a scheduled order is no
+longer for its store's time or is outside its license, that store is gone or has another url, or a
+required language never had an order. Even with nothing scheduled, it refuses if the earlier orders
+show that `release_at` has changed. Those take `withdraw` and a new `run`.
 
 1. **The check** asks once about each scheduled order and its review. An order is lost if the store
    lacks it, holds other terms or has taken its approval back. It's withdrawn, and no longer counts.
@@ -162,15 +179,18 @@ The first five parts are about `run` and `withdraw`, and `amend` has its own bel
 
 **Orders.** It's proved that whenever a run sends an order to publish:
 - release.json has been read again for that very try, and gave the plan that the run started with.
-- It's for the moment in that plan, and only for territories in that store's license.
+- It's for that store's time in that plan, and only for territories in that store's license.
+- That time is never before `release_at`. With no slot it's `release_at`, and otherwise it's one of
+  the store's slots, less than a slot's length later.
 - Its page list is the one that the reviews ended with, and is the one in that store's approval.
 - Every required language had such an approval when the reviews ended.
 - It has been saved in the record first.
 - The call has that order's moment, territories and pages, and goes to the address that's held for
   that store.
 
-Parsing release.json, setting up each store's address and token, and working out the ids of
-submissions are only tested.
+Parsing release.json, which lengths it allows for a slot, refusing a `release_at` that no slot
+follows, setting up each store's address and token, and working out the ids of submissions are only
+tested. So is that a plan with no slots gets the same answers as before.
 
 **Approvals.** It's proved that:
 - Once a language is noted as unreadable, it has no page list for an approval to match.
@@ -192,7 +212,7 @@ again. If a mark can't be saved, the next run only knows what the store says by 
 - The rule that decides says to go ahead exactly when every required language has a confirmed
   schedule that still fits the plan and the pages, and hasn't lost its approval.
 - `run` ends with a release going ahead only if every required language is scheduled, and all that's
-  scheduled is for the plan's moment and licensed territories. That includes a second run and one
+  scheduled is for its store's time and licensed territories. That includes a second run and one
   after a crash, where it also has to match the pages as they're read again.
 - A run decides to go ahead only if release.json, read again after the stores' last answer, still
   gave its plan. No check of the file passes after one has found a change.
@@ -228,12 +248,14 @@ holds it up are only tested.
 
 **Amending.** It's proved that:
 - The rule that refuses a changed plan does so in exactly the cases above, and a refusal has saved,
-  ordered and withdrawn nothing.
-- A new order is for the plan's moment and its store's own territories, and for pages that the store
-  said it approves and that the files were then found to have. release.json is read again for each
-  try, and the call has that order's terms.
+  ordered and withdrawn nothing. It doesn't take `release_at` to have changed while any order still
+  fits the plan, and with no slots it refuses if no order is for `release_at`.
+- A new order is for its store's own time and territories, so it's never early or off a slot. It's
+  for pages that the store said it approves and that the files were then found to have. release.json
+  is read again for each try, and the call has that order's terms.
 - Just before each try, the clock was more than a margin short of the listing's cutoff, both by
-  release.json and by each order that it has had at that store.
+  release.json and by each order that it has had at that store. One for another time gives the same
+  notice before the new time.
 - A new order only comes to count once its store has repeated its terms.
 - In the ledger that `amend`'s tasks share, no order is dropped, and none counts again once it has
   stopped. Short of a postponement, one that counts is never given out for withdrawal, and only
@@ -248,8 +270,8 @@ holds it up are only tested.
 Filling the ledger from the record, that a save holds a new order before it's sent and its
 confirmation before the old one is withdrawn, that each withdrawal that's owed is tried, which orders
 are marked as unchecked, the time that a postponement compares the cutoffs with, the reviews'
-deadlines, noticing a lost approval, stopping at a signal or a change, and finishing after a kill are
-only tested.
+deadlines, noticing a lost approval, stopping at a signal or a change, finishing after a kill, and
+the rest of telling a new `release_at` from a new slot are only tested.
 
 **Exit codes.** It's proved that the rule that picks the code gives 3 exactly when a withdrawal is
 unconfirmed, and otherwise 4 exactly when the outcome is marked as unsaved, as it is if a run's
