@@ -177,23 +177,30 @@ Every call is safe to repeat. test/stand_in.py is a small store that does this.
 ## What's proved, and what's tested
 The first five parts are about `run` and `withdraw`, and `amend` has its own below them.
 
+Each proof is about one command, and the record that it read when it started. Keeping a second command
+out is only tested. **Don't replace the folder or delete `state/` while a command is running,** or orders
+can be lost from the record (see REVIEWS.md).
+
+For every command, these are only tested too: parsing release.json, reading and hashing the pages,
+reading a store's reply, what's written to the record's file, and that it outlasts a power cut.
+
 **Orders.** It's proved that whenever a run sends an order to publish:
 - release.json has been read again for that very try, and gave the plan that the run started with.
 - It's for that store's time in that plan, and only for territories in that store's license.
 - That time is never before `release_at`. With no slot it's `release_at`, and otherwise it's one of
   the store's slots, less than a slot's length later.
-- Its page list is the one that the reviews ended with, and is the one in that store's approval.
+- It has the pages as they were when the reviews ended, and that store approved exactly those.
 - Every required language had such an approval when the reviews ended.
 - It has been saved in the record first.
 - The call has that order's moment, territories and pages, and goes to the address that's held for
   that store.
 
-Parsing release.json, which lengths it allows for a slot, refusing a `release_at` that no slot
-follows, setting up each store's address and token, and working out the ids of submissions are only
-tested. So is that a plan with no slots gets the same answers as before.
+Which lengths a slot may have, refusing a `release_at` that no slot follows, setting up each store's
+address and token, and working out the ids of submissions are only tested. So is that a plan with no
+slots gets the same answers as it did before there were slots.
 
 **Approvals.** It's proved that:
-- Once a language is noted as unreadable, it has no page list for an approval to match.
+- No approval counts for a language while its pages are noted as unreadable.
 - Only a review whose state is `approved` becomes an approval, and only of the pages that it names.
 - Every licensed store with an approval of the current pages is in the list of orders, with all the
   territories in its license.
@@ -202,22 +209,24 @@ tested. So is that a plan with no slots gets the same answers as before.
 - A release never goes ahead with a marked order in it, and a later command keeps the marks that it
   finds in the record until a new attempt begins.
 
-Reading and hashing the pages, polling, reading a store's reply, and noting what each poll finds
-during the reviews are only tested. So is that a mark is saved at once, and that its order isn't sent
-again. If a mark can't be saved, the next run only knows what the store says by then.
+Polling, noting what each poll finds during the reviews, and sending every order in the list are only
+tested. So is that a mark is saved at once, and that its order isn't sent again. If a mark can't be
+saved, the next run only knows what the store says by then.
 
 **Going ahead.** It's proved that:
-- An order counts as scheduled only after a reply that repeats its submission, pages, moment and
-  territories, or if the record already had it as scheduled.
+- When a run decides, an order counts as scheduled only after a reply that repeats its submission,
+  pages, moment and territories, or if the record already had it as scheduled.
 - The rule that decides says to go ahead exactly when every required language has a confirmed
   schedule that still fits the plan and the pages, and hasn't lost its approval.
-- `run` ends with a release going ahead only if every required language is scheduled, and all that's
-  scheduled is for its store's time and licensed territories. That includes a second run and one
-  after a crash, where it also has to match the pages as they're read again.
+- `run` says "goes ahead" only if every required language is scheduled, and all that's scheduled is
+  for its store's time and licensed territories. That includes a second run and one after a crash,
+  where the orders also have to match the pages as they're read again.
 - A run decides to go ahead only if release.json, read again after the stores' last answer, still
   gave its plan. No check of the file passes after one has found a change.
 
-Checking the file at each poll, and stopping when it has changed and only then, are only tested.
+Checking the file at each poll, and stopping when it has changed and only then, are only tested. So is
+that a second run of a decided release counts just the orders that the record does. It doesn't ask the
+stores about them.
 
 **Withdrawals.** It's proved that:
 - An order becomes withdrawn only after a 200 or a 204 to a `DELETE` of its id.
@@ -237,41 +246,54 @@ Checking the file at each poll, and stopping when it has changed and only then, 
 - In those three rules, an order is past its cutoff if it is by the record or by release.json.
 
 Which address a `DELETE` goes to, which replies say that a store lacks an order, the retries, the
-time that `withdraw` compares the cutoffs with, matching an order to its store by name and url,
-what's written to the record's file, and that it outlasts a power cut are only tested.
+time that `withdraw` compares the cutoffs with, and matching an order to its store by name and url are
+only tested.
 
-**Deadlines.** It's proved that scheduling is given a time limit of one margin before the earliest
-cutoff, and the reviews a limit at least a margin before that. After a crash, the limit is no later
-than the earliest cutoff, in the plan or of an order, unless that has passed. That the calls then stop
-at the limit, that the decision follows at once, and that neither a poll nor a blocked standard error
-holds it up are only tested.
+**Deadlines.** It's proved that:
+- Scheduling's time limit is one margin before the earliest cutoff.
+- The reviews' limit is at least two margins before every store's cutoff.
+- After a crash, the limit is no later than the earliest cutoff, in the plan or of an order, unless
+  that has passed. `release_at` counts as a cutoff here. Once one has passed, the limit is 30 seconds,
+  **even if another store's cutoff comes sooner.**
+
+It's only tested that the reviews close a margin before scheduling ends, that the calls stop at the
+limit, that the decision follows at once, and that neither a poll nor a blocked standard error holds it
+up. Nothing proves that there's time to ask every store, and after a crash a very large plan can run
+out of it (see REVIEWS.md).
 
 **Amending.** It's proved that:
-- The rule that refuses a changed plan does so in exactly the cases above, and a refusal has saved,
-  ordered and withdrawn nothing. It doesn't take `release_at` to have changed while any order still
-  fits the plan, and with no slots it refuses if no order is for `release_at`.
-- A new order is for its store's own time and territories, so it's never early or off a slot. It's
-  for pages that the store said it approves and that the files were then found to have. release.json
-  is read again for each try, and the call has that order's terms.
-- Just before each try, the clock was more than a margin short of the listing's cutoff, both by
-  release.json and by each order that it has had at that store. One for another time gives the same
-  notice before the new time.
+- The rule that refuses a changed plan does so in exactly the cases under "Amending a release". For a
+  new `release_at`, just two things are proved: it isn't taken to have changed while any order still
+  fits the plan, and with no slots the rule refuses if no order is for `release_at`.
+- A refusal has saved, ordered and withdrawn nothing.
+- A new order is for its store's own time and territories, so it's never early or off a slot. The store
+  said that it approves those pages, and the files were found to match them. release.json is read again
+  for each try, and the call has that order's terms.
+- Just before each try, the listing's cutoff was more than a margin away. That's the earliest of its
+  cutoff in release.json and those of its earlier orders at that store. If an earlier order was for
+  another time, its cutoff moves with the store's time.
 - A new order only comes to count once its store has repeated its terms.
-- In the ledger that `amend`'s tasks share, no order is dropped, and none counts again once it has
-  stopped. Short of a postponement, one that counts is never given out for withdrawal, and only
-  stops counting if it's lost or another order for its listing counts. That noting a withdrawal
-  keeps to this is checked on every call.
+- In the list of orders that `amend` keeps while it works, none is dropped, and none counts again once
+  it has stopped.
+- Unless `amend` postpones, an order that counts is never picked for withdrawal. It only stops counting
+  if it's lost or another order for its listing counts. When a withdrawal's result is written down,
+  that rule is checked on every call.
 - An order is only taken as lost after an answer about it or its review, or if its store is gone.
 - It postpones only if a required language has no store, and no order that counts is past its cutoff.
-- The decision is "goes ahead" only if every required language has an order that counts. The list of
-  what's out of date is empty only if every listing has such an order, with the current pages and the
-  whole license, that isn't marked as unchecked.
+  A lost order doesn't count, so its store may be past its cutoff, or have published already.
+- The rule that decides says "goes ahead" only if every required language has an order that counts.
+- The rule that lists what's out of date lists nothing only if every listing has an order that counts,
+  has the current pages and the whole license, and isn't marked as unchecked.
 
-Filling the ledger from the record, that a save holds a new order before it's sent and its
-confirmation before the old one is withdrawn, that each withdrawal that's owed is tried, which orders
-are marked as unchecked, the time that a postponement compares the cutoffs with, the reviews'
-deadlines, noticing a lost approval, stopping at a signal or a change, finishing after a kill, and
-the rest of telling a new `release_at` from a new slot are only tested.
+These parts of `amend` are only tested:
+- That it obeys the rule that refuses a changed plan, and reports what the last two rules give.
+- That an order is only recorded as withdrawn once its store confirms that, and that each withdrawal
+  that's owed is tried.
+- That its list starts with the record's orders, that a new order is saved before it's sent, and that
+  its confirmation is saved before the old one is withdrawn.
+- The reviews' deadlines, and the time that a postponement compares the cutoffs with.
+- Marking orders as unchecked, noticing a lost approval, stopping at a signal or a change, and
+  finishing after a kill.
 
 **Exit codes.** It's proved that the rule that picks the code gives 3 exactly when a withdrawal is
 unconfirmed, and otherwise 4 exactly when the outcome is marked as unsaved, as it is if a run's
