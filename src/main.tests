@@ -1,4 +1,6 @@
 // These tests run the real main on a simulated machine.
+import file_details
+import io
 import tasks
 import time
 import unix
@@ -1677,6 +1679,69 @@ test "after any change before the decision, no order goes out and none is left" 
     for name in sample.store_names { set_peer(name, :ok) }
     expect_postponed_by_edit(finish(process))
     expect since.outgoing_calls("PUT /releases").is_empty()
+  })
+}
+
+// ## Replacing the folder during a command
+
+fn on_disk(change: fn() fails io.Error) {
+  scenarios.main_host().run_function(() => change() catch e { panic("{e}") })
+}
+
+fn copy_folder(from: Path, to: Path) {
+  io.make_folders(to)
+  for entry in io.list(from) {
+    (source, target): (Path, Path) = ("{from}/{entry.name}", "{to}/{entry.name}")
+    if entry.stat.kind is :folder {
+      copy_folder(source, target)
+    } else {
+      io.copy_file(source, target)
+    }
+  }
+}
+
+// Moves a folder to old, and leaves a copy in its place.
+fn replace_with_copy(folder: Path) {
+  io.rename(folder, "old")
+  copy_folder("old", folder)
+}
+
+const replaced_headline = "tide-42 is postponed: its folder was replaced.\n"
+
+test "a folder that's replaced during the reviews leaves the orders to the next run" {
+  is_copied = each(true, false)
+  with_release(() => {
+    first = start_command("run ch")
+    wait(11m)
+    on_disk(() => if is_copied { replace_with_copy("ch") } else { io.remove("ch/state") })
+    expect run_command("run ch").exit_code == 0
+
+    stopped = finish(first)
+    expect Peers.will_publish() == everything
+    expect stopped.exit_code == 1 and stopped.stdout.starts_with(replaced_headline)
+    expect run_command("withdraw ch").exit_code == 0 and Peers.will_publish().is_empty()
+  })
+}
+
+test "a run whose link is pointed at the next chapter saves in its own folder" {
+  with_release(() => {
+    on_disk(() => file_details.make_symlink("ch", "current"))
+    Peers.add_quirk("panels", :refuses_schedules)
+    Peers.add_quirk("panels", :fails_withdrawals)
+    process = start_command("run current")
+    wait(31m)
+
+    next_record = `{"chapter": "tide-43"}`
+    write_file("next/state/record.json", next_record)
+    on_disk(() => {
+      io.remove("current")
+      file_details.make_symlink("next", "current")
+    })
+
+    mend("panels")
+    run = finish(process)
+    expect read_file("next/state/record.json") == next_record
+    expect run.exit_code == 0 and read_file("ch/state/record.json")?.contains("withdrawn") == true
   })
 }
 
