@@ -31,6 +31,9 @@ claim before storefront.Storefronts.review(_, _, _) inside timing.until { true }
 // Only these write the record, so their claims cover every save.
 claim never uses files except [files.read, journal.lock, journal.save]
 
+// A name can come to lead elsewhere, so the record is only written through a folder that's open.
+claim never uses files except [files.read, journal.lock, io.Folder.save]
+
 claim never uses journal.save except [
   release.Release.schedule,
   release.Release.resume,
