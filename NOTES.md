@@ -25,6 +25,7 @@
 12. `amend` sends no order later than one margin before that listing's cutoff.
 13. A store with a slot is only ever sent a time that's one of its slots.
 14. A plan with no `slot` gets the same answers as it did before there were slots.
+15. Replacing a folder never makes a running command overwrite another's record.
 
 ## Other rules
 - The stores' API is the one in README.md. A real store needs an adapter in front of it.
@@ -102,6 +103,9 @@
 - The exit code gives the outcome even if the report can't be printed.
 - Once a folder has a record of orders, even withdrawn ones, it's refused for any other `chapter`.
 - One run works on a folder at a time. Two copies of a folder know nothing of each other.
+- A replaced folder is a change to release.json for every rule here, and is the reason that's given if
+  both have happened. A save to a `state/` that was only moved succeeds, so it doesn't exit with 4.
+  Nor does a run that's stopped in its reviews, which has nothing to save.
 
 ## Other rules for `amend`
 - An order that isn't scheduled may be for another time than its store's, so a store that has no

@@ -162,6 +162,22 @@ more, and the release goes ahead on the old plan. So after any edit, see how the
 
 To be sure, stop the run with Ctrl-C and read its report before you edit.
 
+## When the folder is replaced
+A command only writes to the `state/` that it began with, even if that has been moved. Wherever it
+checks release.json, it also checks that the folder's name and its `state/` still lead where they did.
+If either is replaced or gone, that counts as a change, and a run reports
+`CHAPTER is postponed: its folder was replaced.` After a decision, the withdrawals carry on. If
+`state/` has been deleted, an outcome with orders can't be saved, so the exit code is 4 unless 3
+applies. There are two limits:
+
+- **Separate copies of a folder know nothing of each other.** Each can schedule the chapter, and
+  `withdraw` only takes down the orders in its own record. If a copy is made while orders are out, its
+  record has them too, and a `run` there may count them just before the first run withdraws them.
+- **A swap after the last check isn't seen.** The run then goes ahead, and its outcome is only in the
+  folder that it began with, so use that one to amend or withdraw.
+
+So stop the command, and read its report, before you move or replace its folder.
+
 ## What a store has to provide
 Every call is safe to repeat. test/stand_in.py is a small store that does this.
 
@@ -178,8 +194,9 @@ Every call is safe to repeat. test/stand_in.py is a small store that does this.
 The first five parts are about `run` and `withdraw`, and `amend` has its own below them.
 
 Each proof is about one command, and the record that it read when it started. Keeping a second command
-out is only tested. **Don't replace the folder or delete `state/` while a command is running,** or orders
-can be lost from the record (see REVIEWS.md).
+out is only tested. It's proved that the record is only ever saved through a folder that's open, and
+never by a path. That it's the one that the command began with, and noticing a replacement, are only
+tested.
 
 For every command, these are only tested too: parsing release.json, reading and hashing the pages,
 reading a store's reply, what's written to the record's file, and that it outlasts a power cut.

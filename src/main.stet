@@ -11,6 +11,7 @@ import system
 import ./amendment
 import ./command_line { Command, Options }
 import ./journal
+import ./origin
 import ./pages
 import ./plan { Plan }
 import ./plan_file
@@ -64,8 +65,7 @@ fn work_alone(folder: Path, plan: Plan, work: Work) -> Ending {
     return :refused(Refused { message: "can't call {e.store}: {e.reason}" })
   }
 
-  state: Path = "{folder}/state"
-  _lock = journal.lock(state) catch e {
+  state = journal.lock(folder) catch e {
     message = if e.reason is :busy { "another run is working on this release" } else { "{e}" }
     return :refused(Refused { message })
   }
@@ -139,6 +139,12 @@ fn exit_code(outcome: Outcome, if_postponed: u8) -> u8 {
 }
 
 fn perform(command: Command) -> u8 {
+  // This comes first, or the plan could be one folder's and the record another's. If there's no
+  // such folder, loading the plan says so.
+  if (io.stat(command.folder()) catch _ { none }) is some(found) {
+    origin.remember(command.folder(), found)
+  }
+
   plan = plan_file.load() catch e { fail Refused { message: e.message } }
 
   match command {

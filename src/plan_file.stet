@@ -4,6 +4,7 @@ import cores
 import settings
 import tasks
 import ./command_line { Options }
+import ./origin
 import ./plan { Plan }
 
 pub data Unusable { message: Text }
@@ -59,15 +60,19 @@ fn Sighting.last_reading(self) -> Plan? { @latest }
 // The plan that the file gave at the last check that could read it.
 pub fn latest() -> Plan? { Watch.last_reading() }
 
-// Returns none if the file can't be read, or isn't a valid plan.
+// Returns none if the file can't be read, isn't a valid plan, or may be another folder's.
 pub fn read_again() -> Plan? {
   claim if result is some(plan) { was_found(plan) }
 
   // A deadline or a signal that cut the reading short would pass for a change.
-  tasks.uncanceled(30s, () => some(cores.without_blocking(() => load())) catch _ { none })
+  tasks.uncanceled(30s, () => {
+    reading = some(cores.without_blocking(() => load())) catch _ { none }
+    if origin.is_intact() { reading } else { none }
+  })
 }
 
-// Reads the file again. One that can't be read, or isn't a valid plan, has changed too.
+// Reads the file again. One that can't be read, isn't a valid plan or is in a folder that was
+// replaced has changed too.
 pub fn is_unchanged(plan: Plan) -> Bool {
   claim if result { was_found(plan) }
 

@@ -1,7 +1,8 @@
 // Takes a release from its reviews to a decision, and sees that decision through.
 import tasks
 import uuid
-import ./journal
+import ./journal { Journal }
+import ./origin
 import ./pages
 import ./plan { Listing, Plan }
 import ./plan_file
@@ -12,8 +13,8 @@ import ./staging
 import ./storefront { Answer, Storefronts }
 import ./timing
 
-// One release's surroundings. `state` is the folder that has its record.
-pub data Release { folder: Path, state: Path, plan: Plan, stores: Storefronts }
+// One release's surroundings. `state` has its record.
+pub data Release { folder: Path, state: read Journal, plan: Plan, stores: Storefronts }
 
 pub data Outcome {
   record: Record,
@@ -238,11 +239,18 @@ fn Release.attempt(self) -> Outcome {
   Outcome { ..outcome, reviews }
 }
 
-// Until the decision, a change to release.json stops a run just as a signal does.
+// Until the decision, a change to release.json or its folder stops a run just as a signal does.
 pub fn Release.reason_to_stop(self) -> Text? {
   claim if result is none { plan_file.was_found(@plan) }
 
-  if not plan_file.is_unchanged(@plan) { return "release.json has changed" }
+  if not plan_file.is_unchanged(@plan) {
+    return if origin.was_replaced() {
+      "its folder was replaced"
+    } else {
+      "release.json has changed"
+    }
+  }
+
   if tasks.is_canceled() { "the run was interrupted" } else { none }
 }
 
