@@ -1326,6 +1326,68 @@ test "the cutoff of a store with a new url isn't that of its old orders" {
   })
 }
 
+// ## A store with a new url
+
+const reported_again = """
+  tide-42 goes ahead at 2099-03-01T14:00:00Z.
+
+  TERRITORY  RELEASE TIME             WHERE
+  JP         2099-03-01 23:00:00 JST  ja at hondana
+  US         2099-03-01 09:00:00 EST  en at inkwell
+
+  STORE    LANGUAGE  STATE
+  hondana  ja        scheduled
+  inkwell  en        scheduled
+
+  """
+
+fn expect_refused_for_url(store: Str) {
+  saved = read_file("ch/state/record.json")
+  since = checkpoint()
+  refused = run_command("run ch")
+  expect refused.exit_code == 2 and refused.stdout == "" and refused.stderr.contains(store)
+  expect refused.stderr.contains("Put its old url back, and withdraw")
+  expect since.outgoing_calls("").is_empty() and read_file("ch/state/record.json") == saved
+}
+
+test "run refuses a saved release whose store has a new url" {
+  with_two_orders(() => {
+    edit_release("inkwell.example", "real.example")
+    expect_refused_for_url("inkwell")
+  })
+}
+
+test "a spare store may only change its url if it has no scheduled order" {
+  standing = each("scheduled", "withdrawn")
+  with_two_orders(() => {
+    write_file("ch/tokens/banca", "t\n")
+    edit_release(
+      `"30m"}`,
+      `
+        "30m"},
+        {"name": "banca", "url": "https://real.example/v1", "licenses": {"en": ["US"]},
+         "upload_time": "5m", "review_delay": "6h", "cutoff": "30m"}
+        `,
+    )
+    banca_order = `
+      {"id": "a-banca.en",
+       "order": {
+         "listing": {"store": "banca", "language": "en"},
+         "pages": ["dbd3a49d0d906b4ed9216b73330d2fb080ef2f758c12f3885068222e5e17151c"],
+         "publish_at": "2099-03-01T14:00:00.000Z", "territories": ["US"]},
+       "url": "https://banca.example/v1", "cutoff": "2099-03-01T13:30:00.000Z",
+       "standing": "@standing", "has_other_terms": false}
+      `
+    edit_record(`false}]}`, "false\}, {banca_order.replace("@standing", standing)}]\}")
+    if standing == "scheduled" { return expect_refused_for_url("banca") }
+
+    run = run_command("run ch")
+    expect run.exit_code == 0
+    expect run.stdout
+      == reported_again + "banca    en        withdrawn\n\nNo unconfirmed withdrawals.\n"
+  })
+}
+
 // ## Signals
 
 test "Ctrl-C during the reviews schedules nothing, and the next run carries on" {
