@@ -117,15 +117,24 @@ spec fn has_store_for(bookings: [Booking], language: Name) -> Bool {
   }
 }
 
-// Every required language is scheduled, and all that's scheduled is on the plan's terms, with an
-// approval that hasn't been seen to be taken back.
+// The order went to the address that the plan gives for its store.
+spec fn went_to_its_store(plan: Plan, booking: Booking) -> Bool {
+  any store in plan.stores {
+    store.name == booking.order.listing.store and store.url.text() == booking.url
+  }
+}
+
+// Every required language is scheduled, and all that's scheduled is on the plan's terms and at its
+// addresses, with an approval that hasn't been seen to be taken back.
 pub spec fn is_whole(plan: Plan, bookings: [Booking]) -> Bool {
   (every edition in plan.editions {
     if edition.required { has_store_for(bookings, edition.language) }
   })
     and every booking in bookings {
       if booking.standing is :scheduled {
-        rules.is_agreed(plan, booking.order) and booking.retraction is none
+        rules.is_agreed(plan, booking.order)
+          and went_to_its_store(plan, booking)
+          and booking.retraction is none
       }
     }
 }
@@ -198,7 +207,9 @@ pub fn Record.fits(self, plan: Plan, current: CurrentPages) -> Bool {
   claim if result {
     has_pages(current, @bookings) and every booking in @bookings {
       if booking.standing is :scheduled {
-        rules.is_agreed(plan, booking.order) and booking.retraction is none
+        rules.is_agreed(plan, booking.order)
+          and went_to_its_store(plan, booking)
+          and booking.retraction is none
       }
     }
   }
