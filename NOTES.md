@@ -26,6 +26,7 @@
 13. A store with a slot is only ever sent a time that's one of its slots.
 14. A plan with no `slot` gets the same answers as it did before there were slots.
 15. Replacing a folder never makes a running command overwrite another's record.
+16. An order only counts for the address that it went to.
 
 ## Other rules
 - The stores' API is the one in README.md. A real store needs an adapter in front of it.
@@ -36,8 +37,7 @@
 - A store's time is its first slot at or after `release_at`, or with no `slot`, `release_at` itself.
   Its orders are for that time, and its `cutoff` counts back from it. The earliest cutoff is never
   later than `release_at`. A plan with a slot is invalid on the clock's last day, in the year 20237.
-- An order fits the plan for as long as it's for its store's time. So a new `slot` or `release_at`
-  that moves no scheduled order's time needs no withdrawal.
+- A new `slot` or `release_at` that moves no scheduled order's time needs no withdrawal.
 - Lead times are estimates. A store that's past its "start by" is still tried, with a warning. One
   page's upload is given the store's whole `upload_time` and 10 seconds more, and is then retried.
 - A `failed` review is resubmitted as it is. A `rejected` one waits for its pages to change.

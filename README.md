@@ -156,6 +156,9 @@ more, and the release goes ahead on the old plan. So after any edit, see how the
   withdrawal, stop it with Ctrl-C first.
 - **If you've corrected a `cutoff`,** the orders that are out go by the earlier of the old one and
   the new one. Once that has passed, `withdraw` needs `--force`.
+- **If you've given a new url to a store with a scheduled order,** `run` and `amend` refuse with exit
+  code 2, since only the old address has that order. Put the old url back and `withdraw`, and then
+  change it and `run`. A store with no scheduled order may change its url.
 - **If a withdrawal is still owed to a store that you've removed, renamed or given a new url,** put
   its old entry and token back until `withdraw` exits with 0. That postpones the release, so to keep
   one that went ahead, use `run` instead.
@@ -236,8 +239,9 @@ saved, the next run only knows what the store says by then.
 - The rule that decides says to go ahead exactly when every required language has a confirmed
   schedule that still fits the plan and the pages, and hasn't lost its approval.
 - `run` says "goes ahead" only if every required language is scheduled, and all that's scheduled is
-  for its store's time and licensed territories. That includes a second run and one after a crash,
-  where the orders also have to match the pages as they're read again.
+  for its store's time and licensed territories, and is recorded as sent to the url that its store
+  has. That includes a second run and one after a crash, where the orders also have to match the
+  pages as they're read again.
 - A run decides to go ahead only if release.json, read again after the stores' last answer, still
   gave its plan. No check of the file passes after one has found a change.
 

@@ -44,6 +44,8 @@ pub fn Booking.is_at(self, store: Store) -> Bool {
   store.name == @order.listing.store and store.url.text() == @url
 }
 
+pub fn Booking.is_at_any(self, stores: [Store]) -> Bool { stores.any(store => @is_at(store)) }
+
 // It's too late by the record, or by the notice that the order's store now asks for.
 pub spec fn is_past_cutoff(plan: Plan, booking: Booking, now: Moment) -> Bool {
   now > booking.cutoff or any store in plan.stores {
@@ -157,8 +159,8 @@ pub fn Record.decide(edit self, plan: Plan, current: CurrentPages) {
   claim if @decision is :go { is_whole(plan, @bookings) and has_pages(current, @bookings) }
 
   // A booking counts exactly if its store confirmed it and kept its approval, and it's for its
-  // store's time, its own territories and the current pages. None is dropped, or taken to be
-  // withdrawn.
+  // store's address and time, its own territories and the current pages. None is dropped, or taken
+  // to be withdrawn.
   claim @bookings.size == old @bookings.size
   claim every index, earlier in old @bookings {
     @bookings[index].id == earlier.id
@@ -168,6 +170,7 @@ pub fn Record.decide(edit self, plan: Plan, current: CurrentPages) {
       and (@bookings[index].standing is :scheduled)
         == (earlier.standing is :scheduled
           and earlier.retraction is none
+          and went_to_its_store(plan, earlier)
           and rules.still_holds(plan, current, earlier.order))
   }
 
@@ -175,7 +178,8 @@ pub fn Record.decide(edit self, plan: Plan, current: CurrentPages) {
     if booking.standing is not :scheduled { continue }
     if booking.retraction is not none {
       booking.standing = :unconfirmed("the approval was taken back")
-    } else if not rules.still_holds(plan, current, booking.order) {
+    } else if not booking.is_at_any(plan.stores)
+        or not rules.still_holds(plan, current, booking.order) {
       booking.standing = :unconfirmed("the plan or the pages have changed")
     }
   }
@@ -216,9 +220,23 @@ pub fn Record.fits(self, plan: Plan, current: CurrentPages) -> Bool {
 
   orders = @scheduled_orders()
   orders.all(order => rules.still_holds(plan, current, order))
-    and @bookings.all(booking => booking.standing is not :scheduled or booking.retraction is none)
+    and @bookings.all(booking => {
+      booking.standing is not :scheduled
+        or (booking.retraction is none and booking.is_at_any(plan.stores))
+    })
     and rules.missing_languages(plan, orders)
       .all(language => @decision is :incomplete(lacking) and lacking.has(language))
+}
+
+// Returns the stores that have a scheduled order, and have since been given another url.
+pub fn Record.moved_stores(self, plan: Plan) -> List<Name> {
+  plan.stores
+    .filter(store => @bookings.any(booking => {
+      booking.standing is :scheduled
+        and booking.order.listing.store == store.name
+        and not booking.is_at(store)
+    }))
+    .map(store => store.name)
 }
 
 // The record of a release that goes on with these bookings, whether or not they make it whole.
@@ -354,7 +372,7 @@ pub fn Record.obstacle_to_amending(self, plan: Plan) -> Text? {
   for booking in @bookings {
     order = booking.order
     if booking.standing is not :scheduled { continue }
-    if not plan.stores.any(store => booking.is_at(store)) {
+    if not booking.is_at_any(plan.stores) {
       return "{order.listing} is scheduled, and that store is gone or has another url"
     }
 

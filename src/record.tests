@@ -15,11 +15,12 @@ test "without a required language, everything has to be withdrawn" {
   expect record.owed() == ["first-a.ja", "first-a.en"]
 }
 
-test "a schedule for another moment, other pages or a lost territory doesn't count" {
+test "a schedule for another moment, other pages, another url or a lost territory doesn't count" {
   var plan = two_stores(), current = current_pages()
-  match each(0..3) {
+  match each(0..4) {
     0 => plan.release_at = moment + 1s
     1 => current["ja"] = ["k"]
+    2 => plan.stores[0].url = "https://moved.example"
     else => plan.stores[0].licenses["ja"] = ["KR"]
   }
 

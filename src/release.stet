@@ -49,7 +49,10 @@ spec fn counts_only_confirmed(bookings: [Booking]) -> Bool {
 }
 
 spec fn is_same_order(earlier: Booking, later: Booking) -> Bool {
-  later.id == earlier.id and later.order == earlier.order and later.retraction == earlier.retraction
+  later.id == earlier.id
+    and later.order == earlier.order
+    and later.url == earlier.url
+    and later.retraction == earlier.retraction
 }
 
 // `later` has the same orders, revives no approval, and takes no order as newly withdrawn without
@@ -86,6 +89,7 @@ spec fn heeds_polls(bookings: [Booking]) -> Bool {
 spec fn same_schedule(earlier: [Booking], later: [Booking]) -> Bool {
   later.size == earlier.size and every index, booking in earlier {
     later[index].order == booking.order
+      and later[index].url == booking.url
       and later[index].retraction == booking.retraction
       and (later[index].standing is :scheduled) == (booking.standing is :scheduled)
   }
@@ -361,6 +365,13 @@ fn Release.resume(self, earlier: Record) -> Outcome {
     :undecided => @recover(earlier)
     :postpone(_) => @carry_out(earlier)
     :go | :incomplete(_) => {
+      if earlier.moved_stores(@plan).first() is some(store) {
+        fail Refused {
+          message: "the url of {store} has changed, and only the old address has its order. "
+            + "Put its old url back, and withdraw",
+        }
+      }
+
       if earlier.bookings.any(booking => booking.standing is :pending) {
         fail Refused {
           message: "an amend was cut short, and stores may have new orders as well as old ones. "
