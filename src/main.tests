@@ -3844,3 +3844,57 @@ test "whatever fails as a store joins on its slot, the next amend leaves it just
     }
   })
 }
+
+// ## Amending a chapter that's out
+
+// hondana publishes at 14:00, and the others at midnight. They take withdrawals until 23:00 or
+// later.
+fn with_staggered_release(story: fn()) {
+  with_release(() => {
+    for store in ["inkwell", "panels"] {
+      give_slot(store, "1d")
+      Peers.publish_every(store, 24h)
+    }
+
+    story()
+  })
+}
+
+test "amend keeps an order that its store no longer has once it's published" {
+  is_all_out = each(false, true)
+  with_staggered_release(() => {
+    first = run_command("run ch")
+    wait_until("14:00:00")
+    Peers.drop_schedules("hondana")
+    if is_all_out {
+      wait(10h)
+      for store in ["inkwell", "panels"] { Peers.drop_schedules(store) }
+    }
+
+    since = checkpoint()
+    amended = run_command("amend ch")
+    expect since.outgoing_calls("DELETE").is_empty()
+    expect amended.exit_code == 5 and amended.stdout.starts_with("tide-42 goes ahead")
+    unchecked = if is_all_out { everything } else { ["ja at hondana"] }
+    expect shortfalls(amended).sorted() == unchecked.map(listing => "{listing} not checked")
+    expect run_command("run ch").stdout == first.stdout
+  })
+}
+
+test "a release that's past its time is still reported if its stores don't answer" {
+  with_unreachable_stores(() => {
+    edit_release("2099", "2020")
+    edit_record("2099", "2020")
+    amended = run_command("amend ch")
+    expect amended.exit_code == 5
+    expect amended.stdout == two_orders_report.replace("2099", "2020") + """
+
+      NOT UP TO DATE
+      ja at hondana  not checked
+      en at inkwell  not checked
+
+      No unconfirmed withdrawals.
+
+      """
+  })
+}
