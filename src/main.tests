@@ -3898,3 +3898,105 @@ test "a release that's past its time is still reported if its stores don't answe
       """
   })
 }
+
+// What a store may stop answering about once it has published.
+type Forgotten = order | review | both
+
+fn Forgotten.happen_at(self, store: Str) {
+  if self is :order | :both { Peers.drop_schedules(store) }
+  if self is :review | :both { Peers.answer_polls(store, 404, "") }
+}
+
+test "a store that lacks an order or its review has lost it before its time, and never after" {
+  forgotten = each(Forgotten.all)
+  start = each("13:59:58", "14:00:00", "22:00:00")
+  is_redrawn = each(false, true)
+  with_staggered_release(() => {
+    expect run_command("run ch").exit_code == 0
+    if is_redrawn { write_file("ch/ja/1.png", "redrawn") }
+    wait_until(start)
+    forgotten.happen_at("hondana")
+    since = checkpoint()
+    amended = run_command("amend ch")
+    if start < "14" {
+      expect amended.stdout.starts_with("tide-42 is postponed: no store has ja.")
+      expect Peers.will_publish().all(listing => listing == "ja at hondana")
+      return
+    }
+
+    expect since.outgoing_calls("DELETE").is_empty() and amended.exit_code == 5
+    expect shortfalls(amended)
+      == ["ja at hondana {if is_redrawn { "old pages" } else { "not checked" }}"]
+    expect not amended.stdout.contains("APPROVALS TAKEN BACK")
+  })
+}
+
+test "an answer that comes after the order's time is judged then" {
+  forgotten = each(Forgotten.all)
+  with_staggered_release(() => {
+    expect run_command("run ch").exit_code == 0
+    wait_until("13:59:58")
+    set_peer("hondana", :slow(4s))
+    forgotten.happen_at("hondana")
+    expect shortfalls(run_command("amend ch")) == ["ja at hondana not checked"]
+  })
+}
+
+test "past an order's time, any other loss is still one" {
+  loss = each_loss()
+  if loss is :dropped | :approval(:forgotten) { return }
+  with_staggered_release(() => {
+    expect run_command("run ch").exit_code == 0
+    wait_until("14:30:00")
+    loss.happen_at("hondana")
+    amended = run_command("amend ch")
+    expect amended.stdout.starts_with("tide-42 is postponed: no store has ja.")
+    expect amended.exit_code == 3 and Peers.will_publish() == ["ja at hondana"]
+  })
+}
+
+test "one store's time doesn't excuse another whose time is still to come" {
+  forgotten = each(Forgotten.all)
+  with_staggered_release(() => {
+    expect run_command("run ch").exit_code == 0
+    wait_until("23:25:00")  // It's too late for a new order at panels.
+    for store in ["hondana", "panels"] { forgotten.happen_at(store) }
+    amended = run_command("amend ch")
+    expect shortfalls(amended) == ["ja at hondana not checked", "en at panels not scheduled"]
+    expect amended.stdout.contains("panels   en        withdrawn\n")
+  })
+}
+
+test "a published order isn't lost with a killed amend's order that shares its review" {
+  forgotten = each(Forgotten.all)
+  with_staggered_release(() => {
+    expect run_command("run ch").exit_code == 0
+    edit_release(`["JP"]`, `["JP", "US"]`)
+    break_schedules("hondana", :status(500))
+    _ = run_for("amend ch", 1m, :kill)
+    set_peer("hondana", :ok)
+    wait_until("14:30:00")
+    forgotten.happen_at("hondana")
+    since = checkpoint()
+    amended = run_command("amend ch")
+    expect amended.exit_code == 5 and shortfalls(amended) == ["ja at hondana fewer territories"]
+    expect since.outgoing_calls("DELETE").map(call => call.peer) == ["hondana"]
+  })
+}
+
+test "a run that sleeps until a store has published doesn't withdraw the other languages" {
+  forgotten = each(Forgotten.all)
+  with_staggered_release(() => {
+    Holdup.acts_late.start("panels")
+    process = start_command("run ch")
+    wait(31m)
+    set_peer("panels", :ok)
+    forgotten.happen_at("hondana")
+    since = checkpoint()
+    move_clock(moment_of("14:30:00") - Clock.now())
+
+    // As in an outage, it can't tell whether the release is whole unless the order is still there.
+    expect finish(process).exit_code == if forgotten is :review { 0 } else { 2 }
+    expect since.outgoing_calls("DELETE").is_empty()
+  })
+}
