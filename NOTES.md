@@ -5,6 +5,10 @@
   for the nearest, which for a release at 13:10 and a slot of `1h` is 13:00. That breaks rule 1 and
   SPEC.md, so it's taken as no: that store gets the next slot, 14:00. Wherever the nearest slot isn't
   early, it's the one that's used.
+- **Should a 404 count as no answer for an order that was never recorded as confirmed?** After a kill,
+  the record doesn't say whether a store got its order, so past its time a 404 may mean "never had it"
+  or "published it". The ticket only names scheduled orders, so it's still taken as the first. A `run`
+  that's restarted after one store has published can then withdraw the other languages (exit code 3).
 
 ## Rules that must always hold
 1. No store is ever told to publish before the agreed moment.
@@ -42,8 +46,8 @@
   page's upload is given the store's whole `upload_time` and 10 seconds more, and is then retried.
 - A `failed` review is resubmitted as it is. A `rejected` one waits for its pages to change.
 - A store can take an approval back at any time, by naming other pages or any other state, even one
-  that README.md doesn't list, or by answering 404. But an approval outlasts an outage, or a reply
-  that names no state.
+  that README.md doesn't list, or by answering 404. But an approval outlasts an outage, a reply that
+  names no state, or a 404 once the order is scheduled and its time has come.
 - Once orders are out, an approval that's taken back is gone for that attempt, even if it's given
   again. The run saves that at once, and withdraws the order at the decision, which still waits for
   the other orders. A new attempt can use a new approval.
@@ -76,6 +80,8 @@
 - A run that finds a cutoff has passed, with orders out and nothing decided, recovers as a run after
   a crash does. It reads the pages again, and asks even the stores that had confirmed, but not one
   that scheduled other terms. A recovery that began before a cutoff and ends after it asks again.
+- Once an order's time has come, a 404 counts as no answer in a recovery too, if the run itself had
+  heard the store confirm that order. The time is judged as the answer arrives.
 - A change to release.json or a signal during a recovery exits with 2, and leaves the decision to
   the next run. That includes one that a run wakes up to past a cutoff, and an edit that moves an
   order's cutoff into the past.

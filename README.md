@@ -109,7 +109,9 @@ show that `release_at` has changed. Those take `withdraw` and a new `run`.
 1. **The check** asks once about each scheduled order and its review. An order is lost if the store
    lacks it, holds other terms or has taken its approval back. It's withdrawn, and no longer counts.
    One that gets no answer is kept. **If that leaves a required language with no store, `amend`
-   postpones the release,** so long as every remaining order can still be withdrawn.
+   postpones the release,** so long as every remaining order can still be withdrawn. Once a scheduled
+   order's own time has come, an answer that the store lacks it or its review counts as no answer,
+   since a store may drop what it has published. **`amend` can't tell whether a store did publish.**
 2. **The update** submits each listing that has no order, old pages or less than its whole license,
    and sends it one new order as soon as its store approves the current pages. Each listing goes by
    its own cutoff. Its review closes two margins before that, and its order has to be confirmed one
@@ -225,7 +227,8 @@ slots gets the same answers as it did before there were slots.
 - Every licensed store with an approval of the current pages is in the list of orders, with all the
   territories in its license.
 - Once orders are out, any review that a poll reads, other than an approval of exactly that order's
-  pages, marks the order as having lost its approval. A poll that fails doesn't.
+  pages, marks the order as having lost its approval. A poll that fails doesn't, and nor does one that
+  finds no review of a scheduled order whose time has come.
 - A release never goes ahead with a marked order in it, and a later command keeps the marks that it
   finds in the record until a new attempt begins.
 
@@ -300,6 +303,8 @@ out of it (see REVIEWS.md).
   if it's lost or another order for its listing counts. When a withdrawal's result is written down,
   that rule is checked on every call.
 - An order is only taken as lost after an answer about it or its review, or if its store is gone.
+- When it asks about a scheduled order whose time has come, a 404 about that order or its review is
+  taken as no answer.
 - It postpones only if a required language has no store, and no order that counts is past its cutoff.
   A lost order doesn't count, so its store may be past its cutoff, or have published already.
 - The rule that decides says "goes ahead" only if every required language has an order that counts.
@@ -313,6 +318,7 @@ These parts of `amend` are only tested:
 - That its list starts with the record's orders, that a new order is saved before it's sent, and that
   its confirmation is saved before the old one is withdrawn.
 - The reviews' deadlines, and the time that a postponement compares the cutoffs with.
+- That a published order isn't lost along with a new one that shares its review.
 - Marking orders as unchecked, noticing a lost approval, stopping at a signal or a change, and
   finishing after a kill.
 

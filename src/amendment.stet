@@ -58,7 +58,9 @@ fn see_through(release: Release, earlier: Record) -> Outcome {
   }
 
   claim before Orders.retract(booking, _) {
-    any staging.verdict_on(_, asked) returned :taken_back(_) { asked.id == booking.id }
+    any staging.verdict_on(_, asked) returned :taken_back(_) {
+      asked.order.listing == booking.order.listing and asked.order.pages == booking.order.pages
+    }
   }
 
   // It postpones only for want of a required language, and if it found no cutoff missed.
@@ -213,9 +215,18 @@ fn check_order(release: Release, stores: Storefronts, booking: Booking) -> Bool 
 
 // Returns whether the store said that it still approves the order's pages.
 fn check_review(stores: Storefronts, booking: Booking) -> Bool {
-  verdict = staging.verdict_on(stores, booking)
+  verdict = staging.verdict_on(stores, main_order_on_review(booking))
   if verdict is :taken_back(why) { retract(booking, why) }
   verdict is :still_approved
+}
+
+// If only the license has grown, the order that counts stands or falls with the new one's review.
+// So an answer about that review is judged as one about the order that counts.
+fn main_order_on_review(booking: Booking) -> Booking {
+  claim result.rests_on(booking.order.listing, booking.order.pages)
+
+  held = Orders.counting(booking.order.listing) else return booking
+  if held.rests_on(booking.order.listing, booking.order.pages) { held } else { booking }
 }
 
 fn retract(booking: Booking, why: Text) {
@@ -421,7 +432,7 @@ fn send(release: Release, booking: Booking, deadline: Moment) -> Booking {
 
   // What comes next can't be undone, and the last poll may have been a while ago.
   last_word = tasks.limit_waits(storefront.call_timeout, () => {
-    staging.retraction_of(release.stores, booking)
+    staging.retraction_of(release.stores, main_order_on_review(booking))
   })
 
   Booking { ..found, retraction: last_word }
@@ -430,7 +441,9 @@ fn send(release: Release, booking: Booking, deadline: Moment) -> Booking {
 // Polls the review until it's canceled, or the store takes its approval back.
 fn await_retraction(release: Release, booking: Booking, deadline: Moment) -> Text? {
   while tasks.sleep(timing.pause(release.plan, deadline)) is :woke {
-    if staging.retraction_of(release.stores, booking) is some(why) { return why }
+    if staging.retraction_of(release.stores, main_order_on_review(booking)) is some(why) {
+      return why
+    }
   }
 
   none

@@ -287,17 +287,22 @@ fn progress_of(review: storefront.Review?) -> Progress {
 
 // ## After the reviews
 
+// Any review but an approval of just the order's pages takes it back. A poll that fails doesn't,
+// and nor does one that finds no review once the store may have published.
+spec fn keeps_approval(booking: Booking) -> Bool {
+  after Storefronts.review(_, _, _) returned review {
+    (review is some(:approved(reviewed)) and reviewed.pages == booking.order.pages)
+      or (review is none and timing.may_have_published(booking) returned true)
+  }
+}
+
 // Polls the review that an order rests on. Returns what the store said, if it no longer approves.
 pub fn retraction_of(stores: Storefronts, booking: Booking) -> Text? {
   claim before Storefronts.review(_, listing, page_list) {
     listing == booking.order.listing and page_list == booking.order.pages
   }
 
-  // Any review but an approval of just these pages takes it back. A poll that fails doesn't.
-  claim (result is none)
-    == every Storefronts.review(_, _, _) returned review {
-      review is some(:approved(reviewed)) and reviewed.pages == booking.order.pages
-    }
+  claim (result is none) == keeps_approval(booking)
 
   if verdict_on(stores, booking) is :taken_back(why) { why } else { none }
 }
@@ -307,14 +312,12 @@ pub type Verdict = still_approved | taken_back(Text) | no_answer
 pub fn verdict_on(stores: Storefronts, booking: Booking) -> Verdict {
   claim if result is :still_approved { said_approved(booking.order.listing, booking.order.pages) }
 
-  // Any other review takes it back. A poll that fails doesn't.
-  claim (result is not :taken_back(_))
-    == every Storefronts.review(_, _, _) returned review {
-      review is some(:approved(reviewed)) and reviewed.pages == booking.order.pages
-    }
+  claim (result is not :taken_back(_)) == keeps_approval(booking)
 
   if not stores.can_call(booking) { return :no_answer }
   review = stores.review(booking.order.listing, booking.order.pages) catch _ { return :no_answer }
+  if review is none and timing.may_have_published(booking) { return :no_answer }
+
   progress = progress_of(review)
   if progress == :approved(booking.order.pages) { return :still_approved }
   :taken_back(progress.why_unapproved())

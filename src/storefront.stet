@@ -10,6 +10,7 @@ import ./plan { Listing, Name, Plan }
 import ./plan_file
 import ./record { Booking, Standing }
 import ./rules { Order, PageList }
+import ./timing
 
 pub const call_timeout = 10s
 const retry = web.Retry {}
@@ -218,9 +219,16 @@ pub fn Storefronts.look_up(self, booking: Booking, plan: Plan) -> Answer {
   claim result is not :settled(:withdrawn)
   claim (result is :settled(:scheduled)) == @was_confirmed(booking.order)
 
+  // It never says that a store lacks an order that it may have published.
+  claim if result == :settled(record.absent) { timing.may_have_published(booking) returned false }
+
   response = @send_under(plan, booking, web.Request {}, none) catch e { return e }
-  if response.status == 404 { return :settled(record.absent) }
-  confirmation(@terms(booking.order), response)
+  if response.status != 404 { return confirmation(@terms(booking.order), response) }
+  if timing.may_have_published(booking) {
+    return :no_answer("the store no longer has it, and may have published it")
+  }
+
+  :settled(record.absent)
 }
 
 fn confirmation(terms: Terms, response: web.Response) -> Answer {

@@ -4,7 +4,7 @@ import system
 import tasks
 import time
 import ./plan { Plan }
-import ./record { Record }
+import ./record { Booking, Record }
 
 // Runs `work`, and cancels it at the deadline. Returns none if it's too late to start.
 pub fn until<R: Owned>(plan: Plan, deadline: Moment, work: fn() -> R) -> R? {
@@ -21,6 +21,15 @@ pub fn recovery_deadline(plan: Plan, earlier: Record) -> Moment {
     and result == plan.recover_by(earlier.earliest_cutoff(plan), now)
 
   plan.recover_by(earlier.earliest_cutoff(plan), Clock.now())
+}
+
+// Whether this is a scheduled order whose own time has come. A store may drop what it has
+// published, so its not having that order, or its review, then says nothing.
+pub fn may_have_published(booking: Booking) -> Bool {
+  claim last Clock.now returned now
+    and result == (booking.standing is :scheduled and now >= booking.order.publish_at)
+
+  Clock.now() >= booking.order.publish_at and booking.standing is :scheduled
 }
 
 // How long to wait before asking a store again. It shrinks as the deadline nears, so that an
