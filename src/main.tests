@@ -4000,3 +4000,53 @@ test "a run that sleeps until a store has published doesn't withdraw the other l
     expect since.outgoing_calls("DELETE").is_empty()
   })
 }
+
+// ## Slow pages
+
+fn stall_page(language: Str) { set_disk_fault(:stalled("ch/{language}/1.png")) }
+
+fn set_margin(margin: Duration) {
+  edit_release(`"poll_every"`, "\"margin\": \"{margin}\", \"poll_every\"")
+}
+
+const all_but_french: List<Text> = ["en at inkwell", "en at panels", "ja at hondana"]
+
+test "a release goes ahead on time without a language whose page stalls" {
+  with_release(() => {
+    finish_reviews()
+    set_margin(60s)
+    wait_until("11:57:25")
+    stall_page("fr")
+    process = start_command("run ch")
+    expect_decision_at(process, "11:58:00", published: all_but_french)
+
+    run = finish(process)
+    expect run.exit_code == 0
+    expect run.stdout.contains("fr        can't read fr/1.png: it wasn't read in 30 seconds\n")
+  })
+}
+
+test "amend submits a correction at once while another language's page stalls" {
+  with_corrected_page(() => {
+    wait_until("11:34:55")  // Its review will end 5 seconds before it closes.
+    stall_page("fr")
+    process = start_command("amend ch")
+    wait_until("11:50:00")
+    expect Peers.holds("hondana", "ja") == new_ja
+
+    amended = finish(process)
+    expect amended.exit_code == 5 and shortfalls(amended) == ["fr at inkwell old pages"]
+  })
+}
+
+test "a page that's being read as amend's update ends isn't called unreadable" {
+  with_corrected_page(() => {
+    process = start_command("amend ch")
+    wait(20m - 1s)  // The next poll finds the approval.
+    stall_page("fr")
+    wait(10s)
+    set_disk_fault(:ok)
+    amended = finish(process)
+    expect amended.exit_code == 0 and not amended.stderr.contains("can't read")
+  })
+}

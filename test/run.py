@@ -148,6 +148,18 @@ def a_large_release_is_amended_after_a_kill():
     assert not stores.schedules
 
 
+def a_clean_amend_calls_no_page_unreadable():
+    plan = write_release("heavy", store_count=3, language_count=3, page_count=40, page_size=1_500_000)
+    plan["poll_every"] = "20ms"  # So that pages are being read whenever the update ends.
+    pathlib.Path("heavy/release.json").write_text(json.dumps(plan))
+    for draft, command in enumerate(["run", "amend", "amend", "amend"]):
+        pathlib.Path("heavy/l0-0.png").write_text(f"draft {draft}")
+        run = subprocess.run([PROGRAM, command, "heavy"], capture_output=True, text=True, timeout=300)
+        assert run.returncode == 0 and "can't read" not in run.stderr, run
+
+    expect_exit(0, "withdraw", "heavy")
+
+
 def every_length_of_slot_is_released_and_amended():
     lengths = [minutes for minutes in range(1, 1441) if 1440 % minutes == 0]
     plan = write_release("slots", store_count=len(lengths), language_count=12, page_count=2, page_size=100)
@@ -186,5 +198,6 @@ the_exit_code_outlasts_a_lost_report()
 a_large_release_goes_ahead_and_is_withdrawn()
 a_new_date_withdraws_a_large_release()
 a_large_release_is_amended_after_a_kill()
+a_clean_amend_calls_no_page_unreadable()
 every_length_of_slot_is_released_and_amended()
 a_signal_withdraws_what_it_can()
