@@ -31,6 +31,7 @@
 14. A plan with no `slot` gets the same answers as it did before there were slots.
 15. Replacing a folder never makes a running command overwrite another's record.
 16. An order only counts for the address that it went to.
+17. A page that stalls never delays the decision past its deadline, or makes another language miss one.
 
 ## Other rules
 - The stores' API is the one in README.md. A real store needs an adapter in front of it.
@@ -56,6 +57,13 @@
   more before a confirmed order counts. A review is only polled at the address that its order went to.
 - A language with a page that can't be read has no approval. If the same page comes back, so does
   the approval, unless the store has taken it back meanwhile.
+- Only a page's own failure or its 30 seconds make it unreadable, and never a reading that was canceled.
+- A page that last stalled isn't tried again as the reviews close, or for `amend`'s report. One that
+  first stalls at the close holds the orders for up to 30 seconds, or half the margin if it's optional
+  and that's less. A language that runs out of time there is reported as `its pages weren't checked in
+  time`.
+- A recovery reads the pages and asks the stores within the same deadline, and each order waits only
+  for its own language. It and a second `run` read no language that has no order.
 - The tokens are read once, at the start. The pages are read at every poll, until scheduling begins.
   An edit to a page after that isn't published without `amend`.
 - The same value in other words is no change, so `"2h"` may become `"120m"`, a moment may take
@@ -98,7 +106,7 @@
   deadline from it.
 - The run that sent an order withdraws it at the address it went to, whatever release.json says by
   then. A later command can only do so while that store has the same name and url in release.json.
-- A disk that hangs gets 30 seconds for each page, check or save, which then counts as failed. That
+- A disk that hangs gets 30 seconds for each check or save, which then counts as failed. That
   can put the withdrawals 90 seconds behind the decision's deadline, or two minutes if approvals are
   being taken back, so `margin` should be longer.
 - A run needs two file descriptors for each language at each store. If the hard limit is lower, a

@@ -73,6 +73,11 @@ A store that has no scheduled order, as when it refused the time, can be given a
 3. **The decision.** It goes ahead if every required language has a store that confirmed its
    schedule and kept its approval, and withdraws the other orders. Otherwise it withdraws them all.
 
+**A page that isn't read in 30 seconds is unreadable,** and its language has no approval until it can
+be read. Each language is read by itself, so the others carry on meanwhile. As the reviews close, the
+approved languages are read once more. A required one has until the decision is due, and an optional
+one is left out if it takes more than half that time.
+
 **A change to a review after the last poll isn't seen.** The decision doesn't wait for another poll,
 and there are none after it, even though the release may be days away. `amend` asks again.
 
@@ -204,7 +209,7 @@ never by a path. That it's the one that the command began with, and noticing a r
 tested.
 
 For every command, these are only tested too: parsing release.json, reading and hashing the pages,
-reading a store's reply, what's written to the record's file, and that it outlasts a power cut.
+that a slow page costs no other language its deadline, reading a store's reply, what's written to the record's file, and that it outlasts a power cut.
 
 **Orders.** It's proved that whenever a run sends an order to publish:
 - release.json has been read again for that very try, and gave the plan that the run started with.
@@ -281,8 +286,8 @@ only tested.
   **even if another store's cutoff comes sooner.**
 
 It's only tested that the reviews close a margin before scheduling ends, that the calls stop at the
-limit, that the decision follows at once, and that neither a poll nor a blocked standard error holds it
-up. Nothing proves that there's time to ask every store, and after a crash a very large plan can run
+limit, that the decision follows at once, and that no poll, stalled page or blocked standard error
+makes it late. Nothing proves that there's time to ask every store, and after a crash a very large plan can run
 out of it (see REVIEWS.md).
 
 **Amending.** It's proved that:

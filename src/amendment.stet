@@ -7,6 +7,7 @@ import ./ledger { Orders }
 import ./pages
 import ./plan { Edition, Listing, Plan, Store }
 import ./plan_file
+import ./readers { Readings }
 import ./record { Booking, Record }
 import ./release { Outcome, Refused, Release }
 import ./report
@@ -19,6 +20,10 @@ import ./timing
 spec fn store_confirmed(id: Text) -> Bool {
   (any Storefronts.schedule(_, sent) returned :settled(:scheduled) { sent.id == id })
     or any Storefronts.look_up(_, asked) returned :settled(:scheduled) { asked.id == id }
+}
+
+spec fn is_among(bookings: [Booking], id: Text) -> Bool {
+  any booking in bookings { booking.id == id }
 }
 
 pub fn amend(release: Release) -> Outcome {
@@ -36,7 +41,9 @@ pub fn amend(release: Release) -> Outcome {
   }
 
   earlier = load_amendable(release)
-  with Orders = ledger.open(earlier), Board = staging.begin(release.plan) {
+  with Orders = ledger.open(earlier),
+      Board = staging.begin(release.plan),
+      Readings = readers.idle() {
     with Saves = Tally {}, SaveTurns = semaphore.Semaphore.new(1) { see_through(release, earlier) }
   }
 }
@@ -85,11 +92,11 @@ fn see_through(release: Release, earlier: Record) -> Outcome {
   // Each order has a task of its own for its withdrawal, so that retries hold nothing else up.
   ((unchecked_ids, submitted), _) = tasks.all(
     () => {
-      unchecked_ids = check(release, earlier)
-      submitted = postpone_or_update(release, earlier, attempt_id)
+      checked = check(release, earlier)
+      submitted = postpone_or_update(release, earlier, checked.replacements, attempt_id)
       save_replacements(release)
       Orders.close()
-      (unchecked_ids, submitted)
+      (checked.unchecked_ids, submitted)
     },
     () => tasks.map(ids, id => withdraw_when_owed(release, id)),
   )
@@ -98,7 +105,14 @@ fn see_through(release: Release, earlier: Record) -> Outcome {
 }
 
 // Returns the listings that it set out to update.
-fn postpone_or_update(release: Release, earlier: Record, attempt_id: Str) -> List<Listing> {
+fn postpone_or_update(
+  release: Release,
+  earlier: Record,
+  replacements: [Booking],
+  attempt_id: Str,
+) -> List<Listing> {
+  claim before Orders.confirm(id) { is_among(replacements, id) or store_confirmed(id) }
+
   stop = release.reason_to_stop()
   if stop is none and reason_to_postpone(release) is some(reason) {
     timing.log("postponing: {reason}")
@@ -108,12 +122,12 @@ fn postpone_or_update(release: Release, earlier: Record, attempt_id: Str) -> Lis
 
   // Until now, an order that a killed amend left unanswered could keep it from postponing.
   for booking in earlier.bookings {
-    if booking.standing is :pending { Orders.give_up(booking) }
+    if booking.standing is :pending and not replacements.has(booking) { Orders.give_up(booking) }
   }
 
-  save_replacements(release)
-  reason = stop else return update_all(release, earlier, attempt_id)
+  reason = stop else return update_all(release, earlier, replacements, attempt_id)
   timing.log("nothing is updated: {reason}")
+  _ = tasks.map(release.plan.editions, edition => settle(release, replacements, edition))
   []
 }
 
@@ -122,12 +136,22 @@ fn conclude(release: Release, unchecked_ids: Set<Text>, submitted: [Listing]) ->
   latest = Orders.to_record(release.plan)
   timing.log(report.headline(release.plan, latest).trim_end())
 
-  // A reading that a signal cut short would pass for old pages.
-  tasks.uncanceled(forever, () => staging.read_pages(release.folder, release.plan))
+  if latest.decision.is_going_on() { read_for_report(release) }
   staged = Board.snapshot()
   reviews = Map.of(submitted, listing => (listing, staged.describe(listing)))
   shortfalls = latest.shortfalls(release.plan, staged.pages, unchecked_ids)
   Outcome { record: latest, reviews, shortfalls, is_saved }
+}
+
+// A signal doesn't stop this, or the report would go by pages that are out of date, or by none.
+fn read_for_report(release: Release) {
+  staged = Board.snapshot()
+  editions = release.plan.editions.filter(edition => not staged.has_stalled(edition.language))
+  tasks.uncanceled(forever, () => {
+    _ = tasks.map(editions, edition => staging.read_pages(release.folder, edition)) catch _ {
+      panic("nothing can cut these readings short")
+    }
+  })
 }
 
 fn load_amendable(release: Release) -> Record {
@@ -145,10 +169,15 @@ fn load_amendable(release: Release) -> Record {
 
 // ## The check
 
-// Asks once about each order that's scheduled or pending, and its review. Returns the ids of those
-// that the store didn't vouch for, which are either lost by then or not checked.
-fn check(release: Release, earlier: Record) -> Set<Text> {
+data Checked {
+  unchecked_ids: Set<Text>,     // The store didn't vouch for these, so each is lost or not checked.
+  replacements: List<Booking>,  // A killed amend left these at their stores, beside an old order.
+}
+
+// Asks once about each order that's scheduled or pending, and its review. It reads no page.
+fn check(release: Release, earlier: Record) -> Checked {
   claim before Orders.confirm(id) { store_confirmed(id) }
+  claim every booking in result.replacements { store_confirmed(booking.id) }
 
   plan = release.plan
   stores = release.stores.without_retries()
@@ -157,18 +186,21 @@ fn check(release: Release, earlier: Record) -> Set<Text> {
     plan_file.until_changed(() => tasks.map(asked, booking => ask_about(release, stores, booking)))
   }) else []
 
-  if findings.any(finding => finding.is_leftover()) {
-    time_left = record.check_by(plan, asked, Clock.now()) - Clock.now()
-    tasks.uncanceled(time_left, () => staging.read_pages(release.folder, plan))
-  }
-
-  var unchecked_ids = Set.of(asked.map(booking => booking.id))
+  var unchecked_ids = Set.of(asked.map(booking => booking.id)), replacements = List<Booking>()
   for finding in findings {
-    if finding.is_leftover() { adopt(plan, finding.booking) }
-    if finding.is_held and finding.is_approved { _ = unchecked_ids.swap_remove(finding.booking.id) }
+    booking = finding.booking
+    if finding.is_held and finding.is_approved { _ = unchecked_ids.swap_remove(booking.id) }
+    if not finding.is_leftover() or not rules.has_agreed_terms(plan, booking.order) { continue }
+
+    // Only with an old order to fall back on does it matter what the pages now are.
+    if Orders.counting(booking.order.listing) is none {
+      Orders.confirm(booking.id)
+    } else {
+      replacements.push(booking)
+    }
   }
 
-  unchecked_ids
+  Checked { unchecked_ids, replacements }
 }
 
 // What a store has vouched for. Neither is true of a call that got no answer.
@@ -184,12 +216,28 @@ fn ask_about(release: Release, stores: Storefronts, booking: Booking) -> Finding
   Finding { booking, is_held, is_approved }
 }
 
-// A killed amend was sending this order, and its store has it. So it counts, if it's still wanted.
-fn adopt(plan: Plan, booking: Booking) {
-  if rules.has_agreed_terms(plan, booking.order)
-      and not is_up_to_date(plan, booking.order.listing) {
-    Orders.confirm(booking.id)
+// Has each of this language's replacements count, unless the old order is up to date again.
+fn settle(release: Release, replacements: [Booking], edition: Edition) {
+  claim before Orders.confirm(id) { is_among(replacements, id) }
+
+  plan = release.plan
+  own = replacements.filter(booking => booking.order.listing.language == edition.language)
+  if own.is_empty() { return }
+
+  time_left = record.check_by(plan, own, Clock.now()) - Clock.now()
+  current = tasks.uncanceled(time_left, () => {
+    some(pages.page_list(release.folder, edition)) catch _ { none }
+  })
+
+  for booking in own {
+    if is_up_to_date(plan, booking.order.listing, current) {
+      Orders.give_up(booking)
+    } else {
+      Orders.confirm(booking.id)
+    }
   }
+
+  save_replacements(release)
 }
 
 // Returns whether the store said that it has the order.
@@ -244,7 +292,7 @@ fn reason_to_postpone(release: Release) -> Text? {
 
 // ## The update
 
-// A listing that needs a new order. It goes by its own cutoff alone.
+// A listing that may need a new order. It goes by its own cutoff alone.
 data Update { store: Store, edition: Edition, cutoff: Moment, order_id: Text }
 
 fn Update.listing(self) -> Listing { Listing { store: @store.name, language: @edition.language } }
@@ -268,48 +316,81 @@ fn Update.review_closes(self, plan: Plan) -> Moment { @confirm_by(plan) - plan.m
 
 // Works on all the listings at once, until each is done, a signal comes or release.json changes.
 // Returns those that it set out to update.
-fn update_all(release: Release, earlier: Record, attempt_id: Str) -> List<Listing> {
+fn update_all(
+  release: Release,
+  earlier: Record,
+  replacements: [Booking],
+  attempt_id: Str,
+) -> List<Listing> {
+  claim before Orders.confirm(id) { is_among(replacements, id) or store_confirmed(id) }
+
   plan = release.plan
-  staging.read_pages(release.folder, plan)
-  updates = updates_due(plan, earlier, attempt_id)
-  plan_file.until_changed(() => {
-    tasks.cancel_when(
-      () => { _ = tasks.map(updates, update => update.perform(release)) },
+  updates = possible_updates(plan, earlier, attempt_id)
+  by_language = plan_file.until_changed(() => {
+    tasks.race(
+      () => tasks.map(
+        plan.editions,
+        edition => update_language(release, replacements, updates, edition),
+      ),
       () => watch_folder(release, updates),
-    )
+      () => staging.serve_readings(release.folder, plan),
+    ).0
   })
 
-  updates.map(update => update.listing())
+  by_language.flat_map(listings => listings)
 }
 
-fn updates_due(plan: Plan, earlier: Record, attempt_id: Str) -> List<Update> {
+// Starts as soon as this language's own pages are read. Returns the listings that were due.
+fn update_language(
+  release: Release,
+  replacements: [Booking],
+  updates: [Update],
+  edition: Edition,
+) -> List<Listing> {
+  claim before Update.perform(update, given) { given.plan == release.plan and updates.has(update) }
+  claim before Orders.confirm(id) { is_among(replacements, id) or store_confirmed(id) }
+
+  settle(release, replacements, edition)
+  if not readers.await_first(edition.language) { return [] }
+
+  due = updates.filter(
+    update => update.edition.language == edition.language and update.is_due(release.plan)
+  )
+  _ = tasks.map(due, update => update.perform(release))
+  due.map(update => update.listing())
+}
+
+// Returns an update for every listing, whether or not it needs one.
+fn possible_updates(plan: Plan, earlier: Record, attempt_id: Str) -> List<Update> {
   claim every update in result { update.has_own_cutoff(plan, earlier) }
 
   var updates = List<Update>()
   for store in plan.stores {
     for edition in plan.editions {
-      listing = Listing { store: store.name, language: edition.language }
-      if not store.licenses.has(edition.language) or is_up_to_date(plan, listing) { continue }
+      if not store.licenses.has(edition.language) { continue }
 
+      listing = Listing { store: store.name, language: edition.language }
       cutoff = earlier.cutoff_for(plan, store, edition.language)
-      update = Update { store, edition, cutoff, order_id: record.id_for(listing, attempt_id) }
-      if Clock.now() < update.review_closes(plan) {
-        updates.push(update)
-      } else {
-        timing.log("{listing}: its review closed at {report.utc(update.review_closes(plan))}")
-      }
+      updates.push(Update { store, edition, cutoff, order_id: record.id_for(listing, attempt_id) })
     }
   }
 
   updates
 }
 
-fn is_up_to_date(plan: Plan, listing: Listing) -> Bool {
-  Orders.counting(listing) is some(held)
-    and held.shortfall(plan, Board.pages_of(listing.language)) is none
+fn Update.is_due(self, plan: Plan) -> Bool {
+  if is_up_to_date(plan, @listing(), Board.pages_of(@edition.language)) { return false }
+  if Clock.now() < @review_closes(plan) { return true }
+
+  timing.log("{@listing()}: its review closed at {report.utc(@review_closes(plan))}")
+  false
 }
 
-// Reads release.json and the pages at each poll, until it's canceled or the plan has changed.
+fn is_up_to_date(plan: Plan, listing: Listing, current: PageList?) -> Bool {
+  Orders.counting(listing) is some(held) and held.shortfall(plan, current) is none
+}
+
+// Checks release.json and has the pages read at each poll, until it's canceled or finds a change.
 fn watch_folder(release: Release, updates: [Update]) {
   plan = release.plan
   closings = updates.map(update => update.review_closes(plan))
@@ -318,7 +399,7 @@ fn watch_folder(release: Release, updates: [Update]) {
     next_closing = closings.filter(closing => closing > now).min() else plan.release_at
     if tasks.sleep(timing.pause(plan, next_closing)) is not :woke { return }
     if not plan_file.is_unchanged(plan) { return }
-    staging.read_pages(release.folder, plan)
+    readers.prompt(plan.editions)
     save_replacements(release)
   }
 }
@@ -337,7 +418,7 @@ fn Update.perform(self, release: Release) {
   claim before Storefronts.schedule(_, booking) {
     booking.order.listing == @listing()
       and Update.is_approved(self, _, booking.order.pages) returned true
-      and pages.are_still(_, @edition, booking.order.pages) returned true
+      and staging.are_still(@edition.language, booking.order.pages) returned true
   }
 
   // It's in the ledger, and that has since been saved.
@@ -368,13 +449,14 @@ fn Update.perform(self, release: Release) {
 // Keeps the submission in step with the pages, until the store approves them as they are now.
 // Returns none if it's canceled, or the pages have gone back to those of an order that will do.
 fn Update.await_approval(self, release: Release) -> Approval? {
-  while not tasks.is_canceled() and not is_up_to_date(release.plan, @listing()) {
+  while not tasks.is_canceled() {
     current = Board.pages_of(@edition.language)
+    if is_up_to_date(release.plan, @listing(), current) { break }
 
     // The pages are read last, so that an edit can't hide behind an older approval.
     if current is some(page_list)
         and @is_approved(release, page_list)
-        and pages.are_still(release.folder, @edition, page_list) {
+        and staging.are_still(@edition.language, page_list) {
       return Approval { listing: @listing(), pages: page_list }
     }
 

@@ -49,7 +49,7 @@ fn show_plan(folder: Path, plan: Plan) -> u8 {
   Console.print(report.timeline(plan, Clock.now()).trim_end())
   for edition in plan.editions {
     _ = pages.page_list(folder, edition) catch e {
-      Log.line("sameday: {edition.language} isn't ready: {system.unquoted_line(e.text())}")
+      Log.line("sameday: {edition.language} isn't ready: {system.unquoted_line("{e}")}")
     }
   }
 

@@ -1548,8 +1548,8 @@ test "a change that a poll has seen postpones the release, even if it's undone" 
     since = checkpoint()
     wait_until("09:29:59")
 
-    // This holds the run between that poll and its next check.
-    set_disk_fault(:stalled("ch/ja/1.png"))
+    // This holds that poll's reading, which has the edit, until the edit has been undone.
+    set_disk_fault(:stalled("ch/release.json"))
     wait(20s)
     expect process.exit_code() is none
 
@@ -4193,7 +4193,7 @@ test "a page of a killed amend's order holds up neither a correction nor a postp
     expect Peers.holds("inkwell", "fr").size == 2
 
     if is_lost { Peers.drop_schedules("hondana") } else { write_file("ch/ja/1.png", "redrawn") }
-    stall_page("fr")
+    set_disk_fault(:stalled("ch/fr/1.png"), optional: is_lost)
     since = checkpoint()
     process = start_command("amend ch")
     wait(1s)

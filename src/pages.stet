@@ -4,26 +4,39 @@ import cores
 import io
 import sha256
 import tasks
-import ./plan { Edition, Plan }
+import ./plan { Edition }
 import ./rules { CurrentPages, PageList }
 
-pub data Unreadable { file: Text, reason: Text }
+const read_limit = 30s
+
+pub data Unreadable { file: Text, reason: Text, has_stalled: Bool = false }
 
 pub Unreadable is Shown {
   fn text(self) -> Text { "can't read {@file}: {@reason}" }
+}
+
+// The task was canceled or ran out of time, which says nothing about the page.
+pub data CutShort {}
+
+pub CutShort is Shown {
+  fn text(self) -> Text { "the reading was cut short" }
 }
 
 pub fn hash(contents: [u8]) -> Text { codec.hex(sha256.sha256(contents)) }
 
 fn read(folder: Path, file: Str) -> List<u8> {
   path = folder.inside(file) else fail Unreadable { file, reason: "it's not inside the folder" }
-  cores.without_blocking(() => io.read(path)) catch e {
-    fail Unreadable {
-      file,
-      reason: match e {
-        io.Error(problem) => "{problem.reason}"
-        cores.Interrupted(_) => "the reading was cut short"
-      },
+  tasks.limit_waits(read_limit, () => cores.without_blocking(() => io.read(path))) catch e {
+    if tasks.is_canceled() { fail CutShort {} }
+    fail match e {
+      io.Error(problem) => Unreadable { file, reason: "{problem.reason}" }
+      cores.Interrupted(_) => {
+        Unreadable {
+          file,
+          reason: "it wasn't read in {read_limit.seconds()} seconds",
+          has_stalled: true,
+        }
+      }
     }
   }
 }
@@ -35,17 +48,15 @@ pub fn page_list(folder: Path, edition: Edition) -> PageList {
   })
 }
 
-pub fn are_still(folder: Path, edition: Edition, expected: PageList) -> Bool {
-  (page_list(folder, edition) catch Unreadable(_) { return false }) == expected
-}
+// Reads the languages side by side. A signal doesn't cut it short, or good pages would be left out.
+pub fn readable(folder: Path, editions: [Edition]) -> CurrentPages {
+  readings = tasks.uncanceled(forever, () => {
+    tasks.map(editions, edition => some((edition.language, page_list(folder, edition))) catch _ {
+      none
+    })
+  })
 
-pub fn readable(folder: Path, plan: Plan) -> CurrentPages {
-  var current: CurrentPages = Map()
-  for edition in plan.editions {
-    current[edition.language] = page_list(folder, edition) catch Unreadable(_) { continue }
-  }
-
-  current
+  Map.of_pairs(readings.filter_map(reading => reading))
 }
 
 // Returns the file's contents only if they still have this hash, so that a page that's edited

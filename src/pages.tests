@@ -28,7 +28,7 @@ test "a language with a page that can't be read is left out, and the others are 
   var plan = small_plan.two_stores()
   plan.editions[0].pages = ["a.png", "c.png"]
   plan.editions[1].pages = ["a.png"]
-  expect readable("ch", plan).entry_list().map(entry => (entry.key, entry.value))
+  expect readable("ch", plan.editions).entry_list().map(entry => (entry.key, entry.value))
     == [("en", [hash_of_abc])]
 }
 

@@ -57,6 +57,9 @@ fn Sighting.note_reading(edit self, take plan: Plan) { @latest = plan }
 
 fn Sighting.last_reading(self) -> Plan? { @latest }
 
+// Whether any check has found a change.
+pub fn has_changed() -> Bool { Watch.has_seen_change() }
+
 // The plan that the file gave at the last check that could read it.
 pub fn latest() -> Plan? { Watch.last_reading() }
 

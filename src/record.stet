@@ -113,6 +113,10 @@ fn Record.scheduled_orders(self) -> List<Order> {
   @bookings.filter(booking => booking.standing is :scheduled).map(booking => booking.order)
 }
 
+pub fn Record.has_scheduled(self, language: Name) -> Bool {
+  @scheduled_orders().any(order => order.listing.language == language)
+}
+
 spec fn has_store_for(bookings: [Booking], language: Name) -> Bool {
   any booking in bookings {
     booking.standing is :scheduled and booking.order.listing.language == language

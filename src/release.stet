@@ -6,10 +6,11 @@ import ./origin
 import ./pages
 import ./plan { Listing, Plan }
 import ./plan_file
+import ./readers { Readings }
 import ./record { Booking, Record, Shortfall }
 import ./report { utc }
 import ./rules { CurrentPages, Order }
-import ./staging
+import ./staging { Board }
 import ./storefront { Answer, Storefronts }
 import ./timing
 
@@ -93,6 +94,12 @@ spec fn same_schedule(earlier: [Booking], later: [Booking]) -> Bool {
       and later[index].retraction == booking.retraction
       and (later[index].standing is :scheduled) == (booking.standing is :scheduled)
   }
+}
+
+// All that's scheduled has the pages that a reading found during this call.
+spec fn has_pages_as_read(bookings: [Booking]) -> Bool {
+  (any pages.readable(_, _) returned current { record.has_pages(current, bookings) })
+    or any staging.current_pages() returned current { record.has_pages(current, bookings) }
 }
 
 spec fn was_carried_out(outcome: Outcome) -> Bool {
@@ -352,9 +359,7 @@ fn Release.resume(self, earlier: Record) -> Outcome {
   // What an earlier run scheduled goes ahead only if it fits the plan and the pages as they are
   // now.
   claim if succeeds and result.record.decision is :go {
-    record.is_whole(@plan, result.record.bookings) and any pages.readable(_, _) returned current {
-      record.has_pages(current, result.record.bookings)
-    }
+    record.is_whole(@plan, result.record.bookings) and has_pages_as_read(result.record.bookings)
   }
 
   claim before journal.save(_, saved) { forgets_nothing(earlier.bookings, saved.bookings) }
@@ -379,7 +384,8 @@ fn Release.resume(self, earlier: Record) -> Outcome {
         }
       }
 
-      if not earlier.fits(@plan, pages.readable(@folder, @plan)) {
+      scheduled = @plan.editions.filter(edition => earlier.has_scheduled(edition.language))
+      if not earlier.fits(@plan, pages.readable(@folder, scheduled)) {
         fail Refused {
           message: "release.json or the pages have changed, and the stores will still publish what "
             + "was scheduled. Withdraw that first, or bring it up to date with amend",
@@ -395,9 +401,7 @@ fn Release.resume(self, earlier: Record) -> Outcome {
 // what the stores have. Withdrawing it all without asking could split a release that's whole.
 fn Release.recover(self, earlier: Record) -> Outcome {
   claim if succeeds and result.record.decision is :go {
-    record.is_whole(@plan, result.record.bookings) and any pages.readable(_, _) returned current {
-      record.has_pages(current, result.record.bookings)
-    }
+    record.is_whole(@plan, result.record.bookings) and has_pages_as_read(result.record.bookings)
   }
 
   claim before Release.carry_out(_, decided) {
@@ -454,7 +458,7 @@ fn Release.survey(self, earlier: Record) -> Survey {
   claim if succeeds { heeds_polls(result.record.bookings) }
 
   claim if succeeds {
-    any pages.readable(_, _) returned current { identical(current, result.current) }
+    any staging.current_pages() returned current { identical(current, result.current) }
   }
 
   // The stores have only as long as the plan allows a run that takes over now.
@@ -464,24 +468,47 @@ fn Release.survey(self, earlier: Record) -> Survey {
     }
   }
 
-  // A page that can't be read in time counts as unreadable.
-  time_left = timing.recovery_deadline(@plan, earlier) - Clock.now()
-  current = tasks.limit_waits(time_left, () => pages.readable(@folder, @plan))
+  found = with Board = staging.begin(@plan), Readings = readers.idle() {
+    bookings = tasks.cancel_when(
+      () => @ask_again(earlier, booking => may_still_count(@plan, booking)),
+      () => staging.serve_readings(@folder, @plan),
+    )
 
-  deadline = timing.recovery_deadline(@plan, earlier)
-  bookings = @gather(earlier, deadline, storefront.call_timeout, booking => {
-    if booking.is_ruled_out() or not rules.still_holds(@plan, current, booking.order) {
-      return booking
-    }
-
-    @look_up(booking, deadline)
-  }) else copy earlier.bookings
+    Survey { record: Record { ..copy earlier, bookings }, current: staging.current_pages() }
+  }
 
   if @reason_to_stop() is some(reason) {
     fail Refused { message: "{reason}, and stores may still publish. Run it again" }
   }
 
-  Survey { record: Record { ..copy earlier, bookings }, current }
+  found
+}
+
+// Looks up each order that's wanted. The others keep their standing.
+fn Release.ask_again(
+  self,
+  earlier: Record,
+  is_wanted: concurrent fn(Booking) -> Bool,
+) -> List<Booking> {
+  claim forgets_nothing(earlier.bookings, result)
+  claim invents_no_schedule(earlier.bookings, result)
+  claim heeds_polls(result)
+  claim before journal.save(_, saved) { forgets_nothing(earlier.bookings, saved.bookings) }
+
+  deadline = timing.recovery_deadline(@plan, earlier)
+  @gather(earlier, deadline, storefront.call_timeout, booking => {
+    if is_wanted(booking) { @look_up(booking, deadline) } else { booking }
+  }) else copy earlier.bookings
+}
+
+// This waits only for the order's own language, whose pages don't count unless they're read in
+// time.
+fn may_still_count(plan: Plan, booking: Booking) -> Bool {
+  language = booking.order.listing.language
+  not booking.is_ruled_out()
+    and rules.has_agreed_terms(plan, booking.order)
+    and readers.await_first(language)
+    and Board.pages_of(language) == some(booking.order.pages)
 }
 
 fn Release.look_up(self, booking: Booking, deadline: Moment) -> Booking {

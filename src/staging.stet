@@ -3,6 +3,7 @@ import tasks
 import ./pages
 import ./plan { Edition, Listing, Name, Plan, Store }
 import ./plan_file
+import ./readers { Readings }
 import ./record { Booking }
 import ./rules { Approval, CurrentPages, PageList }
 import ./storefront { Storefronts }
@@ -16,10 +17,12 @@ type Progress =
   | rejected(Text)
   | trouble(Text)
 
+data PageProblem { words: Text, has_stalled: Bool = false }
+
 // All that's known of the pages and their reviews.
 pub type Staged {
   pub readonly pages: CurrentPages = Map(),
-  page_problems: Map<Name, Text> = Map(),
+  page_problems: Map<Name, PageProblem> = Map(),
   progress: Map<Listing, Progress>,
 }
   claim every language, _ in @page_problems { not @pages.has(language) }
@@ -46,8 +49,17 @@ fn Staged.is_approved(self, listing: Listing) -> Bool {
 
 fn Staged.is_complete(self) -> Bool { @progress.all((listing, _) => @is_approved(listing)) }
 
+// Whether a store has approved some pages of this language, even if they aren't the current ones.
+fn Staged.has_any_approval(self, language: Name) -> Bool {
+  @progress.any((listing, progress) => listing.language == language and progress is :approved(_))
+}
+
+pub fn Staged.has_stalled(self, language: Name) -> Bool {
+  @page_problems.get(language)?.has_stalled == true
+}
+
 pub fn Staged.describe(self, listing: Listing) -> Text {
-  if @page_problems.get(listing.language) is some(problem) { return problem }
+  if @page_problems.get(listing.language) is some(problem) { return problem.words }
 
   if @is_approved(listing) { return "approved" }
   (@progress.get(listing) else panic("the listing is in the plan")).why_unapproved()
@@ -88,7 +100,7 @@ fn Staged.has_approved(self, listing: Listing, page_list: PageList) -> Bool {
 
 fn Staged.snapshot(self) -> Staged { self }
 
-type Reading = whole(PageList) | unreadable(Text)
+type Reading = whole(PageList) | unreadable(PageProblem)
 
 // Returns whether anything changed.
 fn Staged.set_pages(edit self, language: Name, reading: Reading) -> Bool {
@@ -140,39 +152,93 @@ fn Staged.set_progress(edit self, listing: Listing, progress: Progress) -> Text?
 pub fn stage(folder: Path, plan: Plan, stores: Storefronts) -> Staged {
   claim before timing.until(_, deadline, _) { deadline == plan.reviews_close() }
 
-  with Board = begin(plan) {
+  with Board = begin(plan), Readings = readers.idle() {
     is_complete = timing.until(plan, plan.reviews_close(), () => {
-      tasks.cancel_when(() => watch_pages(folder, plan), () => follow_all(folder, plan, stores))
+      tasks.race(
+        () => await_approvals(plan),
+        () => watch_folder(plan),
+        () => serve_readings(folder, plan),
+        () => follow_all(folder, plan, stores),
+      ).0
     })
 
     // Either way, the pages are read last, so that an edit can't hide behind an older approval.
-    if is_complete != true and not tasks.is_canceled() { read_pages(folder, plan) }
+    if is_complete != true and not tasks.is_canceled() and not plan_file.has_changed() {
+      read_after_reviews(folder, plan)
+    }
+
     Board.snapshot()
   }
 }
 
-// Returns true once every listing is approved for the pages as they are, or false if it's canceled
-// or release.json has changed.
-fn watch_pages(folder: Path, plan: Plan) -> Bool {
-  while not tasks.is_canceled() and plan_file.is_unchanged(plan) {
-    read_pages(folder, plan)
+// Returns true once every listing is approved for the pages as they are, or false if it's canceled.
+fn await_approvals(plan: Plan) -> Bool {
+  languages = Set.of(plan.listings().map(listing => listing.language)).keys()
+  while changed.wait_until(forever, () => Board.is_complete()) {
+    if tasks.map(languages, language => readers.await_fresh(language)).has(false) { return false }
     if Board.is_complete() { return true }
-    _ = changed.wait_until(timing.pause(plan, plan.reviews_close()), () => Board.is_complete())
   }
 
   false
 }
 
-pub fn read_pages(folder: Path, plan: Plan) {
-  for edition in plan.editions {
-    reading = Reading.whole(pages.page_list(folder, edition)) catch e { :unreadable(e.text()) }
-    if Board.set_pages(edition.language, reading) {
-      timing.log(match reading {
-        :whole(page_list) => "{edition.language}: read {page_list.size.with_noun("page", "pages")}"
-        :unreadable(problem) => "{edition.language}: {problem}"
-      })
-    }
+// Checks release.json and has the pages read at each poll, until it's canceled or finds a change.
+fn watch_folder(plan: Plan) {
+  while plan_file.is_unchanged(plan) {
+    readers.prompt(plan.editions)
+    if tasks.sleep(timing.pause(plan, plan.reviews_close())) is not :woke { return }
   }
+}
+
+// The orders wait for this, so it only reads the languages that may get one. The release can't do
+// without a required language, but an optional one leaves the others half their time.
+fn read_after_reviews(folder: Path, plan: Plan) {
+  time_left = plan.decide_by() - Clock.now()
+  if time_left <= 0s { return }  // The machine has slept, and no order will be sent.
+
+  staged = Board.snapshot()
+  _ = tasks.map(plan.editions, edition => {
+    if not staged.has_any_approval(edition.language) or staged.has_stalled(edition.language) {
+      return
+    }
+
+    limit = if edition.required { time_left } else { time_left / 2 }
+    tasks.limit_waits(limit, () => read_pages(folder, edition)) catch _ {
+      note_pages(edition.language, :unreadable(PageProblem {
+        words: "its pages weren't checked in time",
+      }))
+    }
+  })
+}
+
+// Puts a language's pages on the board whenever a reading is called for, until it's canceled.
+pub fn serve_readings(folder: Path, plan: Plan) {
+  readers.serve(plan.editions, edition => read_pages(folder, edition))
+}
+
+// A reading that's cut short fails, and leaves the board as it was.
+pub fn read_pages(folder: Path, edition: Edition) {
+  reading = Reading.whole(pages.page_list(folder, edition)) catch pages.Unreadable(e) {
+    :unreadable(PageProblem { words: e.text(), has_stalled: e.has_stalled })
+  }
+
+  note_pages(edition.language, reading)
+}
+
+fn note_pages(language: Name, reading: Reading) {
+  if not Board.set_pages(language, reading) { return }
+  timing.log(match reading {
+    :whole(page_list) => "{language}: read {page_list.size.with_noun("page", "pages")}"
+    :unreadable(problem) => "{language}: {problem.words}"
+  })
+}
+
+// Each language's pages, as its latest reading found them.
+pub fn current_pages() -> CurrentPages { Board.snapshot().pages }
+
+// Whether a reading that begins after this call finds these pages.
+pub fn are_still(language: Name, expected: PageList) -> Bool {
+  readers.await_fresh(language) and Board.pages_of(language) == some(expected)
 }
 
 fn follow_all(folder: Path, plan: Plan, stores: Storefronts) {
@@ -253,7 +319,9 @@ fn Job.advance(self, folder: Path, stores: Storefronts) -> Progress {
     review = stores.submit(@listing, @page_list)
   }
 
-  if review is some(:needs_pages(needed)) {
+  // While a page can't be read, only the language's own task tries it. Each try at one that has
+  // stalled ties up a thread.
+  if review is some(:needs_pages(needed)) and Board.pages_of(@listing.language) is not none {
     @note(:uploading)
     var unsent = Set.of(needed.missing)
     for index, hash in @page_list {
