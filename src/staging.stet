@@ -1,5 +1,6 @@
 // Gets every listing reviewed. Nothing here can make a store publish.
 import tasks
+import server/slots
 import ./pages
 import ./plan { Edition, Listing, Name, Plan, Store }
 import ./plan_file
@@ -319,14 +320,12 @@ fn Job.advance(self, folder: Path, stores: Storefronts) -> Progress {
     review = stores.submit(@listing, @page_list)
   }
 
-  // While a page can't be read, only the language's own task tries it. Each try at one that has
-  // stalled ties up a thread.
-  if review is some(:needs_pages(needed)) and Board.pages_of(@listing.language) is not none {
+  if review is some(:needs_pages(needed)) {
     @note(:uploading)
     var unsent = Set.of(needed.missing)
     for index, hash in @page_list {
       if unsent.swap_remove(hash) {
-        stores.upload(@listing, hash, pages.read_unchanged(folder, @edition.pages[index], hash))
+        stores.upload(@listing, hash, @read_for_upload(folder, index))
       }
     }
 
@@ -334,6 +333,14 @@ fn Job.advance(self, folder: Path, stores: Storefronts) -> Progress {
   }
 
   progress_of(review)
+}
+
+// A language's uploads take turns to read. If a large plan's all read at once, a good page could
+// use up its 30 seconds waiting for the processor.
+fn Job.read_for_upload(self, folder: Path, index: Int) -> List<u8> {
+  slots.run_when_free(@listing.language, () => 1, forever, () => {
+    pages.read_unchanged(folder, @edition.pages[index], @page_list[index])
+  }) else fail pages.CutShort {}
 }
 
 fn progress_of(review: storefront.Review?) -> Progress {
