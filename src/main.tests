@@ -1076,6 +1076,82 @@ test "a store that's taken out of the plan is still owed its withdrawal" {
   })
 }
 
+// ## Withdrawing without a token
+
+test "withdraw takes down the other stores' orders when one's token is missing" {
+  command = each("withdraw ch", "withdraw ch --force")
+  with_release_out(() => {
+    remove_file("ch/tokens/panels")
+    expect run_command(command).exit_code == 3 and Peers.will_publish() == ["en at panels"]
+  })
+}
+
+test "with no tokens, each withdrawal is reported as unconfirmed, and run still refuses" {
+  with_two_orders(() => {
+    for store in ["hondana", "inkwell"] { remove_file("ch/tokens/{store}") }
+    withdrawal = run_command("withdraw ch")
+    expect withdrawal.exit_code == 3
+    expect withdrawal.stdout == """
+      tide-42 is postponed: it was withdrawn by hand.
+
+      TERRITORY  RELEASE TIME  WHERE
+      JP         none          perhaps ja at hondana
+      US         none          perhaps en at inkwell
+
+      STORE    LANGUAGE  STATE
+      hondana  ja        withdrawal unconfirmed
+      inkwell  en        withdrawal unconfirmed
+
+      UNCONFIRMED WITHDRAWALS
+      ja at hondana may publish in JP at 2099-03-01T14:00:00Z
+        id      a-hondana.ja
+        cutoff  2099-03-01T12:00:00Z
+        reason  the store's token can't be read
+      en at inkwell may publish in US at 2099-03-01T14:00:00Z
+        id      a-inkwell.en
+        cutoff  2099-03-01T13:30:00Z
+        reason  the store's token can't be read
+
+      """
+
+    refused = run_command("run ch")
+    expect refused.exit_code == 2 and refused.stdout == "" and refused.stderr.contains("token")
+  })
+}
+
+test "past a cutoff, withdraw needs --force even if that store's token is missing" {
+  with_two_orders(() => {
+    edit_release("2099", "2020")
+    edit_record("2099", "2020")
+    remove_file("ch/tokens/hondana")
+    refused = run_command("withdraw ch")
+    expect refused.exit_code == 2 and refused.stdout == "" and refused.stderr.contains("--force")
+  })
+}
+
+test "with nothing ever scheduled, withdraw needs no token" {
+  with_two_orders(() => {
+    remove_file("ch/state/record.json")
+    remove_file("ch/tokens/inkwell")
+    withdrawal = run_command("withdraw ch")
+    expect withdrawal.exit_code == 0
+    expect withdrawal.stdout == """
+      tide-42 is postponed: nothing was ever scheduled.
+
+      TERRITORY  RELEASE TIME  WHERE
+      JP         none
+      US         none
+
+      STORE    LANGUAGE  STATE
+      hondana  ja        not scheduled
+      inkwell  en        not scheduled
+
+      No unconfirmed withdrawals.
+
+      """
+  })
+}
+
 // ## Correcting a cutoff
 
 test "a cutoff that's corrected to one that has passed calls for --force" {
