@@ -1152,6 +1152,58 @@ test "with nothing ever scheduled, withdraw needs no token" {
   })
 }
 
+type BadToken = missing | empty | two_lines | not_text | folder
+
+fn BadToken.give_to(self, store: Str) {
+  path = "ch/tokens/{store}"
+  match self {
+    :missing => remove_file(path)
+    :empty => write_file(path, "")
+    :two_lines => write_file(path, "one\ntwo\n")
+    :not_text => write_file(path, [0xff, 0])
+    :folder => {
+      remove_file(path)
+      write_file("{path}/token", "t")
+    }
+  }
+}
+
+test "whichever tokens are unusable, withdraw takes down all the rest, and the others refuse" (
+  tokens: [BadToken?; 3],
+  is_panels_left_out: Bool,
+) {
+  set_time_limit(120s)
+  with_release(() => {
+    if is_panels_left_out { Peers.add_quirk("panels", :refuses_schedules) }
+    expect run_command("run ch").exit_code == 0
+    var shut_out = List<Text>()
+    for index, store in sample.store_names {
+      if tokens[index] is some(bad) {
+        bad.give_to(store)
+        shut_out.push(store)
+      }
+    }
+
+    left = Peers.will_publish().filter(listing => shut_out.any(store => listing.ends_with(store)))
+    since = checkpoint()
+    if not shut_out.is_empty() {
+      for command in ["run ch", "amend ch"] { expect run_command(command).exit_code == 2 }
+      expect since.outgoing_calls("").is_empty()
+    }
+
+    withdrawal = run_command("withdraw ch")
+    expect Peers.will_publish() == left and time_now() == "09:30"
+    expect withdrawal.exit_code == if left.is_empty() { 0 } else { 3 }
+    expect withdrawal.stdout.count("reason  the store's token can't be read\n") == left.size
+    expect since.outgoing_calls("").all(call => not shut_out.has(call.peer))
+    expect_truthful(withdrawal)
+
+    on_disk(() => io.remove_tree("ch/tokens"))
+    write_release()
+    expect run_command("withdraw ch").exit_code == 0 and Peers.will_publish().is_empty()
+  })
+}
+
 // ## Correcting a cutoff
 
 test "a cutoff that's corrected to one that has passed calls for --force" {
