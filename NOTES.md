@@ -100,6 +100,8 @@
   without `--force`. If that store publishes after all, the report has warned of it, with exit code 3.
 - `withdraw` refuses without `--force` once a scheduled store is past its cutoff, or one that a killed
   `amend` was sending an order to. It also refuses if it can't save that it has postponed a release.
+- `withdraw` logs each token that it can't read. If that store's url has changed too, the report gives
+  the url as the reason. A `url` that isn't an http or https address still makes it refuse.
 - An order's cutoff is the earlier of the recorded one and the order's own moment less the `cutoff`
   that release.json now gives for a store with the same name and url. A new `release_at` or
   `slot` moves neither. It's what a command checks and prints, and a run after a crash takes its

@@ -92,6 +92,10 @@ same way.
 before the cutoff, so a store that's slow to answer doesn't count, and may be too late to withdraw
 once the others have been.
 
+`run` and `amend` refuse to start unless they can read every store's token. `withdraw` goes on at the
+other stores, and doesn't call one whose token is missing or unusable. Each withdrawal that's owed there
+is unconfirmed, with the reason `the store's token can't be read`, so mend it and `withdraw` again.
+
 If standard error is blocked, as by a pager or Ctrl-S, the run still decides and withdraws on time.
 Its progress lines, its report and its exit wait for the reader.
 
@@ -275,7 +279,7 @@ stores about them.
 - In those three rules, an order is past its cutoff if it is by the record or by release.json.
 
 Which address a `DELETE` goes to, which replies say that a store lacks an order, the retries, the
-time that `withdraw` compares the cutoffs with, and matching an order to its store by name and url are
+time that `withdraw` compares the cutoffs with, going on without a store's token, and matching an order to its store by name and url are
 only tested.
 
 **Deadlines.** It's proved that:

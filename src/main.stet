@@ -61,8 +61,9 @@ type Ending = finished(Outcome) | refused(Refused)
 
 // Does the work while no other run can.
 fn work_alone(folder: Path, plan: Plan, work: Work) -> Ending {
-  stores = storefront.connect(folder, plan) catch e {
-    return :refused(Refused { message: "can't call {e.store}: {e.reason}" })
+  // Each withdrawal is worth making, whatever becomes of the others.
+  stores = storefront.connect(folder, plan, needs_every_token: work is not :withdraw(_)) catch e {
+    return :refused(Refused { message: e.text() })
   }
 
   state = journal.lock(folder) catch e {

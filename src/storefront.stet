@@ -16,35 +16,46 @@ pub const call_timeout = 10s
 const retry = web.Retry {}
 const one_try = web.Retry { max_attempts: 1 }
 
-type Storefront { url: Text, api: web.Client, upload_time: Duration }
+type Storefront { url: Text, api: web.Client, upload_time: Duration, has_token: Bool = true }
 
 pub type Storefronts { chapter: Name, by_name: Map<Name, Storefront> }
 
 pub data BadAccess { store: Name, reason: Text }
 
-// Each store's token is in the file tokens/NAME, and is only ever sent to that store.
-pub fn connect(folder: Path, plan: Plan) -> Storefronts {
+pub BadAccess is Shown {
+  fn text(self) -> Text { "can't call {@store}: {@reason}" }
+}
+
+// Each store's token is in the file tokens/NAME, and is only ever sent to that store. Unless it
+// `needs_every_token`, a store whose token can't be read is kept, and isn't asked about any order.
+pub fn connect(folder: Path, plan: Plan, needs_every_token: Bool) -> Storefronts {
   var by_name = Map<Name, Storefront>()
   for store in plan.stores {
     url = settings.parse_url(store.url)
       else fail BadAccess { store: store.name, reason: "its url isn't an http or https address" }
-    api = client_for(url, "{folder}/tokens/{store.name}") catch e {
+    site = web.site(url) catch e {
       fail BadAccess { store: store.name, reason: e.operator_message() }
     }
 
-    by_name[store.name] = Storefront {
+    var front = Storefront {
       url: "{store.url}",
-      api,
+      api: web.Client { site, timeout: call_timeout, retry },
       upload_time: store.upload_time.duration,
     }
+
+    {
+      front.api.auth = credential_file.read("{folder}/tokens/{store.name}", url, :bearer)
+    } catch e {
+      problem = BadAccess { store: store.name, reason: e.operator_message() }
+      if needs_every_token { fail problem }
+      timing.log(problem.text())
+      front.has_token = false
+    }
+
+    by_name[store.name] = front
   }
 
   Storefronts { chapter: plan.chapter, by_name }
-}
-
-fn client_for(url: Url, token_file: Path) -> web.Client {
-  auth = credential_file.read(token_file, url, :bearer)
-  web.Client { site: web.site(url), auth, timeout: call_timeout, retry }
 }
 
 // The same stores, for calls that are only tried once.
@@ -314,10 +325,14 @@ fn Storefronts.api_for(self, booking: Booking) -> read web.Client fails Answer {
     fail Answer.settled(:unconfirmed("the store's url in release.json has changed"))
   }
 
+  if not front.has_token {
+    fail Answer.settled(:unconfirmed("the store's token can't be read"))
+  }
+
   front.api
 }
 
-// Whether the plan still has the store that this order went to.
+// Whether the plan still has the store that this order went to, and its token could be read.
 pub fn Storefronts.can_call(self, booking: Booking) -> Bool {
   _ = @api_for(booking) catch _ { return false }
   true
