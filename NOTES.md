@@ -1,10 +1,6 @@
 # Notes
 
 ## Open questions
-- **May a store publish early, if its nearest slot is before `release_at`?** The ticket on slots asks
-  for the nearest, which for a release at 13:10 and a slot of `1h` is 13:00. That breaks rule 1 and
-  SPEC.md, so it's taken as no: that store gets the next slot, 14:00. Wherever the nearest slot isn't
-  early, it's the one that's used.
 - **Should a 404 count as no answer for an order that was never recorded as confirmed?** After a kill,
   the record doesn't say whether a store got its order, so past its time a 404 may mean "never had it"
   or "published it". The ticket only names scheduled orders, so it's still taken as the first. A `run`
