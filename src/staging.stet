@@ -389,6 +389,13 @@ pub fn verdict_on(stores: Storefronts, booking: Booking) -> Verdict {
 
   claim (result is not :taken_back(_)) == keeps_approval(booking)
 
+  // A missing review never takes down an order that its store may have published.
+  claim if result is :taken_back(_) {
+    after Storefronts.review(_, _, _) returned none {
+      timing.may_have_published(booking) returned false
+    }
+  }
+
   if not stores.can_call(booking) { return :no_answer }
   review = stores.review(booking.order.listing, booking.order.pages) catch _ { return :no_answer }
   if review is none and timing.may_have_published(booking) { return :no_answer }

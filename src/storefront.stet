@@ -230,8 +230,10 @@ pub fn Storefronts.look_up(self, booking: Booking, plan: Plan) -> Answer {
   claim result is not :settled(:withdrawn)
   claim (result is :settled(:scheduled)) == @was_confirmed(booking.order)
 
-  // It never says that a store lacks an order that it may have published.
-  claim if result == :settled(record.absent) { timing.may_have_published(booking) returned false }
+  // No reply rules out an order that the store may have published, unless it gives other terms.
+  claim if result is :settled(:unconfirmed(_)) {
+    web.Client.send never called or timing.may_have_published(booking) returned false
+  }
 
   response = @send_under(plan, booking, web.Request {}, none) catch e { return e }
   if response.status != 404 { return confirmation(@terms(booking.order), response) }
