@@ -108,7 +108,8 @@
   can put the withdrawals 90 seconds behind the decision's deadline, or two minutes if approvals are
   being taken back, so `margin` should be longer.
 - A run needs two file descriptors for each language at each store. If the hard limit is lower, a
-  check of release.json can fail, which counts as a change.
+  check of release.json can fail, which counts as a change. Each try at a page that has stalled also
+  keeps a descriptor and a thread until the disk answers, and there's a try every 30 seconds or so.
 - While standard error isn't read, the latest 100,000 progress lines are kept for it. The report and
   the exit wait until they're read, but another command can use the folder meanwhile. A kill loses
   them. If the system won't give the run a second descriptor for that stream, a line can block it.
@@ -133,6 +134,7 @@
   The next `amend` postpones it, if it still can.
 - Ctrl-C or a change to release.json during the check doesn't postpone either. What was found to be
   lost is withdrawn, and the report goes by the plan that `amend` started with.
+- If the folder was replaced, the report's `old pages` go by the pages that are now under its name.
 - A listing's cutoff is the earliest of its store's in release.json and of every order that it has had
   at that address. An order for another time gives the same notice, counted back from the store's
   time. Its new order is recorded with that cutoff.

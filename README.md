@@ -213,7 +213,8 @@ never by a path. That it's the one that the command began with, and noticing a r
 tested.
 
 For every command, these are only tested too: parsing release.json, reading and hashing the pages,
-that a slow page costs no other language its deadline, reading a store's reply, what's written to the record's file, and that it outlasts a power cut.
+that a slow page costs no other language its deadline, reading a store's reply, what's written to the
+record's file, and that it outlasts a power cut.
 
 **Orders.** It's proved that whenever a run sends an order to publish:
 - release.json has been read again for that very try, and gave the plan that the run started with.
@@ -279,8 +280,8 @@ stores about them.
 - In those three rules, an order is past its cutoff if it is by the record or by release.json.
 
 Which address a `DELETE` goes to, which replies say that a store lacks an order, the retries, the
-time that `withdraw` compares the cutoffs with, going on without a store's token, and matching an order to its store by name and url are
-only tested.
+time that `withdraw` compares the cutoffs with, going on without a store's token, and matching an order
+to its store by name and url are only tested.
 
 **Deadlines.** It's proved that:
 - Scheduling's time limit is one margin before the earliest cutoff.
@@ -291,8 +292,8 @@ only tested.
 
 It's only tested that the reviews close a margin before scheduling ends, that the calls stop at the
 limit, that the decision follows at once, and that no poll, stalled page or blocked standard error
-makes it late. Nothing proves that there's time to ask every store, and after a crash a very large plan can run
-out of it (see REVIEWS.md).
+makes it late. Nothing proves that there's time to ask every store, and after a crash a very large plan
+can run out of it (see REVIEWS.md).
 
 **Amending.** It's proved that:
 - The rule that refuses a changed plan does so in exactly the cases under "Amending a release". For a
@@ -312,8 +313,8 @@ out of it (see REVIEWS.md).
   if it's lost or another order for its listing counts. When a withdrawal's result is written down,
   that rule is checked on every call.
 - An order is only taken as lost after an answer about it or its review, or if its store is gone.
-- When it asks about a scheduled order whose time has come, a 404 about that order or its review is
-  taken as no answer.
+- When it asks about a scheduled order whose time has come, no reply is taken to mean that the store
+  lacks that order, and a missing review doesn't take its approval back.
 - It postpones only if a required language has no store, and no order that counts is past its cutoff.
   A lost order doesn't count, so its store may be past its cutoff, or have published already.
 - The rule that decides says "goes ahead" only if every required language has an order that counts.
@@ -327,6 +328,7 @@ These parts of `amend` are only tested:
 - That its list starts with the record's orders, that a new order is saved before it's sent, and that
   its confirmation is saved before the old one is withdrawn.
 - The reviews' deadlines, and the time that a postponement compares the cutoffs with.
+- That the reading of the files that a new order goes by began after its store's approval.
 - That a published order isn't lost along with a new one that shares its review.
 - Marking orders as unchecked, noticing a lost approval, stopping at a signal or a change, and
   finishing after a kill.
@@ -340,5 +342,6 @@ only tested.
 The tests run the whole program against fake stores, with lost and late calls, kills, power cuts, a
 disk that fails or hangs, a machine that sleeps and generated sequences of commands, and compare its
 report with what the stores would publish. test/unread_progress.py blocks a real pipe, socket and
-terminal. slow/large_plan.py releases 12 languages in 200 territories at each of 120 stores, and
-amends them all. It hasn't been tried with a real storefront, and it relies on the machine's clock.
+terminal, and test/replaced_folder.py swaps real folders. slow/large_plan.py releases 12 languages in
+200 territories at each of 120 stores, and amends them all. It hasn't been tried with a real
+storefront, and it relies on the machine's clock.
