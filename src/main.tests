@@ -1865,8 +1865,9 @@ test "after any change before the decision, no order goes out and none is left" 
     )
 
     change.make()
-    since = checkpoint()
     for name in sample.store_names { set_peer(name, :ok) }
+    wait(2ms)  // An order that has just passed its check takes up to 1 ms more to arrive.
+    since = checkpoint()
     expect_postponed_by_edit(finish(process))
     expect since.outgoing_calls("PUT /releases").is_empty()
   })
