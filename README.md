@@ -78,19 +78,17 @@ be read. Each language is read by itself, so the others carry on meanwhile. As t
 approved languages are read once more. A required one has until the decision is due, and an optional
 one is left out if it takes more than half that time.
 
-**A change to a review after the last poll isn't seen.** The decision doesn't wait for another poll,
-and there are none after it, even though the release may be days away. `amend` asks again.
-
 Progress goes to standard error, and the report to standard output. Ctrl-C before the decision
-postpones. **If a run is killed or the machine stops, run it again before the earliest cutoff,** as
-some stores may have been scheduled and others not. Past a cutoff, if it can't tell whether the
-release is whole, it exits with 2 and leaves the stores as they are. Then run it again, or use
-`withdraw --force`. A run that wakes from sleep past a cutoff asks the stores and decides in the
-same way.
+postpones. Once a release has gone ahead, another `run` reports it again from the record. If the plan
+or the pages no longer fit it, `run` refuses, and the stores keep what they have until you use `amend`
+or `withdraw`. One command works on a folder at a time, and a second is refused.
 
-**Starting it again only seconds before the earliest cutoff can split a release.** It still decides
-before the cutoff, so a store that's slow to answer doesn't count, and may be too late to withdraw
-once the others have been.
+**If a run is killed or the machine stops, run it again before the earliest cutoff,** as some stores
+may have been scheduled and others not. The new run makes a *recovery*: it reads the pages again, asks
+the stores which orders they have, and goes ahead with just those if they're enough. If they aren't,
+it postpones. Past a cutoff, if it can't tell whether the release is whole, it exits with 2 and leaves
+the stores as they are. Then run it again, or use `withdraw --force`. A run that finds that a cutoff
+has passed with its orders out, as when the machine has slept, recovers in the same way.
 
 `run` and `amend` refuse to start unless they can read every store's token. `withdraw` goes on at the
 other stores, and doesn't call one whose token is missing or unusable. Each withdrawal that's owed there
@@ -120,7 +118,7 @@ show that `release_at` has changed. Those take `withdraw` and a new `run`.
    One that gets no answer is kept. **If that leaves a required language with no store, `amend`
    postpones the release,** so long as every remaining order can still be withdrawn. Once a scheduled
    order's own time has come, an answer that the store lacks it or its review counts as no answer,
-   since a store may drop what it has published. **`amend` can't tell whether a store did publish.**
+   since a store may drop what it has published.
 2. **The update** submits each listing that has no order, old pages or less than its whole license,
    and sends it one new order as soon as its store approves the current pages. Each listing goes by
    its own cutoff. Its review closes two margins before that, and its order has to be confirmed one
@@ -156,9 +154,7 @@ code 1, or 3 if a withdrawal is unconfirmed. If it was still asking the stores w
 left, or a cutoff has passed with orders out, it stops with exit code 2 instead, as it does for
 Ctrl-C, and **that schedule stands until you run it again.**
 
-**An edit can land just after the last check.** An order may then go out on the old terms, and is
-withdrawn at the next check. But after the check that comes just before the decision there are no
-more, and the release goes ahead on the old plan. So after any edit, see how the run ended:
+An edit can come too late to be seen, so after any edit, look at how the run ended:
 
 - **If it postponed,** start `run` again. It uses the new file, and uploads only the pages that a
   store lacks. It doesn't restart by itself.
@@ -174,23 +170,87 @@ more, and the release goes ahead on the old plan. So after any edit, see how the
   its old entry and token back until `withdraw` exits with 0. That postpones the release, so to keep
   one that went ahead, use `run` instead.
 
-To be sure, stop the run with Ctrl-C and read its report before you edit.
-
 ## When the folder is replaced
 A command only writes to the `state/` that it began with, even if that has been moved. Wherever it
 checks release.json, it also checks that the folder's name and its `state/` still lead where they did.
 If either is replaced or gone, that counts as a change, and a run reports
 `CHAPTER is postponed: its folder was replaced.` After a decision, the withdrawals carry on. If
 `state/` has been deleted, an outcome with orders can't be saved, so the exit code is 4 unless 3
-applies. There are two limits:
+applies.
 
+## Limits
+### What it needs
+- **It hasn't been tried with a real storefront.** Each store needs an adapter in front of it that
+  offers the calls under "What a store has to provide". Rehearse with a test account first.
+- **It relies on the machine's clock,** so keep that set.
+- **A page's name can't begin with `./`.** Such a page is said to be "not inside the folder", and its
+  language is never submitted. Write `ja/1.png`.
+- **No page, token or release.json can link outside the folder.** Copy the file in. `run` goes on
+  waiting for a page that it can't read, so try `plan` first, which warns of one.
+- **A run needs two file descriptors for each listing.** With fewer, a check of release.json can fail,
+  which counts as a change, so raise the hard limit for a large plan. If the system won't give it a
+  second descriptor for standard error, a progress line can block it, so keep reading those.
+- **Each try at a page that has stalled keeps a descriptor and a thread** until the disk answers, and
+  there's a try every 30 seconds or so. Keep the folder on a local disk.
+- **With 120 stores, 12 languages and 200 territories, a recovery can run out of time.** It then
+  withdraws good orders, or decides nothing. Restart a run of that size well before the decision is
+  due, since past a cutoff it only has 30 seconds. If it has left stores out, `amend` orders from those
+  whose reviews are still open. If it decides nothing, check with the stores before you force a
+  withdrawal.
+
+### What "goes ahead" doesn't promise
+- **"Goes ahead" needs one store for each required language anywhere,** so a main territory may get
+  nothing. Read the report's territories. Then use `amend` to bring in a late store, or `withdraw`.
+- **A change to a review after the last poll isn't seen.** The decision doesn't wait for another poll,
+  and there are none after it, even though the release may be days away. Nor is a page published
+  that's edited once scheduling has begun. Run `amend`, which looks at both again.
+- **An edit to release.json can land just after a check.** An order may then go out on the old terms,
+  and is withdrawn at the next check. But there are no more after the one just before the decision,
+  and the release then goes ahead on the old plan. Stop the run with Ctrl-C, and read its report, before
+  you edit.
+- **A folder that's swapped after the last check isn't seen either.** The outcome is then only in the
+  folder that the run began with, so use that one to amend or withdraw. Stop the command before you
+  move or replace its folder.
 - **Separate copies of a folder know nothing of each other.** Each can schedule the chapter, and
   `withdraw` only takes down the orders in its own record. If a copy is made while orders are out, its
-  record has them too, and a `run` there may count them just before the first run withdraws them.
-- **A swap after the last check isn't seen.** The run then goes ahead, and its outcome is only in the
-  folder that it began with, so use that one to amend or withdraw.
+  record has them too, and a `run` there may count them just before the first run withdraws them. Work
+  in one copy.
 
-So stop the command, and read its report, before you move or replace its folder.
+### What can split a release
+A release is split if some stores publish while others have been withdrawn. Take up any unconfirmed
+withdrawal with its store. If a store never will confirm one, settle it with them, and then delete
+`state/` to start afresh.
+
+- **A save that stalls at its rename** holds up the withdrawals for as long as it stalls, even past a
+  cutoff. Any other step of a save, or a check of release.json, counts as failed after 30 seconds. Those
+  can put the withdrawals 90 seconds behind the decision's deadline, or two minutes if approvals are
+  being taken back. Keep the folder on a local disk, and `margin` well above two minutes.
+- **A store's `Retry-After` can be obeyed past a cutoff,** and the next try at the withdrawal is then
+  too late. Keep `margin` well above the waits that your stores ask for, and don't leave `withdraw` to
+  the last minute.
+- **A token that's replaced during a run isn't picked up,** since tokens are read once, at the start.
+  The store may then refuse the withdrawal. Keep the old token valid until the run ends, or else stop
+  the run with Ctrl-C and use `withdraw`.
+- **A second Ctrl-C ends the withdrawals,** with no report. Press it once and wait. If you've pressed it
+  twice, use `withdraw` before the earliest cutoff, or `amend` if that's what you stopped.
+- **A recovery that starts only seconds before the earliest cutoff** still decides before it. A store
+  that's slow to answer doesn't count, and may be too late to withdraw once the others have been.
+  Restart a killed run promptly.
+- **A recovery between `release_at` and a slot's cutoff** gives the stores 30 seconds, even if that
+  cutoff comes sooner. Restart before `release_at`. If it's too late for that and the cutoff is near,
+  use `withdraw`, which doesn't stop to ask what the stores have.
+- **Once a store has published, restarting a killed run can withdraw the other languages.** After a
+  kill, a 404 is taken to mean that the store never had an unconfirmed order, but a store may drop what
+  it has published. Once `release_at` has passed, ask the stores what they have before you restart.
+
+### What `amend` can miss
+- **It can postpone on a gateway's brief 404,** since it asks only once, and takes that as a lost order.
+  Don't amend while a store is under maintenance. If it does happen, `run` schedules the release again,
+  so long as the reviews are still open.
+- **It doesn't poll the old pages' review while it waits for the new one.** So it can report an old
+  order as scheduled after its approval was taken back. If the report says `old pages`, run `amend`
+  again, which starts by checking that review.
+- **It can't tell whether a store did publish.** Look at the storefront.
 
 ## What a store has to provide
 Every call is safe to repeat. test/stand_in.py is a small store that does this.
@@ -293,7 +353,7 @@ to its store by name and url are only tested.
 It's only tested that the reviews close a margin before scheduling ends, that the calls stop at the
 limit, that the decision follows at once, and that no poll, stalled page or blocked standard error
 makes it late. Nothing proves that there's time to ask every store, and after a crash a very large plan
-can run out of it (see REVIEWS.md).
+can run out of it.
 
 **Amending.** It's proved that:
 - The rule that refuses a changed plan does so in exactly the cases under "Amending a release". For a
@@ -343,5 +403,4 @@ The tests run the whole program against fake stores, with lost and late calls, k
 disk that fails or hangs, a machine that sleeps and generated sequences of commands, and compare its
 report with what the stores would publish. test/unread_progress.py blocks a real pipe, socket and
 terminal, and test/replaced_folder.py swaps real folders. slow/large_plan.py releases 12 languages in
-200 territories at each of 120 stores, and amends them all. It hasn't been tried with a real
-storefront, and it relies on the machine's clock.
+200 territories at each of 120 stores, and amends them all.
