@@ -3256,6 +3256,27 @@ test "a page that changes again is followed until its order goes out, and then o
   })
 }
 
+test "a page that's saved again just as its store approves gets no order for the stale pages" {
+  is_being_read = each(false, true)
+  with_corrected_page(() => {
+    since = checkpoint()
+    process = start_command("amend ch")
+    wait(20m - 1s)  // The next poll reads the pages, and hears of the approval 4 seconds later.
+    set_peer_behavior("hondana", Behavior { path: "/submissions", response: :slow(4s) })
+
+    // That reading then gets past the first page before the edit, and ends after the approval.
+    if is_being_read { set_disk_fault(:stalled("ch/ja/2.png")) }
+    wait(3s)
+    write_file("ch/ja/1.png", "third")
+    wait(5s)
+    expect process.stderr().contains("ja at hondana: approved")
+
+    set_disk_fault(:ok)
+    expect finish(process).exit_code == 0 and Peers.holds("hondana", "ja") == ["third in JP"]
+    expect since.outgoing_calls("PUT /releases").size == 1
+  })
+}
+
 test "a page that's put back needs no new order, and one that's missing is waited for" {
   is_put_back = each(true, false)
   with_corrected_page(() => {
