@@ -6,27 +6,28 @@ import time
 import unix
 import server/scenarios {
   Behavior, CommandResult, HostProcess, Peers, checkpoint, move_clock, read_file, remove_file,
-  run_command, set_peer, set_peer_behavior, set_disk_fault, start_command, wait, write_file,
+  run_command, set_disk_fault, set_peer, set_peer_behavior, start_command, wait, write_file,
 }
-import ./fake_stores
-import ./sample { edit_release, write_release }
+import ./scenes/helpers/amending {
+  kill_amend_as_panels_joins, new_ja, old_ja, start_held_up_amend, with_corrected_page,
+  with_panels_left_out,
+}
+import ./scenes/helpers/edits { Edit, Mistake, give_slot }
+import ./scenes/helpers/expectations {
+  expect_amend_refused, expect_amend_truthful, expect_decision_at, expect_postponed_by_edit,
+  expect_truthful, shortfalls,
+}
+import ./scenes/helpers/fake_stores
+import ./scenes/helpers/sample { edit_release, write_release }
+import ./scenes/helpers/scene {
+  Language, Minutes, Patience, Stop, StoreIndex, Tenths, all_but_panels, everything, finish,
+  finish_reviews, moment_of, on_disk, run_for, time_now, wait_until, with_release, with_release_out,
+}
+import ./scenes/helpers/troubles {
+  Habits, Holdup, Retraction, break_schedules, crash_while_waiting_for, each_loss, mend, reject_at,
+}
 
 with scenarios, Peers = fake_stores.new()
-
-fn with_release(story: fn()) {
-  scenarios.run(main, autostart: false, () => {
-    write_release()
-    story()
-  })
-}
-
-// The hour and minute in UTC.
-fn time_now() -> Text { time.format(Clock.now())[11..16] }
-
-fn finish(process: HostProcess) -> CommandResult {
-  exit_code = process.wait_for_exit(6h) else panic("the command ends")
-  CommandResult { exit_code, stdout: process.stdout(), stderr: process.stderr() }
-}
 
 // ## The plan
 
@@ -57,24 +58,6 @@ test "plan warns of a page that isn't there yet" {
     expect run.exit_code == 0
     expect run.stderr == "sameday: en isn't ready: can't read en/2.png: no such file or folder\n"
   })
-}
-
-table Mistake       | from: Str          | to: Str             | message: Str {
-  no_offset         | "+09:00"           | ""                  | "release_at"
-  unknown_field     | `"poll_every"`     | `"pol_every"`       | "pol_every"
-  zero_poll         | `"10m"`            | `"0s"`              | "can't be zero"
-  negative_cutoff   | `"2h"`             | `"-2h"`             | "must be a length of time"
-  unknown_zone      | "Asia/Tokyo"       | "Asia/Kyoto"        | "must be a zone"
-  bad_name          | `"name": "panels"` | `"name": "../x"`    | "must be made of letters"
-  no_pages          | `["fr/1.png"]`     | "[]"                | "needs at least one page"
-  no_territory      | `["JP"]`           | "[]"                | "needs at least one territory"
-  none_required     | "true"             | "false"             | "no language is required"
-  same_language     | `"language": "fr"` | `"language": "en"`  | "en is listed twice"
-  same_store        | `"name": "panels"` | `"name": "inkwell"` | "inkwell is listed twice"
-  unlicensed        | `{"ja": `          | `{"en": `           | "ja is required, but no store"
-  no_license        | `{"en": ["US"]}`   | `{}`                | "panels has no license"
-  no_edition        | `"fr": `           | `"de": `            | "de, which has no edition"
-  unknown_territory | `["JP"]`           | `["KR"]`            | "KR, which isn't one of the territories"
 }
 
 test "a mistake in the plan is refused with its reason" {
@@ -294,12 +277,6 @@ test "nothing is sent if a store's token is missing" {
 
 // ## The decision
 
-const everything: List<Text> = ["en at inkwell", "en at panels", "fr at inkwell", "ja at hondana"]
-
-fn break_schedules(store: Str, response: scenarios.PeerResponse) {
-  set_peer_behavior(store, Behavior { path: "/releases", response })
-}
-
 test "when every store approves, each is scheduled for its own territories" {
   with_release(() => {
     run = run_command("run ch")
@@ -481,15 +458,6 @@ test "a withdrawal can't overlap a run that's still deciding" {
 }
 
 // ## Running again
-
-// Kills a run while it's scheduling. Every order arrives, apart from those to `store`.
-fn crash_while_waiting_for(store: Str) {
-  break_schedules(store, :status(500))
-  process = start_command("run ch")
-  wait(31m)
-  process.signal(:kill)
-  set_peer(store, :ok)
-}
 
 test "a second run reports the release again, and calls nobody" {
   with_release(() => {
@@ -755,20 +723,6 @@ test "plan shows the new date, whatever was scheduled" {
 }
 
 // ## Deadlines
-
-fn moment_of(time_of_day: Str) -> Moment {
-  time.parse("2027-03-01T{time_of_day}Z") else panic("it's a time of day")
-}
-
-fn wait_until(time_of_day: Str) { wait(moment_of(time_of_day) - Clock.now()) }
-
-// Expects the run to decide within a second of this time, and to act on it at once.
-fn expect_decision_at(process: HostProcess, time_of_day: Str, published: [Text]) {
-  wait_until(time_of_day)
-  wait(1s)
-  expect process.stderr().contains("T{time_of_day}Z tide-42 ")
-  expect Peers.will_publish() == published
-}
 
 test "after a crash, a store that won't answer doesn't delay the decision" {
   (start, due) = each(("09:40:00", "11:55:00"), ("11:50:00", "11:55:00"), ("11:58:00", "11:59:00"))
@@ -1594,11 +1548,6 @@ test "a signal while it's asking what a crash left doesn't split the release" {
 
 // ## Editing release.json during a run
 
-fn expect_postponed_by_edit(run: CommandResult) {
-  expect run.stdout.starts_with("tide-42 is postponed: release.json has changed.\n")
-  expect run.exit_code == 1 and Peers.will_publish().is_empty()
-}
-
 test "a new date, a lost territory or another page during the reviews schedules nothing" {
   change = each(0..3)
   with_release(() => {
@@ -1788,29 +1737,6 @@ test "a change while it's asking what a crash left decides nothing, and the next
   })
 }
 
-table Edit        | from: Str                | to: Str {
-  later_date      | "03-01T23"               | "03-02T23"
-  earlier_date    | "T23:00"                 | "T22:59"
-  chapter         | "tide-42"                | "tide-43"
-  lost_territory  | `["US", "FR"]`           | `["US"]`
-  added_territory | `["JP"]`                 | `["JP", "US"]`
-  territory_order | `["US", "FR"]`           | `["FR", "US"]`
-  lost_license    | `, "fr": ["FR"]`         | ""
-  zone            | "Europe/Paris"           | "Europe/Berlin"
-  added_page      | `"ja/2.png"`             | `"ja/2.png", "ja/1.png"`
-  lost_page       | `, "en/2.png"`           | ""
-  page_order      | `"en/1.png", "en/2.png"` | `"en/2.png", "en/1.png"`
-  required        | "false"                  | "true"
-  dropped_store   | `"name": "panels"`       | `"name": "other"`
-  url             | `", "upload_time": "2m"` | `/v2", "upload_time": "2m"`
-  upload_time     | `"upload_time": "2m"`    | `"upload_time": "3m"`
-  review_delay    | `"25m"`                  | `"26m"`
-  cutoff          | `"30m"`                  | `"31m"`
-  slot            | `"cutoff": "1h"`         | `"cutoff": "1h", "slot": "1h"`
-  poll_every      | `"10m"`                  | `"11m"`
-  margin          | `"poll_every"`           | `"margin": "6m", "poll_every"`
-}
-
 type Change = edited(Edit) | broken(Mistake) | cut_short | removed
 
 fn Change.make(self) {
@@ -1822,27 +1748,6 @@ fn Change.make(self) {
   }
 }
 
-// The ways in which a store can keep a run from deciding. They differ in how soon it's asked again.
-type Holdup = error | overloaded | rate_limited | hangs_up | silent | acts_late
-
-// It's optional, since a change may stop the run before the store is asked.
-fn Holdup.start(self, store: Str) {
-  response: scenarios.PeerResponse = match self {
-    :error => :status(500)
-    :overloaded => :status(503)
-    :rate_limited => :status(429)
-    :hangs_up => :drop
-    :silent => :stall
-    :acts_late => :late(1s)
-  }
-
-  headers: List<(Text, Text)> = if self is :rate_limited { [("retry-after", "5")] } else { [] }
-  set_peer_behavior(store, Behavior { path: "/releases", response, headers }, optional: true)
-}
-
-type Minutes = Int where 0 <= it < 30  // The reviews take half an hour.
-type Tenths = Int where 0 <= it <= 600
-type StoreIndex = Int where 0 <= it < 3
 type Phase = reviewing(Minutes) | scheduling(StoreIndex, Holdup, Tenths)
 
 test "after any change before the decision, no order goes out and none is left" (
@@ -1874,10 +1779,6 @@ test "after any change before the decision, no order goes out and none is left" 
 }
 
 // ## Replacing the folder during a command
-
-fn on_disk(change: fn() fails io.Error) {
-  scenarios.main_host().run_function(() => change() catch e { panic("{e}") })
-}
 
 fn copy_folder(from: Path, to: Path) {
   io.make_folders(to)
@@ -2078,10 +1979,6 @@ test "a store keeps other terms for at most a poll once it can withdraw them" (
 
 // ## Approvals that are taken back
 
-fn reject_at(store: Str) {
-  Peers.answer_polls(store, 200, `{"state":"rejected","reason":"a second look"}`)
-}
-
 test "an approval that's taken back while another order is retried postpones the release" {
   with_release(() => {
     break_schedules("panels", :status(500))
@@ -2113,18 +2010,6 @@ test "an approval that's taken back while another order is retried postpones the
 
       """
   })
-}
-
-// The answers that end an approval during the reviews.
-table Retraction | status: Int | body: Str {
-  rejected       | 200         | `{"state":"rejected","reason":"a second look"}`
-  null_reason    | 200         | `{"state":"rejected","reason":null}`
-  failed         | 200         | `{"state":"failed"}`
-  in_review      | 200         | `{"state":"in_review"}`
-  needs_pages    | 200         | `{"state":"needs_pages","missing":[]}`
-  unlisted       | 200         | `{"state":"revoked"}`
-  other_pages    | 200         | `{"state":"approved","pages":["0"]}`
-  forgotten      | 404         | ""
 }
 
 // Which run is told that the approval is gone. A killed one doesn't get to decide.
@@ -2473,37 +2358,6 @@ test "a run that sleeps past a cutoff before any order is out postpones, even in
 
 // ## Failures at any point
 
-// Compares what a command reported with what the stores will really do.
-fn expect_truthful(run: CommandResult) {
-  actual = Peers.will_publish()
-  rows = run.stdout.lines().map(line => line.words().list())
-  reported = rows.filter_map(row => {
-    if row is [store, language, "scheduled"] { "{language} at {store}" } else { none }
-  })
-
-  expect reported.all(listing => actual.has(listing))
-  if run.stdout.contains("goes ahead") {
-    expect actual.has("ja at hondana") and actual.any(listing => listing.starts_with("en"))
-  }
-
-  // A command that was killed, or that couldn't start, prints no report.
-  if run.stdout != "" {
-    expect actual.all(
-      listing => reported.has(listing) or run.stdout.contains("{listing} may publish")
-    )
-    expect (run.exit_code == 3) == run.stdout.contains("may publish")
-    expect run.exit_code != 4 or run.stderr.contains("can't save the record")
-  }
-}
-
-// Leaves every listing approved, so that a simulation spends its faults on what follows.
-fn finish_reviews() {
-  process = start_command("run ch")
-  wait(1m)
-  process.signal(:kill)
-  wait(30m)
-}
-
 test "whatever fails in a whole run, its report is true" {
   set_time_limit(120s)
   with_release(() => { expect_truthful(simulate(() => run_command("run ch"))) })
@@ -2557,12 +2411,6 @@ test "flaky stores don't stop a release that has hours to spare" {
 
 // ## Any sequence of commands
 
-type Stop = kill | interrupt
-type Patience = Int where 0 <= it <= 70  // In minutes.
-
-// How a store behaves until it's mended.
-data Habits { refuses: Bool, garbles: Bool, fails_withdrawals: Bool }
-
 type Step =
   | run(Patience, Stop)
   | withdraw(is_forced: Bool, Patience, Stop)
@@ -2586,17 +2434,6 @@ fn check_command(command: Str, patience: Patience, stop: Stop) {
   goes_ahead = run.stdout.starts_with("tide-42 goes ahead")
   if run.exit_code == 0 { expect goes_ahead == (command == "run ch") }
   if run.exit_code is 0 | 1 and not goes_ahead { expect Peers.will_publish().is_empty() }
-}
-
-fn Habits.start(self, store: Str) {
-  if @refuses { Peers.add_quirk(store, :refuses_schedules) }
-  if @garbles { Peers.add_quirk(store, :schedules_early) }
-  if @fails_withdrawals { Peers.add_quirk(store, :fails_withdrawals) }
-}
-
-fn mend(store: Str) {
-  set_peer(store, :ok)
-  for quirk in fake_stores.Quirk.all { Peers.drop_quirk(store, quirk) }
 }
 
 test "after any commands, kills and outages, each report is true" (
@@ -2650,14 +2487,6 @@ fn with_unreachable_stores(story: fn()) {
     edit_release(`"America/New_York"`, `"America/New_York", "FR": "Europe/Paris"`)
     story()
   })
-}
-
-fn expect_amend_refused(advice: Str) {
-  saved = read_file("ch/state/record.json")
-  since = checkpoint()
-  refused = run_command("amend ch")
-  expect refused.exit_code == 2 and refused.stdout == "" and refused.stderr.contains(advice)
-  expect since.outgoing_calls("").is_empty() and read_file("ch/state/record.json") == saved
 }
 
 test "amend refuses a release that hasn't gone ahead" {
@@ -2775,38 +2604,6 @@ test "listings whose reviews have closed are reported with the first reason that
 }
 
 // ## Amending: the check
-
-// The sample release, which has gone ahead at 09:30 with every store.
-fn with_release_out(story: fn()) {
-  with_release(() => {
-    expect run_command("run ch").exit_code == 0
-    story()
-  })
-}
-
-// The rows under NOT UP TO DATE, with single spaces.
-fn shortfalls(run: CommandResult) -> List<Text> {
-  section = run.stdout.cut_text("NOT UP TO DATE\n").1 else return []
-  section.cut_text("\n\n").0.lines().map(line => line.words().list().join(" "))
-}
-
-type Loss = dropped | other_terms | approval(Retraction)
-
-fn Loss.happen_at(self, store: Str) {
-  match self {
-    :dropped => Peers.drop_schedules(store)
-    :other_terms => Peers.delay_schedules(store)
-    :approval(retraction) => Peers.answer_polls(store, retraction.status, retraction.body)
-  }
-}
-
-fn each_loss() -> Loss {
-  match each(0..3) {
-    0 => :dropped
-    1 => :other_terms
-    else => :approval(each(Retraction.all))
-  }
-}
 
 test "with nothing to amend, it asks once about each order and review, and reports as run did" {
   with_release_out(() => {
@@ -2973,18 +2770,6 @@ test "a postponement by amend goes ahead on a full disk, and 3 and 4 outrank its
 
 // ## Amending: a listing with no order
 
-// The release has gone ahead at 11:50 without panels, whose review closes at 13:20.
-fn with_panels_left_out(story: fn()) {
-  with_release(() => {
-    set_peer("panels", :down)
-    expect run_command("run ch").exit_code == 0
-    set_peer("panels", :ok)
-    story()
-  })
-}
-
-const all_but_panels: List<Text> = ["en at inkwell", "fr at inkwell", "ja at hondana"]
-
 test "a late store joins by its own cutoff, and the others are left alone" {
   with_panels_left_out(() => {
     wait_until("13:14:50")
@@ -3080,26 +2865,6 @@ test "a new order that can't be saved isn't sent" {
 }
 
 // ## Amending: replacing an order
-
-// The release has gone ahead, and a page of ja has been corrected. Its review takes until 09:45.
-fn with_corrected_page(story: fn()) {
-  with_release_out(() => {
-    write_file("ch/ja/1.png", "corrected")
-    story()
-  })
-}
-
-const old_ja: List<Text> = ["page ja/1 in JP"]
-const new_ja: List<Text> = ["corrected in JP"]
-
-// Starts an amend whose new order for ja is being retried by the time that this returns.
-fn start_held_up_amend() -> HostProcess {
-  Peers.add_quirk("hondana", :fails_schedules)
-  process = start_command("amend ch")
-  wait(21m)
-  expect process.stderr().contains("ja at hondana: the schedule isn't confirmed")
-  process
-}
 
 test "a corrected page gets a new order, and only then is the old one withdrawn" {
   with_corrected_page(() => {
@@ -3392,16 +3157,6 @@ test "an order that a kill left is replaced if its store doesn't answer the chec
   })
 }
 
-// Kills an amend whose order has reached panels, unknown to the record.
-fn kill_amend_as_panels_joins() {
-  Holdup.acts_late.start("panels")
-  process = start_command("amend ch")
-  wait(11m)
-  process.signal(:kill)
-  set_peer("panels", :ok)
-  expect Peers.will_publish() == everything
-}
-
 test "an order that a kill left outside the license is withdrawn" {
   with_panels_left_out(() => {
     kill_amend_as_panels_joins()
@@ -3430,33 +3185,6 @@ test "past the cutoff of an order that a kill left, neither withdraw nor amend p
 }
 
 // ## Amending: failures at any point
-
-// Each listing of the sample release, with its territories.
-const licenses: List<(Text, Text, Text)> = [
-  ("hondana", "ja", "JP"),
-  ("inkwell", "en", "US FR"),
-  ("inkwell", "fr", "FR"),
-  ("panels", "en", "US"),
-]
-
-// Compares what an amend reported with the very orders that the stores hold.
-fn expect_amend_truthful(amended: CommandResult) {
-  if amended.stdout == "" { return }
-  expect (amended.exit_code == 3) == amended.stdout.contains("may publish")
-  expect amended.exit_code != 0 or shortfalls(amended) == []
-  for (store, language, territories) in licenses {
-    listing = "{language} at {store}"
-    held = Peers.holds(store, language)
-    page = read_file("ch/{language}/1.png") else panic("it was written")
-    if not shortfalls(amended).any(row => row.starts_with(listing)) {
-      expect held.has("{page} in {territories}")
-    }
-
-    if not amended.stdout.contains("{listing} may publish") {
-      expect held.size <= if shortfalls(amended).has("{listing} not scheduled") { 0 } else { 1 }
-    }
-  }
-}
 
 // Leaves a correction of en approved, so that a simulation spends its faults on what follows.
 fn with_correction_approved(story: fn()) {
@@ -3508,8 +3236,6 @@ test "whatever fails as amend postpones, no store is forgotten" {
   })
 }
 
-type Language = ja | en | fr
-
 type AmendStep =
   | amend(Patience, Stop)
   | run(Stop)
@@ -3521,17 +3247,6 @@ type AmendStep =
   | pause(Patience)
 
 type AmendSteps = List<AmendStep> where it.size <= 7
-
-fn run_for(command: Str, patience: Duration, stop: Stop) -> CommandResult {
-  process = start_command(command)
-  if process.wait_for_exit(patience) is none {
-    process.signal(if stop is :kill { :kill } else { :int })
-  }
-
-  run = finish(process)
-  wait(2s)  // A store may act on a call after it has answered.
-  run
-}
 
 test "after any amends, kills and outages, each report is true and no listing has been emptied" (
   steps: AmendSteps,
@@ -3708,10 +3423,6 @@ fn with_release_at(time_of_day: Str, story: fn()) {
     Peers.publish_every("panels", 30m)
     story()
   })
-}
-
-fn give_slot(store: Str, slot: Str) {
-  edit_release("\"name\": \"{store}\"", "\"slot\": \"{slot}\", \"name\": \"{store}\"")
 }
 
 // The same, with both slots in release.json.
