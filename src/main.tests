@@ -14,14 +14,15 @@ import ./scenes/helpers/amending {
 }
 import ./scenes/helpers/edits { Edit, Mistake, give_slot }
 import ./scenes/helpers/expectations {
-  expect_amend_refused, expect_amend_truthful, expect_decision_at, expect_postponed_by_edit,
+  expect_amend_truthful, expect_decision_at, expect_postponed_by_edit, expect_refused,
   expect_truthful, shortfalls,
 }
 import ./scenes/helpers/fake_stores
 import ./scenes/helpers/sample { edit_release, write_release }
 import ./scenes/helpers/scene {
   Language, Minutes, Patience, Stop, StoreIndex, Tenths, all_but_panels, everything, finish,
-  finish_reviews, moment_of, on_disk, run_for, time_now, wait_until, with_release, with_release_out,
+  finish_reviews, moment_of, on_disk, run_for, time_now, time_to_orders, wait_for_orders,
+  wait_for_required_approvals, wait_until, with_release, with_release_out,
 }
 import ./scenes/helpers/troubles {
   Habits, Holdup, Retraction, break_schedules, crash_while_waiting_for, each_loss, mend, reject_at,
@@ -153,7 +154,7 @@ test "an optional language whose page can no longer be read is left out" {
   with_release(() => {
     Peers.add_quirk("panels", :rejects_all)
     process = start_command("run ch")
-    wait(31m)
+    wait_for_orders()
     expect process.stderr().contains("fr at inkwell: approved")
 
     remove_file("ch/fr/1.png")
@@ -173,7 +174,7 @@ test "a store that approves a different page list hasn't approved" {
 test "an approval that's taken back no longer counts, but one outlasts an outage" {
   with_release(() => {
     process = start_command("run ch")
-    wait(21m)
+    wait_for_required_approvals()
     Peers.add_quirk("hondana", :rejects_all)
     set_peer("panels", :down)
     run = finish(process)
@@ -186,7 +187,7 @@ test "an approval that's taken back no longer counts, but one outlasts an outage
 fn expect_approval_lost_to(body: Text) {
   with_release(() => {
     process = start_command("run ch")
-    wait(21m)
+    wait_for_required_approvals()
     expect process.stderr().contains("ja at hondana: approved")
 
     since = checkpoint()
@@ -208,7 +209,7 @@ test "any state but approved takes an approval back, whatever else the reply has
 test "a page that comes back doesn't revive an approval that was taken back meanwhile" {
   with_release(() => {
     process = start_command("run ch")
-    wait(21m)
+    wait_for_required_approvals()
     remove_file("ch/ja/2.png")
     wait(20m)
     Peers.add_quirk("hondana", :rejects_all)
@@ -226,7 +227,7 @@ test "a page that comes back doesn't revive an approval that was taken back mean
 test "an approval counts again once its page is back, even if the store is down by then" {
   with_release(() => {
     process = start_command("run ch")
-    wait(21m)
+    wait_for_required_approvals()
     remove_file("ch/ja/2.png")
     set_peer("hondana", :down)
     wait(1h)
@@ -343,7 +344,7 @@ test "a spare store that schedules an earlier moment is withdrawn without waitin
     Peers.add_quirk("panels", :schedules_early)
     break_schedules("hondana", :status(500))
     process = start_command("run ch")
-    wait(31m)
+    wait_for_orders()
     expect Peers.will_publish() == ["en at inkwell", "fr at inkwell"]
 
     set_peer("hondana", :ok)
@@ -449,7 +450,7 @@ test "a withdrawal can't overlap a run that's still deciding" {
   with_release(() => {
     break_schedules("panels", :status(500))
     process = start_command("run ch")
-    wait(31m)
+    wait_for_orders()
     set_peer("panels", :ok)
     refused = run_command("withdraw ch --force")
     expect refused.exit_code == 2 and refused.stderr.contains("another run is working")
@@ -783,7 +784,7 @@ test "a clock that jumps past the deadline brings the decision within the margin
   with_release(() => {
     break_schedules("hondana", :status(500))
     process = start_command("run ch")
-    wait(31m)
+    wait_for_orders()
     move_clock(145m)  // It's now 11:56.
     wait(1m)
     expect Peers.will_publish().is_empty() and process.stderr().contains("is postponed")
@@ -794,7 +795,7 @@ test "a clock that jumps past the deadline brings the decision within the margin
 test "a machine that sleeps from the reviews until after the deadline sends no order" {
   with_release(() => {
     process = start_command("run ch")
-    wait(21m)  // Both required languages are approved by now.
+    wait_for_required_approvals()
     since = checkpoint()
     move_clock(155m)
     run = finish(process)
@@ -808,7 +809,7 @@ test "a machine that sleeps from the reviews until after the deadline sends no o
 fn fill_disk_while_waiting_for(store: Str) -> HostProcess {
   break_schedules(store, :status(500))
   process = start_command("run ch")
-  wait(31m)
+  wait_for_orders()
   set_disk_fault(:full)
   set_peer(store, :ok)
   process
@@ -874,7 +875,7 @@ test "a disk that hangs doesn't hold a postponement past the cutoff" {
     break_schedules("inkwell", :status(500))
     break_schedules("panels", :status(500))
     process = start_command("run ch")
-    wait(31m)
+    wait_for_orders()
     set_disk_fault(:stalled("ch"))
     wait_until("11:59:00")
     expect Peers.will_publish().is_empty()
@@ -906,7 +907,7 @@ test "whichever file hangs while orders are out, the run acts before the earlies
 
     break_schedules("hondana", :status(500))
     process = start_command("run ch")
-    wait(31m)
+    wait_for_orders()
     set_disk_fault(:stalled(mount.path()), optional: is_page)
     wait_until("11:59:00")
     is_undecided = was_killed and mount is :folder | :plan
@@ -1274,7 +1275,7 @@ test "the report gives a cutoff that was corrected during the run" {
     }
 
     process = start_command("run ch")
-    wait(31m)
+    wait_for_orders()
     edit_release(`"cutoff": "30m"`, `"cutoff": "45m"`)
     expect finish(process).stdout.contains("cutoff  2027-03-01T13:15:00Z")
   })
@@ -1423,19 +1424,15 @@ const reported_again = """
 
   """
 
-fn expect_refused_for_url(store: Str) {
-  saved = read_file("ch/state/record.json")
-  since = checkpoint()
-  refused = run_command("run ch")
-  expect refused.exit_code == 2 and refused.stdout == "" and refused.stderr.contains(store)
-  expect refused.stderr.contains("Put its old url back, and withdraw")
-  expect since.outgoing_calls("").is_empty() and read_file("ch/state/record.json") == saved
+fn url_refusal(store: Str) -> Text {
+  "the url of {store} has changed, and only the old address has its order. "
+    + "Put its old url back, and withdraw"
 }
 
 test "run refuses a saved release whose store has a new url" {
   with_two_orders(() => {
     edit_release("inkwell.example", "real.example")
-    expect_refused_for_url("inkwell")
+    expect_refused("run ch", url_refusal("inkwell"))
   })
 }
 
@@ -1461,7 +1458,7 @@ test "a spare store may only change its url if it has no scheduled order" {
        "standing": "@standing", "has_other_terms": false}
       `
     edit_record(`false}]}`, "false\}, {banca_order.replace("@standing", standing)}]\}")
-    if standing == "scheduled" { return expect_refused_for_url("banca") }
+    if standing == "scheduled" { return expect_refused("run ch", url_refusal("banca")) }
 
     run = run_command("run ch")
     expect run.exit_code == 0
@@ -1475,7 +1472,7 @@ test "a spare store may only change its url if it has no scheduled order" {
 test "Ctrl-C during the reviews schedules nothing, and the next run carries on" {
   with_release(() => {
     process = start_command("run ch")
-    wait(21m)  // Both required languages are approved by now.
+    wait_for_required_approvals()
     process.signal(:int)
     run = finish(process)
     expect run.exit_code == 1 and run.stdout.contains("the run was interrupted")
@@ -1491,7 +1488,7 @@ test "a signal during the scheduling withdraws everything, and reports what it c
   with_release(() => {
     break_schedules("panels", :stall)
     process = start_command("run ch")
-    wait(31m)
+    wait_for_orders()
     process.signal(:term)
     run = finish(process)
     expect run.exit_code == 3 and run.stdout.contains("en at panels may publish in US")
@@ -1507,7 +1504,7 @@ test "each signal postpones, and the record is saved all the same" {
   with_release(() => {
     break_schedules("panels", :status(500))
     process = start_command("run ch")
-    wait(31m)
+    wait_for_orders()
     set_peer("panels", :ok)
     process.signal(signal)
     expect finish(process).exit_code == 1 and Peers.will_publish().is_empty()
@@ -1522,7 +1519,7 @@ test "Ctrl-C that also ends the report's reader still exits with 3 if a store ma
   with_release(() => {
     break_schedules("panels", :stall)
     process = start_command("run ch")
-    wait(31m)
+    wait_for_orders()
     process.close_output()
     process.signal(:int)
     expect finish(process).exit_code == 3
@@ -1570,7 +1567,7 @@ test "a new date while an order is being retried withdraws them all" {
   with_release(() => {
     break_schedules("panels", :status(500))
     process = start_command("run ch")
-    wait(31m)
+    wait_for_orders()
     edit_release("03-01T23", "03-02T23")
     set_peer("panels", :ok)
     since = checkpoint()
@@ -1620,7 +1617,7 @@ test "a change that one order has seen stops the others at once, even if it's un
 test "a change that a poll has seen postpones the release, even if it's undone" {
   with_release(() => {
     process = start_command("run ch")
-    wait(21m)  // Both required languages are approved by now.
+    wait_for_required_approvals()
     edit_release("03-01T23", "03-02T23")
     since = checkpoint()
     wait_until("09:29:59")
@@ -1667,7 +1664,7 @@ test "after a change, a store that was dropped is asked to withdraw until its cu
   with_release(() => {
     break_schedules("panels", :late(1s))
     process = start_command("run ch")
-    wait(31m)
+    wait_for_orders()
     edit_release(`"name": "panels"`, `"name": "other"`)
     edit_release(scenarios.peer_address("panels"), "https://other.example")
     remove_file("ch/tokens/panels")
@@ -1692,7 +1689,7 @@ test "the run after a change uses the new file, and uploads only the new page" {
   with_release(() => {
     if is_scheduling { break_schedules("panels", :status(500)) }
     process = start_command("run ch")
-    wait(if is_scheduling { 31m } else { 11m })
+    wait(if is_scheduling { time_to_orders } else { 11m })
     write_file("ch/ja/3.png", "page ja/3")
     edit_release(`"ja/2.png"`, `"ja/2.png", "ja/3.png"`)
     edit_release("03-01T23", "03-02T23")
@@ -1821,7 +1818,7 @@ test "a run whose link is pointed at the next chapter saves in its own folder" {
     Peers.add_quirk("panels", :refuses_schedules)
     Peers.add_quirk("panels", :fails_withdrawals)
     process = start_command("run current")
-    wait(31m)
+    wait_for_orders()
 
     next_record = `{"chapter": "tide-43"}`
     write_file("next/state/record.json", next_record)
@@ -1896,7 +1893,7 @@ fn Activity.start(self) -> HostProcess {
   }
 
   process = start_command("{@command} current")
-  wait(if self is :reviewing { 11m } else { 31m })
+  wait(if self is :reviewing { 11m } else { time_to_orders })
   process
 }
 
@@ -1983,7 +1980,7 @@ test "an approval that's taken back while another order is retried postpones the
   with_release(() => {
     break_schedules("panels", :status(500))
     process = start_command("run ch")
-    wait(31m)
+    wait_for_orders()
     reject_at("hondana")
     wait(11m)
     set_peer("panels", :ok)
@@ -2132,7 +2129,7 @@ test "an outage of the reviews neither ends an approval nor holds up the decisio
   with_release(() => {
     break_schedules("panels", :late(1s))
     var process = start_command("run ch")
-    wait(31m)
+    wait_for_orders()
     set_peer_behavior("hondana", Behavior { ..outage, path: "/submissions" })
     set_peer("panels", :ok)
     if was_killed {
@@ -2245,7 +2242,7 @@ test "a run that wakes just past a cutoff goes ahead if every store has its orde
   with_release(() => {
     Holdup.acts_late.start("hondana")
     process = start_command("run ch")
-    wait(31m)
+    wait_for_orders()
     expect Peers.will_publish() == everything
 
     set_peer("hondana", :ok)
@@ -2319,7 +2316,7 @@ test "a run that wakes past a cutoff postpones if the release can't be whole" {
   with_release(() => {
     break_schedules("hondana", :status(500))
     process = start_command("run ch")
-    wait(31m)
+    wait_for_orders()
     set_peer("hondana", :ok)
     sleep.last_until(moment_of("12:00:01"))
     run = finish(process)
@@ -2334,7 +2331,7 @@ test "a run that wakes past a cutoff remembers a store that scheduled other term
     Peers.add_quirk("hondana", :fails_withdrawals)
     break_schedules("panels", :status(500))
     process = start_command("run ch")
-    wait(31m)
+    wait_for_orders()
     set_peer("panels", :ok)
     set_peer("hondana", :down)
     move_clock(moment_of("12:00:01") - Clock.now())
@@ -2347,7 +2344,7 @@ test "a run that wakes past a cutoff remembers a store that scheduled other term
 test "a run that sleeps past a cutoff before any order is out postpones, even in an outage" {
   with_release(() => {
     process = start_command("run ch")
-    wait(21m)  // Both required languages are approved by now.
+    wait_for_required_approvals()
     break_schedules("hondana", :status(500))
     since = checkpoint()
     move_clock(moment_of("12:00:01") - Clock.now())
@@ -2421,15 +2418,9 @@ type Step =
 
 type Steps = List<Step> where it.size <= 6
 
-// Stops the command if it takes too long, and checks what its exit code promises.
+// Runs the command, and checks its report and what its exit code promises.
 fn check_command(command: Str, patience: Patience, stop: Stop) {
-  process = start_command(command)
-  if process.wait_for_exit(1s + 1m * patience) is none {
-    process.signal(if stop is :kill { :kill } else { :int })
-  }
-
-  run = finish(process)
-  wait(2s)  // A store may act on a call after it has answered.
+  run = run_for(command, 1s + 1m * patience, stop)
   expect_truthful(run)
   goes_ahead = run.stdout.starts_with("tide-42 goes ahead")
   if run.exit_code == 0 { expect goes_ahead == (command == "run ch") }
@@ -2499,7 +2490,7 @@ test "amend refuses a release that hasn't gone ahead" {
       edit_record(`"scheduled"`, `{"unconfirmed": "the store hasn't answered"}`)
     }
 
-    expect_amend_refused("Use run")
+    expect_refused("amend ch", "Use run")
   })
 }
 
@@ -2528,7 +2519,7 @@ test "amend refuses a change that only a withdrawal can follow" {
       }
     }
 
-    expect_amend_refused("Use withdraw")
+    expect_refused("amend ch", "Use withdraw")
   })
 }
 
@@ -2706,7 +2697,7 @@ test "if a required language has lost its only order, the release is postponed" 
     expect Peers.will_publish().is_empty()
 
     Peers.approve_again("hondana")
-    expect_amend_refused("Use run")
+    expect_refused("amend ch", "Use run")
     expect run_command("run ch").exit_code == 0 and Peers.will_publish() == everything
   })
 }
@@ -3556,7 +3547,7 @@ test "amend refuses a scheduled order that's no longer for its store's time" {
 
   with_slotted_orders(() => {
     edit_release(from, to)
-    expect_amend_refused("no longer that store's time, which can't be amended. Use withdraw")
+    expect_refused("amend ch", "no longer that store's time, which can't be amended. Use withdraw")
   })
 }
 
@@ -3565,7 +3556,7 @@ test "with no slots, amend refuses a new release_at even if nothing is scheduled
   with_unreachable_stores(() => {
     edit_record(`"scheduled"`, standing)
     edit_release("T23:00", each("T22:40", "T23:20"))
-    expect_amend_refused("release_at has changed")
+    expect_refused("amend ch", "release_at has changed")
   })
 }
 
@@ -3850,7 +3841,7 @@ test "a run that sleeps until a store has published doesn't withdraw the other l
   with_staggered_release(() => {
     Holdup.acts_late.start("panels")
     process = start_command("run ch")
-    wait(31m)
+    wait_for_orders()
     set_peer("panels", :ok)
     forgotten.happen_at("hondana")
     since = checkpoint()
@@ -4049,7 +4040,7 @@ test "a page of a killed amend's order holds up neither a correction nor a postp
   with_release_out(() => {
     write_file("ch/fr/1.png", "corrected")
     Holdup.acts_late.start("inkwell")
-    _ = run_for("amend ch", 31m, :kill)
+    _ = run_for("amend ch", time_to_orders, :kill)
     set_peer("inkwell", :ok)
     expect Peers.holds("inkwell", "fr").size == 2
 

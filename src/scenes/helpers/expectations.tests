@@ -43,11 +43,12 @@ pub fn expect_postponed_by_edit(run: CommandResult) {
   expect run.exit_code == 1 and Peers.will_publish().is_empty()
 }
 
-pub fn expect_amend_refused(advice: Str) {
+// Expects the command to refuse in these words, without calling a store or changing the record.
+pub fn expect_refused(command: Str, words: Str) {
   saved = read_file("ch/state/record.json")
   since = checkpoint()
-  refused = run_command("amend ch")
-  expect refused.exit_code == 2 and refused.stdout == "" and refused.stderr.contains(advice)
+  refused = run_command(command)
+  expect refused.exit_code == 2 and refused.stdout == "" and refused.stderr.contains(words)
   expect since.outgoing_calls("").is_empty() and read_file("ch/state/record.json") == saved
 }
 

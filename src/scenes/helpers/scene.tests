@@ -41,6 +41,14 @@ pub fn moment_of(time_of_day: Str) -> Moment {
 
 pub fn wait_until(time_of_day: Str) { wait(moment_of(time_of_day) - Clock.now()) }
 
+// ja and en each have an approval by the poll at 20 minutes, while inkwell is still reviewing.
+pub fn wait_for_required_approvals() { wait(21m) }
+
+// The last approval is heard by the poll at 30 minutes, and the orders then go out.
+pub const time_to_orders = 31m
+
+pub fn wait_for_orders() { wait(time_to_orders) }
+
 // ## Commands
 
 pub fn finish(process: HostProcess) -> CommandResult {
@@ -50,6 +58,7 @@ pub fn finish(process: HostProcess) -> CommandResult {
 
 pub type Stop = kill | interrupt
 
+// Runs the command, and stops it if it takes too long.
 pub fn run_for(command: Str, patience: Duration, stop: Stop) -> CommandResult {
   process = start_command(command)
   if process.wait_for_exit(patience) is none {

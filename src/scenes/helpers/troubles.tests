@@ -1,6 +1,7 @@
 // What can go wrong at a store.
-import server/scenarios { Behavior, Peers, set_peer, set_peer_behavior, start_command, wait }
+import server/scenarios { Behavior, Peers, set_peer, set_peer_behavior, start_command }
 import ./fake_stores
+import ./scene { wait_for_orders }
 
 with scenarios, Peers = fake_stores.new()
 
@@ -12,7 +13,7 @@ pub fn break_schedules(store: Str, response: scenarios.PeerResponse) {
 pub fn crash_while_waiting_for(store: Str) {
   break_schedules(store, :status(500))
   process = start_command("run ch")
-  wait(31m)
+  wait_for_orders()
   process.signal(:kill)
   set_peer(store, :ok)
 }
