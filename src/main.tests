@@ -19,6 +19,13 @@ import ./scenes/helpers/expectations {
 }
 import ./scenes/helpers/fake_stores
 import ./scenes/helpers/sample { edit_release, write_release }
+import ./scenes/helpers/saved_record {
+  Decision, SavedOrder, Standing, edit_order_at, edit_orders, edit_record, saved_order, utc,
+}
+import ./scenes/helpers/saved_release {
+  move_to_2020, two_orders_report, with_scheduled_release, with_slotted_orders, with_slotted_plan,
+  with_two_orders, with_unreachable_stores,
+}
 import ./scenes/helpers/scene {
   Language, Minutes, Patience, Stop, StoreIndex, Tenths, all_but_panels, everything, finish,
   finish_reviews, moment_of, on_disk, run_for, time_now, time_to_orders, wait_for_orders,
@@ -637,40 +644,6 @@ test "a damaged record isn't taken for an empty one" {
   })
 }
 
-// A release that went ahead on an earlier day, with the record that it left.
-fn with_scheduled_release(story: fn()) {
-  scenarios.run(main, autostart: false, () => {
-    write_file("ch/1.png", "one")
-    write_file("ch/2.png", "two")
-    write_file("ch/tokens/inkwell", "t\n")
-    write_file(
-      "ch/release.json",
-      `
-        {"stores": [{"name": "inkwell", "url": "https://inkwell.example/v1",
-                     "licenses": {"en": ["US", "FR"]},
-                     "upload_time": "5m", "review_delay": "6h", "cutoff": "30m"}],
-         "editions": [{"language": "en", "required": true, "pages": ["1.png"]}],
-         "territories": {"US": "America/New_York", "FR": "Europe/Paris"},
-         "release_at": "2099-03-01T23:00:00+09:00", "chapter": "tide-42"}
-        `,
-    )
-    write_file(
-      "ch/state/record.json",
-      `
-        {"chapter": "tide-42", "decision": "go", "bookings": [{
-          "id": "a-inkwell.en",
-          "order": {
-            "listing": {"store": "inkwell", "language": "en"},
-            "pages": ["7692c3ad3540bb803c020b3aee66cd8887123234ea0c6e7143c0add73ff431ed"],
-            "publish_at": "2099-03-01T14:00:00.000Z", "territories": ["US", "FR"]},
-          "url": "https://inkwell.example/v1", "cutoff": "2099-03-01T13:30:00.000Z",
-          "standing": "scheduled", "has_other_terms": false}]}
-        `,
-    )
-    story()
-  })
-}
-
 test "a saved release is reported again, however release.json is laid out" {
   with_scheduled_release(() => {
     run = run_command("run ch")
@@ -1076,8 +1049,7 @@ test "with no tokens, each withdrawal is reported as unconfirmed, and run still 
 
 test "past a cutoff, withdraw needs --force even if that store's token is missing" {
   with_two_orders(() => {
-    edit_release("2099", "2020")
-    edit_record("2099", "2020")
+    move_to_2020()
     remove_file("ch/tokens/hondana")
     refused = run_command("withdraw ch")
     expect refused.exit_code == 2 and refused.stdout == "" and refused.stderr.contains("--force")
@@ -1290,64 +1262,19 @@ test "a withdrawal is retried until the recorded cutoff, however that's correcte
   })
 }
 
-// Two stores with a language each, and the record that a run left on an earlier day.
-fn with_two_orders(story: fn()) {
-  scenarios.run(main, autostart: false, () => {
-    for language in ["ja", "en"] { write_file("ch/{language}.png", language) }
-    for store in ["hondana", "inkwell"] { write_file("ch/tokens/{store}", "t\n") }
-    write_file(
-      "ch/release.json",
-      `
-        {"chapter": "tide-42", "release_at": "2099-03-01T23:00:00+09:00",
-         "territories": {"JP": "Asia/Tokyo", "US": "America/New_York"},
-         "editions": [{"language": "ja", "required": true, "pages": ["ja.png"]},
-                      {"language": "en", "required": true, "pages": ["en.png"]}],
-         "stores": [
-           {"name": "hondana", "url": "https://hondana.example/v1", "licenses": {"ja": ["JP"]},
-            "upload_time": "10m", "review_delay": "1d", "cutoff": "2h"},
-           {"name": "inkwell", "url": "https://inkwell.example/v1", "licenses": {"en": ["US"]},
-            "upload_time": "5m", "review_delay": "6h", "cutoff": "30m"}]}
-        `,
-    )
-    write_file(
-      "ch/state/record.json",
-      `
-        {"chapter": "tide-42", "decision": "go", "bookings": [
-          {"id": "a-hondana.ja",
-           "order": {
-             "listing": {"store": "hondana", "language": "ja"},
-             "pages": ["3702fc1866630796050c50e9c829bd32fde7cc4c883f28e3e4ca430307c485b0"],
-             "publish_at": "2099-03-01T14:00:00.000Z", "territories": ["JP"]},
-           "url": "https://hondana.example/v1", "cutoff": "2099-03-01T12:00:00.000Z",
-           "standing": "scheduled", "has_other_terms": false},
-          {"id": "a-inkwell.en",
-           "order": {
-             "listing": {"store": "inkwell", "language": "en"},
-             "pages": ["dbd3a49d0d906b4ed9216b73330d2fb080ef2f758c12f3885068222e5e17151c"],
-             "publish_at": "2099-03-01T14:00:00.000Z", "territories": ["US"]},
-           "url": "https://inkwell.example/v1", "cutoff": "2099-03-01T13:30:00.000Z",
-           "standing": "scheduled", "has_other_terms": false}]}
-        `,
-    )
-    story()
-  })
-}
-
-fn edit_record(from: Str, to: Str) { sample.edit_file("ch/state/record.json", from, to) }
-
 test "withdraw goes by the earlier of the recorded cutoff and the corrected one" {
   case = each(0..4)
   with_two_orders(() => {
     if case == 0 {
-      edit_record("2099-03-01T12:00", "2017-01-10T14:00")
+      edit_order_at("hondana", order => order.cutoff = utc("2017-01-10T14:00"))
     } else {
       edit_release(`"2h"`, `"30000d"`)
     }
 
     if case == 2 { edit_release("2099", "2199") }
     if case == 3 {
-      edit_record(`"go"`, `"undecided"`)
-      edit_record(`"scheduled"`, `{"unconfirmed": "the store hasn't answered"}`)
+      edit_record(record => record.decision = :undecided)
+      edit_orders(order => order.standing = :unconfirmed("the store hasn't answered"))
     }
 
     refused = run_command("withdraw ch")
@@ -1361,20 +1288,7 @@ test "a corrected cutoff doesn't keep a saved release from being reported again"
     edit_release(`"2h"`, `"30000d"`)
     run = run_command("run ch")
     expect run.exit_code == 0
-    expect run.stdout == """
-      tide-42 goes ahead at 2099-03-01T14:00:00Z.
-
-      TERRITORY  RELEASE TIME             WHERE
-      JP         2099-03-01 23:00:00 JST  ja at hondana
-      US         2099-03-01 09:00:00 EST  en at inkwell
-
-      STORE    LANGUAGE  STATE
-      hondana  ja        scheduled
-      inkwell  en        scheduled
-
-      No unconfirmed withdrawals.
-
-      """
+    expect run.stdout == two_orders_report(has_france: false) + "\nNo unconfirmed withdrawals.\n"
   })
 }
 
@@ -1411,19 +1325,6 @@ test "the cutoff of a store with a new url isn't that of its old orders" {
 
 // ## A store with a new url
 
-const reported_again = """
-  tide-42 goes ahead at 2099-03-01T14:00:00Z.
-
-  TERRITORY  RELEASE TIME             WHERE
-  JP         2099-03-01 23:00:00 JST  ja at hondana
-  US         2099-03-01 09:00:00 EST  en at inkwell
-
-  STORE    LANGUAGE  STATE
-  hondana  ja        scheduled
-  inkwell  en        scheduled
-
-  """
-
 fn url_refusal(store: Str) -> Text {
   "the url of {store} has changed, and only the old address has its order. "
     + "Put its old url back, and withdraw"
@@ -1437,7 +1338,7 @@ test "run refuses a saved release whose store has a new url" {
 }
 
 test "a spare store may only change its url if it has no scheduled order" {
-  standing = each("scheduled", "withdrawn")
+  standing: Standing = each(:scheduled, :withdrawn)
   with_two_orders(() => {
     write_file("ch/tokens/banca", "t\n")
     edit_release(
@@ -1448,22 +1349,15 @@ test "a spare store may only change its url if it has no scheduled order" {
          "upload_time": "5m", "review_delay": "6h", "cutoff": "30m"}
         `,
     )
-    banca_order = `
-      {"id": "a-banca.en",
-       "order": {
-         "listing": {"store": "banca", "language": "en"},
-         "pages": ["dbd3a49d0d906b4ed9216b73330d2fb080ef2f758c12f3885068222e5e17151c"],
-         "publish_at": "2099-03-01T14:00:00.000Z", "territories": ["US"]},
-       "url": "https://banca.example/v1", "cutoff": "2099-03-01T13:30:00.000Z",
-       "standing": "@standing", "has_other_terms": false}
-      `
-    edit_record(`false}]}`, "false\}, {banca_order.replace("@standing", standing)}]\}")
-    if standing == "scheduled" { return expect_refused("run ch", url_refusal("banca")) }
+    at_banca = saved_order("banca", "en", ["US"], "14:00", cutoff: "13:30")
+    edit_record(record => record.orders.push(SavedOrder { ..at_banca, standing }))
+    if standing is :scheduled { return expect_refused("run ch", url_refusal("banca")) }
 
     run = run_command("run ch")
     expect run.exit_code == 0
     expect run.stdout
-      == reported_again + "banca    en        withdrawn\n\nNo unconfirmed withdrawals.\n"
+      == two_orders_report(has_france: false)
+        + "banca    en        withdrawn\n\nNo unconfirmed withdrawals.\n"
   })
 }
 
@@ -2467,27 +2361,15 @@ test "after any commands, kills and outages, each report is true" (
 
 // ## Amending: refusals and the report
 
-// The release of `with_two_orders`, at addresses where nothing answers.
-fn with_unreachable_stores(story: fn()) {
-  with_two_orders(() => {
-    for store in ["hondana", "inkwell"] {
-      edit_release("https://{store}.example/v1", "http://127.0.0.1:1/{store}")
-      edit_record("https://{store}.example/v1", "http://127.0.0.1:1/{store}")
-    }
-
-    edit_release(`"America/New_York"`, `"America/New_York", "FR": "Europe/Paris"`)
-    story()
-  })
-}
-
 test "amend refuses a release that hasn't gone ahead" {
   case = each(0..3)
   with_unreachable_stores(() => {
     if case == 0 {
       remove_file("ch/state/record.json")
     } else {
-      edit_record(`"go"`, if case == 1 { `"undecided"` } else { `{"postpone": "it was late"}` })
-      edit_record(`"scheduled"`, `{"unconfirmed": "the store hasn't answered"}`)
+      decision: Decision = if case == 1 { :undecided } else { :postpone("it was late") }
+      edit_record(record => record.decision = decision)
+      edit_orders(order => order.standing = :unconfirmed("the store hasn't answered"))
     }
 
     expect_refused("amend ch", "Use run")
@@ -2499,7 +2381,7 @@ test "amend refuses a change that only a withdrawal can follow" {
   with_unreachable_stores(() => {
     match change {
       0 => edit_release("03-01T23", "03-02T23")
-      1 => edit_record(`["US"]`, `["US", "FR"]`)
+      1 => edit_order_at("inkwell", order => order.terms.territories.push("FR"))
       2 => edit_release("1/inkwell", "1/elsewhere")
       3 => {
         edit_release(`"name": "inkwell"`, `"name": "other"`)
@@ -2523,25 +2405,11 @@ test "amend refuses a change that only a withdrawal can follow" {
   })
 }
 
-const two_orders_report = """
-  tide-42 goes ahead at 2099-03-01T14:00:00Z.
-
-  TERRITORY  RELEASE TIME             WHERE
-  JP         2099-03-01 23:00:00 JST  ja at hondana
-  US         2099-03-01 09:00:00 EST  en at inkwell
-  FR         none
-
-  STORE    LANGUAGE  STATE
-  hondana  ja        scheduled
-  inkwell  en        scheduled
-
-  """
-
 test "orders that get no answer are kept, and reported as not checked" {
   with_unreachable_stores(() => {
     amended = run_command("amend ch")
     expect amended.exit_code == 5
-    expect amended.stdout == two_orders_report + """
+    expect amended.stdout == two_orders_report(has_france: true) + """
 
       NOT UP TO DATE
       ja at hondana  not checked
@@ -2556,7 +2424,7 @@ test "orders that get no answer are kept, and reported as not checked" {
 test "listings whose reviews have closed are reported with the first reason that applies" {
   with_unreachable_stores(() => {
     write_file("ch/ja.png", "ja, corrected")
-    edit_record("2099-03-01T12:00", "2017-01-10T14:00")
+    edit_order_at("hondana", order => order.cutoff = utc("2017-01-10T14:00"))
     edit_release(`["JP"]`, `["JP", "US"]`)
     edit_release(`["US"]`, `["US", "FR"]`)
     write_file("ch/tokens/banca", "t\n")
@@ -2571,7 +2439,7 @@ test "listings whose reviews have closed are reported with the first reason that
 
     amended = run_command("amend ch")
     expect amended.exit_code == 5
-    expect amended.stdout == two_orders_report + """
+    expect amended.stdout == two_orders_report(has_france: true) + """
       banca    en        not scheduled
 
       NOT UP TO DATE
@@ -2590,7 +2458,8 @@ test "listings whose reviews have closed are reported with the first reason that
     run = run_command("run ch")
     expect run.exit_code == 0
     expect run.stdout
-      == two_orders_report + "banca    en        not scheduled\n\nNo unconfirmed withdrawals.\n"
+      == two_orders_report(has_france: true)
+        + "banca    en        not scheduled\n\nNo unconfirmed withdrawals.\n"
   })
 }
 
@@ -3163,7 +3032,7 @@ test "past the cutoff of an order that a kill left, neither withdraw nor amend p
     Peers.drop_schedules("inkwell")
     edit_release(`"30m"`, `"3h"`)
     edit_release(`"2h"`, `"1h"`)
-    edit_record("12:00:00", "13:00:00")  // So only the cutoff at panels has passed.
+    edit_order_at("hondana", order => order.cutoff += 1h)  // So only that of panels has passed.
     refused = run_command("withdraw ch")
     expect refused.exit_code == 2 and refused.stderr.contains("en at panels was")
 
@@ -3286,32 +3155,6 @@ test "after any amends, kills and outages, each report is true and no listing ha
 }
 
 // ## Slots
-
-// A release at 13:40 UTC, at addresses where nothing answers. Only hondana has no slot.
-fn with_slotted_plan(story: fn()) {
-  scenarios.run(main, autostart: false, () => {
-    for language in ["ja", "en"] { write_file("ch/{language}.png", language) }
-    for store in ["hondana", "inkwell", "banca"] { write_file("ch/tokens/{store}", "t\n") }
-    write_file(
-      "ch/release.json",
-      `
-        {"chapter": "tide-42", "release_at": "2099-03-01T22:40:00+09:00",
-         "territories": {"JP": "Asia/Tokyo", "US": "America/New_York", "FR": "Europe/Paris"},
-         "editions": [{"language": "ja", "required": true, "pages": ["ja.png"]},
-                      {"language": "en", "required": true, "pages": ["en.png"]}],
-         "stores": [
-           {"name": "hondana", "url": "http://127.0.0.1:1/hondana", "licenses": {"ja": ["JP"]},
-            "upload_time": "10m", "review_delay": "1d", "cutoff": "2h"},
-           {"name": "inkwell", "url": "http://127.0.0.1:1/inkwell",
-            "licenses": {"en": ["JP", "US", "FR"]},
-            "upload_time": "5m", "review_delay": "6h", "cutoff": "30m", "slot": "1h"},
-           {"name": "banca", "url": "http://127.0.0.1:1/banca", "licenses": {"en": ["FR"]},
-            "upload_time": "5m", "review_delay": "1h", "cutoff": "3h", "slot": "15m"}]}
-        `,
-    )
-    story()
-  })
-}
 
 fn remove_banca() {
   text = read_file("ch/release.json") else panic("it was written")
@@ -3468,40 +3311,6 @@ test "after a crash, an order only counts if it's still for its store's time" {
   })
 }
 
-// The plan of `with_slotted_plan`, and the record of a run that scheduled every store.
-fn with_slotted_orders(story: fn()) {
-  with_slotted_plan(() => {
-    write_file(
-      "ch/state/record.json",
-      `
-        {"chapter": "tide-42", "decision": "go", "bookings": [
-          {"id": "a-hondana.ja",
-           "order": {
-             "listing": {"store": "hondana", "language": "ja"},
-             "pages": ["3702fc1866630796050c50e9c829bd32fde7cc4c883f28e3e4ca430307c485b0"],
-             "publish_at": "2099-03-01T13:40:00.000Z", "territories": ["JP"]},
-           "url": "http://127.0.0.1:1/hondana", "cutoff": "2099-03-01T11:40:00.000Z",
-           "standing": "scheduled", "has_other_terms": false},
-          {"id": "a-inkwell.en",
-           "order": {
-             "listing": {"store": "inkwell", "language": "en"},
-             "pages": ["dbd3a49d0d906b4ed9216b73330d2fb080ef2f758c12f3885068222e5e17151c"],
-             "publish_at": "2099-03-01T14:00:00.000Z", "territories": ["JP", "US", "FR"]},
-           "url": "http://127.0.0.1:1/inkwell", "cutoff": "2099-03-01T13:30:00.000Z",
-           "standing": "scheduled", "has_other_terms": false},
-          {"id": "a-banca.en",
-           "order": {
-             "listing": {"store": "banca", "language": "en"},
-             "pages": ["dbd3a49d0d906b4ed9216b73330d2fb080ef2f758c12f3885068222e5e17151c"],
-             "publish_at": "2099-03-01T13:45:00.000Z", "territories": ["FR"]},
-           "url": "http://127.0.0.1:1/banca",
-           "cutoff": "2099-03-01T10:45:00.000Z", "standing": "scheduled", "has_other_terms": false}]}
-        `,
-    )
-    story()
-  })
-}
-
 test "a territory's time is its earliest order's, and a later listing says by how much" {
   with_slotted_orders(() => {
     run = run_command("run ch")
@@ -3552,9 +3361,9 @@ test "amend refuses a scheduled order that's no longer for its store's time" {
 }
 
 test "with no slots, amend refuses a new release_at even if nothing is scheduled" {
-  standing = each(`"scheduled"`, `"pending"`, `"withdrawn"`)
+  standing: Standing = each(:scheduled, :pending, :withdrawn)
   with_unreachable_stores(() => {
-    edit_record(`"scheduled"`, standing)
+    edit_orders(order => order.standing = standing)
     edit_release("T23:00", each("T22:40", "T23:20"))
     expect_refused("amend ch", "release_at has changed")
   })
@@ -3563,11 +3372,12 @@ test "with no slots, amend refuses a new release_at even if nothing is scheduled
 test "a withdrawn order for another time doesn't stand in amend's way" {
   with_slotted_orders(() => {
     edit_release(`"3h"`, `"30000d"`)
-    edit_record("13:45", "13:40")
-    edit_record(
-      `10:45:00.000Z", "standing": "scheduled"`,
-      `10:40:00.000Z", "standing": "withdrawn"`,
-    )
+    edit_order_at("banca", order => {
+      order.terms.publish_at -= 5m
+      order.cutoff -= 5m
+      order.standing = :withdrawn
+    })
+
     amended = run_command("amend ch")
     expect amended.exit_code == 5
     expect amended.stdout == """
@@ -3735,11 +3545,10 @@ test "amend keeps an order that its store no longer has once it's published" {
 
 test "a release that's past its time is still reported if its stores don't answer" {
   with_unreachable_stores(() => {
-    edit_release("2099", "2020")
-    edit_record("2099", "2020")
+    move_to_2020()
     amended = run_command("amend ch")
     expect amended.exit_code == 5
-    expect amended.stdout == two_orders_report.replace("2099", "2020") + """
+    expect amended.stdout == two_orders_report(has_france: true).replace("2099", "2020") + """
 
       NOT UP TO DATE
       ja at hondana  not checked

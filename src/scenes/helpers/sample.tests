@@ -40,10 +40,8 @@ pub fn write_release() {
   }
 }
 
-pub fn edit_release(from: Str, to: Str) { edit_file("ch/release.json", from, to) }
-
-pub fn edit_file(path: Str, from: Str, to: Str) {
-  text = read_file(path) else panic("the file was written")
+pub fn edit_release(from: Str, to: Str) {
+  text = read_file("ch/release.json") else panic("the file was written")
   expect text.contains(from)
-  write_file(path, text.replace(from, to))
+  write_file("ch/release.json", text.replace(from, to))
 }
