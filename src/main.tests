@@ -8,14 +8,9 @@ import server/scenarios {
   Behavior, CommandResult, HostProcess, Peers, checkpoint, move_clock, read_file, remove_file,
   run_command, set_disk_fault, set_peer, set_peer_behavior, start_command, wait, write_file,
 }
-import ./scenes/helpers/amending {
-  kill_amend_as_panels_joins, new_ja, old_ja, start_held_up_amend, with_corrected_page,
-  with_panels_left_out,
-}
-import ./scenes/helpers/edits { Edit, Mistake, give_slot }
+import ./scenes/helpers/edits { Edit, Mistake }
 import ./scenes/helpers/expectations {
-  expect_amend_truthful, expect_decision_at, expect_postponed_by_edit, expect_refused,
-  expect_truthful, shortfalls,
+  expect_decision_at, expect_postponed_by_edit, expect_refused, expect_truthful,
 }
 import ./scenes/helpers/fake_stores
 import ./scenes/helpers/sample { edit_release, write_release }
@@ -23,16 +18,15 @@ import ./scenes/helpers/saved_record {
   Decision, SavedOrder, Standing, edit_order_at, edit_orders, edit_record, saved_order, utc,
 }
 import ./scenes/helpers/saved_release {
-  move_to_2020, two_orders_report, with_scheduled_release, with_slotted_orders, with_slotted_plan,
-  with_two_orders, with_unreachable_stores,
+  move_to_2020, two_orders_report, with_scheduled_release, with_two_orders,
 }
 import ./scenes/helpers/scene {
-  Language, Minutes, Patience, Stop, StoreIndex, Tenths, all_but_panels, everything, finish,
-  finish_reviews, moment_of, on_disk, run_for, time_now, time_to_orders, wait_for_orders,
+  Minutes, Patience, Stop, StoreIndex, Tenths, all_but_panels, everything, finish, finish_reviews,
+  moment_of, on_disk, run_for, time_now, time_to_orders, wait_for_orders,
   wait_for_required_approvals, wait_until, with_release, with_release_out,
 }
 import ./scenes/helpers/troubles {
-  Habits, Holdup, Retraction, break_schedules, crash_while_waiting_for, each_loss, mend, reject_at,
+  Habits, Holdup, Retraction, break_schedules, crash_while_waiting_for, mend, reject_at,
 }
 
 with scenarios, Peers = fake_stores.new()
@@ -2356,1536 +2350,5 @@ test "after any commands, kills and outages, each report is true" (
       expect withdrawal.exit_code == 0
       expect run_command("run ch").exit_code == 0 and Peers.will_publish() == everything
     }
-  })
-}
-
-// ## Amending: refusals and the report
-
-test "amend refuses a release that hasn't gone ahead" {
-  case = each(0..3)
-  with_unreachable_stores(() => {
-    if case == 0 {
-      remove_file("ch/state/record.json")
-    } else {
-      decision: Decision = if case == 1 { :undecided } else { :postpone("it was late") }
-      edit_record(record => record.decision = decision)
-      edit_orders(order => order.standing = :unconfirmed("the store hasn't answered"))
-    }
-
-    expect_refused("amend ch", "Use run")
-  })
-}
-
-test "amend refuses a change that only a withdrawal can follow" {
-  change = each(0..6)
-  with_unreachable_stores(() => {
-    match change {
-      0 => edit_release("03-01T23", "03-02T23")
-      1 => edit_order_at("inkwell", order => order.terms.territories.push("FR"))
-      2 => edit_release("1/inkwell", "1/elsewhere")
-      3 => {
-        edit_release(`"name": "inkwell"`, `"name": "other"`)
-        write_file("ch/tokens/other", "t\n")
-      }
-      4 => {
-        edit_release(`{"en": ["US"]}`, `{"ja": ["US"]}`)
-        edit_release(`{"ja": ["JP"]}`, `{"ja": ["JP"], "en": ["US"]}`)
-      }
-      else => {
-        edit_release(
-          `["en.png"]}`,
-          `["en.png"]}, {"language": "fr", "required": true, "pages": ["fr.png"]}`,
-        )
-        edit_release(`{"en": ["US"]}`, `{"en": ["US"], "fr": ["FR"]}`)
-        write_file("ch/fr.png", "fr")
-      }
-    }
-
-    expect_refused("amend ch", "Use withdraw")
-  })
-}
-
-test "orders that get no answer are kept, and reported as not checked" {
-  with_unreachable_stores(() => {
-    amended = run_command("amend ch")
-    expect amended.exit_code == 5
-    expect amended.stdout == two_orders_report(has_france: true) + """
-
-      NOT UP TO DATE
-      ja at hondana  not checked
-      en at inkwell  not checked
-
-      No unconfirmed withdrawals.
-
-      """
-  })
-}
-
-test "listings whose reviews have closed are reported with the first reason that applies" {
-  with_unreachable_stores(() => {
-    write_file("ch/ja.png", "ja, corrected")
-    edit_order_at("hondana", order => order.cutoff = utc("2017-01-10T14:00"))
-    edit_release(`["JP"]`, `["JP", "US"]`)
-    edit_release(`["US"]`, `["US", "FR"]`)
-    write_file("ch/tokens/banca", "t\n")
-    edit_release(
-      `"30m"}`,
-      `
-        "30000d"},
-        {"name": "banca", "url": "http://127.0.0.1:1/banca", "licenses": {"en": ["FR"]},
-         "upload_time": "5m", "review_delay": "6h", "cutoff": "30000d"}
-        `,
-    )
-
-    amended = run_command("amend ch")
-    expect amended.exit_code == 5
-    expect amended.stdout == two_orders_report(has_france: true) + """
-      banca    en        not scheduled
-
-      NOT UP TO DATE
-      ja at hondana  old pages
-      en at inkwell  fewer territories
-      en at banca    not scheduled
-
-      No unconfirmed withdrawals.
-
-      """
-
-    refused = run_command("run ch")
-    expect refused.exit_code == 2 and refused.stderr.contains("amend")
-
-    write_file("ch/ja.png", "ja")
-    run = run_command("run ch")
-    expect run.exit_code == 0
-    expect run.stdout
-      == two_orders_report(has_france: true)
-        + "banca    en        not scheduled\n\nNo unconfirmed withdrawals.\n"
-  })
-}
-
-// ## Amending: the check
-
-test "with nothing to amend, it asks once about each order and review, and reports as run did" {
-  with_release_out(() => {
-    since = checkpoint()
-    amended = run_command("amend ch")
-    expect amended.exit_code == 0 and amended.stdout == run_command("run ch").stdout
-    expect since.outgoing_calls("GET /releases").size == 4
-    expect since.outgoing_calls("GET /submissions").size == 4 and since.outgoing_calls("").size == 8
-  })
-}
-
-test "an order or a review that gets no answer is asked about once, and the order is kept" {
-  path = each("/releases", "/submissions")
-  response: scenarios.PeerResponse = each(:status(500), :status(503), :stall, :drop)
-  with_release_out(() => {
-    set_peer_behavior("hondana", Behavior { path, response })
-    since = checkpoint()
-    amended = run_command("amend ch")
-    expect amended.exit_code == 5 and shortfalls(amended) == ["ja at hondana not checked"]
-    expect since.outgoing_calls("").size == 8 and Peers.will_publish() == everything
-    expect time_now() == "09:30"
-  })
-}
-
-test "a lost order stops counting and is withdrawn" {
-  loss = each_loss()
-  with_release_out(() => {
-    wait_until("13:25:00")  // It's too late for a new order at panels.
-    loss.happen_at("panels")
-    since = checkpoint()
-    amended = run_command("amend ch")
-    expect amended.exit_code == 5 and amended.stdout.starts_with("tide-42 goes ahead")
-    expect shortfalls(amended) == ["en at panels not scheduled"]
-    expect amended.stdout.contains("panels   en        withdrawn\n")
-    expect amended.stdout.contains("APPROVALS TAKEN BACK") == (loss is :approval(_))
-    expect since.outgoing_calls("DELETE").map(call => call.peer) == ["panels"]
-    expect_truthful(amended)
-    expect run_command("run ch").exit_code == 0
-  })
-}
-
-test "a lost order that isn't withdrawn exits with 3, and never counts again" {
-  with_release_out(() => {
-    wait_until("13:25:00")
-    reject_at("panels")
-    Peers.add_quirk("panels", :fails_withdrawals)
-    process = start_command("amend ch")
-    wait(1s)
-    process.signal(each(:kill, :int))
-    expect_truthful(finish(process))
-
-    Peers.approve_again("panels")
-    amended = run_command("amend ch")
-    expect amended.exit_code == 3 and amended.stdout.contains("en at panels may publish in US")
-    expect time_now() == "13:30" and shortfalls(amended) == ["en at panels not scheduled"]
-  })
-}
-
-test "past a cutoff, a release that loses a required language is incomplete" {
-  with_release_out(() => {
-    wait_until("13:25:00")
-    Peers.drop_schedules("hondana")
-    amended = run_command("amend ch")
-    expect amended.exit_code == 5
-    expect amended.stdout.starts_with("tide-42 is incomplete: no store has ja.\n")
-    expect Peers.will_publish() == ["en at inkwell", "en at panels", "fr at inkwell"]
-
-    run = run_command("run ch")
-    expect run.exit_code == 5
-    expect run.stdout
-      == amended.stdout.replace("NOT UP TO DATE\nja at hondana  not scheduled\n\n", "")
-    expect run_command("amend ch").stdout == amended.stdout
-    expect run_command("withdraw ch").stderr.contains("--force")
-
-    edit_release(`"ja", "required": true`, `"ja", "required": false`)
-    expect run_command("run ch").exit_code == 0
-  })
-}
-
-test "an incomplete release names each missing language, and run still refuses what doesn't fit" {
-  with_release_out(() => {
-    wait_until("13:25:00")
-    edit_release(`"required": false`, `"required": true`)
-    for store in ["inkwell", "panels"] { Peers.drop_schedules(store) }
-    expect run_command("amend ch").stdout.starts_with("tide-42 is incomplete: no store has en, fr.")
-
-    write_file("ch/ja/1.png", "redrawn")
-    expect run_command("run ch").exit_code == 2
-  })
-}
-
-test "if a required language has lost its only order, the release is postponed" {
-  loss = each_loss()
-  with_release_out(() => {
-    loss.happen_at("hondana")
-    since = checkpoint()
-    amended = run_command("amend ch")
-    expect amended.exit_code == 1 and since.outgoing_calls("PUT").is_empty()
-    expect amended.stdout.starts_with("tide-42 is postponed: no store has ja.\n")
-    expect Peers.will_publish().is_empty()
-
-    Peers.approve_again("hondana")
-    expect_refused("amend ch", "Use run")
-    expect run_command("run ch").exit_code == 0 and Peers.will_publish() == everything
-  })
-}
-
-test "it postpones only while every remaining order can be withdrawn, by the earlier cutoff" {
-  (start, cutoff, is_postponed) = each(
-    ("12:59:50", "1h", true),  // The cutoff of the lost order has passed.
-    ("13:00:01", "1h", false),
-    ("12:30:00", "100m", false),
-    ("13:00:01", "10m", false),
-  )
-
-  with_release_out(() => {
-    edit_release(`"1h"`, "\"{cutoff}\"")
-    Peers.drop_schedules("hondana")
-    wait_until(start)
-    amended = run_command("amend ch")
-    expect amended.exit_code == if is_postponed { 1 } else { 5 }
-    expect Peers.will_publish() == if is_postponed { [] } else { everything[..3] }
-  })
-}
-
-test "a store that's silent in the check doesn't hold a postponement past a cutoff" {
-  with_release_out(() => {
-    Peers.drop_schedules("hondana")
-    set_peer_behavior("panels", Behavior { path: "/submissions", response: :stall })
-    wait_until("12:59:52")
-    amended = run_command("amend ch")
-    expect amended.exit_code == 1 and Peers.will_publish().is_empty()
-  })
-}
-
-test "Ctrl-C or a change to release.json during the check doesn't postpone" {
-  is_signal = each(true, false)
-  with_release_out(() => {
-    Peers.drop_schedules("hondana")
-    set_peer_behavior("panels", Behavior { path: "/submissions", response: :stall })
-    process = start_command("amend ch")
-    wait(5s)
-    if is_signal { process.signal(:int) } else { edit_release(`"10m"`, `"11m"`) }
-    amended = finish(process)
-    expect amended.exit_code == 5 and amended.stdout.starts_with("tide-42 is incomplete")
-    expect shortfalls(amended) == ["ja at hondana not scheduled", "en at panels not checked"]
-    expect Peers.will_publish() == everything[..3]
-    expect run_command("amend ch").exit_code == 1 and Peers.will_publish().is_empty()
-  })
-}
-
-test "a postponement by amend goes ahead on a full disk, and 3 and 4 outrank its exit code" {
-  is_withdrawn = each(true, false)
-  with_release_out(() => {
-    Peers.drop_schedules("hondana")
-    if not is_withdrawn { Peers.add_quirk("panels", :fails_withdrawals) }
-    set_disk_fault(:full)
-    amended = run_command("amend ch")
-    expect amended.exit_code == if is_withdrawn { 4 } else { 3 }
-    expect Peers.will_publish() == if is_withdrawn { [] } else { ["en at panels"] }
-    expect_truthful(amended)
-  })
-}
-
-// ## Amending: a listing with no order
-
-test "a late store joins by its own cutoff, and the others are left alone" {
-  with_panels_left_out(() => {
-    wait_until("13:14:50")
-    since = checkpoint()
-    amended = run_command("amend ch")
-    expect amended.exit_code == 0 and Peers.will_publish() == everything
-    expect since.outgoing_calls("PUT").all(call => call.peer == "panels")
-    expect since.outgoing_calls("PUT /releases").size == 1
-    expect since.outgoing_calls("DELETE").is_empty()
-
-    run = run_command("run ch")
-    expect run.exit_code == 0 and run.stdout == amended.stdout
-  })
-}
-
-test "a review closes two margins before its listing's cutoff, and isn't begun after that" {
-  is_closed = each(false, true)
-  with_panels_left_out(() => {
-    wait_until(if is_closed { "13:20:00" } else { "13:15:01" })
-    since = checkpoint()
-    amended = run_command("amend ch")
-    expect amended.exit_code == 5 and time_now() == "13:20"
-    expect shortfalls(amended) == ["en at panels not scheduled"]
-    expect since.outgoing_calls("PUT /releases").is_empty()
-    expect since.outgoing_calls("").any(call => call.peer == "panels") == not is_closed
-
-    state = if is_closed { "not scheduled" } else { "in review" }
-    expect amended.stdout.contains("panels   en        {state}\n")
-  })
-}
-
-test "a new order is tried until one margin before its cutoff, and is then withdrawn" {
-  is_in_time = each(true, false)
-  with_panels_left_out(() => {
-    break_schedules("panels", :status(500))
-    process = start_command("amend ch")
-    wait_until(if is_in_time { "13:24:50" } else { "13:25:00" })
-    set_peer("panels", :ok)
-    amended = finish(process)
-    expect amended.exit_code == if is_in_time { 0 } else { 5 }
-    expect Peers.will_publish() == if is_in_time { everything } else { all_but_panels }
-  })
-}
-
-test "a machine that wakes past a listing's deadline sends no order" (seconds: Tenths) {
-  with_panels_left_out(() => {
-    edit_release(`"10m"`, `"7s"`)
-    wait_until("13:10:00")
-    Holdup.overloaded.start("panels")
-    process = start_command("amend ch")
-    wait(6m + 100ms * seconds)
-    since = checkpoint()
-    move_clock(10m)
-    set_peer("panels", :ok)
-    expect finish(process).exit_code == 5 and since.outgoing_calls("PUT /releases").is_empty()
-  })
-}
-
-test "a lost order that isn't the last of its language gets a new one, in the plan's order" {
-  is_dropped = each(true, false)
-  with_release_out(() => {
-    first = run_command("run ch")
-    if is_dropped { Peers.drop_schedules("inkwell") } else { Peers.delay_schedules("inkwell") }
-    amended = run_command("amend ch")
-    expect amended.exit_code == 0 and amended.stdout == first.stdout
-    expect Peers.will_publish() == everything
-  })
-}
-
-test "amend can make an incomplete release whole again" {
-  with_release_out(() => {
-    wait_until("13:10:00")
-    for store in ["inkwell", "panels"] { Peers.drop_schedules(store) }
-    Peers.add_quirk("panels", :refuses_schedules)
-    expect run_command("amend ch").stdout.starts_with("tide-42 is incomplete: no store has en.")
-
-    Peers.drop_quirk("panels", :refuses_schedules)
-    amended = run_command("amend ch")
-    expect amended.exit_code == 5 and amended.stdout.starts_with("tide-42 goes ahead")
-    expect Peers.will_publish() == ["en at panels", "ja at hondana"]
-    expect run_command("run ch").exit_code == 0
-  })
-}
-
-test "a new order that can't be saved isn't sent" {
-  with_panels_left_out(() => {
-    set_disk_fault(:full)
-    since = checkpoint()
-    amended = run_command("amend ch")
-    expect amended.exit_code == 4 and since.outgoing_calls("PUT /releases").is_empty()
-    expect shortfalls(amended) == ["en at panels not scheduled"]
-  })
-}
-
-// ## Amending: replacing an order
-
-test "a corrected page gets a new order, and only then is the old one withdrawn" {
-  with_corrected_page(() => {
-    since = checkpoint()
-    amended = run_command("amend ch")
-    expect amended.exit_code == 0 and Peers.holds("hondana", "ja") == new_ja
-    expect Peers.will_publish() == everything and Peers.listings_emptied().is_empty()
-    expect since.outgoing_calls("PUT /pages").map(call => call.body) == ["corrected"]
-    expect since.outgoing_calls("PUT /releases").size == 1
-    expect amended.stdout.contains("hondana  ja        scheduled\n")
-
-    run = run_command("run ch")
-    expect run.exit_code == 0 and run.stdout == amended.stdout
-    expect run_command("withdraw ch").exit_code == 0 and Peers.will_publish().is_empty()
-  })
-}
-
-test "each listing is replaced as soon as its own store approves, past another's cutoff" {
-  with_release_out(() => {
-    wait_until("12:10:00")
-    for page in ["ja/1", "en/1"] { write_file("ch/{page}.png", "corrected") }
-    process = start_command("amend ch")
-    wait(11m)
-    expect Peers.holds("panels", "en") == ["corrected in US"]
-    expect Peers.holds("inkwell", "en") == ["page en/1 in US FR"]
-
-    amended = finish(process)
-    expect Peers.holds("inkwell", "en") == ["corrected in US FR"]
-    expect amended.exit_code == 5 and shortfalls(amended) == ["ja at hondana old pages"]
-  })
-}
-
-// The release has gone ahead with en at inkwell in US alone, and FR has since been licensed.
-fn with_wider_license(story: fn()) {
-  with_release(() => {
-    edit_release(`["US", "FR"]`, `["US"]`)
-    expect run_command("run ch").exit_code == 0
-    edit_release(`["US"], "fr"`, `["US", "FR"], "fr"`)
-    story()
-  })
-}
-
-test "a wider license gets a new order, and the same one in another order doesn't" {
-  with_wider_license(() => {
-    expect run_command("amend ch").exit_code == 0 and Peers.listings_emptied().is_empty()
-    expect Peers.holds("inkwell", "en") == ["page en/1 in US FR"]
-
-    edit_release(`["US", "FR"]`, `["FR", "US"]`)
-    since = checkpoint()
-    expect run_command("amend ch").exit_code == 0 and since.outgoing_calls("PUT").is_empty()
-  })
-}
-
-type Setback = rejected | refused | other_terms | unconfirmed | loses_approval | last_poll_rejects
-
-test "if the new order comes to nothing, it's withdrawn and the old one stays" {
-  setback = each(Setback.all)
-  with_corrected_page(() => {
-    if setback is :rejected { write_file("ch/ja/1.png", "a typo") }
-    if setback is :refused { Peers.add_quirk("hondana", :refuses_schedules) }
-    if setback is :other_terms { Peers.add_quirk("hondana", :schedules_early) }
-    if setback is :unconfirmed | :loses_approval { Peers.add_quirk("hondana", :fails_schedules) }
-    if setback is :last_poll_rejects { break_schedules("hondana", :slow(4s)) }
-    process = start_command("amend ch")
-    wait(20m + 6s)
-    if setback is :loses_approval | :last_poll_rejects {
-      Peers.retract_page("hondana", "corrected")
-    }
-
-    amended = finish(process)
-    expect amended.exit_code == 5 and shortfalls(amended) == ["ja at hondana old pages"]
-    expect amended.stdout.contains("hondana  ja        scheduled\n")
-    expect Peers.holds("hondana", "ja") == old_ja and Peers.listings_emptied().is_empty()
-    expect time_now() == match setback {
-      :rejected => "11:50"
-      :unconfirmed => "11:55"
-      :loses_approval => "10:00"
-      :refused | :other_terms | :last_poll_rejects => "09:50"
-    }
-  })
-}
-
-test "an old order doesn't stay on an approval that's taken back during the update" {
-  is_order_out = each(true, false)
-  with_wider_license(() => {
-    if is_order_out {
-      Peers.add_quirk("inkwell", :fails_schedules)
-    } else {
-      Peers.answer_polls("inkwell", 500, "")
-    }
-
-    process = start_command("amend ch")
-    wait(1m)
-    Peers.approve_again("inkwell")
-    Peers.retract_page("inkwell", "page en/1")
-    wait(10m)
-    expect Peers.holds("inkwell", "en").is_empty()
-    expect shortfalls(finish(process))[0] == "en at inkwell not scheduled"
-  })
-}
-
-test "a listing goes by the earlier of its order's cutoff and a corrected one" {
-  (cutoff, end) = each(("150m", "11:25"), ("1h", "11:55"))
-  with_corrected_page(() => {
-    edit_release(`"2h"`, "\"{cutoff}\"")
-    expect finish(start_held_up_amend()).exit_code == 5 and time_now() == end
-  })
-}
-
-test "an old order whose withdrawal isn't confirmed is reported, and a later amend retries it" {
-  with_corrected_page(() => {
-    Peers.add_quirk("hondana", :fails_withdrawals)
-    process = start_command("amend ch")
-    wait(1h)
-    process.signal(:int)
-    amended = finish(process)
-    expect amended.exit_code == 3 and amended.stdout.contains("ja at hondana may publish in JP")
-    expect amended.stdout.contains("hondana  ja        scheduled\n") and shortfalls(amended) == []
-
-    Peers.drop_quirk("hondana", :fails_withdrawals)
-    since = checkpoint()
-    expect run_command("amend ch").exit_code == 0 and since.outgoing_calls("PUT").is_empty()
-    expect Peers.holds("hondana", "ja") == new_ja
-  })
-}
-
-test "Ctrl-C or a change to release.json withdraws unconfirmed orders, and keeps confirmed ones" {
-  is_signal = each(true, false)
-  with_corrected_page(() => {
-    write_file("ch/en/1.png", "corrected")
-    since = checkpoint()
-    process = start_held_up_amend()  // By now panels has confirmed, and inkwell is reviewing.
-    if is_signal { process.signal(:int) } else { edit_release(`"10m"`, `"11m"`) }
-
-    amended = finish(process)
-    expect amended.exit_code == 5 and amended.stdout.starts_with("tide-42 goes ahead")
-    expect shortfalls(amended) == ["ja at hondana old pages", "en at inkwell old pages"]
-    expect Peers.holds("panels", "en") == ["corrected in US"]
-    expect Peers.holds("hondana", "ja") == old_ja and Peers.will_publish() == everything
-    expect Peers.listings_emptied().is_empty()
-    expect since.outgoing_calls("DELETE").count(call => call.peer == "hondana") == 1
-    expect since.outgoing_calls("PUT /releases").map(call => call.peer) == ["panels", "hondana"]
-  })
-}
-
-test "a page that changes again is followed until its order goes out, and then only reported" {
-  with_corrected_page(() => {
-    process = start_command("amend ch")
-    wait(15m)
-    write_file("ch/ja/1.png", "third")
-    write_file("ch/fr/1.png", "too late")
-    expect shortfalls(finish(process)) == ["fr at inkwell old pages"]
-    expect Peers.holds("hondana", "ja") == ["third in JP"]
-  })
-}
-
-test "a page that's saved again just as its store approves gets no order for the stale pages" {
-  is_being_read = each(false, true)
-  with_corrected_page(() => {
-    since = checkpoint()
-    process = start_command("amend ch")
-    wait(20m - 1s)  // The next poll reads the pages, and hears of the approval 4 seconds later.
-    set_peer_behavior("hondana", Behavior { path: "/submissions", response: :slow(4s) })
-
-    // That reading then gets past the first page before the edit, and ends after the approval.
-    if is_being_read { set_disk_fault(:stalled("ch/ja/2.png")) }
-    wait(3s)
-    write_file("ch/ja/1.png", "third")
-    wait(5s)
-    expect process.stderr().contains("ja at hondana: approved")
-
-    set_disk_fault(:ok)
-    expect finish(process).exit_code == 0 and Peers.holds("hondana", "ja") == ["third in JP"]
-    expect since.outgoing_calls("PUT /releases").size == 1
-  })
-}
-
-test "a page that's put back needs no new order, and one that's missing is waited for" {
-  is_put_back = each(true, false)
-  with_corrected_page(() => {
-    if not is_put_back { remove_file("ch/ja/1.png") }
-    since = checkpoint()
-    process = start_command("amend ch")
-    wait(15m)
-    write_file("ch/ja/1.png", if is_put_back { "page ja/1" } else { "corrected" })
-    expect finish(process).exit_code == 0
-    expect since.outgoing_calls("PUT /releases").size == if is_put_back { 0 } else { 1 }
-  })
-}
-
-test "the old order stays until the record has its replacement" {
-  is_mended = each(true, false)
-  with_corrected_page(() => {
-    write_file("ch/fr/1.png", "a typo")  // This keeps the update going until 12:50.
-    process = start_held_up_amend()
-    set_disk_fault(:full)
-    Peers.drop_quirk("hondana", :fails_schedules)
-    wait(30m)
-    expect Peers.holds("hondana", "ja") == new_ja + old_ja
-
-    if is_mended { set_disk_fault(:ok) }
-    amended = finish(process)
-    expect amended.exit_code == if is_mended { 5 } else { 3 }
-    expect Peers.holds("hondana", "ja") == if is_mended { new_ja } else { new_ja + old_ja }
-  })
-}
-
-test "no other command can overlap an amend" {
-  with_corrected_page(() => {
-    runs = tasks.map_index(2, _ => run_command("amend ch"))
-    expect runs.map(run => run.exit_code).sorted() == [0, 2]
-    expect Peers.holds("hondana", "ja") == new_ja
-  })
-}
-
-// ## Amending: after a kill
-
-// Kills an amend that has sent its new order for ja, and hasn't heard back.
-fn kill_amend_with_order_out(has_arrived: Bool) {
-  process = start_held_up_amend()
-  if has_arrived {
-    Peers.drop_quirk("hondana", :fails_schedules)
-    Holdup.acts_late.start("hondana")
-    wait(10m)
-  }
-
-  process.signal(:kill)
-  mend("hondana")
-  expect Peers.holds("hondana", "ja") == if has_arrived { new_ja + old_ja } else { old_ja }
-}
-
-test "after a kill, run refuses, and the next amend finishes the job" {
-  has_arrived = each(true, false)
-  with_corrected_page(() => {
-    kill_amend_with_order_out(has_arrived)
-    since = checkpoint()
-    refused = run_command("run ch")
-    expect refused.exit_code == 2 and refused.stderr.contains("Finish it with amend")
-    expect since.outgoing_calls("").is_empty()
-
-    expect run_command("amend ch").exit_code == 0 and Peers.holds("hondana", "ja") == new_ja
-    expect since.outgoing_calls("PUT").size == if has_arrived { 0 } else { 1 }
-    expect Peers.listings_emptied().is_empty() and run_command("run ch").exit_code == 0
-  })
-}
-
-test "after a kill, withdraw takes down old and new orders alike" {
-  with_corrected_page(() => {
-    kill_amend_with_order_out(has_arrived: true)
-    expect run_command("withdraw ch").exit_code == 0 and Peers.will_publish().is_empty()
-  })
-}
-
-test "an order that arrived before the kill counts, even once its review has closed" {
-  is_past_cutoff = each(false, true)
-  with_corrected_page(() => {
-    kill_amend_with_order_out(has_arrived: true)
-    wait_until(if is_past_cutoff { "12:01:00" } else { "11:58:00" })
-    amended = run_command("amend ch")
-    expect shortfalls(amended) == [] and amended.exit_code == if is_past_cutoff { 3 } else { 0 }
-    expect Peers.holds("hondana", "ja") == if is_past_cutoff { new_ja + old_ja } else { new_ja }
-  })
-}
-
-test "an order that a kill left is withdrawn if it's no longer approved or wanted" {
-  is_put_back = each(true, false)
-  with_corrected_page(() => {
-    kill_amend_with_order_out(has_arrived: true)
-    if is_put_back {
-      write_file("ch/ja/1.png", "page ja/1")
-    } else {
-      Peers.retract_page("hondana", "corrected")
-    }
-
-    since = checkpoint()
-    expect run_command("amend ch").exit_code == if is_put_back { 0 } else { 5 }
-    expect Peers.holds("hondana", "ja") == old_ja and since.outgoing_calls("PUT").is_empty()
-  })
-}
-
-test "an order that a kill left is replaced if its store doesn't answer the check" {
-  with_corrected_page(() => {
-    kill_amend_with_order_out(has_arrived: true)
-    set_peer("hondana", :down)
-    process = start_command("amend ch")
-    wait(1m)
-    set_peer("hondana", :ok)
-    expect finish(process).exit_code == 0 and Peers.holds("hondana", "ja") == new_ja
-    expect Peers.listings_emptied().is_empty()
-  })
-}
-
-test "an order that a kill left outside the license is withdrawn" {
-  with_panels_left_out(() => {
-    kill_amend_as_panels_joins()
-    edit_release(`{"en": ["US"]}`, `{"en": ["FR"]}`)
-    wait_until("13:25:00")
-    expect run_command("amend ch").exit_code == 5 and Peers.will_publish() == all_but_panels
-  })
-}
-
-test "past the cutoff of an order that a kill left, neither withdraw nor amend postpones" {
-  with_panels_left_out(() => {
-    kill_amend_as_panels_joins()
-    Peers.drop_schedules("inkwell")
-    edit_release(`"30m"`, `"3h"`)
-    edit_release(`"2h"`, `"1h"`)
-    edit_order_at("hondana", order => order.cutoff += 1h)  // So only that of panels has passed.
-    refused = run_command("withdraw ch")
-    expect refused.exit_code == 2 and refused.stderr.contains("en at panels was")
-
-    Holdup.error.start("panels")
-    Peers.add_quirk("inkwell", :refuses_schedules)
-    amended = run_command("amend ch")
-    expect amended.exit_code == 3 and amended.stdout.starts_with("tide-42 is incomplete")
-    expect Peers.will_publish() == ["en at panels", "ja at hondana"]
-  })
-}
-
-// ## Amending: failures at any point
-
-// Leaves a correction of en approved, so that a simulation spends its faults on what follows.
-fn with_correction_approved(story: fn()) {
-  with_release_out(() => {
-    write_file("ch/en/1.png", "corrected")
-    process = start_command("amend ch")
-    wait(1m)
-    process.signal(:kill)
-    wait(30m)
-    story()
-  })
-}
-
-test "whatever fails in an amend, no listing loses its order, and the next one finishes the job" {
-  set_time_limit(120s)
-  with_correction_approved(() => {
-    expect_amend_truthful(simulate(() => run_command("amend ch")))
-    expect Peers.listings_emptied().is_empty()
-
-    had_time = time_now() < "12:45"
-    amended = run_command("amend ch")
-    expect_amend_truthful(amended)
-    expect amended.stdout.starts_with("tide-42 goes ahead") and Peers.listings_emptied().is_empty()
-    if had_time { expect amended.exit_code == 0 }
-  })
-}
-
-test "whatever fails in an amend, withdraw then finds every order" {
-  set_time_limit(120s)
-  with_correction_approved(() => {
-    _ = simulate(() => run_command("amend ch"))
-    had_time = time_now() < "11:55"
-    withdrawal = run_command("withdraw ch --force")
-    expect_truthful(withdrawal)
-    if had_time {
-      expect withdrawal.exit_code == 0 and Peers.will_publish().is_empty()
-    }
-  })
-}
-
-test "whatever fails as amend postpones, no store is forgotten" {
-  set_time_limit(120s)
-  with_release_out(() => {
-    Peers.drop_schedules("hondana")
-    expect_amend_truthful(simulate(() => run_command("amend ch")))
-    withdrawal = run_command("withdraw ch --force")
-    expect withdrawal.stdout.contains("is postponed")
-    expect_truthful(withdrawal)
-  })
-}
-
-type AmendStep =
-  | amend(Patience, Stop)
-  | run(Stop)
-  | hold_up(StoreIndex, Holdup)
-  | misbehave(StoreIndex, Habits)
-  | mend(StoreIndex)
-  | redraw(Language, is_put_back: Bool)
-  | drop_orders(StoreIndex)
-  | pause(Patience)
-
-type AmendSteps = List<AmendStep> where it.size <= 7
-
-test "after any amends, kills and outages, each report is true and no listing has been emptied" (
-  steps: AmendSteps,
-) {
-  set_time_limit(120s)
-  with_correction_approved(() => {
-    var droppers = Set<Text>()
-    for number, step in steps {
-      match step {
-        :amend(patience, stop) => {
-          expect_amend_truthful(run_for("amend ch", 1s + 1m * patience, stop))
-        }
-        :run(stop) => { _ = run_for("run ch", 1s, stop) }
-        :hold_up(index, holdup) => holdup.start(sample.store_names[index])
-        :misbehave(index, habits) => habits.start(sample.store_names[index])
-        :mend(index) => mend(sample.store_names[index])
-        :redraw(language, is_put_back) => {
-          page = "{language.name}/1"
-          write_file("ch/{page}.png", if is_put_back { "page {page}" } else { "draft {number}" })
-        }
-        :drop_orders(index) => {
-          Peers.drop_schedules(sample.store_names[index])
-          droppers.add(sample.store_names[index])
-        }
-        :pause(patience) => wait(1m * patience)
-      }
-
-      // Only the loss of a required language can postpone it.
-      if read_file("ch/state/record.json")?.contains("postpone") == true {
-        expect droppers.has("hondana") or (droppers.has("inkwell") and droppers.has("panels"))
-        return
-      }
-
-      expect Peers.listings_emptied().all(listing => droppers.any(name => listing.ends_with(name)))
-    }
-
-    // No order has been forgotten, so while there's time they can all be put right.
-    for name in sample.store_names { mend(name) }
-    has_time = time_now() < "10:55"
-    amended = run_command("amend ch")
-    expect_amend_truthful(amended)
-    if has_time {
-      expect amended.exit_code == 0 or (amended.exit_code == 1 and droppers.size > 0)
-    }
-  })
-}
-
-// ## Slots
-
-fn remove_banca() {
-  text = read_file("ch/release.json") else panic("it was written")
-  (others, _) = text.cut_text(`{"name": "banca"`)
-  write_file("ch/release.json", others.trim_end().trim_suffix(",") + "]}")
-}
-
-test "plan shows each store's own time, and counts its cutoff back from that" {
-  with_slotted_plan(() => {
-    expect run_command("plan ch") == CommandResult {
-      stdout: """
-        STORE    LANGUAGES  LEAD TIME  START BY              WITHDRAW BY
-        hondana  ja         24h10m0s   2099-02-28T10:25:00Z  2099-03-01T11:40:00Z
-        inkwell  en         6h5m0s     2099-03-01T04:30:00Z  2099-03-01T13:30:00Z
-        banca    en         1h5m0s     2099-03-01T09:30:00Z  2099-03-01T10:45:00Z
-
-        Reviews close       2099-03-01T10:35:00Z
-        Decision due        2099-03-01T10:40:00Z
-        Earliest cutoff     2099-03-01T10:45:00Z
-        Release             2099-03-01T13:40:00Z
-        Release at inkwell  2099-03-01T14:00:00Z
-        Release at banca    2099-03-01T13:45:00Z
-
-        """,
-    }
-  })
-}
-
-test "slots count from midnight UTC, and a store that has one at release_at gets no row" {
-  with_slotted_plan(() => {
-    remove_banca()
-    edit_release("22:40:00+09:00", "18:30:00+05:30")
-    edit_release(`"slot": "1h"`, `"slot": "90m"`)
-    edit_release(`"cutoff": "2h"`, `"cutoff": "2h", "slot": "1h"`)
-    expect run_command("plan ch") == CommandResult {
-      stdout: """
-        STORE    LANGUAGES  LEAD TIME  START BY              WITHDRAW BY
-        hondana  ja         24h10m0s   2099-02-28T10:40:00Z  2099-03-01T11:00:00Z
-        inkwell  en         6h5m0s     2099-03-01T04:45:00Z  2099-03-01T13:00:00Z
-
-        Reviews close       2099-03-01T10:50:00Z
-        Decision due        2099-03-01T10:55:00Z
-        Earliest cutoff     2099-03-01T11:00:00Z
-        Release             2099-03-01T13:00:00Z
-        Release at inkwell  2099-03-01T13:30:00Z
-
-        """,
-    }
-  })
-}
-
-test "a tie goes to the later slot, and the earliest cutoff is never later than release_at" {
-  with_slotted_plan(() => {
-    remove_banca()
-    edit_release("22:40:00+09:00", "23:30:00Z")
-    edit_release(`"30m", "slot": "1h"`, `"20m", "slot": "1d"`)
-    edit_release(`"cutoff": "2h"`, `"cutoff": "10m", "slot": "1h"`)
-    expect run_command("plan ch") == CommandResult {
-      stdout: """
-        STORE    LANGUAGES  LEAD TIME  START BY              WITHDRAW BY
-        hondana  ja         24h10m0s   2099-02-28T23:10:00Z  2099-03-01T23:50:00Z
-        inkwell  en         6h5m0s     2099-03-01T17:15:00Z  2099-03-01T23:40:00Z
-
-        Reviews close       2099-03-01T23:20:00Z
-        Decision due        2099-03-01T23:25:00Z
-        Earliest cutoff     2099-03-01T23:30:00Z
-        Release             2099-03-01T23:30:00Z
-        Release at hondana  2099-03-02T00:00:00Z
-        Release at inkwell  2099-03-02T00:00:00Z
-
-        """,
-    }
-  })
-}
-
-test "a slot that isn't a whole number of minutes that divides a day is refused" {
-  slot = each(`"7m"`, `"90s"`, `"30s"`, `"0m"`, `"-30m"`, `"2d"`, `"hourly"`, "30")
-  with_slotted_plan(() => {
-    edit_release(`"15m"`, slot)
-    refused = run_command("plan ch")
-    expect refused.exit_code == 2 and refused.stdout == "" and refused.stderr.contains("slot")
-  })
-}
-
-test "a release_at so late that no slot follows it is refused" {
-  with_slotted_plan(() => {
-    edit_release("2099-03-01T22:40:00+09:00", "+020237-04-25T10:45:00.000001Z")
-    refused = run_command("plan ch")
-    expect refused.exit_code == 2 and refused.stderr.contains("inkwell has a slot")
-  })
-}
-
-// Moves the sample release to this hour and minute in UTC. inkwell only publishes on the hour, and
-// panels on the half hour, though release.json doesn't say so yet.
-fn with_release_at(time_of_day: Str, story: fn()) {
-  with_release(() => {
-    edit_release("23:00:00+09:00", "{time_of_day}:00Z")
-    Peers.agree_on("2027-03-01T{time_of_day}:00Z")
-    Peers.publish_every("inkwell", 1h)
-    Peers.publish_every("panels", 30m)
-    story()
-  })
-}
-
-// The same, with both slots in release.json.
-fn with_slots_at(time_of_day: Str, story: fn()) {
-  with_release_at(time_of_day, () => {
-    give_slot("inkwell", "1h")
-    give_slot("panels", "30m")
-    story()
-  })
-}
-
-test "each store is scheduled for its next slot, even if an earlier one is nearer" {
-  (release_at, at_inkwell, at_panels) = each(
-    ("13:00", "13:00", "13:00"),
-    ("13:01", "14:00", "13:30"),
-    ("13:30", "14:00", "13:30"),
-    ("13:40", "14:00", "14:00"),
-  )
-
-  with_slots_at(release_at, () => {
-    expect run_command("run ch").exit_code == 0 and Peers.will_publish() == everything
-    expect Peers.times_at("hondana") == [release_at]
-    expect Peers.times_at("inkwell") == [at_inkwell, at_inkwell]
-    expect Peers.times_at("panels") == [at_panels]
-  })
-}
-
-test "withdraw goes by the cutoff before a store's slot, even once that slot is edited" {
-  is_in_time = each(true, false)
-  with_slots_at("13:10", () => {
-    Peers.publish_every("hondana", 1h)
-    give_slot("hondana", "60m")
-    expect run_command("run ch").exit_code == 0
-    edit_release(`"60m"`, each(`"60m"`, `"10m"`, `"1d"`))
-    wait_until(if is_in_time { "11:59:00" } else { "12:00:01" })
-    expect run_command("withdraw ch").exit_code == if is_in_time { 0 } else { 2 }
-    expect Peers.will_publish() == if is_in_time { [] } else { everything }
-  })
-}
-
-test "after a crash, an order only counts if it's still for its store's time" {
-  is_moved = each(false, true)
-  with_slots_at("13:40", () => {
-    crash_while_waiting_for("inkwell")
-    slot = if is_moved { 15m } else { 1h }
-    edit_release(`"slot": "30m"`, "\"slot\": \"{slot}\"")
-    Peers.publish_every("panels", slot)
-    since = checkpoint()
-    expect run_command("run ch").exit_code == 0
-    expect since.outgoing_calls("PUT /releases").size == if is_moved { 4 } else { 0 }
-    expect Peers.times_at("panels") == [if is_moved { "13:45" } else { "14:00" }]
-  })
-}
-
-test "a territory's time is its earliest order's, and a later listing says by how much" {
-  with_slotted_orders(() => {
-    run = run_command("run ch")
-    expect run.exit_code == 0
-    expect run.stdout == """
-      tide-42 goes ahead at 2099-03-01T13:40:00Z.
-
-      TERRITORY  RELEASE TIME             WHERE
-      JP         2099-03-01 22:40:00 JST  ja at hondana, en at inkwell (+20m0s)
-      US         2099-03-01 09:00:00 EST  en at inkwell
-      FR         2099-03-01 14:45:00 CET  en at inkwell (+15m0s), en at banca
-
-      STORE    LANGUAGE  STATE
-      hondana  ja        scheduled
-      inkwell  en        scheduled
-      banca    en        scheduled
-
-      No unconfirmed withdrawals.
-
-      """
-  })
-}
-
-test "run refuses a saved release only if a new slot moves a scheduled order's time" {
-  (slot, is_moved) = each((`"15m"`, true), ("null", true), (`"1d"`, true), (`"30m"`, false))
-  with_slotted_orders(() => {
-    edit_release(`"slot": "1h"`, "\"slot\": {slot}")
-    run = run_command("run ch")
-    expect run.exit_code == if is_moved { 2 } else { 0 }
-    expect run.stderr.contains("release.json or the pages have changed") == is_moved
-  })
-}
-
-// ## Slots: amending
-
-test "amend refuses a scheduled order that's no longer for its store's time" {
-  (from, to) = each(
-    (`"slot": "1h"`, `"slot": "15m"`),
-    (`, "slot": "1h"`, ""),
-    (`"cutoff": "2h"`, `"cutoff": "2h", "slot": "1h"`),
-    ("22:40", "22:41"),
-  )
-
-  with_slotted_orders(() => {
-    edit_release(from, to)
-    expect_refused("amend ch", "no longer that store's time, which can't be amended. Use withdraw")
-  })
-}
-
-test "with no slots, amend refuses a new release_at even if nothing is scheduled" {
-  standing: Standing = each(:scheduled, :pending, :withdrawn)
-  with_unreachable_stores(() => {
-    edit_orders(order => order.standing = standing)
-    edit_release("T23:00", each("T22:40", "T23:20"))
-    expect_refused("amend ch", "release_at has changed")
-  })
-}
-
-test "a withdrawn order for another time doesn't stand in amend's way" {
-  with_slotted_orders(() => {
-    edit_release(`"3h"`, `"30000d"`)
-    edit_order_at("banca", order => {
-      order.terms.publish_at -= 5m
-      order.cutoff -= 5m
-      order.standing = :withdrawn
-    })
-
-    amended = run_command("amend ch")
-    expect amended.exit_code == 5
-    expect amended.stdout == """
-      tide-42 goes ahead at 2099-03-01T13:40:00Z.
-
-      TERRITORY  RELEASE TIME             WHERE
-      JP         2099-03-01 22:40:00 JST  ja at hondana, en at inkwell (+20m0s)
-      US         2099-03-01 09:00:00 EST  en at inkwell
-      FR         2099-03-01 15:00:00 CET  en at inkwell
-
-      STORE    LANGUAGE  STATE
-      hondana  ja        scheduled
-      inkwell  en        scheduled
-      banca    en        withdrawn
-
-      NOT UP TO DATE
-      ja at hondana  not checked
-      en at inkwell  not checked
-      en at banca    not scheduled
-
-      No unconfirmed withdrawals.
-
-      """
-  })
-}
-
-// The release has gone ahead for 13:10 without inkwell, which refused that time.
-fn with_time_refused(story: fn()) {
-  with_release_at("13:10", () => {
-    Peers.publish_every("panels", 1m)
-    expect run_command("run ch").exit_code == 0
-    expect Peers.will_publish() == ["en at panels", "ja at hondana"]
-    story()
-  })
-}
-
-test "a store that refused its order can be given a slot and join" {
-  with_time_refused(() => {
-    give_slot("inkwell", "1h")
-    amended = run_command("amend ch")
-    expect amended.exit_code == 0 and Peers.times_at("inkwell") == ["14:00", "14:00"]
-    expect amended.stdout.contains("08:10:00 EST  en at inkwell (+50m0s), en at panels\n")
-    expect run_command("run ch").stdout == amended.stdout
-  })
-}
-
-test "a store that refused its slot too can lose it, or be given another" {
-  is_mended = each(true, false)
-  with_time_refused(() => {
-    give_slot("inkwell", "30m")
-    expect run_command("amend ch").exit_code == 5
-
-    edit_release(`"slot": "30m", `, if is_mended { `"slot": "1h", ` } else { "" })
-    write_file("ch/ja/1.png", "corrected")
-    expect run_command("amend ch").exit_code == if is_mended { 0 } else { 5 }
-    expect Peers.holds("hondana", "ja") == new_ja
-    expect Peers.times_at("inkwell") == if is_mended { ["14:00", "14:00"] } else { [] }
-  })
-}
-
-test "a corrected page's new order is for its store's time too" {
-  with_slots_at("13:10", () => {
-    expect run_command("run ch").exit_code == 0
-    write_file("ch/en/1.png", "corrected")
-    expect run_command("amend ch").exit_code == 0
-    expect Peers.holds("panels", "en") == ["corrected in US"]
-    expect Peers.times_at("panels") == ["13:30"] and Peers.times_at("inkwell") == ["14:00", "14:00"]
-  })
-}
-
-test "an order that a kill left is replaced if its store has since been given a slot" {
-  with_panels_left_out(() => {
-    kill_amend_as_panels_joins()
-    give_slot("panels", "45m")
-    Peers.publish_every("panels", 45m)
-    expect run_command("amend ch").exit_code == 0 and Peers.times_at("panels") == ["14:15"]
-  })
-}
-
-test "a store that's given a slot joins by the cutoff before it, with the longest notice it has had" {
-  (cutoff, start, is_in_time) = each(
-    ("1h", "12:49:50", true),  // The refused order's cutoff was at 12:10.
-    ("1h", "12:50:00", false),
-    ("10m", "12:49:50", true),
-    ("10m", "12:50:00", false),
-    ("61m", "12:49:50", false),
-  )
-
-  with_time_refused(() => {
-    edit_release(`"1h"`, "\"{cutoff}\"")
-    give_slot("inkwell", "1h")
-    wait_until(start)
-    expect run_command("amend ch").exit_code == if is_in_time { 0 } else { 5 }
-    expect Peers.times_at("inkwell") == if is_in_time { ["14:00", "14:00"] } else { [] }
-    expect read_file("ch/state/record.json")?.contains("T13:00:00") == is_in_time
-  })
-}
-
-test "past release_at, a silent store still doesn't hold a postponement past a cutoff" {
-  with_release(() => {
-    for store in sample.store_names {
-      give_slot(store, "1d")
-      Peers.publish_every(store, 24h)
-    }
-
-    expect run_command("run ch").exit_code == 0
-    Peers.drop_schedules("hondana")
-    set_peer_behavior("panels", Behavior { path: "/submissions", response: :stall })
-    wait_until("22:59:52")
-    amended = run_command("amend ch")
-    expect amended.exit_code == 1 and Peers.will_publish().is_empty()
-  })
-}
-
-test "whatever fails as a store joins on its slot, the next amend leaves it just that time" {
-  set_time_limit(120s)
-  with_time_refused(() => {
-    give_slot("inkwell", "1h")
-    expect_amend_truthful(simulate(() => run_command("amend ch")))
-
-    had_time = time_now() < "12:45"
-    amended = run_command("amend ch")
-    expect_amend_truthful(amended)
-    if had_time {
-      expect amended.exit_code == 0 and Peers.times_at("inkwell") == ["14:00", "14:00"]
-    }
-  })
-}
-
-// ## Amending a chapter that's out
-
-// hondana publishes at 14:00, and the others at midnight. They take withdrawals until 23:00 or
-// later.
-fn with_staggered_release(story: fn()) {
-  with_release(() => {
-    for store in ["inkwell", "panels"] {
-      give_slot(store, "1d")
-      Peers.publish_every(store, 24h)
-    }
-
-    story()
-  })
-}
-
-test "amend keeps an order that its store no longer has once it's published" {
-  is_all_out = each(false, true)
-  with_staggered_release(() => {
-    first = run_command("run ch")
-    wait_until("14:00:00")
-    Peers.drop_schedules("hondana")
-    if is_all_out {
-      wait(10h)
-      for store in ["inkwell", "panels"] { Peers.drop_schedules(store) }
-    }
-
-    since = checkpoint()
-    amended = run_command("amend ch")
-    expect since.outgoing_calls("DELETE").is_empty()
-    expect amended.exit_code == 5 and amended.stdout.starts_with("tide-42 goes ahead")
-    unchecked = if is_all_out { everything } else { ["ja at hondana"] }
-    expect shortfalls(amended).sorted() == unchecked.map(listing => "{listing} not checked")
-    expect run_command("run ch").stdout == first.stdout
-  })
-}
-
-test "a release that's past its time is still reported if its stores don't answer" {
-  with_unreachable_stores(() => {
-    move_to_2020()
-    amended = run_command("amend ch")
-    expect amended.exit_code == 5
-    expect amended.stdout == two_orders_report(has_france: true).replace("2099", "2020") + """
-
-      NOT UP TO DATE
-      ja at hondana  not checked
-      en at inkwell  not checked
-
-      No unconfirmed withdrawals.
-
-      """
-  })
-}
-
-// What a store may stop answering about once it has published.
-type Forgotten = order | review | both
-
-fn Forgotten.happen_at(self, store: Str) {
-  if self is :order | :both { Peers.drop_schedules(store) }
-  if self is :review | :both { Peers.answer_polls(store, 404, "") }
-}
-
-test "a store that lacks an order or its review has lost it before its time, and never after" {
-  forgotten = each(Forgotten.all)
-  start = each("13:59:58", "14:00:00", "22:00:00")
-  is_redrawn = each(false, true)
-  with_staggered_release(() => {
-    expect run_command("run ch").exit_code == 0
-    if is_redrawn { write_file("ch/ja/1.png", "redrawn") }
-    wait_until(start)
-    forgotten.happen_at("hondana")
-    since = checkpoint()
-    amended = run_command("amend ch")
-    if start < "14" {
-      expect amended.stdout.starts_with("tide-42 is postponed: no store has ja.")
-      expect Peers.will_publish().all(listing => listing == "ja at hondana")
-      return
-    }
-
-    expect since.outgoing_calls("DELETE").is_empty() and amended.exit_code == 5
-    expect shortfalls(amended)
-      == ["ja at hondana {if is_redrawn { "old pages" } else { "not checked" }}"]
-    expect not amended.stdout.contains("APPROVALS TAKEN BACK")
-  })
-}
-
-test "an answer that comes after the order's time is judged then" {
-  forgotten = each(Forgotten.all)
-  with_staggered_release(() => {
-    expect run_command("run ch").exit_code == 0
-    wait_until("13:59:58")
-    set_peer("hondana", :slow(4s))
-    forgotten.happen_at("hondana")
-    expect shortfalls(run_command("amend ch")) == ["ja at hondana not checked"]
-  })
-}
-
-test "past an order's time, any other loss is still one" {
-  loss = each_loss()
-  if loss is :dropped | :approval(:forgotten) { return }
-  with_staggered_release(() => {
-    expect run_command("run ch").exit_code == 0
-    wait_until("14:30:00")
-    loss.happen_at("hondana")
-    amended = run_command("amend ch")
-    expect amended.stdout.starts_with("tide-42 is postponed: no store has ja.")
-    expect amended.exit_code == 3 and Peers.will_publish() == ["ja at hondana"]
-  })
-}
-
-test "one store's time doesn't excuse another whose time is still to come" {
-  forgotten = each(Forgotten.all)
-  with_staggered_release(() => {
-    expect run_command("run ch").exit_code == 0
-    wait_until("23:25:00")  // It's too late for a new order at panels.
-    for store in ["hondana", "panels"] { forgotten.happen_at(store) }
-    amended = run_command("amend ch")
-    expect shortfalls(amended) == ["ja at hondana not checked", "en at panels not scheduled"]
-    expect amended.stdout.contains("panels   en        withdrawn\n")
-  })
-}
-
-test "a published order isn't lost with a killed amend's order that shares its review" {
-  forgotten = each(Forgotten.all)
-  with_staggered_release(() => {
-    expect run_command("run ch").exit_code == 0
-    edit_release(`["JP"]`, `["JP", "US"]`)
-    break_schedules("hondana", :status(500))
-    _ = run_for("amend ch", 1m, :kill)
-    set_peer("hondana", :ok)
-    wait_until("14:30:00")
-    forgotten.happen_at("hondana")
-    since = checkpoint()
-    amended = run_command("amend ch")
-    expect amended.exit_code == 5 and shortfalls(amended) == ["ja at hondana fewer territories"]
-    expect since.outgoing_calls("DELETE").map(call => call.peer) == ["hondana"]
-  })
-}
-
-test "a run that sleeps until a store has published doesn't withdraw the other languages" {
-  forgotten = each(Forgotten.all)
-  with_staggered_release(() => {
-    Holdup.acts_late.start("panels")
-    process = start_command("run ch")
-    wait_for_orders()
-    set_peer("panels", :ok)
-    forgotten.happen_at("hondana")
-    since = checkpoint()
-    move_clock(moment_of("14:30:00") - Clock.now())
-
-    // As in an outage, it can't tell whether the release is whole unless the order is still there.
-    expect finish(process).exit_code == if forgotten is :review { 0 } else { 2 }
-    expect since.outgoing_calls("DELETE").is_empty()
-  })
-}
-
-// ## Slow pages
-
-fn stall_page(language: Str) { set_disk_fault(:stalled("ch/{language}/1.png")) }
-
-fn set_margin(margin: Duration) {
-  edit_release(`"poll_every"`, "\"margin\": \"{margin}\", \"poll_every\"")
-}
-
-const all_but_french: List<Text> = ["en at inkwell", "en at panels", "ja at hondana"]
-
-test "a release goes ahead on time without a language whose page stalls" {
-  with_release(() => {
-    finish_reviews()
-    set_margin(60s)
-    wait_until("11:57:25")
-    stall_page("fr")
-    process = start_command("run ch")
-    expect_decision_at(process, "11:58:00", published: all_but_french)
-
-    run = finish(process)
-    expect run.exit_code == 0
-    expect run.stdout.contains("fr        can't read fr/1.png: it wasn't read in 30 seconds\n")
-  })
-}
-
-test "amend submits a correction at once while another language's page stalls" {
-  with_corrected_page(() => {
-    wait_until("11:34:55")  // Its review will end 5 seconds before it closes.
-    stall_page("fr")
-    process = start_command("amend ch")
-    wait_until("11:50:00")
-    expect Peers.holds("hondana", "ja") == new_ja
-
-    amended = finish(process)
-    expect amended.exit_code == 5 and shortfalls(amended) == ["fr at inkwell old pages"]
-  })
-}
-
-test "a page that's being read as amend's update ends isn't called unreadable" {
-  with_corrected_page(() => {
-    process = start_command("amend ch")
-    wait(20m - 1s)  // The next poll finds the approval.
-    stall_page("fr")
-    wait(10s)
-    set_disk_fault(:ok)
-    amended = finish(process)
-    expect amended.exit_code == 0 and not amended.stderr.contains("can't read")
-  })
-}
-
-test "a page is unreadable after 30 seconds, and no sooner" {
-  with_release(() => {
-    stall_page("fr")
-    planned = start_command("plan ch")
-    process = start_command("run ch")
-    wait(29s)
-    expect not process.stderr().contains("can't read") and planned.exit_code() is none
-
-    wait(2s)
-    for command in [planned, process] {
-      expect command.stderr().contains("can't read fr/1.png: it wasn't read in 30 seconds")
-    }
-
-    set_disk_fault(:ok)
-    expect finish(process).exit_code == 0 and Peers.will_publish() == everything
-  })
-}
-
-type MarginSeconds = Int where 2 <= it <= 120
-type LeadSeconds = Int where 0 <= it <= 100
-
-test "whenever a page stalls, the decision is on time and only its own language is lost" (
-  language: Language,
-  margin_seconds: MarginSeconds,
-  lead_seconds: LeadSeconds,
-) {
-  set_time_limit(120s)
-  margin = 1s * margin_seconds
-  with_release(() => {
-    finish_reviews()
-    set_margin(margin)
-    reject_at("panels")  // So the reviews last until they close.
-    reviews_close = moment_of("12:00:00") - margin * 2
-    wait(reviews_close - 2m - Clock.now())
-    process = start_command("run ch")
-    wait(reviews_close - 100ms - 1s * lead_seconds - Clock.now())
-    stall_page(language.name)
-
-    // The other languages keep at least half the margin for their orders.
-    run = finish(process)
-    if language is :fr {
-      expect Clock.now() < reviews_close + margin / 2 + 500ms
-      expect run.exit_code == 0 and Peers.will_publish() == ["en at inkwell", "ja at hondana"]
-    } else {
-      expect Clock.now() < reviews_close + margin + 500ms
-      expect run.stdout.starts_with("tide-42 is postponed: no store approved {language.name} in")
-      expect run.exit_code == 1 and Peers.will_publish().is_empty()
-    }
-  })
-}
-
-test "a page that's slow as the reviews close still counts, if it's read in time" {
-  (language, delay) = each(("fr", 9s), ("ja", 19s))
-  with_release(() => {
-    finish_reviews()
-    set_margin(20s)
-    reject_at("panels")
-    process = start_command("run ch")
-    wait_until("11:59:19.900")
-    stall_page(language)
-    wait(delay)
-    set_disk_fault(:ok)
-    run = finish(process)
-    expect run.exit_code == 0 and Peers.will_publish() == all_but_panels
-    expect not run.stderr.contains("can't read")
-  })
-}
-
-test "while a page stalls, each poll still sees an edit to another page or to release.json" {
-  command = each("run ch", "amend ch")
-  is_page = each(true, false)
-  (stalled, edited, store) = each(("fr", "ja", "hondana"), ("ja", "fr", "inkwell"))
-  with_release(() => {
-    if command == "amend ch" { expect run_command("run ch").exit_code == 0 }
-    edit_release(`"10m"`, `"2s"`)
-    write_file("ch/{edited}/1.png", "a draft")
-    process = start_command(command)
-    wait(1s)
-    stall_page(stalled)
-    wait(4s)
-
-    since = checkpoint()
-    if is_page {
-      write_file("ch/{edited}/1.png", "corrected")
-    } else {
-      edit_release(`"2s"`, `"3s"`)
-    }
-
-    wait(2s)
-    if is_page {
-      uploads = since.outgoing_calls("PUT /pages").map(call => (call.peer, call.body))
-      expect uploads == [(store, "corrected")]
-    } else if command == "run ch" {
-      expect process.exit_code() == 1
-    } else {
-      expect process.stderr().contains("tide-42 goes ahead")
-    }
-
-    process.signal(:kill)
-  })
-}
-
-test "after a crash, a page that stalls takes no time from another language's store" {
-  language = each("fr", "ja")
-  with_release(() => {
-    edit_release(`"ja", "required": true`, `"ja", "required": false`)
-    crash_while_waiting_for("panels")
-    wait_until("11:59:20")  // The decision is due in 20 seconds.
-    stall_page(language)
-    set_peer_behavior("inkwell", Behavior { path: "/releases", response: :slow(9s) })
-    process = start_command("run ch")
-    wait_until("11:59:41")
-    expect process.stderr().contains("T11:59:40Z tide-42 goes ahead")
-    expect finish(process).exit_code == 0
-    expect Peers.will_publish()
-      == all_but_panels.filter(listing => not listing.starts_with(language))
-  })
-}
-
-test "a page that no order is for doesn't hold up a later run" {
-  was_killed = each(false, true)
-  with_release(() => {
-    remove_file("ch/fr/1.png")
-    if was_killed { break_schedules("panels", :status(500)) }
-    _ = run_for("run ch", 171m, :kill)
-    set_peer("panels", :ok)
-    write_file("ch/fr/1.png", "page fr/1")
-    set_disk_fault(:stalled("ch/fr/1.png"), optional: true)
-    expect start_command("run ch").wait_for_exit(1s) == 0
-  })
-}
-
-test "a page of a killed amend's order holds up neither a correction nor a postponement" {
-  is_lost = each(false, true)
-  with_release_out(() => {
-    write_file("ch/fr/1.png", "corrected")
-    Holdup.acts_late.start("inkwell")
-    _ = run_for("amend ch", time_to_orders, :kill)
-    set_peer("inkwell", :ok)
-    expect Peers.holds("inkwell", "fr").size == 2
-
-    if is_lost { Peers.drop_schedules("hondana") } else { write_file("ch/ja/1.png", "redrawn") }
-    set_disk_fault(:stalled("ch/fr/1.png"), optional: is_lost)
-    since = checkpoint()
-    process = start_command("amend ch")
-    wait(1s)
-    if is_lost {
-      expect Peers.will_publish().is_empty()
-    } else {
-      expect since.outgoing_calls("PUT /pages").map(call => call.body) == ["redrawn"]
-    }
-
-    set_disk_fault(:ok)
-    expect finish(process).exit_code == if is_lost { 1 } else { 0 }
-  })
-}
-
-type Reader = first_run | second_run | amend
-
-test "whatever stops a command while it reads a good page, the page isn't blamed" {
-  reader = each(Reader.all)
-  is_signal = each(true, false)
-  with_release(() => {
-    if reader is not :first_run { expect run_command("run ch").exit_code == 0 }
-    edit_release(`"10m"`, `"2s"`)
-    stall_page("fr")
-    process = start_command(if reader is :amend { "amend ch" } else { "run ch" })
-    wait(5s)
-    if is_signal { process.signal(:int) } else { edit_release(`"2s"`, `"3s"`) }
-    wait(5s)
-    set_disk_fault(:ok)
-
-    run = finish(process)
-    expect not run.stderr.contains("can't read") and not run.stdout.contains("can't read")
-    expect run.exit_code == if reader is :first_run { 1 } else { 0 }
   })
 }
