@@ -3,14 +3,13 @@
 # Half of the stores have a slot, and each page has 5 MB. That takes a few minutes.
 #
 #     stet build && python3 slow/large_plan.py tmp/main
-import datetime
-import json
 import pathlib
 import subprocess
 import sys
 import tempfile
 
 sys.path.append(str(pathlib.Path(__file__).parent.parent / "test"))
+from release_folder import ReleaseFolder
 from stand_in import Stores
 
 stores = Stores(0)
@@ -18,39 +17,17 @@ languages = [f"l{number}" for number in range(12)]
 territories = [f"T{number}" for number in range(200)]
 names = [f"s{number}" for number in range(120)]
 page_size = 5_000_000
-release_at = datetime.datetime.now(datetime.timezone.utc) + datetime.timedelta(days=1)
-plan = {
-    "chapter": "worldwide",
-    "release_at": release_at.isoformat(),
-    "poll_every": "2s",
-    "territories": {territory: "Europe/Paris" for territory in territories},
-    "editions": [
-        {"language": language, "required": True, "pages": [f"{language}.png"]}
-        for language in languages
-    ],
-    "stores": [
-        {
-            "name": name,
-            "url": f"http://127.0.0.1:{stores.server_port}/{name}",
-            "upload_time": "1m",
-            "review_delay": "1m",
-            "cutoff": "1h",
-            "licenses": {language: territories for language in languages},
-        }
-        for name in names
-    ],
-}
-for store in plan["stores"][::2]:
-    store["slot"] = "30m"
 
 with tempfile.TemporaryDirectory() as path:
-    folder = pathlib.Path(path)
-    (folder / "release.json").write_text(json.dumps(plan))
-    (folder / "tokens").mkdir()
-    for name in names:
-        (folder / "tokens" / name).write_text(f"token-of-{name}\n")
+    zones = {territory: "Europe/Paris" for territory in territories}
+    folder = ReleaseFolder(path, stores, chapter="worldwide", poll_every="2s", territories=zones)
     for language in languages:
-        (folder / f"{language}.png").write_text(language.ljust(page_size))
+        folder.add_edition(language, [language.encode().ljust(page_size)])
+    for name in names:
+        folder.add_store(name, {language: territories for language in languages}, cutoff="1h")
+    for store in folder.plan["stores"][::2]:
+        store["slot"] = "30m"
+    folder.write_plan()
 
     run = subprocess.run([sys.argv[1], "run", path], capture_output=True, text=True, timeout=500)
     assert run.stdout.startswith("worldwide goes ahead"), run.stdout[:100]
@@ -59,7 +36,7 @@ with tempfile.TemporaryDirectory() as path:
 
     old_orders = set(stores.schedules)
     for language in languages:
-        (folder / f"{language}.png").write_text(f"{language}, corrected".ljust(page_size))
+        folder.write_page(language, 0, f"{language}, corrected".encode().ljust(page_size))
 
     run = subprocess.run([sys.argv[1], "amend", path], capture_output=True, text=True, timeout=500)
     assert run.returncode == 0 and "couldn't be checked" not in run.stderr, run.stdout[-500:]

@@ -1,8 +1,6 @@
 #!/usr/bin/env python3
 # Swaps the folder under the built program, $PROGRAM. Unlike a simulated one, it has its limits.
-import datetime
 import itertools
-import json
 import os
 import pathlib
 import shutil
@@ -10,37 +8,19 @@ import signal
 import subprocess
 import time
 
+from release_folder import ReleaseFolder
 from stand_in import Stores
 
 PROGRAM = os.environ["PROGRAM"]
 stores = Stores(int(os.environ["PORT"]))
-release_at = datetime.datetime.now(datetime.timezone.utc) + datetime.timedelta(days=1)
 
 
-def write_release(folder, prefix):
-    (folder / "tokens").mkdir(parents=True)
-    plan = {
-        "chapter": "tide-42",
-        "release_at": release_at.isoformat(),
-        "poll_every": "200ms",
-        "territories": {"JP": "Asia/Tokyo"},
-        "editions": [],
-        "stores": [],
-    }
+def write_release(path, prefix):
+    folder = ReleaseFolder(path, stores, chapter="tide-42", poll_every="200ms")
     for language in ["ja", "en"]:
-        store = f"{prefix}-{language}"
-        (folder / language).write_text(language)
-        (folder / "tokens" / store).write_text(f"token-of-{store}\n")
-        plan["editions"].append({"language": language, "required": True, "pages": [language]})
-        plan["stores"].append({
-            "name": store,
-            "url": f"http://127.0.0.1:{stores.server_port}/{store}",
-            "upload_time": "1s",
-            "review_delay": "1s",
-            "cutoff": "1m",
-            "licenses": {language: ["JP"]},
-        })
-    (folder / "release.json").write_text(json.dumps(plan))
+        folder.add_edition(language, [language.encode()])
+        folder.add_store(f"{prefix}-{language}", {language: ["JP"]})
+    folder.write_plan()
 
 
 def replace_with_copy(folder, old):

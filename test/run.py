@@ -2,54 +2,31 @@
 # Runs the built program, $PROGRAM, against stand-in stores on $PORT, with real sockets and signals.
 import datetime
 import hashlib
-import json
 import os
-import pathlib
 import signal
 import subprocess
 import time
 
+from release_folder import ReleaseFolder, tomorrow
 from stand_in import Stores
 
 PROGRAM = os.environ["PROGRAM"]
 stores = Stores(int(os.environ["PORT"]))
-release_at = datetime.datetime.now(datetime.timezone.utc) + datetime.timedelta(days=1)
+release_at = tomorrow
 
 
 def write_release(name, store_count, language_count, page_count, page_size):
-    folder = pathlib.Path(name)
-    (folder / "tokens").mkdir(parents=True)
-    plan = {
-        "chapter": name,
-        "release_at": release_at.isoformat(),
-        "poll_every": "500ms",
-        "territories": {"JP": "Asia/Tokyo", "BR": "America/Sao_Paulo"},
-        "editions": [],
-        "stores": [],
-    }
+    territories = {"JP": "Asia/Tokyo", "BR": "America/Sao_Paulo"}
+    folder = ReleaseFolder(name, stores, poll_every="500ms", territories=territories)
     for language in range(language_count):
-        pages = [f"l{language}-{page}.png" for page in range(page_count)]
-        for page in pages:
-            (folder / page).write_bytes(os.urandom(page_size))
-        plan["editions"].append({"language": f"l{language}", "required": True, "pages": pages})
+        folder.add_edition(f"l{language}", [os.urandom(page_size) for _ in range(page_count)])
 
     for number in range(store_count):
-        store = f"s{number}"
-        (folder / "tokens" / store).write_text(f"token-of-{store}\n")
-        plan["stores"].append({
-            "name": store,
-            "url": f"http://127.0.0.1:{stores.server_port}/{store}",
-            "upload_time": "1m",
-            "review_delay": "1m",
-            "cutoff": f"{number + 1}m",
-            "licenses": {
-                f"l{number % language_count}": ["JP"],
-                f"l{(number + 1) % language_count}": ["BR"],
-            },
-        })
+        licenses = {f"l{number % language_count}": ["JP"], f"l{(number + 1) % language_count}": ["BR"]}
+        folder.add_store(f"s{number}", licenses, cutoff=f"{number + 1}m")
 
-    (folder / "release.json").write_text(json.dumps(plan))
-    return plan
+    folder.write_plan()
+    return folder
 
 
 def expect_exit(code, *arguments):
@@ -66,10 +43,10 @@ def wait_until(is_done):
 
 
 def a_large_release_goes_ahead_and_is_withdrawn():
-    plan = write_release("large", store_count=40, language_count=12, page_count=30, page_size=200_000)
+    folder = write_release("large", store_count=40, language_count=12, page_count=30, page_size=200_000)
     assert expect_exit(0, "run", "large").startswith("large goes ahead")
 
-    licenses = {store["name"]: store["licenses"] for store in plan["stores"]}
+    licenses = {store["name"]: store["licenses"] for store in folder.plan["stores"]}
     assert len(stores.schedules) == 80
     for (store, _), terms in stores.schedules.items():
         submission = stores.submissions[store, terms["submission"]]
@@ -101,13 +78,13 @@ def a_signal_withdraws_what_it_can():
 
 
 def a_new_date_withdraws_a_large_release():
-    plan = write_release("moved", store_count=40, language_count=12, page_count=2, page_size=100)
+    folder = write_release("moved", store_count=40, language_count=12, page_count=2, page_size=100)
     stores.broken.add("s1")
     process = subprocess.Popen([PROGRAM, "run", "moved"], stdout=subprocess.PIPE, text=True)
     try:
         wait_until(lambda: len(stores.schedules) == 80)
-        plan["release_at"] = (release_at + datetime.timedelta(days=1)).isoformat()
-        pathlib.Path("moved/release.json").write_text(json.dumps(plan))
+        folder.plan["release_at"] = (release_at + datetime.timedelta(days=1)).isoformat()
+        folder.write_plan()
         stores.broken.clear()
         report, _ = process.communicate(timeout=60)
     finally:
@@ -118,16 +95,16 @@ def a_new_date_withdraws_a_large_release():
 
     assert expect_exit(0, "run", "moved").startswith("moved goes ahead")
     moments = {terms["publish_at"].replace("Z", "+00:00") for terms in stores.schedules.values()}
-    assert [datetime.datetime.fromisoformat(moment).isoformat() for moment in moments] == [plan["release_at"]]
+    assert [datetime.datetime.fromisoformat(moment).isoformat() for moment in moments] == [folder.plan["release_at"]]
     expect_exit(0, "withdraw", "moved")
 
 
 def a_large_release_is_amended_after_a_kill():
-    write_release("amended", store_count=40, language_count=12, page_count=30, page_size=20_000)
+    folder = write_release("amended", store_count=40, language_count=12, page_count=30, page_size=20_000)
     expect_exit(0, "run", "amended")
     old_orders = set(stores.schedules)
     for language in range(12):
-        pathlib.Path(f"amended/l{language}-0.png").write_text("corrected")
+        folder.write_page(f"l{language}", 0, b"corrected")
 
     stores.broken.add("s1")
     process = subprocess.Popen([PROGRAM, "amend", "amended"])
@@ -149,11 +126,11 @@ def a_large_release_is_amended_after_a_kill():
 
 
 def a_clean_amend_calls_no_page_unreadable():
-    plan = write_release("heavy", store_count=3, language_count=3, page_count=40, page_size=1_500_000)
-    plan["poll_every"] = "20ms"  # So that pages are being read whenever the update ends.
-    pathlib.Path("heavy/release.json").write_text(json.dumps(plan))
+    folder = write_release("heavy", store_count=3, language_count=3, page_count=40, page_size=1_500_000)
+    folder.plan["poll_every"] = "20ms"  # So that pages are being read whenever the update ends.
+    folder.write_plan()
     for draft, command in enumerate(["run", "amend", "amend", "amend"]):
-        pathlib.Path("heavy/l0-0.png").write_text(f"draft {draft}")
+        folder.write_page("l0", 0, f"draft {draft}".encode())
         run = subprocess.run([PROGRAM, command, "heavy"], capture_output=True, text=True, timeout=300)
         assert run.returncode == 0 and "can't read" not in run.stderr, run
 
@@ -162,18 +139,18 @@ def a_clean_amend_calls_no_page_unreadable():
 
 def every_length_of_slot_is_released_and_amended():
     lengths = [minutes for minutes in range(1, 1441) if 1440 % minutes == 0]
-    plan = write_release("slots", store_count=len(lengths), language_count=12, page_count=2, page_size=100)
+    folder = write_release("slots", store_count=len(lengths), language_count=12, page_count=2, page_size=100)
     midnight = release_at.replace(hour=0, minute=0, second=0, microsecond=0)
     times = {}
-    for store, minutes in zip(plan["stores"], lengths):
+    for store, minutes in zip(folder.plan["stores"], lengths):
         store["slot"] = f"{minutes}m"
         slots = [midnight + datetime.timedelta(minutes=offset) for offset in range(0, 1441, minutes)]
         times[store["name"]] = min(slot for slot in slots if slot >= release_at)
-    pathlib.Path("slots/release.json").write_text(json.dumps(plan))
+    folder.write_plan()
 
     for command in ["run", "amend"]:
         for language in range(12):
-            pathlib.Path(f"slots/l{language}-0.png").write_text(command)
+            folder.write_page(f"l{language}", 0, command.encode())
         expect_exit(0, command, "slots")
         assert len(stores.schedules) == 2 * len(lengths)
         for (store, _), terms in stores.schedules.items():

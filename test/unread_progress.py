@@ -13,6 +13,7 @@ import termios
 import threading
 import time
 
+from release_folder import ReleaseFolder
 from stand_in import Stores
 
 PROGRAM = os.environ["PROGRAM"]
@@ -20,40 +21,22 @@ stores = Stores(int(os.environ["PORT"]))
 MARGIN = 8  # In seconds. It leaves room for a slow machine.
 
 
-class Release:
+class Release(ReleaseFolder):
     # NAME-ja is the only store for ja, and NAME-en for en. Every cutoff is four margins away.
     def __init__(self, name):
         self.name = name
         self.cutoff = time.time() + 4 * MARGIN
         release_at = datetime.datetime.fromtimestamp(self.cutoff + 60, datetime.timezone.utc)
-        self.plan = {
-            "chapter": name,
-            "release_at": release_at.isoformat(),
-            "margin": f"{MARGIN}s",
-            "poll_every": "200ms",
-            "territories": {"JP": "Asia/Tokyo"},
-            "editions": [],
-            "stores": [],
-        }
-        pathlib.Path(name, "tokens").mkdir(parents=True)
+        super().__init__(name, stores, release_at=release_at.isoformat(), margin=f"{MARGIN}s", poll_every="200ms")
         for language in ["ja", "en"]:
-            pathlib.Path(name, language).write_text(language)
-            self.plan["editions"].append({"language": language, "required": True, "pages": [language]})
-            self.add_store(f"{name}-{language}", language, "http")
+            self.add_edition(language, [language.encode()])
+            self.add_quick_store(f"{name}-{language}", language, "http")
 
-    def add_store(self, store, language, scheme):
-        pathlib.Path(self.name, "tokens", store).write_text(f"token-of-{store}\n")
-        self.plan["stores"].append({
-            "name": store,
-            "url": f"{scheme}://127.0.0.1:{stores.server_port}/{store}",
-            "upload_time": "1s",
-            "review_delay": "1s",
-            "cutoff": "1m",
-            "licenses": {language: ["JP"]},
-        })
+    def add_quick_store(self, store, language, scheme):
+        self.add_store(store, {language: ["JP"]}, scheme, upload_time="1s", review_delay="1s")
 
     def start(self, stderr, stdout=subprocess.PIPE):
-        pathlib.Path(self.name, "release.json").write_text(json.dumps(self.plan))
+        self.write_plan()
         return subprocess.Popen([PROGRAM, "run", self.name], stdout=stdout, stderr=stderr, text=True)
 
     def scheduled(self):
@@ -105,7 +88,7 @@ def a_run_acts_on_time(kind, blocked_from, ending):
     release, stream = Release(name), Stream(kind)
     stores.failing.add(f"{name}-ja")
     if ending == "tls":
-        release.add_store(f"{name}-xx", "en", "https")  # The runtime itself warns of this store.
+        release.add_quick_store(f"{name}-xx", "en", "https")  # The runtime itself warns of this store.
     if blocked_from == "start":
         stream.block()
 
