@@ -136,7 +136,8 @@ def a_file_gets_each_line_and_then_the_report():
 
     lines = pathlib.Path("both.txt").read_text().splitlines()
     headline = next(index for index, line in enumerate(lines) if line.startswith("file goes ahead"))
-    assert lines[0] == "earlier" and lines[1].endswith("Z ja: read 1 page"), lines
+    readings = sorted(line.partition("Z ")[2] for line in lines[1:3])  # Either language may be read first.
+    assert lines[0] == "earlier" and readings == ["en: read 1 page", "ja: read 1 page"], lines
     assert "Z file goes ahead" in lines[headline - 1] and lines[-1] == "No unconfirmed withdrawals.", lines
 
 
