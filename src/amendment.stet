@@ -3,7 +3,7 @@ import semaphore
 import tasks
 import uuid
 import ./journal
-import ./ledger { Orders }
+import ./ledger { Ledger }
 import ./pages
 import ./plan { Edition, Listing, Plan, Store }
 import ./plan_file
@@ -15,6 +15,7 @@ import ./rules { Approval, PageList }
 import ./staging { Board, Job }
 import ./storefront { Storefronts }
 import ./timing
+import ./progress
 
 // During this call, the store said that it has the order with this id, on that order's terms.
 spec fn store_confirmed(id: Text) -> Bool {
@@ -41,7 +42,7 @@ pub fn amend(release: Release) -> Outcome {
   }
 
   earlier = load_amendable(release)
-  with Orders = ledger.open(earlier),
+  with Ledger = ledger.open(earlier),
       Board = staging.begin(release.plan),
       Readings = readers.idle() {
     with Saves = Tally {}, SaveTurns = semaphore.Semaphore.new(1) { see_through(release, earlier) }
@@ -50,32 +51,32 @@ pub fn amend(release: Release) -> Outcome {
 
 fn see_through(release: Release, earlier: Record) -> Outcome {
   // An order only counts, and so only replaces another, on its store's word.
-  claim before Orders.confirm(id) { store_confirmed(id) }
+  claim before Ledger.confirm(id) { store_confirmed(id) }
 
   // It withdraws only what the ledger says is owed, or a new order that's held on other terms.
   claim before Storefronts.withdraw(_, booking) {
-    booking.standing is :pending or any Orders.owed(_) returned some(owed) { owed == booking }
+    booking.standing is :pending or any Ledger.owed(_) returned some(owed) { owed == booking }
   }
 
   // An order is only lost on its store's word.
-  claim before Orders.lose(id, _) {
+  claim before Ledger.lose(id, _) {
     any Storefronts.look_up(_, asked) returned answer {
       asked.id == id and answer is :other_terms | :settled(:unconfirmed(_))
     }
   }
 
-  claim before Orders.retract(booking, _) {
+  claim before Ledger.retract(booking, _) {
     any staging.verdict_on(_, asked) returned :taken_back(_) {
       asked.order.listing == booking.order.listing and asked.order.pages == booking.order.pages
     }
   }
 
   // It postpones only for want of a required language, and if it found no cutoff missed.
-  claim before Orders.postpone(_) {
+  claim before Ledger.postpone(_) {
     any Record.first_missed_cutoff(checked, plan, _) returned none {
       checked.decision is :incomplete(_)
         and plan == release.plan
-        and Orders.to_record(plan) returned checked
+        and Ledger.to_record(plan) returned checked
     }
   }
 
@@ -95,7 +96,7 @@ fn see_through(release: Release, earlier: Record) -> Outcome {
       checked = check(release, earlier)
       submitted = postpone_or_update(release, earlier, checked.replacements, attempt_id)
       save_replacements(release)
-      Orders.close()
+      Ledger.close()
       (checked.unchecked_ids, submitted)
     },
     () => tasks.map(ids, id => withdraw_when_owed(release, id)),
@@ -111,30 +112,30 @@ fn postpone_or_update(
   replacements: [Booking],
   attempt_id: Str,
 ) -> List<Listing> {
-  claim before Orders.confirm(id) { is_among(replacements, id) or store_confirmed(id) }
+  claim before Ledger.confirm(id) { is_among(replacements, id) or store_confirmed(id) }
 
   stop = release.reason_to_stop()
   if stop is none and reason_to_postpone(release) is some(reason) {
-    timing.log("postponing: {reason}")
-    Orders.postpone(reason)
+    progress.log("postponing: {reason}")
+    Ledger.postpone(reason)
     return []
   }
 
   // Until now, an order that a killed amend left unanswered could keep it from postponing.
   for booking in earlier.bookings {
-    if booking.standing is :pending and not replacements.has(booking) { Orders.give_up(booking) }
+    if booking.standing is :pending and not replacements.has(booking) { Ledger.give_up(booking) }
   }
 
   reason = stop else return update_all(release, earlier, replacements, attempt_id)
-  timing.log("nothing is updated: {reason}")
+  progress.log("nothing is updated: {reason}")
   _ = tasks.map(release.plan.editions, edition => settle(release, replacements, edition))
   []
 }
 
 fn conclude(release: Release, unchecked_ids: Set<Text>, submitted: [Listing]) -> Outcome {
   is_saved = save(release)
-  latest = Orders.to_record(release.plan)
-  timing.log(report.headline(release.plan, latest).trim_end())
+  latest = Ledger.to_record(release.plan)
+  progress.log(report.headline(release.plan, latest).trim_end())
 
   if latest.decision.is_going_on() { read_for_report(release) }
   staged = Board.snapshot()
@@ -176,7 +177,7 @@ data Checked {
 
 // Asks once about each order that's scheduled or pending, and its review. It reads no page.
 fn check(release: Release, earlier: Record) -> Checked {
-  claim before Orders.confirm(id) { store_confirmed(id) }
+  claim before Ledger.confirm(id) { store_confirmed(id) }
   claim every booking in result.replacements { store_confirmed(booking.id) }
 
   plan = release.plan
@@ -193,8 +194,8 @@ fn check(release: Release, earlier: Record) -> Checked {
     if not finding.is_leftover() or not rules.has_agreed_terms(plan, booking.order) { continue }
 
     // Only with an old order to fall back on does it matter what the pages now are.
-    if Orders.counting(booking.order.listing) is none {
-      Orders.confirm(booking.id)
+    if Ledger.counting(booking.order.listing) is none {
+      Ledger.confirm(booking.id)
     } else {
       replacements.push(booking)
     }
@@ -218,7 +219,7 @@ fn ask_about(release: Release, stores: Storefronts, booking: Booking) -> Finding
 
 // Has each of this language's replacements count, unless the old order is up to date again.
 fn settle(release: Release, replacements: [Booking], edition: Edition) {
-  claim before Orders.confirm(id) { is_among(replacements, id) }
+  claim before Ledger.confirm(id) { is_among(replacements, id) }
 
   plan = release.plan
   own = replacements.filter(booking => booking.order.listing.language == edition.language)
@@ -231,9 +232,9 @@ fn settle(release: Release, replacements: [Booking], edition: Edition) {
 
   for booking in own {
     if is_up_to_date(plan, booking.order.listing, current) {
-      Orders.give_up(booking)
+      Ledger.give_up(booking)
     } else {
-      Orders.confirm(booking.id)
+      Ledger.confirm(booking.id)
     }
   }
 
@@ -248,14 +249,14 @@ fn check_order(release: Release, stores: Storefronts, booking: Booking) -> Bool 
   match stores.look_up(booking, release.plan) {
     :settled(:scheduled) => return true
     :settled(standing) => {
-      timing.log("{listing}: {standing.describe()}")
-      Orders.lose(booking.id, has_other_terms: false)
+      progress.log("{listing}: {standing.describe()}")
+      Ledger.lose(booking.id, has_other_terms: false)
     }
     :other_terms => {
-      timing.log("{listing}: the store holds other terms than it was given")
-      Orders.lose(booking.id, has_other_terms: true)
+      progress.log("{listing}: the store holds other terms than it was given")
+      Ledger.lose(booking.id, has_other_terms: true)
     }
-    :no_answer(reason) => timing.log("{listing}: the schedule couldn't be checked: {reason}")
+    :no_answer(reason) => progress.log("{listing}: the schedule couldn't be checked: {reason}")
   }
 
   false
@@ -273,18 +274,18 @@ fn check_review(stores: Storefronts, booking: Booking) -> Bool {
 fn main_order_on_review(booking: Booking) -> Booking {
   claim result.rests_on(booking.order.listing, booking.order.pages)
 
-  held = Orders.counting(booking.order.listing) else return booking
+  held = Ledger.counting(booking.order.listing) else return booking
   if held.rests_on(booking.order.listing, booking.order.pages) { held } else { booking }
 }
 
 fn retract(booking: Booking, why: Text) {
-  timing.log("{booking.order.listing}: the approval was taken back: {why}")
-  Orders.retract(booking, why)
+  progress.log("{booking.order.listing}: the approval was taken back: {why}")
+  Ledger.retract(booking, why)
 }
 
 // A release that lacks a required language is postponed, unless that would split it.
 fn reason_to_postpone(release: Release) -> Text? {
-  checked = Orders.to_record(release.plan)
+  checked = Ledger.to_record(release.plan)
   :incomplete(missing) = checked.decision else return none
   if checked.first_missed_cutoff(release.plan, Clock.now()) is not none { return none }
   "no store has {missing.join(", ")}"
@@ -322,7 +323,7 @@ fn update_all(
   replacements: [Booking],
   attempt_id: Str,
 ) -> List<Listing> {
-  claim before Orders.confirm(id) { is_among(replacements, id) or store_confirmed(id) }
+  claim before Ledger.confirm(id) { is_among(replacements, id) or store_confirmed(id) }
 
   plan = release.plan
   updates = possible_updates(plan, earlier, attempt_id)
@@ -348,7 +349,7 @@ fn update_language(
   edition: Edition,
 ) -> List<Listing> {
   claim before Update.perform(update, given) { given.plan == release.plan and updates.has(update) }
-  claim before Orders.confirm(id) { is_among(replacements, id) or store_confirmed(id) }
+  claim before Ledger.confirm(id) { is_among(replacements, id) or store_confirmed(id) }
 
   settle(release, replacements, edition)
   if not readers.await_first(edition.language) { return [] }
@@ -382,12 +383,12 @@ fn Update.is_due(self, plan: Plan) -> Bool {
   if is_up_to_date(plan, @listing(), Board.pages_of(@edition.language)) { return false }
   if Clock.now() < @review_closes(plan) { return true }
 
-  timing.log("{@listing()}: its review closed at {report.utc(@review_closes(plan))}")
+  progress.log("{@listing()}: its review closed at {report.utc(@review_closes(plan))}")
   false
 }
 
 fn is_up_to_date(plan: Plan, listing: Listing, current: PageList?) -> Bool {
-  Orders.counting(listing) is some(held) and held.shortfall(plan, current) is none
+  Ledger.counting(listing) is some(held) and held.shortfall(plan, current) is none
 }
 
 // Checks release.json and has the pages read at each poll, until it's canceled or finds a change.
@@ -398,7 +399,7 @@ fn watch_folder(release: Release, updates: [Update]) {
     now = Clock.now()
     next_closing = closings.filter(closing => closing > now).min() else plan.release_at
     if tasks.sleep(timing.pause(plan, next_closing)) is not :woke { return }
-    if not plan_file.is_unchanged(plan) { return }
+    if not plan_file.is_same_plan_and_folder(plan) { return }
     readers.prompt(plan.editions)
     save_replacements(release)
   }
@@ -423,10 +424,10 @@ fn Update.perform(self, release: Release) {
 
   // It's in the ledger, and that has since been saved.
   claim before Storefronts.schedule(_, booking) {
-    Orders.add(booking) called and after Orders.add(_) returned _ { save(_) returned true }
+    Ledger.add(booking) called and after Ledger.add(_) returned _ { save(_) returned true }
   }
 
-  claim Orders.add.calls.size <= 1
+  claim Ledger.add.calls.size <= 1
 
   plan = release.plan
   some(some(approval)) =
@@ -471,7 +472,7 @@ fn Update.is_approved(self, release: Release, page_list: PageList) -> Bool {
   claim if result { staging.said_approved(@listing(), page_list) }
 
   // If only the license has grown, the old order stands or falls with this same review.
-  if Orders.counting(@listing()) is some(held) and held.rests_on(@listing(), page_list) {
+  if Ledger.counting(@listing()) is some(held) and held.rests_on(@listing(), page_list) {
     verdict = staging.verdict_on(release.stores, held)
     :taken_back(why) = verdict else return verdict is :still_approved
     retract(held, why)
@@ -485,14 +486,14 @@ fn Update.is_approved(self, release: Release, page_list: PageList) -> Bool {
 // Sends a new order, and then either counts it or gives it up.
 fn place(release: Release, booking: Booking, deadline: Moment) {
   // The record comes first, so that a crash can't leave a schedule that nobody knows of.
-  Orders.add(booking)
+  Ledger.add(booking)
   if not save(release) {
-    return Orders.give_up(Booking { ..booking, standing: :unconfirmed("it couldn't be saved") })
+    return Ledger.give_up(Booking { ..booking, standing: :unconfirmed("it couldn't be saved") })
   }
 
   found = timing.until(release.plan, deadline, () => send(release, booking, deadline)) else booking
   if found.retraction is some(why) { retract(booking, why) }
-  if found.standing is :scheduled { Orders.confirm(booking.id) } else { Orders.give_up(found) }
+  if found.standing is :scheduled { Ledger.confirm(booking.id) } else { Ledger.give_up(found) }
   _ = save(release)
 }
 
@@ -536,16 +537,16 @@ fn await_retraction(release: Release, booking: Booking, deadline: Moment) -> Tex
 fn withdraw_when_owed(release: Release, id: Text) {
   // After a signal, the other tasks may still give this order up.
   _ = tasks.uncanceled(forever, () => {
-    ledger.changed.wait_until(forever, () => Orders.owed(id) is not none or Orders.has_closed())
+    ledger.changed.wait_until(forever, () => Ledger.owed(id) is not none or Ledger.has_closed())
   })
 
-  booking = Orders.owed(id) else return
-  timing.log("{booking.order.listing}: withdrawing {id}")
+  booking = Ledger.owed(id) else return
+  progress.log("{booking.order.listing}: withdrawing {id}")
 
   // This comes first, so that a kill can't leave the order counting once it's gone. But a disk that
   // fails doesn't hold up the withdrawal.
   _ = save(release)
-  Orders.note_withdrawal(id, release.take_back(booking).standing)
+  Ledger.note_withdrawal(id, release.take_back(booking).standing)
   _ = save(release)
 }
 
@@ -579,9 +580,9 @@ fn save(release: Release) -> Bool {
   tasks.uncanceled(forever, () => {
     semaphore.with_permit(SaveTurns, () => {
       if Saves.start_unless_covered(ticket) {
-        latest = Orders.to_record(release.plan)
+        latest = Ledger.to_record(release.plan)
         is_saved = release.try_to_save(latest)
-        if is_saved { Orders.note_saved(latest) }
+        if is_saved { Ledger.note_saved(latest) }
         Saves.finish(is_saved)
       }
 
@@ -594,5 +595,5 @@ fn save(release: Release) -> Bool {
 
 // Saves the record if an old order's withdrawal is waiting for that, as after a save that failed.
 fn save_replacements(release: Release) {
-  if Orders.is_holding_back() { _ = save(release) }
+  if Ledger.is_holding_back() { _ = save(release) }
 }

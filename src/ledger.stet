@@ -3,7 +3,8 @@ import tasks
 import ./plan { Listing, Plan }
 import ./record { Booking, Record, Standing }
 
-pub type Ledger {
+// What the ledger holds.
+pub type Entries {
   bookings: Map<Text, Booking>,  // By id.
   held_back: Set<Text> = Set(),  // The old orders whose replacement isn't saved yet.
   postponement: Text? = none,    // It holds the reason.
@@ -37,7 +38,7 @@ pub type Ledger {
     }
   }
 
-pub shared port Orders = Ledger {
+pub shared port Ledger = Entries {
   add,
   confirm,
   give_up,
@@ -57,19 +58,19 @@ pub shared port Orders = Ledger {
 // Wakes the tasks that are waiting for a withdrawal to become owed.
 pub const changed = tasks.Notify.new()
 
-pub fn open(earlier: Record) -> Ledger {
-  Ledger { bookings: Map.of(earlier.bookings, booking => (booking.id, booking)) }
+pub fn open(earlier: Record) -> Entries {
+  Entries { bookings: Map.of(earlier.bookings, booking => (booking.id, booking)) }
 }
 
 // Enters a new order, which doesn't count until it's confirmed.
-pub fn Ledger.add(edit self, booking: Booking) {
+pub fn Entries.add(edit self, booking: Booking) {
   if @bookings.has(booking.id) { panic("a listing gets one new order") }
   @bookings[booking.id] = Booking { ..booking, standing: :pending }
 }
 
 // The store has confirmed this new order, so it takes the old one's place, unless it has already
 // been given up.
-pub fn Ledger.confirm(edit self, id: Text) {
+pub fn Entries.confirm(edit self, id: Text) {
   claim every other, later in @bookings {
     if other != id and later.standing is :scheduled { (old @bookings).get(other) == some(later) }
   }
@@ -88,7 +89,7 @@ pub fn Ledger.confirm(edit self, id: Text) {
 }
 
 // This new order will never count. `found` has the last that was heard of it.
-pub fn Ledger.give_up(edit self, found: Booking) {
+pub fn Entries.give_up(edit self, found: Booking) {
   edit booking = @bookings.get(found.id) else panic("the order is in the ledger")
   if booking.standing is not :pending { return }
   booking.has_other_terms = found.has_other_terms
@@ -101,7 +102,7 @@ pub fn Ledger.give_up(edit self, found: Booking) {
 }
 
 // Returns the order that counts for this listing.
-pub fn Ledger.counting(self, listing: Listing) -> Booking? {
+pub fn Entries.counting(self, listing: Listing) -> Booking? {
   claim if result is some(held) {
     held.standing is :scheduled and held.order.listing == listing
   }
@@ -114,7 +115,7 @@ pub fn Ledger.counting(self, listing: Listing) -> Booking? {
 }
 
 // The store doesn't hold this order as it was given, so it stops counting.
-pub fn Ledger.lose(edit self, id: Text, has_other_terms: Bool) {
+pub fn Entries.lose(edit self, id: Text, has_other_terms: Bool) {
   claim every other: Text {
     other == id or @bookings.get(other) == (old @bookings).get(other)
   }
@@ -127,7 +128,7 @@ pub fn Ledger.lose(edit self, id: Text, has_other_terms: Bool) {
 
 // The store has taken back the approval that this order rests on. So it stops counting, and so does
 // any other order for the same pages at that store.
-pub fn Ledger.retract(edit self, retracted: Booking, why: Text) {
+pub fn Entries.retract(edit self, retracted: Booking, why: Text) {
   claim every id, earlier in old @bookings {
     @bookings.get(id) == some(earlier)
       or id == retracted.id
@@ -149,20 +150,20 @@ pub fn Ledger.retract(edit self, retracted: Booking, why: Text) {
   changed.wake_all()
 }
 
-pub fn Ledger.postpone(edit self, reason: Text) {
+pub fn Entries.postpone(edit self, reason: Text) {
   @postponement = reason
   changed.wake_all()
 }
 
-pub fn Ledger.close(edit self) {
+pub fn Entries.close(edit self) {
   @is_closed = true
   changed.wake_all()
 }
 
-pub fn Ledger.has_closed(self) -> Bool { @is_closed }
+pub fn Entries.has_closed(self) -> Bool { @is_closed }
 
 // Returns the order with this id, if it's to be withdrawn now.
-pub fn Ledger.owed(self, id: Text) -> Booking? {
+pub fn Entries.owed(self, id: Text) -> Booking? {
   // Short of a postponement, that's never one that counts.
   claim if result is some(booking) {
     @bookings.get(id) == some(booking)
@@ -175,11 +176,11 @@ pub fn Ledger.owed(self, id: Text) -> Booking? {
   if booking.standing is :unconfirmed(_) and not @held_back.has(id) { booking } else { none }
 }
 
-pub fn Ledger.is_holding_back(self) -> Bool { not @held_back.is_empty() }
+pub fn Entries.is_holding_back(self) -> Bool { not @held_back.is_empty() }
 
 // An old order is only withdrawn once the record has stopped counting it. Otherwise the next
 // command could take it to be there still, and give up the new one.
-pub fn Ledger.note_saved(edit self, saved: Record) {
+pub fn Entries.note_saved(edit self, saved: Record) {
   for booking in saved.bookings {
     if booking.standing is not :scheduled { _ = @held_back.swap_remove(booking.id) }
   }
@@ -187,7 +188,7 @@ pub fn Ledger.note_saved(edit self, saved: Record) {
   changed.wake_all()
 }
 
-pub fn Ledger.note_withdrawal(edit self, id: Text, standing: Standing) {
+pub fn Entries.note_withdrawal(edit self, id: Text, standing: Standing) {
   edit booking = @bookings.get(id) else panic("the order is in the ledger")
   if standing is :pending | :scheduled
       or (booking.standing is :scheduled and @postponement is none) {
@@ -197,7 +198,7 @@ pub fn Ledger.note_withdrawal(edit self, id: Text, standing: Standing) {
   booking.standing = standing
 }
 
-pub fn Ledger.to_record(self, plan: Plan) -> Record {
+pub fn Entries.to_record(self, plan: Plan) -> Record {
   claim every _, booking in @bookings { result.bookings.has(booking) }
   claim if @postponement is none {
     result.decision is :go | :incomplete(_)

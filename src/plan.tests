@@ -10,12 +10,12 @@ test "just the 36 whole numbers of minutes that divide a day can be a slot" {
   }
 }
 
-// The ticket's rule, by going through the day's slots. On a tie it's the later one.
-fn nearest_slot(slots: [Moment], release_at: Moment) -> Moment {
-  slots.reversed().min_by(slot => (slot - release_at).abs()) else panic("there's a slot")
+// The rule in README.md, by going through the day's slots.
+fn first_slot_from(slots: [Moment], release_at: Moment) -> Moment {
+  slots.filter(slot => slot >= release_at).min() else panic("there's a slot")
 }
 
-test "a store's time is the nearest slot, unless that's early, and then it's the next one" {
+test "a store's time is its first slot at or after release_at" {
   midnight = each(moment - 8h, Moment.epoch() - 24h)
   var plan = two_stores()
   for minutes in 1..=minutes_in_a_day {
@@ -26,9 +26,7 @@ test "a store's time is the nearest slot, unless that's early, and then it's the
     for start in [midnight, midnight + 24h - length] {
       for offset in [0s, 1us, length / 2 - 1us, length / 2, length / 2 + 1us, length - 1us] {
         plan.release_at = start + offset
-        nearest = nearest_slot(slots, plan.release_at)
-        expected = if nearest < plan.release_at { nearest + length } else { nearest }
-        expect plan.time_of(plan.stores[0]) == expected
+        expect plan.time_of(plan.stores[0]) == first_slot_from(slots, plan.release_at)
         expect plan.time_of(plan.stores[1]) == plan.release_at
       }
     }

@@ -76,7 +76,7 @@ pub fn read_again() -> Plan? {
 
 // Reads the file again. One that can't be read, isn't a valid plan or is in a folder that was
 // replaced has changed too.
-pub fn is_unchanged(plan: Plan) -> Bool {
+pub fn is_same_plan_and_folder(plan: Plan) -> Bool {
   claim if result { was_found(plan) }
 
   // It passes only if no task has seen a change, and one that it sees is noted for the others.

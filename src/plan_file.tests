@@ -21,13 +21,13 @@ fn write_plan(text: Str) { Fs.write_file("ch/release.json", text) }
 
 test "once a check has seen a change, none passes, even if the file is put back" {
   plan = load()
-  expect is_unchanged(plan)
+  expect is_same_plan_and_folder(plan)
 
   write_plan(each(release_json.replace("03-01", "03-02"), `{"chapter":`))
-  expect not is_unchanged(plan)
+  expect not is_same_plan_and_folder(plan)
 
   write_plan(release_json)
-  expect load() == plan and not is_unchanged(plan)
+  expect load() == plan and not is_same_plan_and_folder(plan)
 }
 
 test "a change that one task sees stops another's wait, and fails its next check" {
@@ -37,12 +37,12 @@ test "a change that one task sees stops another's wait, and fails its next check
     tasks.map_index(2, index => {
       if index == 0 {
         _ = tasks.sleep(1h)
-        return is_unchanged(plan)
+        return is_same_plan_and_folder(plan)
       }
 
       _ = tasks.sleep(1s)
       write_plan(release_json.replace("03-01", "03-02"))
-      is_same = is_unchanged(plan)
+      is_same = is_same_plan_and_folder(plan)
       write_plan(release_json)
       is_same
     })
@@ -60,5 +60,5 @@ test "the same value in other words isn't a change" {
   )
   expect release_json.contains(from)
   write_plan(release_json.replace(from, to))
-  expect is_unchanged(plan)
+  expect is_same_plan_and_folder(plan)
 }

@@ -1,8 +1,13 @@
-// Keeps a standard error that nobody reads from holding anything else up.
+// Writes the progress lines, so that a standard error that nobody reads holds nothing else up.
 import exec
 import net
 import system { LogRecord }
 import tasks
+import time
+
+pub fn log(message: Str) {
+  Log.line("{system.unquoted_line("{time.Timestamp.of(Clock.now().round_down(1s))} {message}")}")
+}
 
 // Lines only pile up while they aren't being read. Past this many, the oldest are dropped.
 const max_waiting = 100_000

@@ -13,6 +13,7 @@ import ./rules { CurrentPages, Order }
 import ./staging { Board }
 import ./storefront { Answer, Storefronts }
 import ./timing
+import ./progress
 
 // One release's surroundings. `state` has its record.
 pub data Release { folder: Path, state: read Journal, plan: Plan, stores: Storefronts }
@@ -254,7 +255,7 @@ fn Release.attempt(self) -> Outcome {
 pub fn Release.reason_to_stop(self) -> Text? {
   claim if result is none { plan_file.was_found(@plan) }
 
-  if not plan_file.is_unchanged(@plan) {
+  if not plan_file.is_same_plan_and_folder(@plan) {
     return if origin.was_replaced() {
       "its folder was replaced"
     } else {
@@ -601,7 +602,7 @@ fn Release.watch_approval(self, booking: Booking, deadline: Moment) -> Text? {
     retraction = staging.retraction_of(@stores, booking)
     Answers.note_poll(booking.id, retraction)
     if retraction is some(why) {
-      timing.log("{booking.order.listing}: the approval was taken back: {why}")
+      progress.log("{booking.order.listing}: the approval was taken back: {why}")
       return why
     }
 
@@ -677,7 +678,7 @@ fn Release.carry_out(self, decided: Record) -> Outcome {
     }
   }
 
-  timing.log(report.headline(@plan, decided).trim_end())
+  progress.log(report.headline(@plan, decided).trim_end())
   is_saved = @try_to_save(decided)
   if decided.unconfirmed_withdrawals().is_empty() { return Outcome { record: decided, is_saved } }
 
@@ -717,13 +718,13 @@ pub fn Release.insist(
   loop {
     match ask() {
       :settled(standing) => {
-        timing.log("{listing}: {standing.describe()}")
+        progress.log("{listing}: {standing.describe()}")
         return Booking { ..booking, standing }
       }
       :other_terms => return @disown(booking)
       :no_answer(reason) => {
         // This is logged at once, since by the final report it may be too late to call the store.
-        timing.log("{listing}: the {subject} isn't confirmed: {reason}")
+        progress.log("{listing}: the {subject} isn't confirmed: {reason}")
         if not timing.wait_to_retry(@plan, deadline) {
           return Booking { ..booking, standing: :unconfirmed(reason) }
         }
@@ -738,7 +739,7 @@ fn Release.disown(self, booking: Booking) -> Booking {
   claim result.standing is not :scheduled and result.has_other_terms
   claim (result.standing is :withdrawn) == store_withdrew(booking.id)
 
-  timing.log("{booking.order.listing}: the store scheduled other terms than it was given")
+  progress.log("{booking.order.listing}: the store scheduled other terms than it was given")
   is_withdrawn = @stores.withdraw(booking) is :settled(:withdrawn)
   standing: record.Standing = if is_withdrawn { :withdrawn } else { :unconfirmed("other terms") }
   Booking { ..booking, standing, has_other_terms: true }
@@ -775,7 +776,7 @@ pub fn Release.try_to_save(self, latest: Record) -> Bool {
   claim result == journal.save(@state, latest) returned _
 
   journal.save(@state, latest) catch e {
-    timing.log("can't save the record: {e}")
+    progress.log("can't save the record: {e}")
     return false
   }
 

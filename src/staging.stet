@@ -9,8 +9,9 @@ import ./record { Booking }
 import ./rules { Approval, CurrentPages, PageList }
 import ./storefront { Storefronts }
 import ./timing
+import ./progress
 
-type Progress =
+type ReviewState =
   | not_submitted
   | uploading
   | in_review
@@ -24,35 +25,35 @@ data PageProblem { words: Text, has_stalled: Bool = false }
 pub type Staged {
   pub readonly pages: CurrentPages = Map(),
   page_problems: Map<Name, PageProblem> = Map(),
-  progress: Map<Listing, Progress>,
+  states: Map<Listing, ReviewState>,
 }
   claim every language, _ in @page_problems { not @pages.has(language) }
 
 pub fn Staged.approvals(self) -> List<Approval> {
   // These are exactly the listings whose latest news is an approval, each with the pages it named.
   claim every approval in result {
-    @progress.get(approval.listing) == some(:approved(approval.pages))
+    @states.get(approval.listing) == some(:approved(approval.pages))
   }
 
-  claim every listing, progress in @progress {
-    if progress is :approved(reviewed) { result.has(Approval { listing, pages: reviewed }) }
+  claim every listing, state in @states {
+    if state is :approved(reviewed) { result.has(Approval { listing, pages: reviewed }) }
   }
 
-  @progress.filter_map((listing, progress) => {
-    if progress is :approved(reviewed) { Approval { listing, pages: reviewed } } else { none }
+  @states.filter_map((listing, state) => {
+    if state is :approved(reviewed) { Approval { listing, pages: reviewed } } else { none }
   })
 }
 
 fn Staged.is_approved(self, listing: Listing) -> Bool {
-  @progress.get(listing) is some(:approved(reviewed))
+  @states.get(listing) is some(:approved(reviewed))
     and @pages.get(listing.language) == some(reviewed)
 }
 
-fn Staged.is_complete(self) -> Bool { @progress.all((listing, _) => @is_approved(listing)) }
+fn Staged.is_complete(self) -> Bool { @states.all((listing, _) => @is_approved(listing)) }
 
 // Whether a store has approved some pages of this language, even if they aren't the current ones.
 fn Staged.has_any_approval(self, language: Name) -> Bool {
-  @progress.any((listing, progress) => listing.language == language and progress is :approved(_))
+  @states.any((listing, state) => listing.language == language and state is :approved(_))
 }
 
 pub fn Staged.has_stalled(self, language: Name) -> Bool {
@@ -63,10 +64,10 @@ pub fn Staged.describe(self, listing: Listing) -> Text {
   if @page_problems.get(listing.language) is some(problem) { return problem.words }
 
   if @is_approved(listing) { return "approved" }
-  (@progress.get(listing) else panic("the listing is in the plan")).why_unapproved()
+  (@states.get(listing) else panic("the listing is in the plan")).why_unapproved()
 }
 
-table Progress.why_unapproved(self) -> Text {
+table ReviewState.why_unapproved(self) -> Text {
   :not_submitted    => "not submitted"
   :uploading        => "uploading"
   :in_review        => "in review"
@@ -82,7 +83,7 @@ pub shared port Board = Staged {
   has_approved,
   is_complete,
   set_pages,
-  set_progress,
+  set_state,
   snapshot,
 }
 
@@ -90,13 +91,13 @@ const changed = tasks.Notify.new()
 
 // What's known before any store has been asked.
 pub fn begin(plan: Plan) -> Staged {
-  Staged { progress: Map.of(plan.listings(), listing => (listing, Progress.not_submitted)) }
+  Staged { states: Map.of(plan.listings(), listing => (listing, ReviewState.not_submitted)) }
 }
 
 fn Staged.pages_of(self, language: Name) -> PageList? { @pages.get(language) }
 
 fn Staged.has_approved(self, listing: Listing, page_list: PageList) -> Bool {
-  @progress.get(listing) == some(:approved(page_list))
+  @states.get(listing) == some(:approved(page_list))
 }
 
 fn Staged.snapshot(self) -> Staged { self }
@@ -133,15 +134,15 @@ fn Staged.set_pages(edit self, language: Name, reading: Reading) -> Bool {
 }
 
 // Returns the listing's new description, if it has changed.
-fn Staged.set_progress(edit self, listing: Listing, progress: Progress) -> Text? {
+fn Staged.set_state(edit self, listing: Listing, state: ReviewState) -> Text? {
   // The latest news replaces an approval, and says nothing of any other listing.
-  claim @progress.get(listing) == some(progress)
+  claim @states.get(listing) == some(state)
   claim every other: Listing {
-    other == listing or @progress.get(other) == (old @progress).get(other)
+    other == listing or @states.get(other) == (old @states).get(other)
   }
 
-  if @progress.get(listing) == some(progress) { return none }
-  @progress[listing] = progress
+  if @states.get(listing) == some(state) { return none }
+  @states[listing] = state
   changed.wake_all()
   @describe(listing)
 }
@@ -185,7 +186,7 @@ fn await_approvals(plan: Plan) -> Bool {
 
 // Checks release.json and has the pages read at each poll, until it's canceled or finds a change.
 fn watch_folder(plan: Plan) {
-  while plan_file.is_unchanged(plan) {
+  while plan_file.is_same_plan_and_folder(plan) {
     readers.prompt(plan.editions)
     if tasks.sleep(timing.pause(plan, plan.reviews_close())) is not :woke { return }
   }
@@ -228,7 +229,7 @@ pub fn read_pages(folder: Path, edition: Edition) {
 
 fn note_pages(language: Name, reading: Reading) {
   if not Board.set_pages(language, reading) { return }
-  timing.log(match reading {
+  progress.log(match reading {
     :whole(page_list) => "{language}: read {page_list.size.with_noun("page", "pages")}"
     :unreadable(problem) => "{language}: {problem.words}"
   })
@@ -290,7 +291,7 @@ pub spec fn said_approved(listing: Listing, page_list: PageList) -> Bool {
 pub fn Job.poll(self, folder: Path, stores: Storefronts) -> Bool {
   claim if result { said_approved(@listing, @page_list) }
 
-  progress = @advance(folder, stores) catch e {
+  state = @advance(folder, stores) catch e {
     // A poll that fails doesn't take an approval back.
     if not tasks.is_canceled() and not Board.has_approved(@listing, @page_list) {
       @note(:trouble("{e}"))
@@ -299,22 +300,22 @@ pub fn Job.poll(self, folder: Path, stores: Storefronts) -> Bool {
     return false
   }
 
-  @note(progress)
-  progress == :approved(@page_list)
+  @note(state)
+  state == :approved(@page_list)
 }
 
-fn Job.note(self, progress: Progress) {
-  if Board.set_progress(@listing, progress) is some(words) { timing.log("{@listing}: {words}") }
+fn Job.note(self, state: ReviewState) {
+  if Board.set_state(@listing, state) is some(words) { progress.log("{@listing}: {words}") }
 }
 
 // Asks the store how far it has got, and does what it's waiting for. So the same steps resume an
 // upload, and resubmit after a failure, a correction or a restart.
-fn Job.advance(self, folder: Path, stores: Storefronts) -> Progress {
+fn Job.advance(self, folder: Path, stores: Storefronts) -> ReviewState {
   var review = stores.review(@listing, @page_list)
   if review is none | some(:failed(_)) {
-    @note(progress_of(review))
+    @note(state_of(review))
     if Clock.now() > @start_by {
-      timing.log("{@listing}: submitting later than its lead time")
+      progress.log("{@listing}: submitting later than its lead time")
     }
 
     review = stores.submit(@listing, @page_list)
@@ -332,7 +333,7 @@ fn Job.advance(self, folder: Path, stores: Storefronts) -> Progress {
     review = stores.review(@listing, @page_list)
   }
 
-  progress_of(review)
+  state_of(review)
 }
 
 // A language's uploads take turns to read. If a large plan's all read at once, a good page could
@@ -343,7 +344,7 @@ fn Job.read_for_upload(self, folder: Path, index: Int) -> List<u8> {
   }) else fail pages.CutShort {}
 }
 
-fn progress_of(review: storefront.Review?) -> Progress {
+fn state_of(review: storefront.Review?) -> ReviewState {
   // Only a store's approval counts as one, and it's for the pages that the store named.
   claim match review {
     some(:approved(reviewed)) => result == :approved(reviewed.pages)
@@ -400,7 +401,7 @@ pub fn verdict_on(stores: Storefronts, booking: Booking) -> Verdict {
   review = stores.review(booking.order.listing, booking.order.pages) catch _ { return :no_answer }
   if review is none and timing.may_have_published(booking) { return :no_answer }
 
-  progress = progress_of(review)
-  if progress == :approved(booking.order.pages) { return :still_approved }
-  :taken_back(progress.why_unapproved())
+  state = state_of(review)
+  if state == :approved(booking.order.pages) { return :still_approved }
+  :taken_back(state.why_unapproved())
 }

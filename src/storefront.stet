@@ -11,6 +11,7 @@ import ./plan_file
 import ./record { Booking, Standing }
 import ./rules { Order, PageList }
 import ./timing
+import ./progress
 
 pub const call_timeout = 10s
 const retry = web.Retry {}
@@ -48,7 +49,7 @@ pub fn connect(folder: Path, plan: Plan, needs_every_token: Bool) -> Storefronts
     } catch e {
       problem = BadAccess { store: store.name, reason: e.operator_message() }
       if needs_every_token { fail problem }
-      timing.log(problem.text())
+      progress.log(problem.text())
       front.has_token = false
     }
 
@@ -305,7 +306,13 @@ fn send_if_unchanged(
 
   claim never uses network except [web.Client.send]
 
-  is_same = semaphore.with_permit(CheckTurns, () => plan_file.is_unchanged(plan)) catch _ { false }
+  is_same = semaphore.with_permit(
+    CheckTurns,
+    () => plan_file.is_same_plan_and_folder(plan),
+  ) catch _ {
+    false
+  }
+
   if not is_same { return :canceled(none) }
 
   // A machine that has just woken may get here before the deadline has canceled this task.

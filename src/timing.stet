@@ -1,8 +1,6 @@
-// Waits and progress lines that go by the wall clock, as the stores' deadlines do.
+// Waits and deadlines that go by the wall clock, as the stores' cutoffs do.
 import clock
-import system
 import tasks
-import time
 import ./plan { Plan }
 import ./record { Booking, Record }
 
@@ -41,8 +39,4 @@ pub fn pause(plan: Plan, deadline: Moment) -> Duration {
 // Pauses, and returns whether there's still time for another try.
 pub fn wait_to_retry(plan: Plan, deadline: Moment) -> Bool {
   Clock.now() < deadline and tasks.sleep(pause(plan, deadline)) is :woke and Clock.now() < deadline
-}
-
-pub fn log(message: Str) {
-  Log.line("{system.unquoted_line("{time.Timestamp.of(Clock.now().round_down(1s))} {message}")}")
 }

@@ -66,7 +66,7 @@ test "slots count from midnight UTC, and a store that has one at release_at gets
   })
 }
 
-test "a tie goes to the later slot, and the earliest cutoff is never later than release_at" {
+test "a slot may be on the next day, but the earliest cutoff is never later than release_at" {
   with_slotted_plan(() => {
     remove_banca()
     edit_release("22:40:00+09:00", "23:30:00Z")
