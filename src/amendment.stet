@@ -4,10 +4,9 @@ import tasks
 import uuid
 import ./journal
 import ./ledger { Ledger }
-import ./pages
 import ./plan { Edition, Listing, Plan, Store }
 import ./plan_file
-import ./readers { Readings }
+import ./readings { Readings }
 import ./record { Booking, Record }
 import ./release { Outcome, Refused, Release }
 import ./report
@@ -44,7 +43,7 @@ pub fn amend(release: Release) -> Outcome {
   earlier = load_amendable(release)
   with Ledger = ledger.open(earlier),
       Board = staging.begin(release.plan),
-      Readings = readers.idle() {
+      Readings = readings.logged() {
     with Saves = Tally {}, SaveTurns = semaphore.Semaphore.new(1) { see_through(release, earlier) }
   }
 }
@@ -137,22 +136,15 @@ fn conclude(release: Release, unchecked_ids: Set<Text>, submitted: [Listing]) ->
   latest = Ledger.to_record(release.plan)
   progress.log(report.headline(release.plan, latest).trim_end())
 
-  if latest.decision.is_going_on() { read_for_report(release) }
-  staged = Board.snapshot()
-  reviews = Map.of(submitted, listing => (listing, staged.describe(listing)))
-  shortfalls = latest.shortfalls(release.plan, staged.pages, unchecked_ids)
-  Outcome { record: latest, reviews, shortfalls, is_saved }
-}
+  // A signal doesn't stop this, or the report would go by pages that are out of date, or by none.
+  if latest.decision.is_going_on() {
+    tasks.uncanceled(forever, () => readings.read_once(release.folder, release.plan.editions))
+  }
 
-// A signal doesn't stop this, or the report would go by pages that are out of date, or by none.
-fn read_for_report(release: Release) {
-  staged = Board.snapshot()
-  editions = release.plan.editions.filter(edition => not staged.has_stalled(edition.language))
-  tasks.uncanceled(forever, () => {
-    _ = tasks.map(editions, edition => staging.read_pages(release.folder, edition)) catch _ {
-      panic("nothing can cut these readings short")
-    }
-  })
+  staged = staging.so_far()
+  reviews = Map.of(submitted, listing => (listing, staged.describe(listing)))
+  shortfalls = latest.shortfalls(release.plan, staged.pages(), unchecked_ids)
+  Outcome { record: latest, reviews, shortfalls, is_saved }
 }
 
 fn load_amendable(release: Release) -> Record {
@@ -225,10 +217,12 @@ fn settle(release: Release, replacements: [Booking], edition: Edition) {
   own = replacements.filter(booking => booking.order.listing.language == edition.language)
   if own.is_empty() { return }
 
+  // This reading has to outlast a signal, so it's kept apart from those that the update shares.
   time_left = record.check_by(plan, own, Clock.now()) - Clock.now()
-  current = tasks.uncanceled(time_left, () => {
-    some(pages.page_list(release.folder, edition)) catch _ { none }
-  })
+  current = with Readings = readings.unlogged() {
+    tasks.uncanceled(time_left, () => readings.read_once(release.folder, [edition]))
+    readings.pages_of(edition.language)
+  }
 
   for booking in own {
     if is_up_to_date(plan, booking.order.listing, current) {
@@ -333,8 +327,12 @@ fn update_all(
         plan.editions,
         edition => update_language(release, replacements, updates, edition),
       ),
-      () => watch_folder(release, updates),
-      () => staging.serve_readings(release.folder, plan),
+      () => {
+        while timing.await_poll(plan, next_closing(plan, updates)) and readings.poll_folder(plan) {
+          save_replacements(release)
+        }
+      },
+      () => readings.serve(release.folder, plan.editions),
     ).0
   })
 
@@ -352,7 +350,7 @@ fn update_language(
   claim before Ledger.confirm(id) { is_among(replacements, id) or store_confirmed(id) }
 
   settle(release, replacements, edition)
-  if not readers.await_first(edition.language) { return [] }
+  if not readings.await_first(edition.language) { return [] }
 
   due = updates.filter(
     update => update.edition.language == edition.language and update.is_due(release.plan)
@@ -380,7 +378,7 @@ fn possible_updates(plan: Plan, earlier: Record, attempt_id: Str) -> List<Update
 }
 
 fn Update.is_due(self, plan: Plan) -> Bool {
-  if is_up_to_date(plan, @listing(), Board.pages_of(@edition.language)) { return false }
+  if is_up_to_date(plan, @listing(), readings.pages_of(@edition.language)) { return false }
   if Clock.now() < @review_closes(plan) { return true }
 
   progress.log("{@listing()}: its review closed at {report.utc(@review_closes(plan))}")
@@ -391,18 +389,11 @@ fn is_up_to_date(plan: Plan, listing: Listing, current: PageList?) -> Bool {
   Ledger.counting(listing) is some(held) and held.shortfall(plan, current) is none
 }
 
-// Checks release.json and has the pages read at each poll, until it's canceled or finds a change.
-fn watch_folder(release: Release, updates: [Update]) {
-  plan = release.plan
+// When the next of these updates' reviews closes, or release_at if they all have.
+fn next_closing(plan: Plan, updates: [Update]) -> Moment {
+  now = Clock.now()
   closings = updates.map(update => update.review_closes(plan))
-  loop {
-    now = Clock.now()
-    next_closing = closings.filter(closing => closing > now).min() else plan.release_at
-    if tasks.sleep(timing.pause(plan, next_closing)) is not :woke { return }
-    if not plan_file.is_same_plan_and_folder(plan) { return }
-    readers.prompt(plan.editions)
-    save_replacements(release)
-  }
+  closings.filter(closing => closing > now).min() else plan.release_at
 }
 
 fn Update.perform(self, release: Release) {
@@ -419,7 +410,7 @@ fn Update.perform(self, release: Release) {
   claim before Storefronts.schedule(_, booking) {
     booking.order.listing == @listing()
       and Update.is_approved(self, _, booking.order.pages) returned true
-      and staging.are_still(@edition.language, booking.order.pages) returned true
+      and readings.are_still(@edition.language, booking.order.pages) returned true
   }
 
   // It's in the ledger, and that has since been saved.
@@ -451,17 +442,22 @@ fn Update.perform(self, release: Release) {
 // Returns none if it's canceled, or the pages have gone back to those of an order that will do.
 fn Update.await_approval(self, release: Release) -> Approval? {
   while not tasks.is_canceled() {
-    current = Board.pages_of(@edition.language)
+    current = readings.pages_of(@edition.language)
     if is_up_to_date(release.plan, @listing(), current) { break }
 
     // The pages are read last, so that an edit can't hide behind an older approval.
     if current is some(page_list)
         and @is_approved(release, page_list)
-        and staging.are_still(@edition.language, page_list) {
+        and readings.are_still(@edition.language, page_list) {
       return Approval { listing: @listing(), pages: page_list }
     }
 
-    staging.wait_for_poll(release.plan, @review_closes(release.plan), @edition.language, current)
+    staging.await_poll_or_edit(
+      release.plan,
+      @review_closes(release.plan),
+      @edition.language,
+      current,
+    )
   }
 
   none

@@ -16,6 +16,7 @@ import ./pages
 import ./plan { Plan }
 import ./plan_file
 import ./progress
+import ./readings
 import ./release { Outcome, Refused, Release }
 import ./report
 import ./storefront
@@ -28,6 +29,9 @@ claim never uses storefront.Storefronts.schedule except [release.Release.attempt
 claim before storefront.Storefronts.schedule(_, _, _) inside timing.until { true }
 claim before storefront.Storefronts.look_up(_, _, _) inside timing.until { true }
 claim before storefront.Storefronts.review(_, _, _) inside timing.until { true }
+
+// Whatever a command decides about the pages, it goes by what's in `readings`.
+claim never uses pages.page_list except [readings.read_language, show_plan]
 
 // Only these write the record, so their claims cover every save.
 claim never uses files except [files.read, journal.lock, journal.save]

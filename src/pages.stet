@@ -48,17 +48,6 @@ pub fn page_list(folder: Path, edition: Edition) -> PageList {
   })
 }
 
-// Reads the languages side by side. A signal doesn't cut it short, or good pages would be left out.
-pub fn readable(folder: Path, editions: [Edition]) -> CurrentPages {
-  readings = tasks.uncanceled(forever, () => {
-    tasks.map(editions, edition => some((edition.language, page_list(folder, edition))) catch _ {
-      none
-    })
-  })
-
-  Map.of_pairs(readings.filter_map(reading => reading))
-}
-
 // Returns the file's contents only if they still have this hash, so that a page that's edited
 // during an upload is never sent under its old one.
 pub fn read_unchanged(folder: Path, file: Str, expected_hash: Str) -> List<u8> {

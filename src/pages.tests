@@ -1,5 +1,4 @@
 import system { FakeDisk }
-import ./small_plan
 
 fn disk_with_pages() -> FakeDisk {
   var disk = FakeDisk.new()
@@ -22,14 +21,6 @@ test "a page list is whole or there's none" {
   file = each("c.png", "../secret")
   edition = Edition { language: "en", required: true, pages: ["a.png", file] }
   expect page_list("ch", edition) fails Unreadable { .. }
-}
-
-test "a language with a page that can't be read is left out, and the others are kept" {
-  var plan = small_plan.two_stores()
-  plan.editions[0].pages = ["a.png", "c.png"]
-  plan.editions[1].pages = ["a.png"]
-  expect readable("ch", plan.editions).entry_list().map(entry => (entry.key, entry.value))
-    == [("en", [hash_of_abc])]
 }
 
 test "a page that has changed isn't read under its old hash" {

@@ -3,10 +3,9 @@ import tasks
 import uuid
 import ./journal { Journal }
 import ./origin
-import ./pages
 import ./plan { Listing, Plan }
 import ./plan_file
-import ./readers { Readings }
+import ./readings { Readings }
 import ./record { Booking, Record, Shortfall }
 import ./report { utc }
 import ./rules { CurrentPages, Order }
@@ -99,8 +98,7 @@ spec fn same_schedule(earlier: [Booking], later: [Booking]) -> Bool {
 
 // All that's scheduled has the pages that a reading found during this call.
 spec fn has_pages_as_read(bookings: [Booking]) -> Bool {
-  (any pages.readable(_, _) returned current { record.has_pages(current, bookings) })
-    or any staging.current_pages() returned current { record.has_pages(current, bookings) }
+  any readings.current_pages() returned current { record.has_pages(current, bookings) }
 }
 
 spec fn was_carried_out(outcome: Outcome) -> Bool {
@@ -213,7 +211,7 @@ fn Release.attempt(self) -> Outcome {
   // It's for the pages as they were last read, and its own store approved exactly those.
   claim before Storefronts.schedule(_, booking) {
     any staging.stage(_, _, _) returned staged {
-      rules.is_approved(staged.pages, staged.approvals(), booking.order)
+      rules.is_approved(staged.pages(), staged.approvals(), booking.order)
     }
   }
 
@@ -222,7 +220,7 @@ fn Release.attempt(self) -> Outcome {
     any staging.stage(_, _, _) returned staged {
       rules.has_every_required_language(
         @plan,
-        rules.approved_orders(@plan, staged.pages, staged.approvals()),
+        rules.approved_orders(@plan, staged.pages(), staged.approvals()),
       )
     }
   }
@@ -237,12 +235,12 @@ fn Release.attempt(self) -> Outcome {
   }
 
   staged = staging.stage(@folder, @plan, @stores)
-  orders = rules.approved_orders(@plan, staged.pages, staged.approvals())
+  orders = rules.approved_orders(@plan, staged.pages(), staged.approvals())
   missing = rules.missing_languages(@plan, orders)
   outcome = if @reason_to_stop() is some(reason) {
     @unscheduled(reason)
   } else if missing.is_empty() {
-    @schedule(orders, staged.pages)
+    @schedule(orders, staged.pages())
   } else {
     @unscheduled("no store approved {missing.join(", ")} in time")
   }
@@ -386,7 +384,13 @@ fn Release.resume(self, earlier: Record) -> Outcome {
       }
 
       scheduled = @plan.editions.filter(edition => earlier.has_scheduled(edition.language))
-      if not earlier.fits(@plan, pages.readable(@folder, scheduled)) {
+      current = with Readings = readings.unlogged() {
+        // A signal doesn't cut this short, or good pages would be left out.
+        tasks.uncanceled(forever, () => readings.read_once(@folder, scheduled))
+        readings.current_pages()
+      }
+
+      if not earlier.fits(@plan, current) {
         fail Refused {
           message: "release.json or the pages have changed, and the stores will still publish what "
             + "was scheduled. Withdraw that first, or bring it up to date with amend",
@@ -459,7 +463,7 @@ fn Release.survey(self, earlier: Record) -> Survey {
   claim if succeeds { heeds_polls(result.record.bookings) }
 
   claim if succeeds {
-    any staging.current_pages() returned current { identical(current, result.current) }
+    any readings.current_pages() returned current { identical(current, result.current) }
   }
 
   // The stores have only as long as the plan allows a run that takes over now.
@@ -469,13 +473,13 @@ fn Release.survey(self, earlier: Record) -> Survey {
     }
   }
 
-  found = with Board = staging.begin(@plan), Readings = readers.idle() {
+  found = with Readings = readings.logged() {
     bookings = tasks.cancel_when(
       () => @ask_again(earlier, booking => may_still_count(@plan, booking)),
-      () => staging.serve_readings(@folder, @plan),
+      () => readings.serve(@folder, @plan.editions),
     )
 
-    Survey { record: Record { ..copy earlier, bookings }, current: staging.current_pages() }
+    Survey { record: Record { ..copy earlier, bookings }, current: readings.current_pages() }
   }
 
   if @reason_to_stop() is some(reason) {
@@ -508,8 +512,8 @@ fn may_still_count(plan: Plan, booking: Booking) -> Bool {
   language = booking.order.listing.language
   not booking.is_ruled_out()
     and rules.has_agreed_terms(plan, booking.order)
-    and readers.await_first(language)
-    and Board.pages_of(language) == some(booking.order.pages)
+    and readings.await_first(language)
+    and readings.pages_of(language) == some(booking.order.pages)
 }
 
 fn Release.look_up(self, booking: Booking, deadline: Moment) -> Booking {

@@ -4,7 +4,7 @@ import server/slots
 import ./pages
 import ./plan { Edition, Listing, Name, Plan, Store }
 import ./plan_file
-import ./readers { Readings }
+import ./readings { Reading, Readings }
 import ./record { Booking }
 import ./rules { Approval, CurrentPages, PageList }
 import ./storefront { Storefronts }
@@ -19,15 +19,75 @@ type ReviewState =
   | rejected(Text)
   | trouble(Text)
 
-data PageProblem { words: Text, has_stalled: Bool = false }
-
-// All that's known of the pages and their reviews.
-pub type Staged {
-  pub readonly pages: CurrentPages = Map(),
-  page_problems: Map<Name, PageProblem> = Map(),
-  states: Map<Listing, ReviewState>,
+table ReviewState.why_unapproved(self) -> Text {
+  :not_submitted    => "not submitted"
+  :uploading        => "uploading"
+  :in_review        => "in review"
+  :approved(_)      => "only a different page list is approved"
+  :rejected(reason) => "rejected: {reason}"
+  :trouble(reason)  => reason
 }
-  claim every language, _ in @page_problems { not @pages.has(language) }
+
+// Whether the store has approved just the pages that this reading found.
+fn ReviewState.approves(self, reading: Reading?) -> Bool {
+  self is :approved(reviewed) and reading is some(:whole(current)) and current == reviewed
+}
+
+// A problem with the pages comes before any news of their review.
+fn ReviewState.describe(self, reading: Reading?) -> Text {
+  if reading is some(found) and found is not :whole(_) { return found.describe() }
+  if @approves(reading) { "approved" } else { @why_unapproved() }
+}
+
+// ## What the tasks share
+
+// The latest news of each listing's review.
+pub type Reviews { states: Map<Listing, ReviewState> }
+
+pub shared port Board = Reviews { has_approved, has_every_approval, set_state, snapshot }
+
+const changed = tasks.Notify.new()
+
+// What's known before any store has been asked.
+pub fn begin(plan: Plan) -> Reviews {
+  Reviews { states: Map.of(plan.listings(), listing => (listing, ReviewState.not_submitted)) }
+}
+
+fn Reviews.has_approved(self, listing: Listing, page_list: PageList) -> Bool {
+  @states.get(listing) == some(:approved(page_list))
+}
+
+// These two count an approval of any pages, even if they aren't the current ones.
+fn Reviews.has_every_approval(self) -> Bool { @states.all((_, state) => state is :approved(_)) }
+
+fn Reviews.has_any_approval(self, language: Name) -> Bool {
+  @states.any((listing, state) => listing.language == language and state is :approved(_))
+}
+
+fn Reviews.snapshot(self) -> Reviews { self }
+
+// Returns whether it has changed.
+fn Reviews.set_state(edit self, listing: Listing, state: ReviewState) -> Bool {
+  // The latest news replaces an approval, and says nothing of any other listing.
+  claim @states.get(listing) == some(state)
+  claim every other: Listing {
+    other == listing or @states.get(other) == (old @states).get(other)
+  }
+
+  if @states.get(listing) == some(state) { return false }
+  @states[listing] = state
+  changed.wake_all()
+  true
+}
+
+// All that's known of the pages and their reviews at one moment.
+pub type Staged { latest: readings.Latest, states: Map<Listing, ReviewState> }
+
+pub fn so_far() -> Staged {
+  Staged { latest: Readings.snapshot(), states: Board.snapshot().states }
+}
+
+pub fn Staged.pages(self) -> CurrentPages { @latest.pages() }
 
 pub fn Staged.approvals(self) -> List<Approval> {
   // These are exactly the listings whose latest news is an approval, each with the pages it named.
@@ -44,107 +104,13 @@ pub fn Staged.approvals(self) -> List<Approval> {
   })
 }
 
-fn Staged.is_approved(self, listing: Listing) -> Bool {
-  @states.get(listing) is some(:approved(reviewed))
-    and @pages.get(listing.language) == some(reviewed)
-}
-
-fn Staged.is_complete(self) -> Bool { @states.all((listing, _) => @is_approved(listing)) }
-
-// Whether a store has approved some pages of this language, even if they aren't the current ones.
-fn Staged.has_any_approval(self, language: Name) -> Bool {
-  @states.any((listing, state) => listing.language == language and state is :approved(_))
-}
-
-pub fn Staged.has_stalled(self, language: Name) -> Bool {
-  @page_problems.get(language)?.has_stalled == true
+fn Staged.is_complete(self) -> Bool {
+  @states.all((listing, state) => state.approves(@latest.of(listing.language)))
 }
 
 pub fn Staged.describe(self, listing: Listing) -> Text {
-  if @page_problems.get(listing.language) is some(problem) { return problem.words }
-
-  if @is_approved(listing) { return "approved" }
-  (@states.get(listing) else panic("the listing is in the plan")).why_unapproved()
-}
-
-table ReviewState.why_unapproved(self) -> Text {
-  :not_submitted    => "not submitted"
-  :uploading        => "uploading"
-  :in_review        => "in review"
-  :approved(_)      => "only a different page list is approved"
-  :rejected(reason) => "rejected: {reason}"
-  :trouble(reason)  => reason
-}
-
-// ## What the tasks share
-
-pub shared port Board = Staged {
-  pages_of,
-  has_approved,
-  is_complete,
-  set_pages,
-  set_state,
-  snapshot,
-}
-
-const changed = tasks.Notify.new()
-
-// What's known before any store has been asked.
-pub fn begin(plan: Plan) -> Staged {
-  Staged { states: Map.of(plan.listings(), listing => (listing, ReviewState.not_submitted)) }
-}
-
-fn Staged.pages_of(self, language: Name) -> PageList? { @pages.get(language) }
-
-fn Staged.has_approved(self, listing: Listing, page_list: PageList) -> Bool {
-  @states.get(listing) == some(:approved(page_list))
-}
-
-fn Staged.snapshot(self) -> Staged { self }
-
-type Reading = whole(PageList) | unreadable(PageProblem)
-
-// Returns whether anything changed.
-fn Staged.set_pages(edit self, language: Name, reading: Reading) -> Bool {
-  // A language has just the pages of its latest reading, so one that can't be read has none.
-  claim match reading {
-    :whole(page_list) => @pages.get(language) == some(page_list)
-    :unreadable(_) => not @pages.has(language)
-  }
-
-  claim every other: Name {
-    other == language or @pages.get(other) == (old @pages).get(other)
-  }
-
-  match reading {
-    :whole(page_list) => {
-      if @pages.get(language) == some(page_list) { return false }
-      @pages[language] = page_list
-      _ = @page_problems.swap_remove(language)
-    }
-    :unreadable(problem) => {
-      if @page_problems.get(language) == some(problem) { return false }
-      @page_problems[language] = problem
-      _ = @pages.swap_remove(language)
-    }
-  }
-
-  changed.wake_all()
-  true
-}
-
-// Returns the listing's new description, if it has changed.
-fn Staged.set_state(edit self, listing: Listing, state: ReviewState) -> Text? {
-  // The latest news replaces an approval, and says nothing of any other listing.
-  claim @states.get(listing) == some(state)
-  claim every other: Listing {
-    other == listing or @states.get(other) == (old @states).get(other)
-  }
-
-  if @states.get(listing) == some(state) { return none }
-  @states[listing] = state
-  changed.wake_all()
-  @describe(listing)
+  state = @states.get(listing) else panic("the listing is in the plan")
+  state.describe(@latest.of(listing.language))
 }
 
 // ## The tasks
@@ -154,43 +120,50 @@ fn Staged.set_state(edit self, listing: Listing, state: ReviewState) -> Text? {
 pub fn stage(folder: Path, plan: Plan, stores: Storefronts) -> Staged {
   claim before timing.until(_, deadline, _) { deadline == plan.reviews_close() }
 
-  with Board = begin(plan), Readings = readers.idle() {
-    is_complete = timing.until(plan, plan.reviews_close(), () => {
+  with Board = begin(plan), Readings = readings.logged() {
+    has_finished = timing.until(plan, plan.reviews_close(), () => {
       tasks.race(
         () => await_approvals(plan),
-        () => watch_folder(plan),
-        () => serve_readings(folder, plan),
+        () => {
+          while readings.poll_folder(plan) and timing.await_poll(plan, plan.reviews_close()) {}
+        },
+        () => readings.serve(folder, plan.editions),
         () => follow_all(folder, plan, stores),
       ).0
     })
 
     // Either way, the pages are read last, so that an edit can't hide behind an older approval.
-    if is_complete != true and not tasks.is_canceled() and not plan_file.has_changed() {
+    if has_finished != true and not tasks.is_canceled() and not plan_file.has_changed() {
       read_after_reviews(folder, plan)
     }
 
-    Board.snapshot()
+    so_far()
   }
 }
 
 // Returns true once every listing is approved for the pages as they are, or false if it's canceled.
 fn await_approvals(plan: Plan) -> Bool {
   languages = Set.of(plan.listings().map(listing => listing.language)).keys()
-  while changed.wait_until(forever, () => Board.is_complete()) {
-    if tasks.map(languages, language => readers.await_fresh(language)).has(false) { return false }
-    if Board.is_complete() { return true }
+  while await_complete() {
+    if tasks.map(languages, language => readings.await_fresh(language)).has(false) { return false }
+    if is_complete() { return true }
   }
 
   false
 }
 
-// Checks release.json and has the pages read at each poll, until it's canceled or finds a change.
-fn watch_folder(plan: Plan) {
-  while plan_file.is_same_plan_and_folder(plan) {
-    readers.prompt(plan.editions)
-    if tasks.sleep(timing.pause(plan, plan.reviews_close())) is not :woke { return }
-  }
+// The last thing that's needed may be an approval, or a page that's put back.
+fn await_complete() -> Bool {
+  (by_review, by_reading) = tasks.race(
+    () => changed.wait_until(forever, is_complete),
+    () => readings.changed.wait_until(forever, is_complete),
+  )
+
+  by_review or by_reading
 }
+
+// The first test saves copying the board at each piece of news.
+fn is_complete() -> Bool { Board.has_every_approval() and so_far().is_complete() }
 
 // The orders wait for this, so it only reads the languages that may get one. The release can't do
 // without a required language, but an optional one leaves the others half their time.
@@ -198,49 +171,11 @@ fn read_after_reviews(folder: Path, plan: Plan) {
   time_left = plan.decide_by() - Clock.now()
   if time_left <= 0s { return }  // The machine has slept, and no order will be sent.
 
-  staged = Board.snapshot()
-  _ = tasks.map(plan.editions, edition => {
-    if not staged.has_any_approval(edition.language) or staged.has_stalled(edition.language) {
-      return
-    }
-
-    limit = if edition.required { time_left } else { time_left / 2 }
-    tasks.limit_waits(limit, () => read_pages(folder, edition)) catch _ {
-      note_pages(edition.language, :unreadable(PageProblem {
-        words: "its pages weren't checked in time",
-      }))
-    }
+  reviews = Board.snapshot()
+  approved = plan.editions.filter(edition => reviews.has_any_approval(edition.language))
+  tasks.limit_waits(time_left, () => {
+    readings.read_once(folder, approved, optional_limit: time_left / 2)
   })
-}
-
-// Puts a language's pages on the board whenever a reading is called for, until it's canceled.
-pub fn serve_readings(folder: Path, plan: Plan) {
-  readers.serve(plan.editions, edition => read_pages(folder, edition))
-}
-
-// A reading that's cut short fails, and leaves the board as it was.
-pub fn read_pages(folder: Path, edition: Edition) {
-  reading = Reading.whole(pages.page_list(folder, edition)) catch pages.Unreadable(e) {
-    :unreadable(PageProblem { words: e.text(), has_stalled: e.has_stalled })
-  }
-
-  note_pages(edition.language, reading)
-}
-
-fn note_pages(language: Name, reading: Reading) {
-  if not Board.set_pages(language, reading) { return }
-  progress.log(match reading {
-    :whole(page_list) => "{language}: read {page_list.size.with_noun("page", "pages")}"
-    :unreadable(problem) => "{language}: {problem.words}"
-  })
-}
-
-// Each language's pages, as its latest reading found them.
-pub fn current_pages() -> CurrentPages { Board.snapshot().pages }
-
-// Whether a reading that begins after this call finds these pages.
-pub fn are_still(language: Name, expected: PageList) -> Bool {
-  readers.await_fresh(language) and Board.pages_of(language) == some(expected)
 }
 
 fn follow_all(folder: Path, plan: Plan, stores: Storefronts) {
@@ -258,20 +193,23 @@ fn follow(folder: Path, plan: Plan, stores: Storefronts, store: Store, edition: 
   while not tasks.is_canceled() {
     // It keeps asking while a page can't be read. Otherwise an approval that the store took back
     // meanwhile would count again when the page returned.
-    current = Board.pages_of(edition.language)
+    current = readings.pages_of(edition.language)
     last_whole = current else last_whole
     if last_whole is some(page_list) {
       job = Job { listing, edition, page_list, start_by: plan.latest_start(store) }
       _ = job.poll(folder, stores)
     }
 
-    wait_for_poll(plan, plan.reviews_close(), edition.language, current)
+    await_poll_or_edit(plan, plan.reviews_close(), edition.language, current)
   }
 }
 
 // Waits until the next poll is due, or the language's pages are no longer `current`.
-pub fn wait_for_poll(plan: Plan, deadline: Moment, language: Name, current: PageList?) {
-  _ = changed.wait_until(timing.pause(plan, deadline), () => Board.pages_of(language) != current)
+pub fn await_poll_or_edit(plan: Plan, deadline: Moment, language: Name, current: PageList?) {
+  _ = readings.changed.wait_until(
+    timing.pause(plan, deadline),
+    () => readings.pages_of(language) != current,
+  )
 }
 
 // One page list on its way to one store.
@@ -305,7 +243,9 @@ pub fn Job.poll(self, folder: Path, stores: Storefronts) -> Bool {
 }
 
 fn Job.note(self, state: ReviewState) {
-  if Board.set_state(@listing, state) is some(words) { progress.log("{@listing}: {words}") }
+  if Board.set_state(@listing, state) {
+    progress.log("{@listing}: {state.describe(Readings.of(@listing.language))}")
+  }
 }
 
 // Asks the store how far it has got, and does what it's waiting for. So the same steps resume an

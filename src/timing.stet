@@ -36,7 +36,12 @@ pub fn pause(plan: Plan, deadline: Moment) -> Duration {
   min(plan.poll_every.duration, max((deadline - Clock.now()) / 2, 1s))
 }
 
+// Pauses until the next poll is due. Returns false if it's canceled first.
+pub fn await_poll(plan: Plan, deadline: Moment) -> Bool {
+  tasks.sleep(pause(plan, deadline)) is :woke
+}
+
 // Pauses, and returns whether there's still time for another try.
 pub fn wait_to_retry(plan: Plan, deadline: Moment) -> Bool {
-  Clock.now() < deadline and tasks.sleep(pause(plan, deadline)) is :woke and Clock.now() < deadline
+  Clock.now() < deadline and await_poll(plan, deadline) and Clock.now() < deadline
 }
