@@ -14,6 +14,7 @@ import ./rules { Approval, PageList }
 import ./staging { Board, Job }
 import ./storefront { Storefronts }
 import ./timing
+import ./verdicts { Verdict }
 import ./progress
 
 // During this call, the store said that it has the order with this id, on that order's terms.
@@ -65,7 +66,7 @@ fn see_through(release: Release, earlier: Record) -> Outcome {
   }
 
   claim before Ledger.retract(booking, _) {
-    any staging.verdict_on(_, asked) returned :taken_back(_) {
+    any verdicts.verdict_on(_, asked) returned :taken_back(_) {
       asked.order.listing == booking.order.listing and asked.order.pages == booking.order.pages
     }
   }
@@ -258,18 +259,26 @@ fn check_order(release: Release, stores: Storefronts, booking: Booking) -> Bool 
 
 // Returns whether the store said that it still approves the order's pages.
 fn check_review(stores: Storefronts, booking: Booking) -> Bool {
-  verdict = staging.verdict_on(stores, main_order_on_review(booking))
+  verdict = poll_review(stores, booking)
   if verdict is :taken_back(why) { retract(booking, why) }
   verdict is :still_approved
 }
 
 // If only the license has grown, the order that counts stands or falls with the new one's review.
 // So an answer about that review is judged as one about the order that counts.
-fn main_order_on_review(booking: Booking) -> Booking {
-  claim result.rests_on(booking.order.listing, booking.order.pages)
+fn poll_review(stores: Storefronts, booking: Booking) -> Verdict {
+  claim before verdicts.verdict_on(_, asked) {
+    asked.rests_on(booking.order.listing, booking.order.pages)
+  }
 
-  held = Ledger.counting(booking.order.listing) else return booking
-  if held.rests_on(booking.order.listing, booking.order.pages) { held } else { booking }
+  held = counting_on(booking.order.listing, booking.order.pages)
+  verdicts.verdict_on(stores, held else booking)
+}
+
+// Returns the order that counts for this listing, if it rests on the review of these pages.
+fn counting_on(listing: Listing, page_list: PageList) -> Booking? {
+  held = try Ledger.counting(listing)
+  if held.rests_on(listing, page_list) { held } else { none }
 }
 
 fn retract(booking: Booking, why: Text) {
@@ -468,8 +477,8 @@ fn Update.is_approved(self, release: Release, page_list: PageList) -> Bool {
   claim if result { staging.said_approved(@listing(), page_list) }
 
   // If only the license has grown, the old order stands or falls with this same review.
-  if Ledger.counting(@listing()) is some(held) and held.rests_on(@listing(), page_list) {
-    verdict = staging.verdict_on(release.stores, held)
+  if counting_on(@listing(), page_list) is some(held) {
+    verdict = verdicts.verdict_on(release.stores, held)
     :taken_back(why) = verdict else return verdict is :still_approved
     retract(held, why)
   }
@@ -500,7 +509,11 @@ fn send(release: Release, booking: Booking, deadline: Moment) -> Booking {
     () => release.insist(booking, "schedule", deadline, () => {
       release.stores.schedule(booking, release.plan, deadline)
     }),
-    () => await_retraction(release, booking, deadline),
+    () => {
+      // The store has only just approved, so the first poll can wait.
+      if not timing.await_poll(release.plan, deadline) { return none }
+      verdicts.await_retraction(release.plan, deadline, () => poll_review(release.stores, booking))
+    },
   )
 
   if found.standing is not :scheduled or retraction is not none {
@@ -510,22 +523,8 @@ fn send(release: Release, booking: Booking, deadline: Moment) -> Booking {
   if Clock.now() > deadline { return booking }  // The machine has slept.
 
   // What comes next can't be undone, and the last poll may have been a while ago.
-  last_word = tasks.limit_waits(storefront.call_timeout, () => {
-    staging.retraction_of(release.stores, main_order_on_review(booking))
-  })
-
-  Booking { ..found, retraction: last_word }
-}
-
-// Polls the review until it's canceled, or the store takes its approval back.
-fn await_retraction(release: Release, booking: Booking, deadline: Moment) -> Text? {
-  while tasks.sleep(timing.pause(release.plan, deadline)) is :woke {
-    if staging.retraction_of(release.stores, main_order_on_review(booking)) is some(why) {
-      return why
-    }
-  }
-
-  none
+  verdict = tasks.limit_waits(storefront.call_timeout, () => poll_review(release.stores, booking))
+  if verdict is :taken_back(why) { Booking { ..found, retraction: why } } else { found }
 }
 
 // ## Withdrawals

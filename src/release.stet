@@ -12,6 +12,7 @@ import ./rules { CurrentPages, Order }
 import ./staging { Board }
 import ./storefront { Answer, Storefronts }
 import ./timing
+import ./verdicts { Verdict }
 import ./progress
 
 // One release's surroundings. `state` has its record.
@@ -81,8 +82,8 @@ spec fn invents_no_schedule(earlier: [Booking], later: [Booking]) -> Bool {
 
 // Each order whose approval a poll found to be taken back during this call is marked as that.
 spec fn heeds_polls(bookings: [Booking]) -> Bool {
-  every staging.retraction_of(_, asked) returned said {
-    said is none
+  every verdicts.verdict_on(_, asked) returned verdict {
+    verdict is not :taken_back(_)
       or any booking in bookings { booking.id == asked.id and booking.retraction is not none }
   }
 }
@@ -597,21 +598,19 @@ fn await_decision(found: Booking, first_poll_time: Duration) {
 // order.
 fn Release.watch_approval(self, booking: Booking, deadline: Moment) -> Text? {
   claim if result is none { booking.retraction is none }
-  claim every staging.retraction_of(_, asked) returned said {
-    asked == booking and (said is none or result is not none)
+  claim every verdicts.verdict_on(_, asked) returned verdict {
+    asked == booking and (verdict is not :taken_back(_) or result is not none)
   }
 
   if booking.retraction is not none { return booking.retraction }
-  loop {
-    retraction = staging.retraction_of(@stores, booking)
-    Answers.note_poll(booking.id, retraction)
-    if retraction is some(why) {
-      progress.log("{booking.order.listing}: the approval was taken back: {why}")
-      return why
-    }
+  why = try verdicts.await_retraction(@plan, deadline, () => {
+    verdict = verdicts.verdict_on(@stores, booking)
+    Answers.note_poll(booking.id, verdict)
+    verdict
+  })
 
-    if tasks.sleep(timing.pause(@plan, deadline)) is not :woke { return none }
-  }
+  progress.log("{booking.order.listing}: the approval was taken back: {why}")
+  why
 }
 
 // Saves them as they come, so that a run that takes over doesn't count those orders either.
@@ -648,9 +647,9 @@ fn Awaited.note_one(edit self) {
 
 fn Awaited.are_all_in(self) -> Bool { @count == 0 }
 
-fn Awaited.note_poll(edit self, id: Text, retraction: Text?) {
+fn Awaited.note_poll(edit self, id: Text, verdict: Verdict) {
   if @polled.add(id) { poll_ended.wake_all() }
-  if retraction is some(why) {
+  if verdict is :taken_back(why) {
     @taken_back[id] = why
     retraction_came.wake_all()
   }

@@ -5,13 +5,13 @@ import ./pages
 import ./plan { Edition, Listing, Name, Plan, Store }
 import ./plan_file
 import ./readings { Reading, Readings }
-import ./record { Booking }
 import ./rules { Approval, CurrentPages, PageList }
 import ./storefront { Storefronts }
 import ./timing
 import ./progress
 
-type ReviewState =
+// How far a listing's review has got.
+pub type ReviewState =
   | not_submitted
   | uploading
   | in_review
@@ -19,7 +19,7 @@ type ReviewState =
   | rejected(Text)
   | trouble(Text)
 
-table ReviewState.why_unapproved(self) -> Text {
+pub table ReviewState.why_unapproved(self) -> Text {
   :not_submitted    => "not submitted"
   :uploading        => "uploading"
   :in_review        => "in review"
@@ -284,7 +284,7 @@ fn Job.read_for_upload(self, folder: Path, index: Int) -> List<u8> {
   }) else fail pages.CutShort {}
 }
 
-fn state_of(review: storefront.Review?) -> ReviewState {
+pub fn state_of(review: storefront.Review?) -> ReviewState {
   // Only a store's approval counts as one, and it's for the pages that the store named.
   claim match review {
     some(:approved(reviewed)) => result == :approved(reviewed.pages)
@@ -299,49 +299,4 @@ fn state_of(review: storefront.Review?) -> ReviewState {
     :failed(why) => :trouble("the review failed: {why.reason}")
     :unclear(why) => :trouble(why.reason)
   }
-}
-
-// ## After the reviews
-
-// Any review but an approval of just the order's pages takes it back. A poll that fails doesn't,
-// and nor does one that finds no review once the store may have published.
-spec fn keeps_approval(booking: Booking) -> Bool {
-  after Storefronts.review(_, _, _) returned review {
-    (review is some(:approved(reviewed)) and reviewed.pages == booking.order.pages)
-      or (review is none and timing.may_have_published(booking) returned true)
-  }
-}
-
-// Polls the review that an order rests on. Returns what the store said, if it no longer approves.
-pub fn retraction_of(stores: Storefronts, booking: Booking) -> Text? {
-  claim before Storefronts.review(_, listing, page_list) {
-    listing == booking.order.listing and page_list == booking.order.pages
-  }
-
-  claim (result is none) == keeps_approval(booking)
-
-  if verdict_on(stores, booking) is :taken_back(why) { why } else { none }
-}
-
-pub type Verdict = still_approved | taken_back(Text) | no_answer
-
-pub fn verdict_on(stores: Storefronts, booking: Booking) -> Verdict {
-  claim if result is :still_approved { said_approved(booking.order.listing, booking.order.pages) }
-
-  claim (result is not :taken_back(_)) == keeps_approval(booking)
-
-  // A missing review never takes down an order that its store may have published.
-  claim if result is :taken_back(_) {
-    after Storefronts.review(_, _, _) returned none {
-      timing.may_have_published(booking) returned false
-    }
-  }
-
-  if not stores.can_call(booking) { return :no_answer }
-  review = stores.review(booking.order.listing, booking.order.pages) catch _ { return :no_answer }
-  if review is none and timing.may_have_published(booking) { return :no_answer }
-
-  state = state_of(review)
-  if state == :approved(booking.order.pages) { return :still_approved }
-  :taken_back(state.why_unapproved())
 }

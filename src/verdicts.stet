@@ -1,0 +1,51 @@
+// Polls the review that an order rests on, since its store may take the approval back.
+import ./plan { Plan }
+import ./record { Booking }
+import ./staging { said_approved }
+import ./storefront { Storefronts }
+import ./timing
+
+pub type Verdict = still_approved | taken_back(Text) | no_answer
+
+// Any review but an approval of just the order's pages takes it back. A poll that fails doesn't,
+// and nor does one that finds no review once the store may have published.
+spec fn keeps_approval(booking: Booking) -> Bool {
+  after Storefronts.review(_, _, _) returned review {
+    (review is some(:approved(reviewed)) and reviewed.pages == booking.order.pages)
+      or (review is none and timing.may_have_published(booking) returned true)
+  }
+}
+
+pub fn verdict_on(stores: Storefronts, booking: Booking) -> Verdict {
+  claim before Storefronts.review(_, listing, page_list) {
+    listing == booking.order.listing and page_list == booking.order.pages
+  }
+
+  claim if result is :still_approved { said_approved(booking.order.listing, booking.order.pages) }
+
+  claim (result is not :taken_back(_)) == keeps_approval(booking)
+
+  // A missing review never takes down an order that its store may have published.
+  claim if result is :taken_back(_) {
+    after Storefronts.review(_, _, _) returned none {
+      timing.may_have_published(booking) returned false
+    }
+  }
+
+  if not stores.can_call(booking) { return :no_answer }
+  review = stores.review(booking.order.listing, booking.order.pages) catch _ { return :no_answer }
+  if review is none and timing.may_have_published(booking) { return :no_answer }
+
+  state = staging.state_of(review)
+  if state == :approved(booking.order.pages) { return :still_approved }
+  :taken_back(state.why_unapproved())
+}
+
+// Polls now and then after each pause, until the store takes its approval back. Returns what the
+// store said, or none if it's canceled first.
+pub fn await_retraction(plan: Plan, deadline: Moment, poll: fn() -> Verdict) -> Text? {
+  loop {
+    if poll() is :taken_back(why) { return why }
+    if not timing.await_poll(plan, deadline) { return none }
+  }
+}
