@@ -61,7 +61,7 @@ fn see_through(release: Release, earlier: Record) -> Outcome {
   // An order is only lost on its store's word.
   claim before Ledger.lose(id, _) {
     any Storefronts.look_up(_, asked) returned answer {
-      asked.id == id and answer is :other_terms | :settled(:unconfirmed(_))
+      asked.id == id and answer is :other_terms | :settled(:absent | :unconfirmed(_))
     }
   }
 

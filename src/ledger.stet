@@ -95,7 +95,7 @@ pub fn Entries.give_up(edit self, found: Booking) {
   booking.has_other_terms = found.has_other_terms
   booking.standing = match found.standing {
     :pending | :scheduled => :unconfirmed("it wasn't confirmed in time")
-    :unconfirmed(_) | :withdrawn => found.standing
+    :unconfirmed(_) | :absent | :withdrawn => found.standing
   }
 
   changed.wake_all()
@@ -122,7 +122,10 @@ pub fn Entries.lose(edit self, id: Text, has_other_terms: Bool) {
 
   edit booking = @bookings.get(id) else panic("the order is in the ledger")
   if has_other_terms { booking.has_other_terms = true }
-  if booking.standing is :pending | :scheduled { booking.standing = record.absent }
+  if booking.standing is :pending | :scheduled {
+    booking.standing = if has_other_terms { :unconfirmed("other terms") } else { :absent }
+  }
+
   changed.wake_all()
 }
 
@@ -167,13 +170,17 @@ pub fn Entries.owed(self, id: Text) -> Booking? {
   // Short of a postponement, that's never one that counts.
   claim if result is some(booking) {
     @bookings.get(id) == some(booking)
-      and (@postponement is not none or booking.standing is :unconfirmed(_))
+      and (@postponement is not none or booking.standing is :unconfirmed(_) | :absent)
   }
 
   booking = try @bookings.get(id)
   if booking.standing is :withdrawn { return none }
   if @postponement is not none { return booking }
-  if booking.standing is :unconfirmed(_) and not @held_back.has(id) { booking } else { none }
+  if booking.standing is :unconfirmed(_) | :absent and not @held_back.has(id) {
+    booking
+  } else {
+    none
+  }
 }
 
 pub fn Entries.is_holding_back(self) -> Bool { not @held_back.is_empty() }

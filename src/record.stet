@@ -6,19 +6,54 @@ import ./rules { CurrentPages, Order, PageList }
 // What's known of an order. Unless it's withdrawn, the store may publish.
 pub type Standing =
   | unconfirmed(Text)  // It holds the reason.
+  | absent             // The store said that it lacks the order, which may still be on its way.
   | pending            // `amend` is sending it, and has neither counted it nor given it up.
   | scheduled
   | withdrawn
 
-// The store was asked, and doesn't have the order. It's still owed a withdrawal, since the order
-// may be on its way.
-pub const absent = Standing.unconfirmed("the store has no such schedule")
+const absent_reason = "the store has no such schedule"
+
+// Why the order is neither scheduled nor withdrawn, unless it's still being sent.
+pub table Standing.reason(self) -> Text? {
+  :unconfirmed(reason)                 => reason
+  :absent                              => absent_reason
+  :pending or :scheduled or :withdrawn => none
+}
 
 pub table Standing.describe(self) -> Text {
   :unconfirmed(reason) => "unconfirmed: {reason}"
+  :absent              => "unconfirmed: {absent_reason}"
   :pending             => "pending"
   :scheduled           => "scheduled"
   :withdrawn           => "withdrawn"
+}
+
+// A standing as record.json has it. The file has no case for `absent`.
+pub type SavedStanding = unconfirmed(Text) | pending | scheduled | withdrawn
+
+// This is part of the file's format, so it stays as it is if the message is reworded.
+const saved_absent = SavedStanding.unconfirmed("the store has no such schedule")
+
+pub Standing is StandIn {
+  fn stand_in(self) -> SavedStanding {
+    match self {
+      :unconfirmed(reason) => :unconfirmed(reason)
+      :absent => saved_absent
+      :pending => :pending
+      :scheduled => :scheduled
+      :withdrawn => :withdrawn
+    }
+  }
+
+  fn from_stand_in(take saved: SavedStanding) -> Standing? {
+    if saved == saved_absent { return :absent }
+    match saved {
+      :unconfirmed(reason) => :unconfirmed(reason)
+      :pending => :pending
+      :scheduled => :scheduled
+      :withdrawn => :withdrawn
+    }
+  }
 }
 
 // An order that has been sent, or is about to be.
@@ -313,8 +348,7 @@ pub fn Record.first_missed_cutoff(self, plan: Plan, now: Moment) -> read Booking
 // For all that's known, the store has this order and still approves it, and it's on the plan's
 // terms.
 spec fn may_count(plan: Plan, booking: Booking) -> Bool {
-  booking.standing != absent
-    and booking.standing is not :withdrawn
+  booking.standing is not :absent | :withdrawn
     and not booking.has_other_terms
     and booking.retraction is none
     and rules.is_agreed(plan, booking.order)
@@ -339,8 +373,7 @@ pub fn Record.could_split(self, plan: Plan, now: Moment) -> Bool {
   claim result == is_too_late_to_postpone(plan, @bookings, now)
 
   possible = @bookings.filter(booking => {
-    booking.standing != absent
-      and booking.standing is not :withdrawn
+    booking.standing is not :absent | :withdrawn
       and not booking.is_ruled_out()
       and rules.has_agreed_terms(plan, booking.order)
   })

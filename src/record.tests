@@ -28,3 +28,17 @@ test "a schedule for another moment, other pages, another url or a lost territor
   record.decide(plan, current)
   expect record.decision is :postpone(_) and record.owed().size == 3
 }
+
+test "each standing is saved in the form that record.json has always had, and read back" {
+  (standing, saved) = each(
+    (Standing.unconfirmed("down"), `{"unconfirmed":"down"}`),
+    (Standing.absent, `{"unconfirmed":"the store has no such schedule"}`),
+    (Standing.pending, `"pending"`),
+    (Standing.scheduled, `"scheduled"`),
+    (Standing.withdrawn, `"withdrawn"`),
+  )
+
+  record = record_with([standing])
+  text = json.encode(record)
+  expect text.contains("\"standing\":{saved}") and json.decode_saved<Record>(text) == record
+}

@@ -147,7 +147,7 @@ fn withdrawal_table(plan: Plan, record: Record) -> Text {
 
     cutoff = booking.cutoff_in(plan)
     var rows: List<List<Text>> = [["  id", booking.id], ["  cutoff", utc(cutoff)]]
-    if booking.standing is :unconfirmed(reason) { rows.push(["  reason", reason]) }
+    if booking.standing.reason() is some(reason) { rows.push(["  reason", reason]) }
     text.add("{order.listing} {risk}\n{unicode.format_table(rows, [])}")
   }
 

@@ -232,7 +232,7 @@ pub fn Storefronts.look_up(self, booking: Booking, plan: Plan) -> Answer {
   claim (result is :settled(:scheduled)) == @was_confirmed(booking.order)
 
   // No reply rules out an order that the store may have published, unless it gives other terms.
-  claim if result is :settled(:unconfirmed(_)) {
+  claim if result is :settled(:absent | :unconfirmed(_)) {
     web.Client.send never called or timing.may_have_published(booking) returned false
   }
 
@@ -242,7 +242,7 @@ pub fn Storefronts.look_up(self, booking: Booking, plan: Plan) -> Answer {
     return :no_answer("the store no longer has it, and may have published it")
   }
 
-  :settled(record.absent)
+  :settled(:absent)
 }
 
 fn confirmation(terms: Terms, response: web.Response) -> Answer {

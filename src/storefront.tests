@@ -127,7 +127,7 @@ test "a schedule that's only accepted, or isn't there, isn't confirmed" {
   terms = json.encode(one_store().terms(booking().order))
   expect schedule_given(202, terms) is :no_answer(_)
   expect look_up_given(202, terms) is :no_answer(_)
-  expect look_up_given(404, terms) is :settled(:unconfirmed(_))
+  expect look_up_given(404, terms) == :settled(:absent)
 }
 
 test "a withdrawal is confirmed only by a 200 or a 204" {
