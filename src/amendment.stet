@@ -2,26 +2,23 @@
 import semaphore
 import tasks
 import uuid
+import ./evidence { store_confirmed }
 import ./journal
 import ./ledger { Ledger }
+import ./outcome { Outcome }
 import ./plan { Edition, Listing, Plan, Store }
 import ./plan_file
+import ./progress
 import ./readings { Readings }
 import ./record { Booking, Record }
-import ./release { Outcome, Refused, Release }
+import ./release { Refused, Release }
 import ./report
+import ./requests
 import ./rules { Approval, PageList }
 import ./staging { Board, Job }
 import ./storefront { Storefronts }
 import ./timing
 import ./verdicts { Verdict }
-import ./progress
-
-// During this call, the store said that it has the order with this id, on that order's terms.
-spec fn store_confirmed(id: Text) -> Bool {
-  (any Storefronts.schedule(_, sent) returned :settled(:scheduled) { sent.id == id })
-    or any Storefronts.look_up(_, asked) returned :settled(:scheduled) { asked.id == id }
-}
 
 spec fn is_among(bookings: [Booking], id: Text) -> Bool {
   any booking in bookings { booking.id == id }
@@ -506,9 +503,7 @@ fn place(release: Release, booking: Booking, deadline: Moment) {
 // if it was confirmed by the deadline.
 fn send(release: Release, booking: Booking, deadline: Moment) -> Booking {
   (found, retraction) = tasks.race(
-    () => release.insist(booking, "schedule", deadline, () => {
-      release.stores.schedule(booking, release.plan, deadline)
-    }),
+    () => requests.schedule(release, booking, deadline, send_by: deadline),
     () => {
       // The store has only just approved, so the first poll can wait.
       if not timing.await_poll(release.plan, deadline) { return none }
@@ -541,7 +536,7 @@ fn withdraw_when_owed(release: Release, id: Text) {
   // This comes first, so that a kill can't leave the order counting once it's gone. But a disk that
   // fails doesn't hold up the withdrawal.
   _ = save(release)
-  Ledger.note_withdrawal(id, release.take_back(booking).standing)
+  Ledger.note_withdrawal(id, requests.take_back(release, booking).standing)
   _ = save(release)
 }
 

@@ -12,15 +12,17 @@ import ./amendment
 import ./command_line { Command, Options }
 import ./journal
 import ./origin
+import ./outcome { Outcome }
 import ./pages
 import ./plan { Plan }
 import ./plan_file
 import ./progress
 import ./readings
-import ./release { Outcome, Refused, Release }
+import ./release { Refused, Release }
 import ./report
 import ./storefront
 import ./timing
+import ./withdrawal
 
 // Only these tell a store to publish, so their claims cover every order.
 claim never uses storefront.Storefronts.schedule except [release.Release.attempt, amendment.amend]
@@ -42,7 +44,7 @@ claim never uses files except [files.read, journal.lock, io.Folder.save]
 claim never uses journal.save except [
   release.Release.schedule,
   release.Release.resume,
-  release.Release.withdraw,
+  withdrawal.withdraw,
   amendment.amend,
 ]
 
@@ -83,7 +85,7 @@ fn work_alone(folder: Path, plan: Plan, work: Work) -> Ending {
     Ending.finished(match work {
       :run => release.run()
       :amend => amendment.amend(release)
-      :withdraw(is_forced) => release.withdraw(is_forced)
+      :withdraw(is_forced) => withdrawal.withdraw(release, is_forced)
     }) catch e {
       :refused(e)
     }

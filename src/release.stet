@@ -1,29 +1,27 @@
 // Takes a release from its reviews to a decision, and sees that decision through.
 import tasks
 import uuid
+import ./evidence {
+  forgets_nothing, has_pages_as_read, heeds_polls, is_same_order, store_has, store_withdrew,
+}
 import ./journal { Journal }
 import ./origin
-import ./plan { Listing, Plan }
+import ./outcome { Outcome, carry_out, unscheduled, was_carried_out }
+import ./plan { Plan }
 import ./plan_file
+import ./progress
 import ./readings { Readings }
-import ./record { Booking, Record, Shortfall }
+import ./record { Booking, Record }
 import ./report { utc }
+import ./requests
 import ./rules { CurrentPages, Order }
 import ./staging { Board }
-import ./storefront { Answer, Storefronts }
+import ./storefront { Storefronts }
 import ./timing
 import ./verdicts { Verdict }
-import ./progress
 
 // One release's surroundings. `state` has its record.
 pub data Release { folder: Path, state: read Journal, plan: Plan, stores: Storefronts }
-
-pub data Outcome {
-  record: Record,
-  reviews: Map<Listing, Text> = Map(),
-  shortfalls: List<(Listing, Shortfall)> = [],  // What `amend` has left out of date.
-  is_saved: Bool = true,  // If not, the next run has to work the outcome out again.
-}
 
 // The command stopped without deciding anything. Any orders that are out may still stand.
 pub data Refused { message: Text }
@@ -31,16 +29,6 @@ pub data Refused { message: Text }
 // A cutoff has passed, with orders out and nothing decided. The machine may have slept, or an edit
 // may have corrected that cutoff.
 data Overtaken { record: Record }
-
-// During this call, the store confirmed that it has withdrawn the order with this id.
-spec fn store_withdrew(id: Text) -> Bool {
-  any Storefronts.withdraw(_, asked) returned :settled(:withdrawn) { asked.id == id }
-}
-
-// Asked during this call, the store said that it has the order with this id.
-spec fn store_has(id: Text) -> Bool {
-  any Storefronts.look_up(_, asked) returned :settled(:scheduled) { asked.id == id }
-}
 
 spec fn counts_only_confirmed(bookings: [Booking]) -> Bool {
   every booking in bookings {
@@ -50,61 +38,12 @@ spec fn counts_only_confirmed(bookings: [Booking]) -> Bool {
   }
 }
 
-spec fn is_same_order(earlier: Booking, later: Booking) -> Bool {
-  later.id == earlier.id
-    and later.order == earlier.order
-    and later.url == earlier.url
-    and later.retraction == earlier.retraction
-}
-
-// `later` has the same orders, revives no approval, and takes no order as newly withdrawn without
-// the store's word.
-spec fn forgets_nothing(earlier: [Booking], later: [Booking]) -> Bool {
-  later.size == earlier.size and every index, booking in earlier {
-    later.get(index) is some(kept)
-      and kept.id == booking.id
-      and kept.order == booking.order
-      and (booking.retraction is none or kept.retraction is not none)
-      and if kept.standing is :withdrawn {
-        booking.standing is :withdrawn or store_withdrew(booking.id)
-      }
-  }
-}
-
 // An order counts as scheduled only if a store has said that it is.
 spec fn invents_no_schedule(earlier: [Booking], later: [Booking]) -> Bool {
   later.size == earlier.size and every index, booking in later {
     if booking.standing is :scheduled {
       earlier[index].standing is :scheduled or store_has(booking.id)
     }
-  }
-}
-
-// Each order whose approval a poll found to be taken back during this call is marked as that.
-spec fn heeds_polls(bookings: [Booking]) -> Bool {
-  every verdicts.verdict_on(_, asked) returned verdict {
-    verdict is not :taken_back(_)
-      or any booking in bookings { booking.id == asked.id and booking.retraction is not none }
-  }
-}
-
-spec fn same_schedule(earlier: [Booking], later: [Booking]) -> Bool {
-  later.size == earlier.size and every index, booking in earlier {
-    later[index].order == booking.order
-      and later[index].url == booking.url
-      and later[index].retraction == booking.retraction
-      and (later[index].standing is :scheduled) == (booking.standing is :scheduled)
-  }
-}
-
-// All that's scheduled has the pages that a reading found during this call.
-spec fn has_pages_as_read(bookings: [Booking]) -> Bool {
-  any readings.current_pages() returned current { record.has_pages(current, bookings) }
-}
-
-spec fn was_carried_out(outcome: Outcome) -> Bool {
-  any Release.carry_out(_, _) returned done {
-    done.record == outcome.record and done.is_saved == outcome.is_saved
   }
 }
 
@@ -153,52 +92,6 @@ pub fn Release.run(self) -> Outcome {
   @attempt()
 }
 
-// Postpones a release by hand, or tries its unconfirmed withdrawals again.
-pub fn Release.withdraw(self, is_forced: Bool) -> Outcome {
-  // It takes --force to start on a release that can no longer be withdrawn whole.
-  claim before Release.carry_out(_, _) {
-    is_forced or any journal.load(_) returned some(earlier) {
-      earlier.decision is :postpone(_)
-        or Record.first_missed_cutoff(earlier, @plan, _) returned none
-    }
-  }
-
-  // No store is asked until the record says that the release is postponed.
-  claim before Release.carry_out(_, _) {
-    (any journal.load(_) returned some(earlier) { earlier.decision is :postpone(_) })
-      or any journal.save(_, saved) returned _ { saved.decision is :postpone(_) }
-  }
-
-  claim if succeeds { result.record.decision is :postpone(_) }
-  claim if succeeds { result.record.bookings.is_empty() or was_carried_out(result) }
-
-  claim before journal.save(_, saved) {
-    any journal.load(_) returned some(earlier) { forgets_nothing(earlier.bookings, saved.bookings) }
-  }
-
-  claim if succeeds {
-    after journal.load(_) returned some(earlier) {
-      forgets_nothing(earlier.bookings, result.record.bookings)
-    }
-  }
-
-  earlier = @load() else return @unscheduled("nothing was ever scheduled")
-  if earlier.decision is :postpone(_) { return @carry_out(earlier) }
-
-  if earlier.first_missed_cutoff(@plan, Clock.now()) is some(booking) and not is_forced {
-    cutoff = booking.cutoff_in(@plan)
-    fail Refused {
-      message: "the cutoff for {booking.order.listing} was {utc(cutoff)}, so the others "
-        + "would be withdrawn without it. To do that anyway, add --force",
-    }
-  }
-
-  // Unless this is saved, the next run would report a release that's no longer there.
-  postponed = Record { ..earlier, decision: :postpone("it was withdrawn by hand") }
-  journal.save(@state, postponed) catch e { fail Refused { message: "nothing was withdrawn: {e}" } }
-  @carry_out(postponed)
-}
-
 // No store is told to publish until the approvals are enough. So most postponements have nothing to
 // withdraw, and a crash during the long wait for reviews leaves nothing scheduled.
 fn Release.attempt(self) -> Outcome {
@@ -232,18 +125,18 @@ fn Release.attempt(self) -> Outcome {
   }
 
   if Clock.now() >= @plan.reviews_close() {
-    return @unscheduled("the reviews closed at {utc(@plan.reviews_close())}")
+    return unscheduled(self, "the reviews closed at {utc(@plan.reviews_close())}")
   }
 
   staged = staging.stage(@folder, @plan, @stores)
   orders = rules.approved_orders(@plan, staged.pages(), staged.approvals())
   missing = rules.missing_languages(@plan, orders)
   outcome = if @reason_to_stop() is some(reason) {
-    @unscheduled(reason)
+    unscheduled(self, reason)
   } else if missing.is_empty() {
     @schedule(orders, staged.pages())
   } else {
-    @unscheduled("no store approved {missing.join(", ")} in time")
+    unscheduled(self, "no store approved {missing.join(", ")} in time")
   }
 
   reviews = Map.of(@plan.listings(), listing => (listing, staged.describe(listing)))
@@ -263,10 +156,6 @@ pub fn Release.reason_to_stop(self) -> Text? {
   }
 
   if tasks.is_canceled() { "the run was interrupted" } else { none }
-}
-
-fn Release.unscheduled(self, reason: Text) -> Outcome {
-  Outcome { record: Record { chapter: @plan.chapter, decision: :postpone(reason) } }
 }
 
 fn Release.schedule(self, orders: [Order], current: CurrentPages) -> Outcome {
@@ -301,7 +190,7 @@ fn Release.send_and_decide(self, opened: Record, current: CurrentPages) -> Outco
   proved require every booking in opened.bookings { booking.standing is :unconfirmed(_) }
 
   // It counts only the orders that a store has confirmed.
-  claim before Release.carry_out(_, decided) { counts_only_confirmed(decided.bookings) }
+  claim before carry_out(_, decided) { counts_only_confirmed(decided.bookings) }
   claim before journal.save(_, saved) { forgets_nothing(opened.bookings, saved.bookings) }
   claim if succeeds { forgets_nothing(opened.bookings, result.record.bookings) }
   claim if succeeds {
@@ -316,7 +205,7 @@ fn Release.send_and_decide(self, opened: Record, current: CurrentPages) -> Outco
   claim before timing.until(_, deadline, _) { deadline == @plan.decide_by() }
 
   // It goes ahead only if release.json still gave the plan after the stores' last answer.
-  claim before Release.carry_out(_, decided) {
+  claim before carry_out(_, decided) {
     if decided.decision is :go {
       plan_file.was_found(@plan)
         and after Storefronts.schedule(_, _) returned _ {
@@ -327,7 +216,7 @@ fn Release.send_and_decide(self, opened: Record, current: CurrentPages) -> Outco
 
   // Once an order is out, it decides only before every cutoff. Otherwise it hands over all it
   // knows.
-  claim before Release.carry_out(_, decided) {
+  claim before carry_out(_, decided) {
     if Storefronts.schedule called { last Release.is_past_a_cutoff(self, decided) returned false }
   }
 
@@ -338,21 +227,14 @@ fn Release.send_and_decide(self, opened: Record, current: CurrentPages) -> Outco
   }
 
   decide_by = @plan.decide_by()
-  placed = @gather(opened, decide_by, 0s, booking => @place(booking, decide_by))
+  placed = @gather(opened, decide_by, 0s, booking => requests.schedule(self, booking, decide_by))
   answered = Record { ..opened, bookings: placed else opened.bookings }
 
   var decided = copy answered
   decided.decide(@plan, current)
   if @reason_to_stop() is some(reason) { decided.decision = :postpone(reason) }
   if placed is not none and @is_past_a_cutoff(decided) { fail Overtaken { record: answered } }
-  @carry_out(decided)
-}
-
-fn Release.place(self, booking: Booking, deadline: Moment) -> Booking {
-  claim is_same_order(booking, result)
-  claim if result.standing is :withdrawn { store_withdrew(booking.id) }
-
-  @insist(booking, "schedule", deadline, () => @stores.schedule(booking, @plan))
+  carry_out(self, decided)
 }
 
 fn Release.resume(self, earlier: Record) -> Outcome {
@@ -368,7 +250,7 @@ fn Release.resume(self, earlier: Record) -> Outcome {
 
   match earlier.decision {
     :undecided => @recover(earlier)
-    :postpone(_) => @carry_out(earlier)
+    :postpone(_) => carry_out(self, earlier)
     :go | :incomplete(_) => {
       if earlier.moved_stores(@plan).first() is some(store) {
         fail Refused {
@@ -398,7 +280,7 @@ fn Release.resume(self, earlier: Record) -> Outcome {
         }
       }
 
-      @carry_out(record.going_on(@plan, earlier.bookings))
+      carry_out(self, record.going_on(@plan, earlier.bookings))
     }
   }
 }
@@ -410,9 +292,7 @@ fn Release.recover(self, earlier: Record) -> Outcome {
     record.is_whole(@plan, result.record.bookings) and has_pages_as_read(result.record.bookings)
   }
 
-  claim before Release.carry_out(_, decided) {
-    invents_no_schedule(earlier.bookings, decided.bookings)
-  }
+  claim before carry_out(_, decided) { invents_no_schedule(earlier.bookings, decided.bookings) }
 
   claim before journal.save(_, saved) { forgets_nothing(earlier.bookings, saved.bookings) }
   claim if succeeds { forgets_nothing(earlier.bookings, result.record.bookings) }
@@ -420,13 +300,13 @@ fn Release.recover(self, earlier: Record) -> Outcome {
   claim if succeeds { was_carried_out(result) }
 
   // It decides only if release.json still gave the plan after the stores' last answer.
-  claim before Release.carry_out(_, _) {
+  claim before carry_out(_, _) {
     plan_file.was_found(@plan)
       and after Storefronts.look_up(_, _) returned _ { Release.reason_to_stop(self) returned none }
   }
 
   // Like `withdraw` without --force, it never breaks up what may be a whole release.
-  claim before Release.carry_out(_, decided) {
+  claim before carry_out(_, decided) {
     if decided.decision is :postpone(_) { Release.could_split_now(self, decided) returned false }
   }
 
@@ -447,7 +327,7 @@ fn Release.recover(self, earlier: Record) -> Outcome {
     }
   }
 
-  @carry_out(decided)
+  carry_out(self, decided)
 }
 
 data Survey { record: Record, current: CurrentPages }
@@ -503,7 +383,7 @@ fn Release.ask_again(
 
   deadline = timing.recovery_deadline(@plan, earlier)
   @gather(earlier, deadline, storefront.call_timeout, booking => {
-    if is_wanted(booking) { @look_up(booking, deadline) } else { booking }
+    if is_wanted(booking) { requests.look_up(self, booking, deadline) } else { booking }
   }) else copy earlier.bookings
 }
 
@@ -515,14 +395,6 @@ fn may_still_count(plan: Plan, booking: Booking) -> Bool {
     and rules.has_agreed_terms(plan, booking.order)
     and readings.await_first(language)
     and readings.pages_of(language) == some(booking.order.pages)
-}
-
-fn Release.look_up(self, booking: Booking, deadline: Moment) -> Booking {
-  claim is_same_order(booking, result)
-  claim if result.standing is :withdrawn { store_withdrew(booking.id) }
-  claim if result.standing is :scheduled { store_has(booking.id) }
-
-  @insist(booking, "schedule", deadline, () => @stores.look_up(booking, @plan))
 }
 
 // An edit to release.json that this run has seen may have corrected an order's cutoff.
@@ -659,95 +531,6 @@ fn Awaited.was_polled(self, id: Text) -> Bool { @polled.has(id) }
 
 fn Awaited.retractions(self) -> Map<Text, Text> { @taken_back }
 
-// Saves the decision, and withdraws each booking that isn't part of it. A disk that fails doesn't
-// hold up the withdrawals.
-fn Release.carry_out(self, decided: Record) -> Outcome {
-  claim result.record.decision == decided.decision
-  claim forgets_nothing(decided.bookings, result.record.bookings)
-  claim before journal.save(_, saved) { forgets_nothing(decided.bookings, saved.bookings) }
-
-  claim result.is_saved == last Release.try_to_save(_, result.record) returned true
-
-  // A release that goes ahead has just the stores that it was decided with.
-  claim if decided.decision.is_going_on() {
-    same_schedule(decided.bookings, result.record.bookings)
-  }
-
-  // Each store that's owed a withdrawal is asked, and no other.
-  claim before Storefronts.withdraw(_, booking) { not decided.decision.keeps(booking) }
-  claim every booking in decided.bookings {
-    if decided.decision.owes_withdrawal(booking) {
-      any Storefronts.withdraw(_, asked) returned _ { asked == booking }
-    }
-  }
-
-  progress.log(report.headline(@plan, decided).trim_end())
-  is_saved = @try_to_save(decided)
-  if decided.unconfirmed_withdrawals().is_empty() { return Outcome { record: decided, is_saved } }
-
-  bookings = tasks.map(decided.bookings, booking => {
-    if decided.decision.owes_withdrawal(booking) { @take_back(booking) } else { booking }
-  })
-
-  finished = Record { ..decided, bookings }
-  Outcome { record: finished, is_saved: @try_to_save(finished) }
-}
-
-pub fn Release.take_back(self, booking: Booking) -> Booking {
-  claim is_same_order(booking, result)
-  claim result.standing is not :scheduled
-  claim if result.standing is :withdrawn { store_withdrew(booking.id) }
-  claim any Storefronts.withdraw(_, asked) returned _ { asked == booking }
-  claim before Release.insist(_, _, _, deadline, _) { deadline == booking.cutoff }
-
-  // A signal ends the retries, but the store is still asked once.
-  @insist(booking, "withdrawal", booking.cutoff, () => {
-    tasks.uncanceled(1m, () => @stores.withdraw(booking))
-  })
-}
-
-// Asks at least once, and then again until the store answers or the deadline passes. Returns the
-// booking with its new standing.
-pub fn Release.insist(
-  self,
-  booking: Booking,
-  subject: Str,
-  deadline: Moment,
-  ask: fn() -> Answer,
-) -> Booking {
-  claim is_same_order(booking, result)
-
-  listing = booking.order.listing
-  loop {
-    match ask() {
-      :settled(standing) => {
-        progress.log("{listing}: {standing.describe()}")
-        return Booking { ..booking, standing }
-      }
-      :other_terms => return @disown(booking)
-      :no_answer(reason) => {
-        // This is logged at once, since by the final report it may be too late to call the store.
-        progress.log("{listing}: the {subject} isn't confirmed: {reason}")
-        if not timing.wait_to_retry(@plan, deadline) {
-          return Booking { ..booking, standing: :unconfirmed(reason) }
-        }
-      }
-    }
-  }
-}
-
-// The store may have an earlier moment, so this withdrawal doesn't wait for the decision.
-fn Release.disown(self, booking: Booking) -> Booking {
-  // It never counts toward a release, and only the store's own word makes it withdrawn.
-  claim result.standing is not :scheduled and result.has_other_terms
-  claim (result.standing is :withdrawn) == store_withdrew(booking.id)
-
-  progress.log("{booking.order.listing}: the store scheduled other terms than it was given")
-  is_withdrawn = @stores.withdraw(booking) is :settled(:withdrawn)
-  standing: record.Standing = if is_withdrawn { :withdrawn } else { :unconfirmed("other terms") }
-  Booking { ..booking, standing, has_other_terms: true }
-}
-
 // Tries that withdrawal again at each poll, for as long as other stores hold up the decision.
 fn Release.keep_disowning(self, booking: Booking, deadline: Moment) -> Booking {
   claim is_same_order(booking, result)
@@ -760,7 +543,7 @@ fn Release.keep_disowning(self, booking: Booking, deadline: Moment) -> Booking {
   while latest.standing is not :withdrawn {
     _ = all_came.wait_until(timing.pause(@plan, deadline), () => Answers.are_all_in())
     if Answers.are_all_in() or tasks.is_canceled() { break }
-    latest = @disown(booking)
+    latest = requests.disown(self, booking)
   }
 
   latest

@@ -1,0 +1,55 @@
+// The terms that several modules' claims use for what a command has heard, read and kept.
+import ./readings
+import ./record { Booking }
+import ./storefront { Storefronts }
+import ./verdicts
+
+// During this call, the store confirmed that it has withdrawn the order with this id.
+pub spec fn store_withdrew(id: Text) -> Bool {
+  any Storefronts.withdraw(_, asked) returned :settled(:withdrawn) { asked.id == id }
+}
+
+// Asked during this call, the store said that it has the order with this id.
+pub spec fn store_has(id: Text) -> Bool {
+  any Storefronts.look_up(_, asked) returned :settled(:scheduled) { asked.id == id }
+}
+
+// During this call, the store said that it has the order with this id, on that order's terms.
+pub spec fn store_confirmed(id: Text) -> Bool {
+  (any Storefronts.schedule(_, sent) returned :settled(:scheduled) { sent.id == id })
+    or any Storefronts.look_up(_, asked) returned :settled(:scheduled) { asked.id == id }
+}
+
+pub spec fn is_same_order(earlier: Booking, later: Booking) -> Bool {
+  later.id == earlier.id
+    and later.order == earlier.order
+    and later.url == earlier.url
+    and later.retraction == earlier.retraction
+}
+
+// `later` has the same orders, revives no approval, and takes no order as newly withdrawn without
+// the store's word.
+pub spec fn forgets_nothing(earlier: [Booking], later: [Booking]) -> Bool {
+  later.size == earlier.size and every index, booking in earlier {
+    later.get(index) is some(kept)
+      and kept.id == booking.id
+      and kept.order == booking.order
+      and (booking.retraction is none or kept.retraction is not none)
+      and if kept.standing is :withdrawn {
+        booking.standing is :withdrawn or store_withdrew(booking.id)
+      }
+  }
+}
+
+// Each order whose approval a poll found to be taken back during this call is marked as that.
+pub spec fn heeds_polls(bookings: [Booking]) -> Bool {
+  every verdicts.verdict_on(_, asked) returned verdict {
+    verdict is not :taken_back(_)
+      or any booking in bookings { booking.id == asked.id and booking.retraction is not none }
+  }
+}
+
+// All that's scheduled has the pages that a reading found during this call.
+pub spec fn has_pages_as_read(bookings: [Booking]) -> Bool {
+  any readings.current_pages() returned current { record.has_pages(current, bookings) }
+}
