@@ -20,12 +20,14 @@ import ./progress
 import ./readings
 import ./release { Refused, Release }
 import ./report
+import ./run/attempt
+import ./run/run
 import ./storefront
 import ./timing
 import ./withdrawal
 
 // Only these tell a store to publish, so their claims cover every order.
-claim never uses storefront.Storefronts.schedule except [release.Release.attempt, amendment.amend]
+claim never uses storefront.Storefronts.schedule except [attempt.attempt, amendment.amend]
 
 // No call that a decision waits for is made without a deadline.
 claim before storefront.Storefronts.schedule(_, _, _) inside timing.until { true }
@@ -42,8 +44,8 @@ claim never uses files except [files.read, journal.lock, journal.save]
 claim never uses files except [files.read, journal.lock, io.Folder.save]
 
 claim never uses journal.save except [
-  release.Release.schedule,
-  release.Release.resume,
+  attempt.schedule,
+  run.resume,
   withdrawal.withdraw,
   amendment.amend,
 ]
@@ -83,7 +85,7 @@ fn work_alone(folder: Path, plan: Plan, work: Work) -> Ending {
   (ending, _) = sockets.until_signal([:int, :term, :hup], grace_period, () => {
     release = Release { folder, state, plan, stores }
     Ending.finished(match work {
-      :run => release.run()
+      :run => run.run(release)
       :amend => amendment.amend(release)
       :withdraw(is_forced) => withdrawal.withdraw(release, is_forced)
     }) catch e {

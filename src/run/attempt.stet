@@ -1,0 +1,175 @@
+// One attempt at a release, from its reviews to its decision.
+import uuid
+import ../evidence { forgets_nothing, heeds_polls }
+import ../journal
+import ../outcome { Outcome, carry_out, unscheduled, was_carried_out }
+import ../plan_file
+import ../record { Booking, Record }
+import ../release { Refused, Release }
+import ../report { utc }
+import ../requests
+import ../rules { CurrentPages, Order }
+import ../staging
+import ../storefront { Storefronts }
+import ../timing
+import ./gathering { gather }
+import ./recovery
+
+// A cutoff has passed, with orders out and nothing decided. The machine may have slept, or an edit
+// may have corrected that cutoff.
+data Overtaken { record: Record }
+
+spec fn counts_only_confirmed(bookings: [Booking]) -> Bool {
+  every booking in bookings {
+    if booking.standing is :scheduled {
+      any Storefronts.schedule(_, sent) returned :settled(:scheduled) { sent.id == booking.id }
+    }
+  }
+}
+
+// No store is told to publish until the approvals are enough. So most postponements have nothing to
+// withdraw, and a crash during the long wait for reviews leaves nothing scheduled.
+pub fn attempt(release: Release) -> Outcome {
+  // An order is for its store's own time and territories.
+  claim before Storefronts.schedule(_, booking) { rules.is_agreed(release.plan, booking.order) }
+  claim before Storefronts.schedule(_, booking) {
+    rules.is_safely_timed(release.plan, booking.order)
+  }
+
+  // That's the plan that release.json has to give before each try at sending it.
+  claim before Storefronts.schedule(_, _, plan) { plan == release.plan }
+
+  // It's for the pages as they were last read, and its own store approved exactly those.
+  claim before Storefronts.schedule(_, booking) {
+    any staging.stage(_, _, _) returned staged {
+      rules.is_approved(staged.pages(), staged.approvals(), booking.order)
+    }
+  }
+
+  // None is sent unless every required language has such an approval.
+  claim before Storefronts.schedule(_, _) {
+    any staging.stage(_, _, _) returned staged {
+      rules.has_every_required_language(
+        release.plan,
+        rules.approved_orders(release.plan, staged.pages(), staged.approvals()),
+      )
+    }
+  }
+
+  // It's on disk before it's sent.
+  claim before Storefronts.schedule(_, booking) {
+    any journal.save(_, saved) returned _ { saved.bookings.has(booking) }
+  }
+
+  if Clock.now() >= release.plan.reviews_close() {
+    return unscheduled(release, "the reviews closed at {utc(release.plan.reviews_close())}")
+  }
+
+  staged = staging.stage(release.folder, release.plan, release.stores)
+  orders = rules.approved_orders(release.plan, staged.pages(), staged.approvals())
+  missing = rules.missing_languages(release.plan, orders)
+  outcome = if release.reason_to_stop() is some(reason) {
+    unscheduled(release, reason)
+  } else if missing.is_empty() {
+    schedule(release, orders, staged.pages())
+  } else {
+    unscheduled(release, "no store approved {missing.join(", ")} in time")
+  }
+
+  reviews = Map.of(release.plan.listings(), listing => (listing, staged.describe(listing)))
+  Outcome { ..outcome, reviews }
+}
+
+fn schedule(release: Release, orders: [Order], current: CurrentPages) -> Outcome {
+  // It goes ahead only as a whole.
+  claim if succeeds and result.record.decision is :go {
+    record.is_whole(release.plan, result.record.bookings)
+  }
+
+  claim before journal.save(_, saved) {
+    any record.open(_, _, _) returned opened { forgets_nothing(opened.bookings, saved.bookings) }
+  }
+
+  claim if succeeds {
+    after record.open(_, _, _) returned opened {
+      forgets_nothing(opened.bookings, result.record.bookings)
+    }
+  }
+
+  claim if succeeds { heeds_polls(result.record.bookings) }
+
+  // Every decision is carried out, so what's claimed of that holds for the outcome.
+  claim if succeeds { was_carried_out(result) }
+
+  // The record comes first, so that a crash can't leave a schedule that nobody knows of.
+  opened = record.open(release.plan, orders, "{uuid.v4(Random.bytes(16))}")
+  journal.save(release.state, opened) catch e {
+    fail Refused { message: "nothing was scheduled: {e}" }
+  }
+
+  send_and_decide(release, opened, current) catch Overtaken(late) {
+    recovery.recover(release, late.record)
+  }
+}
+
+fn send_and_decide(release: Release, opened: Record, current: CurrentPages) -> Outcome {
+  proved require every booking in opened.bookings { booking.standing is :unconfirmed(_) }
+
+  // It counts only the orders that a store has confirmed.
+  claim before carry_out(_, decided) { counts_only_confirmed(decided.bookings) }
+  claim before journal.save(_, saved) { forgets_nothing(opened.bookings, saved.bookings) }
+  claim if succeeds { forgets_nothing(opened.bookings, result.record.bookings) }
+  claim if succeeds {
+    heeds_polls(result.record.bookings) and was_carried_out(result)
+  }
+
+  claim if succeeds and result.record.decision is :go {
+    record.is_whole(release.plan, result.record.bookings)
+  }
+
+  // The stores have until the decision is due, and no longer.
+  claim before timing.until(_, deadline, _) { deadline == release.plan.decide_by() }
+
+  // It goes ahead only if release.json still gave the plan after the stores' last answer.
+  claim before carry_out(_, decided) {
+    if decided.decision is :go {
+      plan_file.was_found(release.plan)
+        and after Storefronts.schedule(_, _) returned _ {
+          Release.reason_to_stop(release) returned none
+        }
+    }
+  }
+
+  // Once an order is out, it decides only before every cutoff. Otherwise it hands over all it
+  // knows.
+  claim before carry_out(_, decided) {
+    if Storefronts.schedule called {
+      last recovery.is_past_a_cutoff(release, decided) returned false
+    }
+  }
+
+  claim if fails Overtaken(late) {
+    counts_only_confirmed(late.record.bookings)
+      and forgets_nothing(opened.bookings, late.record.bookings)
+      and heeds_polls(late.record.bookings)
+  }
+
+  decide_by = release.plan.decide_by()
+  placed = gather(
+    release,
+    opened,
+    decide_by,
+    0s,
+    booking => requests.schedule(release, booking, decide_by),
+  )
+  answered = Record { ..opened, bookings: placed else opened.bookings }
+
+  var decided = copy answered
+  decided.decide(release.plan, current)
+  if release.reason_to_stop() is some(reason) { decided.decision = :postpone(reason) }
+  if placed is not none and recovery.is_past_a_cutoff(release, decided) {
+    fail Overtaken { record: answered }
+  }
+
+  carry_out(release, decided)
+}
