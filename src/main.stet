@@ -8,7 +8,7 @@ import io
 import semaphore
 import sockets
 import system
-import ./amendment
+import ./amend/amendment
 import ./command_line { Command, Options }
 import ./journal
 import ./origin

@@ -1,7 +1,7 @@
 // The orders of a release that's being amended, as all of the amendment's tasks see them.
 import tasks
-import ./plan { Listing, Plan }
-import ./record { Booking, Record, Standing }
+import ../plan { Listing, Plan }
+import ../record { Booking, Record, Standing }
 
 // What the ledger holds.
 pub type Entries {

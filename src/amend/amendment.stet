@@ -2,23 +2,24 @@
 import semaphore
 import tasks
 import uuid
-import ./evidence { store_confirmed }
-import ./journal
+import ../evidence { store_confirmed }
+import ../journal
+import ../outcome { Outcome }
+import ../plan { Edition, Listing, Plan, Store }
+import ../plan_file
+import ../progress
+import ../readings { Readings }
+import ../record { Booking, Record }
+import ../release { Refused, Release }
+import ../report
+import ../requests
+import ../rules { Approval, PageList }
+import ../staging { Board, Job }
+import ../storefront { Storefronts }
+import ../timing
+import ../verdicts { Verdict }
 import ./ledger { Ledger }
-import ./outcome { Outcome }
-import ./plan { Edition, Listing, Plan, Store }
-import ./plan_file
-import ./progress
-import ./readings { Readings }
-import ./record { Booking, Record }
-import ./release { Refused, Release }
-import ./report
-import ./requests
-import ./rules { Approval, PageList }
-import ./staging { Board, Job }
-import ./storefront { Storefronts }
-import ./timing
-import ./verdicts { Verdict }
+import ./saving { SaveTurns, Saves, save, save_if_holding_back }
 
 spec fn is_among(bookings: [Booking], id: Text) -> Bool {
   any booking in bookings { booking.id == id }
@@ -42,7 +43,9 @@ pub fn amend(release: Release) -> Outcome {
   with Ledger = ledger.open(earlier),
       Board = staging.begin(release.plan),
       Readings = readings.logged() {
-    with Saves = Tally {}, SaveTurns = semaphore.Semaphore.new(1) { see_through(release, earlier) }
+    with Saves = saving.new_tally(), SaveTurns = semaphore.Semaphore.new(1) {
+      see_through(release, earlier)
+    }
   }
 }
 
@@ -92,7 +95,7 @@ fn see_through(release: Release, earlier: Record) -> Outcome {
     () => {
       checked = check(release, earlier)
       submitted = postpone_or_update(release, earlier, checked.replacements, attempt_id)
-      save_replacements(release)
+      save_if_holding_back(release)
       Ledger.close()
       (checked.unchecked_ids, submitted)
     },
@@ -230,7 +233,7 @@ fn settle(release: Release, replacements: [Booking], edition: Edition) {
     }
   }
 
-  save_replacements(release)
+  save_if_holding_back(release)
 }
 
 // Returns whether the store said that it has the order.
@@ -335,7 +338,7 @@ fn update_all(
       ),
       () => {
         while timing.await_poll(plan, next_closing(plan, updates)) and readings.poll_folder(plan) {
-          save_replacements(release)
+          save_if_holding_back(release)
         }
       },
       () => readings.serve(release.folder, plan.editions),
@@ -538,52 +541,4 @@ fn withdraw_when_owed(release: Release, id: Text) {
   _ = save(release)
   Ledger.note_withdrawal(id, requests.take_back(release, booking).standing)
   _ = save(release)
-}
-
-// ## Saving
-
-// How many saves have been asked for, how many of those the last one covered, and how it went.
-type Tally { asked: Int = 0, covered: Int = 0, is_saved: Bool = false }
-
-shared port Saves = Tally { ask, start_unless_covered, finish, went_well }
-shared port SaveTurns = semaphore.Semaphore
-
-fn Tally.ask(edit self) -> Int {
-  @asked += 1
-  @asked
-}
-
-fn Tally.start_unless_covered(edit self, ticket: Int) -> Bool {
-  if ticket <= @covered { return false }
-  @covered = @asked
-  true
-}
-
-fn Tally.finish(edit self, is_saved: Bool) { @is_saved = is_saved }
-
-fn Tally.went_well(self) -> Bool { @is_saved }
-
-// Returns whether all that's in the ledger so far is now on disk. One save serves all the tasks
-// that were waiting when it began, or a large plan would spend its margin on saves.
-fn save(release: Release) -> Bool {
-  ticket = Saves.ask()
-  tasks.uncanceled(forever, () => {
-    semaphore.with_permit(SaveTurns, () => {
-      if Saves.start_unless_covered(ticket) {
-        latest = Ledger.to_record(release.plan)
-        is_saved = release.try_to_save(latest)
-        if is_saved { Ledger.note_saved(latest) }
-        Saves.finish(is_saved)
-      }
-
-      Saves.went_well()
-    }) catch _ {
-      false
-    }
-  })
-}
-
-// Saves the record if an old order's withdrawal is waiting for that, as after a save that failed.
-fn save_replacements(release: Release) {
-  if Ledger.is_holding_back() { _ = save(release) }
 }
