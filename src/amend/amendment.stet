@@ -19,11 +19,8 @@ import ../storefront { Storefronts }
 import ../timing
 import ../verdicts { Verdict }
 import ./ledger { Ledger }
+import ./leftovers { Leftovers }
 import ./saving { SaveTurns, Saves, save, save_if_holding_back }
-
-spec fn is_among(bookings: [Booking], id: Text) -> Bool {
-  any booking in bookings { booking.id == id }
-}
 
 pub fn amend(release: Release) -> Outcome {
   // A refusal has changed nothing.
@@ -94,7 +91,8 @@ fn see_through(release: Release, earlier: Record) -> Outcome {
   ((unchecked_ids, submitted), _) = tasks.all(
     () => {
       checked = check(release, earlier)
-      submitted = postpone_or_update(release, earlier, checked.replacements, attempt_id)
+      left = leftovers.sort_out(release.plan, earlier, checked.held_ids)
+      submitted = postpone_or_update(release, earlier, left, attempt_id)
       save_if_holding_back(release)
       Ledger.close()
       (checked.unchecked_ids, submitted)
@@ -109,10 +107,10 @@ fn see_through(release: Release, earlier: Record) -> Outcome {
 fn postpone_or_update(
   release: Release,
   earlier: Record,
-  replacements: [Booking],
+  left: Leftovers,
   attempt_id: Str,
 ) -> List<Listing> {
-  claim before Ledger.confirm(id) { is_among(replacements, id) or store_confirmed(id) }
+  claim before Ledger.confirm(id) { left.may_count(id) or store_confirmed(id) }
 
   stop = release.reason_to_stop()
   if stop is none and reason_to_postpone(release) is some(reason) {
@@ -121,14 +119,10 @@ fn postpone_or_update(
     return []
   }
 
-  // Until now, an order that a killed amend left unanswered could keep it from postponing.
-  for booking in earlier.bookings {
-    if booking.standing is :pending and not replacements.has(booking) { Ledger.give_up(booking) }
-  }
-
-  reason = stop else return update_all(release, earlier, replacements, attempt_id)
+  left.give_up_unwanted()
+  reason = stop else return update_all(release, earlier, left, attempt_id)
   progress.log("nothing is updated: {reason}")
-  _ = tasks.map(release.plan.editions, edition => settle(release, replacements, edition))
+  _ = tasks.map(release.plan.editions, edition => left.settle_contested(release, edition))
   []
 }
 
@@ -164,14 +158,14 @@ fn load_amendable(release: Release) -> Record {
 // ## The check
 
 data Checked {
-  unchecked_ids: Set<Text>,     // The store didn't vouch for these, so each is lost or not checked.
-  replacements: List<Booking>,  // A killed amend left these at their stores, beside an old order.
+  held_ids: Set<Text>,       // The store said that it has these orders.
+  unchecked_ids: Set<Text>,  // It didn't vouch for these and their reviews, so each may be lost.
 }
 
 // Asks once about each order that's scheduled or pending, and its review. It reads no page.
 fn check(release: Release, earlier: Record) -> Checked {
-  claim before Ledger.confirm(id) { store_confirmed(id) }
-  claim every booking in result.replacements { store_confirmed(booking.id) }
+  claim Ledger.confirm never called
+  claim every id in result.held_ids { store_confirmed(id) }
 
   plan = release.plan
   stores = release.stores.without_retries()
@@ -180,60 +174,24 @@ fn check(release: Release, earlier: Record) -> Checked {
     plan_file.until_changed(() => tasks.map(asked, booking => ask_about(release, stores, booking)))
   }) else []
 
-  var unchecked_ids = Set.of(asked.map(booking => booking.id)), replacements = List<Booking>()
+  var held_ids = Set<Text>(), unchecked_ids = Set.of(asked.map(booking => booking.id))
   for finding in findings {
-    booking = finding.booking
-    if finding.is_held and finding.is_approved { _ = unchecked_ids.swap_remove(booking.id) }
-    if not finding.is_leftover() or not rules.has_agreed_terms(plan, booking.order) { continue }
-
-    // Only with an old order to fall back on does it matter what the pages now are.
-    if Ledger.counting(booking.order.listing) is none {
-      Ledger.confirm(booking.id)
-    } else {
-      replacements.push(booking)
-    }
+    if finding.is_held { held_ids.add(finding.id) }
+    if finding.is_held and finding.is_approved { _ = unchecked_ids.swap_remove(finding.id) }
   }
 
-  Checked { unchecked_ids, replacements }
+  Checked { held_ids, unchecked_ids }
 }
 
 // What a store has vouched for. Neither is true of a call that got no answer.
-data Finding { booking: Booking, is_held: Bool, is_approved: Bool }
-
-fn Finding.is_leftover(self) -> Bool { @is_held and @booking.standing is :pending }
+data Finding { id: Text, is_held: Bool, is_approved: Bool }
 
 fn ask_about(release: Release, stores: Storefronts, booking: Booking) -> Finding {
-  claim if result.is_held { store_confirmed(result.booking.id) }
+  claim if result.is_held { store_confirmed(result.id) }
 
   (is_held, is_approved) =
     tasks.all(() => check_order(release, stores, booking), () => check_review(stores, booking))
-  Finding { booking, is_held, is_approved }
-}
-
-// Has each of this language's replacements count, unless the old order is up to date again.
-fn settle(release: Release, replacements: [Booking], edition: Edition) {
-  claim before Ledger.confirm(id) { is_among(replacements, id) }
-
-  plan = release.plan
-  own = replacements.filter(booking => booking.order.listing.language == edition.language)
-  if own.is_empty() { return }
-
-  // This reading has to outlast a signal, so it's kept apart from those that the update shares.
-  time_left = record.check_by(plan, own, Clock.now()) - Clock.now()
-  current = with Readings = readings.unlogged() {
-    tasks.uncanceled(time_left, () => readings.read_once(release.folder, [edition]))
-    readings.pages_of(edition.language)
-  }
-
-  for booking in own {
-    if is_up_to_date(plan, booking.order.listing, current) {
-      Ledger.give_up(booking)
-    } else {
-      Ledger.confirm(booking.id)
-    }
-  }
-
-  save_if_holding_back(release)
+  Finding { id: booking.id, is_held, is_approved }
 }
 
 // Returns whether the store said that it has the order.
@@ -271,14 +229,8 @@ fn poll_review(stores: Storefronts, booking: Booking) -> Verdict {
     asked.rests_on(booking.order.listing, booking.order.pages)
   }
 
-  held = counting_on(booking.order.listing, booking.order.pages)
+  held = ledger.counting_on(booking.order.listing, booking.order.pages)
   verdicts.verdict_on(stores, held else booking)
-}
-
-// Returns the order that counts for this listing, if it rests on the review of these pages.
-fn counting_on(listing: Listing, page_list: PageList) -> Booking? {
-  held = try Ledger.counting(listing)
-  if held.rests_on(listing, page_list) { held } else { none }
 }
 
 fn retract(booking: Booking, why: Text) {
@@ -323,19 +275,16 @@ fn Update.review_closes(self, plan: Plan) -> Moment { @confirm_by(plan) - plan.m
 fn update_all(
   release: Release,
   earlier: Record,
-  replacements: [Booking],
+  left: Leftovers,
   attempt_id: Str,
 ) -> List<Listing> {
-  claim before Ledger.confirm(id) { is_among(replacements, id) or store_confirmed(id) }
+  claim before Ledger.confirm(id) { left.may_count(id) or store_confirmed(id) }
 
   plan = release.plan
   updates = possible_updates(plan, earlier, attempt_id)
   by_language = plan_file.until_changed(() => {
     tasks.race(
-      () => tasks.map(
-        plan.editions,
-        edition => update_language(release, replacements, updates, edition),
-      ),
+      () => tasks.map(plan.editions, edition => update_language(release, left, updates, edition)),
       () => {
         while timing.await_poll(plan, next_closing(plan, updates)) and readings.poll_folder(plan) {
           save_if_holding_back(release)
@@ -351,14 +300,14 @@ fn update_all(
 // Starts as soon as this language's own pages are read. Returns the listings that were due.
 fn update_language(
   release: Release,
-  replacements: [Booking],
+  left: Leftovers,
   updates: [Update],
   edition: Edition,
 ) -> List<Listing> {
   claim before Update.perform(update, given) { given.plan == release.plan and updates.has(update) }
-  claim before Ledger.confirm(id) { is_among(replacements, id) or store_confirmed(id) }
+  claim before Ledger.confirm(id) { left.may_count(id) or store_confirmed(id) }
 
-  settle(release, replacements, edition)
+  left.settle_contested(release, edition)
   if not readings.await_first(edition.language) { return [] }
 
   due = updates.filter(
@@ -387,15 +336,11 @@ fn possible_updates(plan: Plan, earlier: Record, attempt_id: Str) -> List<Update
 }
 
 fn Update.is_due(self, plan: Plan) -> Bool {
-  if is_up_to_date(plan, @listing(), readings.pages_of(@edition.language)) { return false }
+  if ledger.is_up_to_date(plan, @listing(), readings.pages_of(@edition.language)) { return false }
   if Clock.now() < @review_closes(plan) { return true }
 
   progress.log("{@listing()}: its review closed at {report.utc(@review_closes(plan))}")
   false
-}
-
-fn is_up_to_date(plan: Plan, listing: Listing, current: PageList?) -> Bool {
-  Ledger.counting(listing) is some(held) and held.shortfall(plan, current) is none
 }
 
 // When the next of these updates' reviews closes, or release_at if they all have.
@@ -452,7 +397,7 @@ fn Update.perform(self, release: Release) {
 fn Update.await_approval(self, release: Release) -> Approval? {
   while not tasks.is_canceled() {
     current = readings.pages_of(@edition.language)
-    if is_up_to_date(release.plan, @listing(), current) { break }
+    if ledger.is_up_to_date(release.plan, @listing(), current) { break }
 
     // The pages are read last, so that an edit can't hide behind an older approval.
     if current is some(page_list)
@@ -477,7 +422,7 @@ fn Update.is_approved(self, release: Release, page_list: PageList) -> Bool {
   claim if result { staging.said_approved(@listing(), page_list) }
 
   // If only the license has grown, the old order stands or falls with this same review.
-  if counting_on(@listing(), page_list) is some(held) {
+  if ledger.counting_on(@listing(), page_list) is some(held) {
     verdict = verdicts.verdict_on(release.stores, held)
     :taken_back(why) = verdict else return verdict is :still_approved
     retract(held, why)

@@ -2,6 +2,7 @@
 import tasks
 import ../plan { Listing, Plan }
 import ../record { Booking, Record, Standing }
+import ../rules { PageList }
 
 // What the ledger holds.
 pub type Entries {
@@ -227,4 +228,16 @@ pub fn Entries.to_record(self, plan: Plan) -> Record {
   var latest = record.going_on(plan, bookings)
   if @postponement is some(reason) { latest.decision = :postpone(reason) }
   latest
+}
+
+// ## Questions about the order that counts
+
+// Returns the order that counts for this listing, if it rests on the review of these pages.
+pub fn counting_on(listing: Listing, page_list: PageList) -> Booking? {
+  held = try Ledger.counting(listing)
+  if held.rests_on(listing, page_list) { held } else { none }
+}
+
+pub fn is_up_to_date(plan: Plan, listing: Listing, current: PageList?) -> Bool {
+  Ledger.counting(listing) is some(held) and held.shortfall(plan, current) is none
 }
