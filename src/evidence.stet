@@ -22,7 +22,7 @@ pub spec fn store_confirmed(id: Text) -> Bool {
 
 pub spec fn is_same_order(earlier: Booking, later: Booking) -> Bool {
   later.id == earlier.id
-    and later.order == earlier.order
+    and later.terms == earlier.terms
     and later.url == earlier.url
     and later.retraction == earlier.retraction
 }
@@ -33,7 +33,7 @@ pub spec fn forgets_nothing(earlier: [Booking], later: [Booking]) -> Bool {
   later.size == earlier.size and every index, booking in earlier {
     later.get(index) is some(kept)
       and kept.id == booking.id
-      and kept.order == booking.order
+      and kept.terms == booking.terms
       and (booking.retraction is none or kept.retraction is not none)
       and if kept.standing is :withdrawn {
         booking.standing is :withdrawn or store_withdrew(booking.id)

@@ -30,7 +30,7 @@ pub spec fn was_carried_out(outcome: Outcome) -> Bool {
 
 spec fn same_schedule(earlier: [Booking], later: [Booking]) -> Bool {
   later.size == earlier.size and every index, booking in earlier {
-    later[index].order == booking.order
+    later[index].terms == booking.terms
       and later[index].url == booking.url
       and later[index].retraction == booking.retraction
       and (later[index].standing is :scheduled) == (booking.standing is :scheduled)

@@ -1,7 +1,7 @@
 // What the stores have been told in one attempt at a release, and what was decided.
 import json { Json }
 import ./plan { Listing, Name, Plan, Store }
-import ./rules { CurrentPages, Order, PageList }
+import ./rules { CurrentPages, PageList, Terms }
 
 // What's known of an order. Unless it's withdrawn, the store may publish.
 pub type Standing =
@@ -59,7 +59,7 @@ pub Standing is StandIn {
 // An order that has been sent, or is about to be.
 pub data Booking {
   id: Text,
-  order: Order,
+  terms: Terms,
   url: Text,       // Only the store at this address can confirm a withdrawal.
   cutoff: Moment,  // As it was when the order was sent. It may since have been corrected.
   standing: Standing = :unconfirmed("the store hasn't answered"),
@@ -67,16 +67,18 @@ pub data Booking {
   retraction: Text? = none,  // What the store said of its review, if it took its approval back.
 }
 
+pub Booking is Json { terms as "order" }
+
 // Whatever the store says from now on, this order doesn't count toward a release.
 pub fn Booking.is_ruled_out(self) -> Bool { @has_other_terms or @retraction is not none }
 
 // Whether the review of these pages for this listing is the one that the order relies on.
 pub fn Booking.rests_on(self, listing: Listing, pages: PageList) -> Bool {
-  @order.listing == listing and @order.pages == pages
+  @terms.listing == listing and @terms.pages == pages
 }
 
 pub fn Booking.is_at(self, store: Store) -> Bool {
-  store.name == @order.listing.store and store.url.text() == @url
+  store.name == @terms.listing.store and store.url.text() == @url
 }
 
 pub fn Booking.is_at_any(self, stores: [Store]) -> Bool { stores.any(store => @is_at(store)) }
@@ -84,7 +86,7 @@ pub fn Booking.is_at_any(self, stores: [Store]) -> Bool { stores.any(store => @i
 // It's too late by the record, or by the notice that the order's store now asks for.
 pub spec fn is_past_cutoff(plan: Plan, booking: Booking, now: Moment) -> Bool {
   now > booking.cutoff or any store in plan.stores {
-    booking.is_at(store) and now > booking.order.publish_at - store.cutoff.duration
+    booking.is_at(store) and now > booking.terms.publish_at - store.cutoff.duration
   }
 }
 
@@ -95,7 +97,7 @@ pub fn Booking.cutoff_in(self, plan: Plan) -> Moment {
   var earliest = @cutoff
   for store in plan.stores {
     if @is_at(store) {
-      earliest = min(earliest, @order.publish_at - store.cutoff.duration)
+      earliest = min(earliest, @terms.publish_at - store.cutoff.duration)
     }
   }
 
@@ -103,7 +105,7 @@ pub fn Booking.cutoff_in(self, plan: Plan) -> Moment {
 }
 
 // How long before its own time the order had to be withdrawn, when it was sent.
-pub fn Booking.notice(self) -> Duration { @order.publish_at - @cutoff }
+pub fn Booking.notice(self) -> Duration { @terms.publish_at - @cutoff }
 
 pub type Decision =
   | undecided
@@ -119,49 +121,49 @@ pub data Record { chapter: Name, decision: Decision = :undecided, bookings: List
 pub Record is Json { is_saved = true }
 
 // A store takes a withdrawn id as final, so each attempt needs an `attempt_id` of its own.
-pub fn open(plan: Plan, orders: [Order], attempt_id: Str) -> Record {
-  claim result.bookings.size == orders.size
-  claim every index, order in orders { result.bookings[index].order == order }
+pub fn open(plan: Plan, all_terms: [Terms], attempt_id: Str) -> Record {
+  claim result.bookings.size == all_terms.size
+  claim every index, terms in all_terms { result.bookings[index].terms == terms }
   claim every booking in result.bookings { booking.standing is :unconfirmed(_) }
   claim every booking in result.bookings {
     any store in plan.stores {
-      store.name == booking.order.listing.store
+      store.name == booking.terms.listing.store
         and booking.cutoff == plan.time_of(store) - store.cutoff.duration
     }
   }
 
-  Record { chapter: plan.chapter, bookings: orders.map(order => book(plan, order, attempt_id)) }
+  Record { chapter: plan.chapter, bookings: all_terms.map(terms => book(plan, terms, attempt_id)) }
 }
 
-fn book(plan: Plan, order: Order, attempt_id: Str) -> Booking {
-  store = plan.stores.first_where(store => store.name == order.listing.store)
+fn book(plan: Plan, terms: Terms, attempt_id: Str) -> Booking {
+  store = plan.stores.first_where(store => store.name == terms.listing.store)
     else panic("an order's store is in the plan")
-  id = id_for(order.listing, attempt_id)
-  Booking { id, order, url: "{store.url}", cutoff: plan.cutoff_of(store) }
+  id = id_for(terms.listing, attempt_id)
+  Booking { id, terms, url: "{store.url}", cutoff: plan.cutoff_of(store) }
 }
 
 pub fn id_for(listing: Listing, attempt_id: Str) -> Text {
   "{attempt_id}-{listing.store}.{listing.language}"
 }
 
-fn Record.scheduled_orders(self) -> List<Order> {
-  @bookings.filter(booking => booking.standing is :scheduled).map(booking => booking.order)
+fn Record.scheduled_terms(self) -> List<Terms> {
+  @bookings.filter(booking => booking.standing is :scheduled).map(booking => booking.terms)
 }
 
 pub fn Record.has_scheduled(self, language: Name) -> Bool {
-  @scheduled_orders().any(order => order.listing.language == language)
+  @scheduled_terms().any(terms => terms.listing.language == language)
 }
 
 spec fn has_store_for(bookings: [Booking], language: Name) -> Bool {
   any booking in bookings {
-    booking.standing is :scheduled and booking.order.listing.language == language
+    booking.standing is :scheduled and booking.terms.listing.language == language
   }
 }
 
 // The order went to the address that the plan gives for its store.
 spec fn went_to_its_store(plan: Plan, booking: Booking) -> Bool {
   any store in plan.stores {
-    store.name == booking.order.listing.store and store.url.text() == booking.url
+    store.name == booking.terms.listing.store and store.url.text() == booking.url
   }
 }
 
@@ -173,7 +175,7 @@ pub spec fn is_whole(plan: Plan, bookings: [Booking]) -> Bool {
   })
     and every booking in bookings {
       if booking.standing is :scheduled {
-        rules.is_agreed(plan, booking.order)
+        rules.is_agreed(plan, booking.terms)
           and went_to_its_store(plan, booking)
           and booking.retraction is none
       }
@@ -183,7 +185,7 @@ pub spec fn is_whole(plan: Plan, bookings: [Booking]) -> Bool {
 pub spec fn has_pages(current: CurrentPages, bookings: [Booking]) -> Bool {
   every booking in bookings {
     if booking.standing is :scheduled {
-      current.get(booking.order.listing.language) == some(booking.order.pages)
+      current.get(booking.terms.listing.language) == some(booking.terms.pages)
     }
   }
 }
@@ -203,14 +205,14 @@ pub fn Record.decide(edit self, plan: Plan, current: CurrentPages) {
   claim @bookings.size == old @bookings.size
   claim every index, earlier in old @bookings {
     @bookings[index].id == earlier.id
-      and @bookings[index].order == earlier.order
+      and @bookings[index].terms == earlier.terms
       and @bookings[index].retraction == earlier.retraction
       and (@bookings[index].standing is :withdrawn) == (earlier.standing is :withdrawn)
       and (@bookings[index].standing is :scheduled)
         == (earlier.standing is :scheduled
           and earlier.retraction is none
           and went_to_its_store(plan, earlier)
-          and rules.still_holds(plan, current, earlier.order))
+          and rules.still_holds(plan, current, earlier.terms))
   }
 
   for edit booking in @bookings {
@@ -218,21 +220,21 @@ pub fn Record.decide(edit self, plan: Plan, current: CurrentPages) {
     if booking.retraction is not none {
       booking.standing = :unconfirmed("the approval was taken back")
     } else if not booking.is_at_any(plan.stores)
-        or not rules.still_holds(plan, current, booking.order) {
+        or not rules.still_holds(plan, current, booking.terms) {
       booking.standing = :unconfirmed("the plan or the pages have changed")
     }
   }
 
-  missing = rules.missing_languages(plan, @scheduled_orders())
+  missing = rules.missing_languages(plan, @scheduled_terms())
   @decision = if missing.is_empty() { :go } else { :postpone(@why_missing(missing)) }
 }
 
 fn Record.why_missing(self, languages: [Name]) -> Text {
   lost = @bookings
     .filter(
-      booking => booking.retraction is not none and languages.has(booking.order.listing.language)
+      booking => booking.retraction is not none and languages.has(booking.terms.listing.language)
     )
-    .map(booking => booking.order.listing.text())
+    .map(booking => booking.terms.listing.text())
   if lost.is_empty() {
     return "no store confirmed the schedule for {languages.join(", ")}"
   }
@@ -250,20 +252,20 @@ pub fn Record.fits(self, plan: Plan, current: CurrentPages) -> Bool {
   claim if result {
     has_pages(current, @bookings) and every booking in @bookings {
       if booking.standing is :scheduled {
-        rules.is_agreed(plan, booking.order)
+        rules.is_agreed(plan, booking.terms)
           and went_to_its_store(plan, booking)
           and booking.retraction is none
       }
     }
   }
 
-  orders = @scheduled_orders()
-  orders.all(order => rules.still_holds(plan, current, order))
+  all_terms = @scheduled_terms()
+  all_terms.all(terms => rules.still_holds(plan, current, terms))
     and @bookings.all(booking => {
       booking.standing is not :scheduled
         or (booking.retraction is none and booking.is_at_any(plan.stores))
     })
-    and rules.missing_languages(plan, orders)
+    and rules.missing_languages(plan, all_terms)
       .all(language => @decision is :incomplete(lacking) and lacking.has(language))
 }
 
@@ -272,7 +274,7 @@ pub fn Record.moved_stores(self, plan: Plan) -> List<Name> {
   plan.stores
     .filter(store => @bookings.any(booking => {
       booking.standing is :scheduled
-        and booking.order.listing.store == store.name
+        and booking.terms.listing.store == store.name
         and not booking.is_at(store)
     }))
     .map(store => store.name)
@@ -286,7 +288,7 @@ pub fn going_on(plan: Plan, take bookings: List<Booking>) -> Record {
   }
 
   var latest = Record { chapter: plan.chapter, bookings }
-  missing = rules.missing_languages(plan, latest.scheduled_orders())
+  missing = rules.missing_languages(plan, latest.scheduled_terms())
   latest.decision = if missing.is_empty() { :go } else { :incomplete(missing) }
   latest
 }
@@ -351,7 +353,7 @@ spec fn may_count(plan: Plan, booking: Booking) -> Bool {
   booking.standing is not :absent | :withdrawn
     and not booking.has_other_terms
     and booking.retraction is none
-    and rules.is_agreed(plan, booking.order)
+    and rules.is_agreed(plan, booking.terms)
 }
 
 // The stores may have a whole release, and it's too late to withdraw a part of it.
@@ -362,7 +364,7 @@ pub spec fn is_too_late_to_postpone(plan: Plan, bookings: [Booking], now: Moment
     and every edition in plan.editions {
       if edition.required {
         any booking in bookings {
-          may_count(plan, booking) and booking.order.listing.language == edition.language
+          may_count(plan, booking) and booking.terms.listing.language == edition.language
         }
       }
     }
@@ -375,11 +377,11 @@ pub fn Record.could_split(self, plan: Plan, now: Moment) -> Bool {
   possible = @bookings.filter(booking => {
     booking.standing is not :absent | :withdrawn
       and not booking.is_ruled_out()
-      and rules.has_agreed_terms(plan, booking.order)
+      and rules.fits_plan(plan, booking.terms)
   })
 
   possible.any(booking => now > booking.cutoff_in(plan))
-    and rules.missing_languages(plan, possible.map(booking => booking.order)).is_empty()
+    and rules.missing_languages(plan, possible.map(booking => booking.terms)).is_empty()
 }
 
 // ## Amending
@@ -390,39 +392,39 @@ pub fn Record.obstacle_to_amending(self, plan: Plan) -> Text? {
     == (not @is_for_another_moment(plan)
       and (every booking in @bookings {
         if booking.standing is :scheduled {
-          rules.is_agreed(plan, booking.order) and any store in plan.stores { booking.is_at(store) }
+          rules.is_agreed(plan, booking.terms) and any store in plan.stores { booking.is_at(store) }
         }
       })
       and every edition in plan.editions {
         if edition.required {
-          any booking in @bookings { booking.order.listing.language == edition.language }
+          any booking in @bookings { booking.terms.listing.language == edition.language }
         }
       })
 
   // With no slots, it only lets a release through if it has an order for release_at.
   claim if result is none and every store in plan.stores { store.slot is none } {
-    @bookings.is_empty() or any booking in @bookings { booking.order.publish_at == plan.release_at }
+    @bookings.is_empty() or any booking in @bookings { booking.terms.publish_at == plan.release_at }
   }
 
   if @is_for_another_moment(plan) { return "release_at has changed" }
 
   for booking in @bookings {
-    order = booking.order
+    terms = booking.terms
     if booking.standing is not :scheduled { continue }
     if not booking.is_at_any(plan.stores) {
-      return "{order.listing} is scheduled, and that store is gone or has another url"
+      return "{terms.listing} is scheduled, and that store is gone or has another url"
     }
 
-    if not rules.is_for_stores_time(plan, order) {
-      return "{order.listing} is scheduled for what's no longer that store's time"
+    if not rules.is_for_stores_time(plan, terms) {
+      return "{terms.listing} is scheduled for what's no longer that store's time"
     }
 
-    if not rules.has_agreed_terms(plan, order) {
-      return "{order.listing} is scheduled outside its license"
+    if not rules.fits_plan(plan, terms) {
+      return "{terms.listing} is scheduled outside its license"
     }
   }
 
-  unordered = rules.missing_languages(plan, @bookings.map(booking => booking.order))
+  unordered = rules.missing_languages(plan, @bookings.map(booking => booking.terms))
   if unordered.is_empty() { return none }
   "no store ever had an order for {unordered.join(", ")}"
 }
@@ -432,14 +434,14 @@ pub fn Record.obstacle_to_amending(self, plan: Plan) -> Text? {
 fn Record.is_for_another_moment(self, plan: Plan) -> Bool {
   // It's never said of a release with an order that still fits.
   claim every booking in @bookings {
-    if rules.is_agreed(plan, booking.order) { not result }
+    if rules.is_agreed(plan, booking.terms) { not result }
   }
 
-  orders = @bookings.map(booking => booking.order)
+  all_terms = @bookings.map(booking => booking.terms)
   slotted = plan.stores.filter(store => store.slot is not none)
-  orders.any(order => slotted.all(store => store.name != order.listing.store))
-    and orders.all(order => {
-      order.publish_at != plan.release_at and not rules.is_for_stores_time(plan, order)
+  all_terms.any(terms => slotted.all(store => store.name != terms.listing.store))
+    and all_terms.all(terms => {
+      terms.publish_at != plan.release_at and not rules.is_for_stores_time(plan, terms)
     })
 }
 
@@ -448,15 +450,15 @@ fn Record.is_for_another_moment(self, plan: Plan) -> Bool {
 pub fn Record.cutoff_for(self, plan: Plan, store: Store, language: Name) -> Moment {
   claim result <= plan.time_of(store) - store.cutoff.duration
   claim every booking in @bookings {
-    if booking.order.listing.language == language and booking.is_at(store) {
+    if booking.terms.listing.language == language and booking.is_at(store) {
       result <= plan.time_of(store) - booking.notice()
-        and if booking.order.publish_at == plan.time_of(store) { result <= booking.cutoff }
+        and if booking.terms.publish_at == plan.time_of(store) { result <= booking.cutoff }
     }
   }
 
   var earliest = plan.cutoff_of(store)
   for booking in @bookings {
-    if booking.order.listing.language == language and booking.is_at(store) {
+    if booking.terms.listing.language == language and booking.is_at(store) {
       earliest = min(earliest, plan.time_of(store) - booking.notice())
     }
   }
@@ -483,10 +485,10 @@ pub fn Record.shortfalls(
   claim if result.is_empty() {
     every listing in plan.listings() {
       any booking in @bookings {
-        booking.order.listing == listing
+        booking.terms.listing == listing
           and booking.standing is :scheduled
-          and current.get(listing.language) == some(booking.order.pages)
-          and rules.names_whole_license(plan, booking.order)
+          and current.get(listing.language) == some(booking.terms.pages)
+          and rules.names_whole_license(plan, booking.terms)
           and not unchecked_ids.has(booking.id)
       }
     }
@@ -504,7 +506,7 @@ fn Record.shortfall_of(
   current: CurrentPages,
   unchecked_ids: Set<Text>,
 ) -> Shortfall? {
-  booking = @bookings.first_where(held => @decision.keeps(held) and held.order.listing == listing)
+  booking = @bookings.first_where(held => @decision.keeps(held) and held.terms.listing == listing)
     else return :not_scheduled
   if booking.shortfall(plan, current.get(listing.language)) is some(shortfall) { return shortfall }
   if unchecked_ids.has(booking.id) { :not_checked } else { none }
@@ -512,8 +514,8 @@ fn Record.shortfall_of(
 
 // Returns none if the order has its language's current pages and its store's whole license.
 pub fn Booking.shortfall(self, plan: Plan, current: PageList?) -> Shortfall? {
-  if current != some(@order.pages) { return :old_pages }
-  if rules.has_whole_license(plan, @order) { none } else { :fewer_territories }
+  if current != some(@terms.pages) { return :old_pages }
+  if rules.has_whole_license(plan, @terms) { none } else { :fewer_territories }
 }
 
 // When the check of these orders is due, if it starts at `now`. That's in time to postpone before

@@ -90,8 +90,8 @@ fn territory_table(plan: Plan, record: Record) -> Text {
 
 fn releases_in(territory: Name, bookings: [Booking]) -> List<(Listing, Moment)> {
   bookings
-    .filter(booking => booking.order.territories.has(territory))
-    .map(booking => (booking.order.listing, booking.order.publish_at))
+    .filter(booking => booking.terms.territories.has(territory))
+    .map(booking => (booking.terms.listing, booking.terms.publish_at))
 }
 
 fn with_delay(listing: Listing, delay: Duration) -> Text {
@@ -101,7 +101,7 @@ fn with_delay(listing: Listing, delay: Duration) -> Text {
 fn listing_table(plan: Plan, record: Record, reviews: Map<Listing, Text>) -> Text {
   var states = Map<Listing, Text>()
   for listing in plan.listings() { states[listing] = reviews.get(listing) else "not scheduled" }
-  for listing, bookings in record.bookings.group_by(booking => booking.order.listing) {
+  for listing, bookings in record.bookings.group_by(booking => booking.terms.listing) {
     states[listing] = if bookings.any(booking => record.decision.keeps(booking)) {
       "scheduled"
     } else if bookings.all(booking => booking.standing is :withdrawn) {
@@ -119,7 +119,7 @@ fn listing_table(plan: Plan, record: Record, reviews: Map<Listing, Text>) -> Tex
 fn retraction_table(record: Record) -> Text {
   var rows = List<List<Text>>()
   for booking in record.bookings {
-    if booking.retraction is some(why) { rows.push([booking.order.listing.text(), why]) }
+    if booking.retraction is some(why) { rows.push([booking.terms.listing.text(), why]) }
   }
 
   if rows.is_empty() { "" } else { "APPROVALS TAKEN BACK\n{unicode.format_table(rows, [])}" }
@@ -138,17 +138,17 @@ fn withdrawal_table(plan: Plan, record: Record) -> Text {
 
   var text = "UNCONFIRMED WITHDRAWALS\n"
   for booking in bookings {
-    order = booking.order
+    terms = booking.terms
     risk = if booking.has_other_terms {
       "may publish on terms that it wasn't given"
     } else {
-      "may publish in {order.territories.join(" ")} at {utc(order.publish_at)}"
+      "may publish in {terms.territories.join(" ")} at {utc(terms.publish_at)}"
     }
 
     cutoff = booking.cutoff_in(plan)
     var rows: List<List<Text>> = [["  id", booking.id], ["  cutoff", utc(cutoff)]]
     if booking.standing.reason() is some(reason) { rows.push(["  reason", reason]) }
-    text.add("{order.listing} {risk}\n{unicode.format_table(rows, [])}")
+    text.add("{terms.listing} {risk}\n{unicode.format_table(rows, [])}")
   }
 
   text

@@ -60,7 +60,7 @@ pub fn disown(release: Release, booking: Booking) -> Booking {
   claim result.standing is not :scheduled and result.has_other_terms
   claim (result.standing is :withdrawn) == store_withdrew(booking.id)
 
-  progress.log("{booking.order.listing}: the store scheduled other terms than it was given")
+  progress.log("{booking.terms.listing}: the store scheduled other terms than it was given")
   is_withdrawn = release.stores.withdraw(booking) is :settled(:withdrawn)
   standing: record.Standing = if is_withdrawn { :withdrawn } else { :unconfirmed("other terms") }
   Booking { ..booking, standing, has_other_terms: true }
@@ -76,7 +76,7 @@ fn insist(
 ) -> Booking {
   claim is_same_order(booking, result)
 
-  listing = booking.order.listing
+  listing = booking.terms.listing
   loop {
     match ask() {
       :settled(standing) => {

@@ -10,33 +10,33 @@ pub type CurrentPages = Map<Name, PageList>
 // A store's word that it has reviewed these pages and accepts them.
 pub data Approval { listing: Listing, pages: PageList }
 
-// An instruction to a store to publish.
-pub data Order { listing: Listing, pages: PageList, publish_at: Moment, territories: List<Name> }
+// What an order tells a store to publish, when and where.
+pub data Terms { listing: Listing, pages: PageList, publish_at: Moment, territories: List<Name> }
 
 // The order is for its own store's time, and names only territories in that store's license.
-pub spec fn is_agreed(plan: Plan, order: Order) -> Bool {
+pub spec fn is_agreed(plan: Plan, terms: Terms) -> Bool {
   any store in plan.stores {
-    store.name == order.listing.store
-      and order.publish_at == plan.time_of(store)
-      and store.licenses.get(order.listing.language) is some(licensed)
-      and every territory in order.territories { licensed.has(territory) }
+    store.name == terms.listing.store
+      and terms.publish_at == plan.time_of(store)
+      and store.licenses.get(terms.listing.language) is some(licensed)
+      and every territory in terms.territories { licensed.has(territory) }
   }
 }
 
 // However its time was worked out, the order isn't early, and is on any slot that its store has.
-pub spec fn is_safely_timed(plan: Plan, order: Order) -> Bool {
-  order.publish_at >= plan.release_at and any store in plan.stores {
-    store.name == order.listing.store and match store.slot {
-      none => order.publish_at == plan.release_at
-      some(slot) => if plan.has_days_to_spare() { is_on_slot(order.publish_at, slot) }
+pub spec fn is_safely_timed(plan: Plan, terms: Terms) -> Bool {
+  terms.publish_at >= plan.release_at and any store in plan.stores {
+    store.name == terms.listing.store and match store.slot {
+      none => terms.publish_at == plan.release_at
+      some(slot) => if plan.has_days_to_spare() { is_on_slot(terms.publish_at, slot) }
     }
   }
 }
 
 // The order is for the current pages, and its own store approved exactly those.
-pub spec fn is_approved(current: CurrentPages, approvals: [Approval], order: Order) -> Bool {
-  current.get(order.listing.language) == some(order.pages) and any approval in approvals {
-    approval.listing == order.listing and approval.pages == order.pages
+pub spec fn is_approved(current: CurrentPages, approvals: [Approval], terms: Terms) -> Bool {
+  current.get(terms.listing.language) == some(terms.pages) and any approval in approvals {
+    approval.listing == terms.listing and approval.pages == terms.pages
   }
 }
 
@@ -46,16 +46,16 @@ spec fn is_usable(store: Store, current: CurrentPages, approval: Approval) -> Bo
     and current.get(approval.listing.language) == some(approval.pages)
 }
 
-pub spec fn has_every_required_language(plan: Plan, orders: [Order]) -> Bool {
+pub spec fn has_every_required_language(plan: Plan, all_terms: [Terms]) -> Bool {
   every edition in plan.editions {
     if edition.required {
-      any order in orders { order.listing.language == edition.language }
+      any terms in all_terms { terms.listing.language == edition.language }
     }
   }
 }
 
 // Returns none unless the approval is of the current pages, by a store that's licensed for them.
-fn order_for(plan: Plan, current: CurrentPages, approval: Approval) -> Order? {
+fn terms_for(plan: Plan, current: CurrentPages, approval: Approval) -> Terms? {
   listing = approval.listing
   if current.get(listing.language) != some(approval.pages) { return none }
 
@@ -64,20 +64,20 @@ fn order_for(plan: Plan, current: CurrentPages, approval: Approval) -> Order? {
   })
 
   territories = try store.licenses.get(listing.language)
-  Order { listing, pages: approval.pages, publish_at: plan.time_of(store), territories }
+  Terms { listing, pages: approval.pages, publish_at: plan.time_of(store), territories }
 }
 
-// Returns an order for each listing whose store has approved the current pages.
-pub fn approved_orders(plan: Plan, current: CurrentPages, approvals: [Approval]) -> List<Order> {
-  claim every order in result { is_agreed(plan, order) }
-  claim every order in result { is_safely_timed(plan, order) }
-  claim every order in result { is_approved(current, approvals, order) }
+// Returns the terms of an order for each listing whose store has approved the current pages.
+pub fn approved_terms(plan: Plan, current: CurrentPages, approvals: [Approval]) -> List<Terms> {
+  claim every terms in result { is_agreed(plan, terms) }
+  claim every terms in result { is_safely_timed(plan, terms) }
+  claim every terms in result { is_approved(current, approvals, terms) }
 
   // An order has its store's whole license, so no territory is left out.
-  claim every order in result {
+  claim every terms in result {
     any store in plan.stores {
-      store.name == order.listing.store
-        and store.licenses.get(order.listing.language) == some(order.territories)
+      store.name == terms.listing.store
+        and store.licenses.get(terms.listing.language) == some(terms.territories)
     }
   }
 
@@ -85,21 +85,21 @@ pub fn approved_orders(plan: Plan, current: CurrentPages, approvals: [Approval])
   claim every store in plan.stores {
     every approval in approvals {
       if is_usable(store, current, approval) {
-        any order in result { order.listing == approval.listing }
+        any terms in result { terms.listing == approval.listing }
       }
     }
   }
 
-  approvals.filter_map(approval => order_for(plan, current, approval))
+  approvals.filter_map(approval => terms_for(plan, current, approval))
 }
 
-// Returns the required languages that none of the orders is for.
-pub fn missing_languages(plan: Plan, orders: [Order]) -> List<Name> {
-  claim result.is_empty() == has_every_required_language(plan, orders)
+// Returns the required languages that none of these terms are for.
+pub fn missing_languages(plan: Plan, all_terms: [Terms]) -> List<Name> {
+  claim result.is_empty() == has_every_required_language(plan, all_terms)
 
   var missing = List<Name>()
   for edition in plan.editions {
-    if edition.required and not orders.any(order => order.listing.language == edition.language) {
+    if edition.required and not all_terms.any(terms => terms.listing.language == edition.language) {
       missing.push(edition.language)
     }
   }
@@ -108,45 +108,45 @@ pub fn missing_languages(plan: Plan, orders: [Order]) -> List<Name> {
 }
 
 // Whether an order that was sent earlier is still one that the plan and the pages call for.
-pub fn still_holds(plan: Plan, current: CurrentPages, order: Order) -> Bool {
+pub fn still_holds(plan: Plan, current: CurrentPages, terms: Terms) -> Bool {
   claim result
-    == (is_agreed(plan, order) and current.get(order.listing.language) == some(order.pages))
+    == (is_agreed(plan, terms) and current.get(terms.listing.language) == some(terms.pages))
 
-  has_agreed_terms(plan, order) and current.get(order.listing.language) == some(order.pages)
+  fits_plan(plan, terms) and current.get(terms.listing.language) == some(terms.pages)
 }
 
-pub fn has_agreed_terms(plan: Plan, order: Order) -> Bool {
-  claim result == is_agreed(plan, order)
+pub fn fits_plan(plan: Plan, terms: Terms) -> Bool {
+  claim result == is_agreed(plan, terms)
 
   plan.stores.any(store => {
-    store.name == order.listing.store
-      and order.publish_at == plan.time_of(store)
-      and store.licenses.get(order.listing.language) is some(licensed)
-      and order.territories.all(territory => licensed.has(territory))
+    store.name == terms.listing.store
+      and terms.publish_at == plan.time_of(store)
+      and store.licenses.get(terms.listing.language) is some(licensed)
+      and terms.territories.all(territory => licensed.has(territory))
   })
 }
 
-pub fn is_for_stores_time(plan: Plan, order: Order) -> Bool {
+pub fn is_for_stores_time(plan: Plan, terms: Terms) -> Bool {
   plan.stores.any(store => {
-    store.name == order.listing.store and order.publish_at == plan.time_of(store)
+    store.name == terms.listing.store and terms.publish_at == plan.time_of(store)
   })
 }
 
 // The order names every territory in its store's license.
-pub spec fn names_whole_license(plan: Plan, order: Order) -> Bool {
+pub spec fn names_whole_license(plan: Plan, terms: Terms) -> Bool {
   any store in plan.stores {
-    store.name == order.listing.store
-      and store.licenses.get(order.listing.language) is some(licensed)
-      and every territory in licensed { order.territories.has(territory) }
+    store.name == terms.listing.store
+      and store.licenses.get(terms.listing.language) is some(licensed)
+      and every territory in licensed { terms.territories.has(territory) }
   }
 }
 
-pub fn has_whole_license(plan: Plan, order: Order) -> Bool {
-  claim result == names_whole_license(plan, order)
+pub fn has_whole_license(plan: Plan, terms: Terms) -> Bool {
+  claim result == names_whole_license(plan, terms)
 
   plan.stores.any(store => {
-    store.name == order.listing.store
-      and store.licenses.get(order.listing.language) is some(licensed)
-      and licensed.all(territory => order.territories.has(territory))
+    store.name == terms.listing.store
+      and store.licenses.get(terms.listing.language) is some(licensed)
+      and licensed.all(territory => terms.territories.has(territory))
   })
 }

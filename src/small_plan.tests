@@ -49,8 +49,8 @@ pub fn record_with(standings: [Standing]) -> Record {
     approval("a", "en", ["1", "2"]),
     approval("b", "en", ["1", "2"]),
   ]
-  orders = rules.approved_orders(two_stores(), current_pages(), approvals)
-  var opened = record.open(two_stores(), orders, "first")
+  approved = rules.approved_terms(two_stores(), current_pages(), approvals)
+  var opened = record.open(two_stores(), approved, "first")
   for index, standing in standings { opened.bookings[index].standing = standing }
   opened
 }

@@ -9,7 +9,7 @@ import ./pages
 import ./plan { Listing, Name, Plan }
 import ./plan_file
 import ./record { Booking, Standing }
-import ./rules { Order, PageList }
+import ./rules { PageList, Terms }
 import ./timing
 import ./progress
 
@@ -144,17 +144,18 @@ pub fn Storefronts.upload(self, listing: Listing, hash: Str, contents: [u8]) {
 
 // ## Schedules
 
-data Terms { submission: Text, pages: PageList, publish_at: Moment, territories: List<Text> }
+// An order's terms, as they're sent to a store and as it repeats them.
+data Schedule { submission: Text, pages: PageList, publish_at: Moment, territories: List<Text> }
 
-Terms is Json
+Schedule is Json
 
 // The terms have the order's submission, pages and moment, and its territories in any order.
-spec fn Storefronts.says_same(self, terms: Terms, order: Order) -> Bool {
-  terms.submission == @submission(order.listing, order.pages).id()
-    and terms.pages == order.pages
-    and terms.publish_at == order.publish_at
-    and covers(terms.territories, order.territories)
-    and covers(order.territories, terms.territories)
+spec fn Storefronts.says_same(self, schedule: Schedule, terms: Terms) -> Bool {
+  schedule.submission == @submission(terms.listing, terms.pages).id()
+    and schedule.pages == terms.pages
+    and schedule.publish_at == terms.publish_at
+    and covers(schedule.territories, terms.territories)
+    and covers(terms.territories, schedule.territories)
 }
 
 spec fn covers(all: [Text], part: [Text]) -> Bool {
@@ -162,25 +163,25 @@ spec fn covers(all: [Text], part: [Text]) -> Bool {
 }
 
 // A reply has repeated the order.
-spec fn Storefronts.was_confirmed(self, order: Order) -> Bool {
-  any web.Response.parse_json<Terms>(response) returned held {
-    response.status is 200 | 201 and @says_same(held, order)
+spec fn Storefronts.was_confirmed(self, terms: Terms) -> Bool {
+  any web.Response.parse_json<Schedule>(response) returned held {
+    response.status is 200 | 201 and @says_same(held, terms)
   }
 }
 
-fn Storefronts.terms(self, order: Order) -> Terms {
-  claim result.publish_at == order.publish_at
-  claim result.territories == order.territories and result.pages == order.pages
+fn Storefronts.schedule_for(self, terms: Terms) -> Schedule {
+  claim result.publish_at == terms.publish_at
+  claim result.territories == terms.territories and result.pages == terms.pages
 
-  Terms {
-    submission: @submission(order.listing, order.pages).id(),
-    pages: order.pages,
-    publish_at: order.publish_at,
-    territories: order.territories,
+  Schedule {
+    submission: @submission(terms.listing, terms.pages).id(),
+    pages: terms.pages,
+    publish_at: terms.publish_at,
+    territories: terms.territories,
   }
 }
 
-fn Terms.matches(self, other: Terms) -> Bool {
+fn Schedule.matches(self, other: Schedule) -> Bool {
   @submission == other.submission
     and @pages == other.pages
     and @publish_at == other.publish_at
@@ -200,36 +201,36 @@ pub fn Storefronts.schedule(self, booking: Booking, plan: Plan, send_by: Moment?
   }
 
   claim result is not :settled(:withdrawn)
-  claim (result is :settled(:scheduled)) == @was_confirmed(booking.order)
+  claim (result is :settled(:scheduled)) == @was_confirmed(booking.terms)
 
   // What's sent is this very order, under its own id and with its own store's client.
   claim before web.Client.send(client, path, sent) {
     path == path_of(booking)
-      and @by_name.get(booking.order.listing.store) is some(front)
+      and @by_name.get(booking.terms.listing.store) is some(front)
       and identical(client.site, front.api.site)
       and sent.method == "PUT"
       and sent.body is :json(body)
-      and any json.encode<Terms>(terms) returned text {
-        text == body and @says_same(terms, booking.order)
+      and any json.encode<Schedule>(schedule) returned text {
+        text == body and @says_same(schedule, booking.terms)
       }
   }
 
-  terms = @terms(booking.order)
-  body = json.encode(terms)
+  schedule = @schedule_for(booking.terms)
+  body = json.encode(schedule)
   call = web.Request { method: "PUT", body: :json(body) }
   response = @send_under(plan, booking, call, send_by) catch e { return e }
   if response.status == 409 {
     return :settled(:unconfirmed("the store refused the schedule"))
   }
 
-  confirmation(terms, response)
+  confirmation(schedule, response)
 }
 
 // Asks whether the booking is scheduled, and changes nothing.
 pub fn Storefronts.look_up(self, booking: Booking, plan: Plan) -> Answer {
   claim before web.Client.send(_, path, sent) { path == path_of(booking) and sent.method == "GET" }
   claim result is not :settled(:withdrawn)
-  claim (result is :settled(:scheduled)) == @was_confirmed(booking.order)
+  claim (result is :settled(:scheduled)) == @was_confirmed(booking.terms)
 
   // No reply rules out an order that the store may have published, unless it gives other terms.
   claim if result is :settled(:absent | :unconfirmed(_)) {
@@ -237,7 +238,7 @@ pub fn Storefronts.look_up(self, booking: Booking, plan: Plan) -> Answer {
   }
 
   response = @send_under(plan, booking, web.Request {}, none) catch e { return e }
-  if response.status != 404 { return confirmation(@terms(booking.order), response) }
+  if response.status != 404 { return confirmation(@schedule_for(booking.terms), response) }
   if timing.may_have_published(booking) {
     return :no_answer("the store no longer has it, and may have published it")
   }
@@ -245,10 +246,10 @@ pub fn Storefronts.look_up(self, booking: Booking, plan: Plan) -> Answer {
   :settled(:absent)
 }
 
-fn confirmation(terms: Terms, response: web.Response) -> Answer {
+fn confirmation(schedule: Schedule, response: web.Response) -> Answer {
   if response.status is not 200 | 201 { return unexpected(response) }
-  held = response.parse_json<Terms>() catch e { return :no_answer(e.operator_message()) }
-  if held.matches(terms) { :settled(:scheduled) } else { :other_terms }
+  held = response.parse_json<Schedule>() catch e { return :no_answer(e.operator_message()) }
+  if held.matches(schedule) { :settled(:scheduled) } else { :other_terms }
 }
 
 // A 404 confirms nothing, since the order may still be on its way to the store. Nor does a 202.
@@ -328,7 +329,7 @@ fn is_before(deadline: Moment) -> Bool {
 
 // A booking may be from an earlier run, whose plan had other stores.
 fn Storefronts.api_for(self, booking: Booking) -> read web.Client fails Answer {
-  front = @by_name.get(booking.order.listing.store)
+  front = @by_name.get(booking.terms.listing.store)
     else fail Answer.settled(:unconfirmed("the store is no longer in release.json"))
   if front.url != booking.url {
     fail Answer.settled(:unconfirmed("the store's url in release.json has changed"))

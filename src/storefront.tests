@@ -52,8 +52,8 @@ test "a submission's id depends on its language and on the order of its pages" {
 
 fn booking() -> Booking {
   publish_at = time.parse("2027-03-01T14:00:00Z") else panic("it's a time")
-  order = Order { listing: english(), pages: ["1"], publish_at, territories: ["US", "GB"] }
-  Booking { id: "first-a.en", order, url, cutoff: publish_at }
+  terms = Terms { listing: english(), pages: ["1"], publish_at, territories: ["US", "GB"] }
+  Booking { id: "first-a.en", terms, url, cutoff: publish_at }
 }
 
 fn disk_with_plan() -> FakeDisk {
@@ -91,7 +91,7 @@ fn withdrawal_given(status: u16) -> Answer {
 }
 
 test "a schedule is confirmed only by a reply with the same terms" {
-  terms = json.encode(one_store().terms(booking().order))
+  terms = json.encode(one_store().schedule_for(booking().terms))
   expect schedule_given(200, terms) == :settled(:scheduled)
   expect schedule_given(201, terms.replace(`"US","GB"`, `"GB","US"`)) == :settled(:scheduled)
   expect schedule_given(200, terms.replace("14:00:00.000Z", "23:00:00+09:00"))
@@ -106,7 +106,7 @@ test "a schedule is confirmed only by a reply with the same terms" {
 }
 
 test "a reply that differs from the order in any one term confirms nothing" {
-  var held = one_store().terms(booking().order)
+  var held = one_store().schedule_for(booking().terms)
   expect look_up_given(200, json.encode(held)) == :settled(:scheduled)
 
   match each(0..7) {
@@ -124,7 +124,7 @@ test "a reply that differs from the order in any one term confirms nothing" {
 }
 
 test "a schedule that's only accepted, or isn't there, isn't confirmed" {
-  terms = json.encode(one_store().terms(booking().order))
+  terms = json.encode(one_store().schedule_for(booking().terms))
   expect schedule_given(202, terms) is :no_answer(_)
   expect look_up_given(202, terms) is :no_answer(_)
   expect look_up_given(404, terms) == :settled(:absent)
@@ -139,7 +139,7 @@ test "a withdrawal is confirmed only by a 200 or a 204" {
 test "a withdrawal isn't sent to a store that never had the order" {
   var moved = booking(), gone = booking()
   moved.url = "https://b.example"
-  gone.order.listing.store = "b"
+  gone.terms.listing.store = "b"
 
   var http = web.FakeHttp { replies: [] }
   with Http = edit http {

@@ -25,9 +25,9 @@ pub fn recovery_deadline(plan: Plan, earlier: Record) -> Moment {
 // published, so its not having that order, or its review, then says nothing.
 pub fn may_have_published(booking: Booking) -> Bool {
   claim last Clock.now returned now
-    and result == (booking.standing is :scheduled and now >= booking.order.publish_at)
+    and result == (booking.standing is :scheduled and now >= booking.terms.publish_at)
 
-  Clock.now() >= booking.order.publish_at and booking.standing is :scheduled
+  Clock.now() >= booking.terms.publish_at and booking.standing is :scheduled
 }
 
 // How long to wait before asking a store again. It shrinks as the deadline nears, so that an

@@ -11,17 +11,17 @@ pub type Verdict = still_approved | taken_back(Text) | no_answer
 // and nor does one that finds no review once the store may have published.
 spec fn keeps_approval(booking: Booking) -> Bool {
   after Storefronts.review(_, _, _) returned review {
-    (review is some(:approved(reviewed)) and reviewed.pages == booking.order.pages)
+    (review is some(:approved(reviewed)) and reviewed.pages == booking.terms.pages)
       or (review is none and timing.may_have_published(booking) returned true)
   }
 }
 
 pub fn verdict_on(stores: Storefronts, booking: Booking) -> Verdict {
   claim before Storefronts.review(_, listing, page_list) {
-    listing == booking.order.listing and page_list == booking.order.pages
+    listing == booking.terms.listing and page_list == booking.terms.pages
   }
 
-  claim if result is :still_approved { said_approved(booking.order.listing, booking.order.pages) }
+  claim if result is :still_approved { said_approved(booking.terms.listing, booking.terms.pages) }
 
   claim (result is not :taken_back(_)) == keeps_approval(booking)
 
@@ -33,11 +33,11 @@ pub fn verdict_on(stores: Storefronts, booking: Booking) -> Verdict {
   }
 
   if not stores.can_call(booking) { return :no_answer }
-  review = stores.review(booking.order.listing, booking.order.pages) catch _ { return :no_answer }
+  review = stores.review(booking.terms.listing, booking.terms.pages) catch _ { return :no_answer }
   if review is none and timing.may_have_published(booking) { return :no_answer }
 
   state = staging.state_of(review)
-  if state == :approved(booking.order.pages) { return :still_approved }
+  if state == :approved(booking.terms.pages) { return :still_approved }
   :taken_back(state.why_unapproved())
 }
 

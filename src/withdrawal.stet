@@ -41,7 +41,7 @@ pub fn withdraw(release: Release, is_forced: Bool) -> Outcome {
   if earlier.first_missed_cutoff(release.plan, Clock.now()) is some(booking) and not is_forced {
     cutoff = booking.cutoff_in(release.plan)
     fail Refused {
-      message: "the cutoff for {booking.order.listing} was {utc(cutoff)}, so the others "
+      message: "the cutoff for {booking.terms.listing} was {utc(cutoff)}, so the others "
         + "would be withdrawn without it. To do that anyway, add --force",
     }
   }

@@ -76,7 +76,7 @@ fn see_through(release: Release, earlier: Record) -> Outcome {
 
   claim before Ledger.retract(booking, _) {
     any verdicts.verdict_on(_, asked) returned :taken_back(_) {
-      asked.order.listing == booking.order.listing and asked.order.pages == booking.order.pages
+      asked.terms.listing == booking.terms.listing and asked.terms.pages == booking.terms.pages
     }
   }
 
@@ -153,7 +153,7 @@ fn withdraw_when_owed(release: Release, id: Text) {
   })
 
   booking = Ledger.owed(id) else return
-  progress.log("{booking.order.listing}: withdrawing {id}")
+  progress.log("{booking.terms.listing}: withdrawing {id}")
 
   // This comes first, so that a kill can't leave the order counting once it's gone. But a disk that
   // fails doesn't hold up the withdrawal.

@@ -51,7 +51,7 @@ fn ask_about(release: Release, stores: Storefronts, booking: Booking) -> Finding
 fn check_order(release: Release, stores: Storefronts, booking: Booking) -> Bool {
   claim if result { store_confirmed(booking.id) }
 
-  listing = booking.order.listing
+  listing = booking.terms.listing
   match stores.look_up(booking, release.plan) {
     :settled(:scheduled) => return true
     :settled(standing) => {
@@ -81,14 +81,14 @@ fn check_review(stores: Storefronts, booking: Booking) -> Bool {
 // So an answer about that review is judged as one about the order that counts.
 pub fn poll_review(stores: Storefronts, booking: Booking) -> Verdict {
   claim before verdicts.verdict_on(_, asked) {
-    asked.rests_on(booking.order.listing, booking.order.pages)
+    asked.rests_on(booking.terms.listing, booking.terms.pages)
   }
 
-  held = ledger.counting_on(booking.order.listing, booking.order.pages)
+  held = ledger.counting_on(booking.terms.listing, booking.terms.pages)
   verdicts.verdict_on(stores, held else booking)
 }
 
 pub fn retract(booking: Booking, why: Text) {
-  progress.log("{booking.order.listing}: the approval was taken back: {why}")
+  progress.log("{booking.terms.listing}: the approval was taken back: {why}")
   Ledger.retract(booking, why)
 }

@@ -16,7 +16,7 @@ pub type Entries {
     every id, earlier in old @bookings {
       @bookings.get(id) is some(later)
         and later.id == earlier.id
-        and later.order == earlier.order
+        and later.terms == earlier.terms
         and if later.standing is :pending | :scheduled { earlier.standing is :pending | :scheduled }
     }
   }
@@ -26,7 +26,7 @@ pub type Entries {
     @postponement is not none or every _, earlier in old @bookings {
       if earlier.standing is :scheduled {
         any _, later in @bookings {
-          later.standing is :scheduled and later.order.listing == earlier.order.listing
+          later.standing is :scheduled and later.terms.listing == earlier.terms.listing
         }
       }
     }
@@ -82,7 +82,7 @@ pub fn Entries.confirm(edit self, id: Text) {
   for other_id, edit booking in @bookings {
     if other_id == id {
       booking.standing = :scheduled
-    } else if booking.standing is :scheduled and booking.order.listing == confirmed.order.listing {
+    } else if booking.standing is :scheduled and booking.terms.listing == confirmed.terms.listing {
       booking.standing = :unconfirmed("it was replaced, and the store hasn't been asked")
       @held_back.add(other_id)
     }
@@ -105,11 +105,11 @@ pub fn Entries.give_up(edit self, found: Booking) {
 // Returns the order that counts for this listing.
 pub fn Entries.counting(self, listing: Listing) -> Booking? {
   claim if result is some(held) {
-    held.standing is :scheduled and held.order.listing == listing
+    held.standing is :scheduled and held.terms.listing == listing
   }
 
   for _, booking in @bookings {
-    if booking.standing is :scheduled and booking.order.listing == listing { return booking }
+    if booking.standing is :scheduled and booking.terms.listing == listing { return booking }
   }
 
   none
@@ -136,13 +136,13 @@ pub fn Entries.retract(edit self, retracted: Booking, why: Text) {
   claim every id, earlier in old @bookings {
     @bookings.get(id) == some(earlier)
       or id == retracted.id
-      or (earlier.order.listing == retracted.order.listing
-        and earlier.order.pages == retracted.order.pages)
+      or (earlier.terms.listing == retracted.terms.listing
+        and earlier.terms.pages == retracted.terms.pages)
   }
 
   for id, edit booking in @bookings {
     is_live = booking.standing is :pending | :scheduled
-    has_same_review = booking.rests_on(retracted.order.listing, retracted.order.pages)
+    has_same_review = booking.rests_on(retracted.terms.listing, retracted.terms.pages)
     if id == retracted.id or (is_live and has_same_review) {
       booking.retraction = why
       if is_live {
@@ -213,7 +213,7 @@ pub fn Entries.to_record(self, plan: Plan) -> Record {
       and (result.decision is :go) == every edition in plan.editions {
         if edition.required {
           any _, booking in @bookings {
-            booking.standing is :scheduled and booking.order.listing.language == edition.language
+            booking.standing is :scheduled and booking.terms.listing.language == edition.language
           }
         }
       }
@@ -223,7 +223,7 @@ pub fn Entries.to_record(self, plan: Plan) -> Record {
   var places = Map<Listing, Int>()
   for place, listing in plan.listings() { places[listing] = place }
   bookings =
-    @bookings.values().sorted_by(booking => places.get(booking.order.listing) else places.size)
+    @bookings.values().sorted_by(booking => places.get(booking.terms.listing) else places.size)
 
   var latest = record.going_on(plan, bookings)
   if @postponement is some(reason) { latest.decision = :postpone(reason) }

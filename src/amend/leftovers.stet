@@ -16,8 +16,8 @@ type Fate =
 // `is_held` is whether its store has just said that it has the order. One that the check found to
 // have lost its approval has already stopped being pending, so the ledger won't count it.
 fn fate_of(plan: Plan, leftover: Booking, is_held: Bool) -> Fate {
-  if not is_held or not rules.has_agreed_terms(plan, leftover.order) { return :unwanted }
-  if Ledger.counting(leftover.order.listing) is none { :counts } else { :contested }
+  if not is_held or not rules.fits_plan(plan, leftover.terms) { return :unwanted }
+  if Ledger.counting(leftover.terms.listing) is none { :counts } else { :contested }
 }
 
 // The leftovers that stay pending until amend knows that it isn't postponing.
@@ -57,7 +57,7 @@ pub fn Leftovers.settle_contested(self, release: Release, edition: Edition) {
   claim before Ledger.confirm(id) { @may_count(id) }
 
   plan = release.plan
-  own = @contested.filter(leftover => leftover.order.listing.language == edition.language)
+  own = @contested.filter(leftover => leftover.terms.listing.language == edition.language)
   if own.is_empty() { return }
 
   // This reading has to outlast a signal, so it's kept apart from those that the update shares.
@@ -68,7 +68,7 @@ pub fn Leftovers.settle_contested(self, release: Release, edition: Edition) {
   }
 
   for leftover in own {
-    if ledger.is_up_to_date(plan, leftover.order.listing, current) {
+    if ledger.is_up_to_date(plan, leftover.terms.listing, current) {
       Ledger.give_up(leftover)
     } else {
       Ledger.confirm(leftover.id)

@@ -30,9 +30,9 @@ pub spec fn Update.has_own_cutoff(self, plan: Plan, earlier: Record) -> Bool {
   plan.stores.has(@store)
     and @cutoff <= plan.time_of(@store) - @store.cutoff.duration
     and every booking in earlier.bookings {
-      if booking.order.listing.language == @edition.language and booking.is_at(@store) {
+      if booking.terms.listing.language == @edition.language and booking.is_at(@store) {
         @cutoff <= plan.time_of(@store) - booking.notice()
-          and if booking.order.publish_at == plan.time_of(@store) { @cutoff <= booking.cutoff }
+          and if booking.terms.publish_at == plan.time_of(@store) { @cutoff <= booking.cutoff }
       }
     }
 }
@@ -125,17 +125,17 @@ fn Update.perform(self, release: Release) {
   // An order is for its store's own time and territories, in the plan that release.json has to
   // give before each try. No try is later than a margin before the cutoff.
   claim before Storefronts.schedule(_, booking, checked, send_by) {
-    rules.is_agreed(release.plan, booking.order)
-      and rules.is_safely_timed(release.plan, booking.order)
+    rules.is_agreed(release.plan, booking.terms)
+      and rules.is_safely_timed(release.plan, booking.terms)
       and checked == release.plan
       and send_by == some(@cutoff - release.plan.margin.duration)
   }
 
   // Its own store approved exactly its pages, and then the files were found to be those pages.
   claim before Storefronts.schedule(_, booking) {
-    booking.order.listing == @listing()
-      and Update.is_approved(self, _, booking.order.pages) returned true
-      and readings.are_still(@edition.language, booking.order.pages) returned true
+    booking.terms.listing == @listing()
+      and Update.is_approved(self, _, booking.terms.pages) returned true
+      and readings.are_still(@edition.language, booking.terms.pages) returned true
   }
 
   // It's in the ledger, and that has since been saved.
@@ -151,10 +151,10 @@ fn Update.perform(self, release: Release) {
   if tasks.is_canceled() { return }
 
   current = Map.of_pairs([(@edition.language, approval.pages)])
-  [order] = rules.approved_orders(plan, current, [approval]) else panic("the store is licensed")
+  [terms] = rules.approved_terms(plan, current, [approval]) else panic("the store is licensed")
   booking = Booking {
     id: @order_id,
-    order,
+    terms,
     url: "{@store.url}",
     cutoff: @cutoff,
     standing: :pending,

@@ -8,7 +8,7 @@ import ../record { Booking, Record }
 import ../release { Refused, Release }
 import ../report { utc }
 import ../requests
-import ../rules { CurrentPages, Order }
+import ../rules { CurrentPages, Terms }
 import ../staging
 import ../storefront { Storefronts }
 import ../timing
@@ -31,9 +31,9 @@ spec fn counts_only_confirmed(bookings: [Booking]) -> Bool {
 // withdraw, and a crash during the long wait for reviews leaves nothing scheduled.
 pub fn attempt(release: Release) -> Outcome {
   // An order is for its store's own time and territories.
-  claim before Storefronts.schedule(_, booking) { rules.is_agreed(release.plan, booking.order) }
+  claim before Storefronts.schedule(_, booking) { rules.is_agreed(release.plan, booking.terms) }
   claim before Storefronts.schedule(_, booking) {
-    rules.is_safely_timed(release.plan, booking.order)
+    rules.is_safely_timed(release.plan, booking.terms)
   }
 
   // That's the plan that release.json has to give before each try at sending it.
@@ -42,7 +42,7 @@ pub fn attempt(release: Release) -> Outcome {
   // It's for the pages as they were last read, and its own store approved exactly those.
   claim before Storefronts.schedule(_, booking) {
     any staging.stage(_, _, _) returned staged {
-      rules.is_approved(staged.pages(), staged.approvals(), booking.order)
+      rules.is_approved(staged.pages(), staged.approvals(), booking.terms)
     }
   }
 
@@ -51,7 +51,7 @@ pub fn attempt(release: Release) -> Outcome {
     any staging.stage(_, _, _) returned staged {
       rules.has_every_required_language(
         release.plan,
-        rules.approved_orders(release.plan, staged.pages(), staged.approvals()),
+        rules.approved_terms(release.plan, staged.pages(), staged.approvals()),
       )
     }
   }
@@ -66,12 +66,12 @@ pub fn attempt(release: Release) -> Outcome {
   }
 
   staged = staging.stage(release.folder, release.plan, release.stores)
-  orders = rules.approved_orders(release.plan, staged.pages(), staged.approvals())
-  missing = rules.missing_languages(release.plan, orders)
+  approved = rules.approved_terms(release.plan, staged.pages(), staged.approvals())
+  missing = rules.missing_languages(release.plan, approved)
   outcome = if release.reason_to_stop() is some(reason) {
     unscheduled(release, reason)
   } else if missing.is_empty() {
-    schedule(release, orders, staged.pages())
+    schedule(release, approved, staged.pages())
   } else {
     unscheduled(release, "no store approved {missing.join(", ")} in time")
   }
@@ -80,7 +80,7 @@ pub fn attempt(release: Release) -> Outcome {
   Outcome { ..outcome, reviews }
 }
 
-fn schedule(release: Release, orders: [Order], current: CurrentPages) -> Outcome {
+fn schedule(release: Release, approved: [Terms], current: CurrentPages) -> Outcome {
   // It goes ahead only as a whole.
   claim if succeeds and result.record.decision is :go {
     record.is_whole(release.plan, result.record.bookings)
@@ -102,7 +102,7 @@ fn schedule(release: Release, orders: [Order], current: CurrentPages) -> Outcome
   claim if succeeds { was_carried_out(result) }
 
   // The record comes first, so that a crash can't leave a schedule that nobody knows of.
-  opened = record.open(release.plan, orders, "{uuid.v4(Random.bytes(16))}")
+  opened = record.open(release.plan, approved, "{uuid.v4(Random.bytes(16))}")
   journal.save(release.state, opened) catch e {
     fail Refused { message: "nothing was scheduled: {e}" }
   }

@@ -73,7 +73,7 @@ fn watch_approval(release: Release, booking: Booking, deadline: Moment) -> Text?
     verdict
   })
 
-  progress.log("{booking.order.listing}: the approval was taken back: {why}")
+  progress.log("{booking.terms.listing}: the approval was taken back: {why}")
   why
 }
 

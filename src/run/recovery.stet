@@ -131,11 +131,11 @@ fn ask_again(
 // This waits only for the order's own language, whose pages don't count unless they're read in
 // time.
 fn may_still_count(plan: Plan, booking: Booking) -> Bool {
-  language = booking.order.listing.language
+  language = booking.terms.listing.language
   not booking.is_ruled_out()
-    and rules.has_agreed_terms(plan, booking.order)
+    and rules.fits_plan(plan, booking.terms)
     and readings.await_first(language)
-    and readings.pages_of(language) == some(booking.order.pages)
+    and readings.pages_of(language) == some(booking.terms.pages)
 }
 
 // An edit to release.json that this run has seen may have corrected an order's cutoff.
