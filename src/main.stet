@@ -127,9 +127,9 @@ fn exit_code(outcome: Outcome, if_postponed: u8) -> u8 {
   proved require if_postponed <= 1
 
   // It's 3 exactly if a store may publish what it shouldn't, whatever else went wrong.
-  claim (result == 3) == any booking in outcome.record.bookings {
-    booking.standing is not :withdrawn
-      and not (outcome.record.decision is :go | :incomplete(_) and booking.standing is :scheduled)
+  claim (result == 3) == any order in outcome.record.orders {
+    order.standing is not :withdrawn
+      and not (outcome.record.decision is :go | :incomplete(_) and order.standing is :scheduled)
   }
 
   claim if result != 3 { (result == 4) == not outcome.is_saved }

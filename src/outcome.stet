@@ -4,7 +4,7 @@ import ./evidence { forgets_nothing }
 import ./journal
 import ./plan { Listing }
 import ./progress
-import ./record { Booking, Record, Shortfall }
+import ./record { Order, Record, Shortfall }
 import ./release { Release }
 import ./report
 import ./requests
@@ -28,34 +28,32 @@ pub spec fn was_carried_out(outcome: Outcome) -> Bool {
   }
 }
 
-spec fn same_schedule(earlier: [Booking], later: [Booking]) -> Bool {
-  later.size == earlier.size and every index, booking in earlier {
-    later[index].terms == booking.terms
-      and later[index].url == booking.url
-      and later[index].retraction == booking.retraction
-      and (later[index].standing is :scheduled) == (booking.standing is :scheduled)
+spec fn same_schedule(earlier: [Order], later: [Order]) -> Bool {
+  later.size == earlier.size and every index, order in earlier {
+    later[index].terms == order.terms
+      and later[index].url == order.url
+      and later[index].retraction == order.retraction
+      and (later[index].standing is :scheduled) == (order.standing is :scheduled)
   }
 }
 
-// Saves the decision, and withdraws each booking that isn't part of it. A disk that fails doesn't
+// Saves the decision, and withdraws each order that isn't part of it. A disk that fails doesn't
 // hold up the withdrawals.
 pub fn carry_out(release: Release, decided: Record) -> Outcome {
   claim result.record.decision == decided.decision
-  claim forgets_nothing(decided.bookings, result.record.bookings)
-  claim before journal.save(_, saved) { forgets_nothing(decided.bookings, saved.bookings) }
+  claim forgets_nothing(decided.orders, result.record.orders)
+  claim before journal.save(_, saved) { forgets_nothing(decided.orders, saved.orders) }
 
   claim result.is_saved == last Release.try_to_save(_, result.record) returned true
 
   // A release that goes ahead has just the stores that it was decided with.
-  claim if decided.decision.is_going_on() {
-    same_schedule(decided.bookings, result.record.bookings)
-  }
+  claim if decided.decision.is_going_on() { same_schedule(decided.orders, result.record.orders) }
 
   // Each store that's owed a withdrawal is asked, and no other.
-  claim before Storefronts.withdraw(_, booking) { not decided.decision.keeps(booking) }
-  claim every booking in decided.bookings {
-    if decided.decision.owes_withdrawal(booking) {
-      any Storefronts.withdraw(_, asked) returned _ { asked == booking }
+  claim before Storefronts.withdraw(_, order) { not decided.decision.keeps(order) }
+  claim every order in decided.orders {
+    if decided.decision.owes_withdrawal(order) {
+      any Storefronts.withdraw(_, asked) returned _ { asked == order }
     }
   }
 
@@ -63,14 +61,10 @@ pub fn carry_out(release: Release, decided: Record) -> Outcome {
   is_saved = release.try_to_save(decided)
   if decided.unconfirmed_withdrawals().is_empty() { return Outcome { record: decided, is_saved } }
 
-  bookings = tasks.map(decided.bookings, booking => {
-    if decided.decision.owes_withdrawal(booking) {
-      requests.take_back(release, booking)
-    } else {
-      booking
-    }
+  orders = tasks.map(decided.orders, order => {
+    if decided.decision.owes_withdrawal(order) { requests.take_back(release, order) } else { order }
   })
 
-  finished = Record { ..decided, bookings }
+  finished = Record { ..decided, orders }
   Outcome { record: finished, is_saved: release.try_to_save(finished) }
 }

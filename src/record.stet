@@ -56,8 +56,8 @@ pub Standing is StandIn {
   }
 }
 
-// An order that has been sent, or is about to be.
-pub data Booking {
+// An instruction to a store to publish, which has been sent or is about to be.
+pub data Order {
   id: Text,
   terms: Terms,
   url: Text,       // Only the store at this address can confirm a withdrawal.
@@ -67,31 +67,31 @@ pub data Booking {
   retraction: Text? = none,  // What the store said of its review, if it took its approval back.
 }
 
-pub Booking is Json { terms as "order" }
+pub Order is Json { terms as "order" }
 
 // Whatever the store says from now on, this order doesn't count toward a release.
-pub fn Booking.is_ruled_out(self) -> Bool { @has_other_terms or @retraction is not none }
+pub fn Order.is_ruled_out(self) -> Bool { @has_other_terms or @retraction is not none }
 
 // Whether the review of these pages for this listing is the one that the order relies on.
-pub fn Booking.rests_on(self, listing: Listing, pages: PageList) -> Bool {
+pub fn Order.rests_on(self, listing: Listing, pages: PageList) -> Bool {
   @terms.listing == listing and @terms.pages == pages
 }
 
-pub fn Booking.is_at(self, store: Store) -> Bool {
+pub fn Order.is_at(self, store: Store) -> Bool {
   store.name == @terms.listing.store and store.url.text() == @url
 }
 
-pub fn Booking.is_at_any(self, stores: [Store]) -> Bool { stores.any(store => @is_at(store)) }
+pub fn Order.is_at_any(self, stores: [Store]) -> Bool { stores.any(store => @is_at(store)) }
 
 // It's too late by the record, or by the notice that the order's store now asks for.
-pub spec fn is_past_cutoff(plan: Plan, booking: Booking, now: Moment) -> Bool {
-  now > booking.cutoff or any store in plan.stores {
-    booking.is_at(store) and now > booking.terms.publish_at - store.cutoff.duration
+pub spec fn is_past_cutoff(plan: Plan, order: Order, now: Moment) -> Bool {
+  now > order.cutoff or any store in plan.stores {
+    order.is_at(store) and now > order.terms.publish_at - store.cutoff.duration
   }
 }
 
 // The last moment at which a withdrawal is sure to be taken.
-pub fn Booking.cutoff_in(self, plan: Plan) -> Moment {
+pub fn Order.cutoff_in(self, plan: Plan) -> Moment {
   claim every now: Moment { (now > result) == is_past_cutoff(plan, self, now) }
 
   var earliest = @cutoff
@@ -105,7 +105,7 @@ pub fn Booking.cutoff_in(self, plan: Plan) -> Moment {
 }
 
 // How long before its own time the order had to be withdrawn, when it was sent.
-pub fn Booking.notice(self) -> Duration { @terms.publish_at - @cutoff }
+pub fn Order.notice(self) -> Duration { @terms.publish_at - @cutoff }
 
 pub type Decision =
   | undecided
@@ -116,30 +116,36 @@ pub type Decision =
 // Whether what's scheduled is meant to be published.
 pub fn Decision.is_going_on(self) -> Bool { self is :go | :incomplete(_) }
 
-pub data Record { chapter: Name, decision: Decision = :undecided, bookings: List<Booking> = [] }
+pub data Record { chapter: Name, decision: Decision = :undecided, orders: List<Order> = [] }
 
-pub Record is Json { is_saved = true }
+pub Record is Json {
+  is_saved = true
+  orders as "bookings"
+}
 
 // A store takes a withdrawn id as final, so each attempt needs an `attempt_id` of its own.
 pub fn open(plan: Plan, all_terms: [Terms], attempt_id: Str) -> Record {
-  claim result.bookings.size == all_terms.size
-  claim every index, terms in all_terms { result.bookings[index].terms == terms }
-  claim every booking in result.bookings { booking.standing is :unconfirmed(_) }
-  claim every booking in result.bookings {
+  claim result.orders.size == all_terms.size
+  claim every index, terms in all_terms { result.orders[index].terms == terms }
+  claim every order in result.orders { order.standing is :unconfirmed(_) }
+  claim every order in result.orders {
     any store in plan.stores {
-      store.name == booking.terms.listing.store
-        and booking.cutoff == plan.time_of(store) - store.cutoff.duration
+      store.name == order.terms.listing.store
+        and order.cutoff == plan.time_of(store) - store.cutoff.duration
     }
   }
 
-  Record { chapter: plan.chapter, bookings: all_terms.map(terms => book(plan, terms, attempt_id)) }
+  Record {
+    chapter: plan.chapter,
+    orders: all_terms.map(terms => new_order(plan, terms, attempt_id)),
+  }
 }
 
-fn book(plan: Plan, terms: Terms, attempt_id: Str) -> Booking {
+fn new_order(plan: Plan, terms: Terms, attempt_id: Str) -> Order {
   store = plan.stores.first_where(store => store.name == terms.listing.store)
     else panic("an order's store is in the plan")
   id = id_for(terms.listing, attempt_id)
-  Booking { id, terms, url: "{store.url}", cutoff: plan.cutoff_of(store) }
+  Order { id, terms, url: "{store.url}", cutoff: plan.cutoff_of(store) }
 }
 
 pub fn id_for(listing: Listing, attempt_id: Str) -> Text {
@@ -147,45 +153,45 @@ pub fn id_for(listing: Listing, attempt_id: Str) -> Text {
 }
 
 fn Record.scheduled_terms(self) -> List<Terms> {
-  @bookings.filter(booking => booking.standing is :scheduled).map(booking => booking.terms)
+  @orders.filter(order => order.standing is :scheduled).map(order => order.terms)
 }
 
 pub fn Record.has_scheduled(self, language: Name) -> Bool {
   @scheduled_terms().any(terms => terms.listing.language == language)
 }
 
-spec fn has_store_for(bookings: [Booking], language: Name) -> Bool {
-  any booking in bookings {
-    booking.standing is :scheduled and booking.terms.listing.language == language
+spec fn has_store_for(orders: [Order], language: Name) -> Bool {
+  any order in orders {
+    order.standing is :scheduled and order.terms.listing.language == language
   }
 }
 
 // The order went to the address that the plan gives for its store.
-spec fn went_to_its_store(plan: Plan, booking: Booking) -> Bool {
+spec fn went_to_its_store(plan: Plan, order: Order) -> Bool {
   any store in plan.stores {
-    store.name == booking.terms.listing.store and store.url.text() == booking.url
+    store.name == order.terms.listing.store and store.url.text() == order.url
   }
 }
 
 // Every required language is scheduled, and all that's scheduled is on the plan's terms and at its
 // addresses, with an approval that hasn't been seen to be taken back.
-pub spec fn is_whole(plan: Plan, bookings: [Booking]) -> Bool {
+pub spec fn is_whole(plan: Plan, orders: [Order]) -> Bool {
   (every edition in plan.editions {
-    if edition.required { has_store_for(bookings, edition.language) }
+    if edition.required { has_store_for(orders, edition.language) }
   })
-    and every booking in bookings {
-      if booking.standing is :scheduled {
-        rules.is_agreed(plan, booking.terms)
-          and went_to_its_store(plan, booking)
-          and booking.retraction is none
+    and every order in orders {
+      if order.standing is :scheduled {
+        rules.is_agreed(plan, order.terms)
+          and went_to_its_store(plan, order)
+          and order.retraction is none
       }
     }
 }
 
-pub spec fn has_pages(current: CurrentPages, bookings: [Booking]) -> Bool {
-  every booking in bookings {
-    if booking.standing is :scheduled {
-      current.get(booking.terms.listing.language) == some(booking.terms.pages)
+pub spec fn has_pages(current: CurrentPages, orders: [Order]) -> Bool {
+  every order in orders {
+    if order.standing is :scheduled {
+      current.get(order.terms.listing.language) == some(order.terms.pages)
     }
   }
 }
@@ -193,35 +199,35 @@ pub spec fn has_pages(current: CurrentPages, bookings: [Booking]) -> Bool {
 // Goes ahead with the stores that have confirmed, if they're enough.
 pub fn Record.decide(edit self, plan: Plan, current: CurrentPages) {
   claim (@decision is :go) == every edition in plan.editions {
-    if edition.required { has_store_for(@bookings, edition.language) }
+    if edition.required { has_store_for(@orders, edition.language) }
   }
 
   claim @decision is not :undecided
-  claim if @decision is :go { is_whole(plan, @bookings) and has_pages(current, @bookings) }
+  claim if @decision is :go { is_whole(plan, @orders) and has_pages(current, @orders) }
 
-  // A booking counts exactly if its store confirmed it and kept its approval, and it's for its
+  // An order counts exactly if its store confirmed it and kept its approval, and it's for its
   // store's address and time, its own territories and the current pages. None is dropped, or taken
   // to be withdrawn.
-  claim @bookings.size == old @bookings.size
-  claim every index, earlier in old @bookings {
-    @bookings[index].id == earlier.id
-      and @bookings[index].terms == earlier.terms
-      and @bookings[index].retraction == earlier.retraction
-      and (@bookings[index].standing is :withdrawn) == (earlier.standing is :withdrawn)
-      and (@bookings[index].standing is :scheduled)
+  claim @orders.size == old @orders.size
+  claim every index, earlier in old @orders {
+    @orders[index].id == earlier.id
+      and @orders[index].terms == earlier.terms
+      and @orders[index].retraction == earlier.retraction
+      and (@orders[index].standing is :withdrawn) == (earlier.standing is :withdrawn)
+      and (@orders[index].standing is :scheduled)
         == (earlier.standing is :scheduled
           and earlier.retraction is none
           and went_to_its_store(plan, earlier)
           and rules.still_holds(plan, current, earlier.terms))
   }
 
-  for edit booking in @bookings {
-    if booking.standing is not :scheduled { continue }
-    if booking.retraction is not none {
-      booking.standing = :unconfirmed("the approval was taken back")
-    } else if not booking.is_at_any(plan.stores)
-        or not rules.still_holds(plan, current, booking.terms) {
-      booking.standing = :unconfirmed("the plan or the pages have changed")
+  for edit order in @orders {
+    if order.standing is not :scheduled { continue }
+    if order.retraction is not none {
+      order.standing = :unconfirmed("the approval was taken back")
+    } else if not order.is_at_any(plan.stores)
+        or not rules.still_holds(plan, current, order.terms) {
+      order.standing = :unconfirmed("the plan or the pages have changed")
     }
   }
 
@@ -230,11 +236,9 @@ pub fn Record.decide(edit self, plan: Plan, current: CurrentPages) {
 }
 
 fn Record.why_missing(self, languages: [Name]) -> Text {
-  lost = @bookings
-    .filter(
-      booking => booking.retraction is not none and languages.has(booking.terms.listing.language)
-    )
-    .map(booking => booking.terms.listing.text())
+  lost = @orders
+    .filter(order => order.retraction is not none and languages.has(order.terms.listing.language))
+    .map(order => order.terms.listing.text())
   if lost.is_empty() {
     return "no store confirmed the schedule for {languages.join(", ")}"
   }
@@ -246,24 +250,24 @@ fn Record.why_missing(self, languages: [Name]) -> Text {
 // languages that it's already known to lack.
 pub fn Record.fits(self, plan: Plan, current: CurrentPages) -> Bool {
   claim if @decision is not :incomplete(_) {
-    result == (is_whole(plan, @bookings) and has_pages(current, @bookings))
+    result == (is_whole(plan, @orders) and has_pages(current, @orders))
   }
 
   claim if result {
-    has_pages(current, @bookings) and every booking in @bookings {
-      if booking.standing is :scheduled {
-        rules.is_agreed(plan, booking.terms)
-          and went_to_its_store(plan, booking)
-          and booking.retraction is none
+    has_pages(current, @orders) and every order in @orders {
+      if order.standing is :scheduled {
+        rules.is_agreed(plan, order.terms)
+          and went_to_its_store(plan, order)
+          and order.retraction is none
       }
     }
   }
 
   all_terms = @scheduled_terms()
   all_terms.all(terms => rules.still_holds(plan, current, terms))
-    and @bookings.all(booking => {
-      booking.standing is not :scheduled
-        or (booking.retraction is none and booking.is_at_any(plan.stores))
+    and @orders.all(order => {
+      order.standing is not :scheduled
+        or (order.retraction is none and order.is_at_any(plan.stores))
     })
     and rules.missing_languages(plan, all_terms)
       .all(language => @decision is :incomplete(lacking) and lacking.has(language))
@@ -272,99 +276,96 @@ pub fn Record.fits(self, plan: Plan, current: CurrentPages) -> Bool {
 // Returns the stores that have a scheduled order, and have since been given another url.
 pub fn Record.moved_stores(self, plan: Plan) -> List<Name> {
   plan.stores
-    .filter(store => @bookings.any(booking => {
-      booking.standing is :scheduled
-        and booking.terms.listing.store == store.name
-        and not booking.is_at(store)
+    .filter(store => @orders.any(order => {
+      order.standing is :scheduled
+        and order.terms.listing.store == store.name
+        and not order.is_at(store)
     }))
     .map(store => store.name)
 }
 
-// The record of a release that goes on with these bookings, whether or not they make it whole.
-pub fn going_on(plan: Plan, take bookings: List<Booking>) -> Record {
-  claim result.bookings == old bookings and result.decision is :go | :incomplete(_)
+// The record of a release that goes on with these orders, whether or not they make it whole.
+pub fn going_on(plan: Plan, take orders: List<Order>) -> Record {
+  claim result.orders == old orders and result.decision is :go | :incomplete(_)
   claim (result.decision is :go) == every edition in plan.editions {
-    if edition.required { has_store_for(result.bookings, edition.language) }
+    if edition.required { has_store_for(result.orders, edition.language) }
   }
 
-  var latest = Record { chapter: plan.chapter, bookings }
+  var latest = Record { chapter: plan.chapter, orders }
   missing = rules.missing_languages(plan, latest.scheduled_terms())
   latest.decision = if missing.is_empty() { :go } else { :incomplete(missing) }
   latest
 }
 
-// Whether the booking is part of a release that's going ahead.
-pub fn Decision.keeps(self, booking: Booking) -> Bool {
-  @is_going_on() and booking.standing is :scheduled
+// Whether the order is part of a release that's going ahead.
+pub fn Decision.keeps(self, order: Order) -> Bool {
+  @is_going_on() and order.standing is :scheduled
 }
 
-pub fn Decision.owes_withdrawal(self, booking: Booking) -> Bool {
-  // After a postponement, only a store's confirmation settles a booking.
-  claim if self is :undecided | :postpone(_) { result == (booking.standing is not :withdrawn) }
+pub fn Decision.owes_withdrawal(self, order: Order) -> Bool {
+  // After a postponement, only a store's confirmation settles an order.
+  claim if self is :undecided | :postpone(_) { result == (order.standing is not :withdrawn) }
 
-  not @keeps(booking) and booking.standing is not :withdrawn
+  not @keeps(order) and order.standing is not :withdrawn
 }
 
-pub fn Record.unconfirmed_withdrawals(self) -> List<Booking> {
-  claim every booking in @bookings {
-    booking.standing is :withdrawn
-      or (@decision is :go | :incomplete(_) and booking.standing is :scheduled)
-      or result.has(booking)
+pub fn Record.unconfirmed_withdrawals(self) -> List<Order> {
+  claim every order in @orders {
+    order.standing is :withdrawn
+      or (@decision is :go | :incomplete(_) and order.standing is :scheduled)
+      or result.has(order)
   }
 
-  @bookings.filter(booking => @decision.owes_withdrawal(booking))
+  @orders.filter(order => @decision.owes_withdrawal(order))
 }
 
 // The earliest cutoff of all, whether it's a store's in the plan or an order's.
 pub fn Record.earliest_cutoff(self, plan: Plan) -> Moment {
   claim result <= plan.earliest_cutoff()
-  claim every booking in @bookings { result <= booking.cutoff_in(plan) }
-  claim result == plan.earliest_cutoff()
-    or any booking in @bookings { result == booking.cutoff_in(plan) }
+  claim every order in @orders { result <= order.cutoff_in(plan) }
+  claim result == plan.earliest_cutoff() or any order in @orders { result == order.cutoff_in(plan) }
 
   var earliest = plan.earliest_cutoff()
-  for booking in @bookings { earliest = min(earliest, booking.cutoff_in(plan)) }
+  for order in @orders { earliest = min(earliest, order.cutoff_in(plan)) }
   earliest
 }
 
-// Returns a booking that's meant to publish and can no longer be withdrawn.
-pub fn Record.first_missed_cutoff(self, plan: Plan, now: Moment) -> read Booking? {
+// Returns an order that's meant to publish and can no longer be withdrawn.
+pub fn Record.first_missed_cutoff(self, plan: Plan, now: Moment) -> read Order? {
   // After a crash, any order may have arrived, whatever the record says of it.
   claim if @decision is :undecided {
-    (result is none) == every booking in @bookings { not is_past_cutoff(plan, booking, now) }
+    (result is none) == every order in @orders { not is_past_cutoff(plan, order, now) }
   }
 
   claim if @decision is :go | :incomplete(_) {
-    (result is none) == every booking in @bookings {
-      if booking.standing is :pending | :scheduled { not is_past_cutoff(plan, booking, now) }
+    (result is none) == every order in @orders {
+      if order.standing is :pending | :scheduled { not is_past_cutoff(plan, order, now) }
     }
   }
 
-  @bookings.first_where(booking => {
+  @orders.first_where(order => {
     is_meant = @decision is :undecided
-      or (@decision.is_going_on() and booking.standing is :pending | :scheduled)
-    is_meant and now > booking.cutoff_in(plan)
+      or (@decision.is_going_on() and order.standing is :pending | :scheduled)
+    is_meant and now > order.cutoff_in(plan)
   })
 }
 
 // For all that's known, the store has this order and still approves it, and it's on the plan's
 // terms.
-spec fn may_count(plan: Plan, booking: Booking) -> Bool {
-  booking.standing is not :absent | :withdrawn
-    and not booking.has_other_terms
-    and booking.retraction is none
-    and rules.is_agreed(plan, booking.terms)
+spec fn may_count(plan: Plan, order: Order) -> Bool {
+  order.standing is not :absent | :withdrawn
+    and not order.has_other_terms
+    and order.retraction is none
+    and rules.is_agreed(plan, order.terms)
 }
 
 // The stores may have a whole release, and it's too late to withdraw a part of it.
-pub spec fn is_too_late_to_postpone(plan: Plan, bookings: [Booking], now: Moment) -> Bool {
-  (any booking in bookings {
-    may_count(plan, booking) and is_past_cutoff(plan, booking, now)
-  })
+pub spec fn is_too_late_to_postpone(plan: Plan, orders: [Order], now: Moment) -> Bool {
+  (any order in orders { may_count(plan, order) and is_past_cutoff(plan, order, now) })
     and every edition in plan.editions {
       if edition.required {
-        any booking in bookings {
-          may_count(plan, booking) and booking.terms.listing.language == edition.language
+        any order in orders {
+          may_count(plan, order) and order.terms.listing.language == edition.language
         }
       }
     }
@@ -372,16 +373,16 @@ pub spec fn is_too_late_to_postpone(plan: Plan, bookings: [Booking], now: Moment
 
 // Whether a postponement could break up a release that would otherwise come out whole.
 pub fn Record.could_split(self, plan: Plan, now: Moment) -> Bool {
-  claim result == is_too_late_to_postpone(plan, @bookings, now)
+  claim result == is_too_late_to_postpone(plan, @orders, now)
 
-  possible = @bookings.filter(booking => {
-    booking.standing is not :absent | :withdrawn
-      and not booking.is_ruled_out()
-      and rules.fits_plan(plan, booking.terms)
+  possible = @orders.filter(order => {
+    order.standing is not :absent | :withdrawn
+      and not order.is_ruled_out()
+      and rules.fits_plan(plan, order.terms)
   })
 
-  possible.any(booking => now > booking.cutoff_in(plan))
-    and rules.missing_languages(plan, possible.map(booking => booking.terms)).is_empty()
+  possible.any(order => now > order.cutoff_in(plan))
+    and rules.missing_languages(plan, possible.map(order => order.terms)).is_empty()
 }
 
 // ## Amending
@@ -390,28 +391,28 @@ pub fn Record.could_split(self, plan: Plan, now: Moment) -> Bool {
 pub fn Record.obstacle_to_amending(self, plan: Plan) -> Text? {
   claim (result is none)
     == (not @is_for_another_moment(plan)
-      and (every booking in @bookings {
-        if booking.standing is :scheduled {
-          rules.is_agreed(plan, booking.terms) and any store in plan.stores { booking.is_at(store) }
+      and (every order in @orders {
+        if order.standing is :scheduled {
+          rules.is_agreed(plan, order.terms) and any store in plan.stores { order.is_at(store) }
         }
       })
       and every edition in plan.editions {
         if edition.required {
-          any booking in @bookings { booking.terms.listing.language == edition.language }
+          any order in @orders { order.terms.listing.language == edition.language }
         }
       })
 
   // With no slots, it only lets a release through if it has an order for release_at.
   claim if result is none and every store in plan.stores { store.slot is none } {
-    @bookings.is_empty() or any booking in @bookings { booking.terms.publish_at == plan.release_at }
+    @orders.is_empty() or any order in @orders { order.terms.publish_at == plan.release_at }
   }
 
   if @is_for_another_moment(plan) { return "release_at has changed" }
 
-  for booking in @bookings {
-    terms = booking.terms
-    if booking.standing is not :scheduled { continue }
-    if not booking.is_at_any(plan.stores) {
+  for order in @orders {
+    terms = order.terms
+    if order.standing is not :scheduled { continue }
+    if not order.is_at_any(plan.stores) {
       return "{terms.listing} is scheduled, and that store is gone or has another url"
     }
 
@@ -424,7 +425,7 @@ pub fn Record.obstacle_to_amending(self, plan: Plan) -> Text? {
     }
   }
 
-  unordered = rules.missing_languages(plan, @bookings.map(booking => booking.terms))
+  unordered = rules.missing_languages(plan, @orders.map(order => order.terms))
   if unordered.is_empty() { return none }
   "no store ever had an order for {unordered.join(", ")}"
 }
@@ -433,11 +434,11 @@ pub fn Record.obstacle_to_amending(self, plan: Plan) -> Text? {
 // from before its store gained or lost a slot.
 fn Record.is_for_another_moment(self, plan: Plan) -> Bool {
   // It's never said of a release with an order that still fits.
-  claim every booking in @bookings {
-    if rules.is_agreed(plan, booking.terms) { not result }
+  claim every order in @orders {
+    if rules.is_agreed(plan, order.terms) { not result }
   }
 
-  all_terms = @bookings.map(booking => booking.terms)
+  all_terms = @orders.map(order => order.terms)
   slotted = plan.stores.filter(store => store.slot is not none)
   all_terms.any(terms => slotted.all(store => store.name != terms.listing.store))
     and all_terms.all(terms => {
@@ -449,17 +450,17 @@ fn Record.is_for_another_moment(self, plan: Plan) -> Bool {
 // it moves with the store's time.
 pub fn Record.cutoff_for(self, plan: Plan, store: Store, language: Name) -> Moment {
   claim result <= plan.time_of(store) - store.cutoff.duration
-  claim every booking in @bookings {
-    if booking.terms.listing.language == language and booking.is_at(store) {
-      result <= plan.time_of(store) - booking.notice()
-        and if booking.terms.publish_at == plan.time_of(store) { result <= booking.cutoff }
+  claim every order in @orders {
+    if order.terms.listing.language == language and order.is_at(store) {
+      result <= plan.time_of(store) - order.notice()
+        and if order.terms.publish_at == plan.time_of(store) { result <= order.cutoff }
     }
   }
 
   var earliest = plan.cutoff_of(store)
-  for booking in @bookings {
-    if booking.terms.listing.language == language and booking.is_at(store) {
-      earliest = min(earliest, plan.time_of(store) - booking.notice())
+  for order in @orders {
+    if order.terms.listing.language == language and order.is_at(store) {
+      earliest = min(earliest, plan.time_of(store) - order.notice())
     }
   }
 
@@ -484,12 +485,12 @@ pub fn Record.shortfalls(
   // Nothing is listed only if every listing has a checked order that's all that it should be.
   claim if result.is_empty() {
     every listing in plan.listings() {
-      any booking in @bookings {
-        booking.terms.listing == listing
-          and booking.standing is :scheduled
-          and current.get(listing.language) == some(booking.terms.pages)
-          and rules.names_whole_license(plan, booking.terms)
-          and not unchecked_ids.has(booking.id)
+      any order in @orders {
+        order.terms.listing == listing
+          and order.standing is :scheduled
+          and current.get(listing.language) == some(order.terms.pages)
+          and rules.names_whole_license(plan, order.terms)
+          and not unchecked_ids.has(order.id)
       }
     }
   }
@@ -506,26 +507,26 @@ fn Record.shortfall_of(
   current: CurrentPages,
   unchecked_ids: Set<Text>,
 ) -> Shortfall? {
-  booking = @bookings.first_where(held => @decision.keeps(held) and held.terms.listing == listing)
+  order = @orders.first_where(held => @decision.keeps(held) and held.terms.listing == listing)
     else return :not_scheduled
-  if booking.shortfall(plan, current.get(listing.language)) is some(shortfall) { return shortfall }
-  if unchecked_ids.has(booking.id) { :not_checked } else { none }
+  if order.shortfall(plan, current.get(listing.language)) is some(shortfall) { return shortfall }
+  if unchecked_ids.has(order.id) { :not_checked } else { none }
 }
 
 // Returns none if the order has its language's current pages and its store's whole license.
-pub fn Booking.shortfall(self, plan: Plan, current: PageList?) -> Shortfall? {
+pub fn Order.shortfall(self, plan: Plan, current: PageList?) -> Shortfall? {
   if current != some(@terms.pages) { return :old_pages }
   if rules.has_whole_license(plan, @terms) { none } else { :fewer_territories }
 }
 
 // When the check of these orders is due, if it starts at `now`. That's in time to postpone before
 // the next of their cutoffs.
-pub fn check_by(plan: Plan, bookings: [Booking], now: Moment) -> Moment {
-  claim every booking in bookings {
-    if now <= booking.cutoff_in(plan) { result <= booking.cutoff_in(plan) }
+pub fn check_by(plan: Plan, orders: [Order], now: Moment) -> Moment {
+  claim every order in orders {
+    if now <= order.cutoff_in(plan) { result <= order.cutoff_in(plan) }
   }
 
-  cutoffs = bookings.map(booking => booking.cutoff_in(plan))
+  cutoffs = orders.map(order => order.cutoff_in(plan))
   next = cutoffs.filter(cutoff => now <= cutoff).min() else plan.release_at
   plan.recover_by(next, now)
 }

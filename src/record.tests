@@ -1,6 +1,6 @@
 import ./small_plan { current_pages, moment, record_with, two_stores }
 
-fn Record.owed(self) -> List<Text> { @unconfirmed_withdrawals().map(booking => booking.id) }
+fn Record.owed(self) -> List<Text> { @unconfirmed_withdrawals().map(order => order.id) }
 
 test "a release goes ahead without a spare store, whose order has to be withdrawn" {
   var record = record_with([:scheduled, :unconfirmed("down"), :scheduled])

@@ -3,7 +3,7 @@ import time
 import tzdata
 import unicode
 import ./plan { Listing, Name, Plan }
-import ./record { Booking, Record, Shortfall }
+import ./record { Order, Record, Shortfall }
 
 pub fn utc(moment: Moment) -> Text { "{time.Timestamp.of(moment)}" }
 
@@ -66,7 +66,7 @@ pub fn headline(plan: Plan, record: Record) -> Text {
 }
 
 fn territory_table(plan: Plan, record: Record) -> Text {
-  kept = record.bookings.filter(booking => record.decision.keeps(booking))
+  kept = record.orders.filter(order => record.decision.keeps(order))
   doubtful = record.unconfirmed_withdrawals()
 
   var rows: List<List<Text>> = [["TERRITORY", "RELEASE TIME", "WHERE"]]
@@ -88,10 +88,10 @@ fn territory_table(plan: Plan, record: Record) -> Text {
   unicode.format_table(rows, [])
 }
 
-fn releases_in(territory: Name, bookings: [Booking]) -> List<(Listing, Moment)> {
-  bookings
-    .filter(booking => booking.terms.territories.has(territory))
-    .map(booking => (booking.terms.listing, booking.terms.publish_at))
+fn releases_in(territory: Name, orders: [Order]) -> List<(Listing, Moment)> {
+  orders
+    .filter(order => order.terms.territories.has(territory))
+    .map(order => (order.terms.listing, order.terms.publish_at))
 }
 
 fn with_delay(listing: Listing, delay: Duration) -> Text {
@@ -101,10 +101,10 @@ fn with_delay(listing: Listing, delay: Duration) -> Text {
 fn listing_table(plan: Plan, record: Record, reviews: Map<Listing, Text>) -> Text {
   var states = Map<Listing, Text>()
   for listing in plan.listings() { states[listing] = reviews.get(listing) else "not scheduled" }
-  for listing, bookings in record.bookings.group_by(booking => booking.terms.listing) {
-    states[listing] = if bookings.any(booking => record.decision.keeps(booking)) {
+  for listing, orders in record.orders.group_by(order => order.terms.listing) {
+    states[listing] = if orders.any(order => record.decision.keeps(order)) {
       "scheduled"
-    } else if bookings.all(booking => booking.standing is :withdrawn) {
+    } else if orders.all(order => order.standing is :withdrawn) {
       "withdrawn"
     } else {
       "withdrawal unconfirmed"
@@ -118,8 +118,8 @@ fn listing_table(plan: Plan, record: Record, reviews: Map<Listing, Text>) -> Tex
 
 fn retraction_table(record: Record) -> Text {
   var rows = List<List<Text>>()
-  for booking in record.bookings {
-    if booking.retraction is some(why) { rows.push([booking.terms.listing.text(), why]) }
+  for order in record.orders {
+    if order.retraction is some(why) { rows.push([order.terms.listing.text(), why]) }
   }
 
   if rows.is_empty() { "" } else { "APPROVALS TAKEN BACK\n{unicode.format_table(rows, [])}" }
@@ -133,21 +133,21 @@ fn shortfall_table(shortfalls: [(Listing, Shortfall)]) -> Text {
 
 // This has what a person needs in order to take it up with the store.
 fn withdrawal_table(plan: Plan, record: Record) -> Text {
-  bookings = record.unconfirmed_withdrawals()
-  if bookings.is_empty() { return "No unconfirmed withdrawals.\n" }
+  orders = record.unconfirmed_withdrawals()
+  if orders.is_empty() { return "No unconfirmed withdrawals.\n" }
 
   var text = "UNCONFIRMED WITHDRAWALS\n"
-  for booking in bookings {
-    terms = booking.terms
-    risk = if booking.has_other_terms {
+  for order in orders {
+    terms = order.terms
+    risk = if order.has_other_terms {
       "may publish on terms that it wasn't given"
     } else {
       "may publish in {terms.territories.join(" ")} at {utc(terms.publish_at)}"
     }
 
-    cutoff = booking.cutoff_in(plan)
-    var rows: List<List<Text>> = [["  id", booking.id], ["  cutoff", utc(cutoff)]]
-    if booking.standing.reason() is some(reason) { rows.push(["  reason", reason]) }
+    cutoff = order.cutoff_in(plan)
+    var rows: List<List<Text>> = [["  id", order.id], ["  cutoff", utc(cutoff)]]
+    if order.standing.reason() is some(reason) { rows.push(["  reason", reason]) }
     text.add("{terms.listing} {risk}\n{unicode.format_table(rows, [])}")
   }
 

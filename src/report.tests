@@ -53,10 +53,10 @@ test "a postponement shows where the chapter may still appear" {
 test "an order that doesn't count neither sets a territory's time nor shows a delay" {
   var record = record_with([:scheduled, :scheduled, :unconfirmed("no reply")])
   record.decision = :go
-  record.bookings[0].terms.publish_at += 90m
-  record.bookings[1].terms.publish_at += 20m
-  record.bookings[2].terms.publish_at += each(0s, 2h)
-  for edit booking in record.bookings { booking.terms.territories = ["JP"] }
+  record.orders[0].terms.publish_at += 90m
+  record.orders[1].terms.publish_at += 20m
+  record.orders[2].terms.publish_at += each(0s, 2h)
+  for edit order in record.orders { order.terms.territories = ["JP"] }
   expect outcome(two_stores(), record, Map())
     .contains("JP         2027-01-15 17:20:00 JST  ja at a (+1h10m0s), en at a, perhaps en at b\n")
 }

@@ -42,7 +42,7 @@ pub fn approval(store_name: Name, language: Name, pages: PageList) -> Approval {
   Approval { listing: Listing { store: store_name, language }, pages }
 }
 
-// The bookings are for ja at a, en at a, and en at b.
+// The orders are for ja at a, en at a, and en at b.
 pub fn record_with(standings: [Standing]) -> Record {
   approvals = [
     approval("a", "ja", ["j"]),
@@ -51,6 +51,6 @@ pub fn record_with(standings: [Standing]) -> Record {
   ]
   approved = rules.approved_terms(two_stores(), current_pages(), approvals)
   var opened = record.open(two_stores(), approved, "first")
-  for index, standing in standings { opened.bookings[index].standing = standing }
+  for index, standing in standings { opened.orders[index].standing = standing }
   opened
 }

@@ -8,7 +8,7 @@ import client/credential_file
 import ./pages
 import ./plan { Listing, Name, Plan }
 import ./plan_file
-import ./record { Booking, Standing }
+import ./record { Order, Standing }
 import ./rules { PageList, Terms }
 import ./timing
 import ./progress
@@ -194,31 +194,31 @@ pub type Answer =
   | no_answer(Text)
 
 // Sends the order, for as long as release.json gives `plan` and the clock is before any `send_by`.
-pub fn Storefronts.schedule(self, booking: Booking, plan: Plan, send_by: Moment? = none) -> Answer {
+pub fn Storefronts.schedule(self, order: Order, plan: Plan, send_by: Moment? = none) -> Answer {
   claim never uses network except [send_if_unchanged]
   claim before send_if_unchanged(_, _, _, checked, deadline) {
     checked == plan and deadline == send_by
   }
 
   claim result is not :settled(:withdrawn)
-  claim (result is :settled(:scheduled)) == @was_confirmed(booking.terms)
+  claim (result is :settled(:scheduled)) == @was_confirmed(order.terms)
 
   // What's sent is this very order, under its own id and with its own store's client.
   claim before web.Client.send(client, path, sent) {
-    path == path_of(booking)
-      and @by_name.get(booking.terms.listing.store) is some(front)
+    path == path_of(order)
+      and @by_name.get(order.terms.listing.store) is some(front)
       and identical(client.site, front.api.site)
       and sent.method == "PUT"
       and sent.body is :json(body)
       and any json.encode<Schedule>(schedule) returned text {
-        text == body and @says_same(schedule, booking.terms)
+        text == body and @says_same(schedule, order.terms)
       }
   }
 
-  schedule = @schedule_for(booking.terms)
+  schedule = @schedule_for(order.terms)
   body = json.encode(schedule)
   call = web.Request { method: "PUT", body: :json(body) }
-  response = @send_under(plan, booking, call, send_by) catch e { return e }
+  response = @send_under(plan, order, call, send_by) catch e { return e }
   if response.status == 409 {
     return :settled(:unconfirmed("the store refused the schedule"))
   }
@@ -226,20 +226,20 @@ pub fn Storefronts.schedule(self, booking: Booking, plan: Plan, send_by: Moment?
   confirmation(schedule, response)
 }
 
-// Asks whether the booking is scheduled, and changes nothing.
-pub fn Storefronts.look_up(self, booking: Booking, plan: Plan) -> Answer {
-  claim before web.Client.send(_, path, sent) { path == path_of(booking) and sent.method == "GET" }
+// Asks whether the order is scheduled, and changes nothing.
+pub fn Storefronts.look_up(self, order: Order, plan: Plan) -> Answer {
+  claim before web.Client.send(_, path, sent) { path == path_of(order) and sent.method == "GET" }
   claim result is not :settled(:withdrawn)
-  claim (result is :settled(:scheduled)) == @was_confirmed(booking.terms)
+  claim (result is :settled(:scheduled)) == @was_confirmed(order.terms)
 
   // No reply rules out an order that the store may have published, unless it gives other terms.
   claim if result is :settled(:absent | :unconfirmed(_)) {
-    web.Client.send never called or timing.may_have_published(booking) returned false
+    web.Client.send never called or timing.may_have_published(order) returned false
   }
 
-  response = @send_under(plan, booking, web.Request {}, none) catch e { return e }
-  if response.status != 404 { return confirmation(@schedule_for(booking.terms), response) }
-  if timing.may_have_published(booking) {
+  response = @send_under(plan, order, web.Request {}, none) catch e { return e }
+  if response.status != 404 { return confirmation(@schedule_for(order.terms), response) }
+  if timing.may_have_published(order) {
     return :no_answer("the store no longer has it, and may have published it")
   }
 
@@ -253,9 +253,9 @@ fn confirmation(schedule: Schedule, response: web.Response) -> Answer {
 }
 
 // A 404 confirms nothing, since the order may still be on its way to the store. Nor does a 202.
-pub fn Storefronts.withdraw(self, booking: Booking) -> Answer {
+pub fn Storefronts.withdraw(self, order: Order) -> Answer {
   claim (result is :settled(:withdrawn)) == any web.Client.send(_, path, call) returned sent {
-    path == path_of(booking)
+    path == path_of(order)
       and call.method == "DELETE"
       and sent is :response(response)
       and response.status is 200 | 204
@@ -264,7 +264,7 @@ pub fn Storefronts.withdraw(self, booking: Booking) -> Answer {
   claim result is not :settled(:scheduled)
 
   call = web.Request { method: "DELETE" }
-  response = response_in(@api_for(booking).send(path_of(booking), call)) catch e { return e }
+  response = response_in(@api_for(order).send(path_of(order), call)) catch e { return e }
   match response.status {
     200 | 204 => :settled(:withdrawn)
     409 => :settled(:unconfirmed("the store says that it's too late"))
@@ -276,14 +276,14 @@ pub fn Storefronts.withdraw(self, booking: Booking) -> Answer {
 fn Storefronts.send_under(
   self,
   plan: Plan,
-  booking: Booking,
+  order: Order,
   call: web.Request,
   send_by: Moment?,
 ) -> web.Response fails Answer {
-  api = @api_for(booking)
+  api = @api_for(order)
   tries = api.retry else one_try
   response_in(
-    web.with_retries(call, tries, () => send_if_unchanged(api, booking, call, plan, send_by))
+    web.with_retries(call, tries, () => send_if_unchanged(api, order, call, plan, send_by))
   )
 }
 
@@ -293,7 +293,7 @@ pub shared port CheckTurns = semaphore.Semaphore
 
 fn send_if_unchanged(
   api: web.Client,
-  booking: Booking,
+  order: Order,
   call: web.Request,
   plan: Plan,
   send_by: Moment?,
@@ -318,7 +318,7 @@ fn send_if_unchanged(
 
   // A machine that has just woken may get here before the deadline has canceled this task.
   if send_by is some(deadline) and not is_before(deadline) { return :canceled(none) }
-  web.Client { ..api, retry: none }.send(path_of(booking), call)
+  web.Client { ..api, retry: none }.send(path_of(order), call)
 }
 
 fn is_before(deadline: Moment) -> Bool {
@@ -327,11 +327,11 @@ fn is_before(deadline: Moment) -> Bool {
   Clock.now() < deadline
 }
 
-// A booking may be from an earlier run, whose plan had other stores.
-fn Storefronts.api_for(self, booking: Booking) -> read web.Client fails Answer {
-  front = @by_name.get(booking.terms.listing.store)
+// An order may be from an earlier run, whose plan had other stores.
+fn Storefronts.api_for(self, order: Order) -> read web.Client fails Answer {
+  front = @by_name.get(order.terms.listing.store)
     else fail Answer.settled(:unconfirmed("the store is no longer in release.json"))
-  if front.url != booking.url {
+  if front.url != order.url {
     fail Answer.settled(:unconfirmed("the store's url in release.json has changed"))
   }
 
@@ -343,12 +343,12 @@ fn Storefronts.api_for(self, booking: Booking) -> read web.Client fails Answer {
 }
 
 // Whether the plan still has the store that this order went to, and its token could be read.
-pub fn Storefronts.can_call(self, booking: Booking) -> Bool {
-  _ = @api_for(booking) catch _ { return false }
+pub fn Storefronts.can_call(self, order: Order) -> Bool {
+  _ = @api_for(order) catch _ { return false }
   true
 }
 
-fn path_of(booking: Booking) -> Url { "/releases/{booking.id}" }
+fn path_of(order: Order) -> Url { "/releases/{order.id}" }
 
 fn response_in(take sent: web.SendResult) -> web.Response fails Answer {
   match take sent {

@@ -50,10 +50,10 @@ test "a submission's id depends on its language and on the order of its pages" {
   expect first.id() != Submission { ..first, chapter: "tide-43" }.id()
 }
 
-fn booking() -> Booking {
+fn order() -> Order {
   publish_at = time.parse("2027-03-01T14:00:00Z") else panic("it's a time")
   terms = Terms { listing: english(), pages: ["1"], publish_at, territories: ["US", "GB"] }
-  Booking { id: "first-a.en", terms, url, cutoff: publish_at }
+  Order { id: "first-a.en", terms, url, cutoff: publish_at }
 }
 
 fn disk_with_plan() -> FakeDisk {
@@ -77,21 +77,21 @@ with Fs, Disk, FileInfo, FileControl = disk_with_plan(),
 
 fn schedule_given(status: u16, body: Str) -> Answer {
   var http = web.FakeHttp { replies: [web.reply(status, body)] }
-  with Http = edit http { one_store().schedule(booking(), plan_file.load()) }
+  with Http = edit http { one_store().schedule(order(), plan_file.load()) }
 }
 
 fn look_up_given(status: u16, body: Str) -> Answer {
   var http = web.FakeHttp { replies: [web.reply(status, body)] }
-  with Http = edit http { one_store().look_up(booking(), plan_file.load()) }
+  with Http = edit http { one_store().look_up(order(), plan_file.load()) }
 }
 
 fn withdrawal_given(status: u16) -> Answer {
   var http = web.FakeHttp { replies: [web.reply(status)] }
-  with Http = edit http { one_store().withdraw(booking()) }
+  with Http = edit http { one_store().withdraw(order()) }
 }
 
 test "a schedule is confirmed only by a reply with the same terms" {
-  terms = json.encode(one_store().schedule_for(booking().terms))
+  terms = json.encode(one_store().schedule_for(order().terms))
   expect schedule_given(200, terms) == :settled(:scheduled)
   expect schedule_given(201, terms.replace(`"US","GB"`, `"GB","US"`)) == :settled(:scheduled)
   expect schedule_given(200, terms.replace("14:00:00.000Z", "23:00:00+09:00"))
@@ -106,7 +106,7 @@ test "a schedule is confirmed only by a reply with the same terms" {
 }
 
 test "a reply that differs from the order in any one term confirms nothing" {
-  var held = one_store().schedule_for(booking().terms)
+  var held = one_store().schedule_for(order().terms)
   expect look_up_given(200, json.encode(held)) == :settled(:scheduled)
 
   match each(0..7) {
@@ -124,7 +124,7 @@ test "a reply that differs from the order in any one term confirms nothing" {
 }
 
 test "a schedule that's only accepted, or isn't there, isn't confirmed" {
-  terms = json.encode(one_store().schedule_for(booking().terms))
+  terms = json.encode(one_store().schedule_for(order().terms))
   expect schedule_given(202, terms) is :no_answer(_)
   expect look_up_given(202, terms) is :no_answer(_)
   expect look_up_given(404, terms) == :settled(:absent)
@@ -137,7 +137,7 @@ test "a withdrawal is confirmed only by a 200 or a 204" {
 }
 
 test "a withdrawal isn't sent to a store that never had the order" {
-  var moved = booking(), gone = booking()
+  var moved = order(), gone = order()
   moved.url = "https://b.example"
   gone.terms.listing.store = "b"
 

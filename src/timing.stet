@@ -2,7 +2,7 @@
 import clock
 import tasks
 import ./plan { Plan }
-import ./record { Booking, Record }
+import ./record { Order, Record }
 
 // Runs `work`, and cancels it at the deadline. Returns none if it's too late to start.
 pub fn until<R: Owned>(plan: Plan, deadline: Moment, work: fn() -> R) -> R? {
@@ -23,11 +23,11 @@ pub fn recovery_deadline(plan: Plan, earlier: Record) -> Moment {
 
 // Whether this is a scheduled order whose own time has come. A store may drop what it has
 // published, so its not having that order, or its review, then says nothing.
-pub fn may_have_published(booking: Booking) -> Bool {
+pub fn may_have_published(order: Order) -> Bool {
   claim last Clock.now returned now
-    and result == (booking.standing is :scheduled and now >= booking.terms.publish_at)
+    and result == (order.standing is :scheduled and now >= order.terms.publish_at)
 
-  Clock.now() >= booking.terms.publish_at and booking.standing is :scheduled
+  Clock.now() >= order.terms.publish_at and order.standing is :scheduled
 }
 
 // How long to wait before asking a store again. It shrinks as the deadline nears, so that an

@@ -23,25 +23,25 @@ pub fn withdraw(release: Release, is_forced: Bool) -> Outcome {
   }
 
   claim if succeeds { result.record.decision is :postpone(_) }
-  claim if succeeds { result.record.bookings.is_empty() or was_carried_out(result) }
+  claim if succeeds { result.record.orders.is_empty() or was_carried_out(result) }
 
   claim before journal.save(_, saved) {
-    any journal.load(_) returned some(earlier) { forgets_nothing(earlier.bookings, saved.bookings) }
+    any journal.load(_) returned some(earlier) { forgets_nothing(earlier.orders, saved.orders) }
   }
 
   claim if succeeds {
     after journal.load(_) returned some(earlier) {
-      forgets_nothing(earlier.bookings, result.record.bookings)
+      forgets_nothing(earlier.orders, result.record.orders)
     }
   }
 
   earlier = release.load() else return unscheduled(release, "nothing was ever scheduled")
   if earlier.decision is :postpone(_) { return carry_out(release, earlier) }
 
-  if earlier.first_missed_cutoff(release.plan, Clock.now()) is some(booking) and not is_forced {
-    cutoff = booking.cutoff_in(release.plan)
+  if earlier.first_missed_cutoff(release.plan, Clock.now()) is some(order) and not is_forced {
+    cutoff = order.cutoff_in(release.plan)
     fail Refused {
-      message: "the cutoff for {booking.terms.listing} was {utc(cutoff)}, so the others "
+      message: "the cutoff for {order.terms.listing} was {utc(cutoff)}, so the others "
         + "would be withdrawn without it. To do that anyway, add --force",
     }
   }

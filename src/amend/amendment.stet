@@ -8,7 +8,7 @@ import ../outcome { Outcome }
 import ../plan { Edition, Listing, Plan, Store }
 import ../progress
 import ../readings { Readings }
-import ../record { Booking, Record }
+import ../record { Order, Record }
 import ../release { Refused, Release }
 import ../report
 import ../requests
@@ -63,8 +63,8 @@ fn see_through(release: Release, earlier: Record) -> Outcome {
   claim before Ledger.confirm(id) { store_confirmed(id) }
 
   // It withdraws only what the ledger says is owed, or a new order that's held on other terms.
-  claim before Storefronts.withdraw(_, booking) {
-    booking.standing is :pending or any Ledger.owed(_) returned some(owed) { owed == booking }
+  claim before Storefronts.withdraw(_, order) {
+    order.standing is :pending or any Ledger.owed(_) returned some(owed) { owed == order }
   }
 
   // An order is only lost on its store's word.
@@ -74,9 +74,9 @@ fn see_through(release: Release, earlier: Record) -> Outcome {
     }
   }
 
-  claim before Ledger.retract(booking, _) {
+  claim before Ledger.retract(order, _) {
     any verdicts.verdict_on(_, asked) returned :taken_back(_) {
-      asked.terms.listing == booking.terms.listing and asked.terms.pages == booking.terms.pages
+      asked.terms.listing == order.terms.listing and asked.terms.pages == order.terms.pages
     }
   }
 
@@ -96,7 +96,7 @@ fn see_through(release: Release, earlier: Record) -> Outcome {
   }
 
   attempt_id = "{uuid.v4(Random.bytes(16))}"
-  ids = earlier.bookings.map(booking => booking.id)
+  ids = earlier.orders.map(order => order.id)
     + release.plan.listings().map(listing => record.id_for(listing, attempt_id))
 
   // Each order has a task of its own for its withdrawal, so that retries hold nothing else up.
@@ -152,13 +152,13 @@ fn withdraw_when_owed(release: Release, id: Text) {
     ledger.changed.wait_until(forever, () => Ledger.owed(id) is not none or Ledger.has_closed())
   })
 
-  booking = Ledger.owed(id) else return
-  progress.log("{booking.terms.listing}: withdrawing {id}")
+  order = Ledger.owed(id) else return
+  progress.log("{order.terms.listing}: withdrawing {id}")
 
   // This comes first, so that a kill can't leave the order counting once it's gone. But a disk that
   // fails doesn't hold up the withdrawal.
   _ = save(release)
-  Ledger.note_withdrawal(id, requests.take_back(release, booking).standing)
+  Ledger.note_withdrawal(id, requests.take_back(release, order).standing)
   _ = save(release)
 }
 

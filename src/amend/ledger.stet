@@ -1,20 +1,20 @@
 // The orders of a release that's being amended, as all of the amendment's tasks see them.
 import tasks
 import ../plan { Listing, Plan }
-import ../record { Booking, Record, Standing }
+import ../record { Order, Record, Standing }
 import ../rules { PageList }
 
 // What the ledger holds.
 pub type Entries {
-  bookings: Map<Text, Booking>,  // By id.
+  orders: Map<Text, Order>,      // By id.
   held_back: Set<Text> = Set(),  // The old orders whose replacement isn't saved yet.
   postponement: Text? = none,    // It holds the reason.
   is_closed: Bool = false,       // No more withdrawals will become owed.
 }
   // No order is dropped or altered, and none counts again once it has been given up or lost.
   claim every method {
-    every id, earlier in old @bookings {
-      @bookings.get(id) is some(later)
+    every id, earlier in old @orders {
+      @orders.get(id) is some(later)
         and later.id == earlier.id
         and later.terms == earlier.terms
         and if later.standing is :pending | :scheduled { earlier.standing is :pending | :scheduled }
@@ -23,9 +23,9 @@ pub type Entries {
 
   // Short of a postponement, an order that isn't lost only stops counting in favor of another.
   claim every method except [lose, retract] {
-    @postponement is not none or every _, earlier in old @bookings {
+    @postponement is not none or every _, earlier in old @orders {
       if earlier.standing is :scheduled {
-        any _, later in @bookings {
+        any _, later in @orders {
           later.standing is :scheduled and later.terms.listing == earlier.terms.listing
         }
       }
@@ -34,8 +34,8 @@ pub type Entries {
 
   // Only `confirm` makes an order count.
   claim every method except [confirm] {
-    every id, later in @bookings {
-      if later.standing is :scheduled { (old @bookings).get(id)?.standing == some(:scheduled) }
+    every id, later in @orders {
+      if later.standing is :scheduled { (old @orders).get(id)?.standing == some(:scheduled) }
     }
   }
 
@@ -60,41 +60,41 @@ pub shared port Ledger = Entries {
 pub const changed = tasks.Notify.new()
 
 pub fn open(earlier: Record) -> Entries {
-  Entries { bookings: Map.of(earlier.bookings, booking => (booking.id, booking)) }
+  Entries { orders: Map.of(earlier.orders, order => (order.id, order)) }
 }
 
 // Enters a new order, which doesn't count until it's confirmed.
-pub fn Entries.add(edit self, booking: Booking) {
-  if @bookings.has(booking.id) { panic("a listing gets one new order") }
-  @bookings[booking.id] = Booking { ..booking, standing: :pending }
+pub fn Entries.add(edit self, order: Order) {
+  if @orders.has(order.id) { panic("a listing gets one new order") }
+  @orders[order.id] = Order { ..order, standing: :pending }
 }
 
 // The store has confirmed this new order, so it takes the old one's place, unless it has already
 // been given up.
 pub fn Entries.confirm(edit self, id: Text) {
-  claim every other, later in @bookings {
-    if other != id and later.standing is :scheduled { (old @bookings).get(other) == some(later) }
+  claim every other, later in @orders {
+    if other != id and later.standing is :scheduled { (old @orders).get(other) == some(later) }
   }
 
-  confirmed = copy @bookings.get(id) else panic("the order is in the ledger")
+  confirmed = copy @orders.get(id) else panic("the order is in the ledger")
   if confirmed.standing is not :pending { return }
 
-  for other_id, edit booking in @bookings {
+  for other_id, edit order in @orders {
     if other_id == id {
-      booking.standing = :scheduled
-    } else if booking.standing is :scheduled and booking.terms.listing == confirmed.terms.listing {
-      booking.standing = :unconfirmed("it was replaced, and the store hasn't been asked")
+      order.standing = :scheduled
+    } else if order.standing is :scheduled and order.terms.listing == confirmed.terms.listing {
+      order.standing = :unconfirmed("it was replaced, and the store hasn't been asked")
       @held_back.add(other_id)
     }
   }
 }
 
 // This new order will never count. `found` has the last that was heard of it.
-pub fn Entries.give_up(edit self, found: Booking) {
-  edit booking = @bookings.get(found.id) else panic("the order is in the ledger")
-  if booking.standing is not :pending { return }
-  booking.has_other_terms = found.has_other_terms
-  booking.standing = match found.standing {
+pub fn Entries.give_up(edit self, found: Order) {
+  edit order = @orders.get(found.id) else panic("the order is in the ledger")
+  if order.standing is not :pending { return }
+  order.has_other_terms = found.has_other_terms
+  order.standing = match found.standing {
     :pending | :scheduled => :unconfirmed("it wasn't confirmed in time")
     :unconfirmed(_) | :absent | :withdrawn => found.standing
   }
@@ -103,13 +103,13 @@ pub fn Entries.give_up(edit self, found: Booking) {
 }
 
 // Returns the order that counts for this listing.
-pub fn Entries.counting(self, listing: Listing) -> Booking? {
+pub fn Entries.counting(self, listing: Listing) -> Order? {
   claim if result is some(held) {
     held.standing is :scheduled and held.terms.listing == listing
   }
 
-  for _, booking in @bookings {
-    if booking.standing is :scheduled and booking.terms.listing == listing { return booking }
+  for _, order in @orders {
+    if order.standing is :scheduled and order.terms.listing == listing { return order }
   }
 
   none
@@ -118,13 +118,13 @@ pub fn Entries.counting(self, listing: Listing) -> Booking? {
 // The store doesn't hold this order as it was given, so it stops counting.
 pub fn Entries.lose(edit self, id: Text, has_other_terms: Bool) {
   claim every other: Text {
-    other == id or @bookings.get(other) == (old @bookings).get(other)
+    other == id or @orders.get(other) == (old @orders).get(other)
   }
 
-  edit booking = @bookings.get(id) else panic("the order is in the ledger")
-  if has_other_terms { booking.has_other_terms = true }
-  if booking.standing is :pending | :scheduled {
-    booking.standing = if has_other_terms { :unconfirmed("other terms") } else { :absent }
+  edit order = @orders.get(id) else panic("the order is in the ledger")
+  if has_other_terms { order.has_other_terms = true }
+  if order.standing is :pending | :scheduled {
+    order.standing = if has_other_terms { :unconfirmed("other terms") } else { :absent }
   }
 
   changed.wake_all()
@@ -132,22 +132,20 @@ pub fn Entries.lose(edit self, id: Text, has_other_terms: Bool) {
 
 // The store has taken back the approval that this order rests on. So it stops counting, and so does
 // any other order for the same pages at that store.
-pub fn Entries.retract(edit self, retracted: Booking, why: Text) {
-  claim every id, earlier in old @bookings {
-    @bookings.get(id) == some(earlier)
+pub fn Entries.retract(edit self, retracted: Order, why: Text) {
+  claim every id, earlier in old @orders {
+    @orders.get(id) == some(earlier)
       or id == retracted.id
       or (earlier.terms.listing == retracted.terms.listing
         and earlier.terms.pages == retracted.terms.pages)
   }
 
-  for id, edit booking in @bookings {
-    is_live = booking.standing is :pending | :scheduled
-    has_same_review = booking.rests_on(retracted.terms.listing, retracted.terms.pages)
+  for id, edit order in @orders {
+    is_live = order.standing is :pending | :scheduled
+    has_same_review = order.rests_on(retracted.terms.listing, retracted.terms.pages)
     if id == retracted.id or (is_live and has_same_review) {
-      booking.retraction = why
-      if is_live {
-        booking.standing = :unconfirmed("the approval was taken back")
-      }
+      order.retraction = why
+      if is_live { order.standing = :unconfirmed("the approval was taken back") }
     }
   }
 
@@ -167,21 +165,17 @@ pub fn Entries.close(edit self) {
 pub fn Entries.has_closed(self) -> Bool { @is_closed }
 
 // Returns the order with this id, if it's to be withdrawn now.
-pub fn Entries.owed(self, id: Text) -> Booking? {
+pub fn Entries.owed(self, id: Text) -> Order? {
   // Short of a postponement, that's never one that counts.
-  claim if result is some(booking) {
-    @bookings.get(id) == some(booking)
-      and (@postponement is not none or booking.standing is :unconfirmed(_) | :absent)
+  claim if result is some(order) {
+    @orders.get(id) == some(order)
+      and (@postponement is not none or order.standing is :unconfirmed(_) | :absent)
   }
 
-  booking = try @bookings.get(id)
-  if booking.standing is :withdrawn { return none }
-  if @postponement is not none { return booking }
-  if booking.standing is :unconfirmed(_) | :absent and not @held_back.has(id) {
-    booking
-  } else {
-    none
-  }
+  order = try @orders.get(id)
+  if order.standing is :withdrawn { return none }
+  if @postponement is not none { return order }
+  if order.standing is :unconfirmed(_) | :absent and not @held_back.has(id) { order } else { none }
 }
 
 pub fn Entries.is_holding_back(self) -> Bool { not @held_back.is_empty() }
@@ -189,31 +183,30 @@ pub fn Entries.is_holding_back(self) -> Bool { not @held_back.is_empty() }
 // An old order is only withdrawn once the record has stopped counting it. Otherwise the next
 // command could take it to be there still, and give up the new one.
 pub fn Entries.note_saved(edit self, saved: Record) {
-  for booking in saved.bookings {
-    if booking.standing is not :scheduled { _ = @held_back.swap_remove(booking.id) }
+  for order in saved.orders {
+    if order.standing is not :scheduled { _ = @held_back.swap_remove(order.id) }
   }
 
   changed.wake_all()
 }
 
 pub fn Entries.note_withdrawal(edit self, id: Text, standing: Standing) {
-  edit booking = @bookings.get(id) else panic("the order is in the ledger")
-  if standing is :pending | :scheduled
-      or (booking.standing is :scheduled and @postponement is none) {
+  edit order = @orders.get(id) else panic("the order is in the ledger")
+  if standing is :pending | :scheduled or (order.standing is :scheduled and @postponement is none) {
     panic("only an order that was owed a withdrawal has been asked for one")
   }
 
-  booking.standing = standing
+  order.standing = standing
 }
 
 pub fn Entries.to_record(self, plan: Plan) -> Record {
-  claim every _, booking in @bookings { result.bookings.has(booking) }
+  claim every _, order in @orders { result.orders.has(order) }
   claim if @postponement is none {
     result.decision is :go | :incomplete(_)
       and (result.decision is :go) == every edition in plan.editions {
         if edition.required {
-          any _, booking in @bookings {
-            booking.standing is :scheduled and booking.terms.listing.language == edition.language
+          any _, order in @orders {
+            order.standing is :scheduled and order.terms.listing.language == edition.language
           }
         }
       }
@@ -222,10 +215,9 @@ pub fn Entries.to_record(self, plan: Plan) -> Record {
   // New orders come in no particular order, and the report follows the record.
   var places = Map<Listing, Int>()
   for place, listing in plan.listings() { places[listing] = place }
-  bookings =
-    @bookings.values().sorted_by(booking => places.get(booking.terms.listing) else places.size)
+  orders = @orders.values().sorted_by(order => places.get(order.terms.listing) else places.size)
 
-  var latest = record.going_on(plan, bookings)
+  var latest = record.going_on(plan, orders)
   if @postponement is some(reason) { latest.decision = :postpone(reason) }
   latest
 }
@@ -233,7 +225,7 @@ pub fn Entries.to_record(self, plan: Plan) -> Record {
 // ## Questions about the order that counts
 
 // Returns the order that counts for this listing, if it rests on the review of these pages.
-pub fn counting_on(listing: Listing, page_list: PageList) -> Booking? {
+pub fn counting_on(listing: Listing, page_list: PageList) -> Order? {
   held = try Ledger.counting(listing)
   if held.rests_on(listing, page_list) { held } else { none }
 }

@@ -2,7 +2,7 @@
 import tasks
 import ../plan { Edition, Plan }
 import ../readings { Readings }
-import ../record { Booking, Record }
+import ../record { Order, Record }
 import ../release { Release }
 import ../rules
 import ./ledger { Ledger }
@@ -15,13 +15,13 @@ type Fate =
 
 // `is_held` is whether its store has just said that it has the order. One that the check found to
 // have lost its approval has already stopped being pending, so the ledger won't count it.
-fn fate_of(plan: Plan, leftover: Booking, is_held: Bool) -> Fate {
+fn fate_of(plan: Plan, leftover: Order, is_held: Bool) -> Fate {
   if not is_held or not rules.fits_plan(plan, leftover.terms) { return :unwanted }
   if Ledger.counting(leftover.terms.listing) is none { :counts } else { :contested }
 }
 
 // The leftovers that stay pending until amend knows that it isn't postponing.
-pub data Leftovers { contested: List<Booking> = [], unwanted: List<Booking> = [] }
+pub data Leftovers { contested: List<Order> = [], unwanted: List<Order> = [] }
 
 pub spec fn Leftovers.may_count(self, id: Text) -> Bool {
   any leftover in @contested { leftover.id == id }
@@ -34,12 +34,12 @@ pub fn sort_out(plan: Plan, earlier: Record, held_ids: Set<Text>) -> Leftovers {
   claim every leftover in result.contested { held_ids.has(leftover.id) }
 
   var rest = Leftovers {}
-  for booking in earlier.bookings {
-    if booking.standing is not :pending { continue }
-    match fate_of(plan, booking, held_ids.has(booking.id)) {
-      :counts => Ledger.confirm(booking.id)
-      :contested => rest.contested.push(booking)
-      :unwanted => rest.unwanted.push(booking)
+  for order in earlier.orders {
+    if order.standing is not :pending { continue }
+    match fate_of(plan, order, held_ids.has(order.id)) {
+      :counts => Ledger.confirm(order.id)
+      :contested => rest.contested.push(order)
+      :unwanted => rest.unwanted.push(order)
     }
   }
 

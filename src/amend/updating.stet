@@ -5,7 +5,7 @@ import ../plan { Edition, Listing, Plan, Store }
 import ../plan_file
 import ../progress
 import ../readings
-import ../record { Booking, Record }
+import ../record { Order, Record }
 import ../release { Release }
 import ../report
 import ../requests
@@ -29,10 +29,10 @@ fn Update.listing(self) -> Listing { Listing { store: @store.name, language: @ed
 pub spec fn Update.has_own_cutoff(self, plan: Plan, earlier: Record) -> Bool {
   plan.stores.has(@store)
     and @cutoff <= plan.time_of(@store) - @store.cutoff.duration
-    and every booking in earlier.bookings {
-      if booking.terms.listing.language == @edition.language and booking.is_at(@store) {
-        @cutoff <= plan.time_of(@store) - booking.notice()
-          and if booking.terms.publish_at == plan.time_of(@store) { @cutoff <= booking.cutoff }
+    and every order in earlier.orders {
+      if order.terms.listing.language == @edition.language and order.is_at(@store) {
+        @cutoff <= plan.time_of(@store) - order.notice()
+          and if order.terms.publish_at == plan.time_of(@store) { @cutoff <= order.cutoff }
       }
     }
 }
@@ -124,23 +124,23 @@ fn next_closing(plan: Plan, updates: [Update]) -> Moment {
 fn Update.perform(self, release: Release) {
   // An order is for its store's own time and territories, in the plan that release.json has to
   // give before each try. No try is later than a margin before the cutoff.
-  claim before Storefronts.schedule(_, booking, checked, send_by) {
-    rules.is_agreed(release.plan, booking.terms)
-      and rules.is_safely_timed(release.plan, booking.terms)
+  claim before Storefronts.schedule(_, order, checked, send_by) {
+    rules.is_agreed(release.plan, order.terms)
+      and rules.is_safely_timed(release.plan, order.terms)
       and checked == release.plan
       and send_by == some(@cutoff - release.plan.margin.duration)
   }
 
   // Its own store approved exactly its pages, and then the files were found to be those pages.
-  claim before Storefronts.schedule(_, booking) {
-    booking.terms.listing == @listing()
-      and Update.is_approved(self, _, booking.terms.pages) returned true
-      and readings.are_still(@edition.language, booking.terms.pages) returned true
+  claim before Storefronts.schedule(_, order) {
+    order.terms.listing == @listing()
+      and Update.is_approved(self, _, order.terms.pages) returned true
+      and readings.are_still(@edition.language, order.terms.pages) returned true
   }
 
   // It's in the ledger, and that has since been saved.
-  claim before Storefronts.schedule(_, booking) {
-    Ledger.add(booking) called and after Ledger.add(_) returned _ { save(_) returned true }
+  claim before Storefronts.schedule(_, order) {
+    Ledger.add(order) called and after Ledger.add(_) returned _ { save(_) returned true }
   }
 
   claim Ledger.add.calls.size <= 1
@@ -152,15 +152,9 @@ fn Update.perform(self, release: Release) {
 
   current = Map.of_pairs([(@edition.language, approval.pages)])
   [terms] = rules.approved_terms(plan, current, [approval]) else panic("the store is licensed")
-  booking = Booking {
-    id: @order_id,
-    terms,
-    url: "{@store.url}",
-    cutoff: @cutoff,
-    standing: :pending,
-  }
+  order = Order { id: @order_id, terms, url: "{@store.url}", cutoff: @cutoff, standing: :pending }
 
-  place(release, booking, @confirm_by(plan))
+  place(release, order, @confirm_by(plan))
 }
 
 // Keeps the submission in step with the pages, until the store approves them as they are now.
@@ -205,38 +199,38 @@ fn Update.is_approved(self, release: Release, page_list: PageList) -> Bool {
 }
 
 // Sends a new order, and then either counts it or gives it up.
-fn place(release: Release, booking: Booking, deadline: Moment) {
+fn place(release: Release, order: Order, deadline: Moment) {
   // The record comes first, so that a crash can't leave a schedule that nobody knows of.
-  Ledger.add(booking)
+  Ledger.add(order)
   if not save(release) {
-    return Ledger.give_up(Booking { ..booking, standing: :unconfirmed("it couldn't be saved") })
+    return Ledger.give_up(Order { ..order, standing: :unconfirmed("it couldn't be saved") })
   }
 
-  found = timing.until(release.plan, deadline, () => send(release, booking, deadline)) else booking
-  if found.retraction is some(why) { retract(booking, why) }
-  if found.standing is :scheduled { Ledger.confirm(booking.id) } else { Ledger.give_up(found) }
+  found = timing.until(release.plan, deadline, () => send(release, order, deadline)) else order
+  if found.retraction is some(why) { retract(order, why) }
+  if found.standing is :scheduled { Ledger.confirm(order.id) } else { Ledger.give_up(found) }
   _ = save(release)
 }
 
 // Tries the order until its store answers or takes the approval back. Returns it as scheduled only
 // if it was confirmed by the deadline.
-fn send(release: Release, booking: Booking, deadline: Moment) -> Booking {
+fn send(release: Release, order: Order, deadline: Moment) -> Order {
   (found, retraction) = tasks.race(
-    () => requests.schedule(release, booking, deadline, send_by: deadline),
+    () => requests.schedule(release, order, deadline, send_by: deadline),
     () => {
       // The store has only just approved, so the first poll can wait.
       if not timing.await_poll(release.plan, deadline) { return none }
-      verdicts.await_retraction(release.plan, deadline, () => poll_review(release.stores, booking))
+      verdicts.await_retraction(release.plan, deadline, () => poll_review(release.stores, order))
     },
   )
 
   if found.standing is not :scheduled or retraction is not none {
-    return Booking { ..found, retraction }
+    return Order { ..found, retraction }
   }
 
-  if Clock.now() > deadline { return booking }  // The machine has slept.
+  if Clock.now() > deadline { return order }  // The machine has slept.
 
   // What comes next can't be undone, and the last poll may have been a while ago.
-  verdict = tasks.limit_waits(storefront.call_timeout, () => poll_review(release.stores, booking))
-  if verdict is :taken_back(why) { Booking { ..found, retraction: why } } else { found }
+  verdict = tasks.limit_waits(storefront.call_timeout, () => poll_review(release.stores, order))
+  if verdict is :taken_back(why) { Order { ..found, retraction: why } } else { found }
 }

@@ -4,7 +4,7 @@ import ../evidence { forgets_nothing, heeds_polls }
 import ../journal
 import ../outcome { Outcome, carry_out, unscheduled, was_carried_out }
 import ../plan_file
-import ../record { Booking, Record }
+import ../record { Order, Record }
 import ../release { Refused, Release }
 import ../report { utc }
 import ../requests
@@ -19,10 +19,10 @@ import ./recovery
 // may have corrected that cutoff.
 data Overtaken { record: Record }
 
-spec fn counts_only_confirmed(bookings: [Booking]) -> Bool {
-  every booking in bookings {
-    if booking.standing is :scheduled {
-      any Storefronts.schedule(_, sent) returned :settled(:scheduled) { sent.id == booking.id }
+spec fn counts_only_confirmed(orders: [Order]) -> Bool {
+  every order in orders {
+    if order.standing is :scheduled {
+      any Storefronts.schedule(_, sent) returned :settled(:scheduled) { sent.id == order.id }
     }
   }
 }
@@ -31,18 +31,16 @@ spec fn counts_only_confirmed(bookings: [Booking]) -> Bool {
 // withdraw, and a crash during the long wait for reviews leaves nothing scheduled.
 pub fn attempt(release: Release) -> Outcome {
   // An order is for its store's own time and territories.
-  claim before Storefronts.schedule(_, booking) { rules.is_agreed(release.plan, booking.terms) }
-  claim before Storefronts.schedule(_, booking) {
-    rules.is_safely_timed(release.plan, booking.terms)
-  }
+  claim before Storefronts.schedule(_, order) { rules.is_agreed(release.plan, order.terms) }
+  claim before Storefronts.schedule(_, order) { rules.is_safely_timed(release.plan, order.terms) }
 
   // That's the plan that release.json has to give before each try at sending it.
   claim before Storefronts.schedule(_, _, plan) { plan == release.plan }
 
   // It's for the pages as they were last read, and its own store approved exactly those.
-  claim before Storefronts.schedule(_, booking) {
+  claim before Storefronts.schedule(_, order) {
     any staging.stage(_, _, _) returned staged {
-      rules.is_approved(staged.pages(), staged.approvals(), booking.terms)
+      rules.is_approved(staged.pages(), staged.approvals(), order.terms)
     }
   }
 
@@ -57,8 +55,8 @@ pub fn attempt(release: Release) -> Outcome {
   }
 
   // It's on disk before it's sent.
-  claim before Storefronts.schedule(_, booking) {
-    any journal.save(_, saved) returned _ { saved.bookings.has(booking) }
+  claim before Storefronts.schedule(_, order) {
+    any journal.save(_, saved) returned _ { saved.orders.has(order) }
   }
 
   if Clock.now() >= release.plan.reviews_close() {
@@ -83,20 +81,20 @@ pub fn attempt(release: Release) -> Outcome {
 fn schedule(release: Release, approved: [Terms], current: CurrentPages) -> Outcome {
   // It goes ahead only as a whole.
   claim if succeeds and result.record.decision is :go {
-    record.is_whole(release.plan, result.record.bookings)
+    record.is_whole(release.plan, result.record.orders)
   }
 
   claim before journal.save(_, saved) {
-    any record.open(_, _, _) returned opened { forgets_nothing(opened.bookings, saved.bookings) }
+    any record.open(_, _, _) returned opened { forgets_nothing(opened.orders, saved.orders) }
   }
 
   claim if succeeds {
     after record.open(_, _, _) returned opened {
-      forgets_nothing(opened.bookings, result.record.bookings)
+      forgets_nothing(opened.orders, result.record.orders)
     }
   }
 
-  claim if succeeds { heeds_polls(result.record.bookings) }
+  claim if succeeds { heeds_polls(result.record.orders) }
 
   // Every decision is carried out, so what's claimed of that holds for the outcome.
   claim if succeeds { was_carried_out(result) }
@@ -113,18 +111,18 @@ fn schedule(release: Release, approved: [Terms], current: CurrentPages) -> Outco
 }
 
 fn send_and_decide(release: Release, opened: Record, current: CurrentPages) -> Outcome {
-  proved require every booking in opened.bookings { booking.standing is :unconfirmed(_) }
+  proved require every order in opened.orders { order.standing is :unconfirmed(_) }
 
   // It counts only the orders that a store has confirmed.
-  claim before carry_out(_, decided) { counts_only_confirmed(decided.bookings) }
-  claim before journal.save(_, saved) { forgets_nothing(opened.bookings, saved.bookings) }
-  claim if succeeds { forgets_nothing(opened.bookings, result.record.bookings) }
+  claim before carry_out(_, decided) { counts_only_confirmed(decided.orders) }
+  claim before journal.save(_, saved) { forgets_nothing(opened.orders, saved.orders) }
+  claim if succeeds { forgets_nothing(opened.orders, result.record.orders) }
   claim if succeeds {
-    heeds_polls(result.record.bookings) and was_carried_out(result)
+    heeds_polls(result.record.orders) and was_carried_out(result)
   }
 
   claim if succeeds and result.record.decision is :go {
-    record.is_whole(release.plan, result.record.bookings)
+    record.is_whole(release.plan, result.record.orders)
   }
 
   // The stores have until the decision is due, and no longer.
@@ -149,20 +147,15 @@ fn send_and_decide(release: Release, opened: Record, current: CurrentPages) -> O
   }
 
   claim if fails Overtaken(late) {
-    counts_only_confirmed(late.record.bookings)
-      and forgets_nothing(opened.bookings, late.record.bookings)
-      and heeds_polls(late.record.bookings)
+    counts_only_confirmed(late.record.orders)
+      and forgets_nothing(opened.orders, late.record.orders)
+      and heeds_polls(late.record.orders)
   }
 
   decide_by = release.plan.decide_by()
-  placed = gather(
-    release,
-    opened,
-    decide_by,
-    0s,
-    booking => requests.schedule(release, booking, decide_by),
-  )
-  answered = Record { ..opened, bookings: placed else opened.bookings }
+  placed =
+    gather(release, opened, decide_by, 0s, order => requests.schedule(release, order, decide_by))
+  answered = Record { ..opened, orders: placed else opened.orders }
 
   var decided = copy answered
   decided.decide(release.plan, current)

@@ -4,13 +4,13 @@ import ../evidence { forgets_nothing, is_same_order, store_withdrew }
 import ../journal
 import ../plan_file
 import ../progress
-import ../record { Booking, Record }
+import ../record { Order, Record }
 import ../release { Release }
 import ../requests
 import ../timing
 import ../verdicts { Verdict }
 
-// Finds each booking's standing, all at once, until the deadline or a change to release.json.
+// Finds each order's standing, all at once, until the deadline or a change to release.json.
 // Meanwhile it polls their reviews. A scheduled order waits for its first poll for at most
 // `first_poll_time`, and nothing waits for the others. Returns none if it's too late to start.
 pub fn gather(
@@ -18,23 +18,23 @@ pub fn gather(
   undecided: Record,
   deadline: Moment,
   first_poll_time: Duration,
-  find_standing: concurrent fn(Booking) -> Booking,
-) -> List<Booking>? {
-  with Answers = Awaited { count: undecided.bookings.size } {
+  find_standing: concurrent fn(Order) -> Order,
+) -> List<Order>? {
+  with Answers = Awaited { count: undecided.orders.size } {
     tasks.cancel_when(
       () => timing.until(release.plan, deadline, () => {
         plan_file.until_changed(() => {
-          tasks.map(undecided.bookings, booking => {
+          tasks.map(undecided.orders, order => {
             (found, retraction) = tasks.race(
               () => {
-                found = find_standing(booking)
+                found = find_standing(order)
                 await_decision(found, first_poll_time)
                 found
               },
-              () => watch_approval(release, booking, deadline),
+              () => watch_approval(release, order, deadline),
             )
 
-            answered = Booking { ..found, retraction }
+            answered = Order { ..found, retraction }
             if answered.has_other_terms {
               keep_disowning(release, answered, deadline)
             } else {
@@ -49,7 +49,7 @@ pub fn gather(
 }
 
 // Counts the answer, and keeps its review polled until the others are in.
-fn await_decision(found: Booking, first_poll_time: Duration) {
+fn await_decision(found: Order, first_poll_time: Duration) {
   if found.standing is :scheduled {
     _ = poll_ended.wait_until(first_poll_time, () => Answers.was_polled(found.id))
   }
@@ -60,36 +60,36 @@ fn await_decision(found: Booking, first_poll_time: Duration) {
 
 // Polls until it's canceled, or the store takes its approval back. That ends the tries at the
 // order.
-fn watch_approval(release: Release, booking: Booking, deadline: Moment) -> Text? {
-  claim if result is none { booking.retraction is none }
+fn watch_approval(release: Release, order: Order, deadline: Moment) -> Text? {
+  claim if result is none { order.retraction is none }
   claim every verdicts.verdict_on(_, asked) returned verdict {
-    asked == booking and (verdict is not :taken_back(_) or result is not none)
+    asked == order and (verdict is not :taken_back(_) or result is not none)
   }
 
-  if booking.retraction is not none { return booking.retraction }
+  if order.retraction is not none { return order.retraction }
   why = try verdicts.await_retraction(release.plan, deadline, () => {
-    verdict = verdicts.verdict_on(release.stores, booking)
-    Answers.note_poll(booking.id, verdict)
+    verdict = verdicts.verdict_on(release.stores, order)
+    Answers.note_poll(order.id, verdict)
     verdict
   })
 
-  progress.log("{booking.terms.listing}: the approval was taken back: {why}")
+  progress.log("{order.terms.listing}: the approval was taken back: {why}")
   why
 }
 
 // Tries that withdrawal again at each poll, for as long as other stores hold up the decision.
-fn keep_disowning(release: Release, booking: Booking, deadline: Moment) -> Booking {
-  claim is_same_order(booking, result)
-  claim if result.standing is :scheduled { booking.standing is :scheduled }
+fn keep_disowning(release: Release, order: Order, deadline: Moment) -> Order {
+  claim is_same_order(order, result)
+  claim if result.standing is :scheduled { order.standing is :scheduled }
   claim if result.standing is :withdrawn {
-    booking.standing is :withdrawn or store_withdrew(booking.id)
+    order.standing is :withdrawn or store_withdrew(order.id)
   }
 
-  var latest = booking
+  var latest = order
   while latest.standing is not :withdrawn {
     _ = all_came.wait_until(timing.pause(release.plan, deadline), () => Answers.are_all_in())
     if Answers.are_all_in() or tasks.is_canceled() { break }
-    latest = requests.disown(release, booking)
+    latest = requests.disown(release, order)
   }
 
   latest
@@ -97,7 +97,7 @@ fn keep_disowning(release: Release, booking: Booking, deadline: Moment) -> Booki
 
 // Saves them as they come, so that a run that takes over doesn't count those orders either.
 fn save_retractions(release: Release, undecided: Record) {
-  claim before journal.save(_, saved) { forgets_nothing(undecided.bookings, saved.bookings) }
+  claim before journal.save(_, saved) { forgets_nothing(undecided.orders, saved.orders) }
 
   var known = Map<Text, Text>()
   loop {
@@ -105,11 +105,11 @@ fn save_retractions(release: Release, undecided: Record) {
     if Answers.retractions() == known { return }  // It was canceled, and has nothing left to save.
 
     known = Answers.retractions()
-    bookings = undecided.bookings.map(booking => {
-      Booking { ..booking, retraction: known.get(booking.id) else booking.retraction }
+    orders = undecided.orders.map(order => {
+      Order { ..order, retraction: known.get(order.id) else order.retraction }
     })
 
-    _ = release.try_to_save(Record { ..undecided, bookings })
+    _ = release.try_to_save(Record { ..undecided, orders })
   }
 }
 

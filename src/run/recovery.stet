@@ -6,7 +6,7 @@ import ../outcome { Outcome, carry_out, was_carried_out }
 import ../plan { Plan }
 import ../plan_file
 import ../readings { Readings }
-import ../record { Booking, Record }
+import ../record { Order, Record }
 import ../release { Refused, Release }
 import ../requests
 import ../rules { CurrentPages }
@@ -15,11 +15,9 @@ import ../timing
 import ./gathering { gather }
 
 // An order counts as scheduled only if a store has said that it is.
-spec fn invents_no_schedule(earlier: [Booking], later: [Booking]) -> Bool {
-  later.size == earlier.size and every index, booking in later {
-    if booking.standing is :scheduled {
-      earlier[index].standing is :scheduled or store_has(booking.id)
-    }
+spec fn invents_no_schedule(earlier: [Order], later: [Order]) -> Bool {
+  later.size == earlier.size and every index, order in later {
+    if order.standing is :scheduled { earlier[index].standing is :scheduled or store_has(order.id) }
   }
 }
 
@@ -27,15 +25,14 @@ spec fn invents_no_schedule(earlier: [Booking], later: [Booking]) -> Bool {
 // what the stores have. Withdrawing it all without asking could split a release that's whole.
 pub fn recover(release: Release, earlier: Record) -> Outcome {
   claim if succeeds and result.record.decision is :go {
-    record.is_whole(release.plan, result.record.bookings)
-      and has_pages_as_read(result.record.bookings)
+    record.is_whole(release.plan, result.record.orders) and has_pages_as_read(result.record.orders)
   }
 
-  claim before carry_out(_, decided) { invents_no_schedule(earlier.bookings, decided.bookings) }
+  claim before carry_out(_, decided) { invents_no_schedule(earlier.orders, decided.orders) }
 
-  claim before journal.save(_, saved) { forgets_nothing(earlier.bookings, saved.bookings) }
-  claim if succeeds { forgets_nothing(earlier.bookings, result.record.bookings) }
-  claim if succeeds { heeds_polls(result.record.bookings) }
+  claim before journal.save(_, saved) { forgets_nothing(earlier.orders, saved.orders) }
+  claim if succeeds { forgets_nothing(earlier.orders, result.record.orders) }
+  claim if succeeds { heeds_polls(result.record.orders) }
   claim if succeeds { was_carried_out(result) }
 
   // It decides only if release.json still gave the plan after the stores' last answer.
@@ -58,9 +55,9 @@ pub fn recover(release: Release, earlier: Record) -> Outcome {
   if was_in_time and is_past_a_cutoff(release, earlier) { found = survey(release, found.record) }
 
   var decided = found.record
-  prove forgets_nothing(earlier.bookings, decided.bookings)
+  prove forgets_nothing(earlier.orders, decided.orders)
   decided.decide(release.plan, found.current)
-  prove forgets_nothing(earlier.bookings, decided.bookings)
+  prove forgets_nothing(earlier.orders, decided.orders)
   if decided.decision is :postpone(reason) and could_split_now(release, decided) {
     fail Refused {
       message: "{reason}, but the stores may have a whole release, and a cutoff has passed. Check "
@@ -76,13 +73,11 @@ data Survey { record: Record, current: CurrentPages }
 // Reads the pages again, and asks the stores which orders reached them and which they still
 // approve.
 fn survey(release: Release, earlier: Record) -> Survey {
-  claim if succeeds { forgets_nothing(earlier.bookings, result.record.bookings) }
-  claim before journal.save(_, saved) { forgets_nothing(earlier.bookings, saved.bookings) }
-  claim if succeeds {
-    invents_no_schedule(earlier.bookings, result.record.bookings)
-  }
+  claim if succeeds { forgets_nothing(earlier.orders, result.record.orders) }
+  claim before journal.save(_, saved) { forgets_nothing(earlier.orders, saved.orders) }
+  claim if succeeds { invents_no_schedule(earlier.orders, result.record.orders) }
 
-  claim if succeeds { heeds_polls(result.record.bookings) }
+  claim if succeeds { heeds_polls(result.record.orders) }
 
   claim if succeeds {
     any readings.current_pages() returned current { identical(current, result.current) }
@@ -96,12 +91,12 @@ fn survey(release: Release, earlier: Record) -> Survey {
   }
 
   found = with Readings = readings.logged() {
-    bookings = tasks.cancel_when(
-      () => ask_again(release, earlier, booking => may_still_count(release.plan, booking)),
+    orders = tasks.cancel_when(
+      () => ask_again(release, earlier, order => may_still_count(release.plan, order)),
       () => readings.serve(release.folder, release.plan.editions),
     )
 
-    Survey { record: Record { ..copy earlier, bookings }, current: readings.current_pages() }
+    Survey { record: Record { ..copy earlier, orders }, current: readings.current_pages() }
   }
 
   if release.reason_to_stop() is some(reason) {
@@ -115,37 +110,37 @@ fn survey(release: Release, earlier: Record) -> Survey {
 fn ask_again(
   release: Release,
   earlier: Record,
-  is_wanted: concurrent fn(Booking) -> Bool,
-) -> List<Booking> {
-  claim forgets_nothing(earlier.bookings, result)
-  claim invents_no_schedule(earlier.bookings, result)
+  is_wanted: concurrent fn(Order) -> Bool,
+) -> List<Order> {
+  claim forgets_nothing(earlier.orders, result)
+  claim invents_no_schedule(earlier.orders, result)
   claim heeds_polls(result)
-  claim before journal.save(_, saved) { forgets_nothing(earlier.bookings, saved.bookings) }
+  claim before journal.save(_, saved) { forgets_nothing(earlier.orders, saved.orders) }
 
   deadline = timing.recovery_deadline(release.plan, earlier)
-  gather(release, earlier, deadline, storefront.call_timeout, booking => {
-    if is_wanted(booking) { requests.look_up(release, booking, deadline) } else { booking }
-  }) else copy earlier.bookings
+  gather(release, earlier, deadline, storefront.call_timeout, order => {
+    if is_wanted(order) { requests.look_up(release, order, deadline) } else { order }
+  }) else copy earlier.orders
 }
 
 // This waits only for the order's own language, whose pages don't count unless they're read in
 // time.
-fn may_still_count(plan: Plan, booking: Booking) -> Bool {
-  language = booking.terms.listing.language
-  not booking.is_ruled_out()
-    and rules.fits_plan(plan, booking.terms)
+fn may_still_count(plan: Plan, order: Order) -> Bool {
+  language = order.terms.listing.language
+  not order.is_ruled_out()
+    and rules.fits_plan(plan, order.terms)
     and readings.await_first(language)
-    and readings.pages_of(language) == some(booking.terms.pages)
+    and readings.pages_of(language) == some(order.terms.pages)
 }
 
 // An edit to release.json that this run has seen may have corrected an order's cutoff.
 pub fn is_past_a_cutoff(release: Release, latest: Record) -> Bool {
   claim last Clock.now returned now
     and if not result {
-      every booking in latest.bookings {
-        not record.is_past_cutoff(release.plan, booking, now)
+      every order in latest.orders {
+        not record.is_past_cutoff(release.plan, order, now)
           and after plan_file.latest() returned some(edited) {
-            not record.is_past_cutoff(edited, booking, now)
+            not record.is_past_cutoff(edited, order, now)
           }
       }
     }
@@ -153,12 +148,12 @@ pub fn is_past_a_cutoff(release: Release, latest: Record) -> Bool {
   edited = plan_file.latest() else release.plan
   now = Clock.now()
   now > latest.earliest_cutoff(release.plan)
-    or latest.bookings.any(booking => now > booking.cutoff_in(edited))
+    or latest.orders.any(order => now > order.cutoff_in(edited))
 }
 
 fn could_split_now(release: Release, latest: Record) -> Bool {
   claim last Clock.now returned now
-    and result == record.is_too_late_to_postpone(release.plan, latest.bookings, now)
+    and result == record.is_too_late_to_postpone(release.plan, latest.orders, now)
 
   latest.could_split(release.plan, Clock.now())
 }

@@ -14,39 +14,37 @@ import ./recovery
 pub fn run(release: Release) -> Outcome {
   // However it got there, it says "goes ahead" only of a whole release.
   claim if succeeds and result.record.decision is :go {
-    record.is_whole(release.plan, result.record.bookings)
+    record.is_whole(release.plan, result.record.orders)
   }
 
   // A new attempt overwrites the record, so every order in that has to be withdrawn first.
   claim before attempt(_) {
     journal.load returned _ and after journal.load(_) returned some(earlier) {
-      every booking in earlier.bookings {
-        booking.standing is :withdrawn or store_withdrew(booking.id)
-      }
+      every order in earlier.orders { order.standing is :withdrawn or store_withdrew(order.id) }
     }
   }
 
   // The report is of the new attempt's orders, or if there was none, of those in the record.
   claim before Storefronts.schedule(_, sent) {
-    any record.open(_, _, _) returned opened { opened.bookings.has(sent) }
+    any record.open(_, _, _) returned opened { opened.orders.has(sent) }
   }
 
   claim if succeeds {
     after record.open(_, _, _) returned opened {
-      forgets_nothing(opened.bookings, result.record.bookings)
+      forgets_nothing(opened.orders, result.record.orders)
     }
   }
 
   claim if succeeds {
     attempt called or after journal.load(_) returned some(earlier) {
-      forgets_nothing(earlier.bookings, result.record.bookings)
+      forgets_nothing(earlier.orders, result.record.orders)
     }
   }
 
   if release.load() is some(earlier) {
     outcome = resume(release, earlier)
     is_clear = not outcome.record.decision.is_going_on()
-      and outcome.record.bookings.all(booking => booking.standing is :withdrawn)
+      and outcome.record.orders.all(order => order.standing is :withdrawn)
     if not is_clear or tasks.is_canceled() or Clock.now() >= release.plan.reviews_close() {
       return outcome
     }
@@ -59,12 +57,11 @@ fn resume(release: Release, earlier: Record) -> Outcome {
   // What an earlier run scheduled goes ahead only if it fits the plan and the pages as they are
   // now.
   claim if succeeds and result.record.decision is :go {
-    record.is_whole(release.plan, result.record.bookings)
-      and has_pages_as_read(result.record.bookings)
+    record.is_whole(release.plan, result.record.orders) and has_pages_as_read(result.record.orders)
   }
 
-  claim before journal.save(_, saved) { forgets_nothing(earlier.bookings, saved.bookings) }
-  claim if succeeds { forgets_nothing(earlier.bookings, result.record.bookings) }
+  claim before journal.save(_, saved) { forgets_nothing(earlier.orders, saved.orders) }
+  claim if succeeds { forgets_nothing(earlier.orders, result.record.orders) }
   claim if succeeds { was_carried_out(result) }
 
   match earlier.decision {
@@ -78,7 +75,7 @@ fn resume(release: Release, earlier: Record) -> Outcome {
         }
       }
 
-      if earlier.bookings.any(booking => booking.standing is :pending) {
+      if earlier.orders.any(order => order.standing is :pending) {
         fail Refused {
           message: "an amend was cut short, and stores may have new orders as well as old ones. "
             + "Finish it with amend, or withdraw",
@@ -99,7 +96,7 @@ fn resume(release: Release, earlier: Record) -> Outcome {
         }
       }
 
-      carry_out(release, record.going_on(release.plan, earlier.bookings))
+      carry_out(release, record.going_on(release.plan, earlier.orders))
     }
   }
 }
