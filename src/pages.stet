@@ -5,7 +5,7 @@ import io
 import sha256
 import tasks
 import ./plan { Edition }
-import ./rules { CurrentPages, PageList }
+import ./rules { PageList }
 
 const read_limit = 30s
 

@@ -79,6 +79,8 @@ fn Latest.note(edit self, language: Name, reading: Reading) -> Bool {
 pub fn current_pages() -> CurrentPages { Readings.snapshot().pages() }
 
 pub fn pages_of(language: Name) -> PageList? {
+  claim if result is some(page_list) { Readings.of(language) returned some(:whole(page_list)) }
+
   if Readings.of(language) is some(:whole(page_list)) { page_list } else { none }
 }
 

@@ -18,13 +18,9 @@ pub fn schedule(
   claim is_same_order(order, result)
   claim if result.standing is :withdrawn { store_withdrew(order.id) }
 
-  insist(
-    release,
-    order,
-    "schedule",
-    deadline,
-    () => release.stores.schedule(order, release.plan, send_by),
-  )
+  insist(release, order, "schedule", deadline, () => {
+    release.stores.schedule(order, release.plan, send_by)
+  })
 }
 
 pub fn look_up(release: Release, order: Order, deadline: Moment) -> Order {

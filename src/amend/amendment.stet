@@ -5,16 +5,16 @@ import uuid
 import ../evidence { store_confirmed }
 import ../journal
 import ../outcome { Outcome }
-import ../plan { Edition, Listing, Plan, Store }
+import ../plan { Listing }
 import ../progress
 import ../readings { Readings }
-import ../record { Order, Record }
+import ../record { Record }
 import ../release { Refused, Release }
 import ../report
 import ../requests
-import ../staging { Board, Job }
+import ../staging { Board }
 import ../storefront { Storefronts }
-import ../verdicts { Verdict }
+import ../verdicts
 import ./checking
 import ./ledger { Ledger }
 import ./leftovers { Leftovers }

@@ -131,6 +131,21 @@ test "a page that's slow as the reviews close still counts, if it's read in time
   })
 }
 
+test "a language that runs out of time as the reviews close is reported as that" {
+  language = each("fr", "ja")
+  with_release(() => {
+    finish_reviews()
+    set_margin(20s)
+    reject_at("panels")
+    process = start_command("run ch")
+    wait_until("11:59:19.900")
+    stall_page(language)
+    run = finish(process)
+    expect run.stdout.contains("{language}        its pages weren't checked in time\n")
+    expect not run.stderr.contains("can't read")
+  })
+}
+
 test "while a page stalls, each poll still sees an edit to another page or to release.json" {
   command = each("run ch", "amend ch")
   is_page = each(true, false)
