@@ -1,52 +1,116 @@
 # sameday
 
-Stages a comic chapter with many storefronts for one release moment. It uploads, polls and resubmits
-at all the stores at once. Before the earliest cutoff it either goes ahead or postpones everything,
-and then reports each territory's release time and any withdrawal that a store hasn't confirmed.
+sameday is for a comics publisher who has promised that a chapter will come out in several languages,
+at several storefronts, at one moment. It uploads the pages to all the stores at once and waits for
+their reviews. Then, while every store can still withdraw, it either goes ahead or postpones
+everything. Its report gives each territory's release time, and any withdrawal that a store hasn't
+confirmed.
 
-Build it with `stet release -o out/sameday`, and keep the files in out/ together.
+## Try a release
+This releases a chapter at two stand-in stores on your own machine. You need `stet` and Python 3. From
+the top of this repository, build the program and start the stores, which stop after ten minutes.
+
+```sh
+stet build -o tmp/sameday
+python3 test/stand_in.py 8420 &
+```
+
+Each chapter has a folder, which holds its pages, a token for each store, and its plan in release.json.
+
+```sh
+mkdir -p tmp/tide-42/tokens
+echo "a page in Japanese" > tmp/tide-42/ja-1.png
+echo "a page in English" > tmp/tide-42/en-1.png
+echo "a page in French" > tmp/tide-42/fr-1.png
+echo token-of-hondana > tmp/tide-42/tokens/hondana
+echo token-of-inkwell > tmp/tide-42/tokens/inkwell
+cat > tmp/tide-42/release.json <<'END'
+{
+  "chapter": "tide-42",
+  "release_at": "2099-03-01T23:00:00+09:00",
+  "poll_every": "1s",
+  "territories": {"JP": "Asia/Tokyo", "US": "America/New_York", "FR": "Europe/Paris"},
+  "editions": [
+    {"language": "ja", "required": true, "pages": ["ja-1.png"]},
+    {"language": "en", "required": true, "pages": ["en-1.png"]},
+    {"language": "fr", "required": false, "pages": ["fr-1.png"]}
+  ],
+  "stores": [
+    {"name": "hondana", "url": "http://127.0.0.1:8420/hondana",
+     "licenses": {"ja": ["JP"]},
+     "upload_time": "10m", "review_delay": "1d", "cutoff": "2h"},
+    {"name": "inkwell", "url": "http://127.0.0.1:8420/inkwell",
+     "licenses": {"en": ["US", "FR"], "fr": ["FR"]},
+     "upload_time": "5m", "review_delay": "6h", "cutoff": "30m"}
+  ]
+}
+END
+```
+
+`plan` shows the deadlines without calling a store, and warns of any page that isn't there yet.
+
+```sh
+tmp/sameday plan tmp/tide-42
+```
+```text
+STORE    LANGUAGES  LEAD TIME  START BY              WITHDRAW BY
+hondana  ja         24h10m0s   2099-02-28T11:40:00Z  2099-03-01T12:00:00Z
+inkwell  en fr      6h5m0s     2099-03-01T05:45:00Z  2099-03-01T13:30:00Z
+
+Reviews close    2099-03-01T11:50:00Z
+Decision due     2099-03-01T11:55:00Z
+Earliest cutoff  2099-03-01T12:00:00Z
+Release          2099-03-01T14:00:00Z
+```
+
+`run` does the work, which takes a second or two with these stores. It prints its progress, and then
+this report.
+
+```sh
+tmp/sameday run tmp/tide-42
+```
+```text
+tide-42 goes ahead at 2099-03-01T14:00:00Z.
+
+TERRITORY  RELEASE TIME             WHERE
+JP         2099-03-01 23:00:00 JST  ja at hondana
+US         2099-03-01 09:00:00 EST  en at inkwell
+FR         2099-03-01 15:00:00 CET  en at inkwell, fr at inkwell
+
+STORE    LANGUAGE  STATE
+hondana  ja        scheduled
+inkwell  en        scheduled
+inkwell  fr        scheduled
+
+No unconfirmed withdrawals.
+```
+
+The stores would now publish by themselves. To go further, change a page and use `amend` in place of
+`run`, or call the release off with `withdraw`. For real use, build with `stet release -o out/sameday`,
+keep the files in out/ together, and read "Limits" below.
+
+## Words and commands
+- A **listing** is one language at one store, such as `en at inkwell`. Each is reviewed, scheduled and
+  withdrawn by itself.
+- An **order** tells a store to publish one listing. Its *terms* are the pages, the moment and the
+  territories. It's *scheduled* once the store has confirmed those terms, and it *counts* for as long as
+  it's part of the release.
+- A store's **cutoff** is when it stops taking withdrawals. `"cutoff": "2h"` puts that two hours before
+  the release.
+- The **margin** is the time that's kept in hand for each of the last two steps. The reviews close two
+  margins before the earliest cutoff, which leaves one for sending the orders and one for withdrawing
+  them. Set it with `margin` in release.json, where it's 5m by default.
+- A **poll** asks a store how a review is going. There's one every `poll_every`, which is 30s by default.
+- A store's **lead time** is its `upload_time` plus its `review_delay`.
+- The **record** is the program's own account of its orders and its decision. It's kept in the folder's
+  `state/`.
+
+There are four commands.
 
     sameday plan FOLDER                 # show each store's lead time and deadlines
     sameday run FOLDER                  # get the chapter reviewed, then schedule or postpone it
     sameday amend FOLDER                # bring a release that's going ahead up to date
     sameday withdraw FOLDER [--force]   # postpone by hand, or retry a postponement's withdrawals
-
-## A release's folder
-Each chapter has a folder with its pages, a file `tokens/NAME` with each store's bearer token, and
-this `release.json`. The program keeps its record in `state/`.
-
-```json
-{
-  "chapter": "tide-42",
-  "release_at": "2030-03-01T23:00:00+09:00",
-  "territories": {"JP": "Asia/Tokyo", "US": "America/New_York", "FR": "Europe/Paris"},
-  "editions": [
-    {"language": "ja", "required": true, "pages": ["ja/1.png", "ja/2.png"]},
-    {"language": "en", "required": true, "pages": ["en/1.png", "en/2.png"]},
-    {"language": "fr", "required": false, "pages": ["fr/1.png", "fr/2.png"]}
-  ],
-  "stores": [
-    {"name": "hondana", "url": "https://hondana.example/v1", "licenses": {"ja": ["JP"]},
-     "upload_time": "10m", "review_delay": "1d", "cutoff": "2h"},
-    {"name": "inkwell", "url": "https://inkwell.example/v1",
-     "licenses": {"en": ["US", "FR"], "fr": ["FR"]},
-     "upload_time": "5m", "review_delay": "6h", "cutoff": "30m"}
-  ]
-}
-```
-
-A store's `cutoff` is how long before the release it stops taking withdrawals, and its lead time is
-`upload_time` plus `review_delay`. You can also set `poll_every` (30s by default) and `margin` (5m).
-For that file, `sameday plan` prints this, and warns of any language whose pages aren't there yet:
-
-    STORE    LANGUAGES  LEAD TIME  START BY              WITHDRAW BY
-    hondana  ja         24h10m0s   2030-02-28T11:40:00Z  2030-03-01T12:00:00Z
-    inkwell  en fr      6h5m0s     2030-03-01T05:45:00Z  2030-03-01T13:30:00Z
-
-    Reviews close    2030-03-01T11:50:00Z
-    Decision due     2030-03-01T11:55:00Z
-    Earliest cutoff  2030-03-01T12:00:00Z
-    Release          2030-03-01T14:00:00Z
 
 ### Stores that only publish on a slot
 A store with `"slot": "30m"` publishes at midnight UTC and every 30 minutes after it. The length has
@@ -65,11 +129,12 @@ A store that has no scheduled order, as when it refused the time, can be given a
 `amend`. A slot that moves a scheduled order's time takes `withdraw` and a new `run`.
 
 ## What a run does
-1. **Reviews,** until every store has approved or it's two margins before the earliest cutoff. To
-   correct a page, or supply a late one, just save the file. That language is submitted again.
-2. **Scheduling,** only if every required language has an approving store, and until one margin
-   before the earliest cutoff at the latest. The reviews are still polled. If a store takes its
-   approval back, that order isn't sent again and no longer counts, and the report says so.
+1. **The reviews** last until every store has approved, or it's two margins before the earliest cutoff.
+   To correct a page, or supply a late one, just save the file. That language is submitted again.
+2. **Scheduling** only begins if every required language has an approving store. The run sends each
+   approved listing its order, and keeps trying until one margin before the earliest cutoff. The reviews
+   are still polled. If a store takes its approval back, that order isn't sent again and no longer
+   counts, and the report says so.
 3. **The decision.** It goes ahead if every required language has a store that confirmed its
    schedule and kept its approval, and withdraws the other orders. Otherwise it withdraws them all.
 
@@ -184,7 +249,7 @@ applies.
   offers the calls under "What a store has to provide". Rehearse with a test account first.
 - **It relies on the machine's clock,** so keep that set.
 - **A page's name can't begin with `./`.** Such a page is said to be "not inside the folder", and its
-  language is never submitted. Write `ja/1.png`.
+  language is never submitted. Write `ja-1.png`, and not `./ja-1.png`.
 - **No page, token or release.json can link outside the folder.** Copy the file in. `run` goes on
   waiting for a page that it can't read, so try `plan` first, which warns of one.
 - **A run needs two file descriptors for each listing.** With fewer, a check of release.json can fail,
@@ -253,7 +318,8 @@ withdrawal with its store. If a store never will confirm one, settle it with the
 - **It can't tell whether a store did publish.** Look at the storefront.
 
 ## What a store has to provide
-Every call is safe to repeat. test/stand_in.py is a small store that does this.
+Each call goes to the store's `url`, with the file `tokens/NAME` as its bearer token, and has to be
+safe to repeat. test/stand_in.py is a small store that does this.
 
 | Call | What it does |
 |-|-|
@@ -265,7 +331,14 @@ Every call is safe to repeat. test/stand_in.py is a small store that does this.
 | `DELETE /releases/ID` | Answers 200 or 204 once it's withdrawn, or 409 if it's too late. **The store has to refuse that ID from then on, even if it hadn't seen it,** since an order may arrive late |
 
 ## What's proved, and what's tested
-The first five parts are about `run` and `withdraw`, and `amend` has its own below them.
+What's proved holds for every input and every answer from a store, and `stet prove` checks it. What's
+only tested has held in the cases that `stet test --scripts` tries.
+
+In short, it's proved that no store is told to publish early or outside its licensed territories, that
+an order only has pages that its store approved, and that `run` only says "goes ahead" when every
+required language is scheduled. That the program acts on time, and the report's words, are only tested.
+
+The details follow. The first five parts are about `run` and `withdraw`, and `amend` has its own.
 
 Each proof is about one command, and the record that it read when it started. Keeping a second command
 out is only tested. It's proved that the record is only ever saved through a folder that's open, and
@@ -288,8 +361,7 @@ record's file, and that it outlasts a power cut.
   that store.
 
 Which lengths a slot may have, refusing a `release_at` that no slot follows, setting up each store's
-address and token, and working out the ids of submissions are only tested. So is that a plan with no
-slots gets the same answers as it did before there were slots.
+address and token, and working out the ids of submissions are only tested.
 
 **Approvals.** It's proved that:
 - No approval counts for a language while its pages are noted as unreadable.
@@ -402,5 +474,18 @@ only tested.
 The tests run the whole program against fake stores, with lost and late calls, kills, power cuts, a
 disk that fails or hangs, a machine that sleeps and generated sequences of commands, and compare its
 report with what the stores would publish. test/unread_progress.py blocks a real pipe, socket and
-terminal, and test/replaced_folder.py swaps real folders. slow/large_plan.py releases 12 languages in
-200 territories at each of 120 stores, and amends them all.
+terminal, and test/replaced_folder.py swaps real folders. test/readme.py follows "Try a release".
+slow/large_plan.py releases 12 languages in 200 territories at each of 120 stores, and amends them all.
+
+## Where the code is
+Each file in src/ begins by saying what it's for. `.ci/run` checks a change.
+
+| For | Look in |
+|-|-|
+| The commands | main.stet, and then run/, amend/ or withdrawal.stet |
+| What they share | release.stet, outcome.stet, timing.stet and, for their claims, evidence.stet |
+| The rules, which use no file, clock or network | plan.stet, rules.stet and record.stet |
+| The stores | storefront.stet makes each call, for staging.stet (reviews), requests.stet (orders) and verdicts.stet (later polls) |
+| The folder | readings.stet and pages.stet (pages), plan_file.stet and origin.stet (changes), and journal.stet (the record) |
+| What's printed | report.stet and progress.stet |
+| Tests of the whole program | scenes/, by subject, with what they share in scenes/helpers/ |

@@ -1,4 +1,6 @@
 # Stand-in storefronts for the scripts. One server plays them all, each under a path of its own.
+#
+#     python3 test/stand_in.py PORT    # serves them for ten minutes, as in README.md
 import hashlib
 import http.server
 import json
@@ -84,3 +86,8 @@ class Handler(http.server.BaseHTTPRequestHandler):
 
     def log_message(self, *_):
         pass
+
+
+if __name__ == "__main__":
+    Stores(int(sys.argv[1]))
+    time.sleep(600)
