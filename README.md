@@ -336,7 +336,8 @@ only tested has held in the cases that `stet test --scripts` tries.
 
 In short, it's proved that no store is told to publish early or outside its licensed territories, that
 an order only has pages that its store approved, and that `run` only says "goes ahead" when every
-required language is scheduled. That the program acts on time, and the report's words, are only tested.
+required language is scheduled. Reading the files and the stores' replies, noting what each review says,
+acting on time and the report's words are only tested.
 
 The details follow. The first five parts are about `run` and `withdraw`, and `amend` has its own.
 
